@@ -68,3 +68,20 @@ pub proof fn cracking_twice_restores(skeleton: Skeleton, pose: [Int], joint: Int
   require 0 <= joint < pose.size
   claim skeleton.after_crack(skeleton.after_crack(pose, joint), joint) == pose
 }
+
+// Whether cracking the trail's joints, from its last to its first, leads from one pose to the other
+// with every pose on the way inside the limits.
+pub spec fn Skeleton.unwinds(self, from: [Int], trail: [Int], to: [Int]) -> Bool {
+  if not @allows(from) { return false }
+  joint = trail.last() else return from == to
+  0 <= joint < from.size and @unwinds(@after_crack(from, joint), trail[..trail.size - 1], to)
+}
+
+// A crack that's within the limits can be added to the trail, since cracking again takes it back.
+pub proof fn trail_grows(skeleton: Skeleton, from: [Int], trail: [Int], to: [Int], joint: Int) {
+  require skeleton.unwinds(from, trail, to) and 0 <= joint < from.size
+  require skeleton.allows(skeleton.after_crack(from, joint))
+  claim skeleton.unwinds(skeleton.after_crack(from, joint), trail + [joint], to)
+
+  cracking_twice_restores(skeleton, from, joint)
+}

@@ -1,0 +1,103 @@
+// One attempt at a puzzle. The page changes a pose only through this file.
+import ./puzzle { Puzzle }
+import ./skeleton { Pose, Skeleton, cracking_twice_restores, trail_grows }
+
+// A straight joint has no bend to flip or pass on, so cracking it does nothing.
+pub type Outcome = cracked | taken_back | straight | refused(joints: List<Int>)
+
+pub type Game {
+  pub readonly puzzle: Puzzle,
+  pub readonly pose: Pose,
+  pub readonly cracks: List<Int>,
+}
+  // No joint is ever beyond its limit.
+  claim @puzzle.skeleton.allows(@pose)
+  // The cracks that are counted are all that lie between the start and this pose.
+  claim @puzzle.skeleton.unwinds(@pose, @cracks, @puzzle.start)
+
+pub fn Game.new(puzzle: Puzzle) -> Game {
+  claim result.puzzle == puzzle and result.pose == puzzle.start and result.cracks.is_empty()
+
+  Game { puzzle, pose: puzzle.start, cracks: [] }
+}
+
+pub fn Game.is_solved(self) -> Bool { @pose == @puzzle.stretch }
+
+// Cracking the joint that was cracked last takes that crack back, and so lowers the count.
+pub fn Game.crack(edit self, joint: Int) -> Outcome {
+  require 0 <= joint < @pose.size
+  spec limits = (old @puzzle).skeleton.limits
+  spec wanted = (old @puzzle).skeleton.after_crack(old @pose, joint)
+  claim @puzzle == old @puzzle
+  claim (result is :refused(_)) == not @puzzle.skeleton.allows(wanted)
+  claim if result is :refused(_) { identical(self, old self) } else { @pose == wanted }
+  claim if result is :refused(marked) {
+    every other: Int {
+      marked.has(other) == (0 <= other < wanted.size and wanted[other].abs() > limits[other])
+    }
+  }
+
+  claim match result {
+    :cracked => @cracks == old @cracks + [joint]
+    :taken_back => @cracks + [joint] == old @cracks
+    :straight | :refused(_) => @cracks == old @cracks and @pose == old @pose
+  }
+
+  if @pose[joint] == 0 { return :straight }
+  next = @puzzle.skeleton.cracked(@pose, joint)
+  overstrained = @puzzle.skeleton.overstrained(next)
+  if not overstrained.is_empty() { return :refused(overstrained) }
+
+  if @cracks.last() == joint {
+    @pose = next
+    _ = @cracks.pop()
+    return :taken_back
+  }
+
+  proof trail_grows(@puzzle.skeleton, @pose, @cracks, @puzzle.start, joint)
+  @pose = next
+  @cracks.push(joint)
+  :cracked
+}
+
+fn after_cracking(take game: Game, joint: Int) -> (Game, Outcome) {
+  require 0 <= joint < game.pose.size
+
+  outcome = game.crack(joint)
+  (game, outcome)
+}
+
+// The second crack is never refused, and it restores the exact pose.
+pub proof fn a_second_crack_restores_the_pose(game: Game, joint: Int) {
+  require 0 <= joint < game.pose.size
+
+  spec first = after_cracking(game, joint)
+  spec second = after_cracking(first.0, joint)
+  claim if first.1 is not :refused(_) { second.1 is not :refused(_) and second.0.pose == game.pose }
+
+  cracking_twice_restores(game.puzzle.skeleton, game.pose, joint)
+}
+
+// Whatever a player does, the stretch can still be reached without breaking a limit.
+pub proof fn nobody_is_ever_stuck(game: Game) {
+  spec puzzle = game.puzzle
+  claim puzzle.skeleton.unwinds(game.pose, puzzle.tangle + game.cracks, puzzle.stretch)
+
+  trails_join(puzzle.skeleton, game.pose, game.cracks, puzzle.start, puzzle.tangle, puzzle.stretch)
+}
+
+proof fn trails_join(
+  skeleton: Skeleton,
+  from: [Int],
+  near: [Int],
+  via: [Int],
+  far: [Int],
+  to: [Int],
+) {
+  require skeleton.unwinds(from, near, via) and skeleton.unwinds(via, far, to)
+  claim skeleton.unwinds(from, far + near, to)
+
+  if near.last() is some(joint) {
+    trails_join(skeleton, skeleton.after_crack(from, joint), near[..near.size - 1], via, far, to)
+  }
+}
