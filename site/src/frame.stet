@@ -1,0 +1,29 @@
+// The part of a drawing that's in view.
+import ./anatomy { Figure }
+import ./point { Point }
+
+pub data Frame { low: Point, high: Point }
+
+// The feet and the top of the perch are always in view.
+const perch = Frame { low: Point(-110.0, -60.0), high: Point(110.0, 130.0) }
+
+pub fn Frame.around(figures: [Figure]) -> Frame {
+  var frame = perch
+  for figure in figures {
+    for limb in figure.limbs {
+      for knot in limb.knots { frame.include(knot.at, 50.0) }
+      frame.include(limb.tip(), limb.part.reach)
+    }
+  }
+
+  frame
+}
+
+fn Frame.include(edit self, center: Point, margin: F64) {
+  @low = Point(min(@low.x, center.x - margin), min(@low.y, center.y - margin))
+  @high = Point(max(@high.x, center.x + margin), max(@high.y, center.y + margin))
+}
+
+pub fn Frame.size(self) -> Point { @high - @low }
+
+pub fn Frame.view_box(self) -> Text { "{@low.svg()} {@size().svg()}" }
