@@ -6,6 +6,8 @@ pub fn Point.new(x: F64, y: F64) -> Point { Point { x, y } }
 
 pub fn Point.length(self) -> F64 { @x.hypot(@y) }
 
+pub fn Point.dot(self, other: Point) -> F64 { @x * other.x + @y * other.y }
+
 pub fn Point.degrees(self) -> F64 { @y.atan2(@x).to_degrees() }
 
 pub fn Point.rotated(self, degrees: F64) -> Point {

@@ -1,0 +1,5 @@
+import ./anatomy { Anatomy }
+
+pub type Species = dragon
+
+pub data Creature { species: Species, name: Text, kind: Text, anatomy: Anatomy }

@@ -1,0 +1,30 @@
+// A long neck, two wings and a forked tail.
+import ../anatomy { Anatomy, Joint, Limb }
+import ../creature { Creature }
+import ../point { Point }
+
+const body = Anatomy {
+  joints: [
+    Joint { name: "Hips", limit: 5, rest: Point(0.0, 0.0), girth: 50.0 },
+    Joint { name: "Chest", limit: 5, rest: Point(22.0, -105.0), girth: 42.0 },
+    Joint { name: "Neck", limit: 4, rest: Point(14.0, -200.0), girth: 26.0 },
+    Joint { name: "Nape", limit: 3, rest: Point(10.0, -285.0), girth: 21.0 },
+    Joint { name: "Left elbow", limit: 4, rest: Point(-92.0, -150.0), girth: 11.0 },
+    Joint { name: "Left wrist", limit: 3, rest: Point(-182.0, -205.0), girth: 9.0 },
+    Joint { name: "Right elbow", limit: 4, rest: Point(136.0, -150.0), girth: 11.0 },
+    Joint { name: "Right wrist", limit: 3, rest: Point(226.0, -205.0), girth: 9.0 },
+    Joint { name: "Tail", limit: 4, rest: Point(-98.0, 42.0), girth: 27.0 },
+    Joint { name: "Fork", limit: 5, rest: Point(-192.0, 55.0), girth: 18.0 },
+    Joint { name: "Upper prong", limit: 3, rest: Point(-268.0, 14.0), girth: 11.0 },
+    Joint { name: "Lower prong", limit: 3, rest: Point(-266.0, 100.0), girth: 11.0 },
+  ],
+  limbs: [
+    Limb { part: :neck, joints: [0, 1, 2, 3], tip: Point(34.0, -362.0), swing: -7.0 },
+    Limb { part: :tail, joints: [0, 8, 9, 10], tip: Point(-332.0, -6.0), swing: 9.0 },
+    Limb { part: :tail, joints: [9, 11], tip: Point(-330.0, 122.0), swing: 9.0 },
+    Limb { part: :wing, joints: [1, 4, 5], tip: Point(-320.0, -185.0), swing: 10.0 },
+    Limb { part: :wing, joints: [1, 6, 7], tip: Point(364.0, -185.0), swing: -10.0 },
+  ],
+}
+
+pub const aurelia = Creature { species: :dragon, name: "Aurelia", kind: "dragon", anatomy: body }

@@ -1,0 +1,36 @@
+// Wings hang from a limb of four knots: the chest, the elbow, the wrist and the tip.
+import ./anatomy { PosedLimb }
+import ./outline { polyline }
+import ./point { Point }
+
+// A positive bend lifts a wing, so its trailing edge lies against its swing.
+fn downward(wing: PosedLimb) -> F64 { -wing.swing.sign() }
+
+// Each finger's root and end, from the wing's tip in toward the body.
+fn fingers(wing: PosedLimb) -> List<(Point, Point)> {
+  [chest, elbow, wrist, tip] = wing.knots.map(knot => knot.at) else panic("a wing has four knots")
+  (upper_arm, forearm, hand) = (elbow - chest, wrist - elbow, tip - wrist)
+  down = downward(wing)
+  [
+    (wrist, wrist + hand.rotated(38.0 * down)),
+    (wrist, wrist + (hand + forearm).rotated(88.0 * down).with_length(hand.length())),
+    (elbow, elbow + (forearm + upper_arm).rotated(95.0 * down).with_length(hand.length() * 0.85)),
+    (chest, chest + upper_arm.rotated(100.0 * down) * 0.6),
+  ]
+}
+
+// The skin sags in a scallop between each finger and the next.
+fn membrane(wing: PosedLimb) -> Text {
+  var path = polyline(wing.knots.map(knot => knot.at)), from = wing.tip()
+  for (root, end) in fingers(wing) {
+    path.add("Q{from.toward(end, 0.5).toward(root, 0.3).svg()} {end.svg()}")
+    from = end
+  }
+
+  path + "Z"
+}
+
+pub view LeatherWing(wing: PosedLimb) {
+  <path class="membrane inked" d={membrane(wing)}/>
+  <path class="fingers" d={fingers(wing).map(((root, end)) => polyline([root, end])).join("")}/>
+}
