@@ -1,11 +1,20 @@
 @import "stet/look";
+@import "./styles/layout.css";
 @import "./styles/scenery.css";
 @import "./styles/creatures.css";
+@import "./styles/stage.css";
 
 @palette { color: #b4432f; gray: warm }
 
-.scene { position: relative; isolation: isolate; height: 100dvh; overflow: clip; display: grid; grid-template-rows: auto 1fr }
-
-.stage { container-type: size; display: grid; place-items: center }
-.frame { position: relative; aspect-ratio: var(--aspect); width: min(100cqw, 100cqh * var(--aspect)) }
-.frame > svg { position: absolute; inset: 0; width: 100%; height: 100%; overflow: visible }
+:root {
+  color-scheme: light;
+  --radius: 12px;
+  --font-heading: "Iowan Old Style", "Palatino Linotype", Palatino, Georgia, "DejaVu Serif", serif;
+  --night: #1d1638;
+  --ink: #27172f;
+  --paper: #fdf3dc;
+  --warm: #ffc24b;
+  --cool: #7fdcff;
+  --good: #23794d;
+  --hurt: #d61f3e;
+}

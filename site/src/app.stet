@@ -1,22 +1,24 @@
-import ./body { Body }
-import ./creatures/dragon
-import ./frame { Frame }
+import ./play
 import ./scenery
+import ./stage { Stage }
+import ./words
 
 view Page() {
-  live figure = dragon.aurelia.anatomy.posed([0, 1, -1, -1, 2, 0, 2, 0, 1, 1, 2, -1])
-  live frame = Frame.around([@figure])
-
   <main class="scene">
-    <scenery.Sky dawn={0.3}/>
-    <h1>"The Dragon’s Morning Stretch"</h1>
-    <div class="stage">
-      <div class="frame" style.--aspect={@frame.size().x / @frame.size().y}>
-        <svg viewBox={@frame.view_box()} role="img" aria-label="Aurelia the dragon">
-          <scenery.Crag/>
-          <Body species={:dragon} figure={@figure}/>
-        </svg>
-      </div>
-    </div>
+    <scenery.Sky dawn={if play.is_solved { 1.0 } else { 0.0 }}/>
+    <header><h1>"The Dragon’s Morning Stretch"</h1></header>
+    <Stage/>
+    <div class="caption"><p role="status">{remark()}</p></div>
   </main>
+}
+
+fn remark() -> Text {
+  if play.is_solved { return "{play.level.creature.name} is awake!" }
+  move = play.last_move else return play.level.advice
+  match move.outcome {
+    :refused(marked) => words.refusal(play.anatomy, play.game, move.joint, marked)
+    :straight =>
+      "The {words.joint_name(play.anatomy, move.joint)} is straight, so there’s nothing to crack."
+    :cracked | :taken_back => play.level.advice
+  }
 }

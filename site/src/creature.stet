@@ -1,5 +1,14 @@
 import ./anatomy { Anatomy }
 
-pub type Species = dragon
+pub table Species | noun: Str {
+  hatchling       | "hatchling"
+  dragon          | "dragon"
+}
 
-pub data Creature { species: Species, name: Text, kind: Text, anatomy: Anatomy }
+// `tangle` is the cracks that kink the pose up overnight. A test checks that no shorter way leads
+// back, since its length is the par.
+pub data Stretch { title: Text, advice: Text, pose: List<Int>, tangle: List<Int> }
+
+pub data Creature { species: Species, name: Text, anatomy: Anatomy, stretches: List<Stretch> }
+
+pub fn Creature.full_name(self) -> Text { "{@name} the {@species.noun}" }

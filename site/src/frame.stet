@@ -27,3 +27,8 @@ fn Frame.include(edit self, center: Point, margin: F64) {
 pub fn Frame.size(self) -> Point { @high - @low }
 
 pub fn Frame.view_box(self) -> Text { "{@low.svg()} {@size().svg()}" }
+
+// How far across and down the frame a point is, each from 0 to 1.
+pub fn Frame.share(self, point: Point) -> Point {
+  Point((point.x - @low.x) / @size().x, (point.y - @low.y) / @size().y)
+}

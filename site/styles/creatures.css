@@ -1,5 +1,4 @@
 .creature {
-  --ink: #27172f;
   --horn: #fff0cf;
   stroke-linejoin: round;
   stroke-linecap: round;

@@ -1,6 +1,6 @@
 // A long neck, two wings and a forked tail.
 import ../anatomy { Anatomy, Joint, Limb }
-import ../creature { Creature }
+import ../creature { Creature, Stretch }
 import ../point { Point }
 
 const body = Anatomy {
@@ -27,4 +27,13 @@ const body = Anatomy {
   ],
 }
 
-pub const aurelia = Creature { species: :dragon, name: "Aurelia", kind: "dragon", anatomy: body }
+const stretches: List<Stretch> = [
+  Stretch {
+    title: "Wings Wide",
+    advice: "Twelve joints, but the kinks are far apart. Take them one limb at a time.",
+    pose: [1, 1, -1, -1, 1, 1, 1, 1, 1, 1, 2, -2],
+    tangle: [4, 5, 3, 2, 9, 10],
+  },
+]
+
+pub const aurelia = Creature { species: :dragon, name: "Aurelia", anatomy: body, stretches }

@@ -1,0 +1,45 @@
+// Three joints in a row, on which to learn the rules.
+import ../anatomy { Anatomy, Joint, Limb }
+import ../creature { Creature, Stretch }
+import ../point { Point }
+
+const body = Anatomy {
+  joints: [
+    Joint { name: "Belly", limit: 4, rest: Point(0.0, 0.0), girth: 52.0 },
+    Joint { name: "Neck", limit: 3, rest: Point(16.0, -92.0), girth: 31.0 },
+    Joint { name: "Tail", limit: 3, rest: Point(-102.0, 14.0), girth: 22.0 },
+  ],
+  limbs: [
+    Limb { part: :neck, joints: [0, 1], tip: Point(34.0, -168.0), swing: -14.0 },
+    Limb { part: :tail, joints: [0, 2], tip: Point(-188.0, 8.0), swing: 16.0 },
+  ],
+}
+
+const stretches: List<Stretch> = [
+  Stretch {
+    title: "Chin Up",
+    advice: "Crack Pip’s neck. Its −2 flips to +2, and the belly next to it gets the −2.",
+    pose: [0, 2, 2],
+    tangle: [1],
+  },
+  Stretch {
+    title: "Little Crescent",
+    advice: "Each paper tag is the bend that a joint wants. Crack the minuses, and chase the kink out.",
+    pose: [1, 1, 1],
+    tangle: [0, 1, 2],
+  },
+  Stretch {
+    title: "Tail to the Sky",
+    advice: "A joint’s ring has a notch for each bend that it can take. Past that, the crack is refused.",
+    pose: [-1, 2, 3],
+    tangle: [1, 2, 0, 1],
+  },
+  Stretch {
+    title: "First Bow",
+    advice: "A joint that’s already right may have to go wrong for a while.",
+    pose: [-2, -1, 1],
+    tangle: [1, 0, 2, 0, 1],
+  },
+]
+
+pub const pip = Creature { species: :hatchling, name: "Pip", anatomy: body, stretches }

@@ -1,0 +1,47 @@
+// The buttons that sit on a creature's joints.
+import ./play
+import ./point { Point }
+import ./words { signed }
+
+// `at` is the joint's place as a share of the frame's width and height.
+pub view JointButton(joint: Int, at: Point) {
+  live bend = play.game.pose[joint]
+  live wanted = play.game.puzzle.stretch[joint]
+
+  <button
+    class="joint plain"
+    class.positive={@bend > 0}
+    class.negative={@bend < 0}
+    class.marked={play.marked.has(joint)}
+    style.left="{at.x * 100.0}%"
+    style.top="{at.y * 100.0}%"
+    aria-label={words.joint_label(play.anatomy, play.game, joint)}
+    on.click={play.crack(joint)}
+  >
+    <Gauge bend={@bend} limit={play.anatomy.joints[joint].limit}/>
+    <span class="bend">{signed(@bend)}</span>
+    if @bend == @wanted {
+      <span class="tag matched">"✓"</span>
+    } else {
+      <span class="tag">{signed(@wanted)}</span>
+    }
+  </button>
+}
+
+// A ring with a notch for each unit of the limit, of which the bend fills its share.
+pub view Gauge(bend: Int, limit: Int) {
+  <svg class="gauge" viewBox="-20 -20 40 40" aria-hidden="true">
+    <circle r="19.5"/>
+    for notch in 0..limit {
+      <path class="notch" class.filled={notch < bend.abs()} d={notch_path(notch, limit)}/>
+    }
+  </svg>
+}
+
+fn notch_path(notch: Int, limit: Int) -> Text {
+  span = 360.0 / F64(limit)
+  top = Point(0.0, -16.0)
+  from = top.rotated(span * F64(notch) + 9.0)
+  to = top.rotated(span * F64(notch + 1) - 9.0)
+  "M{from.svg()}A16 16 0 0 1 {to.svg()}"
+}

@@ -1,0 +1,35 @@
+body { background: var(--night) }
+
+.scene {
+  position: relative;
+  isolation: isolate;
+  display: grid;
+  grid-template:
+    "header" auto
+    "stage" minmax(16rem, 1fr)
+    "caption" auto
+    / minmax(0, 1fr);
+  gap: 0 1.5rem;
+  min-height: 100dvh;
+  padding: 1rem 1.5rem 1.25rem;
+  overflow: clip;
+}
+
+.scene > header { grid-area: header; z-index: 1; display: flex; align-items: center; gap: 0.5rem; color: var(--paper) }
+.scene h1 { flex: 1; margin: 0; font-size: 1.5rem; font-weight: 600; font-style: italic; text-shadow: 0 2px 10px #1d163888 }
+
+/* Its height is fixed, so that the creature doesn't jump when the words change. */
+.caption { grid-area: caption; z-index: 1; display: grid; place-items: center; height: 4.75rem }
+
+.caption > * {
+  max-width: 46rem;
+  margin: 0;
+  padding: 0.7rem 1.4rem;
+  border-radius: 1.4rem;
+  background: #1d1638e6;
+  color: var(--paper);
+  font-size: 1.05rem;
+  line-height: 1.35;
+  text-align: center;
+  text-wrap: balance;
+}

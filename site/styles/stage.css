@@ -1,0 +1,65 @@
+.stage { grid-area: stage; container-type: size; display: grid; place-items: center }
+
+/* The frame is the largest box of the drawing's shape that fits, so percentages match the drawing. */
+.frame { position: relative; aspect-ratio: var(--aspect); width: min(100cqw, 100cqh * var(--aspect)) }
+.frame > svg { position: absolute; inset: 0; width: 100%; height: 100%; overflow: visible; pointer-events: none }
+
+.silhouette { filter: brightness(0) invert(1); opacity: 0.2; transition: opacity 0.6s }
+.solved .silhouette { opacity: 0 }
+
+.bone { fill: none; stroke: var(--paper); stroke-width: 4; stroke-linecap: round }
+.bone .edge { stroke: var(--ink); stroke-width: 8; opacity: 0.55 }
+
+.joint {
+  --size: clamp(34px, 8cqmin, 54px);
+  --tone: #ded6ee;
+  position: absolute;
+  display: grid;
+  place-items: center;
+  width: var(--size);
+  height: var(--size);
+  min-height: 0;
+  padding: 0;
+  border-radius: 50%;
+  translate: -50% -50%;
+  color: var(--tone);
+  font-size: calc(var(--size) * 0.37);
+  font-weight: 700;
+  line-height: 1;
+  cursor: pointer;
+  touch-action: manipulation;
+  user-select: none;
+  transition: scale 0.15s;
+}
+
+.joint.positive { --tone: var(--warm) }
+.joint.negative { --tone: var(--cool) }
+.joint:hover, .joint:focus-visible { scale: 1.1; z-index: 1 }
+.joint:focus-visible { outline: 3px solid white; outline-offset: 1px }
+.joint .bend { position: relative }
+
+.gauge { position: absolute; inset: 0; width: 100%; height: 100%; overflow: visible }
+.gauge circle { fill: var(--night); stroke: #fff7; stroke-width: 1 }
+.notch { fill: none; stroke: #fff4; stroke-width: 3.2 }
+.notch.filled { stroke: var(--tone) }
+
+.tag {
+  position: absolute;
+  top: 70%;
+  left: 70%;
+  min-width: 1.6em;
+  padding: 0.22em 0.28em;
+  border: 1px solid var(--ink);
+  border-radius: 0.35em;
+  background: var(--paper);
+  color: var(--ink);
+  font-size: max(11px, 0.74em);
+  text-align: center;
+  white-space: nowrap;
+  rotate: 6deg;
+}
+
+.tag.matched { border-color: white; border-radius: 1em; background: var(--good); color: white; rotate: none }
+
+.joint.marked { --tone: white; z-index: 1; box-shadow: 0 0 0 4px white, 0 0 22px 9px var(--hurt) }
+.joint.marked circle { fill: var(--hurt) }
