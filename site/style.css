@@ -3,6 +3,7 @@
 @import "./styles/scenery.css";
 @import "./styles/creatures.css";
 @import "./styles/stage.css";
+@import "./styles/panel.css";
 
 @palette { color: #b4432f; gray: warm }
 

@@ -1,5 +1,5 @@
-import test_tabs { css, open_tab }
-import ./player { bends, crack, status, tags }
+import test_tabs { css, open_tab, role }
+import ./player { bends, crack, status, tags, tally, title }
 
 with test_tabs
 
@@ -35,6 +35,39 @@ test "a refused crack marks the joint that would break, until the next crack" {
 test "reaching the stretch wakes the creature" {
   tab = open_tab("/")
   crack(tab, "Neck")
-  expect status(tab) == "Pip is awake!"
+  expect status(tab) == "Pip is up in 1 crack! It can’t be done in fewer."
+  expect tab.is_visible(role(:img, "3 of 3 stars")) and tab.is_disabled("Undo")
   expect tab.count(css(".stage .joint")) == 0
+}
+
+test "the card pictures the stretch, and counts the cracks" {
+  tab = open_tab("/")
+  expect title(tab) == "Chin Up" and tab.texts(css(".picture text")) == ["0", "+2", "+2"]
+  expect tally(tab) == "0 1 1/3"
+  crack(tab, "Belly")
+  expect tally(tab) == "0 1 1/3"
+  crack(tab, "Tail")
+  expect tally(tab) == "1 1 0/3"
+}
+
+test "Undo takes back one crack, and Restart takes back them all" {
+  tab = open_tab("/")
+  expect tab.is_disabled("Undo") and tab.is_disabled("Restart")
+  crack(tab, "Tail")
+  crack(tab, "Neck")
+  expect bends(tab) == "+2 +2 −2" and tally(tab) == "2 1 1/3"
+  tab.click("Undo")
+  expect bends(tab) == "+4 −2 −2" and tally(tab) == "1 1 0/3"
+  crack(tab, "Neck")
+  tab.click("Restart")
+  expect bends(tab) == "+2 −2 +2" and tally(tab) == "0 1 1/3"
+}
+
+test "a longer way earns fewer stars, and Next goes on to a fresh stretch" {
+  tab = open_tab("/")
+  for joint in ["Tail", "Neck", "Tail"] { crack(tab, joint) }
+  expect status(tab) == "Pip is up in 3 cracks! It can be done in 1."
+  expect tab.is_visible(role(:img, "2 of 3 stars")) and tab.is_focused("Next")
+  tab.click("Next")
+  expect title(tab) == "Little Crescent" and bends(tab) == "+3 −2 −2" and tally(tab) == "0 3 0/3"
 }

@@ -1,14 +1,14 @@
 // Draws a creature in a pose. Its colors are in styles/creatures.css.
 import ./anatomy { Figure, Knot, PosedLimb }
 import ./creature { Species }
-import ./heads
+import ./heads { Head, Mood }
 import ./outline { Slice, band }
 import ./wings
 
-pub view Body(species: Species, figure: Figure) {
+pub view Body(species: Species, figure: Figure, mood: Mood) {
   live trunks = trunks_of(figure)
 
-  <g class="creature {species.name}">
+  <g class="creature {species.name} {mood.name}">
     for i, limb in figure.limbs key i {
       if limb.part == :wing { <Wing wing={limb}/> }
     }
@@ -19,7 +19,7 @@ pub view Body(species: Species, figure: Figure) {
       if limb.part == :tail { <TailTip tail={limb}/> }
       if limb.part == :neck {
         <g class="head" transform="translate({limb.tip().svg()}) rotate({limb.turn.to_fixed(1)})">
-          <heads.DragonHead/>
+          <Head species={species} mood={mood}/>
         </g>
       }
     }

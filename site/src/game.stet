@@ -23,6 +23,16 @@ pub fn Game.new(puzzle: Puzzle) -> Game {
 
 pub fn Game.is_solved(self) -> Bool { @pose == @puzzle.stretch }
 
+// How many joints have the bend that the stretch asks for.
+pub fn Game.in_place(self) -> Int {
+  var count = 0
+  for joint, bend in @pose {
+    if bend == @puzzle.stretch[joint] { count += 1 }
+  }
+
+  count
+}
+
 // Cracking the joint that was cracked last takes that crack back, and so lowers the count.
 pub fn Game.crack(edit self, joint: Int) -> Outcome {
   require 0 <= joint < @pose.size

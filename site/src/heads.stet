@@ -1,13 +1,49 @@
 // Each head is drawn facing right, with the end of the neck at the origin.
+import ./creature { Species }
 
-pub view DragonHead() {
-  <path class="horn inked" d="M14-34C10-58-6-74-28-80C-16-66-10-50-10-30Z"/>
-  <path class="horn inked" d="M-2-34C-14-56-38-66-62-64C-44-56-32-42-25-20Z"/>
-  <path class="trim inked" d="M-18-10L-60-24Q-48-10-58 1Q-43 4-47 21L-18 14Z"/>
-  <Muzzle/>
+pub type Mood = asleep | drowsy | wincing | awake
+
+pub view Head(species: Species, mood: Mood) {
+  match species {
+    :hatchling => <HatchlingHead mood={mood}/>
+    :dragon => <DragonHead mood={mood}/>
+  }
 }
 
-view Muzzle() {
+view DragonHead(mood: Mood) {
+  <g transform="scale(1.08)">
+    <path class="horn inked" d="M14-34C10-58-6-74-28-80C-16-66-10-50-10-30Z"/>
+    <path class="horn inked" d="M-2-34C-14-56-38-66-62-64C-44-56-32-42-25-20Z"/>
+    <path class="trim inked" d="M-18-10L-60-24Q-48-10-58 1Q-43 4-47 21L-18 14Z"/>
+    <Muzzle mood={mood}/>
+    <Nightcap/>
+  </g>
+}
+
+view HatchlingHead(mood: Mood) {
+  <path class="horn inked" d="M8-48C6-62-2-70-12-72C-10-62-10-54-14-44Z"/>
+  <path class="trim inked" d="M-26-22L-58-30Q-50-17-57-6Q-45-3-47 11L-26 8Z"/>
+  <Flame x={62.0} y={16.0} size={0.5}/>
+  <g class="jaw"><path class="belly inked" d="M-4 10L62 10C62 26 46 32 30 32C16 34 2 34-8 26Z"/></g>
+  <path class="tooth" d="M44 14l4 9l5-10Z"/>
+  <path
+    class="hide inked"
+    d="M-38-6C-40-38-14-54 12-52C34-50 42-34 50-26C66-26 74-14 72 0C70 14 56 16 44 16C34 16 26 18 18 15C6 36-36 32-38-6Z"
+  />
+  <ellipse class="dark" cx="60" cy="-10" rx="3.5" ry="2.6"/>
+  <ellipse class="blush" cx="2" cy="7" rx="11" ry="7"/>
+  <g transform="translate(16 -18) scale(1.25)"><Eye mood={mood}/></g>
+  <g class="cap">
+    <path
+      class="horn inked"
+      d="M-44-24C-52-62-24-84 4-78C20-74 32-62 34-48L20-54L12-41L-2-49L-12-34L-25-40L-31-24L-38-31Z"
+    />
+    <path class="trim" d="M-22-62a6 4 -30 1 0 0.1 0ZM4-68a4 3 0 1 0 0.1 0Z"/>
+  </g>
+}
+
+view Muzzle(mood: Mood) {
+  <Flame x={74.0} y={18.0} size={1.0}/>
   <g class="jaw">
     <path class="belly inked" d="M-4 6L76 6C79 19 66 25 50 26C34 28 10 35-6 26Z"/>
   </g>
@@ -17,12 +53,51 @@ view Muzzle() {
     d="M-30 5C-34-25-10-42 14-38C30-35 36-26 48-23C58-21 62-28 72-26C86-23 90-6 84 4C80 10 70 11 58 11C44 11 32 15 20 11C10 30-26 32-30 5Z"
   />
   <ellipse class="dark" cx="72" cy="-13" rx="4.5" ry="3" transform="rotate(25 72 -13)"/>
-  <ellipse class="blush" cx="6" cy="6" rx="10" ry="6"/>
-  <Eye x={20.0} y={-15.0}/>
+  <ellipse class="blush" cx="4" cy="7" rx="10" ry="6"/>
+  <g transform="translate(20 -15)"><Eye mood={mood}/></g>
 }
 
-view Eye(x: F64, y: F64) {
-  <g transform="translate({x} {y})">
-    <path class="line" d="M-11-1Q0 9 11-1M-8 3l-4 5M0 5v6"/>
+view Eye(mood: Mood) {
+  match mood {
+    :asleep => <path class="line" d="M-11-1Q0 9 11-1M-8 3l-4 5M0 5v6"/>
+    :wincing => <path class="line" d="M-9-8L8 0L-9 8"/>
+    :drowsy => {
+      <path class="tooth" d="M-10-1A10 10 0 0 0 10-1Z"/>
+      <path class="dark" d="M-3-1A5.5 5.5 0 0 0 8-1Z"/>
+      <path class="line" d="M-12-1H12"/>
+    }
+    :awake => {
+      <ellipse class="tooth" rx="10" ry="11"/>
+      <ellipse class="dark" cx="2.5" rx="5.5" ry="7.5"/>
+      <circle fill="white" cx="4.5" cy="-3.5" r="2.4"/>
+    }
+  }
+}
+
+view Nightcap() {
+  <g class="cap">
+    <path
+      class="cloth inked"
+      d="M24-42C14-78-28-92-56-70C-70-58-74-40-72-24C-62-38-52-46-42-46C-40-36-36-28-30-20Z"
+    />
+    <path class="stripes" d="M6-62Q-16-56-36-38M-16-75Q-34-66-42-52M-46-70Q-52-62-52-50"/>
+    <path
+      class="horn inked"
+      d="M26-46C32-42 30-34 24-33C6-36-12-28-26-14C-34-12-38-20-34-26C-18-42 6-50 26-46Z"
+    />
+    <circle class="horn inked" cx="-72" cy="-18" r="9"/>
+  </g>
+}
+
+// It's hidden until the creature wakes.
+view Flame(x: F64, y: F64, size: F64) {
+  <g transform="translate({x} {y}) rotate(8) scale({size})">
+    <g class="flame">
+      <path
+        fill="#ff7a33"
+        d="M-14 0C30-8 50-40 104-38L88-24C112-30 134-20 156-4C136-6 128 0 118 6L140 24C90 44 40 18-14 0Z"
+      />
+      <path fill="#ffe27a" d="M-14 0C24-4 44-20 78-18L68-8C86-8 98-2 108 6C70 22 30 8-14 0Z"/>
+    </g>
   </g>
 }

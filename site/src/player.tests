@@ -8,3 +8,8 @@ pub fn bends(tab: BrowserTab) -> Text { tab.texts(css(".stage .bend")).join(" ")
 pub fn tags(tab: BrowserTab) -> Text { tab.texts(css(".stage .tag")).join(" ") }
 
 pub fn status(tab: BrowserTab) -> Text { tab.texts(css(".caption [role=status]")).join(" ") }
+
+// The cracks so far, the par, and the joints that are in place.
+pub fn tally(tab: BrowserTab) -> Text { tab.texts(css(".tally dd")).join(" ") }
+
+pub fn title(tab: BrowserTab) -> Text { tab.texts(css(".panel h2")).join(" ") }

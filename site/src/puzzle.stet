@@ -35,4 +35,4 @@ pub fn Puzzle.tangled(skeleton: Skeleton, stretch: [Int], tangle: [Int]) -> Puzz
   Puzzle { skeleton, stretch, start, tangle }
 }
 
-pub fn Puzzle.par(self) -> Int { @tangle.size }
+pub fn Puzzle.par(self) -> Size { @tangle.size }

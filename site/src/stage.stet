@@ -16,7 +16,7 @@ pub view Stage() {
   <div class="stage" class.solved={play.is_solved}>
     <div class="frame" style.--aspect={@frame.size().x / @frame.size().y}>
       <svg class="silhouette" viewBox={@frame.view_box()} aria-hidden="true">
-        <Body species={@species} figure={@goal}/>
+        <Body species={@species} figure={@goal} mood={:awake}/>
       </svg>
       <svg
         class="figure"
@@ -25,7 +25,7 @@ pub view Stage() {
         aria-label={play.level.creature.full_name()}
       >
         <scenery.Crag/>
-        <Body species={@species} figure={@figure}/>
+        <Body species={@species} figure={@figure} mood={play.mood}/>
         if not play.is_solved { <Bones places={@figure.joints}/> }
       </svg>
       if not play.is_solved {

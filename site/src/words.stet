@@ -23,3 +23,9 @@ pub fn refusal(anatomy: Anatomy, game: Game, joint: Int, marked: [Int]) -> Text 
 
   "Ouch! That would bend {harms.join(", and ")}."
 }
+
+pub fn praise(name: Str, game: Game) -> Text {
+  (cracks, par) = (game.cracks.size, game.puzzle.par())
+  verdict = if cracks <= par { "It can’t be done in fewer." } else { "It can be done in {par}." }
+  "{name} is up in {cracks.with_noun("crack", "cracks")}! {verdict}"
+}

@@ -5,10 +5,10 @@ body { background: var(--night) }
   isolation: isolate;
   display: grid;
   grid-template:
-    "header" auto
-    "stage" minmax(16rem, 1fr)
-    "caption" auto
-    / minmax(0, 1fr);
+    "header header" auto
+    "stage panel" minmax(16rem, 1fr)
+    "caption panel" auto
+    / minmax(0, 1fr) clamp(17rem, 25vw, 24rem);
   gap: 0 1.5rem;
   min-height: 100dvh;
   padding: 1rem 1.5rem 1.25rem;
@@ -21,9 +21,11 @@ body { background: var(--night) }
 /* Its height is fixed, so that the creature doesn't jump when the words change. */
 .caption { grid-area: caption; z-index: 1; display: grid; place-items: center; height: 4.75rem }
 
-.caption > * {
+.bubble {
+  display: flex;
+  align-items: center;
+  gap: 1rem;
   max-width: 46rem;
-  margin: 0;
   padding: 0.7rem 1.4rem;
   border-radius: 1.4rem;
   background: #1d1638e6;
@@ -33,3 +35,15 @@ body { background: var(--night) }
   text-align: center;
   text-wrap: balance;
 }
+
+.bubble p { margin: 0 }
+.bubble.hurt { background: #8f1730 }
+.bubble.victory { padding-right: 0.8rem; text-align: left }
+.bubble button { flex: none; border-radius: 2rem }
+
+.star-row { display: inline-flex; flex: none; color: #a99c94 }
+.star-row span { display: grid }
+.star-row .earned { color: #c77d08 }
+.star-row .earned svg { fill: var(--warm) }
+.victory .star-row svg { width: 1.7rem; height: 1.7rem }
+.victory .earned { color: var(--warm) }

@@ -1,0 +1,30 @@
+// The words under the creature, which answer the player's last move.
+import icons { Icon }
+import ./play
+import ./stars { StarRow }
+import ./words
+
+pub view Caption() {
+  <div class="caption">
+    <div class="bubble" class.victory={play.is_solved} class.hurt={not play.marked.is_empty()}>
+      if play.is_solved { <StarRow stars={play.stars}/> }
+      <p role="status">{remark()}</p>
+      if play.is_solved {
+        <button class="primary" autofocus on.click={play.go_on()}>
+          "Next" <Icon name={icons.arrow_right}/>
+        </button>
+      }
+    </div>
+  </div>
+}
+
+fn remark() -> Text {
+  if play.is_solved { return words.praise(play.level.creature.name, play.game) }
+  move = play.last_move else return play.level.advice
+  match move.outcome {
+    :refused(marked) => words.refusal(play.anatomy, play.game, move.joint, marked)
+    :straight =>
+      "The {words.joint_name(play.anatomy, move.joint)} is straight, so there’s nothing to crack."
+    :cracked | :taken_back => play.level.advice
+  }
+}

@@ -1,0 +1,53 @@
+// The card that pictures the stretch, with the count of cracks and the buttons.
+import icons { Icon }
+import ./body { Body }
+import ./frame { Frame }
+import ./play
+import ./scenery
+import ./words { signed }
+
+pub view Panel() {
+  <aside class="panel" aria-label="The stretch to reach">
+    <hgroup>
+      <p>{play.level.creature.full_name()}</p>
+      <h2>{play.level.title}</h2>
+    </hgroup>
+    <Picture/>
+    <dl class="tally">
+      <div><dt>"Cracks"</dt><dd>{play.game.cracks.size}</dd></div>
+      <div><dt>"Par"</dt><dd>{play.game.puzzle.par()}</dd></div>
+      <div><dt>"In place"</dt><dd>"{play.game.in_place()}/{play.game.pose.size}"</dd></div>
+    </dl>
+    <div class="controls">
+      <button disabled={not play.can_undo} on.click={play.undo()}>
+        <Icon name={icons.undo_2}/>"Undo"
+      </button>
+      <button disabled={play.game.cracks.is_empty()} on.click={play.restart()}>
+        <Icon name={icons.rotate_ccw}/>"Restart"
+      </button>
+    </div>
+  </aside>
+}
+
+view Picture() {
+  live stretch = play.game.puzzle.stretch
+  live figure = play.anatomy.posed(@stretch)
+  live frame = Frame.around([@figure])
+  live radius = max(@frame.size().x, @frame.size().y) * 0.047
+
+  <svg
+    class="picture"
+    viewBox={@frame.view_box()}
+    role="img"
+    aria-label="A picture of {play.level.title}"
+  >
+    <scenery.Crag/>
+    <Body species={play.level.creature.species} figure={@figure} mood={:awake}/>
+    for joint, place in @figure.joints key joint {
+      <g class="wanted" transform="translate({place.svg()}) scale({@radius / 10.0})">
+        <rect x="-10" y="-8" width="20" height="16" rx="4"/>
+        <text y="4.2">{signed(@stretch[joint])}</text>
+      </g>
+    }
+  </svg>
+}
