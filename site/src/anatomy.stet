@@ -49,7 +49,9 @@ pub fn Anatomy.figure(self, bends: [F64]) -> Figure {
     var knots = List<Knot>(), turn = turns[limb.joints[0]]
     for i, joint in limb.joints {
       knots.push(Knot { at: places[joint], girth: @joints[joint].girth })
-      turn += bends[joint] * limb.swing
+
+      // The limbs on each side of joint 0 share its bend between them.
+      turn += bends[joint] * limb.swing * (if joint == 0 { 0.5 } else { 1.0 })
       if limb.joints.get(i + 1) is some(next) {
         places[next] = places[joint] + (@joints[next].rest - @joints[joint].rest).rotated(turn)
         turns[next] = turn

@@ -4,8 +4,8 @@ import ./point { Point }
 
 pub data Frame { low: Point, high: Point }
 
-// The feet and the top of the perch are always in view.
-const perch = Frame { low: Point(-110.0, -60.0), high: Point(110.0, 130.0) }
+// The top of the perch is always in view, with enough sky that a small creature looks small.
+const perch = Frame { low: Point(-170.0, -270.0), high: Point(170.0, 140.0) }
 
 pub fn Frame.around(figures: [Figure]) -> Frame {
   var frame = perch

@@ -59,7 +59,7 @@ view Muzzle(mood: Mood) {
 
 view Eye(mood: Mood) {
   match mood {
-    :asleep => <path class="line" d="M-11-1Q0 9 11-1M-8 3l-4 5M0 5v6"/>
+    :asleep => <path class="line" d="M-11 0Q0 11 11 0"/>
     :wincing => <path class="line" d="M-9-8L8 0L-9 8"/>
     :drowsy => {
       <path class="tooth" d="M-10-1A10 10 0 0 0 10-1Z"/>

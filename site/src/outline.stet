@@ -13,43 +13,60 @@ pub fn Slice.side(self, share: F64) -> Point { @at + @across * share }
 // The way toward the head, as a unit.
 pub fn Slice.forward(self) -> Point { @across.rotated(-90.0).with_length(1.0) }
 
-// Follows a Catmull-Rom curve, which passes through every knot. They go from tail to head.
+// Follows a curve that passes through every knot. They go from tail to head.
 pub fn slices(knots: [Knot]) -> List<Slice> {
-  last = knots.size - 1
   var line = List<Knot>()
-  for bone in 0..last {
-    around = [knots[max(bone - 1, 0)], knots[bone], knots[bone + 1], knots[min(bone + 2, last)]]
-    for step in 0..slices_per_bone { line.push(blend(around, F64(step) / F64(slices_per_bone))) }
+  for bone in 0..knots.size - 1 {
+    for step in 0..slices_per_bone {
+      line.push(along(knots, bone, F64(step) / F64(slices_per_bone)))
+    }
   }
 
-  line.push(knots[last])
+  line.push(knots[knots.size - 1])
   List.filled_by(line.size, i => {
-    forward = line[min(i + 1, line.size - 1)].at - line[max(i - 1, 0)].at
+    // Looking some way ahead and behind keeps the slices from crossing inside a tight bend.
+    forward = line[min(i + 3, line.size - 1)].at - line[max(i - 3, 0)].at
     Slice { at: line[i].at, across: forward.rotated(90.0).with_length(line[i].girth) }
   })
 }
 
-// The knot that's a share `t` of the way between the middle two of four.
-fn blend(knots: [Knot], t: F64) -> Knot {
-  weights = [
-    ((2.0 - t) * t - 1.0) * t / 2.0,
-    ((3.0 * t - 5.0) * t * t + 2.0) / 2.0,
-    ((4.0 - 3.0 * t) * t + 1.0) * t / 2.0,
-    (t - 1.0) * t * t / 2.0,
-  ]
-  var sum = Knot { at: Point {}, girth: 0.0 }
-  for i, knot in knots {
-    sum = Knot { at: sum.at + knot.at * weights[i], girth: sum.girth + knot.girth * weights[i] }
+// The place that's a share `t` of the way along a bone, on a cubic Bézier curve.
+fn along(knots: [Knot], bone: Int, t: F64) -> Knot {
+  (from, to) = (knots[bone], knots[bone + 1])
+  handle = (to.at - from.at).length() * 0.36
+  leaving = from.at + heading(knots, bone).with_length(handle)
+  arriving = to.at - heading(knots, bone + 1).with_length(handle)
+  u = 1.0 - t
+  Knot {
+    at: from.at * (u * u * u)
+      + leaving * (3.0 * u * u * t)
+      + arriving * (3.0 * u * t * t)
+      + to.at * (t * t * t),
+    girth: from.girth + (to.girth - from.girth) * t * t * (3.0 - 2.0 * t),
   }
+}
 
-  sum
+fn heading(knots: [Knot], i: Int) -> Point {
+  knots[min(i + 1, knots.size - 1)].at - knots[max(i - 1, 0)].at
 }
 
 pub fn polyline(points: [Point]) -> Text { "M" + points.map(point => point.svg()).join("L") }
 
 // A stripe along the body, between two of its sides.
 pub fn band(body: [Slice], from: F64, to: F64) -> Text {
-  polyline(body.map(slice => slice.side(from)) + body.reversed().map(slice => slice.side(to))) + "Z"
+  out = rounded(body.map(slice => slice.side(from)))
+  back = rounded(body.reversed().map(slice => slice.side(to)))
+  "M{out}L{back}Z"
+}
+
+// The rest of a path that begins at the first point, and cuts the corners of the others.
+fn rounded(points: [Point]) -> Text {
+  var path = points[0].svg()
+  for i in 1..points.size - 1 {
+    path.add("Q{points[i].svg()} {points[i].toward(points[i + 1], 0.5).svg()}")
+  }
+
+  "{path}L{points[points.size - 1].svg()}"
 }
 
 // The creases across the belly.
@@ -68,10 +85,8 @@ pub fn plates(body: [Slice]) -> Text {
 pub fn spikes(body: [Slice]) -> Text {
   var path = ""
   for i in 3..body.size - 2 by 3 {
+    if is_pinched(body, i) { continue }
     slice = body[i]
-
-    // There's no room for one where the back is pinched by a tight bend.
-    if (body[i + 2].side(-1.0) - body[i - 1].side(-1.0)).dot(slice.forward()) < 14.0 { continue }
     out = -slice.across.with_length(9.0 + slice.across.length() * 0.35)
     peak = slice.side(-1.0) + out - slice.forward() * 9.0
     bulge = body[i + 1].side(-1.0) + out * 0.8
@@ -87,6 +102,7 @@ pub fn spikes(body: [Slice]) -> Text {
 pub fn scales(body: [Slice]) -> Text {
   var path = ""
   for i in 2..body.size - 1 by 2 {
+    if is_pinched(body, i) { continue }
     slice = body[i]
     middle = if i % 4 == 0 { -0.55 } else { -0.2 }
     sag = slice.side(middle) - slice.forward() * (slice.across.length() * 0.3)
@@ -94,4 +110,10 @@ pub fn scales(body: [Slice]) -> Text {
   }
 
   path
+}
+
+// Whether a tight bend has left no room on the back for a spike or a scale.
+fn is_pinched(body: [Slice], i: Int) -> Bool {
+  back = body[i + 1].side(-1.0) - body[i - 1].side(-1.0)
+  back.dot(body[i].forward()) < (body[i + 1].at - body[i - 1].at).length() * 0.55
 }

@@ -18,7 +18,7 @@
 .creature .horn { fill: var(--horn) }
 .creature .membrane { fill: var(--membrane) }
 .creature .tooth { fill: white; stroke: var(--ink); stroke-width: 2 }
-.creature .blush { fill: #ffb0a8; opacity: 0.55 }
+.creature .blush { fill: #ffa0a0; opacity: 0.8 }
 .creature .markings { fill: none; stroke: var(--ink); stroke-width: 2; opacity: 0.28 }
 .creature .fingers { fill: none; stroke: color-mix(in oklab, var(--hide), var(--ink) 30%); stroke-width: 4 }
 .creature .cloth { fill: #6f8fe8 }
