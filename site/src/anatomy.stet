@@ -38,6 +38,9 @@ pub data PosedLimb { part: Part, knots: List<Knot>, turn: F64, swing: F64 }
 
 pub fn PosedLimb.tip(self) -> Point { @knots[@knots.size - 1].at }
 
+// A positive bend lifts a chin or a wing, so one that turns clockwise is on the left.
+pub fn PosedLimb.faces_left(self) -> Bool { @swing > 0.0 }
+
 pub data Figure { joints: List<Point>, limbs: List<PosedLimb> }
 
 // The bends are fractions while the body swings from one pose to the next.
@@ -46,25 +49,30 @@ pub fn Anatomy.figure(self, bends: [F64]) -> Figure {
   var turns = List.filled(@joints.size, 0.0)
   var limbs = List<PosedLimb>()
   for limb in @limbs {
-    var knots = List<Knot>(), turn = turns[limb.joints[0]]
-    for i, joint in limb.joints {
-      knots.push(Knot { at: places[joint], girth: @joints[joint].girth })
-
-      // The limbs on each side of joint 0 share its bend between them.
-      turn += bends[joint] * limb.swing * (if joint == 0 { 0.5 } else { 1.0 })
-      if limb.joints.get(i + 1) is some(next) {
-        places[next] = places[joint] + (@joints[next].rest - @joints[joint].rest).rotated(turn)
-        turns[next] = turn
-      } else {
-        tip = places[joint] + (limb.tip - @joints[joint].rest).rotated(turn)
-        knots.push(Knot { at: tip, girth: limb.part.tip_girth })
-      }
+    // The branches of a fork turn together, so that they don't cross. Only joint 0 hinges its limbs
+    // against each other.
+    var last = limb.joints[0]
+    var turn = if last == 0 { @turn_at(0, limb, bends) } else { turns[last] }
+    for joint in limb.joints[1..] {
+      places[joint] = places[last] + (@joints[joint].rest - @joints[last].rest).rotated(turn)
+      turn += @turn_at(joint, limb, bends)
+      turns[joint] = turn
+      last = joint
     }
 
+    tip = places[last] + (limb.tip - @joints[last].rest).rotated(turn)
+    var knots = limb.joints.map(joint => Knot { at: places[joint], girth: @joints[joint].girth })
+    knots.push(Knot { at: tip, girth: limb.part.tip_girth })
     limbs.push(PosedLimb { part: limb.part, knots, turn, swing: limb.swing })
   }
 
   Figure { joints: places, limbs }
+}
+
+// A joint from which limbs grow carries more of the body, and so turns half as far.
+fn Anatomy.turn_at(self, joint: Int, limb: Limb, bends: [F64]) -> F64 {
+  is_fork = @limbs.any(other => other.joints[0] == joint)
+  bends[joint] * limb.swing * (if is_fork { 0.5 } else { 1.0 })
 }
 
 pub fn Anatomy.posed(self, pose: [Int]) -> Figure { @figure(pose.map(bend => F64(bend))) }

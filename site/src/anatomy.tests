@@ -1,5 +1,5 @@
 // A neck goes up from the hips, a tail goes left, and a wing goes right from the chest. A unit of
-// bend is a right angle, or half that at the hips, so that the places can be worked out by hand.
+// bend is a right angle, or half that at a fork, so that the places can be worked out by hand.
 const stick = Anatomy {
   joints: [
     Joint { name: "Hips", limit: 2, rest: Point(0.0, 0.0), girth: 9.0 },
@@ -24,10 +24,10 @@ test "the skeleton has a bone between each pair of joints that follow on a limb"
 test "a bend turns all that lies beyond its joint, and nothing else" {
   expect tips([0, 0, 0]) == [(0.0, -40.0), (-50.0, 0.0), (25.0, -10.0)]
   expect tips([0, 0, 1]) == [(0.0, -40.0), (-50.0, 0.0), (20.0, -15.0)]
-  expect tips([0, -1, 0]) == [(-30.0, -10.0), (-50.0, 0.0), (0.0, 15.0)]
+  expect tips([0, -2, 0]) == [(-30.0, -10.0), (-50.0, 0.0), (0.0, -35.0)]
   expect tips([2, 0, 0]) == [(40.0, 0.0), (0.0, 50.0), (10.0, 25.0)]
 }
 
 test "bends along a limb add up" {
-  expect tips([2, 1, 1]) == [(10.0, 30.0), (0.0, 50.0), (30.0, -5.0)]
+  expect tips([2, 2, 1]) == [(10.0, 30.0), (0.0, 50.0), (-10.0, 5.0)]
 }

@@ -2,6 +2,7 @@
 import ./anatomy { Figure, Knot, PosedLimb }
 import ./creature { Species }
 import ./heads { Head, Mood }
+import ./limbs
 import ./outline { Slice, band }
 import ./wings
 
@@ -12,13 +13,13 @@ pub view Body(species: Species, figure: Figure, mood: Mood) {
     for i, limb in figure.limbs key i {
       if limb.part == :wing { <Wing wing={limb}/> }
     }
-    <g transform="translate(44 -2)" class="far"><Leg/></g>
+    <limbs.FarSide species={species}/>
     <Trunks trunks={@trunks}/>
-    <g transform="translate(-14 4)"><Leg/></g>
+    <limbs.NearSide species={species}/>
     for i, limb in figure.limbs key i {
-      if limb.part == :tail { <TailTip tail={limb}/> }
+      if limb.part == :tail { <limbs.TailTip species={species} tail={limb}/> }
       if limb.part == :neck {
-        <g class="head" transform="translate({limb.tip().svg()}) rotate({limb.turn.to_fixed(1)})">
+        <g class="head" transform={head_placement(limb)}>
           <Head species={species} mood={mood}/>
         </g>
       }
@@ -26,13 +27,24 @@ pub view Body(species: Species, figure: Figure, mood: Mood) {
   </g>
 }
 
+fn head_placement(neck: PosedLimb) -> Text {
+  mirror = if neck.faces_left() { " scale(-1 1)" } else { "" }
+  "translate({neck.tip().svg()}) rotate({neck.turn.to_fixed(1)}){mirror}"
+}
+
 // The necks and tails, each from tail to head. The spine is in one piece, and is last so that it
 // covers the roots of the others.
 fn trunks_of(figure: Figure) -> List<List<Slice>> {
   var trunks = List<List<Slice>>()
   for limb in figure.limbs[2..] {
-    if limb.part == :neck { trunks.push(outline.slices(branch_knots(limb))) }
-    if limb.part == :tail { trunks.push(outline.slices(branch_knots(limb).reversed())) }
+    knots = branch_knots(limb)
+    match limb.part {
+      :neck if limb.faces_left() =>
+        trunks.push(outline.slices(knots).map(slice => slice.mirrored()))
+      :neck => trunks.push(outline.slices(knots))
+      :tail => trunks.push(outline.slices(knots.reversed()))
+      :wing => continue
+    }
   }
 
   (neck, tail) = (figure.limbs[0], figure.limbs[1])
@@ -62,20 +74,4 @@ view Trunks(trunks: [List<Slice>]) {
 view Wing(wing: PosedLimb) {
   <wings.LeatherWing wing={wing}/>
   <path class="hide inked" d={band(outline.slices(branch_knots(wing)), -1.0, 1.0)}/>
-}
-
-view TailTip(tail: PosedLimb) {
-  live heading = (tail.tip() - tail.knots[tail.knots.size - 2].at).degrees()
-
-  <g transform="translate({tail.tip().svg()}) rotate({@heading.to_fixed(1)})">
-    <path class="trim inked" d="M-6 0L-14-18Q12-18 34 0Q12 18-14 18Z"/>
-  </g>
-}
-
-view Leg() {
-  <path class="horn inked" d="M30 84q14 0 17 12h-17ZM16 85q14 0 17 12h-17Z"/>
-  <path
-    class="hide inked"
-    d="M-26 0C-40 22-30 44-14 56C-18 66-22 80-20 90Q-19 97-10 97H22C30 88 22 78 6 78C6 70 10 62 18 54C38 36 36 8 20-4"
-  />
 }

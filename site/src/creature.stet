@@ -2,6 +2,8 @@ import ./anatomy { Anatomy }
 
 pub table Species | noun: Str {
   hatchling       | "hatchling"
+  serpent         | "sea serpent"
+  hydra           | "hydra"
   dragon          | "dragon"
 }
 

@@ -6,6 +6,8 @@ pub type Mood = asleep | drowsy | wincing | awake
 pub view Head(species: Species, mood: Mood) {
   match species {
     :hatchling => <HatchlingHead mood={mood}/>
+    :serpent => <SerpentHead mood={mood}/>
+    :hydra => <HydraHead mood={mood}/>
     :dragon => <DragonHead mood={mood}/>
   }
 }
@@ -15,6 +17,25 @@ view DragonHead(mood: Mood) {
     <path class="horn inked" d="M14-34C10-58-6-74-28-80C-16-66-10-50-10-30Z"/>
     <path class="horn inked" d="M-2-34C-14-56-38-66-62-64C-44-56-32-42-25-20Z"/>
     <path class="trim inked" d="M-18-10L-60-24Q-48-10-58 1Q-43 4-47 21L-18 14Z"/>
+    <Muzzle mood={mood}/>
+    <Nightcap/>
+  </g>
+}
+
+view SerpentHead(mood: Mood) {
+  <path
+    class="trim inked"
+    d="M26-30L14-72Q4-58-14-76Q-18-56-44-62Q-38-42-64-36Q-48-22-66-4Q-44-2-48 24L-10 14Z"
+  />
+  <path class="markings" d="M0-20L-14-72M-6-16L-42-60M-10-10L-60-35M-10-4L-62-4"/>
+  <Muzzle mood={mood}/>
+  <Nightcap/>
+}
+
+view HydraHead(mood: Mood) {
+  <g transform="scale(0.86)">
+    <path class="horn inked" d="M56-20C56-36 62-46 72-52C68-40 72-32 76-22Z"/>
+    <path class="trim inked" d="M14-34L-10-66L-14-44L-44-54L-36-30L-60-22L-40-8L-52 12L-20 14Z"/>
     <Muzzle mood={mood}/>
     <Nightcap/>
   </g>

@@ -2,9 +2,16 @@
 import ./creature { Creature, Stretch }
 import ./creatures/dragon
 import ./creatures/hatchling
+import ./creatures/hydra
+import ./creatures/serpent
 import ./puzzle { Puzzle }
 
-pub const creatures: List<Creature> = [hatchling.pip, dragon.aurelia]
+pub const creatures: List<Creature> = [
+  hatchling.pip,
+  serpent.nerissa,
+  hydra.tristan,
+  dragon.aurelia,
+]
 
 pub data Level { creature: Creature, title: Text, advice: Text, puzzle: Puzzle }
 

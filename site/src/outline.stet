@@ -4,14 +4,14 @@ import ./point { Point }
 
 const slices_per_bone = 9
 
-// A cross section of the body. `across` goes from its center to its edge on the belly's side.
-pub data Slice { at: Point, across: Point }
+// A cross section of the body. `across` goes from its center to its edge on the belly's side, and
+// `forward` is one unit toward the head.
+pub data Slice { at: Point, across: Point, forward: Point }
 
 // Where the slice is cut, from -1 at the back to 1 at the belly.
 pub fn Slice.side(self, share: F64) -> Point { @at + @across * share }
 
-// The way toward the head, as a unit.
-pub fn Slice.forward(self) -> Point { @across.rotated(-90.0).with_length(1.0) }
+pub fn Slice.mirrored(self) -> Slice { Slice { ..self, across: -@across } }
 
 // Follows a curve that passes through every knot. They go from tail to head.
 pub fn slices(knots: [Knot]) -> List<Slice> {
@@ -25,8 +25,8 @@ pub fn slices(knots: [Knot]) -> List<Slice> {
   line.push(knots[knots.size - 1])
   List.filled_by(line.size, i => {
     // Looking some way ahead and behind keeps the slices from crossing inside a tight bend.
-    forward = line[min(i + 3, line.size - 1)].at - line[max(i - 3, 0)].at
-    Slice { at: line[i].at, across: forward.rotated(90.0).with_length(line[i].girth) }
+    forward = (line[min(i + 3, line.size - 1)].at - line[max(i - 3, 0)].at).with_length(1.0)
+    Slice { at: line[i].at, across: forward.rotated(90.0) * line[i].girth, forward }
   })
 }
 
@@ -74,7 +74,7 @@ pub fn plates(body: [Slice]) -> Text {
   var path = ""
   for i in 1..body.size by 2 {
     slice = body[i]
-    sag = slice.side(0.6) - slice.forward() * 4.0
+    sag = slice.side(0.6) - slice.forward * 4.0
     path.add("M{slice.side(0.2).svg()}Q{sag.svg()} {slice.side(1.0).svg()}")
   }
 
@@ -88,7 +88,7 @@ pub fn spikes(body: [Slice]) -> Text {
     if is_pinched(body, i) { continue }
     slice = body[i]
     out = -slice.across.with_length(9.0 + slice.across.length() * 0.35)
-    peak = slice.side(-1.0) + out - slice.forward() * 9.0
+    peak = slice.side(-1.0) + out - slice.forward * 9.0
     bulge = body[i + 1].side(-1.0) + out * 0.8
     path.add(
       "M{body[i + 2].side(-0.7).svg()}Q{bulge.svg()} {peak.svg()}L{body[i - 1].side(-0.7).svg()}Z"
@@ -105,7 +105,7 @@ pub fn scales(body: [Slice]) -> Text {
     if is_pinched(body, i) { continue }
     slice = body[i]
     middle = if i % 4 == 0 { -0.55 } else { -0.2 }
-    sag = slice.side(middle) - slice.forward() * (slice.across.length() * 0.3)
+    sag = slice.side(middle) - slice.forward * (slice.across.length() * 0.3)
     path.add("M{slice.side(middle - 0.16).svg()}Q{sag.svg()} {slice.side(middle + 0.16).svg()}")
   }
 
@@ -115,5 +115,5 @@ pub fn scales(body: [Slice]) -> Text {
 // Whether a tight bend has left no room on the back for a spike or a scale.
 fn is_pinched(body: [Slice], i: Int) -> Bool {
   back = body[i + 1].side(-1.0) - body[i - 1].side(-1.0)
-  back.dot(body[i].forward()) < (body[i + 1].at - body[i - 1].at).length() * 0.55
+  back.dot(body[i].forward) < (body[i + 1].at - body[i - 1].at).length() * 0.55
 }

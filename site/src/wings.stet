@@ -3,8 +3,10 @@ import ./anatomy { PosedLimb }
 import ./outline { polyline }
 import ./point { Point }
 
-// A positive bend lifts a wing, so its trailing edge lies against its swing.
-fn downward(wing: PosedLimb) -> F64 { -wing.swing.sign() }
+// The sign of a turn from the wing's bones toward its trailing edge.
+fn downward(wing: PosedLimb) -> F64 {
+  if wing.faces_left() { -1.0 } else { 1.0 }
+}
 
 // Each finger's root and end, from the wing's tip in toward the body.
 fn fingers(wing: PosedLimb) -> List<(Point, Point)> {

@@ -19,20 +19,38 @@ const body = Anatomy {
     Joint { name: "Lower prong", limit: 3, rest: Point(-266.0, 100.0), girth: 11.0 },
   ],
   limbs: [
-    Limb { part: :neck, joints: [0, 1, 2, 3], tip: Point(34.0, -362.0), swing: -7.0 },
-    Limb { part: :tail, joints: [0, 8, 9, 10], tip: Point(-332.0, -6.0), swing: 9.0 },
-    Limb { part: :tail, joints: [9, 11], tip: Point(-330.0, 122.0), swing: 9.0 },
-    Limb { part: :wing, joints: [1, 4, 5], tip: Point(-320.0, -185.0), swing: 10.0 },
-    Limb { part: :wing, joints: [1, 6, 7], tip: Point(364.0, -185.0), swing: -10.0 },
+    Limb { part: :neck, joints: [0, 1, 2, 3], tip: Point(34.0, -362.0), swing: -11.0 },
+    Limb { part: :tail, joints: [0, 8, 9, 10], tip: Point(-332.0, -6.0), swing: 11.0 },
+    Limb { part: :tail, joints: [9, 11], tip: Point(-330.0, 122.0), swing: 11.0 },
+    Limb { part: :wing, joints: [1, 4, 5], tip: Point(-320.0, -185.0), swing: 12.0 },
+    Limb { part: :wing, joints: [1, 6, 7], tip: Point(364.0, -185.0), swing: -12.0 },
   ],
 }
 
 const stretches: List<Stretch> = [
   Stretch {
     title: "Wings Wide",
-    advice: "Twelve joints, but the kinks are far apart. Take them one limb at a time.",
-    pose: [1, 1, -1, -1, 1, 1, 1, 1, 1, 1, 2, -2],
-    tangle: [4, 5, 3, 2, 9, 10],
+    advice: "Twelve joints, and kinks in every limb. Take one limb at a time.",
+    pose: [-1, 1, 1, -1, 1, 1, 1, 1, 1, 1, 2, -2],
+    tangle: [3, 4, 1, 5, 7, 10, 9],
+  },
+  Stretch {
+    title: "Guarding the Hoard",
+    advice: "The tail is a long way from the wings, but strain can travel.",
+    pose: [-1, -1, 1, -2, 1, -2, 1, -2, 1, 2, 1, 1],
+    tangle: [3, 2, 5, 4, 1, 7, 9, 10, 11],
+  },
+  Stretch {
+    title: "Fork to the Sky",
+    advice: "Leave the chest until its four neighbors have room for it.",
+    pose: [1, -2, -1, 2, 2, -2, 2, -2, 2, 1, 1, 2],
+    tangle: [1, 2, 5, 7, 9, 8, 0, 1, 2, 11],
+  },
+  Stretch {
+    title: "The Morning Stretch",
+    advice: "Neck, wings and forked tail. The sun is waiting.",
+    pose: [-1, 1, -1, 3, 2, 1, 2, 1, 1, 2, 1, -2],
+    tangle: [2, 3, 5, 6, 8, 10, 9, 8, 0, 10, 11, 9],
   },
 ]
 

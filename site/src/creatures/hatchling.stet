@@ -10,7 +10,7 @@ const body = Anatomy {
     Joint { name: "Tail", limit: 3, rest: Point(-102.0, 14.0), girth: 22.0 },
   ],
   limbs: [
-    Limb { part: :neck, joints: [0, 1], tip: Point(34.0, -168.0), swing: -14.0 },
+    Limb { part: :neck, joints: [0, 1], tip: Point(34.0, -168.0), swing: -16.0 },
     Limb { part: :tail, joints: [0, 2], tip: Point(-188.0, 8.0), swing: 16.0 },
   ],
 }
