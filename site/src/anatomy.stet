@@ -5,11 +5,14 @@ import ./skeleton { Skeleton }
 // `rest` is where the joint is when every bend is zero, and `girth` is the body's radius there.
 pub data Joint { name: Text, limit: Int, rest: Point, girth: F64 }
 
-// `reach` is how far the drawing goes beyond the limb's tip.
+// A brush is a fox's tail, and a pinion is a wing with feathers. `reach` is how far the drawing
+// goes beyond the limb's tip.
 pub table Part | tip_girth: F64 | reach: F64 {
   neck         | 19.0           | 95.0
-  tail         | 4.0            | 48.0
-  wing         | 2.5            | 40.0
+  tail         | 4.0            | 58.0
+  brush        | 2.0            | 20.0
+  wing         | 2.5            | 30.0
+  pinion       | 5.0            | 105.0
 }
 
 // A chain of joints, whose first is joint 0 or belongs to an earlier limb. Each unit of bend at one

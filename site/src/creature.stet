@@ -3,7 +3,9 @@ import ./anatomy { Anatomy }
 pub table Species | noun: Str {
   hatchling       | "hatchling"
   serpent         | "sea serpent"
+  fox             | "kitsune"
   hydra           | "hydra"
+  firebird        | "firebird"
   dragon          | "dragon"
 }
 

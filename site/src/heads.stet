@@ -7,7 +7,9 @@ pub view Head(species: Species, mood: Mood) {
   match species {
     :hatchling => <HatchlingHead mood={mood}/>
     :serpent => <SerpentHead mood={mood}/>
+    :fox => <FoxHead mood={mood}/>
     :hydra => <HydraHead mood={mood}/>
+    :firebird => <FirebirdHead mood={mood}/>
     :dragon => <DragonHead mood={mood}/>
   }
 }
@@ -39,6 +41,38 @@ view HydraHead(mood: Mood) {
     <Muzzle mood={mood}/>
     <Nightcap/>
   </g>
+}
+
+view FoxHead(mood: Mood) {
+  <path class="shade inked" d="M4-34Q8-66 26-86Q42-58 34-24Z"/>
+  <g class="jaw"><path class="belly inked" d="M0 8L66 6C62 20 40 26 24 28C14 30 4 30-4 24Z"/></g>
+  <path
+    class="hide inked"
+    d="M-34-10C-36-22-34-28-32-32Q-40-62-28-90Q-2-70 6-42C24-42 36-30 44-20Q58-12 78-10C80 4 62 12 44 13Q30 14 20 12C12 30-10 34-24 28L-48 26L-38 14L-54 6Z"
+  />
+  <path
+    class="belly"
+    d="M-34 12Q-6-6 22 2Q50 6 74-2Q62 11 44 11Q30 12 19 9C10 28-10 32-24 26L-43 24Z"
+  />
+  <path class="dark" d="M-23-42Q-28-58-24-74Q-10-62-6-44Z"/>
+  <ellipse class="dark" cx="76" cy="-8" rx="7" ry="6"/>
+  <ellipse class="blush" cx="2" cy="8" rx="9" ry="5"/>
+  <g transform="translate(18 -17) scale(0.9)"><Eye mood={mood}/></g>
+  <g transform="translate(-4 -4)"><Nightcap/></g>
+}
+
+view FirebirdHead(mood: Mood) {
+  <path
+    class="membrane inked"
+    d="M8-28C10-54-4-74-26-84C-22-68-24-60-18-48C-32-60-48-64-66-60C-54-50-48-42-38-34C-50-36-60-30-68-20C-50-20-40-12-26-4Z"
+  />
+  <Flame x={52.0} y={10.0} size={0.8}/>
+  <g class="jaw"><path class="horn inked" d="M14 0L56 4Q42 20 14 16Z"/></g>
+  <path class="hide inked" d="M-22 20C-40-4-28-36 2-36C24-36 34-22 34-8C34 6 26 16 19 24"/>
+  <path class="horn inked" d="M30-20C52-24 70-8 66 16Q52 4 24 4Q32-6 30-20Z"/>
+  <ellipse class="blush" cx="-2" cy="8" rx="8" ry="5"/>
+  <g transform="translate(9 -11) scale(0.9)"><Eye mood={mood}/></g>
+  <g transform="translate(-2 0) scale(0.92)"><Nightcap/></g>
 }
 
 view HatchlingHead(mood: Mood) {

@@ -1,6 +1,8 @@
 // The series of creatures and their stretches, in the order in which they're played.
 import ./creature { Creature, Stretch }
 import ./creatures/dragon
+import ./creatures/firebird
+import ./creatures/fox
 import ./creatures/hatchling
 import ./creatures/hydra
 import ./creatures/serpent
@@ -9,7 +11,9 @@ import ./puzzle { Puzzle }
 pub const creatures: List<Creature> = [
   hatchling.pip,
   serpent.nerissa,
+  fox.momiji,
   hydra.tristan,
+  firebird.cinder,
   dragon.aurelia,
 ]
 

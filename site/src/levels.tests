@@ -18,3 +18,31 @@ test "each skeleton is a tree, whose limbs each grow from a joint that's already
     expect placed.sorted() == List.filled_by(creature.anatomy.joints.size, i => i)
   }
 }
+
+test "no two creatures branch in the same way" {
+  branchings = creatures.map(creature => {
+    skeleton = creature.anatomy.skeleton()
+    List
+      .filled_by(
+        skeleton.size(),
+        joint => skeleton.bones.count(((a, b)) => a == joint or b == joint),
+      )
+      .sorted()
+  })
+
+  expect Set.of(branchings).size == 6
+}
+
+// The advice for these stretches says to crack only the joints whose sign is wrong.
+test "where a picture's bends all have one sign, par is made by cracking only the other" {
+  for level in all {
+    puzzle = level.puzzle
+    sign = puzzle.stretch[0]
+    if not puzzle.stretch.all(bend => bend * sign > 0) { continue }
+    var pose = copy puzzle.start
+    for joint in puzzle.tangle.reversed() {
+      expect pose[joint] * sign < 0
+      pose = puzzle.skeleton.cracked(pose, joint)
+    }
+  }
+}

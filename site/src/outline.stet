@@ -69,6 +69,22 @@ fn rounded(points: [Point]) -> Text {
   "{path}L{points[points.size - 1].svg()}"
 }
 
+// Gives a tail the shape of a fox's, which is thin at the root, swells, and ends in a point.
+pub fn fluffed(tail: [Slice]) -> List<Slice> {
+  List.filled_by(tail.size, i => {
+    t = F64(i) / F64(tail.size - 1)
+    girth = 10.0 * (1.0 - t) + 33.0 * (t * t * 180.0).to_radians().sin()
+    Slice { ..tail[i], across: tail[i].across.with_length(girth) }
+  })
+}
+
+// The end of a tail, from a ragged edge at its first slice.
+pub fn tuft(tail: [Slice]) -> Text {
+  edge = List.filled_by(7, i => tail[i % 2].side(1.0 - F64(i) / 3.0))
+  "M{rounded(tail.map(slice => slice.side(-1.0)))}L{rounded(tail.reversed().map(slice => slice.side(1.0)))}"
+    + "L{edge.map(point => point.svg()).join("L")}Z"
+}
+
 // The creases across the belly.
 pub fn plates(body: [Slice]) -> Text {
   var path = ""

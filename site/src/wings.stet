@@ -1,6 +1,6 @@
 // Wings hang from a limb of four knots: the chest, the elbow, the wrist and the tip.
 import ./anatomy { PosedLimb }
-import ./outline { polyline }
+import ./outline { Slice, polyline }
 import ./point { Point }
 
 // The sign of a turn from the wing's bones toward its trailing edge.
@@ -35,4 +35,26 @@ fn membrane(wing: PosedLimb) -> Text {
 pub view LeatherWing(wing: PosedLimb) {
   <path class="membrane inked" d={membrane(wing)}/>
   <path class="fingers" d={fingers(wing).map(((root, end)) => polyline([root, end])).join("")}/>
+}
+
+// Two rows of feathers, which hang down near the body and fan outward toward the tip.
+pub view FeatheredWing(wing: PosedLimb) {
+  live arm = outline.slices(wing.knots)
+
+  for i in 3..@arm.size by 2 {
+    <path class="membrane inked" d={feather(@arm, i, downward(wing), 1.0)}/>
+  }
+  for i in 3..@arm.size by 2 {
+    <path class="trim inked" d={feather(@arm, i, downward(wing), 0.56)}/>
+  }
+}
+
+fn feather(arm: [Slice], i: Int, down: F64, size: F64) -> Text {
+  along = F64(i) / F64(arm.size - 1)
+  root = arm[i].at
+  shaft =
+    arm[i].forward.rotated(down * (100.0 - 92.0 * along * along)) * (size * (74.0 + 40.0 * along))
+  vane = shaft.rotated(90.0).with_length(30.0)
+  widest = root + shaft * 0.7
+  "M{root.svg()}Q{(widest + vane).svg()} {(root + shaft).svg()}Q{(widest - vane).svg()} {root.svg()}Z"
 }

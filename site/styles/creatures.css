@@ -7,6 +7,8 @@
 .hatchling { --hide: #6cc56a; --belly: #f6f3b0; --trim: #ff9c6b; --membrane: #ffc59a }
 .serpent { --hide: #2fb3b8; --belly: #d8fbef; --trim: #ff8fb5 }
 .hydra { --hide: #9a6be0; --belly: #f3dcff; --trim: #c4ec62 }
+.fox { --hide: #f2872f; --belly: #fff6e6 }
+.firebird { --hide: #e8397a; --belly: #ffe27a; --trim: #ff8a3c; --membrane: #ffc233; --horn: #ffe9a8 }
 .dragon { --hide: #d9503c; --belly: #ffd98c; --trim: #ffb23e; --membrane: #f58a55 }
 
 .creature .inked { stroke: var(--ink); stroke-width: 3.5 }
