@@ -12,7 +12,7 @@ pub table Part | tip_girth: F64 | reach: F64 {
   tail         | 4.0            | 58.0
   brush        | 2.0            | 20.0
   wing         | 2.5            | 30.0
-  pinion       | 5.0            | 105.0
+  pinion       | 5.0            | 115.0
 }
 
 // A chain of joints, whose first is joint 0 or belongs to an earlier limb. Each unit of bend at one

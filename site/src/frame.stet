@@ -32,3 +32,12 @@ pub fn Frame.view_box(self) -> Text { "{@low.svg()} {@size().svg()}" }
 pub fn Frame.share(self, point: Point) -> Point {
   Point((point.x - @low.x) / @size().x, (point.y - @low.y) / @size().y)
 }
+
+// It gets there exactly once it's close.
+pub fn Frame.eased_toward(self, goal: Frame, share: F64) -> Frame {
+  if (goal.low - @low).length() + (goal.high - @high).length() < 0.5 { return goal }
+  Frame { low: @low.toward(goal.low, share), high: @high.toward(goal.high, share) }
+}
+
+// The sizes of a joint's button and of the frame go together, so this much room keeps two apart.
+pub fn Frame.button_room(self) -> F64 { max(@size().x, @size().y) * 0.1 }

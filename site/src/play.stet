@@ -1,4 +1,5 @@
 // The round that's being played.
+import ./animation { Animation }
 import ./game { Game, Outcome }
 import ./heads { Mood }
 import ./levels
@@ -11,6 +12,7 @@ var position = 0
 pub live level = levels.all[@position]
 pub var game = Game(levels.all[0].puzzle)
 pub var last_move: Move? = none
+pub var shown = Animation.resting(@level.creature.anatomy, @game)
 
 pub live anatomy = @level.creature.anatomy
 pub live is_solved = @game.is_solved()
@@ -35,7 +37,13 @@ pub live marked: List<Int> = if @last_move?.outcome is some(:refused(joints)) { 
 
 pub fn crack(joint: Int) {
   if @is_solved { return }
-  @last_move = Move { joint, outcome: @game.crack(joint) }
+  outcome = @game.crack(joint)
+  @last_move = Move { joint, outcome }
+  match outcome {
+    :cracked | :taken_back => swing_from(joint)
+    :refused(joints) => @shown.flinch(joints, @game.puzzle.skeleton.cracked(@game.pose, joint))
+    :straight => {}
+  }
 }
 
 pub fn undo() {
@@ -43,11 +51,37 @@ pub fn undo() {
 }
 
 pub fn restart() {
-  @game = Game(@level.puzzle)
-  @last_move = none
+  reset()
+  swing_from(0)
 }
 
 pub fn go_on() {
   @position = (@position + 1) % levels.all.size
-  restart()
+  reset()
+  @shown = Animation.resting(@anatomy, @game)
+}
+
+fn reset() {
+  @game = Game(@level.puzzle)
+  @last_move = none
+}
+
+fn swing_from(joint: Int) { @shown.ripple(@anatomy, @game, joint) }
+
+task animate {
+  run while not @shown.is_still()
+
+  if Window.matches_media("(prefers-reduced-motion: reduce)") {
+    @shown = Animation.resting(@anatomy, @game)
+    return
+  }
+
+  var last_frame = await Window.next_frame()
+  loop {
+    now = await Window.next_frame()
+
+    // A hidden tab gets no frames, so a long gap counts as a short one.
+    _ = @shown.advance(min(now - last_frame, 50.0) / 1000.0)
+    last_frame = now
+  }
 }

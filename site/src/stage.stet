@@ -1,17 +1,19 @@
 // The creature on its crag, with a button on each joint.
 import ./body { Body }
-import ./frame { Frame }
 import ./joints { JointButton }
 import ./outline { polyline }
 import ./play
-import ./point { Point }
+import ./point { Point, spread }
 import ./scenery
 
 pub view Stage() {
   live species = play.level.creature.species
-  live figure = play.anatomy.posed(play.game.pose)
+  live figure = play.anatomy.figure(play.shown.body.bends())
   live goal = play.anatomy.posed(play.game.puzzle.stretch)
-  live frame = Frame.around([@figure, @goal])
+  live frame = play.shown.camera
+
+  // Where limbs cross, the buttons step aside so that each can still be read and pressed.
+  live places = spread(@figure.joints, @frame.button_room())
 
   <div class="stage" class.solved={play.is_solved}>
     <div class="frame" style.--aspect={@frame.size().x / @frame.size().y}>
@@ -26,10 +28,14 @@ pub view Stage() {
       >
         <scenery.Crag/>
         <Body species={@species} figure={@figure} mood={play.mood}/>
-        if not play.is_solved { <Bones places={@figure.joints}/> }
+        if play.mood == :asleep { <Snore at={@figure.limbs[0].tip()}/> }
+        if not play.is_solved { <Bones places={@places}/> }
+        for burst in play.shown.bursts {
+          <Burst at={@places[burst.joint]} is_loud={burst.is_loud}/>
+        }
       </svg>
       if not play.is_solved {
-        for joint, place in @figure.joints key joint {
+        for joint, place in @places key joint {
           <JointButton joint={joint} at={@frame.share(place)}/>
         }
       }
@@ -44,4 +50,19 @@ view Bones(places: [Point]) {
       <path d={polyline([places[from], places[to]])}/>
     </g>
   }
+}
+
+view Burst(at: Point, is_loud: Bool) {
+  <g transform="translate({at.svg()}) scale({if is_loud { 1.5 } else { 1.0 }})">
+    <path
+      class="burst"
+      d="M0-34v-16M24-24l11-11M34 0h16M24 24l11 11M0 34v16M-24 24l-11 11M-34 0h-16M-24-24l-11-11"
+    />
+  </g>
+}
+
+view Snore(at: Point) {
+  <g class="snore" transform="translate({(at + Point(74.0, -52.0)).svg()})">
+    for letter in 0..3 { <path d="M0 0h14l-14 16h14"/> }
+  </g>
 }

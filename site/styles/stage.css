@@ -63,3 +63,18 @@
 
 .joint.marked { --tone: white; z-index: 1; box-shadow: 0 0 0 4px white, 0 0 22px 9px var(--hurt) }
 .joint.marked circle { fill: var(--hurt) }
+.joint.marked .gauge, .joint.marked .bend { animation: shudder 0.4s }
+
+.burst { fill: none; stroke: #fff6c9; stroke-width: 5; stroke-linecap: round; animation: burst 0.45s ease-out both }
+
+.snore path { fill: none; stroke: var(--paper); stroke-width: 3.5; stroke-linecap: round; stroke-linejoin: round; animation: snore 3.6s linear infinite }
+.snore path:nth-child(2) { animation-delay: -1.2s }
+.snore path:nth-child(3) { animation-delay: -2.4s }
+
+@keyframes shudder { 20%, 60% { translate: -4px } 40%, 80% { translate: 4px } }
+@keyframes burst { from { scale: 0.55 } 50% { opacity: 1 } to { scale: 1.35; opacity: 0 } }
+@keyframes snore { from { scale: 0.5; opacity: 0 } 25%, 65% { opacity: 0.9 } to { scale: 1.5; translate: 46px -56px; opacity: 0 } }
+
+@media (prefers-reduced-motion: reduce) {
+  .scene * { animation: none !important }
+}

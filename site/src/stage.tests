@@ -1,0 +1,47 @@
+import test_tabs { BrowserTab, css, open_tab, wait }
+import ./player { crack }
+
+with test_tabs
+
+fn head(tab: BrowserTab, drawing: Str) -> Text {
+  tab.attribute(css("{drawing} .head"), "transform") else panic("the head has no place")
+}
+
+test "the body swings with a ripple of pops, and ends in the pictured pose" {
+  tab = open_tab("/")
+  start = head(tab, ".figure")
+  expect start != head(tab, ".picture") and tab.count(css(".snore")) == 1
+  crack(tab, "Neck")
+  wait(300ms)
+  expect tab.count(css(".burst")) == 3
+  expect head(tab, ".figure") != start and head(tab, ".figure") != head(tab, ".picture")
+  wait(3s)
+  expect tab.count(css(".burst")) == 0 and tab.count(css(".snore")) == 0
+
+  // The neck's bend of 2 turns Pip's head back by 32 degrees, about the joint at (16, -92).
+  for drawing in [".figure", ".picture", ".silhouette"] {
+    expect head(tab, drawing) == "translate(-9.0 -166.0) rotate(-32.0)"
+  }
+}
+
+test "a second crack in the middle of the swing, or a refused one, leaves the body where it was" {
+  tab = open_tab("/")
+  start = head(tab, ".figure")
+  crack(tab, "Tail")
+  wait(120ms)
+  crack(tab, "Tail")
+  crack(tab, "Belly")
+  expect tab.count(css(".figure .wincing")) == 1
+  wait(3s)
+  expect head(tab, ".figure") == start
+}
+
+test "going on in the middle of the swing shows the next stretch at rest" {
+  tab = open_tab("/")
+  crack(tab, "Neck")
+  wait(100ms)
+  tab.click("Next")
+  next = head(tab, ".figure")
+  wait(3s)
+  expect head(tab, ".figure") == next and tab.count(css(".burst")) == 0
+}
