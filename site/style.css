@@ -4,6 +4,7 @@
 @import "./styles/creatures.css";
 @import "./styles/stage.css";
 @import "./styles/panel.css";
+@import "./styles/dialogs.css";
 
 @palette { color: #b4432f; gray: warm }
 
@@ -14,6 +15,7 @@
   --night: #1d1638;
   --ink: #27172f;
   --paper: #fdf3dc;
+  --faded: #7d5a48;
   --warm: #ffc24b;
   --cool: #7fdcff;
   --good: #23794d;

@@ -1,15 +1,35 @@
+import icons { Icon }
 import ./caption { Caption }
+import ./gallery { Gallery }
+import ./levels
 import ./panel { Panel }
 import ./play
 import ./scenery
 import ./stage { Stage }
 
+type Overlay = creatures
+
+var overlay: Overlay? = none
+
+// After the last stretch, there's the whole gallery to look at.
+fn go_on() {
+  if levels.after(play.level) is some(next) { play.open(next) } else { @overlay = :creatures }
+}
+
 view Page() {
   <main class="scene">
     <scenery.Sky dawn={play.dawn}/>
-    <header><h1>"The Dragon’s Morning Stretch"</h1></header>
+    <header>
+      <h1>"The Dragon’s Morning Stretch"</h1>
+      <button aria-label="Creatures" on.click={@overlay = :creatures}>
+        <span class="wide-only">"Creatures"</span>
+        <Icon name={icons.star}/>
+        <span class="total">"{gallery.stars_earned}/{gallery.stars_possible}"</span>
+      </button>
+    </header>
     <Stage/>
-    <Caption/>
+    <Caption on.next={go_on()}/>
     <Panel/>
+    if @overlay == :creatures { <Gallery on.close={@overlay = none}/> }
   </main>
 }

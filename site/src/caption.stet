@@ -4,13 +4,13 @@ import ./play
 import ./stars { StarRow }
 import ./words
 
-pub view Caption() {
+pub view Caption(on.next) {
   <div class="caption">
     <div class="bubble" class.victory={play.is_solved} class.hurt={not play.marked.is_empty()}>
       if play.is_solved { <StarRow stars={play.stars}/> }
       <p role="status">{remark()}</p>
       if play.is_solved {
-        <button class="primary" autofocus on.click={play.go_on()}>
+        <button class="primary" autofocus on.click={on.next()}>
           "Next" <Icon name={icons.arrow_right}/>
         </button>
       }

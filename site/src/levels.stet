@@ -1,5 +1,5 @@
 // The series of creatures and their stretches, in the order in which they're played.
-import ./creature { Creature, Stretch }
+import ./creature { Creature }
 import ./creatures/dragon
 import ./creatures/firebird
 import ./creatures/fox
@@ -17,14 +17,30 @@ pub const creatures: List<Creature> = [
   dragon.aurelia,
 ]
 
-pub data Level { creature: Creature, title: Text, advice: Text, puzzle: Puzzle }
+// `number` counts a creature's stretches from 1.
+pub data Level { creature: Creature, number: Int, title: Text, advice: Text, puzzle: Puzzle }
+
+pub fn Level.id(self) -> Text { "{@creature.species.name}-{@number}" }
 
 // This is worked out by the build, which fails if any stretch is out of reach.
-pub const all: List<Level> =
-  creatures.flat_map(creature => creature.stretches.map(stretch => level_for(creature, stretch)))
+pub const all: List<Level> = creatures.flat_map(levels_of)
 
-fn level_for(creature: Creature, stretch: Stretch) -> Level {
-  puzzle = Puzzle.tangled(creature.anatomy.skeleton(), stretch.pose, stretch.tangle)
-    else panic("the tangle of {stretch.title} breaks a limit")
-  Level { creature, title: stretch.title, advice: stretch.advice, puzzle }
+fn levels_of(creature: Creature) -> List<Level> {
+  List.filled_by(creature.stretches.size, i => {
+    stretch = creature.stretches[i]
+    puzzle = Puzzle.tangled(creature.anatomy.skeleton(), stretch.pose, stretch.tangle)
+      else panic("the tangle of {stretch.title} breaks a limit")
+    Level { creature, number: i + 1, title: stretch.title, advice: stretch.advice, puzzle }
+  })
+}
+
+pub fn of(creature: Creature) -> List<Level> {
+  all.filter(level => level.creature.species == creature.species)
+}
+
+pub fn with_id(id: Str) -> Level? { all.first_where(level => level.id() == id) }
+
+pub fn after(level: Level) -> Level? {
+  position = try all.find_where(other => other.id() == level.id())
+  all.get(position + 1)
 }

@@ -2,15 +2,15 @@
 import ./animation { Animation }
 import ./game { Game, Outcome }
 import ./heads { Mood }
-import ./levels
+import ./levels { Level }
+import ./saved
 import ./score
 
 // What the player last did, which the page answers until they do something else.
 pub data Move { joint: Int, outcome: Outcome }
 
-var position = 0
-pub live level = levels.all[@position]
-pub var game = Game(levels.all[0].puzzle)
+pub var level = levels.with_id(saved.player.last_opened) else levels.all[0]
+pub var game = Game(@level.puzzle)
 pub var last_move: Move? = none
 pub var shown = Animation.resting(@level.creature.anatomy, @game)
 
@@ -44,6 +44,8 @@ pub fn crack(joint: Int) {
     :refused(joints) => @shown.flinch(joints, @game.puzzle.skeleton.cracked(@game.pose, joint))
     :straight => {}
   }
+
+  if @is_solved { saved.record(@level.id(), @stars) }
 }
 
 pub fn undo() {
@@ -55,8 +57,9 @@ pub fn restart() {
   swing_from(0)
 }
 
-pub fn go_on() {
-  @position = (@position + 1) % levels.all.size
+pub fn open(chosen: Level) {
+  @level = chosen
+  saved.note_opened(chosen.id())
   reset()
   @shown = Animation.resting(@anatomy, @game)
 }

@@ -17,6 +17,9 @@ body { background: var(--night) }
 
 .scene > header { grid-area: header; z-index: 1; display: flex; align-items: center; gap: 0.5rem; color: var(--paper) }
 .scene h1 { flex: 1; margin: 0; font-size: 1.5rem; font-weight: 600; font-style: italic; text-shadow: 0 2px 10px #1d163888 }
+.scene > header button { border: 1px solid #fff3; border-radius: 2rem; background: #1d163880; color: var(--paper); box-shadow: none }
+.scene > header button:hover { background: var(--night) }
+.scene > header button:has(.total) svg { fill: var(--warm); color: var(--warm) }
 
 /* Its height is fixed, so that the creature doesn't jump when the words change. */
 .caption { grid-area: caption; z-index: 1; display: grid; place-items: center; height: 4.75rem }

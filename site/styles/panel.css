@@ -12,8 +12,8 @@
 }
 
 .panel hgroup { display: grid; gap: 0.1rem; margin: 0; text-align: center }
-.panel hgroup p { margin: 0; color: #7d5a48; font-size: 0.78rem; font-weight: 600; letter-spacing: 0.08em; text-transform: uppercase }
-.panel h2 { margin: 0; font-size: 1.45rem; line-height: 1.2 }
+.panel hgroup p { margin: 0; color: var(--faded); font-size: 0.78rem; font-weight: 600; letter-spacing: 0.08em; text-transform: uppercase }
+.panel h2 { margin: 0; font-family: var(--font-heading); font-size: 1.45rem; line-height: 1.2 }
 
 .picture {
   width: 100%;
@@ -30,7 +30,7 @@
 .tally { display: flex; margin: 0; text-align: center }
 .tally div { flex: 1; display: flex; flex-direction: column-reverse }
 .tally div + div { border-left: 1px solid #27172f22 }
-.tally dt { color: #7d5a48; font-size: 0.8rem; font-weight: 400; white-space: nowrap }
+.tally dt { color: var(--faded); font-size: 0.8rem; font-weight: 400; white-space: nowrap }
 .tally dd { margin: 0; font-size: 1.5rem; font-weight: 700; line-height: 1.15; font-variant-numeric: tabular-nums }
 
 .controls { display: flex; gap: 0.4rem }

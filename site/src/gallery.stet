@@ -1,0 +1,85 @@
+// All the creatures, from which to choose a stretch.
+import icons { Icon }
+import widgets/dialog
+import ./body { Body }
+import ./creature { Creature }
+import ./frame { Frame }
+import ./levels { Level }
+import ./play
+import ./saved
+import ./scenery
+import ./stars { StarRow }
+
+pub live stars_earned = levels.all.sum(level => Int(saved.player.stars(level.id())))
+pub const stars_possible = levels.all.size * 3
+
+fn is_awake(creature: Creature) -> Bool {
+  levels.of(creature).all(level => saved.player.stars(level.id()) > 0)
+}
+
+pub view Gallery(on.close) {
+  live sleepers = levels.creatures.count(creature => not is_awake(creature))
+
+  <dialog.Dialog class="gallery" aria-label="Creatures" on.close={on.close()}>
+    <header>
+      <hgroup>
+        <h2>
+          if @sleepers == 0 { "Everyone is up. Good morning!" } else { "Who’s still asleep?" }
+        </h2>
+        <p>
+          "{@stars_earned} of {stars_possible} stars. Finish all four stretches to get a creature up."
+        </p>
+      </hgroup>
+      <button class="icon ghost" aria-label="Close" on.click={on.close()}>
+        <Icon name={icons.x}/>
+      </button>
+    </header>
+    <div class="dens">
+      for creature in levels.creatures key creature.species {
+        <Den
+          creature={creature}
+          on.choose={
+            play.open(value)
+            on.close()
+          }
+        />
+      }
+    </div>
+  </dialog.Dialog>
+}
+
+view Den(creature: Creature, on.choose: Level) {
+  <section class="den" class.up={is_awake(creature)} aria-label={creature.full_name()}>
+    <Portrait creature={creature}/>
+    <div class="choices">
+      <h3>{creature.name} <small>" {creature.anatomy.joints.size} joints"</small></h3>
+      for level in levels.of(creature) key level.number {
+        is_current = level.id() == play.level.id()
+        <button
+          class="ghost"
+          aria-current={is_current}
+          autofocus={is_current}
+          on.click={on.choose(level)}
+        >
+          <span class="title">{level.title}</span>
+          <StarRow stars={saved.player.stars(level.id())}/>
+        </button>
+      }
+    </div>
+  </section>
+}
+
+view Portrait(creature: Creature) {
+  live puzzle = levels.of(creature)[0].puzzle
+  live figure =
+    creature.anatomy.posed(if is_awake(creature) { @puzzle.stretch } else { @puzzle.start })
+
+  <svg class="portrait" viewBox={Frame.around([@figure]).view_box()} aria-hidden="true">
+    <scenery.Crag/>
+    <Body
+      species={creature.species}
+      figure={@figure}
+      mood={if is_awake(creature) { :awake } else { :asleep }}
+    />
+  </svg>
+}

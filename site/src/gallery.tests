@@ -1,0 +1,86 @@
+import test_tabs { BrowserTab, css, open_tab, role }
+import ./player { bends, choose, crack, tally, title }
+
+with test_tabs
+
+fn total(tab: BrowserTab) -> Text { tab.texts(css(".total")).join(" ") }
+
+test "any stretch can be chosen, and a reload comes back to it" {
+  tab = open_tab("/")
+  crack(tab, "Tail")
+  choose(tab, "Rising Wave")
+  expect tab.count(css("dialog")) == 0
+  expect bends(tab) == "+4 −3 +2 −2 +3 +3" and tally(tab) == "0 4 0/6"
+  expect tab.is_visible("Nerissa the sea serpent · 1 of 4")
+  tab.reload()
+  expect title(tab) == "Rising Wave"
+}
+
+test "closing the gallery leaves the round as it was" {
+  tab = open_tab("/")
+  crack(tab, "Tail")
+  tab.click("Creatures")
+  expect tab.texts(css("[aria-current=true]")) == ["Chin Up"]
+  tab.press("escape")
+  expect tab.count(css("dialog")) == 0 and bends(tab) == "+4 −2 −2"
+}
+
+test "the best stars are kept, and a worse try doesn't lower them" {
+  tab = open_tab("/")
+  expect total(tab) == "0/72"
+  for route in ["Tail Neck Tail", "Neck", "Tail Neck Tail"] {
+    for joint in route.split(' ') { crack(tab, joint) }
+    tab.click("Restart")
+    tab.reload()
+  }
+
+  expect total(tab) == "3/72"
+  tab.click("Creatures")
+  expect tab.count(css(".den .earned")) == 3
+  expect tab.count(css("[aria-current=true] .earned")) == 3 and tab.count(css(".den.up")) == 0
+}
+
+test "two tabs add to the same stars" {
+  (first, second) = (open_tab("/"), open_tab("/"))
+  choose(second, "Little Crescent")
+  crack(first, "Neck")
+  for joint in ["Tail", "Neck", "Belly"] { crack(second, joint) }
+  expect total(first) == "6/72" and total(second) == "6/72"
+  expect title(first) == "Chin Up"
+}
+
+test "progress that can't be read, or names no stretch, starts from the beginning" {
+  tab = open_tab("/")
+  tab.store(
+    :local,
+    "progress",
+    each(`{"best":{"hatchling-1":9}}`, `{"best":{"yeti-1":3},"last_opened":"yeti-1"}`, "?"),
+  )
+  tab.reload()
+  expect title(tab) == "Chin Up" and total(tab) == "0/72"
+}
+
+test "the game goes on when nothing can be saved" {
+  tab = open_tab("/")
+  tab.set_storage_full(true)
+  crack(tab, "Neck")
+  tab.click("Next")
+  expect title(tab) == "Little Crescent"
+}
+
+test "the whole series can be played at par, and ends with everyone up" {
+  set_time_limit(120s)
+  tab = open_tab("/")
+  for level in levels.all {
+    expect title(tab) == level.title
+    for joint in level.puzzle.tangle.reversed() {
+      crack(tab, level.creature.anatomy.joints[joint].name)
+    }
+
+    expect tab.is_visible(role(:img, "3 of 3 stars"))
+    tab.click("Next")
+  }
+
+  expect tab.is_visible("Everyone is up. Good morning!")
+  expect total(tab) == "72/72" and tab.count(css(".den.up .awake")) == 6
+}

@@ -1,0 +1,18 @@
+// What the browser remembers about a player. Stretches are known by their ids.
+import json { Json }
+import ./score { Stars }
+
+pub data Progress { best: Map<Text, Stars> = Map(), last_opened: Text = "" }
+pub Progress is Json
+
+pub fn Progress.stars(self, id: Str) -> Stars { @best.get(id) else 0 }
+
+pub fn Progress.record(edit self, id: Str, stars: Stars) {
+  claim @stars(id) == max((old self).stars(id), stars)
+
+  // Playing again never costs a star, here or anywhere else.
+  claim every other: Text { @stars(other) >= (old self).stars(other) }
+  claim every other: Text { other == id or @stars(other) == (old self).stars(other) }
+
+  @best[id] = max(@stars(id), stars)
+}

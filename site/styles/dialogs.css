@@ -1,0 +1,18 @@
+.scene dialog { padding: 1.25rem 1.5rem 1.5rem; border: 0; background: var(--paper); color: var(--ink) }
+.scene dialog::backdrop { background: #1d1638b3 }
+.scene dialog > header { display: flex; align-items: start; justify-content: space-between; gap: 1rem; margin: 0 0 1rem }
+.scene dialog h2 { margin: 0; font-family: var(--font-heading); font-size: 1.5rem }
+.scene dialog hgroup p { margin: 0.2rem 0 0; color: var(--faded) }
+
+.scene .gallery { width: min(74rem, 100vw - 1.5rem); max-width: none }
+.dens { display: grid; grid-template-columns: repeat(auto-fit, minmax(min(21rem, 100%), 1fr)); gap: 0.9rem }
+
+.den { display: grid; grid-template-columns: 2fr 3fr; margin: 0; padding: 0; overflow: hidden; border: 1px solid #27172f1f; border-radius: 0.8rem; background: #fffaf0 }
+.portrait { width: 100%; height: 100%; padding: 0.3rem 0.3rem 0; background: linear-gradient(#191a45, #43357a 60%, #b85f82) }
+.up .portrait { background: linear-gradient(#7fa6d8, #ffd9a3 70%, #fff0bd) }
+
+.choices { display: grid; align-content: start; gap: 0.1rem; min-width: 0; padding: 0.7rem 0.45rem }
+.choices h3 { margin: 0 0.5rem 0.3rem; font-family: var(--font-heading); font-size: 1.15rem }
+.choices h3 small { color: var(--faded); font-family: var(--font-sans); font-size: 0.8rem; font-weight: 400 }
+.choices button { justify-content: space-between; gap: 0.4rem; min-height: 2.4rem; padding-inline: 0.5rem; color: var(--ink); text-align: left; white-space: normal; line-height: 1.15 }
+.choices button[aria-current=true] { background: #ffdf9e }
