@@ -1,5 +1,5 @@
 import test_tabs { css, open_tab, role }
-import ./player { bends, crack, status, tags, tally, title }
+import ./player { bends, choose, crack, status, tags, tally, title }
 
 with test_tabs
 
@@ -70,4 +70,32 @@ test "a longer way earns fewer stars, and Next goes on to a fresh stretch" {
   expect tab.is_visible(role(:img, "2 of 3 stars")) and tab.is_focused("Next")
   tab.click("Next")
   expect title(tab) == "Little Crescent" and bends(tab) == "+3 −2 −2" and tally(tab) == "0 3 0/3"
+}
+
+test "a hint points at a joint until the pose changes, and costs the third star" {
+  tab = open_tab("/")
+  crack(tab, "Belly")
+  tab.click("Hint")
+  expect status(tab) == "Crack the neck. The stretch is 1 crack away."
+  expect tab.count(css(".hinted[aria-label^=Neck]")) == 1 and tab.count(css(".marked")) == 0
+  crack(tab, "Tail")
+  expect tab.count(css(".hinted")) == 0
+  tab.click("Undo")
+  crack(tab, "Neck")
+  expect status(tab) == "Pip is up in 1 crack! Do it with no hint for the third star."
+  expect tab.is_visible(role(:img, "2 of 3 stars")) and tab.is_disabled("Hint")
+  tab.click("Restart")
+  crack(tab, "Neck")
+  expect tab.is_visible(role(:img, "3 of 3 stars"))
+}
+
+test "the hardest stretch can be finished by hints alone" {
+  tab = open_tab("/")
+  choose(tab, "The Morning Stretch")
+  for _ in 0..12 {
+    tab.click("Hint")
+    tab.click(css(".hinted"))
+  }
+
+  expect tally(tab) == "12 12 12/12"
 }

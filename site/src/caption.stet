@@ -19,7 +19,11 @@ pub view Caption(on.next) {
 }
 
 fn remark() -> Text {
-  if play.is_solved { return words.praise(play.level.creature.name, play.game) }
+  if play.is_solved {
+    return words.praise(play.level.creature.name, play.game, play.was_hinted)
+  }
+
+  if play.last_move is none and play.tip is some(tip) { return words.suggestion(play.anatomy, tip) }
   move = play.last_move else return play.level.advice
   match move.outcome {
     :refused(marked) => words.refusal(play.anatomy, play.game, move.joint, marked)

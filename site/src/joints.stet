@@ -13,6 +13,7 @@ pub view JointButton(joint: Int, at: Point) {
     class.positive={@bend > 0}
     class.negative={@bend < 0}
     class.marked={play.marked.has(joint)}
+    class.hinted={play.tip?.joint == joint}
     style.left="{at.x * 100.0}%"
     style.top="{at.y * 100.0}%"
     aria-label={words.joint_label(play.anatomy, play.game, joint)}

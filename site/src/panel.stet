@@ -24,8 +24,11 @@ pub view Panel() {
       <button disabled={not play.can_undo} on.click={play.undo()}>
         <Icon name={icons.undo_2}/>"Undo"
       </button>
-      <button disabled={play.game.cracks.is_empty()} on.click={play.restart()}>
+      <button disabled={not play.can_restart} on.click={play.restart()}>
         <Icon name={icons.rotate_ccw}/>"Restart"
+      </button>
+      <button disabled={play.is_solved} on.click={play.ask_for_hint()}>
+        <Icon name={icons.lightbulb}/>"Hint"
       </button>
     </div>
   </aside>

@@ -2,6 +2,7 @@
 import ./animation { Animation }
 import ./game { Game, Outcome }
 import ./heads { Mood }
+import ./hint { Hint }
 import ./levels { Level }
 import ./saved
 import ./score
@@ -12,12 +13,15 @@ pub data Move { joint: Int, outcome: Outcome }
 pub var level = levels.with_id(saved.player.last_opened) else levels.all[0]
 pub var game = Game(@level.puzzle)
 pub var last_move: Move? = none
+pub var tip: Hint? = none
+pub var was_hinted = false
 pub var shown = Animation.resting(@level.creature.anatomy, @game)
 
 pub live anatomy = @level.creature.anatomy
 pub live is_solved = @game.is_solved()
 pub live can_undo = not @game.cracks.is_empty() and not @is_solved
-pub live stars = score.stars(@game.cracks.size, @game.puzzle.par(), false)
+pub live can_restart = not @game.cracks.is_empty() or @was_hinted
+pub live stars = score.stars(@game.cracks.size, @game.puzzle.par(), @was_hinted)
 
 // The sky brightens as joints come right, and the sun clears the hills with the last of them.
 pub live dawn = if @is_solved { 1.0 } else { 0.55 * F64(@game.in_place()) / F64(@game.pose.size) }
@@ -40,7 +44,10 @@ pub fn crack(joint: Int) {
   outcome = @game.crack(joint)
   @last_move = Move { joint, outcome }
   match outcome {
-    :cracked | :taken_back => swing_from(joint)
+    :cracked | :taken_back => {
+      @tip = none
+      swing_from(joint)
+    }
     :refused(joints) => @shown.flinch(joints, @game.puzzle.skeleton.cracked(@game.pose, joint))
     :straight => {}
   }
@@ -50,6 +57,13 @@ pub fn crack(joint: Int) {
 
 pub fn undo() {
   if @game.cracks.last() is some(joint) { crack(joint) }
+}
+
+pub fn ask_for_hint() {
+  if @is_solved { return }
+  @tip = Hint.for_game(@game)
+  @was_hinted = true
+  @last_move = none
 }
 
 pub fn restart() {
@@ -67,6 +81,8 @@ pub fn open(chosen: Level) {
 fn reset() {
   @game = Game(@level.puzzle)
   @last_move = none
+  @tip = none
+  @was_hinted = false
 }
 
 fn swing_from(joint: Int) { @shown.ripple(@anatomy, @game, joint) }

@@ -36,12 +36,12 @@ fn Search.route_back(self, skeleton: Skeleton, from: [Int]) -> List<Int> {
   route
 }
 
-// Returns none if there's no route within the limits, or if more than `max_poses` have been tried.
-pub fn shortest_route(skeleton: Skeleton, from: [Int], to: [Int], max_poses: Int) -> List<Int>? {
+// Returns none if there's no route within the limits that takes `max_cracks` or fewer.
+pub fn shortest_route(skeleton: Skeleton, from: [Int], to: [Int], max_cracks: Int) -> List<Int>? {
   if from == to { return some([]) }
 
   var forward = Search(from), backward = Search(to)
-  while forward.reached.size + backward.reached.size <= max_poses {
+  for _ in 0..max_cracks {
     if forward.edge.is_empty() or backward.edge.is_empty() { return none }
     meeting = if forward.edge.size <= backward.edge.size {
       forward.spread(skeleton, backward)

@@ -13,7 +13,7 @@ test "the route is legal, and as short as a plain search finds" (
   var to = copy from
   for joint in wander { to = model.crack(fork, to, joint) else continue }
 
-  route = shortest_route(fork, from, to, 100_000) else panic("no route was found")
+  route = shortest_route(fork, from, to, 99) else panic("no route was found")
   expect model.play(fork, from, route) == to
   expect model.fewest_cracks(fork, from, to) == route.size
 }
@@ -24,8 +24,8 @@ test "there's no route if the limits block every way" {
   expect shortest_route(Skeleton { limits: [1, 1], bones: [(0, 1)] }, [1, 1], [-1, -1], 99) is none
 }
 
-test "the search gives up once it has tried too many poses" {
+test "the search gives up on a route that takes too many cracks" {
   to = model.play(fork, [1, 1, 1, 1, 1], [0, 2, 4, 3]) else panic("a crack was refused")
   expect shortest_route(fork, [1, 1, 1, 1, 1], to, 3) is none
-  expect shortest_route(fork, [1, 1, 1, 1, 1], to, 999)?.size == 4
+  expect shortest_route(fork, [1, 1, 1, 1, 1], to, 4)?.size == 4
 }

@@ -1,6 +1,7 @@
 // The sentences that the page says about a round.
 import ./anatomy { Anatomy }
 import ./game { Game }
+import ./hint { Hint }
 
 pub fn signed(bend: Int) -> Text {
   if bend > 0 { "+{bend}" } else if bend < 0 { "−{-bend}" } else { "0" }
@@ -24,8 +25,22 @@ pub fn refusal(anatomy: Anatomy, game: Game, joint: Int, marked: [Int]) -> Text 
   "Ouch! That would bend {harms.join(", and ")}."
 }
 
-pub fn praise(name: Str, game: Game) -> Text {
+pub fn praise(name: Str, game: Game, was_hinted: Bool) -> Text {
   (cracks, par) = (game.cracks.size, game.puzzle.par())
-  verdict = if cracks <= par { "It can’t be done in fewer." } else { "It can be done in {par}." }
+  verdict = if cracks > par {
+    "It can be done in {par}."
+  } else if was_hinted {
+    "Do it with no hint for the third star."
+  } else {
+    "It can’t be done in fewer."
+  }
+
   "{name} is up in {cracks.with_noun("crack", "cracks")}! {verdict}"
+}
+
+pub fn suggestion(anatomy: Anatomy, tip: Hint) -> Text {
+  name = joint_name(anatomy, tip.joint)
+  left = tip.cracks_left
+    else return "The stretch is a long way off. Crack the {name} to head back, or restart."
+  "Crack the {name}. The stretch is {left.with_noun("crack", "cracks")} away."
 }

@@ -61,6 +61,8 @@
 
 .tag.matched { border-color: white; border-radius: 1em; background: var(--good); color: white; rotate: none }
 
+.joint.hinted { box-shadow: 0 0 0 4px #9dffb8, 0 0 24px 8px #9dffb8; animation: beckon 0.7s infinite alternate }
+
 .joint.marked { --tone: white; z-index: 1; box-shadow: 0 0 0 4px white, 0 0 22px 9px var(--hurt) }
 .joint.marked circle { fill: var(--hurt) }
 .joint.marked .gauge, .joint.marked .bend { animation: shudder 0.4s }
@@ -71,6 +73,7 @@
 .snore path:nth-child(2) { animation-delay: -1.2s }
 .snore path:nth-child(3) { animation-delay: -2.4s }
 
+@keyframes beckon { to { scale: 1.15 } }
 @keyframes shudder { 20%, 60% { translate: -4px } 40%, 80% { translate: 4px } }
 @keyframes burst { from { scale: 0.55 } 50% { opacity: 1 } to { scale: 1.35; opacity: 0 } }
 @keyframes snore { from { scale: 0.5; opacity: 0 } 25%, 65% { opacity: 0.9 } to { scale: 1.5; translate: 46px -56px; opacity: 0 } }
