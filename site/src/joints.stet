@@ -7,6 +7,8 @@ import ./words { signed }
 pub view JointButton(joint: Int, at: Point) {
   live bend = play.game.pose[joint]
   live wanted = play.game.puzzle.stretch[joint]
+  live limit = play.anatomy.joints[joint].limit
+  live coming = play.preview.map(preview => preview.pose[joint]) else @bend
 
   <button
     class="joint plain"
@@ -18,13 +20,22 @@ pub view JointButton(joint: Int, at: Point) {
     style.top="{at.y * 100.0}%"
     aria-label={words.joint_label(play.anatomy, play.game, joint)}
     on.click={play.crack(joint)}
+    on.pointerenter={if not event.touch { play.point_at(joint) }}
+    on.pointerleave={play.point_at(none)}
+    on.focus={play.point_at(joint)}
+    on.blur={play.point_at(none)}
   >
-    <Gauge bend={@bend} limit={play.anatomy.joints[joint].limit}/>
+    <Gauge bend={@bend} limit={@limit}/>
     <span class="bend">{signed(@bend)}</span>
     if @bend == @wanted {
       <span class="tag matched">"✓"</span>
     } else {
       <span class="tag">{signed(@wanted)}</span>
+    }
+    if @coming != @bend {
+      <span class="coming" class.too-far={@coming.abs() > @limit} class.right={@coming == @wanted}>
+        "→ {signed(@coming)}"
+      </span>
     }
   </button>
 }

@@ -15,6 +15,7 @@ pub var game = Game(@level.puzzle)
 pub var last_move: Move? = none
 pub var tip: Hint? = none
 pub var was_hinted = false
+var pointed_at: Int? = none
 pub var shown = Animation.resting(@level.creature.anatomy, @game)
 
 pub live anatomy = @level.creature.anatomy
@@ -39,8 +40,21 @@ pub live mood: Mood = if @is_solved {
 // The joints that the last crack would have taken beyond their limits.
 pub live marked: List<Int> = if @last_move?.outcome is some(:refused(joints)) { joints } else { [] }
 
+// The joint that the pointer or the focus is on, and the pose that cracking it would give.
+pub data Preview { joint: Int, pose: List<Int> }
+
+pub live preview = @pointed_at.map(joint => Preview {
+  joint,
+  pose: @game.puzzle.skeleton.cracked(@game.pose, joint),
+})
+
+pub fn point_at(joint: Int?) { @pointed_at = joint }
+
 pub fn crack(joint: Int) {
   if @is_solved { return }
+
+  // The new bends should be seen without a preview on top of them.
+  @pointed_at = none
   outcome = @game.crack(joint)
   @last_move = Move { joint, outcome }
   match outcome {
@@ -83,6 +97,7 @@ fn reset() {
   @last_move = none
   @tip = none
   @was_hinted = false
+  @pointed_at = none
 }
 
 fn swing_from(joint: Int) { @shown.ripple(@anatomy, @game, joint) }

@@ -45,7 +45,7 @@ pub view Stage() {
 
 view Bones(places: [Point]) {
   for i, (from, to) in play.game.puzzle.skeleton.bones key i {
-    <g class="bone">
+    <g class="bone" class.lit={play.preview?.joint == from or play.preview?.joint == to}>
       <path class="edge" d={polyline([places[from], places[to]])}/>
       <path d={polyline([places[from], places[to]])}/>
     </g>

@@ -1,5 +1,5 @@
 import test_tabs { BrowserTab, css, open_tab, wait }
-import ./player { crack }
+import ./player { choose, crack }
 
 with test_tabs
 
@@ -44,4 +44,26 @@ test "going on in the middle of the swing shows the next stretch at rest" {
   next = head(tab, ".figure")
   wait(3s)
   expect head(tab, ".figure") == next and tab.count(css(".burst")) == 0
+}
+
+test "pointing at a joint previews its crack, and flags a bend that would go too far" {
+  tab = open_tab("/")
+  tab.hover(css(".joint[aria-label^=Belly]"))
+  expect tab.texts(css(".coming")) == ["→ −2", "→ 0", "→ +4"]
+  expect tab.texts(css(".too-far")) == ["→ +4"] and tab.count(css(".bone.lit")) == 2
+  tab.hover(css(".joint[aria-label^=Neck]"))
+  expect tab.texts(css(".coming.right")) == ["→ 0", "→ +2"] and tab.count(css(".bone.lit")) == 1
+  tab.hover(css("h1"))
+  expect tab.count(css(".coming")) == 0
+}
+
+test "a preview goes with the crack, and doesn't follow to a creature with fewer joints" {
+  tab = open_tab("/")
+  choose(tab, "Wings Wide")
+  crack(tab, "Lower prong")
+  expect tab.count(css(".coming")) == 0
+  tab.focus(css(".joint[aria-label^='Upper prong']"))
+  expect tab.count(css(".coming")) == 2
+  choose(tab, "Chin Up")
+  expect tab.count(css(".coming")) == 0 and tab.count(css(".joint")) == 3
 }

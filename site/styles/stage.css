@@ -9,6 +9,8 @@
 
 .bone { fill: none; stroke: var(--paper); stroke-width: 4; stroke-linecap: round }
 .bone .edge { stroke: var(--ink); stroke-width: 8; opacity: 0.55 }
+.bone.lit { stroke: var(--warm); stroke-width: 7 }
+.bone.lit .edge { stroke-width: 12; opacity: 1 }
 
 .joint {
   --size: clamp(34px, 8cqmin, 54px);
@@ -60,6 +62,24 @@
 }
 
 .tag.matched { border-color: white; border-radius: 1em; background: var(--good); color: white; rotate: none }
+
+.joint:has(.coming) { z-index: 2 }
+
+.coming {
+  position: absolute;
+  bottom: 92%;
+  padding: 0.25em 0.5em;
+  border: 1px solid white;
+  border-radius: 1em;
+  background: #4b3f86;
+  color: white;
+  font-size: max(11px, 0.78em);
+  white-space: nowrap;
+  pointer-events: none;
+}
+
+.coming.right { background: var(--good) }
+.coming.too-far { background: var(--hurt); text-decoration: line-through }
 
 .joint.hinted { box-shadow: 0 0 0 4px #9dffb8, 0 0 24px 8px #9dffb8; animation: beckon 0.7s infinite alternate }
 
