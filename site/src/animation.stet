@@ -2,7 +2,7 @@
 import ./anatomy { Anatomy }
 import ./frame { Frame }
 import ./game { Game }
-import ./motion { Motion, Pop }
+import ./motion { Motion }
 
 // The sparks that fly from a joint as it pops.
 pub data Burst { key id: Int, joint: Int, is_loud: Bool, age: F64 = 0.0 }
@@ -44,16 +44,12 @@ pub fn Animation.is_still(self) -> Bool {
   @body.is_still() and @bursts.is_empty() and @camera == @camera_goal
 }
 
-// Returns the pops that came in that time.
-pub fn Animation.advance(edit self, seconds: F64) -> List<Pop> {
+pub fn Animation.advance(edit self, seconds: F64) {
   @camera = @camera.eased_toward(@camera_goal, seconds * 7.0)
   for edit burst in @bursts { burst.age += seconds }
   @bursts.retain(burst => burst.age < burst_seconds)
-  pops = @body.advance(seconds)
-  for pop in pops {
+  for pop in @body.advance(seconds) {
     @burst_count += 1
     @bursts.push(Burst { id: @burst_count, joint: pop.joint, is_loud: pop.distance == 0 })
   }
-
-  pops
 }

@@ -5,6 +5,7 @@ import ./levels
 import ./panel { Panel }
 import ./play
 import ./scenery
+import ./sound
 import ./stage { Stage }
 
 type Overlay = creatures
@@ -25,6 +26,14 @@ view Page() {
         <span class="wide-only">"Creatures"</span>
         <Icon name={icons.star}/>
         <span class="total">"{gallery.stars_earned}/{gallery.stars_possible}"</span>
+      </button>
+      <button
+        class="icon"
+        aria-label="Sound"
+        aria-pressed={not sound.is_muted}
+        on.click={sound.toggle()}
+      >
+        <Icon name={if sound.is_muted { icons.volume_x } else { icons.volume_2 }}/>
       </button>
     </header>
     <Stage/>

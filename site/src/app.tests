@@ -99,3 +99,11 @@ test "the hardest stretch can be finished by hints alone" {
 
   expect tally(tab) == "12 12 12/12"
 }
+
+test "sound can be turned off, and stays off after a reload" {
+  tab = open_tab("/")
+  expect tab.attribute("Sound", "aria-pressed") == "true"
+  tab.click("Sound")
+  tab.reload()
+  expect tab.attribute("Sound", "aria-pressed") == "false"
+}

@@ -3,7 +3,7 @@ import ./skeleton { Skeleton }
 
 const stiffness = 130.0
 const damping = 11.0
-const seconds_per_bone = 0.085
+pub const seconds_per_bone = 0.085
 
 // `goal` lags behind the true bend until the ripple gets there.
 data Spring { bend: F64, goal: F64, speed: F64 = 0.0 }
@@ -63,7 +63,7 @@ fn Spring.advance(edit self, seconds: F64) {
 }
 
 // How many bones lie between the origin and each joint.
-fn distances(skeleton: Skeleton, origin: Int) -> List<Int> {
+pub fn distances(skeleton: Skeleton, origin: Int) -> List<Int> {
   var found = List.filled(skeleton.size(), skeleton.size())
   found[origin] = 0
   for _ in 0..skeleton.size() {

@@ -4,8 +4,10 @@ import ./game { Game, Outcome }
 import ./heads { Mood }
 import ./hint { Hint }
 import ./levels { Level }
+import ./motion
 import ./saved
 import ./score
+import ./sound
 
 // What the player last did, which the page answers until they do something else.
 pub data Move { joint: Int, outcome: Outcome }
@@ -62,11 +64,17 @@ pub fn crack(joint: Int) {
       @tip = none
       swing_from(joint)
     }
-    :refused(joints) => @shown.flinch(joints, @game.puzzle.skeleton.cracked(@game.pose, joint))
+    :refused(joints) => {
+      @shown.flinch(joints, @game.puzzle.skeleton.cracked(@game.pose, joint))
+      sound.groan()
+    }
     :straight => {}
   }
 
-  if @is_solved { saved.record(@level.id(), @stars) }
+  if @is_solved {
+    saved.record(@level.id(), @stars)
+    sound.fanfare()
+  }
 }
 
 pub fn undo() {
@@ -100,7 +108,10 @@ fn reset() {
   @pointed_at = none
 }
 
-fn swing_from(joint: Int) { @shown.ripple(@anatomy, @game, joint) }
+fn swing_from(joint: Int) {
+  @shown.ripple(@anatomy, @game, joint)
+  sound.ripple(motion.distances(@game.puzzle.skeleton, joint))
+}
 
 task animate {
   run while not @shown.is_still()
@@ -115,7 +126,7 @@ task animate {
     now = await Window.next_frame()
 
     // A hidden tab gets no frames, so a long gap counts as a short one.
-    _ = @shown.advance(min(now - last_frame, 50.0) / 1000.0)
+    @shown.advance(min(now - last_frame, 50.0) / 1000.0)
     last_frame = now
   }
 }
