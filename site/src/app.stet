@@ -12,9 +12,15 @@ type Overlay = creatures
 
 var overlay: Overlay? = none
 
-// After the last stretch, there's the whole gallery to look at.
+// Random kinks lead to more of the same, and the last stretch leads to the gallery.
 fn go_on() {
-  if levels.after(play.level) is some(next) { play.open(next) } else { @overlay = :creatures }
+  if play.level.number is none {
+    play.open_restless_night(play.level.creature)
+  } else if levels.after(play.level) is some(next) {
+    play.open(next)
+  } else {
+    @overlay = :creatures
+  }
 }
 
 view Page() {

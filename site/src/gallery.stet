@@ -4,18 +4,16 @@ import widgets/dialog
 import ./body { Body }
 import ./creature { Creature }
 import ./frame { Frame }
-import ./levels { Level }
+import ./levels
 import ./play
 import ./saved
 import ./scenery
 import ./stars { StarRow }
 
-pub live stars_earned = levels.all.sum(level => Int(saved.player.stars(level.id())))
+pub live stars_earned = levels.all.sum(level => Int(saved.stars(level)))
 pub const stars_possible = levels.all.size * 3
 
-fn is_awake(creature: Creature) -> Bool {
-  levels.of(creature).all(level => saved.player.stars(level.id()) > 0)
-}
+fn is_awake(creature: Creature) -> Bool { levels.of(creature).all(level => saved.stars(level) > 0) }
 
 pub view Gallery(on.close) {
   live sleepers = levels.creatures.count(creature => not is_awake(creature))
@@ -36,35 +34,42 @@ pub view Gallery(on.close) {
     </header>
     <div class="dens">
       for creature in levels.creatures key creature.species {
-        <Den
-          creature={creature}
-          on.choose={
-            play.open(value)
-            on.close()
-          }
-        />
+        <Den creature={creature} on.choose={on.close()}/>
       }
     </div>
   </dialog.Dialog>
 }
 
-view Den(creature: Creature, on.choose: Level) {
+view Den(creature: Creature, on.choose) {
   <section class="den" class.up={is_awake(creature)} aria-label={creature.full_name()}>
     <Portrait creature={creature}/>
     <div class="choices">
       <h3>{creature.name} <small>" {creature.anatomy.joints.size} joints"</small></h3>
-      for level in levels.of(creature) key level.number {
+      for level in levels.of(creature) key level.title {
         is_current = level.id() == play.level.id()
         <button
           class="ghost"
           aria-current={is_current}
           autofocus={is_current}
-          on.click={on.choose(level)}
+          on.click={
+            play.open(level)
+            on.choose()
+          }
         >
           <span class="title">{level.title}</span>
-          <StarRow stars={saved.player.stars(level.id())}/>
+          <StarRow stars={saved.stars(level)}/>
         </button>
       }
+      <button
+        class="ghost restless"
+        aria-label="Random kinks for {creature.name}"
+        on.click={
+          play.open_restless_night(creature)
+          on.choose()
+        }
+      >
+        "Random kinks" <Icon name={icons.dices}/>
+      </button>
     </div>
   </section>
 }

@@ -84,3 +84,23 @@ test "the whole series can be played at par, and ends with everyone up" {
   expect tab.is_visible("Everyone is up. Good morning!")
   expect total(tab) == "72/72" and tab.count(css(".den.up .awake")) == 6
 }
+
+test "random kinks can be restarted and solved, lead to more, and keep no stars" {
+  tab = open_tab("/")
+  tab.click("Creatures")
+  tab.click("Random kinks for Tristan")
+  expect tab.is_visible("Tristan the hydra · random")
+  start = bends(tab)
+  tab.click("Hint")
+  tab.click(css(".hinted"))
+  tab.click("Restart")
+  expect bends(tab) == start
+  while not tab.is_disabled("Hint") {
+    tab.click("Hint")
+    tab.click(css(".hinted"))
+  }
+
+  tab.click("Next")
+  expect tab.is_visible("Tristan the hydra · random") and bends(tab) != start
+  expect total(tab) == "0/72"
+}

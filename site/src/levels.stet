@@ -1,4 +1,5 @@
 // The series of creatures and their stretches, in the order in which they're played.
+import random { Rng }
 import ./creature { Creature }
 import ./creatures/dragon
 import ./creatures/firebird
@@ -7,6 +8,7 @@ import ./creatures/hatchling
 import ./creatures/hydra
 import ./creatures/serpent
 import ./puzzle { Puzzle }
+import ./restless { retangled }
 
 pub const creatures: List<Creature> = [
   hatchling.pip,
@@ -17,10 +19,11 @@ pub const creatures: List<Creature> = [
   dragon.aurelia,
 ]
 
-// `number` counts a creature's stretches from 1.
-pub data Level { creature: Creature, number: Int, title: Text, advice: Text, puzzle: Puzzle }
+// `number` counts a creature's stretches from 1, and is none for random kinks.
+pub data Level { creature: Creature, number: Int?, title: Text, advice: Text, puzzle: Puzzle }
 
-pub fn Level.id(self) -> Text { "{@creature.species.name}-{@number}" }
+// Progress is saved under this id. Random kinks have none, and so keep no stars.
+pub fn Level.id(self) -> Text? { "{@creature.species.name}-{try @number}" }
 
 // This is worked out by the build, which fails if any stretch is out of reach.
 pub const all: List<Level> = creatures.flat_map(levels_of)
@@ -43,4 +46,15 @@ pub fn with_id(id: Str) -> Level? { all.first_where(level => level.id() == id) }
 pub fn after(level: Level) -> Level? {
   position = try all.find_where(other => other.id() == level.id())
   all.get(position + 1)
+}
+
+pub fn restless_night(creature: Creature, edit rng: Rng) -> Level {
+  choices = of(creature)
+  original = choices[rng.below(choices.size)]
+  Level {
+    ..original,
+    number: none,
+    advice: "{creature.name} tossed and turned all night. These kinks are random, and just for fun.",
+    puzzle: retangled(original.puzzle, edit rng),
+  }
 }

@@ -9,9 +9,7 @@ import ./words { signed }
 pub view Panel() {
   <aside class="panel" aria-label="The stretch to reach">
     <hgroup>
-      <p>
-        "{play.level.creature.full_name()} · {play.level.number} of {play.level.creature.stretches.size}"
-      </p>
+      <p>"{play.level.creature.full_name()} · {words.place_in_series(play.level)}"</p>
       <h2>{play.level.title}</h2>
     </hgroup>
     <Picture/>

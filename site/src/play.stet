@@ -1,5 +1,7 @@
 // The round that's being played.
+import random
 import ./animation { Animation }
+import ./creature { Creature }
 import ./game { Game, Outcome }
 import ./heads { Mood }
 import ./hint { Hint }
@@ -12,7 +14,7 @@ import ./sound
 // What the player last did, which the page answers until they do something else.
 pub data Move { joint: Int, outcome: Outcome }
 
-pub var level = levels.with_id(saved.player.last_opened) else levels.all[0]
+pub var level = saved.last_opened
 pub var game = Game(@level.puzzle)
 pub var last_move: Move? = none
 pub var tip: Hint? = none
@@ -72,7 +74,7 @@ pub fn crack(joint: Int) {
   }
 
   if @is_solved {
-    saved.record(@level.id(), @stars)
+    saved.record(@level, @stars)
     sound.fanfare()
   }
 }
@@ -95,9 +97,14 @@ pub fn restart() {
 
 pub fn open(chosen: Level) {
   @level = chosen
-  saved.note_opened(chosen.id())
+  saved.note_opened(chosen)
   reset()
   @shown = Animation.resting(@anatomy, @game)
+}
+
+pub fn open_restless_night(sleeper: Creature) {
+  var rng = random.new(Random.below(1_000_000_000))
+  open(levels.restless_night(sleeper, edit rng))
 }
 
 fn reset() {

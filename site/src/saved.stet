@@ -1,11 +1,21 @@
 import storage
+import ./levels { Level }
 import ./progress { Progress }
 import ./score { Stars }
 
 live slot = storage.slot("progress", Progress {})
 
-pub live player = @slot.value
+pub live last_opened = levels.with_id(@slot.value.last_opened) else levels.all[0]
 
-pub fn record(id: Str, stars: Stars) { @slot.change(it => it.record(id, stars)) }
+pub fn stars(level: Level) -> Stars {
+  id = level.id() else return 0
+  @slot.value.stars(id)
+}
 
-pub fn note_opened(id: Str) { @slot.change(it => it.last_opened = id) }
+pub fn record(level: Level, earned: Stars) {
+  if level.id() is some(id) { @slot.change(it => it.record(id, earned)) }
+}
+
+pub fn note_opened(level: Level) {
+  if level.id() is some(id) { @slot.change(it => it.last_opened = id) }
+}

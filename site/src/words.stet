@@ -2,6 +2,7 @@
 import ./anatomy { Anatomy }
 import ./game { Game }
 import ./hint { Hint }
+import ./levels { Level }
 
 pub fn signed(bend: Int) -> Text {
   if bend > 0 { "+{bend}" } else if bend < 0 { "−{-bend}" } else { "0" }
@@ -43,4 +44,9 @@ pub fn suggestion(anatomy: Anatomy, tip: Hint) -> Text {
   left = tip.cracks_left
     else return "The stretch is a long way off. Crack the {name} to head back, or restart."
   "Crack the {name}. The stretch is {left.with_noun("crack", "cracks")} away."
+}
+
+pub fn place_in_series(level: Level) -> Text {
+  number = level.number else return "random"
+  "{number} of {level.creature.stretches.size}"
 }

@@ -16,3 +16,4 @@
 .choices h3 small { color: var(--faded); font-family: var(--font-sans); font-size: 0.8rem; font-weight: 400 }
 .choices button { justify-content: space-between; gap: 0.4rem; min-height: 2.4rem; padding-inline: 0.5rem; color: var(--ink); text-align: left; white-space: normal; line-height: 1.15 }
 .choices button[aria-current=true] { background: #ffdf9e }
+.choices .restless { color: var(--faded); font-style: italic }

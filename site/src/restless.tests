@@ -1,0 +1,17 @@
+import ./levels
+import ./model
+
+test "random kinks are never already solved, and their par is true" {
+  set_time_limit(120s)
+  original = levels.all[each(0..levels.all.size)].puzzle
+  var rng = random.new(each(1, 2))
+  fresh = retangled(original, edit rng)
+  expect fresh.stretch == original.stretch and fresh.start != fresh.stretch
+  expect model.fewest_cracks(fresh.skeleton, fresh.start, fresh.stretch) == fresh.par()
+}
+
+test "the kinks differ from one night to the next" {
+  var rng = random.new(1), starts = Set<Pose>()
+  for _ in 0..10 { starts.add(retangled(levels.all[20].puzzle, edit rng).start) }
+  expect starts.size == 10
+}
