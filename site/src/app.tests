@@ -1,12 +1,12 @@
 import test_tabs { css, open_tab, role }
-import ./player { bends, choose, crack, status, tags, tally, title }
+import ./player { bends, choose, crack, open_game, status, tags, tally, title }
 
 with test_tabs
 
 // Pip's joints are listed as belly, neck and tail, and the belly adjoins the other two.
 
 test "each joint shows its bend, the bend that it wants and its limit" {
-  tab = open_tab("/")
+  tab = open_game()
   expect bends(tab) == "+2 −2 +2" and tags(tab) == "0 +2 ✓"
   expect tab.is_visible("Belly: +2, wants 0, limit 4")
     and tab.is_visible("Tail: +2, as pictured, limit 3")
@@ -15,7 +15,7 @@ test "each joint shows its bend, the bend that it wants and its limit" {
 }
 
 test "a crack passes its bend on, and a second crack restores the pose" {
-  tab = open_tab("/")
+  tab = open_game()
   crack(tab, "Tail")
   expect bends(tab) == "+4 −2 −2" and tags(tab) == "0 +2 +2"
   crack(tab, "Tail")
@@ -23,7 +23,7 @@ test "a crack passes its bend on, and a second crack restores the pose" {
 }
 
 test "a refused crack marks the joint that would break, until the next crack" {
-  tab = open_tab("/")
+  tab = open_game()
   crack(tab, "Belly")
   expect bends(tab) == "+2 −2 +2"
   expect tab.count(css(".marked")) == 1 and tab.count(css(".marked[aria-label^=Tail]")) == 1
@@ -33,7 +33,7 @@ test "a refused crack marks the joint that would break, until the next crack" {
 }
 
 test "reaching the stretch wakes the creature" {
-  tab = open_tab("/")
+  tab = open_game()
   crack(tab, "Neck")
   expect status(tab) == "Pip is up in 1 crack! It can’t be done in fewer."
   expect tab.is_visible(role(:img, "3 of 3 stars")) and tab.is_disabled("Undo")
@@ -41,7 +41,7 @@ test "reaching the stretch wakes the creature" {
 }
 
 test "the card pictures the stretch, and counts the cracks" {
-  tab = open_tab("/")
+  tab = open_game()
   expect title(tab) == "Chin Up" and tab.texts(css(".picture text")) == ["0", "+2", "+2"]
   expect tally(tab) == "0 1 1/3"
   crack(tab, "Belly")
@@ -51,7 +51,7 @@ test "the card pictures the stretch, and counts the cracks" {
 }
 
 test "Undo takes back one crack, and Restart takes back them all" {
-  tab = open_tab("/")
+  tab = open_game()
   expect tab.is_disabled("Undo") and tab.is_disabled("Restart")
   crack(tab, "Tail")
   crack(tab, "Neck")
@@ -64,7 +64,7 @@ test "Undo takes back one crack, and Restart takes back them all" {
 }
 
 test "a longer way earns fewer stars, and Next goes on to a fresh stretch" {
-  tab = open_tab("/")
+  tab = open_game()
   for joint in ["Tail", "Neck", "Tail"] { crack(tab, joint) }
   expect status(tab) == "Pip is up in 3 cracks! It can be done in 1."
   expect tab.is_visible(role(:img, "2 of 3 stars")) and tab.is_focused("Next")
@@ -73,7 +73,7 @@ test "a longer way earns fewer stars, and Next goes on to a fresh stretch" {
 }
 
 test "a hint points at a joint until the pose changes, and costs the third star" {
-  tab = open_tab("/")
+  tab = open_game()
   crack(tab, "Belly")
   tab.click("Hint")
   expect status(tab) == "Crack the neck. The stretch is 1 crack away."
@@ -90,7 +90,7 @@ test "a hint points at a joint until the pose changes, and costs the third star"
 }
 
 test "the hardest stretch can be finished by hints alone" {
-  tab = open_tab("/")
+  tab = open_game()
   choose(tab, "The Morning Stretch")
   for _ in 0..12 {
     tab.click("Hint")
@@ -100,9 +100,11 @@ test "the hardest stretch can be finished by hints alone" {
   expect tally(tab) == "12 12 12/12"
 }
 
-test "sound can be turned off, and stays off after a reload" {
+test "a round plays with the sound on, and sound that's turned off stays off after a reload" {
   tab = open_tab("/")
   expect tab.attribute("Sound", "aria-pressed") == "true"
+  for joint in ["Belly", "Tail", "Tail", "Neck"] { crack(tab, joint) }
+  expect tab.is_visible(role(:img, "3 of 3 stars"))
   tab.click("Sound")
   tab.reload()
   expect tab.attribute("Sound", "aria-pressed") == "false"

@@ -1,12 +1,12 @@
-import test_tabs { BrowserTab, css, open_tab, role }
-import ./player { bends, choose, crack, tally, title }
+import test_tabs { BrowserTab, css, role }
+import ./player { bends, choose, crack, open_game, tally, title }
 
 with test_tabs
 
 fn total(tab: BrowserTab) -> Text { tab.texts(css(".total")).join(" ") }
 
 test "any stretch can be chosen, and a reload comes back to it" {
-  tab = open_tab("/")
+  tab = open_game()
   crack(tab, "Tail")
   choose(tab, "Rising Wave")
   expect tab.count(css("dialog")) == 0
@@ -17,7 +17,7 @@ test "any stretch can be chosen, and a reload comes back to it" {
 }
 
 test "closing the gallery leaves the round as it was" {
-  tab = open_tab("/")
+  tab = open_game()
   crack(tab, "Tail")
   tab.click("Creatures")
   expect tab.texts(css("[aria-current=true]")) == ["Chin Up"]
@@ -26,7 +26,7 @@ test "closing the gallery leaves the round as it was" {
 }
 
 test "the best stars are kept, and a worse try doesn't lower them" {
-  tab = open_tab("/")
+  tab = open_game()
   expect total(tab) == "0/72"
   for route in ["Tail Neck Tail", "Neck", "Tail Neck Tail"] {
     for joint in route.split(' ') { crack(tab, joint) }
@@ -41,7 +41,7 @@ test "the best stars are kept, and a worse try doesn't lower them" {
 }
 
 test "two tabs add to the same stars" {
-  (first, second) = (open_tab("/"), open_tab("/"))
+  (first, second) = (open_game(), open_game())
   choose(second, "Little Crescent")
   crack(first, "Neck")
   for joint in ["Tail", "Neck", "Belly"] { crack(second, joint) }
@@ -50,7 +50,7 @@ test "two tabs add to the same stars" {
 }
 
 test "progress that can't be read, or names no stretch, starts from the beginning" {
-  tab = open_tab("/")
+  tab = open_game()
   tab.store(
     :local,
     "progress",
@@ -61,7 +61,7 @@ test "progress that can't be read, or names no stretch, starts from the beginnin
 }
 
 test "the game goes on when nothing can be saved" {
-  tab = open_tab("/")
+  tab = open_game()
   tab.set_storage_full(true)
   crack(tab, "Neck")
   tab.click("Next")
@@ -70,7 +70,7 @@ test "the game goes on when nothing can be saved" {
 
 test "the whole series can be played at par, and ends with everyone up" {
   set_time_limit(120s)
-  tab = open_tab("/")
+  tab = open_game()
   for level in levels.all {
     expect title(tab) == level.title
     for joint in level.puzzle.tangle.reversed() {
@@ -86,7 +86,7 @@ test "the whole series can be played at par, and ends with everyone up" {
 }
 
 test "random kinks can be restarted and solved, lead to more, and keep no stars" {
-  tab = open_tab("/")
+  tab = open_game()
   tab.click("Creatures")
   tab.click("Random kinks for Tristan")
   expect tab.is_visible("Tristan the hydra · random")

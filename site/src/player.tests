@@ -1,5 +1,12 @@
 // What page tests do and read, in a player's terms.
-import test_tabs { BrowserTab, css }
+import test_tabs { BrowserTab, css, open_tab }
+
+// The sound is off, since a test that makes any has to run in Chromium, which is far slower.
+pub fn open_game() -> BrowserTab {
+  tab = open_tab("/")
+  tab.store(:local, "is_muted", "true")
+  tab
+}
 
 pub fn crack(tab: BrowserTab, joint: Str) { tab.click(css(".joint[aria-label^='{joint}:']")) }
 

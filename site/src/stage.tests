@@ -1,5 +1,5 @@
-import test_tabs { BrowserTab, css, open_tab, wait }
-import ./player { choose, crack }
+import test_tabs { BrowserTab, css, wait }
+import ./player { choose, crack, open_game }
 
 with test_tabs
 
@@ -8,7 +8,7 @@ fn head(tab: BrowserTab, drawing: Str) -> Text {
 }
 
 test "the body swings with a ripple of pops, and ends in the pictured pose" {
-  tab = open_tab("/")
+  tab = open_game()
   start = head(tab, ".figure")
   expect start != head(tab, ".picture") and tab.count(css(".snore")) == 1
   crack(tab, "Neck")
@@ -25,7 +25,7 @@ test "the body swings with a ripple of pops, and ends in the pictured pose" {
 }
 
 test "a second crack in the middle of the swing, or a refused one, leaves the body where it was" {
-  tab = open_tab("/")
+  tab = open_game()
   start = head(tab, ".figure")
   crack(tab, "Tail")
   wait(120ms)
@@ -37,7 +37,7 @@ test "a second crack in the middle of the swing, or a refused one, leaves the bo
 }
 
 test "going on in the middle of the swing shows the next stretch at rest" {
-  tab = open_tab("/")
+  tab = open_game()
   crack(tab, "Neck")
   wait(100ms)
   tab.click("Next")
@@ -47,7 +47,7 @@ test "going on in the middle of the swing shows the next stretch at rest" {
 }
 
 test "pointing at a joint previews its crack, and flags a bend that would go too far" {
-  tab = open_tab("/")
+  tab = open_game()
   tab.hover(css(".joint[aria-label^=Belly]"))
   expect tab.texts(css(".coming")) == ["→ −2", "→ 0", "→ +4"]
   expect tab.texts(css(".too-far")) == ["→ +4"] and tab.count(css(".bone.lit")) == 2
@@ -58,7 +58,7 @@ test "pointing at a joint previews its crack, and flags a bend that would go too
 }
 
 test "a preview goes with the crack, and doesn't follow to a creature with fewer joints" {
-  tab = open_tab("/")
+  tab = open_game()
   choose(tab, "Wings Wide")
   crack(tab, "Lower prong")
   expect tab.count(css(".coming")) == 0
