@@ -1,6 +1,10 @@
+// A puzzle in which the player cracks a creature's joints until it stands in a pictured stretch.
 import icons { Icon }
+import widgets/shortcuts
 import ./caption { Caption }
+import ./commands { Action }
 import ./gallery { Gallery }
+import ./help { Help }
 import ./levels
 import ./panel { Panel }
 import ./play
@@ -8,9 +12,21 @@ import ./scenery
 import ./sound
 import ./stage { Stage }
 
-type Overlay = creatures
+type Overlay = creatures | help
 
 var overlay: Overlay? = none
+var listener = shortcuts.Listener()
+
+fn perform(chosen: Action) {
+  match chosen {
+    :undo => play.undo()
+    :restart => if play.can_restart { play.restart() }
+    :hint => play.ask_for_hint()
+    :creatures => @overlay = :creatures
+    :sound => sound.toggle()
+    :help => @overlay = :help
+  }
+}
 
 // Random kinks lead to more of the same, and the last stretch leads to the gallery.
 fn go_on() {
@@ -24,27 +40,36 @@ fn go_on() {
 }
 
 view Page() {
-  <main class="scene">
+  <main
+    class="scene"
+    on.keydown={if @listener.press(event, commands.all) is some(chosen) { perform(chosen) }}
+  >
     <scenery.Sky dawn={play.dawn}/>
-    <header>
-      <h1>"The Dragon’s Morning Stretch"</h1>
-      <button aria-label="Creatures" on.click={@overlay = :creatures}>
-        <span class="wide-only">"Creatures"</span>
-        <Icon name={icons.star}/>
-        <span class="total">"{gallery.stars_earned}/{gallery.stars_possible}"</span>
-      </button>
-      <button
-        class="icon"
-        aria-label="Sound"
-        aria-pressed={not sound.is_muted}
-        on.click={sound.toggle()}
-      >
-        <Icon name={if sound.is_muted { icons.volume_x } else { icons.volume_2 }}/>
-      </button>
-    </header>
+    <Header/>
     <Stage/>
     <Caption on.next={go_on()}/>
     <Panel/>
     if @overlay == :creatures { <Gallery on.close={@overlay = none}/> }
+    if @overlay == :help { <Help on.close={@overlay = none}/> }
   </main>
+}
+
+view Header() {
+  <header>
+    <h1>"The Dragon’s Morning Stretch"</h1>
+    <button aria-label="Creatures" on.click={perform(:creatures)}>
+      <span class="wide-only">"Creatures"</span>
+      <Icon name={icons.star}/>
+      <span class="total">"{gallery.stars_earned}/{gallery.stars_possible}"</span>
+    </button>
+    <button
+      class="icon"
+      aria-label="Sound"
+      aria-pressed={not sound.is_muted}
+      on.click={perform(:sound)}
+    >
+      <Icon name={if sound.is_muted { icons.volume_x } else { icons.volume_2 }}/>
+    </button>
+    <button class="icon" aria-label="How to play" on.click={perform(:help)}>"?"</button>
+  </header>
 }

@@ -109,3 +109,39 @@ test "a round plays with the sound on, and sound that's turned off stays off aft
   tab.reload()
   expect tab.attribute("Sound", "aria-pressed") == "false"
 }
+
+test "the help works through a crack, and keeps its keys from the game" {
+  tab = open_game()
+  crack(tab, "Tail")
+  tab.click("How to play")
+  expect tab.texts(css(".example .bend")) == ["+3", "−2", "+1", "+1", "+2", "−1"]
+  tab.press("r")
+  tab.click("Close")
+  expect tab.count(css("dialog")) == 0 and bends(tab) == "+4 −2 −2"
+}
+
+test "the keyboard alone can crack, undo, restart, ask for a hint and go on" {
+  tab = open_game()
+  tab.focus(css(".joint[aria-label^=Tail]"))
+  tab.press("enter")
+  tab.press("shift+tab")
+  tab.press("space")
+  expect bends(tab) == "+2 +2 −2"
+  tab.press("u")
+  expect bends(tab) == "+4 −2 −2"
+  tab.press("r")
+  tab.press("h")
+  expect bends(tab) == "+2 −2 +2" and tab.count(css(".hinted")) == 1
+  tab.press("enter")
+  tab.press("u")
+  expect tally(tab) == "1 1 3/3"
+  tab.press("enter")
+  expect title(tab) == "Little Crescent"
+  tab.press("c")
+  expect tab.is_visible("Who’s still asleep?")
+}
+
+test "no run of random presses breaks the page" {
+  set_time_limit(120s)
+  open_game().run_random_steps(120)
+}

@@ -17,3 +17,13 @@
 .choices button { justify-content: space-between; gap: 0.4rem; min-height: 2.4rem; padding-inline: 0.5rem; color: var(--ink); text-align: left; white-space: normal; line-height: 1.15 }
 .choices button[aria-current=true] { background: #ffdf9e }
 .choices .restless { color: var(--faded); font-style: italic }
+
+.scene .help { width: min(36rem, 100vw - 1.5rem); max-width: none; font-size: 1rem }
+.help > p { margin: 0.7rem 0 0 }
+.help .keys { margin: 0.9rem 0 0.3rem; padding-top: 0.9rem; border-top: 1px solid #27172f22; color: var(--faded) }
+.help .shortcuts { display: grid; grid-template-columns: repeat(3, 1fr); gap: 0 1.5rem; font-size: 0.9rem }
+
+.example { display: flex; flex-wrap: wrap; align-items: center; justify-content: center; gap: 0.6rem 1rem; margin: 0.8rem 0 0; padding: 0.9rem; border-radius: 0.8rem; background: #43357a }
+.example figcaption { display: grid; justify-items: center; margin: 0; color: var(--paper); font-size: 0.85rem }
+.chain { display: flex; gap: 0.9rem; background: linear-gradient(var(--paper) 0 0) center / 80% 4px no-repeat }
+.chain .joint { --size: 44px; position: relative; translate: none; pointer-events: none }

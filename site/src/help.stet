@@ -1,0 +1,61 @@
+// How to play.
+import icons { Icon }
+import widgets/dialog
+import widgets/shortcuts
+import ./commands
+import ./joints { Gauge }
+import ./score
+import ./skeleton { Skeleton }
+import ./words { signed }
+
+const chain = Skeleton { limits: [4, 4, 4], bones: [(0, 1), (1, 2)] }
+const before: List<Int> = [3, -2, 1]
+
+pub view Help(on.close) {
+  <dialog.Dialog class="help" aria-label="How to play" on.close={on.close()}>
+    <header>
+      <h2>"How to play"</h2>
+      <button class="icon ghost" aria-label="Close" on.click={on.close()}>
+        <Icon name={icons.x}/>
+      </button>
+    </header>
+    <p>
+      <strong>"Crack a joint"</strong>
+      " to flip its sign. Its old bend is added to every joint that it shares a bone with."
+    </p>
+    <figure class="example">
+      <Chain pose={before}/>
+      <figcaption>"crack the middle" <Icon name={icons.arrow_right}/></figcaption>
+      <Chain pose={chain.cracked(before, 1)}/>
+    </figure>
+    <p>
+      <strong>"Match the picture."</strong>
+      " Each joint’s paper tag shows the bend that it wants, and becomes a tick when it’s there."
+    </p>
+    <p>
+      <strong>"Mind the limits."</strong>
+      " A joint can bend as far as its ring has notches, either way. A crack that would take one"
+      " further is refused, and that joint turns red."
+    </p>
+    <p>
+      <strong>"Use few cracks."</strong>
+      " Par is the fewest possible, and earns three stars with no hint. Up to {score.leeway} more earn"
+      " two. Cracking the same joint twice in a row takes the crack back, for free."
+    </p>
+    <div class="wide-only">
+      <p class="keys">"Tab moves between the joints, and Enter or Space cracks one."</p>
+      <shortcuts.Sheet commands={commands.all}/>
+    </div>
+  </dialog.Dialog>
+}
+
+view Chain(pose: [Int]) {
+  <div class="chain">
+    for joint, bend in pose key joint {
+      <span class="joint" class.positive={bend > 0} class.negative={bend < 0}>
+        <Gauge bend={bend} limit={chain.limits[joint]}/>
+        <span class="bend">{signed(bend)}</span>
+      </span>
+    }
+  </div>
+}
