@@ -5,11 +5,11 @@
 @import "./styles/stage.css";
 @import "./styles/panel.css";
 @import "./styles/dialogs.css";
+@import "./styles/small-screens.css";
 
 @palette { color: #b4432f; gray: warm }
 
 :root {
-  color-scheme: light;
   --radius: 12px;
   --font-heading: "Iowan Old Style", "Palatino Linotype", Palatino, Georgia, "DejaVu Serif", serif;
   --night: #1d1638;

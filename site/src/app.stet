@@ -41,7 +41,7 @@ fn go_on() {
 
 view Page() {
   <main
-    class="scene"
+    class="scene light"
     on.keydown={if @listener.press(event, commands.all) is some(chosen) { perform(chosen) }}
   >
     <scenery.Sky dawn={play.dawn}/>

@@ -145,3 +145,11 @@ test "no run of random presses breaks the page" {
   set_time_limit(120s)
   open_game().run_random_steps(120)
 }
+
+test "a crack that would break several joints marks them all" {
+  tab = open_game()
+  choose(tab, "The Morning Stretch")
+  crack(tab, "Chest")
+  expect status(tab) == "Ouch! That would bend the neck and left elbow past their limits."
+  expect tab.texts(css(".marked .bend")) == ["+3", "+3"] and tally(tab) == "0 12 1/12"
+}

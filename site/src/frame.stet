@@ -39,5 +39,6 @@ pub fn Frame.eased_toward(self, goal: Frame, share: F64) -> Frame {
   Frame { low: @low.toward(goal.low, share), high: @high.toward(goal.high, share) }
 }
 
-// The sizes of a joint's button and of the frame go together, so this much room keeps two apart.
-pub fn Frame.button_room(self) -> F64 { max(@size().x, @size().y) * 0.1 }
+// How far apart two joints' buttons should be. A button is 58 units wide, but covers more of a
+// large drawing on a phone, where it can't shrink below a fingertip.
+pub fn Frame.button_room(self) -> F64 { max(64.0, max(@size().x, @size().y) * 0.1) }

@@ -16,7 +16,7 @@ pub view Stage() {
   live places = spread(@figure.joints, @frame.button_room())
 
   <div class="stage" class.solved={play.is_solved}>
-    <div class="frame" style.--aspect={@frame.size().x / @frame.size().y}>
+    <div class="frame" style.--width={@frame.size().x} style.--height={@frame.size().y}>
       <svg class="silhouette" viewBox={@frame.view_box()} aria-hidden="true">
         <Body species={@species} figure={@goal} mood={:awake}/>
       </svg>

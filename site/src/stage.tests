@@ -1,4 +1,5 @@
 import test_tabs { BrowserTab, css, wait }
+import ./creatures/dragon
 import ./player { choose, crack, open_game }
 
 with test_tabs
@@ -66,4 +67,21 @@ test "a preview goes with the crack, and doesn't follow to a creature with fewer
   expect tab.count(css(".coming")) == 2
   choose(tab, "Chin Up")
   expect tab.count(css(".coming")) == 0 and tab.count(css(".joint")) == 3
+}
+
+test "on a small screen, the dragon's joints are all in view, apart, and big enough to tap" {
+  set_time_limit(120s)
+  tab = open_game()
+  (width, height) = each((360, 640), (844, 390))
+  tab.resize(width, height)
+  choose(tab, "The Morning Stretch")
+  expect not tab.overflows_horizontally(css("html"))
+  boxes = dragon.aurelia.anatomy.joints.map(
+    joint => tab.bounding_box(css(".joint[aria-label^='{joint.name}:']"))
+  )
+  for i, box in boxes {
+    expect box.width >= 30.0 and box.x >= 0.0 and box.x + box.width <= F64(width)
+    expect box.y >= 0.0 and box.y + box.height <= F64(height)
+    for other in boxes[..i] { expect (box.x - other.x).hypot(box.y - other.y) >= box.width }
+  }
 }

@@ -17,13 +17,14 @@ pub fn joint_label(anatomy: Anatomy, game: Game, joint: Int) -> Text {
 }
 
 pub fn refusal(anatomy: Anatomy, game: Game, joint: Int, marked: [Int]) -> Text {
-  wanted = game.puzzle.skeleton.cracked(game.pose, joint)
-  harms = marked.map(other => {
-    limit = anatomy.joints[other].limit
-    "the {joint_name(anatomy, other)} to {signed(wanted[other])}, past its limit of {limit}"
-  })
+  names = marked.map(other => joint_name(anatomy, other))
+  last = names[names.size - 1]
+  if names.size > 1 {
+    return "Ouch! That would bend the {names[..names.size - 1].join(", ")} and {last} past their limits."
+  }
 
-  "Ouch! That would bend {harms.join(", and ")}."
+  bend = game.puzzle.skeleton.cracked(game.pose, joint)[marked[0]]
+  "Ouch! That would bend the {last} to {signed(bend)}, past its limit of {anatomy.joints[marked[0]].limit}."
 }
 
 pub fn praise(name: Str, game: Game, was_hinted: Bool) -> Text {

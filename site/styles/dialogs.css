@@ -1,6 +1,6 @@
 .scene dialog { padding: 1.25rem 1.5rem 1.5rem; border: 0; background: var(--paper); color: var(--ink) }
 .scene dialog::backdrop { background: #1d1638b3 }
-.scene dialog > header { display: flex; align-items: start; justify-content: space-between; gap: 1rem; margin: 0 0 1rem }
+.scene dialog > header { display: flex; flex-wrap: nowrap; align-items: start; justify-content: space-between; gap: 1rem; margin: 0 0 1rem }
 .scene dialog h2 { margin: 0; font-family: var(--font-heading); font-size: 1.5rem }
 .scene dialog hgroup p { margin: 0.2rem 0 0; color: var(--faded) }
 

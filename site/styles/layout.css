@@ -31,7 +31,7 @@ body { background: var(--night) }
   max-width: 46rem;
   padding: 0.7rem 1.4rem;
   border-radius: 1.4rem;
-  background: #1d1638e6;
+  background: var(--night);
   color: var(--paper);
   font-size: 1.05rem;
   line-height: 1.35;

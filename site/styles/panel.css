@@ -34,4 +34,5 @@
 .tally dd { margin: 0; font-size: 1.5rem; font-weight: 700; line-height: 1.15; font-variant-numeric: tabular-nums }
 
 .controls { display: flex; gap: 0.4rem }
-.controls button { flex: 1; min-height: 2.6rem; padding-inline: 0.4rem; gap: 0.3rem }
+.controls button { flex: 1; min-height: 2.6rem; padding-inline: 0.4rem; gap: 0.3rem; background: #f5dfb2; color: var(--ink) }
+.controls button:hover:enabled { background: #ffd27d }

@@ -1,7 +1,13 @@
 .stage { grid-area: stage; container-type: size; display: grid; place-items: center }
 
 /* The frame is the largest box of the drawing's shape that fits, so percentages match the drawing. */
-.frame { position: relative; aspect-ratio: var(--aspect); width: min(100cqw, 100cqh * var(--aspect)) }
+.frame {
+  --unit: min(100cqw / var(--width), 100cqh / var(--height));
+  position: relative;
+  width: calc(var(--width) * var(--unit));
+  height: calc(var(--height) * var(--unit));
+}
+
 .frame > svg { position: absolute; inset: 0; width: 100%; height: 100%; overflow: visible; pointer-events: none }
 
 .silhouette { filter: brightness(0) invert(1); opacity: 0.2; transition: opacity 0.6s }
@@ -13,7 +19,7 @@
 .bone.lit .edge { stroke-width: 12; opacity: 1 }
 
 .joint {
-  --size: clamp(34px, 8cqmin, 54px);
+  --size: clamp(34px, 58 * var(--unit), 56px);
   --tone: #ded6ee;
   position: absolute;
   display: grid;
@@ -83,7 +89,7 @@
 
 .joint.hinted { box-shadow: 0 0 0 4px #9dffb8, 0 0 24px 8px #9dffb8; animation: beckon 0.7s infinite alternate }
 
-.joint.marked { --tone: white; z-index: 1; box-shadow: 0 0 0 4px white, 0 0 22px 9px var(--hurt) }
+.joint.marked { --tone: white; box-shadow: 0 0 0 3px white, 0 0 12px 6px var(--hurt) }
 .joint.marked circle { fill: var(--hurt) }
 .joint.marked .gauge, .joint.marked .bend { animation: shudder 0.4s }
 

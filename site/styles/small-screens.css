@@ -1,0 +1,51 @@
+/* On a narrow screen, the card goes under the creature. */
+@media (max-width: 52rem) and (orientation: portrait), (max-width: 36rem) {
+  .scene {
+    grid-template: "header" auto "stage" minmax(17rem, 1fr) "caption" auto "panel" auto / minmax(0, 1fr);
+    padding: 0.6rem;
+    background: #8d6a9c;
+  }
+
+  .sky { bottom: 9rem }
+  .scene > header { gap: 0.35rem }
+  .scene h1 { font-size: clamp(0.95rem, 4vw, 1.5rem); line-height: 1.1 }
+  .caption { height: 5rem }
+  .bubble { gap: 0.6rem; padding: 0.55rem 0.9rem; border-radius: 1rem; font-size: 0.92rem }
+  .victory .star-row svg { width: 1.2rem; height: 1.2rem }
+
+  .panel { grid-template-columns: clamp(6rem, 28vw, 12rem) 1fr; align-items: center; gap: 0.4rem 0.6rem; padding: 0.6rem }
+  .picture { grid-area: 1 / 1 / 3 / 2 }
+  .controls { grid-column: 1 / -1 }
+}
+
+/* On a short one, the card keeps to the side and gives up most of its picture. */
+@media (max-height: 38rem) and (min-width: 36.01rem) and (orientation: landscape) {
+  .scene {
+    grid-template: "header header" auto "stage panel" minmax(14rem, 1fr) "stage caption" auto / minmax(0, 1fr) 20rem;
+    gap: 0 0.6rem;
+    padding: 0.5rem 0.75rem;
+  }
+
+  .scene h1 { font-size: 1.1rem }
+  .caption { height: 5rem }
+  .bubble { gap: 0.5rem; padding: 0.45rem 0.7rem; border-radius: 1rem; font-size: 0.85rem }
+  .victory .star-row svg { width: 1rem; height: 1rem }
+
+  .panel { grid-template-columns: 6.5rem 1fr; align-items: center; gap: 0.4rem; padding: 0.6rem }
+  .picture { grid-area: 1 / 1 / 3 / 2 }
+  .controls { grid-column: 1 / -1 }
+}
+
+/* A small picture has no room for numbers, which the joints' tags give anyway. */
+@media (max-width: 36rem), (max-height: 38rem) {
+  .wanted { display: none }
+  .panel hgroup p { font-size: 0.66rem; letter-spacing: 0.03em }
+  .panel h2 { font-size: 1.05rem }
+  .tally dd { font-size: 1.2rem }
+  .scene dialog { padding: 1rem }
+}
+
+@media (max-width: 36rem) {
+  .example { flex-direction: column }
+  .example figcaption svg { rotate: 90deg }
+}
