@@ -36,10 +36,9 @@ body { background: var(--night) }
   font-size: 1.05rem;
   line-height: 1.35;
   text-align: center;
-  text-wrap: balance;
 }
 
-.bubble p { margin: 0 }
+.bubble p { margin: 0; text-wrap: balance }
 .bubble.hurt { background: #8f1730 }
 .bubble.victory { padding-right: 0.8rem; text-align: left }
 .bubble button { flex: none; border-radius: 2rem }

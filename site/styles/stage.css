@@ -85,7 +85,8 @@
 }
 
 .coming.right { background: var(--good) }
-.coming.too-far { background: var(--hurt); text-decoration: line-through }
+.coming.too-far { background: var(--hurt) }
+.coming.too-far::after { content: "!" }
 
 .joint.hinted { box-shadow: 0 0 0 4px #9dffb8, 0 0 24px 8px #9dffb8; animation: beckon 0.7s infinite alternate }
 

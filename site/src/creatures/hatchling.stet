@@ -18,7 +18,7 @@ const body = Anatomy {
 const stretches: List<Stretch> = [
   Stretch {
     title: "Chin Up",
-    advice: "Crack Pip’s neck. Its −2 flips to +2, and the belly next to it gets the −2.",
+    advice: "Help Pip match the picture. Press the neck to crack it: its −2 flips to +2, and the belly gets the −2.",
     pose: [0, 2, 2],
     tangle: [1],
   },
@@ -30,7 +30,7 @@ const stretches: List<Stretch> = [
   },
   Stretch {
     title: "Tail to the Sky",
-    advice: "A joint’s ring has a notch for each bend that it can take. Past that, the crack is refused.",
+    advice: "The notches in a joint’s ring are its limit. A crack that would bend it further is refused.",
     pose: [-1, 2, 3],
     tangle: [1, 2, 0, 1],
   },
