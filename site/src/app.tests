@@ -153,3 +153,18 @@ test "a crack that would break several joints marks them all" {
   expect status(tab) == "Ouch! That would bend the neck and left elbow past their limits."
   expect tab.texts(css(".marked .bend")) == ["+3", "+3"] and tally(tab) == "0 12 1/12"
 }
+
+test "a straight joint says so, and isn't counted" {
+  tab = open_game()
+  choose(tab, "Looking for Breakfast")
+  crack(tab, "Middle nape")
+  expect status(tab) == "The middle nape is straight, so there’s nothing to crack."
+  expect bends(tab) == "+3 −4 +3 0 0 −3 −4 +2 −1" and tally(tab) == "0 8 0/9"
+}
+
+test "a fork passes its bend down every branch" {
+  tab = open_game()
+  choose(tab, "Rising Wave")
+  crack(tab, "Fork")
+  expect bends(tab) == "+2 −3 +2 +2 +1 +1" and tags(tab) == "+1 +1 +1 +1 ✓ ✓"
+}

@@ -85,3 +85,22 @@ test "on a small screen, the dragon's joints are all in view, apart, and big eno
     for other in boxes[..i] { expect (box.x - other.x).hypot(box.y - other.y) >= box.width }
   }
 }
+
+test "the bones and the buttons are where the joints are" {
+  tab = open_game()
+  crack(tab, "Tail")
+  crack(tab, "Neck")
+  wait(3s)
+
+  // The belly's bend of 2 turns the neck's (16, -92) and the tail's (-102, 14) by 16 degrees each.
+  expect tab.attribute(css(".bone:nth-last-child(2) .edge"), "d") == "M0.0 0.0L-10.0 -92.8"
+  expect tab.attribute(css(".bone:last-child .edge"), "d") == "M0.0 0.0L-101.9 -14.7"
+  drawing = tab.bounding_box(css(".figure"))
+  view_box = tab.attribute(css(".figure"), "viewBox") else panic("there's no viewBox")
+  [left, top, width, _] = view_box.split(' ').list().filter_map(number => number.to_float())
+    else panic("a viewBox has four numbers")
+  scale = drawing.width / width
+  tail = tab.bounding_box(css(".joint[aria-label^=Tail]"))
+  expect (tail.x + tail.width / 2.0).is_near(drawing.x + (-101.9 - left) * scale, 1.0)
+  expect (tail.y + tail.height / 2.0).is_near(drawing.y + (-14.7 - top) * scale, 1.0)
+}
