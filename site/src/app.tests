@@ -11,6 +11,8 @@ test "each joint shows its bend, the bend that it wants and its limit" {
   expect tab.is_visible("Belly: +2, wants 0, limit 4")
     and tab.is_visible("Tail: +2, as pictured, limit 3")
   expect tab.count(css(".stage .notch")) == 10 and tab.count(css(".stage .notch.filled")) == 6
+  expect tab.texts(css(".positive .bend")) == ["+2", "+2"]
+  expect tab.texts(css(".negative .bend")) == ["−2"]
   expect tab.count(css(".bone")) == 2
 }
 
@@ -85,6 +87,9 @@ test "a hint points at a joint until the pose changes, and costs the third star"
   expect status(tab) == "Pip is up in 1 crack! Do it with no hint for the third star."
   expect tab.is_visible(role(:img, "2 of 3 stars")) and tab.is_disabled("Hint")
   tab.click("Restart")
+  tab.click("Hint")
+  tab.click("Restart")
+  expect tab.count(css(".hinted")) == 0
   crack(tab, "Neck")
   expect tab.is_visible(role(:img, "3 of 3 stars"))
 }

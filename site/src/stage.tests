@@ -104,3 +104,14 @@ test "the bones and the buttons are where the joints are" {
   expect (tail.x + tail.width / 2.0).is_near(drawing.x + (-101.9 - left) * scale, 1.0)
   expect (tail.y + tail.height / 2.0).is_near(drawing.y + (-14.7 - top) * scale, 1.0)
 }
+
+test "the sun is up only for the stretch, and Restart puts the creature and the sky back" {
+  tab = open_game()
+  (start, night) = (head(tab, ".figure"), tab.attribute(css(".sky"), "style"))
+  crack(tab, "Neck")
+  wait(3s)
+  expect tab.attribute(css(".sky"), "style") == "--dawn: 1;" and night != "--dawn: 1;"
+  tab.click("Restart")
+  wait(3s)
+  expect head(tab, ".figure") == start and tab.attribute(css(".sky"), "style") == night
+}
