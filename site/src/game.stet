@@ -1,6 +1,6 @@
 // One attempt at a puzzle. The page changes a pose only through this file.
 import ./puzzle { Puzzle }
-import ./skeleton { Pose, Skeleton, cracking_twice_restores, trail_grows }
+import ./skeleton { Pose, Skeleton, cracking_twice_restores }
 
 // A straight joint has no bend to flip or pass on, so cracking it does nothing.
 pub type Outcome = cracked | taken_back | straight | refused(joints: List<Int>)
@@ -64,7 +64,6 @@ pub fn Game.crack(edit self, joint: Int) -> Outcome {
     return :taken_back
   }
 
-  proof trail_grows(@puzzle.skeleton, @pose, @cracks, @puzzle.start, joint)
   @pose = next
   @cracks.push(joint)
   :cracked

@@ -1,5 +1,5 @@
 // A puzzle is made backward, by kinking up its stretch, so that there's always a way to solve it.
-import ./skeleton { Pose, Skeleton, trail_grows }
+import ./skeleton { Pose, Skeleton }
 
 // `tangle` lists the cracks that turned the stretch into the start.
 pub type Puzzle {
@@ -23,12 +23,12 @@ pub fn Puzzle.tangled(skeleton: Skeleton, stretch: [Int], tangle: [Int]) -> Puzz
 
   var start: Pose = stretch
   for done, joint in tangle {
+    // Each crack is its own undo, so the ones that are done lead back to the stretch.
     invariant skeleton.unwinds(start, tangle[..done], stretch)
 
     if not (0 <= joint < start.size) { return none }
     next = skeleton.cracked(start, joint)
     if not skeleton.overstrained(next).is_empty() { return none }
-    proof trail_grows(skeleton, start, tangle[..done], stretch, joint)
     start = next
   }
 

@@ -76,12 +76,3 @@ pub spec fn Skeleton.unwinds(self, from: [Int], trail: [Int], to: [Int]) -> Bool
   joint = trail.last() else return from == to
   0 <= joint < from.size and @unwinds(@after_crack(from, joint), trail[..trail.size - 1], to)
 }
-
-// A crack that's within the limits can be added to the trail, since cracking again takes it back.
-pub proof fn trail_grows(skeleton: Skeleton, from: [Int], trail: [Int], to: [Int], joint: Int) {
-  require skeleton.unwinds(from, trail, to) and 0 <= joint < from.size
-  require skeleton.allows(skeleton.after_crack(from, joint))
-  claim skeleton.unwinds(skeleton.after_crack(from, joint), trail + [joint], to)
-
-  cracking_twice_restores(skeleton, from, joint)
-}
