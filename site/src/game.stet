@@ -14,6 +14,18 @@ pub type Game {
   claim @puzzle.skeleton.allows(@pose)
   // The cracks that are counted are all that lie between the start and this pose.
   claim @puzzle.skeleton.unwinds(@pose, @cracks, @puzzle.start)
+  claim is_fairly_counted(@puzzle.skeleton, @pose, @cracks)
+
+// Whether each of the cracks that led to this pose moved the creature, and none just undid the one
+// before it.
+spec fn is_fairly_counted(skeleton: Skeleton, pose: [Int], cracks: [Int]) -> Bool {
+  joint = cracks.last() else return true
+  earlier = cracks[..cracks.size - 1]
+  0 <= joint < pose.size
+    and pose[joint] != 0
+    and earlier.last() != joint
+    and is_fairly_counted(skeleton, skeleton.after_crack(pose, joint), earlier)
+}
 
 pub fn Game.new(puzzle: Puzzle) -> Game {
   claim result.puzzle == puzzle and result.pose == puzzle.start and result.cracks.is_empty()
@@ -21,10 +33,17 @@ pub fn Game.new(puzzle: Puzzle) -> Game {
   Game { puzzle, pose: puzzle.start, cracks: [] }
 }
 
-pub fn Game.is_solved(self) -> Bool { @pose == @puzzle.stretch }
+pub fn Game.is_solved(self) -> Bool {
+  claim result == every joint in 0..@pose.size { @pose[joint] == @puzzle.stretch[joint] }
+
+  @pose == @puzzle.stretch
+}
 
 // How many joints have the bend that the stretch asks for.
 pub fn Game.in_place(self) -> Int {
+  claim result == range_list(0, @pose.size).count(joint => @pose[joint] == @puzzle.stretch[joint])
+  claim (result == @pose.size) == @is_solved()
+
   var count = 0
   for joint, bend in @pose {
     if bend == @puzzle.stretch[joint] { count += 1 }
@@ -47,6 +66,10 @@ pub fn Game.crack(edit self, joint: Int) -> Outcome {
     }
   }
 
+  claim (result is :straight) == ((old @pose)[joint] == 0)
+
+  // A crack of the joint that was counted last is never refused, and no other lowers the count.
+  claim (result is :taken_back) == ((old @cracks).last() == joint)
   claim match result {
     :cracked => @cracks == old @cracks + [joint]
     :taken_back => @cracks + [joint] == old @cracks
@@ -76,13 +99,14 @@ fn after_cracking(take game: Game, joint: Int) -> (Game, Outcome) {
   (game, outcome)
 }
 
-// The second crack is never refused, and it restores the exact pose.
+// The second crack is never refused, and it restores the exact pose and the count.
 pub proof fn a_second_crack_restores_the_pose(game: Game, joint: Int) {
   require 0 <= joint < game.pose.size
 
   spec first = after_cracking(game, joint)
   spec second = after_cracking(first.0, joint)
   claim if first.1 is not :refused(_) { second.1 is not :refused(_) and second.0.pose == game.pose }
+  claim second.0.cracks == game.cracks
 
   cracking_twice_restores(game.puzzle.skeleton, game.pose, joint)
 }

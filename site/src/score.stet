@@ -7,7 +7,7 @@ pub const leeway = 4
 pub fn stars(cracks: Size, par: Size, was_hinted: Bool) -> Stars {
   claim result >= 1
   claim (result == 3) == (cracks <= par and not was_hinted)
-  claim (result == 1) == (cracks > par + leeway)
+  claim (result == 1) == (cracks > par + 4)
 
   if cracks > par + leeway { 1 } else if cracks > par or was_hinted { 2 } else { 3 }
 }

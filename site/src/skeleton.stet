@@ -72,6 +72,8 @@ pub proof fn cracking_twice_restores(skeleton: Skeleton, pose: [Int], joint: Int
 // Whether cracking the trail's joints, from its last to its first, leads from one pose to the other
 // with every pose on the way inside the limits.
 pub spec fn Skeleton.unwinds(self, from: [Int], trail: [Int], to: [Int]) -> Bool {
+  claim if result { @allows(from) and @allows(to) }
+
   if not @allows(from) { return false }
   joint = trail.last() else return from == to
   0 <= joint < from.size and @unwinds(@after_crack(from, joint), trail[..trail.size - 1], to)
