@@ -1,6 +1,6 @@
 // One attempt at a puzzle. The page changes a pose only through this file.
 import ./puzzle { Puzzle }
-import ./skeleton { Pose, Skeleton, cracking_twice_restores }
+import ./skeleton { Pose, Skeleton, cracking_twice_restores, trails_join }
 
 // A straight joint has no bend to flip or pass on, so cracking it does nothing.
 pub type Outcome = cracked | taken_back | straight | refused(joints: List<Int>)
@@ -117,20 +117,4 @@ pub proof fn nobody_is_ever_stuck(game: Game) {
   claim puzzle.skeleton.unwinds(game.pose, puzzle.tangle + game.cracks, puzzle.stretch)
 
   trails_join(puzzle.skeleton, game.pose, game.cracks, puzzle.start, puzzle.tangle, puzzle.stretch)
-}
-
-proof fn trails_join(
-  skeleton: Skeleton,
-  from: [Int],
-  near: [Int],
-  via: [Int],
-  far: [Int],
-  to: [Int],
-) {
-  require skeleton.unwinds(from, near, via) and skeleton.unwinds(via, far, to)
-  claim skeleton.unwinds(from, far + near, to)
-
-  if near.last() is some(joint) {
-    trails_join(skeleton, skeleton.after_crack(from, joint), near[..near.size - 1], via, far, to)
-  }
 }

@@ -78,3 +78,46 @@ pub spec fn Skeleton.unwinds(self, from: [Int], trail: [Int], to: [Int]) -> Bool
   joint = trail.last() else return from == to
   0 <= joint < from.size and @unwinds(@after_crack(from, joint), trail[..trail.size - 1], to)
 }
+
+// Whether every way from one pose to the other within the limits takes this many cracks or more.
+pub spec fn Skeleton.takes_at_least(self, from: [Int], to: [Int], cracks: Int) -> Bool {
+  every trail: List<Int> {
+    if @unwinds(from, trail, to) { trail.size >= cracks }
+  }
+}
+
+pub spec fn Skeleton.is_shortest(self, from: [Int], trail: [Int], to: [Int]) -> Bool {
+  @unwinds(from, trail, to) and @takes_at_least(from, to, trail.size)
+}
+
+pub proof fn trails_join(
+  skeleton: Skeleton,
+  from: [Int],
+  near: [Int],
+  via: [Int],
+  far: [Int],
+  to: [Int],
+) {
+  require skeleton.unwinds(from, near, via) and skeleton.unwinds(via, far, to)
+  claim skeleton.unwinds(from, far + near, to)
+
+  if near.last() is some(joint) {
+    trails_join(skeleton, skeleton.after_crack(from, joint), near[..near.size - 1], via, far, to)
+  }
+}
+
+// Each crack is its own undo, so a trail can be followed from either end.
+pub proof fn trails_reverse(skeleton: Skeleton, from: [Int], trail: [Int], to: [Int]) {
+  require skeleton.unwinds(from, trail, to)
+  claim skeleton.unwinds(to, trail.reversed(), from)
+
+  if trail.last() is some(joint) {
+    spec next = skeleton.after_crack(from, joint)
+    spec rest = trail[..trail.size - 1]
+    trails_reverse(skeleton, next, rest, to)
+    cracking_twice_restores(skeleton, from, joint)
+    prove skeleton.unwinds(next, [joint], from)
+    trails_join(skeleton, to, rest.reversed(), next, [joint], from)
+    prove trail.reversed() == [joint] + rest.reversed()
+  }
+}
