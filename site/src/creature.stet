@@ -9,8 +9,8 @@ pub table Species | noun: Str {
   dragon          | "dragon"
 }
 
-// `tangle` is the cracks that kink the pose up overnight. A test checks that no shorter way leads
-// back, since its length is the par.
+// `tangle` is the cracks that kink the pose up overnight. The build checks that no shorter way
+// leads back, since its length is the par.
 pub data Stretch { title: Text, advice: Text, pose: List<Int>, tangle: List<Int> }
 
 pub data Creature { species: Species, name: Text, anatomy: Anatomy, stretches: List<Stretch> }

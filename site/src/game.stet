@@ -1,6 +1,6 @@
 // One attempt at a puzzle. The page changes a pose only through this file.
 import ./puzzle { Puzzle }
-import ./skeleton { Pose, Skeleton, cracking_twice_restores, trails_join }
+import ./skeleton { Pose, Skeleton, cracking_twice_restores, trails_join, trails_reverse }
 
 // A straight joint has no bend to flip or pass on, so cracking it does nothing.
 pub type Outcome = cracked | taken_back | straight | refused(joints: List<Int>)
@@ -117,4 +117,12 @@ pub proof fn nobody_is_ever_stuck(game: Game) {
   claim puzzle.skeleton.unwinds(game.pose, puzzle.tangle + game.cracks, puzzle.stretch)
 
   trails_join(puzzle.skeleton, game.pose, game.cracks, puzzle.start, puzzle.tangle, puzzle.stretch)
+}
+
+// Nobody finishes under par, however they use cracks that are taken back.
+pub proof fn nobody_beats_par(game: Game) {
+  require game.puzzle.has_true_par() and game.is_solved()
+  claim game.cracks.size >= game.puzzle.par()
+
+  trails_reverse(game.puzzle.skeleton, game.pose, game.cracks, game.puzzle.start)
 }

@@ -25,14 +25,17 @@ pub data Level { creature: Creature, number: Int?, title: Text, advice: Text, pu
 // Progress is saved under this id. Random kinks have none, and so keep no stars.
 pub fn Level.id(self) -> Text? { "{@creature.species.name}-{try @number}" }
 
-// This is worked out by the build, which fails if any stretch is out of reach.
+// This is worked out by the build, which fails if any stretch is out of reach or can be done under
+// par. Stet notes that the searches make it slow, but they take about half a second.
 pub const all: List<Level> = creatures.flat_map(levels_of)
 
 fn levels_of(creature: Creature) -> List<Level> {
+  claim every level in result { level.puzzle.has_true_par() }
+
   List.filled_by(creature.stretches.size, i => {
     stretch = creature.stretches[i]
     puzzle = Puzzle.tangled(creature.anatomy.skeleton(), stretch.pose, stretch.tangle)
-      else panic("the tangle of {stretch.title} breaks a limit")
+      else panic("the tangle of {stretch.title} breaks a limit, or has a shorter way back")
     Level { creature, number: i + 1, title: stretch.title, advice: stretch.advice, puzzle }
   })
 }
@@ -49,6 +52,8 @@ pub fn after(level: Level) -> Level? {
 }
 
 pub fn restless_night(creature: Creature, edit rng: Rng) -> Level {
+  claim result.puzzle.has_true_par() and result.id() is none
+
   choices = of(creature)
   original = choices[rng.below(choices.size)]
   Level {

@@ -1,5 +1,6 @@
 // A puzzle is made backward, by kinking up its stretch, so that there's always a way to solve it.
 import ./skeleton { Pose, Skeleton }
+import ./solver { shortest_route }
 
 // `tangle` lists the cracks that turned the stretch into the start.
 pub type Puzzle {
@@ -11,8 +12,14 @@ pub type Puzzle {
   // The pictured stretch is reachable within the limits, in as many cracks as par.
   claim @skeleton.unwinds(@start, @tangle, @stretch)
 
-// Returns none if the stretch or any crack of the tangle would break a limit.
+// It can't be done in fewer. The functions that make puzzles claim this, and not the type, since
+// the prover can't show it of a constant's value, and the set stretches are constants.
+pub spec fn Puzzle.has_true_par(self) -> Bool { @skeleton.takes_at_least(@start, @stretch, @par()) }
+
+// Returns none if the stretch or any crack of the tangle would break a limit, or if there's a
+// shorter way back.
 pub fn Puzzle.tangled(skeleton: Skeleton, stretch: [Int], tangle: [Int]) -> Puzzle? {
+  claim if result is some(puzzle) { puzzle.has_true_par() }
   claim if result is some(puzzle) {
     puzzle.skeleton == skeleton and puzzle.stretch == stretch and puzzle.tangle == tangle
   }
@@ -32,7 +39,25 @@ pub fn Puzzle.tangled(skeleton: Skeleton, stretch: [Int], tangle: [Int]) -> Puzz
     start = next
   }
 
+  if not tangle.is_empty()
+      and shortest_route(skeleton, stretch, start, tangle.size - 1) is not none {
+    return none
+  }
+
   Puzzle { skeleton, stretch, start, tangle }
+}
+
+// The same stretch from another start. Returns none if that's more than `max_cracks` away.
+pub fn Puzzle.starting_at(self, start: [Int], max_cracks: Size) -> Puzzle? {
+  proved require @skeleton.allows(start)
+  claim (result is none) == @skeleton.takes_at_least(start, @stretch, max_cracks + 1)
+  claim if result is some(puzzle) { puzzle.has_true_par() }
+  claim if result is some(puzzle) {
+    puzzle.skeleton == @skeleton and puzzle.stretch == @stretch and puzzle.start == start
+  }
+
+  tangle = try shortest_route(@skeleton, @stretch, start, max_cracks)
+  Puzzle { skeleton: @skeleton, stretch: @stretch, start, tangle }
 }
 
 pub fn Puzzle.par(self) -> Size { @tangle.size }

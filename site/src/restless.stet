@@ -2,27 +2,27 @@
 import random { Rng }
 import ./puzzle { Puzzle }
 import ./skeleton { Pose }
-import ./solver { shortest_route }
 
 // A walk can end close to where it began, so the best of several is taken.
 const tries = 3
 
 // Returns a puzzle with the same stretch and a random start, whose par is still the fewest cracks.
 pub fn retangled(original: Puzzle, edit rng: Rng) -> Puzzle {
-  cracks = original.par() + 2
-  var tangle = List<Int>()
-  for _ in 0..tries {
-    start = wander(original, cracks, edit rng)
-    route = shortest_route(original.skeleton, original.stretch, start, cracks)
-      else panic("a walk has no route")
-    if route.size > tangle.size { tangle = route }
+  claim result.skeleton == original.skeleton and result.stretch == original.stretch
+  claim result.has_true_par()
+
+  var best = wander(original, edit rng)
+  for _ in 1..tries {
+    other = wander(original, edit rng)
+    if other.par() > best.par() { best = other }
   }
 
-  Puzzle.tangled(original.skeleton, original.stretch, tangle) else panic("a route breaks a limit")
+  best
 }
 
 // Walks away from the stretch within the limits, and never comes to the same pose twice.
-fn wander(original: Puzzle, cracks: Int, edit rng: Rng) -> Pose {
+fn wander(original: Puzzle, edit rng: Rng) -> Puzzle {
+  cracks = original.par() + 2
   var pose = copy original.stretch, visited = Set<Pose>()
   for _ in 0..cracks {
     visited.add(pose)
@@ -32,5 +32,5 @@ fn wander(original: Puzzle, cracks: Int, edit rng: Rng) -> Pose {
     pose = rng.choice(choices) else break
   }
 
-  pose
+  original.starting_at(pose, cracks) else panic("a walk has no route")
 }

@@ -15,3 +15,8 @@ test "the kinks differ from one night to the next" {
   for _ in 0..10 { starts.add(retangled(levels.all[20].puzzle, edit rng).start) }
   expect starts.size == 10
 }
+
+test "every night deals kinks that take at least one crack" (seed: u32) {
+  var rng = random.new(seed)
+  for level in levels.all[..12] { expect retangled(level.puzzle, edit rng).par() > 0 }
+}
