@@ -94,6 +94,26 @@ test "a hint points at a joint until the pose changes, and costs the third star"
   expect tab.is_visible(role(:img, "3 of 3 stars"))
 }
 
+test "a hint counts from as far as 14 cracks off, and beyond that it leads back" {
+  tab = open_game()
+  choose(tab, "Moon Howl")
+  for joint in ["Middle tail", "Low tail", "Neck", "Chest", "Hips", "High tail"] {
+    crack(tab, joint)
+  }
+
+  tab.click("Hint")
+  expect status(tab)
+    == "The stretch is a long way off. Crack the high tail to head back, or restart."
+  tab.click(css(".hinted"))
+  for left in reverse 1..=14 {
+    tab.click("Hint")
+    expect status(tab).contains("The stretch is {left} crack")
+    tab.click(css(".hinted"))
+  }
+
+  expect tab.is_visible("Next")
+}
+
 test "the hardest stretch can be finished by hints alone" {
   tab = open_game()
   choose(tab, "The Morning Stretch")

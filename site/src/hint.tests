@@ -1,4 +1,5 @@
 import ./levels
+import ./model
 
 test "from each start, following the hints counts down to the stretch in par" {
   var game = Game(levels.all[each(0..levels.all.size)].puzzle)
@@ -15,9 +16,20 @@ test "hints lead home from anywhere, even when the search gives up" (pick: u8, w
   var game = Game(levels.all[Int(pick) % levels.all.size].puzzle)
   for joint in wander { _ = game.crack(Int(joint) % game.pose.size) }
   for _ in 0..wander.size + game.puzzle.par() {
-    hint = Hint.for_game(game, max_cracks: 4) else break
+    hint = Hint.within(game, 4) else break
     expect game.crack(hint.joint) is :cracked | :taken_back
   }
 
   expect game.is_solved()
+}
+
+test "a hint sees the stretch from 14 cracks off, and from 15 it leads back" {
+  puzzle = (levels.with_id("fox-4") else panic("Moon Howl is missing")).puzzle
+  var game = Game(puzzle)
+  for joint in [4, 3, 2, 1, 0] { expect game.crack(joint) == :cracked }
+  expect model.fewest_cracks(puzzle.skeleton, game.pose, puzzle.stretch) == 14
+  expect Hint.for_game(game)?.cracks_left == 14
+  expect game.crack(5) == :cracked
+  expect model.fewest_cracks(puzzle.skeleton, game.pose, puzzle.stretch) == 15
+  expect Hint.for_game(game) == Hint { joint: 5, cracks_left: none }
 }

@@ -86,6 +86,10 @@ pub spec fn Skeleton.takes_at_least(self, from: [Int], to: [Int], cracks: Int) -
   }
 }
 
+pub spec fn Skeleton.takes_exactly(self, from: [Int], to: [Int], cracks: Int) -> Bool {
+  @takes_at_least(from, to, cracks) and not @takes_at_least(from, to, cracks + 1)
+}
+
 pub spec fn Skeleton.is_shortest(self, from: [Int], trail: [Int], to: [Int]) -> Bool {
   @unwinds(from, trail, to) and @takes_at_least(from, to, trail.size)
 }
@@ -119,5 +123,23 @@ pub proof fn trails_reverse(skeleton: Skeleton, from: [Int], trail: [Int], to: [
     prove skeleton.unwinds(next, [joint], from)
     trails_join(skeleton, to, rest.reversed(), next, [joint], from)
     prove trail.reversed() == [joint] + rest.reversed()
+  }
+}
+
+// The first crack of a shortest way leaves a pose that's exactly one crack nearer.
+pub proof fn first_crack_is_nearer(skeleton: Skeleton, from: [Int], trail: List<Int>, to: [Int]) {
+  require skeleton.is_shortest(from, trail, to) and trail.size > 0
+
+  spec joint = trail[trail.size - 1]
+  spec next = skeleton.after_crack(from, joint)
+  claim skeleton.takes_exactly(next, to, trail.size - 1)
+
+  prove skeleton.unwinds(next, trail[..trail.size - 1], to)
+  prove every other: List<Int> {
+    if skeleton.unwinds(next, other, to) and other.size < trail.size {
+      other.size >= trail.size - 1
+    }
+  } by {
+    prove skeleton.unwinds(from, other + [joint], to)
   }
 }
