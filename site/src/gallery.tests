@@ -40,6 +40,29 @@ test "the best stars are kept, and a worse try doesn't lower them" {
   expect tab.count(css("[aria-current=true] .earned")) == 3 and tab.count(css(".den.up")) == 0
 }
 
+test "the stars that are saved are the stars that were earned, and only for that stretch" {
+  // Three Brushes has a par of 5. The neck and a tail don't adjoin, so a detour changes no bend.
+  (detours, is_hinted, stars) =
+    each((0, false, 3), (0, true, 2), (1, false, 2), (1, true, 2), (2, false, 1), (2, true, 1))
+  tab = open_game()
+  choose(tab, "Three Brushes")
+  if is_hinted { tab.click("Hint") }
+  for _ in 0..detours {
+    for joint in ["Neck", "Low tail", "Neck", "Low tail"] { crack(tab, joint) }
+  }
+
+  for joint in ["Neck", "Chest", "Hips", "High tail"] { crack(tab, joint) }
+  expect total(tab) == "0/72"
+  crack(tab, "Neck")
+  expect tally(tab) == "{5 + 4 * detours} 5 6/6"
+    and tab.is_visible(role(:img, "{stars} of 3 stars"))
+  expect tab.stored(:local, "progress")
+    == "\{\"best\":\{\"fox-1\":{stars}},\"last_opened\":\"fox-1\"}"
+  tab.reload()
+  tab.click("Creatures")
+  expect total(tab) == "{stars}/72" and tab.count(css("[aria-current=true] .earned")) == stars
+}
+
 test "two tabs add to the same stars" {
   (first, second) = (open_game(), open_game())
   choose(second, "Little Crescent")

@@ -2,31 +2,28 @@
 import random
 import ./animation { Animation }
 import ./creature { Creature }
-import ./game { Game, Outcome }
 import ./heads { Mood }
-import ./hint { Hint }
 import ./levels { Level }
 import ./motion
+import ./round { Round }
 import ./saved
-import ./score
 import ./sound
 
-// What the player last did, which the page answers until they do something else.
-pub data Move { joint: Int, outcome: Outcome }
-
 pub var level = saved.last_opened
-pub var game = Game(@level.puzzle)
-pub var last_move: Move? = none
-pub var tip: Hint? = none
-pub var was_hinted = false
+var round = Round(@level.puzzle)
 var pointed_at: Int? = none
-pub var shown = Animation.resting(@level.creature.anatomy, @game)
+pub var shown = Animation.resting(@level.creature.anatomy, @round.game)
 
+pub live game = @round.game
+pub live last_move = @round.last_move
+pub live tip = @round.tip
+pub live was_hinted = @round.was_hinted
+pub live marked = @round.marked()
+pub live stars = @round.stars()
 pub live anatomy = @level.creature.anatomy
 pub live is_solved = @game.is_solved()
 pub live can_undo = not @game.cracks.is_empty() and not @is_solved
 pub live can_restart = not @game.cracks.is_empty() or @was_hinted
-pub live stars = score.stars(@game.cracks.size, @game.puzzle.par(), @was_hinted)
 
 // The sky brightens as joints come right, and the sun clears the hills with the last of them.
 pub live dawn = if @is_solved { 1.0 } else { 0.55 * F64(@game.in_place()) / F64(@game.pose.size) }
@@ -41,9 +38,6 @@ pub live mood: Mood = if @is_solved {
   :drowsy
 }
 
-// The joints that the last crack would have taken beyond their limits.
-pub live marked: List<Int> = if @last_move?.outcome is some(:refused(joints)) { joints } else { [] }
-
 // The joint that the pointer or the focus is on, and the pose that cracking it would give.
 pub data Preview { joint: Int, pose: List<Int> }
 
@@ -55,17 +49,12 @@ pub live preview = @pointed_at.map(joint => Preview {
 pub fn point_at(joint: Int?) { @pointed_at = joint }
 
 pub fn crack(joint: Int) {
-  if @is_solved { return }
+  outcome = @round.crack(joint) else return
 
   // The new bends should be seen without a preview on top of them.
   @pointed_at = none
-  outcome = @game.crack(joint)
-  @last_move = Move { joint, outcome }
   match outcome {
-    :cracked | :taken_back => {
-      @tip = none
-      swing_from(joint)
-    }
+    :cracked | :taken_back => swing_from(joint)
     :refused(joints) => {
       @shown.flinch(joints, @game.puzzle.skeleton.cracked(@game.pose, joint))
       sound.groan()
@@ -74,7 +63,7 @@ pub fn crack(joint: Int) {
   }
 
   if @is_solved {
-    saved.record(@level, @stars)
+    saved.record(@level, @round)
     sound.fanfare()
   }
 }
@@ -83,12 +72,7 @@ pub fn undo() {
   if @game.cracks.last() is some(joint) { crack(joint) }
 }
 
-pub fn ask_for_hint() {
-  if @is_solved { return }
-  @tip = Hint.for_game(@game)
-  @was_hinted = true
-  @last_move = none
-}
+pub fn ask_for_hint() { @round.ask_for_hint() }
 
 pub fn restart() {
   reset()
@@ -108,10 +92,7 @@ pub fn open_restless_night(sleeper: Creature) {
 }
 
 fn reset() {
-  @game = Game(@level.puzzle)
-  @last_move = none
-  @tip = none
-  @was_hinted = false
+  @round = Round(@level.puzzle)
   @pointed_at = none
 }
 

@@ -1,18 +1,22 @@
 // What the browser remembers about a player. Stretches are known by their ids.
 import json { Json }
+import ./round { Round }
 import ./score { Stars }
 
-pub data Progress { best: Map<Text, Stars> = Map(), last_opened: Text = "" }
+// `best` is private, so that stars get into it only from a round that earned them.
+pub type Progress { best: Map<Text, Stars> = Map(), pub last_opened: Text = "" }
 pub Progress is Json
+
+pub fn Progress.new() -> Progress { Progress {} }
 
 pub fn Progress.stars(self, id: Str) -> Stars { @best.get(id) else 0 }
 
-pub fn Progress.record(edit self, id: Str, stars: Stars) {
-  claim @stars(id) == max((old self).stars(id), stars)
+pub fn Progress.record(edit self, id: Str, round: Round) {
+  claim @stars(id) == max((old self).stars(id), round.stars())
 
   // Playing again never costs a star, here or anywhere else.
   claim every other: Text { @stars(other) >= (old self).stars(other) }
   claim every other: Text { other == id or @stars(other) == (old self).stars(other) }
 
-  @best[id] = max(@stars(id), stars)
+  @best[id] = max(@stars(id), round.stars())
 }

@@ -1,9 +1,10 @@
 import storage
 import ./levels { Level }
 import ./progress { Progress }
+import ./round { Round }
 import ./score { Stars }
 
-live slot = storage.slot("progress", Progress {})
+live slot = storage.slot("progress", Progress())
 
 pub live last_opened = levels.with_id(@slot.value.last_opened) else levels.all[0]
 
@@ -12,8 +13,8 @@ pub fn stars(level: Level) -> Stars {
   @slot.value.stars(id)
 }
 
-pub fn record(level: Level, earned: Stars) {
-  if level.id() is some(id) { @slot.change(it => it.record(id, earned)) }
+pub fn record(level: Level, round: Round) {
+  if level.id() is some(id) { @slot.change(it => it.record(id, round)) }
 }
 
 pub fn note_opened(level: Level) {

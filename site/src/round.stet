@@ -1,0 +1,80 @@
+// A game with all that the player has been told about it, from its start until the stretch ends it.
+import ./game { Game, Outcome }
+import ./hint { Hint }
+import ./puzzle { Puzzle }
+import ./score { Stars }
+
+// What the player last did, which the page answers until they do something else.
+pub data Move { joint: Int, outcome: Outcome }
+
+pub type Round {
+  pub readonly game: Game,
+  pub readonly last_move: Move? = none,
+  pub readonly tip: Hint? = none,
+  pub readonly was_hinted: Bool = false,
+}
+  // A hint that's showing is right for the pose that's showing, and has been noted.
+  claim if @tip is some(tip) { tip.is_sound(@game, 14) and @was_hinted }
+  // Nothing but a new round forgets a hint.
+  claim every method { @was_hinted or not old @was_hinted }
+  // Reaching the stretch ends the round, so nothing changes its stars afterward.
+  claim every method {
+    if (old @game).is_solved() { identical(self, old self) }
+  }
+
+pub fn Round.new(puzzle: Puzzle) -> Round {
+  claim result.game.puzzle == puzzle and result.game.cracks.is_empty() and not result.was_hinted
+
+  Round { game: Game(puzzle) }
+}
+
+// Returns none if the round is over.
+pub fn Round.crack(edit self, joint: Int) -> Outcome? {
+  require 0 <= joint < @game.pose.size
+  spec skeleton = (old @game).puzzle.skeleton
+  spec wanted = skeleton.after_crack((old @game).pose, joint)
+  claim (result is none) == (old @game).is_solved()
+  claim @was_hinted == old @was_hinted and @game.puzzle == (old @game).puzzle
+  claim if result is not none {
+    @game.pose == if skeleton.allows(wanted) { wanted } else { (old @game).pose }
+  }
+
+  // Just the joints that the crack would take beyond their limits are marked.
+  claim if result is not none {
+    every other: Int {
+      @marked().has(other)
+        == (0 <= other < wanted.size and wanted[other].abs() > skeleton.limits[other])
+    }
+  }
+
+  if @game.is_solved() { return none }
+  outcome = @game.crack(joint)
+  @last_move = Move { joint, outcome }
+  if outcome is :cracked | :taken_back { @tip = none }
+  outcome
+}
+
+pub fn Round.ask_for_hint(edit self) {
+  claim @game == old @game
+  claim @game.is_solved() or @tip is not none
+
+  if @game.is_solved() { return }
+  @tip = Hint.for_game(@game)
+  @was_hinted = true
+  @last_move = none
+}
+
+// The joints that the last crack would have taken beyond their limits.
+pub fn Round.marked(self) -> List<Int> {
+  if @last_move?.outcome is some(:refused(joints)) { joints } else { [] }
+}
+
+pub fn Round.stars(self) -> Stars {
+  spec over_par = @game.cracks.size - @game.puzzle.par()
+  claim (result == 0) == not @game.is_solved()
+  claim (result == 3) == (@game.is_solved() and over_par <= 0 and not @was_hinted)
+  claim (result == 1) == (@game.is_solved() and over_par > 4)
+
+  if not @game.is_solved() { return 0 }
+  score.stars(@game.cracks.size, @game.puzzle.par(), @was_hinted)
+}
