@@ -33,12 +33,20 @@ pub fn Frame.share(self, point: Point) -> Point {
   Point((point.x - @low.x) / @size().x, (point.y - @low.y) / @size().y)
 }
 
+// The nearest place to a point that's at least `margin` inside the frame.
+pub fn Frame.keep_inside(self, point: Point, margin: F64) -> Point {
+  Point(
+    point.x.clamp(@low.x + margin, @high.x - margin),
+    point.y.clamp(@low.y + margin, @high.y - margin),
+  )
+}
+
 // It gets there exactly once it's close.
 pub fn Frame.eased_toward(self, goal: Frame, share: F64) -> Frame {
   if (goal.low - @low).length() + (goal.high - @high).length() < 0.5 { return goal }
   Frame { low: @low.toward(goal.low, share), high: @high.toward(goal.high, share) }
 }
 
-// How far apart two joints' buttons should be. A button is 58 units wide, but covers more of a
-// large drawing on a phone, where it can't shrink below a fingertip.
+// The widest that a joint's button may be. It's usually 58 units wide, but covers more of a large
+// drawing on a phone, to stay the size of a fingertip.
 pub fn Frame.button_room(self) -> F64 { max(64.0, max(@size().x, @size().y) * 0.1) }

@@ -4,7 +4,7 @@ import ./point { Point }
 import ./words { signed }
 
 // `at` is the joint's place as a share of the frame's width and height.
-pub view JointButton(joint: Int, at: Point) {
+pub view JointButton(joint: Int, at: Point, tag_side: Point) {
   live bend = play.game.pose[joint]
   live wanted = play.game.puzzle.stretch[joint]
   live limit = play.anatomy.joints[joint].limit
@@ -18,6 +18,8 @@ pub view JointButton(joint: Int, at: Point) {
     class.hinted={play.tip?.joint == joint}
     style.left="{at.x * 100.0}%"
     style.top="{at.y * 100.0}%"
+    style.--tag-x={tag_side.x}
+    style.--tag-y={tag_side.y}
     aria-label={words.joint_label(play.anatomy, play.game, joint)}
     on.click={play.crack(joint)}
     on.pointerenter={if not event.touch { play.point_at(joint) }}

@@ -1,6 +1,6 @@
 import ./frame { Frame }
 import ./model
-import ./point { spread }
+import ./spots { arrange }
 
 test "each stretch is reached by undoing its tangle, and by nothing shorter" {
   puzzle = all[each(0..all.size)].puzzle
@@ -57,8 +57,9 @@ test "no button covers another, in whatever pose a player leaves a creature" (pi
     }
 
     figure = level.creature.anatomy.posed(pose)
-    room = Frame.around([figure]).button_room()
-    places = spread(figure.joints, room)
+    frame = Frame.around([figure])
+    room = frame.button_room()
+    places = arrange(figure.joints, frame).map(spot => spot.at)
     for a in 0..places.size {
       for b in 0..a { expect (places[a] - places[b]).length() > room * 0.95 }
     }

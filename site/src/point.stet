@@ -24,22 +24,3 @@ pub fn Point.toward(self, other: Point, share: F64) -> Point { self + (other - s
 
 // The two numbers, as a path or a transform takes them.
 pub fn Point.svg(self) -> Text { "{@x.to_fixed(1)} {@y.to_fixed(1)}" }
-
-// Pushes points apart until they're about `gap` from each other, and leaves the rest where they
-// are.
-pub fn spread(points: [Point], gap: F64) -> List<Point> {
-  var places: List<Point> = points
-  for _ in 0..12 {
-    for a in 0..places.size {
-      for b in 0..a {
-        apart = places[a] - places[b]
-        if apart.length() >= gap { continue }
-        push = apart.with_length((gap - apart.length()) / 2.0)
-        places[a] = places[a] + push
-        places[b] = places[b] - push
-      }
-    }
-  }
-
-  places
-}

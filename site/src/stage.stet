@@ -3,20 +3,25 @@ import ./body { Body }
 import ./joints { JointButton }
 import ./outline { polyline }
 import ./play
-import ./point { Point, spread }
+import ./point { Point }
 import ./scenery
+import ./spots { arrange }
 
 pub view Stage() {
   live species = play.level.creature.species
   live figure = play.anatomy.figure(play.shown.body.bends())
   live goal = play.anatomy.posed(play.game.puzzle.stretch)
   live frame = play.shown.camera
-
-  // Where limbs cross, the buttons step aside so that each can still be read and pressed.
-  live places = spread(@figure.joints, @frame.button_room())
+  live spots = arrange(@figure.joints, @frame)
+  live places = @spots.map(spot => spot.at)
 
   <div class="stage" class.solved={play.is_solved}>
-    <div class="frame" style.--width={@frame.size().x} style.--height={@frame.size().y}>
+    <div
+      class="frame"
+      style.--width={@frame.size().x}
+      style.--height={@frame.size().y}
+      style.--room={@frame.button_room()}
+    >
       <svg class="silhouette" viewBox={@frame.view_box()} aria-hidden="true">
         <Body species={@species} figure={@goal} mood={:awake}/>
       </svg>
@@ -35,8 +40,8 @@ pub view Stage() {
         }
       </svg>
       if not play.is_solved {
-        for joint, place in @places key joint {
-          <JointButton joint={joint} at={@frame.share(place)}/>
+        for joint, spot in @spots key joint {
+          <JointButton joint={joint} at={@frame.share(spot.at)} tag_side={spot.tag_side}/>
         }
       }
     </div>

@@ -1,6 +1,7 @@
-import test_tabs { BrowserTab, css, wait }
+import test_tabs { BoundingBox, BrowserTab, css, wait }
 import ./creatures/dragon
-import ./player { choose, crack, open_game }
+import ./levels
+import ./player { choose, crack, open_game, tally }
 
 with test_tabs
 
@@ -84,6 +85,86 @@ test "on a small screen, the dragon's joints are all in view, apart, and big eno
     expect box.y >= 0.0 and box.y + box.height <= F64(height)
     for other in boxes[..i] { expect (box.x - other.x).hypot(box.y - other.y) >= box.width }
   }
+}
+
+// The joints whose bend or tag is under some part of another joint, or whose tag is off the screen.
+fn hard_to_read(tab: BrowserTab) -> List<Text> {
+  screen = tab.bounding_box(css(".scene"))
+  buttons = tab.bounding_boxes(css(".stage .joint"))
+  (bends, tags) = (tab.bounding_boxes(css(".stage .bend")), tab.bounding_boxes(css(".stage .tag")))
+  var faults = List<Text>()
+  for a, tag in tags {
+    if tag.x < 0.0 or tag.x + tag.width > screen.width or tag.y + tag.height > screen.height {
+      faults.push("tag {a} is off the screen")
+    }
+
+    if middle_of(tag).overlaps(bends[a]) { faults.push("tag {a} covers its own bend") }
+    for b, button in buttons {
+      if a == b { continue }
+      if tag.overlaps(bends[b]) { faults.push("tag {a} covers bend {b}") }
+      if middle_of(tag).overlaps(tags[b]) { faults.push("tag {b} covers tag {a}") }
+      if is_under(middle_of(tag), button) { faults.push("button {b} covers tag {a}") }
+      if is_under(bends[a], button) { faults.push("button {b} covers bend {a}") }
+    }
+  }
+
+  faults
+}
+
+// A tag is tilted and has round corners, so its box is larger than it is. Its number is in this
+// part.
+fn middle_of(tag: BoundingBox) -> BoundingBox {
+  BoundingBox {
+    x: tag.x + tag.width * 0.15,
+    y: tag.y + tag.height * 0.15,
+    width: tag.width * 0.7,
+    height: tag.height * 0.7,
+  }
+}
+
+fn is_under(box: BoundingBox, button: BoundingBox) -> Bool {
+  radius = button.width / 2.0
+  (x, y) = (button.x + radius, button.y + radius)
+  (x.clamp(box.x, box.x + box.width) - x).hypot(y.clamp(box.y, box.y + box.height) - y) < radius
+}
+
+test "on any screen, every stretch opens with each bend and each tag in plain sight" {
+  set_time_limit(240s)
+  tab = open_game()
+  for level in levels.all {
+    choose(tab, level.title)
+    tab.hover(css("h1"))
+    for (width, height) in [
+      (360, 640), (390, 800), (320, 568), (844, 390), (640, 360), (1280, 800),
+    ] {
+      tab.resize(width, height)
+      expect hard_to_read(tab).map(fault => "{level.title}, {width} by {height}: {fault}") == []
+    }
+  }
+}
+
+test "on a phone, each bend and each tag stays in plain sight as the dragon is cracked" {
+  set_time_limit(240s)
+  tab = open_game()
+  tab.resize(360, 640)
+  tab.set_frame_rate(20)
+  choose(tab, "The Morning Stretch")
+  for joint in [9, 11, 10, 0, 8, 9, 10, 8, 6, 5, 3] {
+    crack(tab, dragon.aurelia.anatomy.joints[joint].name)
+    tab.hover(css("h1"))
+    wait(2s)
+    expect hard_to_read(tab) == []
+  }
+
+  expect tally(tab) == "11 12 9/12"
+}
+
+test "with reduced motion, a crack goes straight to its pose with no pops" {
+  tab = open_game()
+  tab.set_reduced_motion(true)
+  crack(tab, "Neck")
+  wait(50ms)
+  expect head(tab, ".figure") == head(tab, ".picture") and tab.count(css(".burst")) == 0
 }
 
 test "the bones and the buttons are where the joints are" {

@@ -18,8 +18,9 @@
 .bone.lit { stroke: var(--warm); stroke-width: 7 }
 .bone.lit .edge { stroke-width: 12; opacity: 1 }
 
+/* A button never outgrows the room that spots.stet leaves for it. */
 .joint {
-  --size: clamp(34px, 58 * var(--unit), 56px);
+  --size: min(clamp(34px, 58 * var(--unit), 56px), var(--room) * var(--unit));
   --tone: #ded6ee;
   position: absolute;
   display: grid;
@@ -51,23 +52,27 @@
 .notch { fill: none; stroke: #fff4; stroke-width: 3.2 }
 .notch.filled { stroke: var(--tone) }
 
+/* Its size is the same in any font, and at most what spots.stet allows for. */
 .tag {
+  --distance: calc(0.3 * var(--size) + 1.22em);
   position: absolute;
-  top: 70%;
-  left: 70%;
-  min-width: 1.6em;
-  padding: 0.22em 0.28em;
+  top: calc(50% + var(--tag-y) * var(--distance));
+  left: calc(50% + var(--tag-x) * var(--distance));
+  display: grid;
+  place-content: center;
+  width: 1.9em;
+  height: 1.6em;
+  translate: -50% -50%;
   border: 1px solid var(--ink);
   border-radius: 0.35em;
   background: var(--paper);
   color: var(--ink);
-  font-size: max(11px, 0.74em);
-  text-align: center;
+  font-size: clamp(0.74em, 11px, 0.88em);
   white-space: nowrap;
   rotate: 6deg;
 }
 
-.tag.matched { border-color: white; border-radius: 1em; background: var(--good); color: white; rotate: none }
+.tag.matched { width: 1.6em; border-color: white; border-radius: 1em; background: var(--good); color: white; rotate: none }
 
 .joint:has(.coming) { z-index: 2 }
 

@@ -1,0 +1,55 @@
+import random
+import ./levels
+import ./model
+
+test "with nothing in the way, buttons stay on their joints and tags hang at the lower right" {
+  joints = [Point(0.0, 0.0), Point(200.0, 0.0)]
+  spots = arrange(joints, Frame { low: Point(-300.0, -300.0), high: Point(300.0, 300.0) })
+  expect spots.map(spot => spot.at) == joints
+  expect spots.all(spot => spot.tag_side.degrees().is_near(45.0, 0.001))
+}
+
+test "joints in the very same place are parted" {
+  frame = Frame { low: Point(-300.0, -300.0), high: Point(300.0, 300.0) }
+  expect_all_clear(List.filled(each(2, 3, 5), Point(0.0, 0.0)), frame)
+}
+
+test "no button or tag covers another or leaves the frame, wherever a long game wanders" (
+  seed: u32,
+) {
+  var rng = random.new(seed)
+  for level in levels.all {
+    (puzzle, anatomy) = (level.puzzle, level.creature.anatomy)
+    var pose = copy puzzle.start
+    for _ in 0..rng.below(200) {
+      pose = model.crack(puzzle.skeleton, pose, rng.below(pose.size)) else continue
+    }
+
+    figure = anatomy.posed(pose)
+    frame = Frame.around([figure, anatomy.posed(puzzle.start), anatomy.posed(puzzle.stretch)])
+    expect_all_clear(figure.joints, frame)
+
+    // Each button is still near enough to its joint to be taken for it.
+    for joint, spot in arrange(figure.joints, frame) {
+      expect (spot.at - figure.joints[joint]).length() < 1.5 * frame.button_room()
+    }
+  }
+}
+
+// At its largest, a tag is 0.7 of a button's width from its button, and fits a circle of radius
+// 0.36.
+fn expect_all_clear(joints: [Point], frame: Frame) {
+  room = frame.button_room()
+  spots = arrange(joints, frame)
+  circles = spots.flat_map(spot => [
+    (spot.at, 0.48 * room),
+    (spot.at + spot.tag_side * (0.7 * room), 0.36 * room),
+  ])
+  for a, (middle, radius) in circles {
+    expect frame.low.x <= middle.x - radius and middle.x + radius <= frame.high.x
+    expect frame.low.y <= middle.y - radius and middle.y + radius <= frame.high.y
+    for (other, other_radius) in circles[..a / 2 * 2] {
+      expect (middle - other).length() >= radius + other_radius
+    }
+  }
+}
