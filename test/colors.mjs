@@ -1,0 +1,92 @@
+#!/usr/bin/env node
+// A page test sees that a joint has a class, and not how it looks. So this has `stet eval` take
+// pictures of the page in Chromium, and checks the colors that tell a player something.
+import assert from "node:assert/strict";
+import { execFileSync } from "node:child_process";
+import { readFileSync } from "node:fs";
+import { inflateSync } from "node:zlib";
+
+// Plays a fresh game, and returns the pixels of each element that matches the selector.
+function look(steps, selector) {
+  const line = [
+    `tab = open_tab("/")`,
+    `tab.store(:local, "is_muted", "true")`,
+    ...steps,
+    `wait(3s)`,
+    `tab.screenshot("colors")`,
+    `tab.bounding_boxes(css("${selector}")).map(b => "box {b.x} {b.y} {b.width} {b.height};").join("")`,
+  ].join("; ");
+  const printed = execFileSync("stet", ["eval", "-v", "site/src/app.stet"], { input: line, stdio: "pipe" });
+  const boxes = [...String(printed).matchAll(/box ([\d. ]+);/g)];
+  assert(boxes.length > 0, `nothing was measured:\n${printed}`);
+  const picture = readPng("tmp/screenshots/colors.png");
+  return boxes.map(([, box]) => crop(picture, ...box.split(" ").map(Math.round)));
+}
+
+function crop({ rows, channels }, left, top, width, height) {
+  return rows.slice(top, top + height).flatMap((row) =>
+    Array.from({ length: width }, (_, x) => row.subarray((left + x) * channels, (left + x) * channels + 3)),
+  );
+}
+
+// This reads just the kind of PNG that Chromium writes: 8-bit RGB or RGBA, not interlaced.
+function readPng(path) {
+  const file = readFileSync(path);
+  const channels = { 2: 3, 6: 4 }[file[25]];
+  assert(channels && file[24] === 8 && file[28] === 0, "the picture is an unexpected kind of PNG");
+  const chunks = [];
+  for (let at = 8; at < file.length; at += file.readUInt32BE(at) + 12) {
+    if (file.toString("latin1", at + 4, at + 8) !== "IDAT") continue;
+    chunks.push(file.subarray(at + 8, at + 8 + file.readUInt32BE(at)));
+  }
+
+  const bytes = inflateSync(Buffer.concat(chunks));
+  const rowSize = file.readUInt32BE(16) * channels;
+  const rows = [];
+  for (let at = 0; at < bytes.length; at += rowSize + 1) {
+    const row = bytes.subarray(at + 1, at + 1 + rowSize);
+    const above = rows.at(-1) ?? [];
+    for (let i = 0; i < rowSize; i++) {
+      row[i] += predicted(bytes[at], row[i - channels] ?? 0, above[i] ?? 0, above[i - channels] ?? 0);
+    }
+
+    rows.push(row);
+  }
+
+  return { rows, channels };
+}
+
+function predicted(filter, left, up, corner) {
+  if (filter < 4) return [0, left, up, (left + up) >> 1][filter];
+  const miss = (guess) => Math.abs(left + up - corner - guess);
+  return [left, up, corner].reduce((best, guess) => (miss(guess) < miss(best) ? guess : best));
+}
+
+const red = ([r, g, b]) => r > 170 && g < 60 && b < 90;
+const mint = ([r, g, b]) => g > 235 && r < 185 && b > 160 && b < 210;
+const gold = ([r, g, b]) => r > 220 && g > 160 && b < 110;
+const blue = ([r, g, b]) => r < 160 && g > 180 && b > 220;
+
+// For each element, whether at least this share of it is the color.
+const have = (elements, color, share) => elements.map((pixels) => pixels.filter(color).length >= share * pixels.length);
+const crack = (joint) => `tab.click(css(".joint[aria-label^='${joint}:']"))`;
+
+// Pip's joints are listed as belly, neck and tail. They start at +2, −2 and +2, and cracking the
+// belly would take the tail beyond its limit.
+const joints = ".stage .joint";
+const atRest = look([], joints);
+assert.deepEqual(have(atRest, red, 0.02), [false, false, false], "no joint starts out red");
+assert.deepEqual(have(atRest, gold, 0.03), [true, false, true], "a plus is gold");
+assert.deepEqual(have(atRest, blue, 0.03), [false, true, false], "a minus is blue");
+
+const refused = look([crack("Belly")], joints);
+assert.deepEqual(have(refused, red, 0.25), [false, false, true], "the joint that would break turns red");
+
+const previewed = look([`tab.hover(css(".joint[aria-label^=Belly]"))`], ".coming");
+assert.deepEqual(have(previewed, red, 0.25), [false, false, true], "a preview that goes too far is red");
+
+const hinted = look([`tab.click("Hint")`], joints);
+assert.deepEqual(have(hinted, mint, 0.05), [false, true, false], "the hinted joint glows");
+
+const finished = look(["Tail", "Neck", "Tail"].map(crack), ".victory .star-row svg");
+assert.deepEqual(have(finished, gold, 0.2), [true, true, false], "only the stars that were earned are gold");
