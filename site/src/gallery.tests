@@ -63,6 +63,24 @@ test "the stars that are saved are the stars that were earned, and only for that
   expect total(tab) == "{stars}/72" and tab.count(css("[aria-current=true] .earned")) == stars
 }
 
+test "saved stars go to the stretches that they always have, and one star each gets a creature up" {
+  tab = open_game()
+  tab.store(
+    :local,
+    "progress",
+    `{"best":{"hatchling-1":1,"hatchling-2":1,"hatchling-3":1,"hatchling-4":1,"serpent-2":3,"fox-3":2,"hydra-4":1,"firebird-1":3,"dragon-4":2},"last_opened":"dragon-2"}`,
+  )
+  tab.reload()
+  expect title(tab) == "Guarding the Hoard" and total(tab) == "15/72"
+  tab.click("Creatures")
+  expect tab.texts(css("button:has([aria-label^='3 of']) .title")) == ["Swan Neck", "First Spark"]
+  expect tab.texts(css("button:has([aria-label^='2 of']) .title"))
+    == ["Open Fan", "The Morning Stretch"]
+  expect tab.texts(css("button:has([aria-label^='1 of']) .title"))
+    == ["Chin Up", "Little Crescent", "Tail to the Sky", "First Bow", "Dawn Chorus"]
+  expect tab.texts(css(".den.up h3")) == ["Pip 3 joints"]
+}
+
 test "two tabs add to the same stars" {
   (first, second) = (open_game(), open_game())
   choose(second, "Little Crescent")

@@ -1,8 +1,8 @@
 // A slow, plain version of the brief for tests to compare with. It shares no code with the rules.
 import ./skeleton { Skeleton }
 
-// Returns none if the crack is refused.
-pub fn crack(skeleton: Skeleton, pose: [Int], joint: Int) -> List<Int>? {
+// The pose that a crack would give if there were no limits.
+pub fn strained(skeleton: Skeleton, pose: [Int], joint: Int) -> List<Int> {
   var next: List<Int> = pose
   next[joint] = -pose[joint]
   for (a, b) in skeleton.bones {
@@ -10,6 +10,12 @@ pub fn crack(skeleton: Skeleton, pose: [Int], joint: Int) -> List<Int>? {
     if b == joint { next[a] += pose[joint] }
   }
 
+  next
+}
+
+// Returns none if the crack is refused.
+pub fn crack(skeleton: Skeleton, pose: [Int], joint: Int) -> List<Int>? {
+  next = strained(skeleton, pose, joint)
   for i, bend in next {
     if bend > skeleton.limits[i] or bend < -skeleton.limits[i] { return none }
   }

@@ -70,6 +70,15 @@ test "a preview goes with the crack, and doesn't follow to a creature with fewer
   expect tab.count(css(".coming")) == 0 and tab.count(css(".joint")) == 3
 }
 
+test "Restart puts a preview away" {
+  tab = open_game()
+  crack(tab, "Tail")
+  tab.focus(css(".joint[aria-label^=Neck]"))
+  expect tab.count(css(".coming")) == 2
+  tab.press("r")
+  expect tab.count(css(".coming")) == 0
+}
+
 test "on a small screen, the dragon's joints are all in view, apart, and big enough to tap" {
   set_time_limit(120s)
   tab = open_game()
@@ -184,6 +193,21 @@ test "the bones and the buttons are where the joints are" {
   tail = tab.bounding_box(css(".joint[aria-label^=Tail]"))
   expect (tail.x + tail.width / 2.0).is_near(drawing.x + (-101.9 - left) * scale, 1.0)
   expect (tail.y + tail.height / 2.0).is_near(drawing.y + (-14.7 - top) * scale, 1.0)
+}
+
+test "each of the dragon's bones is drawn between the two buttons that it joins" {
+  tab = open_game()
+  choose(tab, "The Morning Stretch")
+  buttons = tab.bounding_boxes(css(".stage .joint"))
+    .map(box => (box.x + box.width / 2.0, box.y + box.height / 2.0))
+  bones = [(0, 1), (1, 2), (2, 3), (0, 8), (8, 9), (9, 10), (9, 11), (1, 4), (4, 5), (1, 6), (6, 7)]
+  expect dragon.aurelia.anatomy.skeleton().bones == bones
+  drawn = tab.bounding_boxes(css(each(".bone .edge", ".bone path:last-child")))
+  expect drawn.size == bones.size
+  for i, (a, b) in bones {
+    expect (drawn[i].x + drawn[i].width / 2.0).is_near((buttons[a].0 + buttons[b].0) / 2.0, 1.0)
+    expect (drawn[i].y + drawn[i].height / 2.0).is_near((buttons[a].1 + buttons[b].1) / 2.0, 1.0)
+  }
 }
 
 test "the sun is up only for the stretch, and Restart puts the creature and the sky back" {

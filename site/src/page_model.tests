@@ -1,0 +1,129 @@
+// Plays the page beside a plain model of README.md's rules, and reads back all that it shows.
+import test_tabs { BrowserTab, css, role }
+import ./levels { Level }
+import ./model
+import ./player { bends, choose, open_game, status, tags, tally }
+import ./solver { shortest_route }
+
+with test_tabs
+
+type Step = crack(u8) | undo | restart | hint
+type Steps = List<Step> where it.size <= 12
+
+data Plain {
+  level: Level,
+  pose: List<Int>,
+  cracks: List<Int> = [],
+  marked: List<Int> = [],
+  was_hinted: Bool = false,
+}
+
+fn Plain.new(level: Level) -> Plain { Plain { level, pose: level.puzzle.start } }
+
+fn Plain.is_over(self) -> Bool { @pose == @level.puzzle.stretch }
+
+fn Plain.joints(self) -> List<Int> { List.filled_by(@pose.size, joint => joint) }
+
+fn Plain.limit(self, joint: Int) -> Int { @level.creature.anatomy.joints[joint].limit }
+
+fn Plain.crack(edit self, joint: Int) {
+  next = model.strained(@level.puzzle.skeleton, @pose, joint)
+  @marked = @joints().filter(other => next[other].abs() > @limit(other))
+  if next == @pose or not @marked.is_empty() { return }
+  @pose = next
+  if @cracks.last() == joint { _ = @cracks.pop() } else { @cracks.push(joint) }
+}
+
+fn Plain.stars(self) -> Int {
+  over_par = @cracks.size - @level.puzzle.par()
+  if over_par == 0 and not @was_hinted { 3 } else if over_par <= 4 { 2 } else { 1 }
+}
+
+fn Plain.button(self, joint: Int) -> Text {
+  ".joint[aria-label^='{@level.creature.anatomy.joints[joint].name}:']"
+}
+
+fn written(bend: Int) -> Text {
+  if bend > 0 { "+{bend}" } else { "{bend}".replace("-", "−") }
+}
+
+fn expect_shown(tab: BrowserTab, plain: Plain) {
+  (pose, stretch) = (plain.pose, plain.level.puzzle.stretch)
+  in_place = plain.joints().count(joint => pose[joint] == stretch[joint])
+  expect tally(tab) == "{plain.cracks.size} {plain.level.puzzle.par()} {in_place}/{pose.size}"
+  expect tab.is_visible("Next") == plain.is_over()
+  if plain.is_over() { return }
+  expect bends(tab) == pose.map(written).join(" ")
+  expect tags(tab)
+    == plain.joints()
+      .map(joint => if pose[joint] == stretch[joint] { "✓" } else { written(stretch[joint]) })
+      .join(" ")
+  expect tab.count(css(".stage .notch.filled")) == pose.sum(bend => bend.abs())
+  expect tab.texts(css(".marked .bend")) == plain.marked.map(joint => written(pose[joint]))
+  expect tab.texts(css(".total")) == ["0/72"]
+}
+
+fn press(tab: BrowserTab, edit plain: Plain, joint: Int) {
+  tab.click(css(plain.button(joint)))
+  plain.crack(joint)
+}
+
+test "each stretch opens with its picture and its limits, and previews each crack" {
+  set_time_limit(120s)
+  tab = open_game()
+  for level in levels.all {
+    choose(tab, level.title)
+    plain = Plain(level)
+    expect_shown(tab, plain)
+    expect tab.texts(css(".picture text")) == level.puzzle.stretch.map(written)
+    for joint in plain.joints() {
+      expect tab.count(css("{plain.button(joint)} .notch")) == plain.limit(joint)
+      tab.hover(css(plain.button(joint)))
+      next = model.strained(level.puzzle.skeleton, plain.pose, joint)
+      changed = plain.joints().filter(other => next[other] != plain.pose[other])
+      too_far = changed.filter(other => next[other].abs() > plain.limit(other))
+      expect tab.texts(css(".coming")) == changed.map(other => "→ {written(next[other])}")
+      expect tab.texts(css(".too-far")) == too_far.map(other => "→ {written(next[other])}")
+    }
+  }
+}
+
+test "after any play, the page shows what the model has, and saves the stars that it earned" (
+  pick: u8,
+  steps: Steps,
+) {
+  set_time_limit(120s)
+  level = levels.all[Int(pick) % levels.all.size]
+  tab = open_game()
+  choose(tab, level.title)
+  var plain = Plain(level)
+  for step in steps {
+    if plain.is_over() { break }
+    match step {
+      :crack(joint) => press(tab, edit plain, Int(joint) % plain.pose.size)
+      :undo => if plain.cracks.last() is some(joint) {
+        tab.click("Undo")
+        plain.crack(joint)
+      }
+      :restart => if not plain.cracks.is_empty() or plain.was_hinted {
+        tab.click("Restart")
+        plain = Plain(level)
+      }
+      :hint => {
+        tab.click("Hint")
+        plain = Plain { ..plain, marked: [], was_hinted: true }
+      }
+    }
+
+    expect_shown(tab, plain)
+  }
+
+  // It finishes from wherever that left it, so the cracks so far stay on the count.
+  route = shortest_route(level.puzzle.skeleton, plain.pose, level.puzzle.stretch, 24)
+    else panic("there's no way on")
+  for joint in route { press(tab, edit plain, joint) }
+  expect_shown(tab, plain)
+  expect tab.is_visible(role(:img, "{plain.stars()} of 3 stars"))
+  expect status(tab).ends_with("It can’t be done in fewer.") == (plain.stars() == 3)
+  expect tab.texts(css(".total")) == ["{plain.stars()}/72"]
+}
