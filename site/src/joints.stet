@@ -3,7 +3,8 @@ import ./play
 import ./point { Point }
 import ./words { signed }
 
-// `at` is the joint's place as a share of the frame's width and height.
+// `at` is the joint's place as a share of the frame's width and height, and `tag_side` points to
+// its tag.
 pub view JointButton(joint: Int, at: Point, tag_side: Point) {
   live bend = play.game.pose[joint]
   live wanted = play.game.puzzle.stretch[joint]
@@ -18,8 +19,6 @@ pub view JointButton(joint: Int, at: Point, tag_side: Point) {
     class.hinted={play.tip?.joint == joint}
     style.left="{at.x * 100.0}%"
     style.top="{at.y * 100.0}%"
-    style.--tag-x={tag_side.x}
-    style.--tag-y={tag_side.y}
     aria-label={words.joint_label(play.anatomy, play.game, joint)}
     on.click={play.crack(joint)}
     on.pointerenter={if not event.touch { play.point_at(joint) }}
@@ -29,11 +28,14 @@ pub view JointButton(joint: Int, at: Point, tag_side: Point) {
   >
     <Gauge bend={@bend} limit={@limit}/>
     <span class="bend">{signed(@bend)}</span>
-    if @bend == @wanted {
-      <span class="tag matched">"✓"</span>
-    } else {
-      <span class="tag">{signed(@wanted)}</span>
-    }
+    <span
+      class="tag"
+      class.matched={@bend == @wanted}
+      style.--side-x={tag_side.x}
+      style.--side-y={tag_side.y}
+    >
+      if @bend == @wanted { "✓" } else { {signed(@wanted)} }
+    </span>
     if @coming != @bend {
       <span class="coming" class.too-far={@coming.abs() > @limit} class.right={@coming == @wanted}>
         "→ {signed(@coming)}"

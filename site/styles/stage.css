@@ -56,18 +56,17 @@
 .tag {
   --distance: calc(0.3 * var(--size) + 1.22em);
   position: absolute;
-  top: calc(50% + var(--tag-y) * var(--distance));
-  left: calc(50% + var(--tag-x) * var(--distance));
-  display: grid;
-  place-content: center;
+  top: 50%;
+  left: 50%;
   width: 1.9em;
-  height: 1.6em;
-  translate: -50% -50%;
+  translate: calc(var(--side-x) * var(--distance) - 50%) calc(var(--side-y) * var(--distance) - 50%);
   border: 1px solid var(--ink);
   border-radius: 0.35em;
   background: var(--paper);
   color: var(--ink);
   font-size: clamp(0.74em, 11px, 0.88em);
+  line-height: calc(1.6em - 2px);
+  text-align: center;
   white-space: nowrap;
   rotate: 6deg;
 }
