@@ -119,10 +119,7 @@ pub proof fn trails_reverse(skeleton: Skeleton, from: [Int], trail: [Int], to: [
     spec next = skeleton.after_crack(from, joint)
     spec rest = trail[..trail.size - 1]
     trails_reverse(skeleton, next, rest, to)
-    cracking_twice_restores(skeleton, from, joint)
-    prove skeleton.unwinds(next, [joint], from)
     trails_join(skeleton, to, rest.reversed(), next, [joint], from)
-    prove trail.reversed() == [joint] + rest.reversed()
   }
 }
 
@@ -134,7 +131,6 @@ pub proof fn first_crack_is_nearer(skeleton: Skeleton, from: [Int], trail: List<
   spec next = skeleton.after_crack(from, joint)
   claim skeleton.takes_exactly(next, to, trail.size - 1)
 
-  prove skeleton.unwinds(next, trail[..trail.size - 1], to)
   prove every other: List<Int> {
     if skeleton.unwinds(next, other, to) and other.size < trail.size {
       other.size >= trail.size - 1
