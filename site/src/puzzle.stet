@@ -12,9 +12,9 @@ pub type Puzzle {
   // The pictured stretch is reachable within the limits, in as many cracks as par.
   claim @skeleton.unwinds(@start, @tangle, @stretch)
 
-// It can't be done in fewer. The functions that make puzzles claim this, and not the type, since
-// the prover can't show it of a constant's value, and the set stretches are constants.
-pub spec fn Puzzle.has_true_par(self) -> Bool { @skeleton.takes_at_least(@start, @stretch, @par()) }
+// It can be done in par, and not in fewer. The functions that make puzzles claim this, and not the
+// type, since the prover can't show it of a constant's value, and the set stretches are constants.
+pub spec fn Puzzle.has_true_par(self) -> Bool { @skeleton.takes_exactly(@start, @stretch, @par()) }
 
 // Returns none if the stretch or any crack of the tangle would break a limit, or if there's a
 // shorter way back.
