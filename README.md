@@ -6,10 +6,10 @@ Press a joint to crack it. Its bend flips sign, and the old bend is added to eve
 
 It's written in Stet, whose pages are experimental, and it has been tried only in Chromium. It needs Node 22.15 or later to run or test.
 
-    stet run --watch    # serves it at http://127.0.0.1:8080
-    stet test           # runs the tests
-    stet prove          # proves the claims
-    stet release        # writes the site to site/dist
+    stet run --watch       # serves it at http://127.0.0.1:8080
+    stet test --scripts    # runs the tests, some of them in Chromium
+    stet prove             # proves the claims
+    stet release           # writes the site to site/dist
 
 ## The rules that it keeps
 
@@ -27,26 +27,44 @@ Decided here:
 - Reaching the stretch ends the round, so the last crack can't be taken back. Restart plays it again.
 - Par is the fewest cracks possible. Par with no hint earns three stars, up to four cracks more earn two, and any finish earns one. Restart forgets that a hint was used.
 - A hint is the next crack of a shortest way. If the stretch is more than 14 cracks off, it leads back the way you came.
+- A tag hangs at its button's lower right, and slides around it if something's in the way. On the smallest screens, the buttons shrink rather than overlap.
 - Every stretch is open from the start. The browser keeps each one's best stars, the last one that was opened and the sound setting. A reload restarts the round, and random kinks aren't kept.
 
 ## What's proved
 
-These hold for any skeleton and any pose, for calls that return. An overflow would panic, though the limits here are at most 5.
+These hold for any skeleton and any pose, for calls that return. An overflow would panic, though the limits here are at most 5. The proofs stop at the rules' files: none says what the page draws, or which rule a button calls.
 
-- A crack changes the pose exactly as the brief says (skeleton.stet, game.stet).
+Cracks (skeleton.stet, game.stet):
+
+- A crack changes the pose exactly as the brief says.
 - A crack is refused just when it would take a joint beyond its limit. It then changes nothing, and names exactly those joints. No game ever holds a bend beyond a limit.
-- After a crack that was allowed, cracking that joint again is allowed too, and restores the pose.
-- Every puzzle, set or random, has a way from its start to its stretch that stays within the limits and takes par cracks (puzzle.stet). From any pose that a player gets to, there's still a way.
-- The cracks that are counted, undone in order, lead back to the start.
-- Stars follow the rule above, given the count, the par and whether a hint was used (score.stet). Recording a result never lowers any stretch's stars (progress.stet).
+- After a crack that was allowed, cracking that joint again is allowed too, and restores the pose and the count.
+- A crack comes off the count just when its joint was the last one counted. A refused crack or a straight joint leaves the count alone, and any other crack adds one. The cracks that are counted, undone in order, lead back to the start.
+- A game is solved just when every joint has its pictured bend, and "In place" counts the joints that do.
+
+Par and hints (solver.stet, puzzle.stet, levels.stet, hint.stet):
+
+- Every puzzle, set or random, has a way from its start to its stretch that stays within the limits. From any pose that a player gets to, there's still a way.
+- The search always ends. It returns a shortest way within the limits, and gives up only if there's none within the number of cracks that it was given.
+- Par is exactly the fewest cracks, so nobody finishes under it. For random kinks, par is what the search finds. For a set stretch it's checked on every build, which fails if the search finds a shorter way.
+- There's a hint for every pose but the stretch, and its crack is never refused. From up to 14 cracks off, it's the next crack of a shortest way, and says exactly how far that is. A hint that gives no distance takes back the last crack.
+
+Rounds and stars (round.stet, score.stet, progress.stet):
+
+- After a crack, the joints that count as marked are just those that it would have taken beyond their limits. A hint that's still showing is right for the present pose.
+- Only a new round forgets that a hint was used, and nothing changes a round once it's solved.
+- An unfinished round has no stars, and a finished one has those that the rule above gives. Recording a round leaves its stretch with the better of its old stars and the round's, and changes no other's.
 
 ## What's only tested
 
-- That nothing shorter than par exists. All 24 stretches, and a sample of random kinks, are compared with a plain search that shares no code with the game's rules.
-- That hints follow a shortest way and lead to the stretch, and that making random kinks succeeds.
-- All that the page shows and does: the numbers and marks on the joints, the bones and poses that are drawn, the counts, saving, the keys and small screens. One test plays the whole series at par.
+- That the page follows those rules. Generated games are played on the page beside a plain model, reading back the bends, tags, marks, counts and stars. Every stretch's picture, limits and opening previews are read back too, and one test plays the whole series at par.
+- That a finished round is recorded under its own stretch, and that its stars outlast a reload.
+- That a marked joint is red and a hinted one glows. test/colors.mjs looks at pictures of the page, since a page test can't see a color.
+- That no button or tag covers another joint's bend or tag. Each stretch's start is measured in Chromium at six sizes, from 320 by 568 up, and so is one game on a phone. The geometry is tested for generated poses. A preview may cover a neighbor while it shows.
+- That each creature's bones are the ones that are drawn, and the poses, the swing, reduced motion and the keys.
+- That making random kinks succeeds, and that they're never already solved.
 
-The artwork and the reduced-motion setting were checked by hand. A test runs the sound's code, but nobody has listened to it.
+The search and the pars are also compared with a plain search that shares no code with the game's rules. The artwork was checked by hand. A test runs the sound's code, but nobody has listened to it.
 
 ## The code
 
@@ -54,15 +72,16 @@ It's all in site/src, with its styles in site/styles.
 
 | Files | What they have |
 |-|-|
-| skeleton, puzzle, game, score, progress | The rules, and their claims |
-| solver, hint, restless | Shortest ways, hints and random kinks |
+| skeleton, puzzle, game, round, score, progress | The rules, and their claims |
+| solver, reached, proofs/, hint, restless | Shortest ways, hints and random kinks |
 | creatures/, creature, levels | Each creature's joints and stretches |
 | anatomy, outline, frame, point, motion, animation | From bends to shapes, and the swing between poses |
+| spots | Where the buttons and tags go |
 | play, saved, sound | The page's state |
 | body, heads, limbs, wings, scenery | The drawings |
 | app, stage, joints, panel, caption, gallery, help, stars, words, commands | The rest of the page |
 
-To add a stretch, give its pose and a tangle of cracks that kinks it up. The build fails if the tangle breaks a limit, and a test fails if there's a shorter way back. Progress is saved by a stretch's position, so add it at the end of its creature's list.
+To add a stretch, give its pose and a tangle of cracks that kinks it up. The build fails if the tangle breaks a limit, or if there's a shorter way back. Progress is saved by a stretch's position, so add it at the end of its creature's list.
 
 The page uses Stet's look, icons, dialog and shortcuts. It leaves out three parts that might have fitted:
 
