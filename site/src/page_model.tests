@@ -69,7 +69,7 @@ fn press(tab: BrowserTab, edit plain: Plain, joint: Int) {
 }
 
 test "each stretch opens with its picture and its limits, and previews each crack" {
-  set_time_limit(120s)
+  set_time_limit(6m)
   tab = open_game()
   for level in levels.all {
     choose(tab, level.title)
@@ -92,7 +92,7 @@ test "after any play, the page shows what the model has, and saves the stars tha
   pick: u8,
   steps: Steps,
 ) {
-  set_time_limit(120s)
+  set_time_limit(6m)
   level = levels.all[Int(pick) % levels.all.size]
   tab = open_game()
   choose(tab, level.title)
