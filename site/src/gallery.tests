@@ -25,6 +25,18 @@ test "closing the gallery leaves the round as it was" {
   expect tab.count(css("dialog")) == 0 and bends(tab) == "+4 −2 −2"
 }
 
+test "choosing the stretch that's under way goes back to it, and a finished one starts again" {
+  tab = open_game()
+  crack(tab, "Tail")
+  tab.press("c")
+  tab.press("enter")
+  expect tab.count(css("dialog")) == 0 and bends(tab) == "+4 −2 −2" and tally(tab) == "1 1 0/3"
+  for joint in ["Neck", "Tail"] { crack(tab, joint) }
+  expect tab.is_visible("Next")
+  choose(tab, "Chin Up")
+  expect bends(tab) == "+2 −2 +2" and tally(tab) == "0 1 1/3"
+}
+
 test "the best stars are kept, and a worse try doesn't lower them" {
   tab = open_game()
   expect total(tab) == "0/72"
