@@ -7,7 +7,10 @@ import ./solver { shortest_route }
 
 with test_tabs
 
-type Step = crack(u8) | undo | restart | hint
+// The ways to turn from a round and come back to it, none of which may change it.
+type Aside = read_help | close_gallery | escape_gallery | choose_it_again
+
+type Step = crack(u8) | undo | restart | hint | aside(Aside)
 type Steps = List<Step> where it.size <= 12
 
 data Plain {
@@ -68,6 +71,15 @@ fn press(tab: BrowserTab, edit plain: Plain, joint: Int) {
   plain.crack(joint)
 }
 
+fn turn_aside(tab: BrowserTab, level: Level, aside: Aside) {
+  tab.click(if aside == :read_help { "How to play" } else { "Creatures" })
+  match aside {
+    :read_help | :close_gallery => tab.click("Close")
+    :escape_gallery => tab.press("escape")
+    :choose_it_again => tab.click(css(".den .title", text: level.title))
+  }
+}
+
 test "each stretch opens with its picture and its limits, and previews each crack" {
   set_time_limit(6m)
   tab = open_game()
@@ -113,6 +125,7 @@ test "after any play, the page shows what the model has, and saves the stars tha
         tab.click("Hint")
         plain = Plain { ..plain, marked: [], was_hinted: true }
       }
+      :aside(aside) => turn_aside(tab, level, aside)
     }
 
     expect_shown(tab, plain)
