@@ -29,6 +29,7 @@ Decided here:
 - A hint is the next crack of a shortest way. If the stretch is more than 14 cracks off, it leads back the way you came.
 - A tag hangs at its button's lower right, and slides around it if something's in the way. On the smallest screens, the buttons shrink rather than overlap.
 - Every stretch is open from the start. The browser keeps each one's best stars, the last one that was opened and the sound setting. A reload restarts the round, and random kinks aren't kept.
+- Choosing the stretch that's under way goes back to it, with its cracks. Choosing another ends the round.
 
 ## What's proved
 

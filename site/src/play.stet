@@ -79,9 +79,11 @@ pub fn restart() {
   swing_from(0)
 }
 
+// Choosing the stretch that's under way goes back to it, so that no cracks are lost.
 pub fn open(chosen: Level) {
-  @level = chosen
   saved.note_opened(chosen)
+  if chosen.id() is some(id) and @level.id() == id and not @is_solved { return }
+  @level = chosen
   reset()
   @shown = Animation.resting(@anatomy, @game)
 }
