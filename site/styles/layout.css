@@ -21,8 +21,8 @@ body { background: var(--night) }
 .scene > header button:hover { background: var(--night) }
 .scene > header button:has(.total) svg { fill: var(--warm); color: var(--warm) }
 
-/* Its height is fixed, so that the creature doesn't jump when the words change. */
-.caption { grid-area: caption; z-index: 1; display: grid; place-items: center; height: 4.75rem }
+/* It keeps room for the usual words, so that the creature doesn't jump when they change. */
+.caption { grid-area: caption; z-index: 1; display: grid; place-items: center; min-height: 4.75rem }
 
 .bubble {
   display: flex;

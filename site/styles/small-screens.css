@@ -1,3 +1,8 @@
+/* Where there's little room beside the card, the caption runs under it too. */
+@media (max-width: 56rem) {
+  .scene { grid-template-areas: "header header" "stage panel" "caption caption" }
+}
+
 /* On a narrow screen, the card goes under the creature. */
 @media (max-width: 52rem) and (orientation: portrait), (max-width: 36rem) {
   .scene {
@@ -9,7 +14,7 @@
   .sky { bottom: 9rem }
   .scene > header { gap: 0.35rem }
   .scene h1 { font-size: clamp(0.95rem, 4vw, 1.5rem); line-height: 1.1 }
-  .caption { height: 5rem }
+  .caption { min-height: 5rem }
   .bubble { gap: 0.6rem; padding: 0.55rem 0.9rem; border-radius: 1rem; font-size: 0.92rem }
   .victory .star-row svg { width: 1.2rem; height: 1.2rem }
 
@@ -27,7 +32,7 @@
   }
 
   .scene h1 { font-size: 1.1rem }
-  .caption { height: 5rem }
+  .caption { min-height: 5rem }
   .bubble { gap: 0.5rem; padding: 0.45rem 0.7rem; border-radius: 1rem; font-size: 0.85rem }
   .victory .star-row svg { width: 1rem; height: 1rem }
 
