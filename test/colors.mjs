@@ -66,10 +66,14 @@ const red = ([r, g, b]) => r > 170 && g < 60 && b < 90;
 const mint = ([r, g, b]) => g > 235 && r < 185 && b > 160 && b < 210;
 const gold = ([r, g, b]) => r > 220 && g > 160 && b < 110;
 const blue = ([r, g, b]) => r < 160 && g > 180 && b > 220;
+const near = (color) => (pixel) => color.every((part, i) => Math.abs(pixel[i] - part) < 12);
+const previewFills = [[75, 63, 134], [35, 121, 77], [214, 31, 62]].map(near);
+const previewFill = (pixel) => previewFills.some((isFill) => isFill(pixel));
 
 // For each element, whether at least this share of it is the color.
 const have = (elements, color, share) => elements.map((pixels) => pixels.filter(color).length >= share * pixels.length);
 const crack = (joint) => `tab.click(css(".joint[aria-label^='${joint}:']"))`;
+const choose = (stretch) => `tab.click("Creatures"); tab.click(css(".den .title", text: "${stretch}"))`;
 
 // Pip's joints are listed as belly, neck and tail. They start at +2, −2 and +2, and cracking the
 // belly would take the tail beyond its limit.
@@ -84,6 +88,10 @@ assert.deepEqual(have(refused, red, 0.25), [false, false, true], "the joint that
 
 const previewed = look([`tab.hover(css(".joint[aria-label^=Belly]"))`], ".coming");
 assert.deepEqual(have(previewed, red, 0.25), [false, false, true], "a preview that goes too far is red");
+
+// Over half of a preview is its fill, and the rest is its number, its border and its corners.
+const crowded = look([`tab.resize(683, 650)`, choose("The Morning Stretch"), `tab.hover(css(".joint[aria-label^=Chest]"))`], ".coming");
+assert.deepEqual(have(crowded, previewFill, 0.5), [true, true, true, true, true], "no joint hides a preview of the dragon's chest");
 
 const hinted = look([`tab.click("Hint")`], joints);
 assert.deepEqual(have(hinted, mint, 0.05), [false, true, false], "the hinted joint glows");
