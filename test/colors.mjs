@@ -7,20 +7,29 @@ import { readFileSync } from "node:fs";
 import { inflateSync } from "node:zlib";
 
 // Plays a fresh game, and returns the pixels of each element that matches the selector.
-function look(steps, selector) {
+const look = (steps, selector) => lookAfterEach(steps, ["wait(3s)"], selector)[0];
+
+// The same, with a look after each of the further steps.
+function lookAfterEach(steps, furtherSteps, selector) {
   const line = [
     `tab = open_tab("/")`,
     `tab.store(:local, "is_muted", "true")`,
     ...steps,
-    `wait(3s)`,
-    `tab.screenshot("colors")`,
-    `tab.bounding_boxes(css("${selector}")).map(b => "box {b.x} {b.y} {b.width} {b.height};").join("")`,
+    `var seen = ""`,
+    ...furtherSteps.flatMap((step, i) => [
+      step,
+      `tab.screenshot("colors-${i}")`,
+      `for b in tab.bounding_boxes(css("${selector}")) { seen.add("box ${i}: {b.x} {b.y} {b.width} {b.height};") }`,
+    ]),
+    `seen`,
   ].join("; ");
   const printed = execFileSync("stet", ["eval", "-v", "site/src/app.stet"], { input: line, stdio: "pipe" });
-  const boxes = [...String(printed).matchAll(/box ([\d. ]+);/g)];
-  assert(boxes.length > 0, `nothing was measured:\n${printed}`);
-  const picture = readPng("tmp/screenshots/colors.png");
-  return boxes.map(([, box]) => crop(picture, ...box.split(" ").map(Math.round)));
+  return furtherSteps.map((_, i) => {
+    const boxes = [...String(printed).matchAll(new RegExp(`box ${i}: ([\\d. ]+);`, "g"))];
+    assert(boxes.length > 0, `nothing was measured:\n${printed}`);
+    const picture = readPng(`tmp/screenshots/colors-${i}.png`);
+    return boxes.map(([, box]) => crop(picture, ...box.split(" ").map(Math.round)));
+  });
 }
 
 function crop({ rows, channels }, left, top, width, height) {
@@ -92,6 +101,15 @@ assert.deepEqual(have(previewed, red, 0.25), [false, false, true], "a preview th
 // Over half of a preview is its fill, and the rest is its number, its border and its corners.
 const crowded = look([`tab.resize(683, 650)`, choose("The Morning Stretch"), `tab.hover(css(".joint[aria-label^=Chest]"))`], ".coming");
 assert.deepEqual(have(crowded, previewFill, 0.5), [true, true, true, true, true], "no joint hides a preview of the dragon's chest");
+
+// A tree has one bone fewer than it has joints. Each joint previews itself, and each bone is
+// previewed from both ends.
+for (const [stretch, size] of [["Moon Howl", 6], ["Dawn Chorus", 9], ["From the Ashes", 9], ["Fork to the Sky", 12]]) {
+  const focusEach = Array.from({ length: size }, (_, i) => `tab.focus(css("${joints}:nth-of-type(${i + 1})")); wait(300ms)`);
+  const previews = lookAfterEach([`tab.resize(360, 640)`, choose(stretch), `tab.hover(css("h1"))`], focusEach, ".coming");
+  const readable = have(previews.flat(), previewFill, 0.5).filter(Boolean);
+  assert.equal(readable.length, size + 2 * (size - 1), `every preview of ${stretch} can be read in a small window`);
+}
 
 const hinted = look([`tab.click("Hint")`], joints);
 assert.deepEqual(have(hinted, mint, 0.05), [false, true, false], "the hinted joint glows");
