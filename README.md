@@ -60,8 +60,8 @@ Rounds and stars (round.stet, score.stet, progress.stet):
 
 - That the page follows those rules. Generated games are played on the page beside a plain model, reading back the bends, tags, marks, counts and stars. Every stretch's picture, limits and opening previews are read back too, and one test plays the whole series at par.
 - That a finished round is recorded under its own stretch, and that its stars outlast a reload.
-- That a marked joint is red and a hinted one glows. test/colors.mjs looks at pictures of the page, since a page test can't see a color.
-- That no button or tag covers another joint's bend or tag. Each stretch's start is measured in Chromium at six sizes, from 320 by 568 up, and so is one game on a phone. The geometry is tested for generated poses. A preview may cover a neighbor while it shows.
+- That a marked joint is red, a hinted one glows, and nothing hides a preview. test/colors.mjs looks at pictures of the page, since a page test can't see a color.
+- That no button or tag covers another joint's bend or tag. Each stretch's start is measured in Chromium at six sizes, from 320 by 568 up, and so is one game on a phone. The geometry is tested for generated poses. In a small window, a preview may cover a neighbor while it shows.
 - That the caption and its Next button are never cut off. Each kind of caption is measured in 36 windows.
 - That each creature's bones are the ones that are drawn, and the poses, the swing, reduced motion and the keys.
 - That making random kinks succeeds, and that they're never already solved.

@@ -9,7 +9,6 @@ pub view JointButton(joint: Int, at: Point, tag_side: Point) {
   live bend = play.game.pose[joint]
   live wanted = play.game.puzzle.stretch[joint]
   live limit = play.anatomy.joints[joint].limit
-  live coming = play.preview.map(preview => preview.pose[joint]) else @bend
 
   <button
     class="joint plain"
@@ -36,12 +35,22 @@ pub view JointButton(joint: Int, at: Point, tag_side: Point) {
     >
       if @bend == @wanted { "✓" } else { {signed(@wanted)} }
     </span>
-    if @coming != @bend {
-      <span class="coming" class.too-far={@coming.abs() > @limit} class.right={@coming == @wanted}>
-        "→ {signed(@coming)}"
-      </span>
-    }
   </button>
+}
+
+// The bend that a previewed crack would leave a joint with. It's drawn apart from the button, so
+// that no other button can hide it.
+pub view ComingBend(joint: Int, bend: Int, at: Point) {
+  <span
+    class="coming"
+    class.too-far={bend.abs() > play.anatomy.joints[joint].limit}
+    class.right={bend == play.game.puzzle.stretch[joint]}
+    style.left="{at.x * 100.0}%"
+    style.top="{at.y * 100.0}%"
+    aria-hidden="true"
+  >
+    "→ {signed(bend)}"
+  </span>
 }
 
 // A ring with a notch for each unit of the limit, of which the bend fills its share.

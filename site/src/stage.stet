@@ -1,6 +1,6 @@
 // The creature on its crag, with a button on each joint.
 import ./body { Body }
-import ./joints { JointButton }
+import ./joints { ComingBend, JointButton }
 import ./outline { polyline }
 import ./play
 import ./point { Point }
@@ -42,6 +42,12 @@ pub view Stage() {
       if not play.is_solved {
         for joint, spot in @spots key joint {
           <JointButton joint={joint} at={@frame.share(spot.at)} tag_side={spot.tag_side}/>
+        }
+        if play.preview is some(preview) {
+          for joint, bend in preview.pose key joint {
+            if bend == play.game.pose[joint] { continue }
+            <ComingBend joint={joint} bend={bend} at={@frame.share(@places[joint])}/>
+          }
         }
       }
     </div>

@@ -59,6 +59,22 @@ test "pointing at a joint previews its crack, and flags a bend that would go too
   expect tab.count(css(".coming")) == 0
 }
 
+test "each preview sits on the top of its own joint" {
+  tab = open_game()
+  choose(tab, "The Morning Stretch")
+  tab.hover(css(".joint[aria-label^=Fork]"))
+  wait(1s)
+
+  // The tail, the fork and its two prongs are the dragon's last four joints.
+  (buttons, previews) =
+    (tab.bounding_boxes(css(".stage .joint"))[8..], tab.bounding_boxes(css(".coming")))
+  expect previews.size == 4
+  for i, preview in previews {
+    expect (preview.x + preview.width / 2.0).is_near(buttons[i].x + buttons[i].width / 2.0, 1.0)
+    expect buttons[i].y <= preview.y + preview.height <= buttons[i].y + buttons[i].height * 0.2
+  }
+}
+
 test "a preview goes with the crack, and doesn't follow to a creature with fewer joints" {
   tab = open_game()
   choose(tab, "Wings Wide")

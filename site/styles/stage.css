@@ -19,8 +19,9 @@
 .bone.lit .edge { stroke-width: 12; opacity: 1 }
 
 /* A button never outgrows the room that spots.stet leaves for it. */
+.joint, .coming { --size: min(clamp(34px, 58 * var(--unit), 56px), var(--room) * var(--unit)) }
+
 .joint {
-  --size: min(clamp(34px, 58 * var(--unit), 56px), var(--room) * var(--unit));
   --tone: #ded6ee;
   position: absolute;
   display: grid;
@@ -73,17 +74,19 @@
 
 .tag.matched { width: 1.6em; border-color: white; border-radius: 1em; background: var(--good); color: white; rotate: none }
 
-.joint:has(.coming) { z-index: 2 }
-
+/* It sits on the top of its joint's ring. */
 .coming {
   position: absolute;
-  bottom: 92%;
+  z-index: 2;
+  translate: -50% calc(-100% - 0.42 * var(--size));
   padding: 0.25em 0.5em;
   border: 1px solid white;
   border-radius: 1em;
   background: #4b3f86;
   color: white;
-  font-size: max(11px, 0.78em);
+  font-size: max(11px, 0.29 * var(--size));
+  font-weight: 700;
+  line-height: 1;
   white-space: nowrap;
   pointer-events: none;
 }
