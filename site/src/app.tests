@@ -34,6 +34,13 @@ test "a refused crack marks the joint that would break, until the next crack" {
   expect tab.count(css(".marked")) == 0
 }
 
+test "the first lesson doesn't call the neck a minus once it's a plus" {
+  tab = open_game()
+  for joint in ["Tail", "Neck"] { crack(tab, joint) }
+  expect bends(tab) == "+2 +2 −2"
+  expect status(tab).starts_with("Help Pip") and not status(tab).contains("−2")
+}
+
 test "reaching the stretch wakes the creature" {
   tab = open_game()
   crack(tab, "Neck")
