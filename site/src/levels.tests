@@ -35,6 +35,13 @@ test "no two creatures branch in the same way" {
   expect Set.of(branchings).size == 6
 }
 
+test "no advice quotes a bend, since it stays up as the bends change" {
+  expect all
+      .filter(level => level.advice.bytes.any(byte => byte.is_digit()))
+      .map(level => level.title)
+    == []
+}
+
 // The advice for these stretches says to crack only the joints whose sign is wrong.
 test "where a picture's bends all have one sign, par is made by cracking only the other" {
   for level in all {
