@@ -18,7 +18,7 @@ const body = Anatomy {
 const stretches: List<Stretch> = [
   Stretch {
     title: "Chin Up",
-    advice: "Help Pip match the picture. Press the neck to crack it: its −2 flips to +2, and the belly gets the −2.",
+    advice: "Help Pip match the picture. Start by pressing the neck: its sign flips, and the belly gets its old bend.",
     pose: [0, 2, 2],
     tangle: [1],
   },
