@@ -7,7 +7,11 @@ import ./score { Stars }
 pub type Progress { best: Map<Text, Stars> = Map(), pub last_opened: Text = "" }
 pub Progress is Json
 
-pub fn Progress.new() -> Progress { Progress {} }
+pub fn Progress.new() -> Progress {
+  claim every id: Text { result.stars(id) == 0 }
+
+  Progress {}
+}
 
 pub fn Progress.stars(self, id: Str) -> Stars { @best.get(id) else 0 }
 

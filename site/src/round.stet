@@ -24,6 +24,7 @@ pub type Round {
 
 pub fn Round.new(puzzle: Puzzle) -> Round {
   claim result.game.puzzle == puzzle and result.game.cracks.is_empty() and not result.was_hinted
+  claim result.marked().is_empty()
 
   Round { game: Game(puzzle) }
 }
@@ -37,6 +38,17 @@ pub fn Round.crack(edit self, joint: Int) -> Outcome? {
   claim @was_hinted == old @was_hinted and @game.puzzle == (old @game).puzzle
   claim if result is not none {
     @game.pose == if skeleton.allows(wanted) { wanted } else { (old @game).pose }
+  }
+
+  // The count, which the stars come from, changes only by this crack.
+  claim if result is not none {
+    if @game.pose == (old @game).pose {
+      @game.cracks == (old @game).cracks
+    } else if (old @game).cracks.last() == joint {
+      @game.cracks + [joint] == (old @game).cracks
+    } else {
+      @game.cracks == (old @game).cracks + [joint]
+    }
   }
 
   // Just the joints that the crack would take beyond their limits are marked.
