@@ -36,10 +36,8 @@ test "no two creatures branch in the same way" {
 }
 
 test "no advice quotes a bend, since it stays up as the bends change" {
-  expect all
-      .filter(level => level.advice.bytes.any(byte => byte.is_digit()))
-      .map(level => level.title)
-    == []
+  quoting = all.filter(level => level.advice.bytes.any(byte => byte.is_digit()))
+  expect quoting.map(level => level.title) == []
 }
 
 // The advice for these stretches says to crack only the joints whose sign is wrong.
