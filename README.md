@@ -11,6 +11,16 @@ It's written in Stet, whose pages are experimental, and it has been tried only i
     stet prove             # proves the claims
     stet release           # writes the site to site/dist
 
+## Open questions
+
+The brief doesn't settle these, so they're for the owner.
+
+- **Should the crack that reaches the stretch be undoable?** The brief says that a second crack restores the pose. Here that crack ends the round, so it's the one exception.
+- **Should a round outlast a reload?** Today a reload, Restart or choosing another stretch drops its cracks without asking, and a reload loses a deal of random kinks for good.
+- **Should a hint cost the third star for longer?** A player can follow the hints, press Restart, and replay them for three stars.
+- **Should a touch screen have previews?** It has none, since a tap cracks at once.
+- **Should the focus go to the joints after Next?** Today Tab goes on to Hint, and Shift+Tab goes back to the joints.
+
 ## The rules that it keeps
 
 From the brief:
@@ -35,11 +45,11 @@ Decided here:
 
 These hold for any skeleton and any pose, for calls that return. An overflow would panic, though the limits here are at most 5. The proofs stop at the rules' files: none says what the page draws, or which rule a button calls.
 
-Cracks (skeleton.stet, game.stet):
+Cracks (skeleton.stet, game.stet, round.stet):
 
 - A crack changes the pose exactly as the brief says.
 - A crack is refused just when it would take a joint beyond its limit. It then changes nothing, and names exactly those joints. No game ever holds a bend beyond a limit.
-- After a crack that was allowed, cracking that joint again is allowed too, and restores the pose and the count.
+- After a crack that was allowed, cracking that joint again is allowed too, and restores the pose and the count. The exception is the crack that ends a round.
 - A crack comes off the count just when its joint was the last one counted. A refused crack or a straight joint leaves the count alone, and any other crack adds one. The cracks that are counted, undone in order, lead back to the start.
 - A game is solved just when every joint has its pictured bend, and "In place" counts the joints that do.
 
@@ -54,15 +64,15 @@ Rounds and stars (round.stet, score.stet, progress.stet):
 
 - After a crack, the joints that count as marked are just those that it would have taken beyond their limits. A hint that's still showing is right for the present pose.
 - Only a new round forgets that a hint was used, and nothing changes a round once it's solved.
-- An unfinished round has no stars, and a finished one has those that the rule above gives. Recording a round leaves its stretch with the better of its old stars and the round's, and changes no other's.
+- A new player has no stars. An unfinished round has none, and a finished one has those that the rule above gives. Recording a round leaves its stretch with the better of its old stars and the round's, and changes no other's.
 
 ## What's only tested
 
-- That the page follows those rules. Generated games are played on the page beside a plain model, reading back the bends, tags, marks, counts and stars. Every stretch's picture, limits and opening previews are read back too, and one test plays the whole series at par.
+- That the page follows those rules. Generated games are played on the page beside a plain model, with visits to the help and the list of creatures, reading back the bends, tags, marks, counts and stars. Every stretch's picture, limits and opening previews are read back too, and one test plays the whole series at par.
 - That a finished round is recorded under its own stretch, and that its stars outlast a reload.
 - That a marked joint is red, a hinted one glows, and nothing hides a preview. test/colors.mjs looks at pictures of the page, since a page test can't see a color.
 - That no button or tag covers another joint's bend or tag. Each stretch's start is measured in Chromium at six sizes, from 320 by 568 up, and so is one game on a phone. The geometry is tested for generated poses. In a small window, a preview may cover a neighbor while it shows.
-- That the caption and its Next button are never cut off. Each kind of caption is measured in 36 windows.
+- That the caption and its Next button aren't cut off. Each kind of caption is measured in 36 windows.
 - That each creature's bones are the ones that are drawn, and the poses, the swing, reduced motion and the keys.
 - That making random kinks succeeds, and that they're never already solved.
 
