@@ -11,16 +11,6 @@ It's written in Stet, whose pages are experimental, and it has been tried only i
     stet prove             # proves the claims
     stet release           # writes the site to site/dist
 
-## Open questions
-
-The brief doesn't settle these, so they're for the owner.
-
-- **Should the crack that reaches the stretch be undoable?** The brief says that a second crack restores the pose. Here that crack ends the round, so it's the one exception.
-- **Should a round outlast a reload?** Today a reload, Restart or choosing another stretch drops its cracks without asking, and a reload loses a deal of random kinks for good.
-- **Should a hint cost the third star for longer?** A player can follow the hints, press Restart, and replay them for three stars.
-- **Should a touch screen have previews?** It has none, since a tap cracks at once.
-- **Should the focus go to the joints after Next?** Today Tab goes on to Hint, and Shift+Tab goes back to the joints.
-
 ## The rules that it keeps
 
 From the brief:
@@ -30,16 +20,29 @@ From the brief:
 - A crack that would take any joint beyond its limit is refused, and each such joint is marked.
 - Every pictured stretch is reachable within the limits.
 
+Decided by the owner:
+
+- The crack that reaches the stretch ends the round, so it can't be taken back. Restart plays it again.
+- Restart forgets a hint, since replaying a way is how one learns it.
+- A preview may cover a neighbor in a small window.
+- The smallest landscape screens need no more work.
+- Each set stretch keeps its own unfinished round, across reloads and visits elsewhere: its counted cracks in order, and whether a hint was used. Leaving it and coming back never changes its pose, its count or the stars that it can earn. Restart or finishing clears it.
+- The list of creatures shows which set stretches are under way, with a counted crack or a used hint.
+- Unfinished random kinks that were open outlast a reload. Dealing again or choosing a set stretch ends them.
+- Two tabs never wipe each other's stars, or rounds of different stretches. For the same stretch, the last change is the one kept.
+- Whatever the browser has saved, no joint is beyond its limit, and the stretch can be reached. An invalid entry among the stars loses only itself, with no message. A kept round that couldn't have been played, or is finished, is dropped, and so is a kept deal that can't be solved in exactly its par. If the browser won't save, play goes on.
+- Holding a finger on a joint for half a second previews its crack until it's lifted, and then cracks and marks nothing. A preview never changes a round.
+- On an upright phone of 360 by 640 or more, at each set stretch's start, at least 8 px of every bone shows clear of buttons and tags, and each tag plainly belongs to one button. Other poses come as near to that as they can. Every button and tag stays on the screen, but wing tips and tail tips may run off it.
+- After Next opens a stretch, one Tab reaches its first joint, and a second Enter does nothing.
+
 Decided here:
 
 - Each joint has its own limit, which is the same in both directions.
 - Cracking the same joint twice in a row takes the crack off the count, and that's all that Undo does. A refused crack isn't counted, and nor is one on a joint whose bend is 0.
-- Reaching the stretch ends the round, so the last crack can't be taken back. Restart plays it again.
-- Par is the fewest cracks possible. Par with no hint earns three stars, up to four cracks more earn two, and any finish earns one. Restart forgets that a hint was used.
+- Par is the fewest cracks possible. Par with no hint earns three stars, up to four cracks more earn two, and any finish earns one.
 - A hint is the next crack of a shortest way. If the stretch is more than 14 cracks off, it leads back the way you came.
 - A tag hangs at its button's lower right, and slides around it if something's in the way. On the smallest screens, the buttons shrink rather than overlap.
-- Every stretch is open from the start. The browser keeps each one's best stars, the last one that was opened and the sound setting. A reload restarts the round, and random kinks aren't kept.
-- Choosing the stretch that's under way goes back to it, with its cracks. Choosing another ends the round.
+- Every stretch is open from the start. The browser keeps each one's best stars, the last one that was opened and the sound setting.
 
 ## What's proved
 
