@@ -102,6 +102,44 @@ test "two tabs add to the same stars" {
   expect title(first) == "Chin Up"
 }
 
+test "an invalid entry in a save loses only itself, with no message" {
+  extra = each(
+    "",
+    `,"hatchling-2":7`,
+    `,"hatchling-2":-1`,
+    `,"hatchling-2":2.5`,
+    `,"hatchling-2":"3"`,
+    `,"hatchling-2":null`,
+    `,"hatchling-2":1e999`,
+    `,"hatchling-2":99999999999999999999`,
+    `,"hatchling-2":` + "[".repeat(200) + "]".repeat(200),
+    `,"hatchling-1":7`,
+  )
+  tab = open_game()
+  tab.store(
+    :local,
+    "progress",
+    `{"best":{"hatchling-1":3` + extra + `},"last_opened":"hatchling-2"}`,
+  )
+  tab.reload()
+  expect title(tab) == "Little Crescent" and total(tab) == "3/72"
+  expect not tab.is_visible(role(:alert))
+  for joint in ["Neck", "Tail", "Belly"] { crack(tab, joint) }
+  tab.reload()
+  expect total(tab) == "6/72"
+}
+
+test "the stars and the last stretch are read apart, so one can be invalid without the other" {
+  (save, opened, stars) = each(
+    (`{"best":{"hatchling-1":3},"last_opened":7}`, "Chin Up", "3/72"),
+    (`{"best":[3],"last_opened":"hatchling-2"}`, "Little Crescent", "0/72"),
+  )
+  tab = open_game()
+  tab.store(:local, "progress", save)
+  tab.reload()
+  expect title(tab) == opened and total(tab) == stars
+}
+
 test "progress that can't be read, or names no stretch, starts from the beginning" {
   tab = open_game()
   tab.store(

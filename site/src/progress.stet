@@ -3,7 +3,7 @@ import json { Json }
 import ./round { Round }
 import ./score { Stars }
 
-// `best` is private, so that stars get into it only from a round that earned them.
+// `best` is private, so that stars get into it only from a save, or a round that earned them.
 pub type Progress { best: Map<Text, Stars> = Map(), pub last_opened: Text = "" }
 pub Progress is Json
 
@@ -11,6 +11,26 @@ pub fn Progress.new() -> Progress {
   claim every id: Text { result.stars(id) == 0 }
 
   Progress {}
+}
+
+pub fn Progress.read(text: Str) -> Progress? { json.try_decode<Progress>(text) else salvage(text) }
+
+// Reads a damaged save entry by entry, so that one that's invalid loses only itself.
+fn salvage(text: Str) -> Progress? {
+  save = json.parse_with(text, json.Options {
+    allow_duplicates: true,
+    keep_deeper_raw: true,
+  }) catch _ {
+    return none
+  }
+
+  var progress = Progress { last_opened: save.at("last_opened").as_text() else "" }
+  for entry in save.at("best").as_object() else json.no_members {
+    stars = Stars.of(entry.value.as_int() else continue) else continue
+    progress.best[entry.name] = max(progress.stars(entry.name), stars)
+  }
+
+  progress
 }
 
 pub fn Progress.stars(self, id: Str) -> Stars { @best.get(id) else 0 }

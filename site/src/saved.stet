@@ -4,7 +4,7 @@ import ./progress { Progress }
 import ./round { Round }
 import ./score { Stars }
 
-live slot = storage.slot("progress", Progress())
+live slot = storage.slot("progress", Progress(), from_text: Progress.read)
 
 pub live last_opened = levels.with_id(@slot.value.last_opened) else levels.all[0]
 
