@@ -1,9 +1,7 @@
-import test_tabs { BrowserTab, css, role }
-import ./player { bends, choose, crack, open_game, tally, title }
+import test_tabs { css, role }
+import ./player { bends, choose, crack, open_game, tally, title, total }
 
 with test_tabs
-
-fn total(tab: BrowserTab) -> Text { tab.texts(css(".total")).join(" ") }
 
 test "any stretch can be chosen, and a reload comes back to it" {
   tab = open_game()

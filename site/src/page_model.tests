@@ -10,7 +10,8 @@ with test_tabs
 // The ways to turn from a round and come back to it, none of which may change it.
 type Aside = read_help | close_gallery | escape_gallery | choose_it_again
 
-type Step = crack(u8) | undo | restart | hint | aside(Aside)
+// A reload or a visit to another stretch loses the marks, and nothing else.
+type Step = crack(u8) | undo | restart | hint | aside(Aside) | reload | visit_another
 type Steps = List<Step> where it.size <= 12
 
 data Plain {
@@ -126,6 +127,16 @@ test "after any play, the page shows what the model has, and saves the stars tha
         plain = Plain { ..plain, marked: [], was_hinted: true }
       }
       :aside(aside) => turn_aside(tab, level, aside)
+      :reload => {
+        tab.reload()
+        plain.marked = []
+      }
+      :visit_another => {
+        choose(tab, (levels.after(level) else levels.all[0]).title)
+        tab.click("Hint")
+        choose(tab, level.title)
+        plain.marked = []
+      }
     }
 
     expect_shown(tab, plain)

@@ -3,6 +3,7 @@ import random
 import ./animation { Animation }
 import ./creature { Creature }
 import ./heads { Mood }
+import ./kept { KeptRound }
 import ./levels { Level }
 import ./motion
 import ./round { Round }
@@ -10,7 +11,7 @@ import ./saved
 import ./sound
 
 pub var level = saved.last_opened
-var round = Round(@level.puzzle)
+var round = saved.round_of(@level)
 var pointed_at: Int? = none
 pub var shown = Animation.resting(@level.creature.anatomy, @round.game)
 
@@ -54,7 +55,10 @@ pub fn crack(joint: Int) {
   // The new bends should be seen without a preview on top of them.
   @pointed_at = none
   match outcome {
-    :cracked | :taken_back => swing_from(joint)
+    :cracked | :taken_back => {
+      saved.keep(@level, @round)
+      swing_from(joint)
+    }
     :refused(joints) => {
       @shown.flinch(joints, @game.puzzle.skeleton.cracked(@game.pose, joint))
       sound.groan()
@@ -72,19 +76,27 @@ pub fn undo() {
   if @game.cracks.last() is some(joint) { crack(joint) }
 }
 
-pub fn ask_for_hint() { @round.ask_for_hint() }
+pub fn ask_for_hint() {
+  had_hint = @was_hinted
+  @round.ask_for_hint()
+  if @was_hinted != had_hint { saved.keep(@level, @round) }
+}
 
 pub fn restart() {
-  reset()
+  take_up(Round(@level.puzzle))
+  saved.keep(@level, @round)
   swing_from(0)
 }
 
-// Choosing the stretch that's under way goes back to it, so that no cracks are lost.
 pub fn open(chosen: Level) {
   saved.note_opened(chosen)
-  if chosen.id() is some(id) and @level.id() == id and not @is_solved { return }
+  resumed = saved.round_of(chosen)
+
+  // The round that's showing keeps its mark and its hint, unless another tab has changed it.
+  is_showing = chosen.id() is some(id) and @level.id() == id
+  if is_showing and KeptRound(resumed) == KeptRound(@round) { return }
   @level = chosen
-  reset()
+  take_up(resumed)
   @shown = Animation.resting(@anatomy, @game)
 }
 
@@ -93,8 +105,8 @@ pub fn open_restless_night(sleeper: Creature) {
   open(levels.restless_night(sleeper, edit rng))
 }
 
-fn reset() {
-  @round = Round(@level.puzzle)
+fn take_up(next: Round) {
+  @round = next
   @pointed_at = none
 }
 

@@ -21,6 +21,8 @@ pub fn tally(tab: BrowserTab) -> Text { tab.texts(css(".tally dd")).join(" ") }
 
 pub fn title(tab: BrowserTab) -> Text { tab.texts(css(".panel h2")).join(" ") }
 
+pub fn total(tab: BrowserTab) -> Text { tab.texts(css(".total")).join(" ") }
+
 pub fn choose(tab: BrowserTab, stretch: Str) {
   tab.click("Creatures")
   tab.click(css(".den .title", text: stretch))

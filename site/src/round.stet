@@ -29,6 +29,22 @@ pub fn Round.new(puzzle: Puzzle) -> Round {
   Round { game: Game(puzzle) }
 }
 
+// Returns none unless a round could have been left unfinished with just these cracks counted.
+pub fn Round.resumed(puzzle: Puzzle, cracks: [Int], was_hinted: Bool) -> Round? {
+  var game = Game(puzzle)
+  for joint in cracks {
+    if game.is_solved() or not (0 <= joint < game.pose.size) { return none }
+    if game.crack(joint) != :cracked { return none }
+  }
+
+  if game.is_solved() { return none }
+  Round { game, was_hinted }
+}
+
+pub fn Round.is_under_way(self) -> Bool {
+  not @game.is_solved() and (@was_hinted or not @game.cracks.is_empty())
+}
+
 // Returns none if the round is over.
 pub fn Round.crack(edit self, joint: Int) -> Outcome? {
   require 0 <= joint < @game.pose.size

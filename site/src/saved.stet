@@ -1,8 +1,10 @@
 import storage
+import ./kept
 import ./levels { Level }
 import ./progress { Progress }
 import ./round { Round }
 import ./score { Stars }
+import ./shelf
 
 live slot = storage.slot("progress", Progress(), from_text: Progress.read)
 
@@ -15,6 +17,17 @@ pub fn stars(level: Level) -> Stars {
 
 pub fn record(level: Level, round: Round) {
   if level.id() is some(id) { @slot.change(it => it.record(id, round)) }
+}
+
+// The round from which play goes on when this level is opened.
+pub fn round_of(level: Level) -> Round {
+  id = level.id() else return Round(level.puzzle)
+  kept.read_round(level.puzzle, shelf.get("round/{id}"))
+}
+
+// A round that's finished, or back at its start with no hint, clears what was kept.
+pub fn keep(level: Level, round: Round) {
+  if level.id() is some(id) { shelf.set("round/{id}", kept.round_text(round)) }
 }
 
 pub fn note_opened(level: Level) {

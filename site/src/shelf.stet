@@ -1,0 +1,22 @@
+// Texts that the browser keeps, each under its own key, so that two tabs which save at the same
+// moment can't undo each other. One that the browser refuses lasts until the page is closed.
+import page { Storage }
+
+// `over` is what the browser still had. If that changes, another tab has saved something later.
+data Refused { text: Text?, over: Text? }
+
+var refused = Map<Text, Refused>()
+
+pub fn get(key: Str) -> Text? {
+  stored = Storage.get(:local, key)
+  if @refused.get(key) is some(own) and own.over == stored { own.text } else { stored }
+}
+
+// None removes the key.
+pub fn set(key: Str, text: Text?) {
+  if Storage.set(:local, key, text) {
+    _ = @refused.swap_remove(key)
+  } else {
+    @refused[key] = Refused { text, over: Storage.get(:local, key) }
+  }
+}
