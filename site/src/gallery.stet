@@ -1,5 +1,6 @@
 // All the creatures, from which to choose a stretch.
 import icons { Icon }
+import storage
 import widgets/dialog
 import ./body { Body }
 import ./creature { Creature }
@@ -16,6 +17,8 @@ pub const stars_possible = levels.all.size * 3
 fn is_awake(creature: Creature) -> Bool { levels.of(creature).all(level => saved.stars(level) > 0) }
 
 pub view Gallery(on.close) {
+  var under_way = saved.under_way()
+  live other_tabs = storage.watch("round/", on.outside_change: @under_way = saved.under_way())
   live sleepers = levels.creatures.count(creature => not is_awake(creature))
 
   <dialog.Dialog class="gallery" aria-label="Creatures" on.close={on.close()}>
@@ -34,13 +37,13 @@ pub view Gallery(on.close) {
     </header>
     <div class="dens">
       for creature in levels.creatures key creature.species {
-        <Den creature={creature} on.choose={on.close()}/>
+        <Den creature={creature} under_way={@under_way} on.choose={on.close()}/>
       }
     </div>
   </dialog.Dialog>
 }
 
-view Den(creature: Creature, on.choose) {
+view Den(creature: Creature, under_way: [Text], on.choose) {
   <section class="den" class.up={is_awake(creature)} aria-label={creature.full_name()}>
     <Portrait creature={creature}/>
     <div class="choices">
@@ -56,7 +59,12 @@ view Den(creature: Creature, on.choose) {
             on.choose()
           }
         >
-          <span class="title">{level.title}</span>
+          <span class="words">
+            <span class="title">{level.title}</span>
+            if level.id() is some(id) and under_way.has(id) {
+              <span class="under-way">"under way"</span>
+            }
+          </span>
           <StarRow stars={saved.stars(level)}/>
         </button>
       }

@@ -18,7 +18,7 @@ test "closing the gallery leaves the round as it was" {
   tab = open_game()
   crack(tab, "Tail")
   tab.click("Creatures")
-  expect tab.texts(css("[aria-current=true]")) == ["Chin Up"]
+  expect tab.texts(css("[aria-current=true]")) == ["Chin Up under way"]
   tab.press("escape")
   expect tab.count(css("dialog")) == 0 and bends(tab) == "+4 −2 −2"
 }

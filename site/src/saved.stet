@@ -25,6 +25,11 @@ pub fn round_of(level: Level) -> Round {
   kept.read_round(level.puzzle, shelf.get("round/{id}"))
 }
 
+// The ids of the set stretches that have a round to go on with.
+pub fn under_way() -> List<Text> {
+  levels.all.filter(level => round_of(level).is_under_way()).filter_map(level => level.id())
+}
+
 // A round that's finished, or back at its start with no hint, clears what was kept.
 pub fn keep(level: Level, round: Round) {
   if level.id() is some(id) { shelf.set("round/{id}", kept.round_text(round)) }

@@ -1,4 +1,4 @@
-import test_tabs { BrowserTab, role }
+import test_tabs { BrowserTab, css, role }
 import ./player { bends, choose, crack, open_game, tally, title, total }
 
 with test_tabs
@@ -8,6 +8,14 @@ with test_tabs
 fn play(tab: BrowserTab, stretch: Str, joints: [Str]) {
   choose(tab, stretch)
   for joint in joints { crack(tab, joint) }
+}
+
+// The stretches that the list of creatures shows as under way.
+fn listed_under_way(tab: BrowserTab) -> List<Text> {
+  tab.click("Creatures")
+  titles = tab.texts(css(".den button:has(.under-way) .title"))
+  tab.click("Close")
+  titles
 }
 
 test "a round outlasts a reload, and Undo and Restart go on from there" {
@@ -21,7 +29,7 @@ test "a round outlasts a reload, and Undo and Restart go on from there" {
   expect bends(tab) == "+1 +2 −2" and tally(tab) == "1 3 1/3"
   tab.click("Restart")
   tab.reload()
-  expect bends(tab) == "+3 −2 −2" and tally(tab) == "0 3 0/3"
+  expect bends(tab) == "+3 −2 −2" and tally(tab) == "0 3 0/3" and listed_under_way(tab) == []
 }
 
 test "each stretch keeps its own round and its hint, until it's finished" {
@@ -32,7 +40,9 @@ test "each stretch keeps its own round and its hint, until it's finished" {
   play(tab, "First Bow", ["Neck"])
   tab.reload()
   expect title(tab) == "First Bow" and bends(tab) == "−1 −1 +3" and tally(tab) == "1 5 1/3"
+  expect listed_under_way(tab) == ["Little Crescent", "First Bow"]
   play(tab, "Little Crescent", ["Tail", "Belly"])
+  expect listed_under_way(tab) == ["First Bow"]
   expect tally(tab) == "3 3 3/3" and tab.is_visible(role(:img, "2 of 3 stars"))
   choose(tab, "Little Crescent")
   expect bends(tab) == "+3 −2 −2" and tally(tab) == "0 3 0/3"
@@ -46,8 +56,22 @@ test "a hint with no crack is kept too, and Restart forgets it" {
   tab.click("Hint")
   if restarts { tab.click("Restart") }
   tab.reload()
+  expect listed_under_way(tab).has("Chin Up") == not restarts
   crack(tab, "Neck")
   expect tab.is_visible(role(:img, "{stars} of 3 stars"))
+}
+
+test "a crack that's refused or taken back doesn't put a stretch under way" {
+  tab = open_game()
+  for joint in ["Belly", "Tail", "Tail"] { crack(tab, joint) }
+  expect listed_under_way(tab) == []
+}
+
+test "an open list of creatures shows a round that another tab begins" {
+  (first, second) = (open_game(), open_game())
+  first.click("Creatures")
+  play(second, "First Bow", ["Neck"])
+  expect first.texts(css(".den button:has(.under-way)")) == ["First Bow under way"]
 }
 
 test "Next goes on from the round that was kept" {
@@ -77,6 +101,7 @@ test "a kept round that couldn't have been played, or is finished, loses only it
   tab.store(:local, "round/hatchling-1", altered)
   tab.reload()
   expect bends(tab) == "+2 −2 +2" and tally(tab) == "0 1 1/3" and tab.is_disabled("Restart")
+  expect listed_under_way(tab) == ["Little Crescent"]
   choose(tab, "Little Crescent")
   expect tally(tab) == "1 3 1/3" and total(tab) == "3/72"
 }
@@ -117,6 +142,7 @@ test "if the browser won't save, a round still outlasts a visit elsewhere" {
   tab.click("Hint")
   crack(tab, "Tail")
   play(tab, "First Bow", ["Neck"])
+  expect listed_under_way(tab) == ["Little Crescent", "First Bow"]
   play(tab, "Little Crescent", ["Belly"])
   expect tally(tab) == "3 3 3/3" and tab.is_visible(role(:img, "2 of 3 stars"))
   choose(tab, "Little Crescent")

@@ -16,6 +16,8 @@
 .choices h3 small { color: var(--faded); font-family: var(--font-sans); font-size: 0.8rem; font-weight: 400 }
 .choices button { justify-content: space-between; gap: 0.4rem; min-height: 2.4rem; padding-inline: 0.5rem; color: var(--ink); text-align: left; white-space: normal; line-height: 1.15 }
 .choices button[aria-current=true] { background: #ffdf9e }
+.choices .words { display: grid; justify-items: start; gap: 0.1rem }
+.under-way { padding: 0.15em 0.6em; border-radius: 1em; background: #4b3f86; color: white; font-size: 0.7rem }
 .choices .restless { color: var(--faded); font-style: italic }
 
 .scene .help { width: min(36rem, 100vw - 1.5rem); max-width: none; font-size: 1rem }
