@@ -1,14 +1,24 @@
-// An unfinished round as the browser keeps it. Anything may have happened to a save, so no pose is
-// taken on trust: the cracks are played again.
+// Unfinished rounds and deals as the browser keeps them. Anything may have happened to a save, so
+// nothing is taken on trust: the cracks are played again, and a deal is solved again.
 import json { Json }
+import ./levels { Level }
 import ./puzzle { Puzzle }
+import ./restless { redealt }
 import ./round { Round }
 
 pub data KeptRound { cracks: List<Int>, was_hinted: Bool }
 pub KeptRound is Json { is_saved = true }
 
+// `picture` is the id of the set stretch that these random kinks lead to.
+data KeptDeal { picture: Text, start: List<Int>, par: Int, round: KeptRound }
+KeptDeal is Json { is_saved = true }
+
 pub fn KeptRound.new(round: Round) -> KeptRound {
   KeptRound { cracks: round.game.cracks, was_hinted: round.was_hinted }
+}
+
+fn KeptRound.resumed(self, puzzle: Puzzle) -> Round {
+  Round.resumed(puzzle, @cracks, @was_hinted) else Round(puzzle)
 }
 
 // Returns none if there's nothing to keep.
@@ -19,5 +29,23 @@ pub fn round_text(round: Round) -> Text? {
 // Gives a new round if nothing was kept, or what was kept has to be dropped.
 pub fn read_round(puzzle: Puzzle, text: Str?) -> Round {
   kept = json.try_decode<KeptRound>(text else return Round(puzzle)) else return Round(puzzle)
-  Round.resumed(puzzle, kept.cracks, kept.was_hinted) else Round(puzzle)
+  kept.resumed(puzzle)
+}
+
+// Returns none if the deal is finished.
+pub fn deal_text(level: Level, round: Round) -> Text? {
+  if round.game.is_solved() { return none }
+  json.encode(KeptDeal {
+    picture: level.picture_id() else panic("random kinks have a set stretch's picture"),
+    start: level.puzzle.start,
+    par: level.puzzle.par(),
+    round: KeptRound(round),
+  })
+}
+
+pub fn read_deal(text: Str) -> (Level, Round)? {
+  kept = try json.try_decode<KeptDeal>(text)
+  original = try levels.with_id(kept.picture)
+  puzzle = try redealt(original.puzzle, kept.start, kept.par)
+  (original.with_kinks(puzzle), kept.round.resumed(puzzle))
 }

@@ -56,10 +56,20 @@ pub fn restless_night(creature: Creature, edit rng: Rng) -> Level {
 
   choices = of(creature)
   original = choices[rng.below(choices.size)]
+  original.with_kinks(retangled(original.puzzle, edit rng))
+}
+
+// Random kinks that lead to this set stretch's picture.
+pub fn Level.with_kinks(self, puzzle: Puzzle) -> Level {
   Level {
-    ..original,
+    ..self,
     number: none,
-    advice: "{creature.name} tossed and turned all night. These kinks are random, and just for fun.",
-    puzzle: retangled(original.puzzle, edit rng),
+    advice: "{@creature.name} tossed and turned all night. These kinks are random, and just for fun.",
+    puzzle,
   }
+}
+
+// The id of the set stretch that has this level's picture.
+pub fn Level.picture_id(self) -> Text? {
+  (try of(@creature).first_where(level => level.title == @title)).id()
 }

@@ -10,8 +10,9 @@ import ./round { Round }
 import ./saved
 import ./sound
 
-pub var level = saved.last_opened
-var round = saved.round_of(@level)
+var at_load = saved.at_load()
+pub var level = @at_load.0
+var round = @at_load.1
 var pointed_at: Int? = none
 pub var shown = Animation.resting(@level.creature.anatomy, @round.game)
 

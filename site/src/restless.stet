@@ -20,9 +20,24 @@ pub fn retangled(original: Puzzle, edit rng: Rng) -> Puzzle {
   best
 }
 
+// The puzzle that was dealt with this start and par. Returns none if there could be no such deal.
+pub fn redealt(original: Puzzle, start: [Int], par: Int) -> Puzzle? {
+  limits = original.skeleton.limits
+  if start.size != limits.size or start == original.stretch { return none }
+  for joint, bend in start {
+    if not (-limits[joint] <= bend <= limits[joint]) { return none }
+  }
+
+  // The search goes no further than a deal does, so that a false par can't keep it busy.
+  puzzle = try original.starting_at(start, longest_walk(original))
+  if puzzle.par() == par { puzzle } else { none }
+}
+
+fn longest_walk(original: Puzzle) -> Size { original.par() + 2 }
+
 // Walks away from the stretch within the limits, and never comes to the same pose twice.
 fn wander(original: Puzzle, edit rng: Rng) -> Puzzle {
-  cracks = original.par() + 2
+  cracks = longest_walk(original)
   var pose = copy original.stretch, visited = Set<Pose>()
   for _ in 0..cracks {
     visited.add(pose)

@@ -10,6 +10,13 @@ test "random kinks are never already solved, and their par is true" {
   expect model.fewest_cracks(fresh.skeleton, fresh.start, fresh.stretch) == fresh.par()
 }
 
+test "every deal can be made again from its start and its par" (seed: u32, pick: u8) {
+  var rng = random.new(seed)
+  original = levels.all[Int(pick) % levels.all.size].puzzle
+  dealt = retangled(original, edit rng)
+  expect redealt(original, dealt.start, dealt.par()) == dealt
+}
+
 test "the kinks differ from one night to the next" {
   var rng = random.new(1), starts = Set<Pose>()
   for _ in 0..10 { starts.add(retangled(levels.all[20].puzzle, edit rng).start) }

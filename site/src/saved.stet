@@ -1,3 +1,4 @@
+import page { Storage }
 import storage
 import ./kept
 import ./levels { Level }
@@ -8,7 +9,7 @@ import ./shelf
 
 live slot = storage.slot("progress", Progress(), from_text: Progress.read)
 
-pub live last_opened = levels.with_id(@slot.value.last_opened) else levels.all[0]
+live last_opened = levels.with_id(@slot.value.last_opened) else levels.all[0]
 
 pub fn stars(level: Level) -> Stars {
   id = level.id() else return 0
@@ -17,6 +18,20 @@ pub fn stars(level: Level) -> Stars {
 
 pub fn record(level: Level, round: Round) {
   if level.id() is some(id) { @slot.change(it => it.record(id, round)) }
+}
+
+// What a page opens with: the random kinks that were open, or else the last set stretch.
+pub fn at_load() -> (Level, Round) {
+  deal = Storage.get(:session, "deal") else Storage.get(:local, "deal") else ""
+  _ = Storage.set(:session, "deal", deal)
+  kept.read_deal(deal) else (@last_opened, round_of(@last_opened))
+}
+
+// A deal is its tab's own, where "" stands for none, so that another tab can't end it. The latest
+// is also kept for a new tab, since a phone that closes the browser may forget the old ones.
+fn keep_deal(text: Text?) {
+  _ = Storage.set(:session, "deal", text else "")
+  _ = Storage.set(:local, "deal", text)
 }
 
 // The round from which play goes on when this level is opened.
@@ -32,9 +47,12 @@ pub fn under_way() -> List<Text> {
 
 // A round that's finished, or back at its start with no hint, clears what was kept.
 pub fn keep(level: Level, round: Round) {
-  if level.id() is some(id) { shelf.set("round/{id}", kept.round_text(round)) }
+  id = level.id() else return keep_deal(kept.deal_text(level, round))
+  shelf.set("round/{id}", kept.round_text(round))
 }
 
 pub fn note_opened(level: Level) {
-  if level.id() is some(id) { @slot.change(it => it.last_opened = id) }
+  id = level.id() else return keep(level, Round(level.puzzle))
+  keep_deal(none)
+  @slot.change(it => it.last_opened = id)
 }

@@ -1,5 +1,5 @@
 import test_tabs { BrowserTab, css, role }
-import ./player { bends, choose, crack, open_game, tally, title, total }
+import ./player { bends, choose, crack, open_game, tags, tally, title, total }
 
 with test_tabs
 
@@ -155,4 +155,104 @@ test "if the browser won't save, a round still outlasts a visit elsewhere" {
   play(open_game(), "First Bow", ["Tail"])
   choose(tab, "First Bow")
   expect bends(tab) == "+1 +1 −3"
+}
+
+fn deal(tab: BrowserTab, creature: Str) {
+  tab.click("Creatures")
+  tab.click("Random kinks for {creature}")
+}
+
+fn follow_hint(tab: BrowserTab) {
+  tab.click("Hint")
+  tab.click(css(".hinted"))
+}
+
+// The card, with its picture and its counts, and then the bends and the tags.
+fn showing(tab: BrowserTab) -> List<Text> {
+  tab.texts(css(".panel hgroup, .picture text")) + [tally(tab), bends(tab), tags(tab)]
+}
+
+test "random kinks outlast a reload, with their round, until a set stretch is chosen" {
+  tab = open_game()
+  deal(tab, "Aurelia")
+  start = showing(tab)
+  tab.reload()
+  expect showing(tab) == start and tab.is_visible("Aurelia the dragon · random")
+  follow_hint(tab)
+  cracked = showing(tab)
+  tab.reload()
+  expect showing(tab) == cracked and tally(tab).starts_with("1 ") and listed_under_way(tab) == []
+  tab.click("Restart")
+  expect showing(tab) == start
+  choose(tab, "Chin Up")
+  tab.reload()
+  expect tab.is_visible("Pip the hatchling · 1 of 4")
+  expect open_game().is_visible("Pip the hatchling · 1 of 4")
+}
+
+test "dealing again ends random kinks, and so does finishing them" {
+  tab = open_game()
+  play(tab, "First Bow", ["Neck"])
+  deal(tab, "Tristan")
+  follow_hint(tab)
+  deal(tab, "Momiji")
+  second = showing(tab)
+  tab.reload()
+  expect showing(tab) == second and tally(tab).starts_with("0 ")
+  while not tab.is_disabled("Hint") { follow_hint(tab) }
+  tab.reload()
+  expect title(tab) == "First Bow" and tally(tab) == "1 5 1/3"
+}
+
+test "a new tab opens with the latest deal, and no tab ends another's" {
+  (first, second) = (open_game(), open_game())
+  deal(first, "Tristan")
+  follow_hint(first)
+  dealt = showing(first)
+  second.reload()
+  expect title(second) == "Chin Up"
+  third = open_game()
+  expect showing(third) == dealt
+  if each(false, true) { deal(second, "Momiji") } else { choose(second, "First Bow") }
+  for tab in [first, third] {
+    tab.reload()
+    expect showing(tab) == dealt
+  }
+}
+
+// Little Crescent's picture is +1, +1, +1, and −1, +2, +2 is one crack from it.
+fn open_with_deal(start: Str, par: Int, round: Str) -> BrowserTab {
+  open_game().store(
+    :local,
+    "deal",
+    "\{\"picture\":\"hatchling-2\",\"start\":{start},\"par\":{par},\"round\":{round}}",
+  )
+  open_game()
+}
+
+test "a kept deal remembers a hint, and loses only its round if that couldn't have been played" {
+  (round, stars) = each(
+    (`{"cracks":[],"was_hinted":true}`, 2),
+    (`{"cracks":[1,1],"was_hinted":true}`, 3),
+    (`{"cracks":[0],"was_hinted":true}`, 3),
+  )
+  tab = open_with_deal("[-1,2,2]", 1, round)
+  expect title(tab) == "Little Crescent" and bends(tab) == "−1 +2 +2" and tally(tab) == "0 1 0/3"
+  crack(tab, "Belly")
+  expect tab.is_visible(role(:img, "{stars} of 3 stars")) and total(tab) == "0/72"
+}
+
+test "a kept deal that can't be solved in exactly its par is dropped" {
+  (start, par) = each(
+    ("[-1,2,2]", 0),
+    ("[-1,2,2]", 3),
+    ("[-1,2,2]", -1),
+    ("[1,1,1]", 0),              // It's finished.
+    ("[0,0,0]", 1_000_000_000),  // Nothing can be cracked.
+    ("[-1,2,4]", 1),
+    ("[-1,2,-9223372036854775808]", 1),
+    ("[-1,2]", 1),
+  )
+  tab = open_with_deal(start, par, `{"cracks":[],"was_hinted":false}`)
+  expect title(tab) == "Chin Up" and bends(tab) == "+2 −2 +2"
 }
