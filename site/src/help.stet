@@ -38,6 +38,11 @@ pub view Help(on.close) {
       " further is refused, and that joint turns red."
     </p>
     <p>
+      <strong>"Look first."</strong>
+      " Point at a joint, or hold a finger on it for half a second, to preview its crack. Lifting"
+      " that finger cracks nothing, and a short tap cracks."
+    </p>
+    <p>
       <strong>"Use few cracks."</strong>
       " Par is the fewest possible, and earns three stars with no hint. Up to {score.leeway} more earn"
       " two. Cracking the same joint twice in a row takes the crack back, for free."

@@ -1,4 +1,5 @@
 // The buttons that sit on a creature's joints.
+import ./hold
 import ./play
 import ./point { Point }
 import ./words { signed }
@@ -19,7 +20,12 @@ pub view JointButton(joint: Int, at: Point, tag_side: Point) {
     style.left="{at.x * 100.0}%"
     style.top="{at.y * 100.0}%"
     aria-label={words.joint_label(play.anatomy, play.game, joint)}
-    on.click={play.crack(joint)}
+    // The end of a hold may have given it the focus, whose preview would otherwise stay.
+    on.click={if hold.is_end_of_hold(event) { play.point_at(none) } else { play.crack(joint) }}
+    on.pointerdown={hold.press(joint, event)}
+    on.pointerup={hold.lift(event)}
+    on.pointercancel={hold.lift(event)}
+    on.contextmenu={hold.keep_menu_away(event)}
     on.pointerenter={if not event.touch { play.point_at(joint) }}
     on.pointerleave={play.point_at(none)}
     on.focus={play.point_at(joint)}

@@ -3,6 +3,7 @@ import random
 import ./animation { Animation }
 import ./creature { Creature }
 import ./heads { Mood }
+import ./hold
 import ./kept { KeptRound }
 import ./levels { Level }
 import ./motion
@@ -40,10 +41,11 @@ pub live mood: Mood = if @is_solved {
   :drowsy
 }
 
-// The joint that the pointer or the focus is on, and the pose that cracking it would give.
+// The joint that a finger, the pointer or the focus is on, and the pose that cracking it would
+// give.
 pub data Preview { joint: Int, pose: List<Int> }
 
-pub live preview = @pointed_at.map(joint => Preview {
+pub live preview = (hold.joint else @pointed_at).map(joint => Preview {
   joint,
   pose: @game.puzzle.skeleton.cracked(@game.pose, joint),
 })
@@ -96,6 +98,7 @@ pub fn open(chosen: Level) {
   // The round that's showing keeps its mark and its hint, unless another tab has changed it.
   is_showing = chosen.id() is some(id) and @level.id() == id
   if is_showing and KeptRound(resumed) == KeptRound(@round) { return }
+  hold.stop()
   @level = chosen
   take_up(resumed)
   @shown = Animation.resting(@anatomy, @game)

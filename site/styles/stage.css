@@ -1,5 +1,8 @@
 .stage { grid-area: stage; container-type: size; display: grid; place-items: center }
 
+/* A finger that's held on a joint selects nothing, and brings up no menu. */
+.stage, .joint { -webkit-user-select: none; user-select: none; -webkit-touch-callout: none }
+
 /* The frame is the largest box of the drawing's shape that fits, so percentages match the drawing. */
 .frame {
   --unit: min(100cqw / var(--width), 100cqh / var(--height));
@@ -37,15 +40,15 @@
   font-weight: 700;
   line-height: 1;
   cursor: pointer;
-  touch-action: manipulation;
-  user-select: none;
+  /* A scroll would end a hold whose finger drifts. */
+  touch-action: pinch-zoom;
   transition: scale 0.15s;
 }
 
 .joint.positive { --tone: var(--warm) }
 .joint.negative { --tone: var(--cool) }
-.joint:hover, .joint:focus-visible { scale: 1.1; z-index: 1 }
-.joint:focus-visible { outline: 3px solid white; outline-offset: 1px }
+@media (hover: hover) { .joint:hover { scale: 1.1; z-index: 1 } }
+.joint:focus-visible { scale: 1.1; z-index: 1; outline: 3px solid white; outline-offset: 1px }
 .joint .bend { position: relative }
 
 .gauge { position: absolute; inset: 0; width: 100%; height: 100%; overflow: visible }
