@@ -36,7 +36,11 @@ fn go_on() {
     play.open(next)
   } else {
     @overlay = :creatures
+    return
   }
+
+  // From the stage, Tab goes to the first joint, and a second Enter does nothing.
+  Window.focus("stage")
 }
 
 view Page() {

@@ -173,6 +173,31 @@ test "the keyboard alone can crack, undo, restart, ask for a hint and go on" {
   expect tab.is_visible("Who’s still asleep?")
 }
 
+test "a second Enter on Next does nothing, and one Tab then reaches the first joint" {
+  tab = open_game()
+  tab.press_in(css(".joint[aria-label^=Neck]"), "enter")
+  tab.press("enter")
+  tab.press("enter")
+  expect title(tab) == "Little Crescent" and tally(tab) == "0 3 0/3"
+  expect tab.is_disabled("Restart") and tab.count(css(".marked, .hinted, .coming")) == 0
+  tab.press("tab")
+  expect tab.is_focused(css(".joint[aria-label^=Belly]"))
+}
+
+test "one Tab reaches the first joint after Next deals more random kinks, too" {
+  tab = open_game()
+  tab.click("Creatures")
+  tab.click("Random kinks for Momiji")
+  while not tab.is_disabled("Hint") {
+    tab.click("Hint")
+    tab.click(css(".hinted"))
+  }
+
+  tab.click("Next")
+  tab.press("tab")
+  expect tab.is_focused(css(".joint[aria-label^=Hips]"))
+}
+
 test "no run of random presses breaks the page" {
   set_time_limit(120s)
   open_game().run_random_steps(120)

@@ -15,7 +15,7 @@ pub view Stage() {
   live spots = arrange(@figure.joints, @frame)
   live places = @spots.map(spot => spot.at)
 
-  <div class="stage" class.solved={play.is_solved}>
+  <div id="stage" class="stage" class.solved={play.is_solved} tabindex="-1" role="group" aria-label={play.level.title}>
     <div
       class="frame"
       style.--width={@frame.size().x}

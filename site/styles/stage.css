@@ -1,4 +1,4 @@
-.stage { grid-area: stage; container-type: size; display: grid; place-items: center }
+.stage { grid-area: stage; container-type: size; display: grid; place-items: center; outline: none }
 
 /* A finger that's held on a joint selects nothing, and brings up no menu. */
 .stage, .joint { -webkit-user-select: none; user-select: none; -webkit-touch-callout: none }
