@@ -48,5 +48,6 @@ pub fn Frame.eased_toward(self, goal: Frame, share: F64) -> Frame {
 }
 
 // The widest that a joint's button may be. It's usually 58 units wide, but covers more of a large
-// drawing on a phone, to stay the size of a fingertip.
-pub fn Frame.button_room(self) -> F64 { max(64.0, max(@size().x, @size().y) * 0.1) }
+// drawing on a phone, to stay the size of a fingertip. A phone's stage is a little lower than it's
+// wide.
+pub fn Frame.button_room(self) -> F64 { max(64.0, max(@size().x * 0.1, @size().y * 0.102)) }

@@ -1,6 +1,7 @@
 import ./frame { Frame }
 import ./model
 import ./spots { arrange }
+import ./spread { spread }
 
 test "each stretch is reached by undoing its tangle, and by nothing shorter" {
   puzzle = all[each(0..all.size)].puzzle
@@ -64,7 +65,8 @@ test "no button covers another, in whatever pose a player leaves a creature" (pi
     figure = level.creature.anatomy.posed(pose)
     frame = Frame.around([figure])
     room = frame.button_room()
-    places = arrange(figure.joints, frame).map(spot => spot.at)
+    places =
+      arrange(spread(figure.joints, level.puzzle.skeleton.bones, frame), frame).map(spot => spot.at)
     for a in 0..places.size {
       for b in 0..a { expect (places[a] - places[b]).length() > room * 0.95 }
     }

@@ -9,13 +9,14 @@ import ./levels { Level }
 import ./motion
 import ./round { Round }
 import ./saved
+import ./screen
 import ./sound
 
 var at_load = saved.at_load()
 pub var level = @at_load.0
 var round = @at_load.1
 var pointed_at: Int? = none
-pub var shown = Animation.resting(@level.creature.anatomy, @round.game)
+pub var shown = Animation.resting(@level.creature.anatomy, @round.game, screen.shape)
 
 pub live game = @round.game
 pub live last_move = @round.last_move
@@ -101,7 +102,7 @@ pub fn open(chosen: Level) {
   hold.stop()
   @level = chosen
   take_up(resumed)
-  @shown = Animation.resting(@anatomy, @game)
+  @shown = Animation.resting(@anatomy, @game, screen.shape)
 }
 
 pub fn open_restless_night(sleeper: Creature) {
@@ -115,15 +116,21 @@ fn take_up(next: Round) {
 }
 
 fn swing_from(joint: Int) {
-  @shown.ripple(@anatomy, @game, joint)
+  @shown.ripple(@anatomy, @game, joint, screen.shape)
   sound.ripple(motion.distances(@game.puzzle.skeleton, joint))
+}
+
+task fit_screen {
+  restart on screen.shape
+
+  @shown = Animation.resting(@anatomy, @game, screen.shape)
 }
 
 task animate {
   run while not @shown.is_still()
 
   if Window.matches_media("(prefers-reduced-motion: reduce)") {
-    @shown = Animation.resting(@anatomy, @game)
+    @shown = Animation.resting(@anatomy, @game, screen.shape)
     return
   }
 

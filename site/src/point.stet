@@ -22,5 +22,12 @@ pub fn Point.with_length(self, length: F64) -> Point {
 
 pub fn Point.toward(self, other: Point, share: F64) -> Point { self + (other - self) * share }
 
+// The nearest point of the line that runs between two others.
+pub fn Point.nearest_on(self, from: Point, to: Point) -> Point {
+  along = to - from
+  if along == Point {} { return from }
+  from.toward(to, ((self - from).dot(along) / along.dot(along)).clamp(0.0, 1.0))
+}
+
 // The two numbers, as a path or a transform takes them.
 pub fn Point.svg(self) -> Text { "{@x.to_fixed(1)} {@y.to_fixed(1)}" }

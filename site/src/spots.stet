@@ -2,22 +2,23 @@
 import ./frame { Frame }
 import ./point { Point }
 
+pub const lower_right = Point(1.0, 1.0).with_length(1.0)
+
 // `tag_side` is one unit long, and points from the button to its tag.
-pub data Spot { at: Point, tag_side: Point }
+pub data Spot { at: Point, tag_side: Point = lower_right }
 
 // As shares of a button's width, how far off the middle of its tag is, and the radius of a circle
 // that holds the tag. The styles for `.tag` keep within these.
-const tag_distance = 0.7
-const tag_radius = 0.38
+pub const tag_distance = 0.7
+pub const tag_radius = 0.38
 
 // A crowd is cleared long before this, and most poses take one round or a few.
 const max_rounds = 200
 
-// A tag hangs at the lower right, and slides around its button if something's in the way. A button
-// leaves its joint only in a crowd, as where limbs cross.
-pub fn arrange(joints: [Point], frame: Frame) -> List<Spot> {
+// A tag slides around its button if something's in the way. A button moves only in a crowd, as
+// where limbs cross.
+pub fn arrange(take spots: List<Spot>, frame: Frame) -> List<Spot> {
   room = frame.button_room()
-  var spots = joints.map(at => Spot { at, tag_side: Point(1.0, 1.0).with_length(1.0) })
   for _ in 0..max_rounds {
     var is_clear = true
     for a in 0..spots.size {
@@ -65,10 +66,11 @@ fn Spot.give_way(edit self, on_button: Point, on_tag: Point, room: F64) -> Point
   step
 }
 
-fn Spot.tag(self, room: F64) -> Point { @at + @tag_side * (tag_distance * room) }
+pub fn Spot.tag(self, room: F64) -> Point { @at + @tag_side * (tag_distance * room) }
 
 // The move that would take one point to `gap` from another, if it's nearer than that.
-fn overlap(point: Point, other: Point, gap: F64) -> Point {
+pub fn overlap(point: Point, other: Point, gap: F64) -> Point {
   apart = point - other
-  apart.with_length(max(gap - apart.length(), 0.0))
+  if apart.dot(apart) >= gap * gap { return Point {} }
+  apart.with_length(gap - apart.length())
 }

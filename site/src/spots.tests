@@ -1,17 +1,29 @@
 import random
 import ./levels
 import ./model
+import ./spread { spread }
 
 test "with nothing in the way, buttons stay on their joints and tags hang at the lower right" {
   joints = [Point(0.0, 0.0), Point(200.0, 0.0)]
-  spots = arrange(joints, Frame { low: Point(-300.0, -300.0), high: Point(300.0, 300.0) })
+  frame = Frame { low: Point(-300.0, -300.0), high: Point(300.0, 300.0) }
+  spots = arrange(spread(joints, [], frame), frame)
   expect spots.map(spot => spot.at) == joints
   expect spots.all(spot => spot.tag_side.degrees().is_near(45.0, 0.001))
 }
 
+test "a tag keeps off a bone, and a bone that's too short to show is drawn out" {
+  joints = [Point(0.0, 0.0), Point(50.0, 50.0)]
+  frame = Frame { low: Point(-300.0, -300.0), high: Point(300.0, 300.0) }
+  spots = arrange(spread(joints, [(0, 1)], frame), frame)
+  expect (spots[0].at - spots[1].at).length() > 1.3 * frame.button_room()
+  expect (spots[0].tag_side.degrees() - 45.0).abs() > 40.0
+}
+
 test "joints in the very same place are parted" {
   frame = Frame { low: Point(-300.0, -300.0), high: Point(300.0, 300.0) }
-  expect_all_clear(List.filled(each(2, 3, 5), Point(0.0, 0.0)), frame)
+  joints = List.filled(each(2, 3, 5), Point(0.0, 0.0))
+  expect_all_clear(joints.map(at => Spot { at }), frame)
+  expect_all_clear(spread(joints, [(0, 1)], frame), frame)
 }
 
 test "no button or tag covers another or leaves the frame, wherever a long game wanders" (
@@ -27,10 +39,14 @@ test "no button or tag covers another or leaves the frame, wherever a long game 
 
     figure = anatomy.posed(pose)
     frame = Frame.around([figure, anatomy.posed(puzzle.start), anatomy.posed(puzzle.stretch)])
-    expect_all_clear(figure.joints, frame)
+    seated = spread(figure.joints, puzzle.skeleton.bones, frame)
+    expect_all_clear(seated, frame)
+
+    // In the middle of a swing, the buttons and tags haven't been spread for the pose.
+    expect_all_clear(figure.joints.map(at => Spot { at }), frame)
 
     // Each button is still near enough to its joint to be taken for it.
-    for joint, spot in arrange(figure.joints, frame) {
+    for joint, spot in arrange(seated, frame) {
       expect (spot.at - figure.joints[joint]).length() < 1.5 * frame.button_room()
     }
   }
@@ -38,9 +54,9 @@ test "no button or tag covers another or leaves the frame, wherever a long game 
 
 // At its largest, a tag is 0.7 of a button's width from its button, and fits a circle of radius
 // 0.36.
-fn expect_all_clear(joints: [Point], frame: Frame) {
+fn expect_all_clear(seated: [Spot], frame: Frame) {
   room = frame.button_room()
-  spots = arrange(joints, frame)
+  spots = arrange(seated, frame)
   circles = spots.flat_map(spot => [
     (spot.at, 0.48 * room),
     (spot.at + spot.tag_side * (0.7 * room), 0.36 * room),

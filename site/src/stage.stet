@@ -5,17 +5,23 @@ import ./outline { polyline }
 import ./play
 import ./point { Point }
 import ./scenery
-import ./spots { arrange }
 
 pub view Stage() {
   live species = play.level.creature.species
   live figure = play.anatomy.figure(play.shown.body.bends())
   live goal = play.anatomy.posed(play.game.puzzle.stretch)
   live frame = play.shown.camera
-  live spots = arrange(@figure.joints, @frame)
+  live spots = play.shown.spots(@figure.joints)
   live places = @spots.map(spot => spot.at)
 
-  <div id="stage" class="stage" class.solved={play.is_solved} tabindex="-1" role="group" aria-label={play.level.title}>
+  <div
+    id="stage"
+    class="stage"
+    class.solved={play.is_solved}
+    tabindex="-1"
+    role="group"
+    aria-label={play.level.title}
+  >
     <div
       class="frame"
       style.--width={@frame.size().x}

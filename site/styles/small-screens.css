@@ -23,7 +23,20 @@
   .controls { grid-column: 1 / -1 }
 }
 
-/* On a short one, the card keeps to the side and gives up most of its picture. */
+/* White with a solid dark edge stands out from a dark hide and from a pale belly alike. */
+@media (max-width: 52rem) and (orientation: portrait) {
+  .bone { --thickness: calc(var(--room) * 0.11px); stroke: white; stroke-width: var(--thickness) }
+  .bone .edge { stroke-width: calc(var(--thickness) * 2); opacity: 1 }
+  .bone.lit { stroke-width: calc(var(--thickness) * 1.4) }
+  .bone.lit .edge { stroke-width: calc(var(--thickness) * 2.4) }
+}
+
+/* On a wide phone, the picture grows only into height that the creature doesn't need. */
+@media (max-width: 36rem) and (min-height: 40rem) {
+  .panel { grid-template-columns: clamp(6rem, min(28vw, 100dvh - 33.7rem), 12rem) 1fr }
+}
+
+/* On a short screen, the card keeps to the side and gives up most of its picture. */
 @media (max-height: 38rem) and (min-width: 36.01rem) and (orientation: landscape) {
   .scene {
     grid-template: "header header" auto "stage panel" minmax(14rem, 1fr) "stage caption" auto / minmax(0, 1fr) 20rem;
