@@ -111,6 +111,16 @@ for (const [stretch, size] of [["Moon Howl", 6], ["Dawn Chorus", 9], ["From the 
   assert.equal(readable.length, size + 2 * (size - 1), `every preview of ${stretch} can be read in a small window`);
 }
 
+// No creature has pure white near its bones. 8 px of a bone have about 24 pixels of it, and as many
+// of its dark edge.
+const white = (pixel) => pixel.every((part) => part > 250);
+const ink = near([39, 23, 47]);
+const lastStretches = ["First Bow", "Deep Dive", "Moon Howl", "Dawn Chorus", "From the Ashes", "The Morning Stretch"];
+const openEach = lastStretches.map((stretch) => `${choose(stretch)}; tab.hover(css("h1"))`);
+const bones = lookAfterEach([`tab.resize(360, 640)`], openEach, ".bone");
+const standsOut = (pixels) => [white, ink].every((color) => pixels.filter(color).length >= 24);
+assert.deepEqual(bones.map((own) => own.filter(standsOut).length), [2, 5, 5, 8, 8, 11], "on a phone, every bone is white with a dark edge");
+
 const hinted = look([`tab.click("Hint")`], joints);
 assert.deepEqual(have(hinted, mint, 0.05), [false, true, false], "the hinted joint glows");
 

@@ -27,7 +27,7 @@ pub type Animation {
 }
 
 pub fn Animation.resting(anatomy: Anatomy, game: Game, shape: Screen) -> Animation {
-  camera = frame_for(anatomy, game)
+  camera = frame_for(anatomy, game, shape)
   seats = seats_for(anatomy, game, camera, shape)
   Animation {
     body: Motion.resting(game.pose),
@@ -39,12 +39,11 @@ pub fn Animation.resting(anatomy: Anatomy, game: Game, shape: Screen) -> Animati
 }
 
 // The frame holds both ends of the puzzle, so it moves only for a pose that reaches beyond them.
-fn frame_for(anatomy: Anatomy, game: Game) -> Frame {
-  Frame.around([
-    anatomy.posed(game.puzzle.start),
-    anatomy.posed(game.puzzle.stretch),
-    anatomy.posed(game.pose),
-  ])
+// A phone comes closer while there are joints to crack, and shows the whole stretch at the end.
+fn frame_for(anatomy: Anatomy, game: Game, shape: Screen) -> Frame {
+  (start, now) = (anatomy.posed(game.puzzle.start), anatomy.posed(game.pose))
+  whole = Frame.around([start, anatomy.posed(game.puzzle.stretch), now])
+  if shape == :phone and not game.is_solved() { whole.closed_in_on([start, now]) } else { whole }
 }
 
 // These are worked out once for a pose, so that no tag flits from side to side during the swing.
@@ -81,7 +80,7 @@ fn Seat.eased_toward(self, goal: Seat, share: F64) -> Seat {
 
 pub fn Animation.ripple(edit self, anatomy: Anatomy, game: Game, origin: Int, shape: Screen) {
   @body.ripple(game.puzzle.skeleton, origin, game.pose)
-  @camera_goal = frame_for(anatomy, game)
+  @camera_goal = frame_for(anatomy, game, shape)
   @seat_goals = seats_for(anatomy, game, @camera_goal, shape)
 }
 

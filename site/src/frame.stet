@@ -19,6 +19,42 @@ pub fn Frame.around(figures: [Figure]) -> Frame {
   frame
 }
 
+// The top of the crag, with the feet that stand on it.
+const footing = Frame { low: Point(-100.0, 0.0), high: Point(120.0, 112.0) }
+
+// In a frame of this size on the smallest phone, a button covers no more of the drawing than usual.
+const close_size = 590.0
+
+// Gives up as much sky, crag, wing tip and tail tip as a phone needs, but no joint or head of these
+// figures.
+pub fn Frame.closed_in_on(self, figures: [Figure]) -> Frame {
+  var needed = footing
+  for figure in figures {
+    for joint in figure.joints { needed.include(joint, 50.0) }
+    for limb in figure.limbs {
+      if limb.part == :neck { needed.include(limb.tip(), limb.part.reach) }
+    }
+  }
+
+  across = share_to_trim(@size().x, needed.size().x)
+  down = share_to_trim(@size().y, needed.size().y)
+  Frame {
+    low: Point(@low.toward(needed.low, across).x, @low.toward(needed.low, down).y),
+    high: Point(@high.toward(needed.high, across).x, @high.toward(needed.high, down).y),
+  }
+}
+
+// How much of what isn't needed has to go.
+fn share_to_trim(size: F64, needed: F64) -> F64 {
+  if size <= close_size {
+    0.0
+  } else if needed >= close_size {
+    1.0
+  } else {
+    (size - close_size) / (size - needed)
+  }
+}
+
 fn Frame.include(edit self, center: Point, margin: F64) {
   @low = Point(min(@low.x, center.x - margin), min(@low.y, center.y - margin))
   @high = Point(max(@high.x, center.x + margin), max(@high.y, center.y + margin))

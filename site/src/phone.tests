@@ -97,3 +97,21 @@ test "the bones still show all along the shortest way through The Morning Stretc
     expect faults(tab, level, 360, 640) == []
   }
 }
+
+fn view_box(tab: BrowserTab) -> Text? { tab.attribute(css(".figure"), "viewBox") }
+
+test "a phone comes closer than a desktop does, until the stretch is reached" {
+  level = levels.with_id("dragon-1") else panic("there's no such stretch")
+  tab = open_game()
+  tab.set_reduced_motion(true)
+  choose(tab, level.title)
+  whole = view_box(tab)
+  tab.resize(360, 640)
+  expect view_box(tab) != whole
+  for joint in level.puzzle.tangle.reversed() {
+    crack(tab, level.creature.anatomy.joints[joint].name)
+    wait(100ms)
+  }
+
+  expect tab.is_visible("Next") and view_box(tab) == whole
+}

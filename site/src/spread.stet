@@ -12,7 +12,7 @@ const tag_to_tag = 0.82
 const tag_to_bone = 0.48
 
 // Any further from its joint than this, and a button wouldn't seem to belong to it.
-const furthest_from_joint = 0.7
+const furthest_from_joint = 0.9
 
 const max_rounds = 40
 
