@@ -28,8 +28,28 @@ pub fn round_text(round: Round) -> Text? {
 
 // Gives a new round if nothing was kept, or what was kept has to be dropped.
 pub fn read_round(puzzle: Puzzle, text: Str?) -> Round {
+  // Whatever was saved, it's a round of this puzzle, and within its limits.
+  claim result.game.puzzle == puzzle and puzzle.skeleton.allows(result.game.pose)
+  claim not result.game.is_solved() or result.game.cracks.is_empty()
+
   kept = json.try_decode<KeptRound>(text else return Round(puzzle)) else return Round(puzzle)
   kept.resumed(puzzle)
+}
+
+// Leaving a round and coming back changes nothing that its stars depend on.
+pub proof fn a_round_comes_back_as_it_was_left(round: Round) {
+  require not round.game.is_solved()
+
+  spec back = read_round(round.game.puzzle, round_text(round))
+  claim back.game == round.game and back.was_hinted == round.was_hinted
+}
+
+pub proof fn a_finished_round_comes_back_at_its_start(round: Round) {
+  require round.game.is_solved()
+
+  spec back = read_round(round.game.puzzle, round_text(round))
+  claim back.game.pose == round.game.puzzle.start and back.game.cracks.is_empty()
+  claim not back.was_hinted
 }
 
 // Returns none if the deal is finished.
@@ -44,6 +64,10 @@ pub fn deal_text(level: Level, round: Round) -> Text? {
 }
 
 pub fn read_deal(text: Str) -> (Level, Round)? {
+  claim if result is some((level, round)) {
+    level.id() is none and level.puzzle.has_true_par() and round.game.puzzle == level.puzzle
+  }
+
   kept = try json.try_decode<KeptDeal>(text)
   original = try levels.with_id(kept.picture)
   puzzle = try redealt(original.puzzle, kept.start, kept.par)

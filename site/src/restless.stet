@@ -11,6 +11,9 @@ pub fn retangled(original: Puzzle, edit rng: Rng) -> Puzzle {
   claim result.skeleton == original.skeleton and result.stretch == original.stretch
   claim result.has_true_par()
 
+  // No deal is too long to be kept.
+  claim result.par() <= original.par() + 2
+
   var best = wander(original, edit rng)
   for _ in 1..tries {
     other = wander(original, edit rng)
@@ -22,6 +25,17 @@ pub fn retangled(original: Puzzle, edit rng: Rng) -> Puzzle {
 
 // The puzzle that was dealt with this start and par. Returns none if there could be no such deal.
 pub fn redealt(original: Puzzle, start: [Int], par: Int) -> Puzzle? {
+  claim (result is not none)
+    == (1 <= par <= original.par() + 2
+      and original.skeleton.takes_exactly(start, original.stretch, par))
+  claim if result is some(puzzle) {
+    puzzle.skeleton == original.skeleton and puzzle.stretch == original.stretch
+  }
+
+  claim if result is some(puzzle) {
+    puzzle.start == start and puzzle.par() == par and puzzle.has_true_par()
+  }
+
   limits = original.skeleton.limits
   if start.size != limits.size or start == original.stretch { return none }
   for joint, bend in start {

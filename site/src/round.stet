@@ -15,12 +15,45 @@ pub type Round {
 }
   // A hint that's showing is right for the pose that's showing, and has been noted.
   claim if @tip is some(tip) { tip.is_sound(@game, 14) and @was_hinted }
+  // Its counted cracks are all that's needed to come back to it, until it's finished.
+  claim @game.pose == pose_after(@game.puzzle, @game.cracks)
+  claim @game.is_solved() or can_be_left(@game.puzzle, @game.cracks)
   // Nothing but a new round forgets a hint.
   claim every method { @was_hinted or not old @was_hinted }
   // Reaching the stretch ends the round, so nothing changes its stars afterward.
   claim every method {
     if (old @game).is_solved() { identical(self, old self) }
   }
+
+spec fn pose_after(puzzle: Puzzle, cracks: [Int]) -> [Int] {
+  claim result.size == puzzle.start.size
+
+  joint = cracks.last() else return puzzle.start
+  before = pose_after(puzzle, cracks[..cracks.size - 1])
+  if 0 <= joint < before.size { puzzle.skeleton.after_crack(before, joint) } else { before }
+}
+
+// Whether a round can be left unfinished with these cracks counted. No pose on the way is the
+// stretch or beyond a limit, and no crack is of a straight joint, or of the one just before it.
+spec fn can_be_left(puzzle: Puzzle, cracks: [Int]) -> Bool {
+  pose = pose_after(puzzle, cracks)
+  if pose == puzzle.stretch or not puzzle.skeleton.allows(pose) { return false }
+  joint = cracks.last() else return true
+  earlier = cracks[..cracks.size - 1]
+  0 <= joint < pose.size
+    and pose_after(puzzle, earlier)[joint] != 0
+    and earlier.last() != joint
+    and can_be_left(puzzle, earlier)
+}
+
+proof fn could_be_left_sooner(puzzle: Puzzle, cracks: [Int], count: Int) {
+  require 0 <= count <= cracks.size
+  claim if can_be_left(puzzle, cracks) { can_be_left(puzzle, cracks[..count]) }
+
+  if count < cracks.size {
+    could_be_left_sooner(puzzle, cracks[..cracks.size - 1], count)
+  }
+}
 
 pub fn Round.new(puzzle: Puzzle) -> Round {
   claim result.game.puzzle == puzzle and result.game.cracks.is_empty() and not result.was_hinted
@@ -31,8 +64,20 @@ pub fn Round.new(puzzle: Puzzle) -> Round {
 
 // Returns none unless a round could have been left unfinished with just these cracks counted.
 pub fn Round.resumed(puzzle: Puzzle, cracks: [Int], was_hinted: Bool) -> Round? {
+  claim (result is not none) == can_be_left(puzzle, cracks)
+  claim if result is some(round) {
+    round.game.puzzle == puzzle and round.game.cracks == cracks and round.was_hinted == was_hinted
+  }
+
+  claim if result is some(round) { not round.game.is_solved() }
+
   var game = Game(puzzle)
-  for joint in cracks {
+  for done, joint in cracks {
+    invariant game.puzzle == puzzle and game.cracks == cracks[..done]
+    invariant game.pose == pose_after(puzzle, cracks[..done])
+    invariant game.is_solved() or can_be_left(puzzle, cracks[..done])
+
+    proof could_be_left_sooner(puzzle, cracks, done + 1)
     if game.is_solved() or not (0 <= joint < game.pose.size) { return none }
     if game.crack(joint) != :cracked { return none }
   }
