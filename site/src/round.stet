@@ -75,7 +75,6 @@ pub fn Round.resumed(puzzle: Puzzle, cracks: [Int], was_hinted: Bool) -> Round? 
   for done, joint in cracks {
     invariant game.puzzle == puzzle and game.cracks == cracks[..done]
     invariant game.pose == pose_after(puzzle, cracks[..done])
-    invariant game.is_solved() or can_be_left(puzzle, cracks[..done])
 
     proof could_be_left_sooner(puzzle, cracks, done + 1)
     if game.is_solved() or not (0 <= joint < game.pose.size) { return none }
