@@ -2,7 +2,7 @@
 
 A number puzzle in a web page. Six creatures have woken with kinks in their necks, wings and tails, and each has four pictured stretches to reach in as few cracks as you can.
 
-Press a joint to crack it. Its bend flips sign, and the old bend is added to every joint that it shares a bone with. A joint's paper tag is the bend that the picture wants, and the notches in its ring are its limit. Point at a joint to preview its crack. The star button lists the creatures, and also deals random kinks for any of them. The `?` button has the rules and the keys.
+Press a joint to crack it. Its bend flips sign, and the old bend is added to every joint that it shares a bone with. A joint's paper tag is the bend that the picture wants, and the notches in its ring are its limit. Point at a joint, or hold a finger on it, to preview its crack. The star button lists the creatures, and also deals random kinks for any of them. The `?` button has the rules and the keys.
 
 It's written in Stet, whose pages are experimental, and it has been tried only in Chromium. It needs Node 22.15 or later to run or test.
 
@@ -42,7 +42,13 @@ Decided here:
 - Par is the fewest cracks possible. Par with no hint earns three stars, up to four cracks more earn two, and any finish earns one.
 - A hint is the next crack of a shortest way. If the stretch is more than 14 cracks off, it leads back the way you came.
 - A tag hangs at its button's lower right, and slides around it if something's in the way. On the smallest screens, the buttons shrink rather than overlap.
+- In an upright window up to 832 px wide, the bones are bolder, tags keep off them, and crowded buttons move up to a button's width from their joints. A phone of 360 by 640 or more also comes closer, though it keeps every head in view, and draws back when the stretch is reached.
+- A finger that starts on a joint doesn't scroll the page, so that a hold outlasts a drift.
 - Every stretch is open from the start. The browser keeps each one's best stars, the last one that was opened and the sound setting.
+- A tab doesn't follow another tab's cracks until the stretch is opened again. Opening a stretch, a refused crack and a second hint aren't changes, so they never replace another tab's round.
+- Each tab has its own random kinks, which no other tab can end. A new tab opens with the latest, unless they were finished or a set stretch has been chosen since.
+- A kept deal whose round is dropped opens at its start. A deal is also dropped if its par is more than two over that of its picture's set stretch, since none is dealt so.
+- If the browser won't save, each set stretch's round still lasts until the page is closed or reloaded.
 
 ## What's proved
 
@@ -69,14 +75,24 @@ Rounds and stars (round.stet, score.stet, progress.stet):
 - Only a new round forgets that a hint was used, and nothing changes a round once it's solved.
 - A new player has no stars. An unfinished round has none, and a finished one has those that the rule above gives. Recording a round leaves its stretch with the better of its old stars and the round's, and changes no other's.
 
+Kept rounds and deals (round.stet, kept.stet, restless.stet):
+
+- The text that's written for an unfinished round reads back as the same pose, the same cracks in order and the same record of a hint. A finished round reads back as a new one.
+- Whatever text is read, the result is a round of that puzzle, with no joint beyond its limit and a way to the stretch.
+- A list of cracks is taken up just when it could be an unfinished round's: each one is of a real joint, is allowed and would be counted, and no pose on the way is the stretch.
+- A deal's start and par are taken up just when it can be solved in exactly that par, and the par is from 1 to two over its set stretch's. No deal that's made has a higher par.
+
 ## What's only tested
 
-- That the page follows those rules. Generated games are played on the page beside a plain model, with visits to the help and the list of creatures, reading back the bends, tags, marks, counts and stars. Every stretch's picture, limits and opening previews are read back too, and one test plays the whole series at par.
+- That the page follows those rules. Generated games are played on the page beside a plain model, with reloads and visits to the help, the list of creatures and another stretch, reading back the bends, tags, marks, counts and stars. Every stretch's picture, limits and opening previews are read back too, and one test plays the whole series at par.
 - That a finished round is recorded under its own stretch, and that its stars outlast a reload.
+- That a round is saved at each change and under its own stretch, that a deal is written and comes back the same, and what the list shows as under way. So are two tabs, a full storage and damaged stars. The stars share one key, which a browser can't lock, so two tabs that saved them within a few milliseconds of each other could lose one change. Each round has its own key.
+- That a hold previews and changes nothing, with Chromium's simulated fingers. That it brings up no menu was checked by hand in Chromium's touch emulation. It hasn't been tried on a real phone.
+- That the bones show on a phone. Each stretch's start is measured in Chromium at six phone sizes, and so is one game. The geometry is tested for 960 other poses, and test/colors.mjs looks at each creature's bones.
 - That a marked joint is red, a hinted one glows, and nothing hides a preview. test/colors.mjs looks at pictures of the page, since a page test can't see a color.
 - That no button or tag covers another joint's bend or tag. Each stretch's start is measured in Chromium at six sizes, from 320 by 568 up, and so is one game on a phone. The geometry is tested for generated poses. In a small window, a preview may cover a neighbor while it shows.
 - That the caption and its Next button aren't cut off. Each kind of caption is measured in 36 windows.
-- That each creature's bones are the ones that are drawn, and the poses, the swing, reduced motion and the keys.
+- That each creature's bones are the ones that are drawn, and the poses, the swing, reduced motion, the keys and the focus after Next.
 - That making random kinks succeeds, and that they're never already solved.
 
 The search and the pars are also compared with a plain search that shares no code with the game's rules. The artwork was checked by hand. A test runs the sound's code, but nobody has listened to it.
@@ -91,12 +107,13 @@ It's all in site/src, with its styles in site/styles.
 | solver, reached, proofs/, hint, restless | Shortest ways, hints and random kinks |
 | creatures/, creature, levels | Each creature's joints and stretches |
 | anatomy, outline, frame, point, motion, animation | From bends to shapes, and the swing between poses |
-| spots | Where the buttons and tags go |
-| play, saved, sound | The page's state |
+| spots, spread | Where the buttons and tags go |
+| kept, saved, shelf | What the browser keeps |
+| play, hold, screen, sound | The page's state |
 | body, heads, limbs, wings, scenery | The drawings |
 | app, stage, joints, panel, caption, gallery, help, stars, words, commands | The rest of the page |
 
-To add a stretch, give its pose and a tangle of cracks that kinks it up. The build fails if the tangle breaks a limit, or if there's a shorter way back. Progress is saved by a stretch's position, so add it at the end of its creature's list.
+To add a stretch, give its pose and a tangle of cracks that kinks it up. The build fails if the tangle breaks a limit, or if there's a shorter way back. Progress is saved by a stretch's position, so add it at the end of its creature's list. A kept round lists its joints by position too.
 
 The page uses Stet's look, icons, dialog and shortcuts. It leaves out three parts that might have fitted:
 
