@@ -42,7 +42,7 @@ Decided here:
 - Par is the fewest cracks possible. Par with no hint earns three stars, up to four cracks more earn two, and any finish earns one.
 - A hint is the next crack of a shortest way. If the stretch is more than 14 cracks off, it leads back the way you came.
 - A tag hangs at its button's lower right, and slides around it if something's in the way. On the smallest screens, the buttons shrink rather than overlap.
-- In an upright window up to 832 px wide, the bones are bolder, tags keep off them, and crowded buttons move up to a button's width from their joints. A phone of 360 by 640 or more also comes closer, though it keeps every head in view, and draws back when the stretch is reached.
+- In an upright window up to 832 px wide, the bones are bolder, tags keep off them, and crowded buttons move up to about a button's width from their joints. A phone of 360 by 640 or more also comes closer, though it keeps every head in view, and draws back when the stretch is reached.
 - A finger that starts on a joint doesn't scroll the page, so that a hold outlasts a drift.
 - Every stretch is open from the start. The browser keeps each one's best stars, the last one that was opened and the sound setting.
 - A tab doesn't follow another tab's cracks until the stretch is opened again. Opening a stretch, a refused crack and a second hint aren't changes, so they never replace another tab's round.

@@ -1,6 +1,6 @@
 import ./frame { Frame }
 import ./model
-import ./spots { arrange }
+import ./spots { Spot, arrange }
 import ./spread { spread }
 
 test "each stretch is reached by undoing its tangle, and by nothing shorter" {
@@ -65,10 +65,12 @@ test "no button covers another, in whatever pose a player leaves a creature" (pi
     figure = level.creature.anatomy.posed(pose)
     frame = Frame.around([figure])
     room = frame.button_room()
-    places =
-      arrange(spread(figure.joints, level.puzzle.skeleton.bones, frame), frame).map(spot => spot.at)
-    for a in 0..places.size {
-      for b in 0..a { expect (places[a] - places[b]).length() > room * 0.95 }
+    on_joints = figure.joints.map(at => Spot { at })
+    for seated in [on_joints, spread(figure.joints, level.puzzle.skeleton.bones, frame)] {
+      places = arrange(seated, frame).map(spot => spot.at)
+      for a in 0..places.size {
+        for b in 0..a { expect (places[a] - places[b]).length() > room * 0.95 }
+      }
     }
   }
 }

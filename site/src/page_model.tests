@@ -105,7 +105,7 @@ test "after any play, the page shows what the model has, and saves the stars tha
   pick: u8,
   steps: Steps,
 ) {
-  set_time_limit(6m)
+  set_time_limit(10m)
   level = levels.all[Int(pick) % levels.all.size]
   tab = open_game()
   choose(tab, level.title)

@@ -39,15 +39,14 @@ test "no button or tag covers another or leaves the frame, wherever a long game 
 
     figure = anatomy.posed(pose)
     frame = Frame.around([figure, anatomy.posed(puzzle.start), anatomy.posed(puzzle.stretch)])
-    seated = spread(figure.joints, puzzle.skeleton.bones, frame)
-    expect_all_clear(seated, frame)
+    on_joints = figure.joints.map(at => Spot { at })
+    for seated in [on_joints, spread(figure.joints, puzzle.skeleton.bones, frame)] {
+      expect_all_clear(seated, frame)
 
-    // In the middle of a swing, the buttons and tags haven't been spread for the pose.
-    expect_all_clear(figure.joints.map(at => Spot { at }), frame)
-
-    // Each button is still near enough to its joint to be taken for it.
-    for joint, spot in arrange(seated, frame) {
-      expect (spot.at - figure.joints[joint]).length() < 1.5 * frame.button_room()
+      // Each button is still near enough to its joint to be taken for it.
+      for joint, spot in arrange(seated, frame) {
+        expect (spot.at - figure.joints[joint]).length() < 1.5 * frame.button_room()
+      }
     }
   }
 }
