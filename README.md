@@ -4,6 +4,8 @@ A number puzzle in a web page. Six creatures have woken with kinks in their neck
 
 Press a joint to crack it. Its bend flips sign, and the old bend is added to every joint that it shares a bone with. A joint's paper tag is the bend that the picture wants, and the notches in its ring are its limit. Point at a joint, or hold a finger on it, to preview its crack. The star button lists the creatures, and also deals random kinks for any of them. The `?` button has the rules and the keys.
 
+You can also set puzzles for friends. Choose "Make your own" under a creature, pose the picture, kink it up and save it. It's then listed under that creature, and "Copy link" gives a link that opens the same puzzle in anyone's browser. Random kinks have a link too.
+
 It's written in Stet, whose pages are experimental, and it has been tried only in Chromium. It needs Node 22.15 or later to run or test.
 
     stet run --watch       # serves it at http://127.0.0.1:8080
@@ -35,6 +37,23 @@ Decided by the owner:
 - On an upright phone of 360 by 640 or more, at each set stretch's start, at least 8 px of every bone shows clear of buttons and tags, and each tag plainly belongs to one button. Other poses come as near to that as they can. Every button and tag stays on the screen, but wing tips and tail tips may run off it.
 - After Next opens a stretch, one Tab reaches its first joint, and a second Enter does nothing.
 
+Decided by the owner, for a player's own stretches:
+
+- Every stretch that opens, whether made, kept or sent, can be reached within the limits, and its par is exactly the fewest cracks.
+- A copied link gives a friend the very same puzzle.
+- Making, receiving or deleting a stretch never changes another set or own stretch's stars or round.
+- Making has two steps. The picture begins as the creature's first, and any bend is raised or lowered by 1, never past its limit. Then joints are cracked by the usual rules, and the resulting pose is the start. Par shows after every crack. Coming back to the picture finishes nothing, and changing the picture clears the kinks.
+- A draft can be saved when its par is from 1 to 14, and otherwise the page says why not. Its title has up to 30 characters once trimmed, is always shown as typed, and is "Untitled" if blank. Saving opens the stretch at its start.
+- A draft outlasts a reload. Cancel drops it, and returns to the round that was open, unchanged.
+- Making works by mouse, keys and finger, at 360 by 640 too, and every joint can be read and pressed in any pose.
+- Own stretches are listed under their creature, oldest first, with their best stars and whether they're under way. They play as set stretches do, but Next opens the list, and their stars count neither toward the 72 nor toward getting a creature up.
+- The same creature, picture and start make the same own stretch. Saving it or opening its link again adds nothing, and opens it with the title, stars and round that it has.
+- Delete asks first, and takes the stretch's stars and round with it. If it was open, the last-opened set stretch opens instead.
+- Two tabs never wipe each other's own stretches. One that's damaged in the browser is never played, and loses only itself. If the browser won't save, the stretch can still be played and shared, and the page says that it won't be kept.
+- With 100 of Aurelia's at par 14, the page and the list each open within a second.
+- A link holds the creature, title, picture and start, and needs no server. It gives away no solution, and nothing of the sender's round or stars. If the browser won't copy it, it's shown.
+- Opening a link adds its stretch and opens it. Once the player has moved on or deleted it, a reload doesn't bring it back. If a link holds a stretch that couldn't have been made, the page says within two seconds that it can't be played, and opens as it would have with no link.
+
 Decided here:
 
 - Each joint has its own limit, which is the same in both directions.
@@ -49,6 +68,12 @@ Decided here:
 - Each tab has its own random kinks, which no other tab can end. A new tab opens with the latest, unless they were finished or a set stretch has been chosen since.
 - A kept deal whose round is dropped opens at its start. A deal is also dropped if its par is more than two over that of its picture's set stretch, since none is dealt so.
 - If the browser won't save, each set stretch's round still lasts until the page is closed or reloaded.
+- A title's character is what a reader sees as one, so an emoji of several parts counts once. A title is also at most 1,200 bytes, which any 30 emoji fit, since a link could otherwise pile endless accents on one letter.
+- A link whose title is blank, untrimmed, too long or on two lines couldn't have been made, and is refused. Random kinks are sent under their picture's title.
+- A link leaves the address bar as soon as it's read.
+- A draft belongs to its tab. Opening a stretch or a link, dealing, or starting another draft ends it, and the list says so. Restart and Hint do nothing while making.
+- Opening an own stretch ends random kinks, as choosing a set stretch does. Making a draft doesn't.
+- If another tab deletes the stretch that's open, it can be played to its end, but nothing of it is kept.
 
 ## What's proved
 
