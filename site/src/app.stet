@@ -30,7 +30,7 @@ fn perform(chosen: Action) {
 
 // Random kinks lead to more of the same, and the last stretch leads to the gallery.
 fn go_on() {
-  if play.level.number is none {
+  if play.level.kind == :random {
     play.open_restless_night(play.level.creature)
   } else if levels.after(play.level) is some(next) {
     play.open(next)

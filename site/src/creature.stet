@@ -1,3 +1,4 @@
+import json { Json }
 import ./anatomy { Anatomy }
 
 pub table Species | noun: Str {
@@ -8,6 +9,8 @@ pub table Species | noun: Str {
   firebird        | "firebird"
   dragon          | "dragon"
 }
+
+pub Species is Json
 
 // `tangle` is the cracks that kink the pose up overnight. The build checks that no shorter way
 // leads back, since its length is the par.

@@ -1,6 +1,7 @@
 // The series of creatures and their stretches, in the order in which they're played.
+import json
 import random { Rng }
-import ./creature { Creature }
+import ./creature { Creature, Species }
 import ./creatures/dragon
 import ./creatures/firebird
 import ./creatures/fox
@@ -19,11 +20,32 @@ pub const creatures: List<Creature> = [
   dragon.aurelia,
 ]
 
-// `number` counts a creature's stretches from 1, and is none for random kinks.
-pub data Level { creature: Creature, number: Int?, title: Text, advice: Text, puzzle: Puzzle }
+pub fn creature_of(species: Species) -> Creature {
+  claim result.species == species
+
+  creatures.first_where(creature => creature.species == species) else panic("a species is missing")
+}
+
+// `number` counts a creature's set stretches from 1. An own stretch was made by a player.
+pub type Kind = set(number: Int) | random | own
+
+pub data Level { creature: Creature, kind: Kind, title: Text, advice: Text, puzzle: Puzzle }
 
 // Progress is saved under this id. Random kinks have none, and so keep no stars.
-pub fn Level.id(self) -> Text? { "{@creature.species.name}-{try @number}" }
+pub fn Level.id(self) -> Text? {
+  match @kind {
+    :set(number) => "{@creature.species.name}-{number}"
+    :random => none
+    :own => own_id(@creature.species, @puzzle)
+  }
+}
+
+pub const own_prefix = "own/"
+
+// The same creature, picture and start make the same own stretch, whatever it's called.
+pub fn own_id(species: Species, puzzle: Puzzle) -> Text {
+  own_prefix + json.encode((species, copy puzzle.stretch, copy puzzle.start))
+}
 
 // This is worked out by the build, which fails if any stretch is out of reach or can be done under
 // par. Stet notes that the searches make it slow, but they take about half a second.
@@ -36,7 +58,7 @@ fn levels_of(creature: Creature) -> List<Level> {
     stretch = creature.stretches[i]
     puzzle = Puzzle.tangled(creature.anatomy.skeleton(), stretch.pose, stretch.tangle)
       else panic("the tangle of {stretch.title} breaks a limit, or has a shorter way back")
-    Level { creature, number: i + 1, title: stretch.title, advice: stretch.advice, puzzle }
+    Level { creature, kind: :set(i + 1), title: stretch.title, advice: stretch.advice, puzzle }
   })
 }
 
@@ -63,7 +85,7 @@ pub fn restless_night(creature: Creature, edit rng: Rng) -> Level {
 pub fn Level.with_kinks(self, puzzle: Puzzle) -> Level {
   Level {
     ..self,
-    number: none,
+    kind: :random,
     advice: "{@creature.name} tossed and turned all night. These kinks are random, and just for fun.",
     puzzle,
   }

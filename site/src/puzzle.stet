@@ -16,17 +16,16 @@ pub type Puzzle {
 // type, since the prover can't show it of a constant's value, and the set stretches are constants.
 pub spec fn Puzzle.has_true_par(self) -> Bool { @skeleton.takes_exactly(@start, @stretch, @par()) }
 
-// Returns none if the stretch or any crack of the tangle would break a limit, or if there's a
-// shorter way back.
-pub fn Puzzle.tangled(skeleton: Skeleton, stretch: [Int], tangle: [Int]) -> Puzzle? {
-  claim if result is some(puzzle) { puzzle.has_true_par() }
+// Returns none if the stretch or any crack of the tangle would break a limit. There may be a
+// shorter way back, so this is no puzzle to play.
+pub fn Puzzle.unsearched(skeleton: Skeleton, stretch: [Int], tangle: [Int]) -> Puzzle? {
   claim if result is some(puzzle) {
     puzzle.skeleton == skeleton and puzzle.stretch == stretch and puzzle.tangle == tangle
   }
 
-  if stretch.size != skeleton.size() or not skeleton.overstrained(stretch).is_empty() {
-    return none
-  }
+  claim if tangle.is_empty() { (result is not none) == skeleton.allows(stretch) }
+
+  if not skeleton.fits(stretch) { return none }
 
   var start: Pose = stretch
   for done, joint in tangle {
@@ -39,12 +38,23 @@ pub fn Puzzle.tangled(skeleton: Skeleton, stretch: [Int], tangle: [Int]) -> Puzz
     start = next
   }
 
+  Puzzle { skeleton, stretch, start, tangle }
+}
+
+// The same, but it's also none if there's a shorter way back.
+pub fn Puzzle.tangled(skeleton: Skeleton, stretch: [Int], tangle: [Int]) -> Puzzle? {
+  claim if result is some(puzzle) { puzzle.has_true_par() }
+  claim if result is some(puzzle) {
+    puzzle.skeleton == skeleton and puzzle.stretch == stretch and puzzle.tangle == tangle
+  }
+
+  puzzle = try Puzzle.unsearched(skeleton, stretch, tangle)
   if not tangle.is_empty()
-      and shortest_route(skeleton, stretch, start, tangle.size - 1) is not none {
+      and shortest_route(skeleton, stretch, puzzle.start, tangle.size - 1) is not none {
     return none
   }
 
-  Puzzle { skeleton, stretch, start, tangle }
+  puzzle
 }
 
 // The same stretch from another start. Returns none if that's more than `max_cracks` away.

@@ -36,11 +36,7 @@ pub fn redealt(original: Puzzle, start: [Int], par: Int) -> Puzzle? {
     puzzle.start == start and puzzle.par() == par and puzzle.has_true_par()
   }
 
-  limits = original.skeleton.limits
-  if start.size != limits.size or start == original.stretch { return none }
-  for joint, bend in start {
-    if not (-limits[joint] <= bend <= limits[joint]) { return none }
-  }
+  if not original.skeleton.fits(start) or start == original.stretch { return none }
 
   // The search goes no further than a deal does, so that a false par can't keep it busy.
   puzzle = try original.starting_at(start, longest_walk(original))

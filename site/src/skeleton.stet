@@ -17,6 +17,18 @@ pub spec fn Skeleton.allows(self, pose: [Int]) -> Bool {
     and (every joint in 0..pose.size { -@limits[joint] <= pose[joint] <= @limits[joint] })
 }
 
+// The same test, for a pose from outside, whose bends may be any numbers at all.
+pub fn Skeleton.fits(self, pose: [Int]) -> Bool {
+  claim result == @allows(pose)
+
+  if pose.size != @limits.size { return false }
+  for joint, bend in pose {
+    if not (-@limits[joint] <= bend <= @limits[joint]) { return false }
+  }
+
+  true
+}
+
 // The brief's rule: a crack flips the joint's sign, and adds its old bend to each adjoining joint.
 pub spec fn Skeleton.after_crack(self, pose: [Int], joint: Int) -> [Int] {
   range_list(0, pose.size).map(other => {

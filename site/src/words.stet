@@ -48,6 +48,9 @@ pub fn suggestion(anatomy: Anatomy, tip: Hint) -> Text {
 }
 
 pub fn place_in_series(level: Level) -> Text {
-  number = level.number else return "random"
-  "{number} of {level.creature.stretches.size}"
+  match level.kind {
+    :set(number) => "{number} of {level.creature.stretches.size}"
+    :random => "random"
+    :own => "your own"
+  }
 }

@@ -1,0 +1,37 @@
+// A stretch as a link holds it. Links get damaged and altered, so each is solved when it's read.
+import codec
+import json { Json }
+import ./creature { Species }
+import ./levels { Level }
+import ./own { Title }
+
+// The start comes last, so that a link that's cut short can't be read.
+data Sent { creature: Species, title: Title, picture: List<Int>, start: List<Int> }
+Sent is Json { is_saved = true }
+
+// It has only letters, digits, - and _, which a message passes on unchanged.
+pub fn code_for(level: Level) -> Text {
+  codec.base64_url(json.encode(Sent {
+    creature: level.creature.species,
+    title: Title.of(level.title) else panic("a stretch's title can't be sent"),
+    picture: level.puzzle.stretch,
+    start: level.puzzle.start,
+  }))
+}
+
+// Returns none unless the code holds a stretch that could have been made.
+pub fn read(code: Str) -> Level? {
+  claim if result is some(level) {
+    level.kind == :own
+      and own.is_title(level.title)
+      and level.puzzle.skeleton == level.creature.anatomy.skeleton()
+      and level.puzzle.has_true_par()
+      and 1 <= level.puzzle.par() <= 14
+  }
+
+  bytes = try codec.from_base64_exact(code, codec.base64_url_safe)
+  sent = try json.try_decode<Sent>(try bytes.utf8())
+  creature = levels.creature_of(sent.creature)
+  puzzle = try own.puzzle_between(creature.anatomy.skeleton(), sent.picture, sent.start)
+  own.level_for(creature, sent.title, puzzle)
+}
