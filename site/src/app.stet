@@ -1,6 +1,8 @@
 // A puzzle in which the player cracks a creature's joints until it stands in a pictured stretch.
 import icons { Icon }
+import router
 import widgets/shortcuts
+import widgets/toasts
 import ./caption { Caption }
 import ./commands { Action }
 import ./gallery { Gallery }
@@ -8,7 +10,9 @@ import ./help { Help }
 import ./levels
 import ./panel { Panel }
 import ./play
+import ./saved
 import ./scenery
+import ./sharing
 import ./sound
 import ./stage { Stage }
 
@@ -28,7 +32,15 @@ fn perform(chosen: Action) {
   }
 }
 
-// Random kinks lead to more of the same, and the last stretch leads to the gallery.
+task follow_links {
+  restart on router.fragment()
+
+  sent = sharing.receive() else return
+  @overlay = none
+  play.open(saved.add(sent))
+}
+
+// Random kinks lead to more of the same. An own stretch and the last set one lead to the gallery.
 fn go_on() {
   if play.level.kind == :random {
     play.open_restless_night(play.level.creature)
@@ -55,6 +67,7 @@ view Page() {
     <Panel/>
     if @overlay == :creatures { <Gallery on.close={@overlay = none}/> }
     if @overlay == :help { <Help on.close={@overlay = none}/> }
+    <toasts.ToastList/>
   </main>
 }
 

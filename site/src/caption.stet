@@ -24,11 +24,16 @@ fn remark() -> Text {
   }
 
   if play.last_move is none and play.tip is some(tip) { return words.suggestion(play.anatomy, tip) }
-  move = play.last_move else return play.level.advice
+  move = play.last_move else return advice()
   match move.outcome {
     :refused(marked) => words.refusal(play.anatomy, play.game, move.joint, marked)
     :straight =>
       "The {words.joint_name(play.anatomy, move.joint)} is straight, so there’s nothing to crack."
-    :cracked | :taken_back => play.level.advice
+    :cracked | :taken_back => advice()
   }
+}
+
+fn advice() -> Text {
+  if not play.wont_be_kept { return play.level.advice }
+  "This browser won’t save, so this stretch won’t be kept. You can still play it, and copy its link."
 }

@@ -7,7 +7,7 @@ import ./creature { Creature }
 import ./frame { Frame }
 import ./levels
 import ./play
-import ./saved
+import ./saved { Listing }
 import ./scenery
 import ./stars { StarRow }
 
@@ -17,8 +17,8 @@ pub const stars_possible = levels.all.size * 3
 fn is_awake(creature: Creature) -> Bool { levels.of(creature).all(level => saved.stars(level) > 0) }
 
 pub view Gallery(on.close) {
-  var under_way = saved.under_way()
-  live other_tabs = storage.watch("round/", on.outside_change: @under_way = saved.under_way())
+  var listing = saved.listing()
+  live other_tabs = storage.watch("", on.outside_change: @listing = saved.listing())
   live sleepers = levels.creatures.count(creature => not is_awake(creature))
 
   <dialog.Dialog class="gallery" aria-label="Creatures" on.close={on.close()}>
@@ -37,36 +37,30 @@ pub view Gallery(on.close) {
     </header>
     <div class="dens">
       for creature in levels.creatures key creature.species {
-        <Den creature={creature} under_way={@under_way} on.choose={on.close()}/>
+        <Den creature={creature} listing={@listing} on.choose={on.close()}/>
       }
     </div>
   </dialog.Dialog>
 }
 
-view Den(creature: Creature, under_way: [Text], on.choose) {
+view Den(creature: Creature, listing: Listing, on.choose) {
+  live own = listing.own.filter(entry => entry.species == creature.species)
+
   <section class="den" class.up={is_awake(creature)} aria-label={creature.full_name()}>
     <Portrait creature={creature}/>
     <div class="choices">
       <h3>{creature.name} <small>" {creature.anatomy.joints.size} joints"</small></h3>
       for level in levels.of(creature) key level.title {
-        is_current = level.id() == play.level.id()
-        <button
-          class="ghost"
-          aria-current={is_current}
-          autofocus={is_current}
-          on.click={
+        id = level.id() else continue
+        <Choice
+          id={id}
+          title={level.title}
+          under_way={listing.under_way}
+          on.choose={
             play.open(level)
             on.choose()
           }
-        >
-          <span class="words">
-            <span class="title">{level.title}</span>
-            if level.id() is some(id) and under_way.has(id) {
-              <span class="under-way">"under way"</span>
-            }
-          </span>
-          <StarRow stars={saved.stars(level)}/>
-        </button>
+        />
       }
       <button
         class="ghost restless"
@@ -79,7 +73,36 @@ view Den(creature: Creature, under_way: [Text], on.choose) {
         "Random kinks" <Icon name={icons.dices}/>
       </button>
     </div>
+    if not @own.is_empty() {
+      <ul class="choices own" aria-label="Your own stretches for {creature.name}">
+        for entry in @own {
+          <li>
+            <Choice
+              id={entry.id}
+              title={entry.title}
+              under_way={listing.under_way}
+              on.choose={
+                play.open(entry.level())
+                on.choose()
+              }
+            />
+          </li>
+        }
+      </ul>
+    }
   </section>
+}
+
+view Choice(id: Str, title: Str, under_way: [Text], on.choose) {
+  live is_current = play.level.id() == id
+
+  <button class="ghost" aria-current={@is_current} autofocus={@is_current} on.click={on.choose()}>
+    <span class="words">
+      <span class="title">{title}</span>
+      if under_way.has(id) { <span class="under-way">"under way"</span> }
+    </span>
+    <StarRow stars={saved.stars_under(id)}/>
+  </button>
 }
 
 view Portrait(creature: Creature) {

@@ -15,6 +15,7 @@ import ./sound
 var at_load = saved.at_load()
 pub var level = @at_load.0
 var round = @at_load.1
+pub var wont_be_kept = false
 var pointed_at: Int? = none
 pub var shown = Animation.resting(@level.creature.anatomy, @round.game, screen.shape)
 
@@ -98,9 +99,10 @@ pub fn open(chosen: Level) {
 
   // The round that's showing keeps its mark and its hint, unless another tab has changed it.
   is_showing = chosen.id() is some(id) and @level.id() == id
+  @level = chosen
+  @wont_be_kept = saved.is_refused(chosen)
   if is_showing and KeptRound(resumed) == KeptRound(@round) { return }
   hold.stop()
-  @level = chosen
   take_up(resumed)
   @shown = Animation.resting(@anatomy, @game, screen.shape)
 }

@@ -1,9 +1,11 @@
 // What page tests do and read, in a player's terms.
+import codec
+import json
 import test_tabs { BrowserTab, css, open_tab }
 
 // The sound is off, since a test that makes any has to run in Chromium, which is far slower.
-pub fn open_game() -> BrowserTab {
-  tab = open_tab("/")
+pub fn open_game(address: Str = "/", browser: Str = "tab") -> BrowserTab {
+  tab = open_tab(address, browser)
   tab.store(:local, "is_muted", "true")
   tab
 }
@@ -27,3 +29,23 @@ pub fn choose(tab: BrowserTab, stretch: Str) {
   tab.click("Creatures")
   tab.click(css(".den .title", text: stretch))
 }
+
+// The rows of own stretches in the list of creatures, each with its stars.
+pub fn own_list(tab: BrowserTab) -> List<Text> {
+  tab.click("Creatures")
+  var rows = tab.texts(css(".own li"))
+  for i, edit row in rows {
+    row.add(", {tab.count(css(".own li:nth-child({i + 1}) .earned"))} stars")
+  }
+
+  tab.click("Close")
+  rows
+}
+
+pub fn link_to(creature: Str, title: Str, picture: [Int], start: [Int]) -> Text {
+  sent = json.fill(`{"creature":?,"title":?,"picture":?,"start":?}`, creature, title, picture, start)
+  "/#stretch={codec.base64_url(sent)}"
+}
+
+// Belly and Neck finish it.
+pub fn church_mouse() -> Text { link_to("hatchling", "Church mouse", [1, 1, 1], [-2, 1, 3]) }

@@ -35,6 +35,13 @@ fn salvage(text: Str) -> Progress? {
 
 pub fn Progress.stars(self, id: Str) -> Stars { @best.get(id) else 0 }
 
+pub fn Progress.forget(edit self, id: Str) {
+  claim @stars(id) == 0 and @last_opened == old @last_opened
+  claim every other: Text { other == id or @stars(other) == (old self).stars(other) }
+
+  _ = @best.swap_remove(id)
+}
+
 pub fn Progress.record(edit self, id: Str, round: Round) {
   claim @stars(id) == max((old self).stars(id), round.stars())
 

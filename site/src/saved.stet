@@ -1,5 +1,6 @@
 import page { Storage }
 import storage
+import ./entry { Entry }
 import ./kept
 import ./levels { Level }
 import ./progress { Progress }
@@ -9,23 +10,30 @@ import ./shelf
 
 live slot = storage.slot("progress", Progress(), from_text: Progress.read)
 
+// This is always a set stretch. If an own one has been opened since, "last_own" has its id.
 live last_opened = levels.with_id(@slot.value.last_opened) else levels.all[0]
 
 pub fn stars(level: Level) -> Stars {
   id = level.id() else return 0
-  @slot.value.stars(id)
+  stars_under(id)
 }
+
+pub fn stars_under(id: Str) -> Stars { @slot.value.stars(id) }
 
 pub fn record(level: Level, round: Round) {
   if level.id() is some(id) { @slot.change(it => it.record(id, round)) }
 }
 
-// What a page opens with: the random kinks that were open, or else the last set stretch.
+// What a page opens with: the random kinks that were open, or else the last stretch.
 pub fn at_load() -> (Level, Round) {
   deal = Storage.get(:session, "deal") else Storage.get(:local, "deal") else ""
   _ = Storage.set(:session, "deal", deal)
-  kept.read_deal(deal) else (@last_opened, round_of(@last_opened))
+  if kept.read_deal(deal) is some(dealt) { return dealt }
+  level = last_own() else @last_opened
+  (level, round_of(level))
 }
+
+fn last_own() -> Level? { (try entry_under(try shelf.get("last_own"))).level() }
 
 // A deal is its tab's own, where "" stands for none, so that another tab can't end it. The latest
 // is also kept for a new tab, since a phone that closes the browser may forget the old ones.
@@ -40,9 +48,15 @@ pub fn round_of(level: Level) -> Round {
   kept.read_round(level.puzzle, shelf.get("round/{id}"))
 }
 
-// The ids of the set stretches that have a round to go on with.
-pub fn under_way() -> List<Text> {
-  levels.all.filter(level => round_of(level).is_under_way()).filter_map(level => level.id())
+// `under_way` has the ids of the set and own stretches that have a round to go on with.
+pub data Listing { own: List<Entry>, under_way: List<Text> }
+
+pub fn listing() -> Listing {
+  own = entries()
+  set_ids =
+    levels.all.filter(level => round_of(level).is_under_way()).filter_map(level => level.id())
+  own_ids = own.filter(one => one.is_under_way(shelf.get("round/{one.id}"))).map(one => one.id)
+  Listing { own, under_way: set_ids + own_ids }
 }
 
 // A round that's finished, or back at its start with no hint, clears what was kept.
@@ -54,5 +68,40 @@ pub fn keep(level: Level, round: Round) {
 pub fn note_opened(level: Level) {
   id = level.id() else return keep(level, Round(level.puzzle))
   keep_deal(none)
+  if level.kind == :own { return shelf.set("last_own", id) }
+  shelf.set("last_own", none)
   @slot.change(it => it.last_opened = id)
 }
+
+// Each own stretch is kept under its id, so that two tabs can't wipe each other's.
+fn entry_under(id: Str) -> Entry? { Entry.read(id, try shelf.get(id)) }
+
+// The oldest comes first.
+fn entries() -> List<Entry> {
+  shelf.keys(levels.own_prefix).filter_map(entry_under).sorted_by(one => (one.place, one.id[..]))
+}
+
+// Adds an own stretch unless it's there already, and returns it with the title that it's kept
+// under.
+pub fn add(level: Level) -> Level {
+  id = levels.own_id(level.creature.species, level.puzzle)
+  if entry_under(id) is some(known) {
+    // The browser may have found room for it since.
+    if shelf.is_refused(id) { shelf.set(id, shelf.get(id)) }
+    return Level { ..level, title: known.title }
+  }
+
+  // One that was damaged, or that the browser refused, may have left these behind.
+  forget_play(id)
+  newest = entries().last()?.place else 0
+  shelf.set(id, entry.text_for(level, newest.checked_add(1) else newest))
+  level
+}
+
+fn forget_play(id: Str) {
+  shelf.set("round/{id}", none)
+  if stars_under(id) > 0 { @slot.change(it => it.forget(id)) }
+}
+
+// Whether it's an own stretch that the browser wouldn't save.
+pub fn is_refused(level: Level) -> Bool { level.id() is some(id) and shelf.is_refused(id) }

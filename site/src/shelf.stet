@@ -12,6 +12,14 @@ pub fn get(key: Str) -> Text? {
   if @refused.get(key) is some(own) and own.over == stored { own.text } else { stored }
 }
 
+pub fn is_refused(key: Str) -> Bool { get(key) != Storage.get(:local, key) }
+
+// Some of them may have no text any more.
+pub fn keys(prefix: Str) -> List<Text> {
+  stored = Storage.keys(:local)
+  (stored + @refused.keys().filter(key => not stored.has(key))).filter(key => key.starts_with(prefix))
+}
+
 // None removes the key.
 pub fn set(key: Str, text: Text?) {
   if Storage.set(:local, key, text) {

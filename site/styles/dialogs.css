@@ -7,7 +7,7 @@
 .scene .gallery { width: min(74rem, 100vw - 1.5rem); max-width: none }
 .dens { display: grid; grid-template-columns: repeat(auto-fit, minmax(min(21rem, 100%), 1fr)); gap: 0.9rem }
 
-.den { display: grid; grid-template-columns: 2fr 3fr; margin: 0; padding: 0; overflow: hidden; border: 1px solid #27172f1f; border-radius: 0.8rem; background: #fffaf0 }
+.den { display: grid; grid-template: 1fr / 2fr 3fr; margin: 0; padding: 0; overflow: hidden; border: 1px solid #27172f1f; border-radius: 0.8rem; background: #fffaf0 }
 .portrait { width: 100%; height: 100%; padding: 0.3rem 0.3rem 0; background: linear-gradient(#191a45, #43357a 60%, #b85f82) }
 .up .portrait { background: linear-gradient(#7fa6d8, #ffd9a3 70%, #fff0bd) }
 
@@ -19,6 +19,14 @@
 .choices .words { display: grid; justify-items: start; gap: 0.1rem }
 .under-way { padding: 0.15em 0.6em; border-radius: 1em; background: #4b3f86; color: white; font-size: 0.7rem }
 .choices .restless { color: var(--faded); font-style: italic }
+
+/* A long list scrolls by itself, so that the other creatures stay near. */
+.own { grid-column: 1 / -1; max-height: 17rem; margin: 0; padding: 0.45rem; overflow-y: auto; border-top: 1px solid #27172f1f; background: #fbeed0 }
+.own li { display: flex; align-items: center; margin: 0 }
+.own li > :first-child { flex: 1; min-width: 0 }
+
+/* A title is shown as it was typed, with all its spaces, and stays inside its box. */
+.own .title, .panel h2 { white-space: pre-wrap; overflow-wrap: anywhere; overflow: clip; overflow-clip-margin: 0.25em; unicode-bidi: plaintext }
 
 .scene .help { width: min(36rem, 100vw - 1.5rem); max-width: none; font-size: 1rem }
 .help > p { margin: 0.7rem 0 0 }

@@ -49,3 +49,6 @@ body { background: var(--night) }
 .star-row .earned svg { fill: var(--warm) }
 .victory .star-row svg { width: 1.7rem; height: 1.7rem }
 .victory .earned { color: var(--warm) }
+
+/* At the bottom, they would cover a phone's buttons. */
+.toasts { --toasts-inset: 3.75rem 0.6rem auto auto }

@@ -1,0 +1,58 @@
+// An own stretch as the browser keeps it. A search for each would make a long list slow, so it's
+// kept with a way through it, which is quick to check. Its par is found when it's opened.
+import json { Json }
+import ./creature { Species }
+import ./kept
+import ./levels { Level }
+import ./own { Title }
+import ./puzzle { Puzzle }
+
+// A newer stretch has a higher `place`.
+data KeptOwn { creature: Species, title: Title, picture: List<Int>, tangle: List<Int>, place: Int }
+KeptOwn is Json { is_saved = true }
+
+// `way` is private, since its tangle may not be the shortest.
+pub type Entry {
+  pub readonly key id: Text,
+  pub readonly species: Species,
+  pub readonly title: Title,
+  pub readonly place: Int,
+  way: Puzzle,
+}
+  // Whatever is listed can be played.
+  claim own.can_be_made(@way.skeleton, @way.stretch, @way.start)
+
+pub fn text_for(level: Level, place: Int) -> Text {
+  json.encode(KeptOwn {
+    creature: level.creature.species,
+    title: Title.of(level.title) else panic("an own stretch's title can't be kept"),
+    picture: level.puzzle.stretch,
+    tangle: level.puzzle.tangle,
+    place,
+  })
+}
+
+// Returns none if it's damaged, even into another puzzle than the one that its id names.
+pub fn Entry.read(id: Str, text: Str) -> Entry? {
+  claim if result is some(entry) { entry.id == id }
+
+  save = try json.try_decode<KeptOwn>(text)
+  if save.tangle.size > own.max_par { return none }
+  skeleton = levels.creature_of(save.creature).anatomy.skeleton()
+  way = try Puzzle.unsearched(skeleton, save.picture, save.tangle)
+  if way.start == way.stretch or levels.own_id(save.creature, way) != id { return none }
+  Entry { id, species: save.creature, title: save.title, place: save.place, way }
+}
+
+pub fn Entry.level(self) -> Level {
+  claim result.kind == :own and result.title == @title and result.creature.species == @species
+  claim result.puzzle.stretch == @way.stretch and result.puzzle.start == @way.start
+  claim result.puzzle.has_true_par() and 1 <= result.puzzle.par() <= 14
+
+  puzzle = own.puzzle_between(@way.skeleton, @way.stretch, @way.start) else panic("there's no way")
+  own.level_for(levels.creature_of(@species), @title, puzzle)
+}
+
+pub fn Entry.is_under_way(self, round_text: Str?) -> Bool {
+  kept.read_round(@way, round_text).is_under_way()
+}

@@ -1,0 +1,107 @@
+import test_tabs { BrowserTab, css, role }
+import ./player {
+  bends, choose, church_mouse, crack, link_to, open_game, own_list, tally, title, total,
+}
+
+with test_tabs
+
+const mouse_id = `own/["hatchling",[1,1,1],[-2,1,3]]`
+
+fn long_way() -> Text { link_to("hatchling", "Long way", [-3, -1, 1], [3, 1, -1]) }
+
+test "an own stretch keeps its round, its hint and its best stars, which count toward nothing" {
+  tab = open_game(church_mouse())
+  tab.click("Hint")
+  crack(tab, "Belly")
+  tab.reload()
+  expect title(tab) == "Church mouse" and bends(tab) == "+2 −1 +1" and tally(tab) == "1 2 1/3"
+  crack(tab, "Neck")
+  expect tab.is_visible(role(:img, "2 of 3 stars"))
+  tab.click("Next")
+  expect tab.texts(css("[aria-current=true]")) == ["Church mouse"]
+  tab.click(css(".den .title", text: "Church mouse"))
+  for joint in ["Belly", "Neck"] { crack(tab, joint) }
+  tab.reload()
+  expect own_list(tab) == ["Church mouse, 3 stars"] and total(tab) == "0/72"
+}
+
+test "own stretches are listed under their creatures, oldest first" {
+  tab = open_game(church_mouse())
+  tab.visit(link_to("fox", "Brush", [1, 1, 1, 1, 1, 1], [1, 2, -1, 1, 1, 1]))
+  tab.visit(long_way())
+  tab.visit(link_to("hatchling", "Chin Up", [0, 2, 2], [2, -2, 2]))
+  tab.visit(church_mouse())
+  tab.click("Creatures")
+  expect tab.texts(css("[aria-label^=Pip] .own .title")) == ["Church mouse", "Long way", "Chin Up"]
+  expect tab.texts(css("[aria-label^=Momiji] .own .title")) == ["Brush"]
+}
+
+test "an own stretch that's the same puzzle as a set one has its own round and stars" {
+  tab = open_game()
+  crack(tab, "Tail")
+  tab.visit(link_to("hatchling", "Twin", [0, 2, 2], [2, -2, 2]))
+  crack(tab, "Neck")
+  expect tally(tab) == "1 1 3/3" and total(tab) == "0/72"
+  choose(tab, "Chin Up")
+  expect tally(tab) == "1 1 0/3"
+}
+
+test "two tabs keep each other's own stretches, and an open list shows them as they come" {
+  (first, second, third) = (open_game(), open_game(), open_game())
+  third.click("Creatures")
+  first.visit(church_mouse())
+  second.visit(long_way())
+  crack(first, "Neck")
+  expect third.texts(css(".own li")) == ["Church mouse under way", "Long way"]
+}
+
+test "an own stretch ends random kinks, and a deal that comes after it outlasts a reload" {
+  tab = open_game()
+  tab.click("Creatures")
+  tab.click("Random kinks for Tristan")
+  tab.visit(church_mouse())
+  tab.reload()
+  expect title(tab) == "Church mouse"
+  tab.click("Creatures")
+  tab.click("Random kinks for Tristan")
+  tab.reload()
+  expect tab.is_visible("Tristan the hydra · random")
+}
+
+fn alter_church_mouse(tab: BrowserTab, part: Str, altered: Str) {
+  text = tab.stored(:local, mouse_id) else panic("it wasn't kept")
+  expect text
+    == `{"creature":"hatchling","title":"Church mouse","picture":[1,1,1],"tangle":[1,0],"place":2}`
+  tab.store(:local, mouse_id, text.replace(part, altered))
+  tab.reload()
+}
+
+test "a damaged own stretch is never played, loses only itself, and can be added anew" {
+  (part, altered) = each(
+    ("}", ""),
+    ("hatchling", "yeti"),
+    ("Church mouse", ""),
+    ("[1,1,1]", "[1,1,2]"),  // It's another puzzle.
+    ("[1,1,1]", "[1,1,-9223372036854775808]"),
+    ("[1,0]", "[]"),
+    ("[1,0]", "[1,3]"),
+    ("[1,0]", "[{"1,1,".repeat(7)}1,0]"),
+  )
+  tab = open_game()
+  choose(tab, "First Bow")
+  tab.visit(long_way())
+  tab.click("Hint")
+  tab.visit(church_mouse())
+  crack(tab, "Neck")
+  alter_church_mouse(tab, part, altered)
+  expect title(tab) == "First Bow" and own_list(tab) == ["Long way under way, 0 stars"]
+  tab.visit(church_mouse())
+  expect own_list(tab) == ["Long way under way, 0 stars", "Church mouse, 0 stars"]
+}
+
+test "par comes from a search, and not from the way that was kept" {
+  tab = open_game(long_way())
+  tab.visit(church_mouse())
+  alter_church_mouse(tab, "[1,0]", "[2,2,1,0]")
+  expect title(tab) == "Church mouse" and tally(tab) == "0 2 1/3"
+}
