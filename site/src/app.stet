@@ -1,6 +1,7 @@
 // A puzzle in which the player cracks a creature's joints until it stands in a pictured stretch.
 import icons { Icon }
 import router
+import widgets/dialog
 import widgets/shortcuts
 import widgets/toasts
 import ./caption { Caption }
@@ -15,6 +16,9 @@ import ./scenery
 import ./sharing
 import ./sound
 import ./stage { Stage }
+
+// Delete asks first.
+claim before saved.delete(_) { dialog.confirm returned true }
 
 type Overlay = creatures | help
 
@@ -67,6 +71,7 @@ view Page() {
     <Panel/>
     if @overlay == :creatures { <Gallery on.close={@overlay = none}/> }
     if @overlay == :help { <Help on.close={@overlay = none}/> }
+    <dialog.ConfirmDialog/>
     <toasts.ToastList/>
   </main>
 }

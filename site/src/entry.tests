@@ -105,3 +105,56 @@ test "par comes from a search, and not from the way that was kept" {
   alter_church_mouse(tab, "[1,0]", "[2,2,1,0]")
   expect title(tab) == "Church mouse" and tally(tab) == "0 2 1/3"
 }
+
+fn delete(tab: BrowserTab, stretch: Str, answer: Str = "Delete") {
+  tab.click("Creatures")
+  tab.click("Delete {stretch}")
+  expect tab.has_text(css(".confirm"), "Delete “{stretch}”?")
+  tab.click(css(".confirm button", text: answer))
+  tab.click("Close")
+}
+
+test "Delete asks first, takes the stars and the round, and opens the last set stretch" {
+  tab = open_game()
+  choose(tab, "Little Crescent")
+  crack(tab, "Neck")
+  tab.visit(long_way())
+  tab.click("Hint")
+  tab.visit(church_mouse())
+  for joint in ["Belly", "Neck"] { crack(tab, joint) }
+  choose(tab, "Church mouse")
+  crack(tab, "Tail")
+  delete(tab, "Church mouse", answer: "Cancel")
+  expect own_list(tab) == ["Long way under way, 0 stars", "Church mouse under way, 3 stars"]
+  delete(tab, "Church mouse")
+  expect title(tab) == "Little Crescent" and tally(tab) == "1 3 1/3"
+  tab.reload()
+  expect title(tab) == "Little Crescent" and own_list(tab) == ["Long way under way, 0 stars"]
+  tab.visit(church_mouse())
+  expect tally(tab) == "0 2 1/3"
+  expect own_list(tab) == ["Long way under way, 0 stars", "Church mouse, 0 stars"]
+}
+
+test "deleting a stretch that isn't open leaves the round, and the other stretches' stars" {
+  tab = open_game()
+  crack(tab, "Neck")
+  tab.visit(church_mouse())
+  for joint in ["Belly", "Neck"] { crack(tab, joint) }
+  tab.visit(long_way())
+  choose(tab, "Church mouse")
+  crack(tab, "Neck")
+  delete(tab, "Long way")
+  tab.reload()
+  expect bends(tab) == "−1 −1 +3" and total(tab) == "3/72"
+  expect own_list(tab) == ["Church mouse under way, 3 stars"]
+}
+
+test "a tab that plays on in a stretch that another has deleted keeps nothing of it" {
+  (first, second) = (open_game(church_mouse()), open_game())
+  delete(second, "Church mouse")
+  crack(first, "Belly")
+  expect not first.stored_keys(:local).any(key => key.contains("own"))
+  crack(first, "Neck")
+  expect first.is_visible("Next") and own_list(first) == []
+  expect first.stored(:local, "progress") == `{"best":{},"last_opened":"hatchling-1"}`
+}

@@ -4,6 +4,7 @@ import storage
 import widgets/dialog
 import ./body { Body }
 import ./creature { Creature }
+import ./entry { Entry }
 import ./frame { Frame }
 import ./levels
 import ./play
@@ -21,6 +22,15 @@ pub view Gallery(on.close) {
   live other_tabs = storage.watch("", on.outside_change: @listing = saved.listing())
   live sleepers = levels.creatures.count(creature => not is_awake(creature))
 
+  action ask_to_delete(entry: Entry) {
+    skip if running
+
+    if await dialog.confirm("Delete “{entry.title}”?", detail: "Its stars and its round go with it.", accept: "Delete", is_destructive: true) {
+      play.delete(entry.id)
+      @listing = saved.listing()
+    }
+  }
+
   <dialog.Dialog class="gallery" aria-label="Creatures" on.close={on.close()}>
     <header>
       <hgroup>
@@ -37,16 +47,17 @@ pub view Gallery(on.close) {
     </header>
     <div class="dens">
       for creature in levels.creatures key creature.species {
-        <Den creature={creature} listing={@listing} on.choose={on.close()}/>
+        <Den creature={creature} listing={@listing} on.choose={on.close()} on.delete={ask_to_delete(value)}/>
       }
     </div>
   </dialog.Dialog>
 }
 
-view Den(creature: Creature, listing: Listing, on.choose) {
+view Den(creature: Creature, listing: Listing, on.choose, on.delete: Entry) {
   live own = listing.own.filter(entry => entry.species == creature.species)
 
-  <section class="den" class.up={is_awake(creature)} aria-label={creature.full_name()}>
+  // It takes the focus from a row that's deleted.
+  <section class="den" tabindex="-1" class.up={is_awake(creature)} aria-label={creature.full_name()}>
     <Portrait creature={creature}/>
     <div class="choices">
       <h3>{creature.name} <small>" {creature.anatomy.joints.size} joints"</small></h3>
@@ -86,6 +97,9 @@ view Den(creature: Creature, listing: Listing, on.choose) {
                 on.choose()
               }
             />
+            <button class="icon ghost delete" aria-label="Delete {entry.title}" on.click={on.delete(entry)}>
+              <Icon name={icons.trash_2}/>
+            </button>
           </li>
         }
       </ul>

@@ -112,6 +112,11 @@ pub fn open_restless_night(sleeper: Creature) {
   open(levels.restless_night(sleeper, edit rng))
 }
 
+pub fn delete(id: Str) {
+  saved.delete(id)
+  if @level.id() == id { open(saved.last_opened) }
+}
+
 fn take_up(next: Round) {
   @round = next
   @pointed_at = none

@@ -11,7 +11,7 @@ import ./shelf
 live slot = storage.slot("progress", Progress(), from_text: Progress.read)
 
 // This is always a set stretch. If an own one has been opened since, "last_own" has its id.
-live last_opened = levels.with_id(@slot.value.last_opened) else levels.all[0]
+pub live last_opened = levels.with_id(@slot.value.last_opened) else levels.all[0]
 
 pub fn stars(level: Level) -> Stars {
   id = level.id() else return 0
@@ -21,7 +21,7 @@ pub fn stars(level: Level) -> Stars {
 pub fn stars_under(id: Str) -> Stars { @slot.value.stars(id) }
 
 pub fn record(level: Level, round: Round) {
-  if level.id() is some(id) { @slot.change(it => it.record(id, round)) }
+  if level.id() is some(id) and not is_deleted(level) { @slot.change(it => it.record(id, round)) }
 }
 
 // What a page opens with: the random kinks that were open, or else the last stretch.
@@ -62,7 +62,7 @@ pub fn listing() -> Listing {
 // A round that's finished, or back at its start with no hint, clears what was kept.
 pub fn keep(level: Level, round: Round) {
   id = level.id() else return keep_deal(kept.deal_text(level, round))
-  shelf.set("round/{id}", kept.round_text(round))
+  if not is_deleted(level) { shelf.set("round/{id}", kept.round_text(round)) }
 }
 
 pub fn note_opened(level: Level) {
@@ -96,6 +96,17 @@ pub fn add(level: Level) -> Level {
   newest = entries().last()?.place else 0
   shelf.set(id, entry.text_for(level, newest.checked_add(1) else newest))
   level
+}
+
+pub fn delete(id: Str) {
+  shelf.set(id, none)
+  forget_play(id)
+  if shelf.get("last_own") == id { shelf.set("last_own", none) }
+}
+
+// Another tab may delete a stretch while this one is playing it.
+fn is_deleted(level: Level) -> Bool {
+  level.kind == :own and level.id() is some(id) and shelf.get(id) is none
 }
 
 fn forget_play(id: Str) {

@@ -24,9 +24,10 @@
 .own { grid-column: 1 / -1; max-height: 17rem; margin: 0; padding: 0.45rem; overflow-y: auto; border-top: 1px solid #27172f1f; background: #fbeed0 }
 .own li { display: flex; align-items: center; margin: 0 }
 .own li > :first-child { flex: 1; min-width: 0 }
+.own .delete { flex: none; justify-content: center; width: 2.4rem; color: var(--faded) }
 
 /* A title is shown as it was typed, with all its spaces, and stays inside its box. */
-.own .title, .panel h2 { white-space: pre-wrap; overflow-wrap: anywhere; overflow: clip; overflow-clip-margin: 0.25em; unicode-bidi: plaintext }
+.own .title, .panel h2, .confirm h2 { white-space: pre-wrap; overflow-wrap: anywhere; overflow: clip; overflow-clip-margin: 0.25em; unicode-bidi: plaintext }
 
 .scene .help { width: min(36rem, 100vw - 1.5rem); max-width: none; font-size: 1rem }
 .help > p { margin: 0.7rem 0 0 }
