@@ -13,14 +13,16 @@ import ./panel { Panel }
 import ./play
 import ./saved
 import ./scenery
-import ./sharing
+import ./sharing { BrowserCopier, Copier }
 import ./sound
 import ./stage { Stage }
+
+with Copier = BrowserCopier {}
 
 // Delete asks first.
 claim before saved.delete(_) { dialog.confirm returned true }
 
-type Overlay = creatures | help
+type Overlay = creatures | help | link(Text)
 
 var overlay: Overlay? = none
 var listener = shortcuts.Listener()
@@ -42,6 +44,17 @@ task follow_links {
   sent = sharing.receive() else return
   @overlay = none
   play.open(saved.add(sent))
+}
+
+action copy_link() {
+  restart if running
+
+  address = sharing.link_to(play.level)
+  if await Copier.write(address) is :copied {
+    toasts.show("Link copied. Send it to a friend!", kind: :success)
+  } else {
+    @overlay = :link(address)
+  }
 }
 
 // Random kinks lead to more of the same. An own stretch and the last set one lead to the gallery.
@@ -68,9 +81,12 @@ view Page() {
     <Header/>
     <Stage/>
     <Caption on.next={go_on()}/>
-    <Panel/>
+    <Panel on.share={copy_link()}/>
     if @overlay == :creatures { <Gallery on.close={@overlay = none}/> }
     if @overlay == :help { <Help on.close={@overlay = none}/> }
+    if @overlay is some(:link(address)) {
+      <sharing.LinkToCopy address={address} on.close={@overlay = none}/>
+    }
     <dialog.ConfirmDialog/>
     <toasts.ToastList/>
   </main>

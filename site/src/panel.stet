@@ -6,7 +6,7 @@ import ./play
 import ./scenery
 import ./words { signed }
 
-pub view Panel() {
+pub view Panel(on.share) {
   <aside class="panel" aria-label="The stretch to reach">
     <hgroup>
       <p>"{play.level.creature.full_name()} · {words.place_in_series(play.level)}"</p>
@@ -28,6 +28,9 @@ pub view Panel() {
       <button disabled={play.is_solved} on.click={play.ask_for_hint()}>
         <Icon name={icons.lightbulb}/>"Hint"
       </button>
+      if play.level.kind is not :set(_) {
+        <button class="share" on.click={on.share()}><Icon name={icons.link}/>"Copy link"</button>
+      }
     </div>
   </aside>
 }

@@ -49,3 +49,17 @@ pub fn link_to(creature: Str, title: Str, picture: [Int], start: [Int]) -> Text 
 
 // Belly and Neck finish it.
 pub fn church_mouse() -> Text { link_to("hatchling", "Church mouse", [1, 1, 1], [-2, 1, 3]) }
+
+// The copied link, without its site.
+pub fn copy_link(tab: BrowserTab) -> Text {
+  tab.click("Copy link")
+  expect tab.is_visible("Link copied. Send it to a friend!")
+  (site, fragment) = (tab.copied() else panic("nothing was copied")).cut_text("/#")
+  expect site.starts_with("http")
+  "/#{fragment else panic("the link has no fragment")}"
+}
+
+pub fn follow_hint(tab: BrowserTab) {
+  tab.click("Hint")
+  tab.click(css(".hinted"))
+}

@@ -1,5 +1,5 @@
 import test_tabs { BrowserTab, css, role }
-import ./player { bends, choose, crack, open_game, tags, tally, title, total }
+import ./player { bends, choose, crack, follow_hint, open_game, tags, tally, title, total }
 
 with test_tabs
 
@@ -160,11 +160,6 @@ test "if the browser won't save, a round still outlasts a visit elsewhere" {
 fn deal(tab: BrowserTab, creature: Str) {
   tab.click("Creatures")
   tab.click("Random kinks for {creature}")
-}
-
-fn follow_hint(tab: BrowserTab) {
-  tab.click("Hint")
-  tab.click(css(".hinted"))
 }
 
 // The card, with its picture and its counts, and then the bends and the tags.

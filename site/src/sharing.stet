@@ -1,10 +1,31 @@
 // Links that come and go. A stretch travels in the fragment, which no server sees.
+import browser
+import icons { Icon }
 import router
+import widgets/dialog
 import widgets/toasts
 import ./levels { Level }
 import ./link
 
 const marker = "stretch="
+
+// A test's browser always copies, so a test that needs a refusal provides this.
+pub port Copier {
+  write(text: Str) within 1m -> copied | refused
+}
+
+pub data BrowserCopier {}
+
+pub BrowserCopier is Copier {
+  fn write(self, text: Str) -> Copier.write {
+    if await Clipboard.write(text) { :copied } else { :refused }
+  }
+}
+
+pub fn link_to(level: Level) -> Text {
+  path = router.url.cut('#').0.cut('?').0
+  "{window.origin}{path}#{marker}{link.code_for(level)}"
+}
 
 // Takes a link's stretch out of the address, so that a reload won't bring it back. Returns none if
 // there's no link, or it can't be played.
@@ -23,3 +44,26 @@ pub fn receive() -> Level? {
 
   level
 }
+
+pub view LinkToCopy(address: Str, on.close) {
+  <dialog.Dialog class="by-hand" aria-label="Copy this link" on.close={on.close()}>
+    <header>
+      <hgroup>
+        <h2>"Copy this link"</h2>
+        <p>"This browser wouldn’t copy it for you."</p>
+      </hgroup>
+      <button class="icon ghost" aria-label="Close" on.click={on.close()}>
+        <Icon name={icons.x}/>
+      </button>
+    </header>
+    <textarea
+      aria-label="Link"
+      readonly
+      autofocus
+      value={address}
+      on.mount={select_all(element)}
+    ></textarea>
+  </dialog.Dialog>
+}
+
+fn select_all(field: HTMLTextAreaElement) { field.select() }

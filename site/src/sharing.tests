@@ -1,6 +1,7 @@
-import test_tabs { css, role }
+import test_tabs { css, open_blank_tab, role }
 import ./player {
-  bends, choose, church_mouse, crack, link_to, open_game, own_list, status, tally, title,
+  bends, choose, church_mouse, copy_link, crack, follow_hint, tags, open_game, own_list, status,
+  tally, title,
 }
 
 with test_tabs
@@ -12,7 +13,7 @@ test "a link adds its stretch once, and a reload doesn't bring it back after mov
   expect title(tab) == "Church mouse" and bends(tab) == "−2 +1 +3" and tally(tab) == "0 2 1/3"
   expect tab.is_visible("Pip the hatchling · your own") and tab.address() == "/"
   crack(tab, "Neck")
-  tab.visit(each(church_mouse(), link_to("hatchling", "Copycat", [1, 1, 1], [-2, 1, 3])))
+  tab.visit(each(church_mouse(), player.link_to("hatchling", "Copycat", [1, 1, 1], [-2, 1, 3])))
   expect title(tab) == "Church mouse" and bends(tab) == "−1 −1 +3" and tally(tab) == "1 2 0/3"
   expect own_list(tab) == ["Church mouse under way, 0 stars"]
   choose(tab, "Chin Up")
@@ -29,13 +30,13 @@ test "a link that's pasted over an open list closes it" {
 
 test "a link to a stretch that couldn't have been made says so, and changes nothing" {
   altered = each(
-    link_to("hatchling", "No way", [1, 1, 1], [1, 1, 2]),
-    link_to("hatchling", "Every way breaks a limit", [-4, -3, -3], [4, 3, 3]),
-    link_to("hatchling", "Beyond a limit", [1, -4, 1], [-3, 4, 1]),
-    link_to("hatchling", "Finished", [1, 1, 1], [1, 1, 1]),
-    link_to("hatchling", "Two bends", [1, 1], [-1, 2]),
-    link_to("yeti", "Unknown", [1, 1, 1], [-2, 1, 3]),
-    link_to(
+    player.link_to("hatchling", "No way", [1, 1, 1], [1, 1, 2]),
+    player.link_to("hatchling", "Every way breaks a limit", [-4, -3, -3], [4, 3, 3]),
+    player.link_to("hatchling", "Beyond a limit", [1, -4, 1], [-3, 4, 1]),
+    player.link_to("hatchling", "Finished", [1, 1, 1], [1, 1, 1]),
+    player.link_to("hatchling", "Two bends", [1, 1], [-1, 2]),
+    player.link_to("yeti", "Unknown", [1, 1, 1], [-2, 1, 3]),
+    player.link_to(
       "dragon",
       "Par 15",
       [-1, 1, -1, 3, 2, 1, 2, 1, 1, 2, 1, -2],
@@ -72,4 +73,45 @@ test "if the browser won't save, a link's stretch can be played, and the page sa
   crack(tab, "Neck")
   expect tab.is_visible(role(:img, "3 of 3 stars"))
   expect own_list(open_game()) == ["Church mouse, 3 stars"]
+}
+
+test "a copied link is the same whatever the round and the stars, and a set stretch has none" {
+  tab = open_game("/?from=chat" + church_mouse()[1..])
+  expect copy_link(tab) == church_mouse()
+  crack(tab, "Tail")
+  tab.click("Hint")
+  expect copy_link(tab) == church_mouse()
+  for joint in ["Tail", "Belly", "Neck"] { crack(tab, joint) }
+  expect tab.is_visible("Next") and copy_link(tab) == church_mouse()
+  choose(tab, "Chin Up")
+  expect not tab.is_visible("Copy link")
+}
+
+test "random kinks are sent from their start, and can be played in a browser that's full" {
+  tab = open_game()
+  tab.click("Creatures")
+  tab.click("Random kinks for Cinder")
+  dealt = [title(tab), bends(tab), tags(tab), tally(tab)]
+  follow_hint(tab)
+  friend = open_blank_tab(browser: "friend")
+  friend.store(:local, "is_muted", "true")
+  friend.set_storage_full(true)
+  friend.visit(copy_link(tab))
+  expect [title(friend), bends(friend), tags(friend), tally(friend)] == dealt
+  expect status(friend).contains("won’t be kept") and copy_link(friend) == copy_link(tab)
+  while not friend.is_disabled("Hint") { follow_hint(friend) }
+  expect friend.is_visible(role(:img, "2 of 3 stars")) and own_list(tab) == []
+}
+
+type Refusing {}
+
+Refusing is Copier {
+  fn write(self, text: Str) -> Copier.write { :refused }
+}
+
+test "if the browser won't copy, the link is shown" with Copier = Refusing {} {
+  tab = open_game(church_mouse())
+  tab.click("Copy link")
+  expect tab.value("Link").starts_with("http") and tab.value("Link").ends_with(church_mouse())
+  expect tab.is_focused("Link") and tab.copied() is none
 }

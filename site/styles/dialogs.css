@@ -29,6 +29,9 @@
 /* A title is shown as it was typed, with all its spaces, and stays inside its box. */
 .own .title, .panel h2, .confirm h2 { white-space: pre-wrap; overflow-wrap: anywhere; overflow: clip; overflow-clip-margin: 0.25em; unicode-bidi: plaintext }
 
+.scene .by-hand { width: min(32rem, 100vw - 1.5rem); max-width: none }
+.by-hand textarea { width: 100%; font-family: var(--font-mono); word-break: break-all }
+
 .scene .help { width: min(36rem, 100vw - 1.5rem); max-width: none; font-size: 1rem }
 .help > p { margin: 0.7rem 0 0 }
 .help .keys { margin: 0.9rem 0 0.3rem; padding-top: 0.9rem; border-top: 1px solid #27172f22; color: var(--faded) }

@@ -36,3 +36,5 @@
 .controls { display: flex; gap: 0.4rem }
 .controls button { flex: 1; min-height: 2.6rem; padding-inline: 0.4rem; gap: 0.3rem; background: #f5dfb2; color: var(--ink) }
 .controls button:hover:enabled { background: #ffd27d }
+.controls:has(.share) { flex-wrap: wrap }
+.controls .share { flex-basis: 100% }

@@ -23,6 +23,12 @@
   .controls { grid-column: 1 / -1 }
 }
 
+/* Where the card is low, a second row of buttons would take height from the creature. */
+@media (max-width: 52rem) and (orientation: portrait), (max-width: 36rem), (max-height: 38rem) and (orientation: landscape) {
+  .controls:has(> :nth-child(4)) { flex-wrap: nowrap; gap: 0.3rem }
+  .controls:has(> :nth-child(4)) button { flex: auto; gap: 0.2rem; padding-inline: 0.2rem; font-size: 0.8rem }
+}
+
 /* White with a solid dark edge stands out from a dark hide and from a pale belly alike. */
 @media (max-width: 52rem) and (orientation: portrait) {
   .bone { --thickness: calc(var(--room) * 0.11px); stroke: white; stroke-width: var(--thickness) }
