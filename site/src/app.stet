@@ -4,6 +4,7 @@ import router
 import widgets/dialog
 import widgets/shortcuts
 import widgets/toasts
+import ./board
 import ./caption { Caption }
 import ./commands { Action }
 import ./gallery { Gallery }
@@ -77,7 +78,7 @@ view Page() {
     class="scene light"
     on.keydown={if @listener.press(event, commands.all) is some(chosen) { perform(chosen) }}
   >
-    <scenery.Sky dawn={play.dawn}/>
+    <scenery.Sky dawn={board.dawn}/>
     <Header/>
     <Stage/>
     <Caption on.next={go_on()}/>

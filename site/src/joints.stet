@@ -1,35 +1,35 @@
 // The buttons that sit on a creature's joints.
+import ./board
 import ./hold
-import ./play
 import ./point { Point }
 import ./words { signed }
 
 // `at` is the joint's place as a share of the frame's width and height, and `tag_side` points to
 // its tag.
 pub view JointButton(joint: Int, at: Point, tag_side: Point) {
-  live bend = play.game.pose[joint]
-  live wanted = play.game.puzzle.stretch[joint]
-  live limit = play.anatomy.joints[joint].limit
+  live bend = board.game.pose[joint]
+  live wanted = board.game.puzzle.stretch[joint]
+  live limit = board.anatomy.joints[joint].limit
 
   <button
     class="joint plain"
     class.positive={@bend > 0}
     class.negative={@bend < 0}
-    class.marked={play.marked.has(joint)}
-    class.hinted={play.tip?.joint == joint}
+    class.marked={board.marked.has(joint)}
+    class.hinted={board.tip?.joint == joint}
     style.left="{at.x * 100.0}%"
     style.top="{at.y * 100.0}%"
-    aria-label={words.joint_label(play.anatomy, play.game, joint)}
+    aria-label={words.joint_label(board.anatomy, board.game, joint)}
     // The end of a hold may have given it the focus, whose preview would otherwise stay.
-    on.click={if hold.is_end_of_hold(event) { play.point_at(none) } else { play.crack(joint) }}
+    on.click={if hold.is_end_of_hold(event) { board.point_at(none) } else { board.crack(joint) }}
     on.pointerdown={hold.press(joint, event)}
     on.pointerup={hold.lift(event)}
     on.pointercancel={hold.lift(event)}
     on.contextmenu={hold.keep_menu_away(event)}
-    on.pointerenter={if not event.touch { play.point_at(joint) }}
-    on.pointerleave={play.point_at(none)}
-    on.focus={play.point_at(joint)}
-    on.blur={play.point_at(none)}
+    on.pointerenter={if not event.touch { board.point_at(joint) }}
+    on.pointerleave={board.point_at(none)}
+    on.focus={board.point_at(joint)}
+    on.blur={board.point_at(none)}
   >
     <Gauge bend={@bend} limit={@limit}/>
     <span class="bend">{signed(@bend)}</span>
@@ -49,8 +49,8 @@ pub view JointButton(joint: Int, at: Point, tag_side: Point) {
 pub view ComingBend(joint: Int, bend: Int, at: Point) {
   <span
     class="coming"
-    class.too-far={bend.abs() > play.anatomy.joints[joint].limit}
-    class.right={bend == play.game.puzzle.stretch[joint]}
+    class.too-far={bend.abs() > board.anatomy.joints[joint].limit}
+    class.right={bend == board.game.puzzle.stretch[joint]}
     style.left="{at.x * 100.0}%"
     style.top="{at.y * 100.0}%"
     aria-hidden="true"

@@ -1,4 +1,5 @@
 // The creature on its crag, with a button on each joint.
+import ./board
 import ./body { Body }
 import ./joints { ComingBend, JointButton }
 import ./outline { polyline }
@@ -7,17 +8,17 @@ import ./point { Point }
 import ./scenery
 
 pub view Stage() {
-  live species = play.level.creature.species
-  live figure = play.anatomy.figure(play.shown.body.bends())
-  live goal = play.anatomy.posed(play.game.puzzle.stretch)
-  live frame = play.shown.camera
-  live spots = play.shown.spots(@figure.joints)
+  live species = board.creature.species
+  live figure = board.anatomy.figure(board.shown.body.bends())
+  live goal = board.anatomy.posed(board.game.puzzle.stretch)
+  live frame = board.shown.camera
+  live spots = board.shown.spots(@figure.joints)
   live places = @spots.map(spot => spot.at)
 
   <div
     id="stage"
     class="stage"
-    class.solved={play.is_solved}
+    class.solved={board.is_solved}
     tabindex="-1"
     role="group"
     aria-label={play.level.title}
@@ -35,23 +36,23 @@ pub view Stage() {
         class="figure"
         viewBox={@frame.view_box()}
         role="img"
-        aria-label={play.level.creature.full_name()}
+        aria-label={board.creature.full_name()}
       >
         <scenery.Crag/>
-        <Body species={@species} figure={@figure} mood={play.mood}/>
-        if play.mood == :asleep { <Snore at={@figure.limbs[0].tip()}/> }
-        if not play.is_solved { <Bones places={@places}/> }
-        for burst in play.shown.bursts {
+        <Body species={@species} figure={@figure} mood={board.mood}/>
+        if board.mood == :asleep { <Snore at={@figure.limbs[0].tip()}/> }
+        if not board.is_solved { <Bones places={@places}/> }
+        for burst in board.shown.bursts {
           <Burst at={@places[burst.joint]} is_loud={burst.is_loud}/>
         }
       </svg>
-      if not play.is_solved {
+      if not board.is_solved {
         for joint, spot in @spots key joint {
           <JointButton joint={joint} at={@frame.share(spot.at)} tag_side={spot.tag_side}/>
         }
-        if play.preview is some(preview) {
+        if board.preview is some(preview) {
           for joint, bend in preview.pose key joint {
-            if bend == play.game.pose[joint] { continue }
+            if bend == board.game.pose[joint] { continue }
             <ComingBend joint={joint} bend={bend} at={@frame.share(@places[joint])}/>
           }
         }
@@ -61,8 +62,8 @@ pub view Stage() {
 }
 
 view Bones(places: [Point]) {
-  for i, (from, to) in play.game.puzzle.skeleton.bones key i {
-    <g class="bone" class.lit={play.preview?.joint == from or play.preview?.joint == to}>
+  for i, (from, to) in board.game.puzzle.skeleton.bones key i {
+    <g class="bone" class.lit={board.preview?.joint == from or board.preview?.joint == to}>
       <path class="edge" d={polyline([places[from], places[to]])}/>
       <path d={polyline([places[from], places[to]])}/>
     </g>
