@@ -4,6 +4,7 @@
 @import "./styles/creatures.css";
 @import "./styles/stage.css";
 @import "./styles/panel.css";
+@import "./styles/maker.css";
 @import "./styles/dialogs.css";
 @import "./styles/small-screens.css";
 

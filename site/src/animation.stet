@@ -43,7 +43,10 @@ pub fn Animation.resting(anatomy: Anatomy, game: Game, shape: Screen) -> Animati
 fn frame_for(anatomy: Anatomy, game: Game, shape: Screen) -> Frame {
   (start, now) = (anatomy.posed(game.puzzle.start), anatomy.posed(game.pose))
   whole = Frame.around([start, anatomy.posed(game.puzzle.stretch), now])
-  if shape == :phone and not game.is_solved() { whole.closed_in_on([start, now]) } else { whole }
+
+  // A draft's game starts at its picture, and coming back there finishes nothing.
+  is_over = game.is_solved() and game.puzzle.par() > 0
+  if shape == :phone and not is_over { whole.closed_in_on([start, now]) } else { whole }
 }
 
 // These are worked out once for a pose, so that no tag flits from side to side during the swing.
@@ -80,6 +83,15 @@ fn Seat.eased_toward(self, goal: Seat, share: F64) -> Seat {
 
 pub fn Animation.ripple(edit self, anatomy: Anatomy, game: Game, origin: Int, shape: Screen) {
   @body.ripple(game.puzzle.skeleton, origin, game.pose)
+  @aim(anatomy, game, shape)
+}
+
+pub fn Animation.glide(edit self, anatomy: Anatomy, game: Game, shape: Screen) {
+  @body.glide(game.pose)
+  @aim(anatomy, game, shape)
+}
+
+fn Animation.aim(edit self, anatomy: Anatomy, game: Game, shape: Screen) {
   @camera_goal = frame_for(anatomy, game, shape)
   @seat_goals = seats_for(anatomy, game, @camera_goal, shape)
 }

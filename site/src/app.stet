@@ -10,6 +10,8 @@ import ./commands { Action }
 import ./gallery { Gallery }
 import ./help { Help }
 import ./levels
+import ./maker { Maker }
+import ./making
 import ./panel { Panel }
 import ./play
 import ./saved
@@ -28,14 +30,24 @@ type Overlay = creatures | help | link(Text)
 var overlay: Overlay? = none
 var listener = shortcuts.Listener()
 
+live keys = if making.draft is none {
+  commands.all
+} else if making.is_posing {
+  commands.posing
+} else {
+  commands.kinking
+}
+
 fn perform(chosen: Action) {
   match chosen {
-    :undo => play.undo()
+    :undo => if making.draft is none { play.undo() } else { making.undo() }
     :restart => if play.can_restart { play.restart() }
     :hint => play.ask_for_hint()
     :creatures => @overlay = :creatures
     :sound => sound.toggle()
     :help => @overlay = :help
+    :raise => making.nudge(:raise)
+    :lower => making.nudge(:lower)
   }
 }
 
@@ -76,13 +88,17 @@ fn go_on() {
 view Page() {
   <main
     class="scene light"
-    on.keydown={if @listener.press(event, commands.all) is some(chosen) { perform(chosen) }}
+    on.keydown={if @listener.press(event, @keys) is some(chosen) { perform(chosen) }}
   >
     <scenery.Sky dawn={board.dawn}/>
     <Header/>
     <Stage/>
-    <Caption on.next={go_on()}/>
-    <Panel on.share={copy_link()}/>
+    if making.draft is some(draft) {
+      <Maker draft={draft}/>
+    } else {
+      <Caption on.next={go_on()}/>
+      <Panel on.share={copy_link()}/>
+    }
     if @overlay == :creatures { <Gallery on.close={@overlay = none}/> }
     if @overlay == :help { <Help on.close={@overlay = none}/> }
     if @overlay is some(:link(address)) {

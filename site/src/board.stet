@@ -1,27 +1,41 @@
-// What's on the stage, and how it moves.
+// What's on the stage, and how it moves. It's the round, unless a draft has taken its place.
 import ./animation { Animation }
-import ./game { Outcome }
+import ./game { Game, Outcome }
 import ./heads { Mood }
 import ./hold
+import ./making
 import ./motion
 import ./play
 import ./screen
 import ./sound
 
-pub live creature = play.level.creature
-pub live game = play.game
-pub live marked = play.marked
-pub live tip = play.tip
-pub live is_solved = play.is_solved
+pub live creature = making.draft?.creature else play.level.creature
+pub live title = if making.draft is none { play.level.title } else { "Your own stretch" }
+
+pub live game = if making.draft is some(draft) {
+  if making.is_posing { Game(draft.kinks.puzzle) } else { draft.kinks }
+} else {
+  play.game
+}
+
+pub live marked = if making.draft is some(draft) {
+  if making.is_posing { [] } else { draft.marked() }
+} else {
+  play.marked
+}
+
+pub live tip = if making.draft is none { play.tip } else { none }
+pub live is_solved = making.draft is none and play.is_solved
 pub live anatomy = @creature.anatomy
+live is_up = @is_solved or making.is_posing
 
 var pointed_at: Int? = none
 pub var shown = Animation.resting(@anatomy, @game, screen.shape)
 
 // The sky brightens as joints come right, and the sun clears the hills with the last of them.
-pub live dawn = if @is_solved { 1.0 } else { 0.55 * F64(@game.in_place()) / F64(@game.pose.size) }
+pub live dawn = if @is_up { 1.0 } else { 0.55 * F64(@game.in_place()) / F64(@game.pose.size) }
 
-pub live mood: Mood = if @is_solved {
+pub live mood: Mood = if @is_up {
   :awake
 } else if not @marked.is_empty() {
   :wincing
@@ -42,7 +56,9 @@ pub live preview = (hold.joint else @pointed_at).map(joint => Preview {
 
 pub fn point_at(joint: Int?) { @pointed_at = joint }
 
-pub fn crack(joint: Int) { play.crack(joint) }
+pub fn crack(joint: Int) {
+  if making.draft is none { play.crack(joint) } else { making.crack(joint) }
+}
 
 // Shows what came of a crack.
 pub fn answer(joint: Int, outcome: Outcome) {
@@ -63,6 +79,8 @@ pub fn swing_from(joint: Int) {
   @shown.ripple(@anatomy, @game, joint, screen.shape)
   sound.ripple(motion.distances(@game.puzzle.skeleton, joint))
 }
+
+pub fn follow_pose() { @shown.glide(@anatomy, @game, screen.shape) }
 
 // Call this when another game takes the stage, since it may have other joints.
 pub fn reset() {

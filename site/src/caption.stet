@@ -24,13 +24,7 @@ fn remark() -> Text {
   }
 
   if play.last_move is none and play.tip is some(tip) { return words.suggestion(play.anatomy, tip) }
-  move = play.last_move else return advice()
-  match move.outcome {
-    :refused(marked) => words.refusal(play.anatomy, play.game, move.joint, marked)
-    :straight =>
-      "The {words.joint_name(play.anatomy, move.joint)} is straight, so there’s nothing to crack."
-    :cracked | :taken_back => advice()
-  }
+  words.objection(play.anatomy, play.game, play.last_move) else advice()
 }
 
 fn advice() -> Text {

@@ -82,12 +82,18 @@ pub fn Draft.crack(edit self, joint: Int) -> Outcome {
   spec wanted = skeleton.after_crack((old @kinks).pose, joint)
   claim @kinks.puzzle == (old @kinks).puzzle
   claim @kinks.pose == if skeleton.allows(wanted) { wanted } else { (old @kinks).pose }
+  claim every other: Int {
+    @marked().has(other)
+      == (0 <= other < wanted.size and wanted[other].abs() > skeleton.limits[other])
+  }
 
   outcome = @kinks.crack(joint)
   @last_move = Move { joint, outcome }
   if outcome is :cracked | :taken_back { @puzzle = puzzle_for(@kinks) }
   outcome
 }
+
+pub fn Draft.marked(self) -> List<Int> { @last_move?.marked() else [] }
 
 // Returns none if it's over 14.
 pub fn Draft.par(self) -> Int? {

@@ -7,6 +7,7 @@ import ./creature { Creature }
 import ./entry { Entry }
 import ./frame { Frame }
 import ./levels
+import ./making
 import ./play
 import ./saved { Listing }
 import ./scenery
@@ -25,7 +26,12 @@ pub view Gallery(on.close) {
   action ask_to_delete(entry: Entry) {
     skip if running
 
-    if await dialog.confirm("Delete “{entry.title}”?", detail: "Its stars and its round go with it.", accept: "Delete", is_destructive: true) {
+    if await dialog.confirm(
+      "Delete “{entry.title}”?",
+      detail: "Its stars and its round go with it.",
+      accept: "Delete",
+      is_destructive: true,
+    ) {
       play.delete(entry.id)
       @listing = saved.listing()
     }
@@ -47,7 +53,12 @@ pub view Gallery(on.close) {
     </header>
     <div class="dens">
       for creature in levels.creatures key creature.species {
-        <Den creature={creature} listing={@listing} on.choose={on.close()} on.delete={ask_to_delete(value)}/>
+        <Den
+          creature={creature}
+          listing={@listing}
+          on.choose={on.close()}
+          on.delete={ask_to_delete(value)}
+        />
       }
     </div>
   </dialog.Dialog>
@@ -57,7 +68,12 @@ view Den(creature: Creature, listing: Listing, on.choose, on.delete: Entry) {
   live own = listing.own.filter(entry => entry.species == creature.species)
 
   // It takes the focus from a row that's deleted.
-  <section class="den" tabindex="-1" class.up={is_awake(creature)} aria-label={creature.full_name()}>
+  <section
+    class="den"
+    tabindex="-1"
+    class.up={is_awake(creature)}
+    aria-label={creature.full_name()}
+  >
     <Portrait creature={creature}/>
     <div class="choices">
       <h3>{creature.name} <small>" {creature.anatomy.joints.size} joints"</small></h3>
@@ -74,7 +90,7 @@ view Den(creature: Creature, listing: Listing, on.choose, on.delete: Entry) {
         />
       }
       <button
-        class="ghost restless"
+        class="ghost more"
         aria-label="Random kinks for {creature.name}"
         on.click={
           play.open_restless_night(creature)
@@ -82,6 +98,16 @@ view Den(creature: Creature, listing: Listing, on.choose, on.delete: Entry) {
         }
       >
         "Random kinks" <Icon name={icons.dices}/>
+      </button>
+      <button
+        class="ghost more"
+        aria-label="Make your own for {creature.name}"
+        on.click={
+          on.choose()
+          making.begin(creature)
+        }
+      >
+        "Make your own" <Icon name={icons.pencil}/>
       </button>
     </div>
     if not @own.is_empty() {
@@ -97,7 +123,11 @@ view Den(creature: Creature, listing: Listing, on.choose, on.delete: Entry) {
                 on.choose()
               }
             />
-            <button class="icon ghost delete" aria-label="Delete {entry.title}" on.click={on.delete(entry)}>
+            <button
+              class="icon ghost delete"
+              aria-label="Delete {entry.title}"
+              on.click={on.delete(entry)}
+            >
               <Icon name={icons.trash_2}/>
             </button>
           </li>

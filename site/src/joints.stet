@@ -1,6 +1,7 @@
 // The buttons that sit on a creature's joints.
 import ./board
 import ./hold
+import ./making
 import ./point { Point }
 import ./words { signed }
 
@@ -41,6 +42,29 @@ pub view JointButton(joint: Int, at: Point, tag_side: Point) {
     >
       if @bend == @wanted { "✓" } else { {signed(@wanted)} }
     </span>
+  </button>
+}
+
+// While a picture is posed, pressing a joint chooses it. So does a key that will raise or lower it,
+// which the page hears next.
+pub view PosingButton(joint: Int, at: Point) {
+  live bend = board.game.pose[joint]
+  live part = board.anatomy.joints[joint]
+
+  <button
+    class="joint plain"
+    class.positive={@bend > 0}
+    class.negative={@bend < 0}
+    style.left="{at.x * 100.0}%"
+    style.top="{at.y * 100.0}%"
+    aria-label="{@part.name}: {signed(@bend)}, limit {@part.limit}"
+    aria-pressed={making.chosen == joint}
+    on.click={making.choose(joint)}
+    on.keydown={if event.key is "ArrowUp" | "ArrowDown" { making.choose(joint) }}
+    on.contextmenu={hold.keep_menu_away(event)}
+  >
+    <Gauge bend={@bend} limit={@part.limit}/>
+    <span class="bend">{signed(@bend)}</span>
   </button>
 }
 

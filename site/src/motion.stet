@@ -34,6 +34,12 @@ pub fn Motion.ripple(edit self, skeleton: Skeleton, origin: Int, pose: [Int]) {
   }
 }
 
+// Every joint heads for the new pose at once, with no pop.
+pub fn Motion.glide(edit self, pose: [Int]) {
+  @pose = pose
+  for joint, bend in pose { @springs[joint].goal = F64(bend) }
+}
+
 // A joint lunges toward a bend and springs back.
 pub fn Motion.flinch(edit self, joint: Int, toward: Int) {
   @springs[joint].speed += (F64(toward) - @springs[joint].goal).sign() * 14.0

@@ -1,5 +1,6 @@
 // The card that pictures the stretch, with the count of cracks and the buttons.
 import icons { Icon }
+import ./board
 import ./body { Body }
 import ./frame { Frame }
 import ./play
@@ -35,9 +36,9 @@ pub view Panel(on.share) {
   </aside>
 }
 
-view Picture() {
-  live stretch = play.game.puzzle.stretch
-  live figure = play.anatomy.posed(@stretch)
+pub view Picture() {
+  live stretch = board.game.puzzle.stretch
+  live figure = board.anatomy.posed(@stretch)
   live frame = Frame.around([@figure])
   live radius = max(@frame.size().x, @frame.size().y) * 0.047
 
@@ -45,10 +46,10 @@ view Picture() {
     class="picture"
     viewBox={@frame.view_box()}
     role="img"
-    aria-label="A picture of {play.level.title}"
+    aria-label="A picture of {board.title}"
   >
     <scenery.Crag/>
-    <Body species={play.level.creature.species} figure={@figure} mood={:awake}/>
+    <Body species={board.creature.species} figure={@figure} mood={:awake}/>
     for joint, place in @figure.joints key joint {
       <g class="wanted" transform="translate({place.svg()}) scale({@radius / 10.0})">
         <rect x="-10" y="-8" width="20" height="16" rx="4"/>

@@ -4,6 +4,7 @@ import ./board
 import ./creature { Creature }
 import ./kept { KeptRound }
 import ./levels { Level }
+import ./making
 import ./round { Round }
 import ./saved
 import ./sound
@@ -51,6 +52,11 @@ pub fn restart() {
 }
 
 pub fn open(chosen: Level) {
+  if making.draft is not none { making.close() }
+  take_up(chosen)
+}
+
+fn take_up(chosen: Level) {
   saved.note_opened(chosen)
   resumed = saved.round_of(chosen)
 
@@ -70,5 +76,5 @@ pub fn open_restless_night(sleeper: Creature) {
 
 pub fn delete(id: Str) {
   saved.delete(id)
-  if @level.id() == id { open(saved.last_opened) }
+  if @level.id() == id { take_up(saved.last_opened) }
 }

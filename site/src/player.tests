@@ -43,7 +43,8 @@ pub fn own_list(tab: BrowserTab) -> List<Text> {
 }
 
 pub fn link_to(creature: Str, title: Str, picture: [Int], start: [Int]) -> Text {
-  sent = json.fill(`{"creature":?,"title":?,"picture":?,"start":?}`, creature, title, picture, start)
+  sent =
+    json.fill(`{"creature":?,"title":?,"picture":?,"start":?}`, creature, title, picture, start)
   "/#stretch={codec.base64_url(sent)}"
 }
 
@@ -62,4 +63,20 @@ pub fn copy_link(tab: BrowserTab) -> Text {
 pub fn follow_hint(tab: BrowserTab) {
   tab.click("Hint")
   tab.click(css(".hinted"))
+}
+
+pub fn begin_making(tab: BrowserTab, creature: Str) {
+  tab.click("Creatures")
+  tab.click("Make your own for {creature}")
+}
+
+// Raises and lowers each joint until the picture has these bends.
+pub fn pose(tab: BrowserTab, picture: [Int]) {
+  for joint, shown in tab.texts(css(".stage .bend")) {
+    change = picture[joint] - (shown.replace("−", "-").to_int() else panic("{shown} isn't a bend"))
+    if change != 0 { tab.click(css(".stage .joint:nth-of-type({joint + 1})")) }
+    for _ in 0..change.abs() {
+      tab.click(css(if change > 0 { "[aria-label^=Raise]" } else { "[aria-label^=Lower]:not(.joint)" }))
+    }
+  }
 }

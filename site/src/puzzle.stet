@@ -38,7 +38,7 @@ pub fn Puzzle.unsearched(skeleton: Skeleton, stretch: [Int], tangle: [Int]) -> P
     start = next
   }
 
-  Puzzle { skeleton, stretch, start, tangle }
+  Puzzle { skeleton: copy skeleton, stretch, start, tangle }
 }
 
 // The same, but it's also none if there's a shorter way back.

@@ -7,6 +7,11 @@ import ./score { Stars }
 // What the player last did, which the page answers until they do something else.
 pub data Move { joint: Int, outcome: Outcome }
 
+// The joints that it would have taken beyond their limits.
+pub fn Move.marked(self) -> List<Int> {
+  if @outcome is :refused(joints) { joints } else { [] }
+}
+
 pub type Round {
   pub readonly game: Game,
   pub readonly last_move: Move? = none,
@@ -136,10 +141,7 @@ pub fn Round.ask_for_hint(edit self) {
   @last_move = none
 }
 
-// The joints that the last crack would have taken beyond their limits.
-pub fn Round.marked(self) -> List<Int> {
-  if @last_move?.outcome is some(:refused(joints)) { joints } else { [] }
-}
+pub fn Round.marked(self) -> List<Int> { @last_move?.marked() else [] }
 
 pub fn Round.stars(self) -> Stars {
   spec over_par = @game.cracks.size - @game.puzzle.par()

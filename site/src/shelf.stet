@@ -17,7 +17,9 @@ pub fn is_refused(key: Str) -> Bool { get(key) != Storage.get(:local, key) }
 // Some of them may have no text any more.
 pub fn keys(prefix: Str) -> List<Text> {
   stored = Storage.keys(:local)
-  (stored + @refused.keys().filter(key => not stored.has(key))).filter(key => key.starts_with(prefix))
+  (stored + @refused.keys().filter(key => not stored.has(key))).filter(
+    key => key.starts_with(prefix)
+  )
 }
 
 // None removes the key.

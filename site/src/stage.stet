@@ -1,9 +1,9 @@
 // The creature on its crag, with a button on each joint.
 import ./board
 import ./body { Body }
-import ./joints { ComingBend, JointButton }
+import ./joints { ComingBend, JointButton, PosingButton }
+import ./making
 import ./outline { polyline }
-import ./play
 import ./point { Point }
 import ./scenery
 
@@ -19,9 +19,10 @@ pub view Stage() {
     id="stage"
     class="stage"
     class.solved={board.is_solved}
+    class.posing={making.is_posing}
     tabindex="-1"
     role="group"
-    aria-label={play.level.title}
+    aria-label={board.title}
   >
     <div
       class="frame"
@@ -46,7 +47,11 @@ pub view Stage() {
           <Burst at={@places[burst.joint]} is_loud={burst.is_loud}/>
         }
       </svg>
-      if not board.is_solved {
+      if making.is_posing {
+        for joint, spot in @spots key joint {
+          <PosingButton joint={joint} at={@frame.share(spot.at)}/>
+        }
+      } else if not board.is_solved {
         for joint, spot in @spots key joint {
           <JointButton joint={joint} at={@frame.share(spot.at)} tag_side={spot.tag_side}/>
         }

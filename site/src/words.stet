@@ -1,8 +1,11 @@
 // The sentences that the page says about a round.
 import ./anatomy { Anatomy }
+import ./draft { Draft }
 import ./game { Game }
 import ./hint { Hint }
 import ./levels { Level }
+import ./own
+import ./round { Move }
 
 pub fn signed(bend: Int) -> Text {
   if bend > 0 { "+{bend}" } else if bend < 0 { "−{-bend}" } else { "0" }
@@ -16,7 +19,17 @@ pub fn joint_label(anatomy: Anatomy, game: Game, joint: Int) -> Text {
   "{anatomy.joints[joint].name}: {signed(game.pose[joint])}, {goal}, limit {anatomy.joints[joint].limit}"
 }
 
-pub fn refusal(anatomy: Anatomy, game: Game, joint: Int, marked: [Int]) -> Text {
+// Why the last move did nothing. Returns none if it did something.
+pub fn objection(anatomy: Anatomy, game: Game, last_move: Move?) -> Text? {
+  move = try last_move
+  match move.outcome {
+    :refused(marked) => refusal(anatomy, game, move.joint, marked)
+    :straight => "The {joint_name(anatomy, move.joint)} is straight, so there’s nothing to crack."
+    :cracked | :taken_back => none
+  }
+}
+
+fn refusal(anatomy: Anatomy, game: Game, joint: Int, marked: [Int]) -> Text {
   names = marked.map(other => joint_name(anatomy, other))
   last = names[names.size - 1]
   if names.size > 1 {
@@ -53,4 +66,15 @@ pub fn place_in_series(level: Level) -> Text {
     :random => "random"
     :own => "your own"
   }
+}
+
+// Whether a draft can be saved, and if not, why not.
+pub fn readiness(draft: Draft) -> Text {
+  par = draft.par() else return "Can’t save: par is over {own.max_par}. Undo a crack."
+  if par == 0 { return "Can’t save: the start is the same as the picture." }
+  if own.title_for(draft.title) is none {
+    return "Can’t save: the title is over {own.max_title_length} characters."
+  }
+
+  "Ready to save, with a par of {par}."
 }

@@ -18,7 +18,7 @@
 .choices button[aria-current=true] { background: #ffdf9e }
 .choices .words { display: grid; justify-items: start; gap: 0.1rem }
 .under-way { padding: 0.15em 0.6em; border-radius: 1em; background: #4b3f86; color: white; font-size: 0.7rem }
-.choices .restless { color: var(--faded); font-style: italic }
+.choices .more { color: var(--faded); font-style: italic }
 
 /* A long list scrolls by itself, so that the other creatures stay near. */
 .own { grid-column: 1 / -1; max-height: 17rem; margin: 0; padding: 0.45rem; overflow-y: auto; border-top: 1px solid #27172f1f; background: #fbeed0 }
@@ -28,6 +28,8 @@
 
 /* A title is shown as it was typed, with all its spaces, and stays inside its box. */
 .own .title, .panel h2, .confirm h2 { white-space: pre-wrap; overflow-wrap: anywhere; overflow: clip; overflow-clip-margin: 0.25em; unicode-bidi: plaintext }
+
+.scene .confirm h2 { margin-bottom: 0.75rem }
 
 .scene .by-hand { width: min(32rem, 100vw - 1.5rem); max-width: none }
 .by-hand textarea { width: 100%; font-family: var(--font-mono); word-break: break-all }

@@ -27,6 +27,13 @@
 @media (max-width: 52rem) and (orientation: portrait), (max-width: 36rem), (max-height: 38rem) and (orientation: landscape) {
   .controls:has(> :nth-child(4)) { flex-wrap: nowrap; gap: 0.3rem }
   .controls:has(> :nth-child(4)) button { flex: auto; gap: 0.2rem; padding-inline: 0.2rem; font-size: 0.8rem }
+
+  .controls.stepper { grid-column: 2 }
+
+  /* The tags and the silhouette show the picture, whose room goes to the title. */
+  .panel.kinking { grid-template-columns: 1fr 1fr; row-gap: 0.3rem }
+  .kinking .picture { display: none }
+  .kinking .naming { grid-column: 1 / -1 }
 }
 
 /* White with a solid dark edge stands out from a dark hide and from a pale belly alike. */

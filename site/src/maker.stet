@@ -1,0 +1,112 @@
+// The caption and the card with which a stretch is made.
+import icons { Icon }
+import ./draft { Draft }
+import ./making
+import ./own
+import ./panel { Picture }
+import ./words { signed }
+
+pub view Maker(draft: Draft) {
+  if making.is_posing { <Posing draft={draft}/> } else { <Kinking draft={draft}/> }
+}
+
+view Posing(draft: Draft) {
+  live joint = draft.creature.anatomy.joints[making.chosen]
+  live bend = draft.picture()[making.chosen]
+
+  <Remark>
+    if @bend.abs() == @joint.limit {
+      "The {@joint.name.lower_ascii()} is at its limit of {@joint.limit}, and can’t go past {signed(@bend)}."
+    } else if not draft.kinks.cracks.is_empty() {
+      "Changing the picture will clear your kinks."
+    } else {
+      "How should {draft.creature.name} stretch? Press a joint, and raise or lower its bend."
+    }
+  </Remark>
+  <aside class="panel maker" aria-label="Make your own">
+    <hgroup>
+      <p>"{draft.creature.name} · step 1 of 2"</p>
+      <h2>"Pose the picture"</h2>
+    </hgroup>
+    <Picture/>
+    <div class="controls stepper">
+      <button
+        class.spent={@bend == -@joint.limit}
+        aria-label="Lower {@joint.name}"
+        on.click={making.nudge(:lower)}
+      >
+        <Icon name={icons.minus}/>
+      </button>
+      <p role="status"><strong>{signed(@bend)}</strong>" "<span>{@joint.name}</span></p>
+      <button
+        class.spent={@bend == @joint.limit}
+        aria-label="Raise {@joint.name}"
+        on.click={making.nudge(:raise)}
+      >
+        <Icon name={icons.plus}/>
+      </button>
+    </div>
+    <div class="controls">
+      <button on.click={making.close()}><Icon name={icons.x}/>"Cancel"</button>
+      <button class="primary go-on" on.click={making.go_to(:kinking)}>
+        "Kink it up" <Icon name={icons.arrow_right}/>
+      </button>
+    </div>
+  </aside>
+}
+
+view Kinking(draft: Draft) {
+  live can_save = draft.level() is not none
+
+  <Remark is_hurt={not draft.marked().is_empty()}>
+    {
+      words.objection(draft.creature.anatomy, draft.kinks, draft.last_move)
+        else "Crack joints to kink {draft.creature.name} up. The pose that you leave is the start."
+    }
+  </Remark>
+  <form class="panel maker kinking" aria-label="Make your own" on.submit={making.save()}>
+    <hgroup>
+      <p>"{draft.creature.name} · step 2 of 2"</p>
+      <h2>"Kink it up"</h2>
+    </hgroup>
+    <Picture/>
+    <dl class="tally">
+      <div><dt>"Cracks"</dt><dd>{draft.kinks.cracks.size}</dd></div>
+      <div>
+        <dt>"Par"</dt>
+        <dd>
+          if draft.par() is some(par) { "{par}" } else { "over {own.max_par}" }
+        </dd>
+      </div>
+    </dl>
+    <div class="naming">
+      <label>
+        "Title"
+        <input
+          placeholder="Untitled"
+          autocomplete="off"
+          dir="auto"
+          value={draft.title}
+          on.input={making.set_title(value)}
+        />
+      </label>
+      <p class="readiness" class.ready={@can_save} role="status">{words.readiness(draft)}</p>
+    </div>
+    <div class="controls">
+      <button type="button" on.click={making.close()}><Icon name={icons.x}/>"Cancel"</button>
+      <button type="button" on.click={making.go_to(:posing)}>
+        <Icon name={icons.arrow_left}/>"Back"
+      </button>
+      <button type="button" disabled={draft.kinks.cracks.is_empty()} on.click={making.undo()}>
+        <Icon name={icons.undo_2}/>"Undo"
+      </button>
+      <button class="primary" disabled={not @can_save}><Icon name={icons.check}/>"Save"</button>
+    </div>
+  </form>
+}
+
+view Remark(is_hurt: Bool = false, children: view()) {
+  <div class="caption">
+    <div class="bubble" class.hurt={is_hurt}><p role="status">children()</p></div>
+  </div>
+}

@@ -1,0 +1,197 @@
+import test_tabs { BrowserTab, css, role, wait }
+import ./player {
+  begin_making, bends, choose, church_mouse, copy_link, crack, follow_hint, open_game, own_list,
+  pose, status, tags, tally, title, total,
+}
+
+with test_tabs
+
+// Pip's joints are listed as belly, neck and tail.
+
+fn readiness(tab: BrowserTab) -> Text { tab.texts(css(".readiness")).join(" ") }
+
+// Returns the par that shows after each crack.
+fn kink(tab: BrowserTab, joints: [Str]) -> List<Text> {
+  var pars = List<Text>()
+  for joint in joints {
+    crack(tab, joint)
+    pars.push(tab.texts(css(".tally dd"))[1])
+  }
+
+  pars
+}
+
+fn draft_for_pip(tab: BrowserTab, picture: [Int], joints: [Str]) {
+  begin_making(tab, "Pip")
+  pose(tab, picture)
+  tab.click("Kink it up")
+  _ = kink(tab, joints)
+}
+
+fn save(tab: BrowserTab, typed: Str) {
+  tab.type("Title", typed)
+  tab.click("Save")
+}
+
+test "a stretch is posed, kinked up, named, saved and played" {
+  tab = open_game()
+  begin_making(tab, "Pip")
+  expect bends(tab) == "0 +2 +2"
+  crack(tab, "Neck")
+  for _ in 0..2 { tab.click("Raise Neck") }
+  expect bends(tab) == "0 +3 +2" and status(tab).starts_with("The neck is at its limit of 3")
+  pose(tab, [1, 1, 1])
+  tab.click("Kink it up")
+  expect kink(tab, ["Belly", "Neck", "Belly", "Neck"]) == ["1", "2", "3", "2"]
+  expect bends(tab) == "−2 +1 +3" and tally(tab) == "4 2" and tags(tab) == "+1 ✓ +1"
+  tab.type("Title", "Church mouse")
+  expect tab.count(css("dialog")) == 0 and tab.stored(:local, "is_muted") == "true"
+  tab.click("Save")
+  expect title(tab) == "Church mouse" and bends(tab) == "−2 +1 +3" and tally(tab) == "0 2 1/3"
+  expect copy_link(tab) == church_mouse()
+  for joint in ["Belly", "Neck"] { crack(tab, joint) }
+  expect own_list(tab) == ["Church mouse, 3 stars"] and total(tab) == "0/72"
+}
+
+test "a draft at its picture can't be saved and finishes nothing, and Cancel goes back to the round" {
+  tab = open_game()
+  choose(tab, "Little Crescent")
+  crack(tab, "Neck")
+  draft_for_pip(tab, [0, 2, 2], [])
+  expect tab.is_disabled("Save") and tally(tab) == "0 0"
+  expect kink(tab, ["Neck", "Belly"]) == ["1", "1"] and bends(tab) == "+2 −2 +2"
+  expect tab.count(css(".marked")) == 1 and tab.is_visible(css(".marked[aria-label^=Tail]"))
+  expect status(tab) == "Ouch! That would bend the tail to +4, past its limit of 3."
+  tab.click("Back")
+  expect bends(tab) == "0 +2 +2" and tab.count(css(".marked")) == 0
+  pose(tab, [1, 1, 1])
+  tab.click("Kink it up")
+  expect bends(tab) == "+1 +1 +1" and tally(tab) == "0 0" and tab.is_disabled("Undo")
+  _ = kink(tab, ["Belly", "Neck", "Belly", "Neck", "Belly", "Neck"])
+  expect bends(tab) == "+1 +1 +1" and tally(tab) == "6 0" and tab.count(css(".victory")) == 0
+  expect readiness(tab) == "Can’t save: the start is the same as the picture."
+  tab.press_in("Title", "enter")
+  tab.click("Cancel")
+  expect title(tab) == "Little Crescent" and bends(tab) == "+1 +2 −2" and tally(tab) == "1 3 1/3"
+  expect own_list(tab) == [] and total(tab) == "0/72"
+}
+
+test "going back keeps the kinks and the title, until a bend really changes" {
+  tab = open_game()
+  draft_for_pip(tab, [0, 3, 2], ["Neck"])
+  tab.type("Title", "Yawn")
+  tab.click("Back")
+  tab.click("Raise Neck")
+  tab.press("u")
+  tab.click("Kink it up")
+  expect bends(tab) == "+3 −3 +2" and tally(tab) == "1 1" and tab.value("Title") == "Yawn"
+}
+
+test "par keeps within the limits, and a blank title is Untitled" {
+  tab = open_game()
+  draft_for_pip(tab, [-3, -1, 1], ["Tail", "Belly", "Tail", "Neck", "Belly", "Neck"])
+  expect bends(tab) == "+3 +1 −1" and tally(tab) == "6 6"
+  tab.type("Title", "W".repeat(31))
+  expect tab.is_disabled("Save")
+    and readiness(tab) == "Can’t save: the title is over 30 characters."
+  save(tab, "   ")
+  expect title(tab) == "Untitled" and tally(tab) == "0 6 0/3"
+}
+
+test "a par over 14 can't be saved, and a par of 14 reaches a friend with its title as typed" {
+  set_time_limit(120s)
+  typed = "<b>Zoë & 🐉 #1?</b>"
+  tab = open_game()
+  begin_making(tab, "Aurelia")
+  pose(tab, [-1, 1, -1, 3, 2, 1, 2, 1, 1, 2, 1, -2])
+  tab.click("Kink it up")
+  pars = kink(tab, [
+    "Neck", "Nape", "Left wrist", "Right elbow", "Tail", "Upper prong", "Fork", "Tail", "Hips",
+    "Upper prong", "Lower prong", "Fork", "Right wrist", "Tail", "Upper prong",
+  ])
+  expect pars[11..] == ["12", "13", "14", "over 14"]
+  expect tab.is_disabled("Save") and readiness(tab) == "Can’t save: par is over 14. Undo a crack."
+  tab.click("Undo")
+  save(tab, typed)
+  friend = open_game(copy_link(tab), browser: "friend")
+  expect title(friend) == typed
+    and tally(friend).starts_with("0 14 ")
+    and bends(friend) == bends(tab)
+  for _ in 0..14 { follow_hint(friend) }
+  expect friend.is_visible(role(:img, "2 of 3 stars")) and own_list(friend) == ["{typed}, 2 stars"]
+}
+
+test "making a stretch that's already there opens it, with its title and its round" {
+  tab = open_game(church_mouse())
+  crack(tab, "Neck")
+  if each(false, true) { choose(tab, "Chin Up") }
+  draft_for_pip(tab, [1, 1, 1], ["Neck", "Belly"])
+  save(tab, "Copycat")
+  expect title(tab) == "Church mouse" and bends(tab) == "−1 −1 +3" and tally(tab) == "1 2 0/3"
+  expect own_list(tab) == ["Church mouse under way, 0 stars"]
+}
+
+test "two tabs that make stretches at the same time keep both" {
+  (first, second) = (open_game(), open_game())
+  draft_for_pip(first, [1, 1, 1], ["Neck", "Belly"])
+  draft_for_pip(second, [-3, -1, 1], ["Tail", "Belly", "Tail", "Neck", "Belly", "Neck"])
+  save(first, "Church mouse")
+  save(second, "")
+  expect own_list(open_game()) == ["Church mouse, 0 stars", "Untitled, 0 stars"]
+}
+
+test "a stretch that the browser won't save still opens, and says so" {
+  tab = open_game()
+  tab.set_storage_full(true)
+  draft_for_pip(tab, [1, 1, 1], ["Neck", "Belly"])
+  save(tab, "Church mouse")
+  expect status(tab).contains("won’t be kept") and copy_link(tab) == church_mouse()
+}
+
+test "the creature moves as it's posed, and a draft's cracks are previewed" {
+  tab = open_game()
+  begin_making(tab, "Pip")
+  before = tab.attribute(css(".figure .head"), "transform")
+  pose(tab, [1, 1, 1])
+  wait(3s)
+  after = tab.attribute(css(".figure .head"), "transform")
+  expect after != before and after == tab.attribute(css(".picture .head"), "transform")
+  tab.click("Kink it up")
+  tab.hover(css(".joint[aria-label^=Belly]"))
+  expect tab.texts(css(".coming")) == ["→ −1", "→ +2", "→ +2"]
+}
+
+test "the keys alone make a stretch, and never touch the round that waits" {
+  tab = open_game()
+  crack(tab, "Tail")
+  tab.press("c")
+  tab.press_in("Make your own for Pip", "enter")
+  for key in "tab up tab down tab down down up r h u tab tab tab tab enter".split(' ') {
+    tab.press(key)
+  }
+
+  expect bends(tab) == "+1 +1 +1" and title(tab) == "Kink it up"
+  for key in "tab enter u tab space shift+tab enter r h up tab tab tab".split(' ') {
+    tab.press(key)
+  }
+
+  expect bends(tab) == "−2 +1 +3" and tab.is_focused("Title")
+  tab.press("enter")
+  expect title(tab) == "Untitled" and tally(tab) == "0 2 1/3"
+  choose(tab, "Chin Up")
+  expect tally(tab) == "1 1 0/3"
+  expect tab.stored(:local, "round/hatchling-1") == `{"cracks":[2],"was_hinted":false}`
+}
+
+test "Cancel brings back a round's hint, its marks or its finish" {
+  tab = open_game()
+  tab.click("Hint")
+  crack(tab, each("Belly", "Neck"))
+  before = tab.screen()
+  begin_making(tab, "Aurelia")
+  tab.click("Kink it up")
+  expect tab.count(css(".hinted, .marked, .victory")) == 0 and tab.count(css(".joint")) == 12
+  crack(tab, "Lower prong")
+  tab.click("Cancel")
+  expect tab.screen() == before
+}
