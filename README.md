@@ -71,7 +71,7 @@ Decided here:
 - A title's character is what a reader sees as one, so an emoji of several parts counts once. A title is also at most 1,200 bytes, which any 30 emoji fit, since a link could otherwise pile endless accents on one letter.
 - A link whose title is blank, untrimmed, too long or on two lines couldn't have been made, and is refused. Random kinks are sent under their picture's title.
 - A link leaves the address bar as soon as it's read.
-- A draft belongs to its tab. Opening a stretch or a link, dealing, or starting another draft ends it, and the list says so. Restart and Hint do nothing while making.
+- A draft belongs to its tab. Opening a stretch or a link, or dealing, sets it aside, and the list then offers to go on with it. "Make your own" starts afresh in its place. Restart and Hint do nothing while making.
 - Opening an own stretch ends random kinks, as choosing a set stretch does. Making a draft doesn't.
 - If another tab deletes the stretch that's open, it can be played to its end, but nothing of it is kept.
 

@@ -1,10 +1,14 @@
 // A stretch that a player is making: a picture, and the cracks that have kinked it up.
+import json { Json }
 import ./creature { Creature }
-import ./game { Game, Outcome }
+import ./game { Game }
 import ./levels { Level }
 import ./own
 import ./puzzle { Puzzle }
 import ./round { Move }
+
+pub type Step = posing | kinking
+pub Step is Json
 
 // `kinks` is a game that starts at its own picture, so the usual rules hold, but nothing ends it.
 pub type Draft {
@@ -12,6 +16,8 @@ pub type Draft {
   pub readonly kinks: Game,
   pub readonly last_move: Move? = none,
   pub title: Text = "",
+  pub step: Step = :posing,
+  pub is_set_aside: Bool = false,
   puzzle: Puzzle? = none,
 }
   claim @kinks.puzzle.start == @kinks.puzzle.stretch
@@ -76,7 +82,7 @@ pub fn Draft.nudge(edit self, joint: Int, way: Nudge) {
   @last_move = none
 }
 
-pub fn Draft.crack(edit self, joint: Int) -> Outcome {
+pub fn Draft.crack(edit self, joint: Int) {
   require 0 <= joint < @kinks.pose.size
   spec skeleton = (old @kinks).puzzle.skeleton
   spec wanted = skeleton.after_crack((old @kinks).pose, joint)
@@ -90,7 +96,6 @@ pub fn Draft.crack(edit self, joint: Int) -> Outcome {
   outcome = @kinks.crack(joint)
   @last_move = Move { joint, outcome }
   if outcome is :cracked | :taken_back { @puzzle = puzzle_for(@kinks) }
-  outcome
 }
 
 pub fn Draft.marked(self) -> List<Int> { @last_move?.marked() else [] }

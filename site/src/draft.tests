@@ -5,7 +5,7 @@ import ./model
 fn pars_after(edit draft: Draft, joints: [Int]) -> List<Int?> {
   var pars = List<Int?>()
   for joint in joints {
-    _ = draft.crack(joint)
+    draft.crack(joint)
     pars.push(draft.par())
   }
 
@@ -28,11 +28,11 @@ test "a draft can be saved at par 14, and not at 15" {
   expect pars_after(edit draft, [10]) == [14] and draft.level() is not none
 }
 
-type Step = nudge(u8, Nudge) | crack(u8)
+type Change = nudge(u8, Nudge) | crack(u8)
 
 test "after any posing and cracking, a draft is where a plain model is" (
   is_fox: Bool,
-  steps: List<Step>,
+  steps: List<Change>,
 ) {
   creature = levels.creatures[if is_fox { 2 } else { 0 }]
   skeleton = creature.anatomy.skeleton()
@@ -48,7 +48,7 @@ test "after any posing and cracking, a draft is where a plain model is" (
         pose = picture
       }
       :crack(pick) => {
-        _ = draft.crack(Int(pick) % pose.size)
+        draft.crack(Int(pick) % pose.size)
         pose = model.crack(skeleton, pose, Int(pick) % pose.size) else continue
       }
     }

@@ -109,6 +109,17 @@ view Den(creature: Creature, listing: Listing, on.choose, on.delete: Entry) {
       >
         "Make your own" <Icon name={icons.pencil}/>
       </button>
+      if making.latest?.creature.species == creature.species {
+        <button
+          class="ghost more"
+          on.click={
+            on.choose()
+            making.resume()
+          }
+        >
+          "Go on with your draft" <Icon name={icons.arrow_right}/>
+        </button>
+      }
     </div>
     if not @own.is_empty() {
       <ul class="choices own" aria-label="Your own stretches for {creature.name}">

@@ -1,6 +1,8 @@
-// Unfinished rounds and deals as the browser keeps them. Anything may have happened to a save, so
+// Unfinished rounds, deals and drafts as the browser keeps them. Anything may have happened to a save, so
 // nothing is taken on trust: the cracks are played again, and a deal is solved again.
 import json { Json }
+import ./creature { Species }
+import ./draft { Draft, Step }
 import ./levels { Level }
 import ./puzzle { Puzzle }
 import ./restless { redealt }
@@ -12,6 +14,9 @@ pub KeptRound is Json { is_saved = true }
 // `picture` is the id of the set stretch that these random kinks lead to.
 data KeptDeal { picture: Text, start: List<Int>, par: Int, round: KeptRound }
 KeptDeal is Json { is_saved = true }
+
+data KeptDraft { creature: Species, picture: List<Int>, cracks: List<Int>, title: Text, step: Step, is_set_aside: Bool }
+KeptDraft is Json { is_saved = true }
 
 pub fn KeptRound.new(round: Round) -> KeptRound {
   KeptRound { cracks: round.game.cracks, was_hinted: round.was_hinted }
@@ -72,4 +77,24 @@ pub fn read_deal(text: Str) -> (Level, Round)? {
   original = try levels.with_id(kept.picture)
   puzzle = try redealt(original.puzzle, kept.start, kept.par)
   (original.with_kinks(puzzle), kept.round.resumed(puzzle))
+}
+
+pub fn draft_text(draft: Draft) -> Text {
+  json.encode(KeptDraft {
+    creature: draft.creature.species,
+    picture: draft.picture(),
+    cracks: draft.kinks.cracks,
+    title: draft.title,
+    step: draft.step,
+    is_set_aside: draft.is_set_aside,
+  })
+}
+
+pub fn read_draft(text: Str) -> Draft? {
+  kept = try json.try_decode<KeptDraft>(text)
+  var draft = try Draft.resumed(levels.creature_of(kept.creature), kept.picture, kept.cracks)
+  draft.title = kept.title
+  draft.step = kept.step
+  draft.is_set_aside = kept.is_set_aside
+  draft
 }

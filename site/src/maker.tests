@@ -43,6 +43,7 @@ test "a stretch is posed, kinked up, named, saved and played" {
   pose(tab, [1, 1, 1])
   tab.click("Kink it up")
   expect kink(tab, ["Belly", "Neck", "Belly", "Neck"]) == ["1", "2", "3", "2"]
+  tab.reload()
   expect bends(tab) == "−2 +1 +3" and tally(tab) == "4 2" and tags(tab) == "+1 ✓ +1"
   tab.type("Title", "Church mouse")
   expect tab.count(css("dialog")) == 0 and tab.stored(:local, "is_muted") == "true"
@@ -194,4 +195,76 @@ test "Cancel brings back a round's hint, its marks or its finish" {
   crack(tab, "Lower prong")
   tab.click("Cancel")
   expect tab.screen() == before
+}
+
+test "a draft outlasts a reload at either step, with its title and its Undo, until it's dropped" {
+  tab = open_game()
+  begin_making(tab, "Pip")
+  pose(tab, [1, 1, 1])
+  tab.reload()
+  expect title(tab) == "Pose the picture" and bends(tab) == "+1 +1 +1"
+  tab.click("Kink it up")
+  _ = kink(tab, ["Neck", "Belly"])
+  tab.type("Title", " Yawn")
+  tab.reload()
+  tab.click("Undo")
+  expect tab.value("Title") == " Yawn" and bends(tab) == "+2 −1 +1" and tally(tab) == "1 1"
+  expect title(open_game()) == "Chin Up"
+  (button, opened) = each(("Cancel", "Chin Up"), ("Save", "Yawn"))
+  tab.click(button)
+  tab.reload()
+  expect title(tab) == opened
+}
+
+test "after a reload, Cancel goes back to this tab's round, whatever another has opened" {
+  tab = open_game(each("/", church_mouse()))
+  if each(false, true) {
+    tab.click("Creatures")
+    tab.click("Random kinks for Tristan")
+  }
+
+  crack(tab, "Tail")
+  before = [title(tab), bends(tab), tally(tab)]
+  begin_making(tab, "Momiji")
+  choose(open_game(), "First Bow")
+  tab.reload()
+  tab.click("Cancel")
+  expect [title(tab), bends(tab), tally(tab)] == before
+}
+
+test "opening a stretch or a link sets a draft aside, and the list leads back to it" {
+  tab = open_game()
+  draft_for_pip(tab, [0, 2, 2], ["Tail"])
+  tab.visit("/#stretch=damaged")
+  expect title(tab) == "Kink it up"
+  opened = each("Chin Up", "Wings Wide", "Church mouse")
+  if opened == "Church mouse" { tab.visit(church_mouse()) } else { choose(tab, opened) }
+  expect title(tab) == opened
+  tab.reload()
+  expect title(tab) == opened
+  tab.click("Creatures")
+  tab.click("Go on with your draft")
+  expect bends(tab) == "+2 +2 −2" and tally(tab) == "1 1"
+  tab.click("Cancel")
+  tab.click("Creatures")
+  expect not tab.is_visible("Go on with your draft")
+}
+
+test "a damaged draft is dropped" {
+  (part, altered) = each(
+    ("[0,2,2]", "[0,2,4]"),
+    ("[0,2,2]", "[0,2]"),
+    ("[1]", "[1,0]"),  // The belly is refused.
+    ("[1]", "[3]"),
+    ("}", ""),
+  )
+  tab = open_game()
+  draft_for_pip(tab, [0, 2, 2], ["Neck"])
+  text = tab.stored(:session, "draft") else panic("it wasn't kept")
+  tab.store(:session, "draft", text.replace(part, altered))
+  tab.reload()
+  expect title(tab) == "Chin Up"
+  choose(tab, "First Bow")
+  tab.reload()
+  expect title(tab) == "First Bow"
 }

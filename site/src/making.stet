@@ -1,51 +1,64 @@
 // The draft that's being made. It takes the stage from the round, which waits unchanged.
 import ./board
 import ./creature { Creature }
-import ./draft { Draft, Nudge }
+import ./draft { Draft, Nudge, Step }
 import ./play
 import ./saved
 
-pub type Step = posing | kinking
-
-pub var draft: Draft? = none
-pub var step = Step.posing
+pub var latest = saved.draft_at_load()
 
 // The joint that Raise and Lower act on.
 pub var chosen = 0
 
-pub live is_posing = @draft is not none and @step == :posing
+// It's none unless it has the stage.
+pub live draft = if @latest?.is_set_aside == false { @latest } else { none }
+pub live is_posing = @draft?.step == :posing
 
-pub fn begin(creature: Creature) {
-  @draft = Draft(creature)
-  @chosen = 0
-  go_to(:posing)
+fn change(make_change: fn(edit Draft)) {
+  if edit @latest is some(edited) { make_change(edit edited) }
+  saved.keep_draft(@latest, play.level)
 }
 
-pub fn go_to(next: Step) {
-  @step = next
+pub fn begin(creature: Creature) {
+  @latest = Draft(creature)
+  @chosen = 0
+  resume()
+}
+
+pub fn resume() {
+  change(it => it.is_set_aside = false)
+  show()
+}
+
+// Turning to another stretch doesn't throw a maker's work away.
+pub fn set_aside() {
+  if @draft is none { return }
+  change(it => it.is_set_aside = true)
+  show()
+}
+
+pub fn go_to(step: Step) {
+  change(it => it.step = step)
   show()
 }
 
 pub fn choose(joint: Int) { @chosen = joint }
 
 pub fn nudge(way: Nudge) {
-  if edit @draft is some(draft) { draft.nudge(@chosen, way) }
+  change(it => it.nudge(@chosen, way))
   board.follow_pose()
 }
 
 pub fn crack(joint: Int) {
-  edit edited = @draft else return
-  outcome = edited.crack(joint)
-  board.answer(joint, outcome)
+  change(it => it.crack(joint))
+  if @draft?.last_move is some(move) { board.answer(joint, move.outcome) }
 }
 
 pub fn undo() {
-  if @draft?.kinks.cracks.last() is some(joint) and @step == :kinking { crack(joint) }
+  if @draft?.kinks.cracks.last() is some(joint) and not @is_posing { crack(joint) }
 }
 
-pub fn set_title(typed: Str) {
-  if edit @draft is some(draft) { draft.title = typed }
-}
+pub fn set_title(typed: Str) { change(it => it.title = typed) }
 
 pub fn save() {
   level = @draft?.level() else return
@@ -54,7 +67,8 @@ pub fn save() {
 }
 
 pub fn close() {
-  @draft = none
+  @latest = none
+  saved.keep_draft(none, play.level)
   show()
 }
 

@@ -52,7 +52,7 @@ pub fn restart() {
 }
 
 pub fn open(chosen: Level) {
-  if making.draft is not none { making.close() }
+  making.set_aside()
   take_up(chosen)
 }
 

@@ -1,5 +1,6 @@
 import page { Storage }
 import storage
+import ./draft { Draft }
 import ./entry { Entry }
 import ./kept
 import ./levels { Level }
@@ -29,11 +30,19 @@ pub fn at_load() -> (Level, Round) {
   deal = Storage.get(:session, "deal") else Storage.get(:local, "deal") else ""
   _ = Storage.set(:session, "deal", deal)
   if kept.read_deal(deal) is some(dealt) { return dealt }
-  level = last_own() else @last_opened
+  level = level_under(Storage.get(:session, "behind_draft")) else level_under(shelf.get("last_own")) else @last_opened
   (level, round_of(level))
 }
 
-fn last_own() -> Level? { (try entry_under(try shelf.get("last_own"))).level() }
+fn level_under(id: Str?) -> Level? { levels.with_id(try id) else (try entry_under(try id)).level() }
+
+pub fn draft_at_load() -> Draft? { kept.read_draft(try Storage.get(:session, "draft")) }
+
+// A draft is its tab's own. So is the stretch that Cancel goes back to, whatever other tabs open.
+pub fn keep_draft(draft: Draft?, behind: Level) {
+  _ = Storage.set(:session, "draft", draft.map(kept.draft_text))
+  _ = Storage.set(:session, "behind_draft", if draft?.is_set_aside == false { behind.id() } else { none })
+}
 
 // A deal is its tab's own, where "" stands for none, so that another tab can't end it. The latest
 // is also kept for a new tab, since a phone that closes the browser may forget the old ones.
@@ -66,6 +75,7 @@ pub fn keep(level: Level, round: Round) {
 }
 
 pub fn note_opened(level: Level) {
+  _ = Storage.set(:session, "behind_draft", none)
   id = level.id() else return keep(level, Round(level.puzzle))
   keep_deal(none)
   if level.kind == :own { return shelf.set("last_own", id) }
