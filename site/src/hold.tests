@@ -80,6 +80,17 @@ test "a hold doesn't follow to a creature with fewer joints" {
   expect previews(tab) == "" and bends(tab) == "+2 −2 +2"
 }
 
+test "a held finger previews a draft's crack too" {
+  tab = open_phone()
+  player.begin_making(tab, "Pip")
+  tab.tap("Kink it up")
+  tab.finger_down(button("Neck"), 20.0, 20.0)
+  wait(1s)
+  expect previews(tab) == "→ +2 → −2"
+  tab.finger_up()
+  expect previews(tab) == "" and tally(tab) == "0 0"
+}
+
 test "the help tells of holding" {
   tab = open_phone()
   tab.tap("How to play")

@@ -1,6 +1,9 @@
 import random
+import ./animation { Animation }
+import ./draft { Draft }
 import ./levels
 import ./model
+import ./screen { Screen }
 import ./spread { spread }
 
 test "with nothing in the way, buttons stay on their joints and tags hang at the lower right" {
@@ -51,11 +54,35 @@ test "no button or tag covers another or leaves the frame, wherever a long game 
   }
 }
 
+test "no button or tag covers another or leaves the frame, however a maker poses a creature" (
+  seed: u32,
+  shape: Screen,
+) {
+  var rng = random.new(seed)
+  for creature in levels.creatures {
+    // Limbs cross most when the bends are at their limits.
+    picture = creature.anatomy.joints.map(joint => {
+      if seed % 2 == 0 {
+        rng.below(2 * joint.limit + 1) - joint.limit
+      } else {
+        (rng.below(2) * 2 - 1) * joint.limit
+      }
+    })
+
+    draft = Draft.resumed(creature, picture, []) else panic("the picture was refused")
+    shown = Animation.resting(creature.anatomy, draft.kinks, shape)
+    expect_no_overlap(shown.spots(creature.anatomy.posed(picture).joints), shown.camera)
+  }
+}
+
+fn expect_all_clear(seated: [Spot], frame: Frame) {
+  expect_no_overlap(arrange(seated, frame), frame)
+}
+
 // At its largest, a tag is 0.7 of a button's width from its button, and fits a circle of radius
 // 0.36.
-fn expect_all_clear(seated: [Spot], frame: Frame) {
+fn expect_no_overlap(spots: [Spot], frame: Frame) {
   room = frame.button_room()
-  spots = arrange(seated, frame)
   circles = spots.flat_map(spot => [
     (spot.at, 0.48 * room),
     (spot.at + spot.tag_side * (0.7 * room), 0.36 * room),

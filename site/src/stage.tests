@@ -1,7 +1,7 @@
 import test_tabs { BoundingBox, BrowserTab, css, wait }
 import ./creatures/dragon
 import ./levels
-import ./player { choose, crack, open_game, tally }
+import ./player { begin_making, choose, crack, open_game, pose, tally }
 
 with test_tabs
 
@@ -182,6 +182,49 @@ test "on a phone, each bend and each tag stays in plain sight as the dragon is c
   }
 
   expect tally(tab) == "11 12 9/12"
+}
+
+// Nothing has to be scrolled to, and each button is big enough for a finger.
+fn expect_all_in_reach(tab: BrowserTab) {
+  expect tab.bounding_box(css(".scene")).height == 640.0
+  expect not tab.overflows_horizontally(css("html, .panel, .controls, .controls button"))
+  for box in tab.bounding_boxes(css(".scene button, .scene input")) {
+    expect box.width >= 30.0 and box.height >= 30.0 and box.x >= 0.0 and box.x + box.width <= 360.0
+  }
+}
+
+test "on a phone, a finger can make a stretch, with the dragon bent as far as it goes" {
+  set_time_limit(240s)
+  signs: List<Int> = each([1; 12], [-1; 12], [1, -1, -1, -1, 1, 1, 1, 1, 1, 1, -1, 1])
+  joints = dragon.aurelia.anatomy.joints
+  tab = open_game()
+  tab.resize(360, 640)
+  tab.set_reduced_motion(true)
+  begin_making(tab, "Aurelia")
+  pose(tab, List.filled_by(12, i => signs[i] * joints[i].limit))
+  expect_all_in_reach(tab)
+  for joint in joints {
+    tab.tap(css(".joint[aria-label^='{joint.name}:']"))
+    expect tab.is_visible("Raise {joint.name}")
+  }
+
+  // This leaves the nape room to be cracked.
+  tab.tap(css(".joint[aria-label^='Neck:']"))
+  for _ in 0..3 {
+    tab.tap(if signs[2] > 0 { "Lower Neck" } else { "Raise Neck" })
+  }
+
+  tab.tap("Kink it up")
+  tab.tap(css(".joint[aria-label^='Nape:']"))
+  wait(100ms)
+  expect tally(tab) == "1 1" and hard_to_read(tab) == []
+  expect_all_in_reach(tab)
+
+  start = player.bends(tab)
+  tab.type("Title", "W".repeat(30))
+  tab.tap("Save")
+  expect player.bends(tab) == start and hard_to_read(tab) == []
+  expect_all_in_reach(tab)
 }
 
 test "with reduced motion, a crack goes straight to its pose with no pops" {
