@@ -34,15 +34,20 @@ pub fn receive() -> Level? {
   code = try fragment.strip_prefix(marker)
   router.replace(Href.on_this_site(router.url.cut('#').0) else "/")
   level = link.read(code)
-  if level is none {
-    toasts.show(
-      "This link can’t be played. It may have been cut short or altered.",
-      kind: :error,
-      duration: 0s,
-    )
-  }
-
+  if level is none { say_it_cant_be_played() } else { say_it_cant_be_played.stop() }
   level
+}
+
+// It stays until it's dismissed, or another link comes.
+action say_it_cant_be_played() {
+  restart if running
+
+  _ = await toasts.show_with_button(
+    "This link can’t be played. It may have been cut short or altered.",
+    "OK",
+    kind: :error,
+    duration: 0s,
+  )
 }
 
 pub view LinkToCopy(address: Str, on.close) {

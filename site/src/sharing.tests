@@ -1,4 +1,4 @@
-import test_tabs { css, open_blank_tab, role }
+import test_tabs { css, open_blank_tab, role, wait }
 import ./player {
   bends, choose, church_mouse, copy_link, crack, follow_hint, tags, open_game, own_list, status,
   tally, title,
@@ -54,6 +54,16 @@ test "a link to a stretch that couldn't have been made says so, and changes noth
   expect title(tab) == "Little Crescent" and tally(tab) == "1 3 1/3"
   tab.reload()
   expect not tab.is_visible(refusal)
+}
+
+test "the notice of a bad link stays until a good one comes" {
+  tab = open_game("/#stretch=damaged")
+  tab.visit("/#stretch=damaged-again")
+  wait(1m)
+  expect tab.count(css(".toast")) == 1 and tab.is_visible(refusal)
+  tab.visit(church_mouse())
+  wait(1s)
+  expect tab.count(css(".toast")) == 0
 }
 
 test "if the browser won't save, a link's stretch can be played, and the page says it won't be kept" {
