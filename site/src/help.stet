@@ -4,6 +4,7 @@ import widgets/dialog
 import widgets/shortcuts
 import ./commands
 import ./joints { Gauge }
+import ./own
 import ./score
 import ./skeleton { Skeleton }
 import ./words { signed }
@@ -47,8 +48,22 @@ pub view Help(on.close) {
       " Par is the fewest possible, and earns three stars with no hint. Up to {score.leeway} more earn"
       " two. Cracking the same joint twice in a row takes the crack back, for free."
     </p>
+    <p>
+      <strong>"Make your own."</strong>
+      " Choose that under any creature. Pose the picture by raising and lowering its bends, then"
+      " crack joints to kink it up, and save it with a par from 1 to {own.max_par}. This browser keeps it"
+      " under that creature until you delete it. Its stars don’t count toward your total."
+    </p>
+    <p>
+      <strong>"Send it to a friend."</strong>
+      " Your own stretches and random kinks have Copy link. The link adds the same puzzle to your"
+      " friend’s own, and gives away neither the solution nor your round."
+    </p>
     <div class="wide-only">
-      <p class="keys">"Tab moves between the joints, and Enter or Space cracks one."</p>
+      <p class="keys">
+        "Tab moves between the joints, and Enter or Space cracks one. While you pose a picture, the"
+        " up and down arrows raise and lower one."
+      </p>
       <shortcuts.Sheet commands={commands.all}/>
     </div>
   </dialog.Dialog>
