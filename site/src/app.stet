@@ -7,6 +7,7 @@ import widgets/toasts
 import ./board
 import ./caption { Caption }
 import ./commands { Action }
+import ./draft { Nudge }
 import ./gallery { Gallery }
 import ./help { Help }
 import ./levels
@@ -30,15 +31,9 @@ type Overlay = creatures | help | link(Text)
 var overlay: Overlay? = none
 var listener = shortcuts.Listener()
 
-live keys = if making.draft is none {
-  commands.all
-} else if making.is_posing {
-  commands.posing
-} else {
-  commands.kinking
-}
-
+// Restart and Hint would change the round that waits behind a draft.
 fn perform(chosen: Action) {
+  if making.draft is not none and chosen is :restart | :hint { return }
   match chosen {
     :undo => if making.draft is none { play.undo() } else { making.undo() }
     :restart => if play.can_restart { play.restart() }
@@ -46,9 +41,13 @@ fn perform(chosen: Action) {
     :creatures => @overlay = :creatures
     :sound => sound.toggle()
     :help => @overlay = :help
-    :raise => making.nudge(:raise)
-    :lower => making.nudge(:lower)
   }
+}
+
+fn press_arrow(event: KeyEvent, way: Nudge) {
+  if not making.is_posing { return }
+  event.prevent_default()
+  making.nudge(way)
 }
 
 task follow_links {
@@ -88,7 +87,9 @@ fn go_on() {
 view Page() {
   <main
     class="scene light"
-    on.keydown={if @listener.press(event, @keys) is some(chosen) { perform(chosen) }}
+    on.keydown={if @listener.press(event, commands.all) is some(chosen) { perform(chosen) }}
+    on.keydown.up={press_arrow(event, :raise)}
+    on.keydown.down={press_arrow(event, :lower)}
   >
     <scenery.Sky dawn={board.dawn}/>
     <Header/>

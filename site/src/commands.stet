@@ -1,6 +1,6 @@
 import widgets/shortcuts { Command }
 
-pub type Action = undo | restart | hint | creatures | sound | help | raise | lower
+pub type Action = undo | restart | hint | creatures | sound | help
 
 pub const all: List<Command<Action>> = [
   Command { id: :undo, label: "Undo", keys: "u" },
@@ -10,12 +10,3 @@ pub const all: List<Command<Action>> = [
   Command { id: :sound, label: "Sound on or off", keys: "m" },
   Command { id: :help, label: "How to play", keys: "?" },
 ]
-
-const nudges: List<Command<Action>> = [
-  Command { id: :raise, label: "Raise", keys: "up" },
-  Command { id: :lower, label: "Lower", keys: "down" },
-]
-
-// Restart and Hint would change the round that waits behind a draft.
-pub const kinking: List<Command<Action>> = all.filter(command => command.id is not :restart | :hint)
-pub const posing: List<Command<Action>> = nudges + kinking

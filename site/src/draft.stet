@@ -20,6 +20,7 @@ pub type Draft {
   pub is_set_aside: Bool = false,
   puzzle: Puzzle? = none,
 }
+  claim @kinks.puzzle.skeleton == @creature.anatomy.skeleton()
   claim @kinks.puzzle.start == @kinks.puzzle.stretch
   // `puzzle` is what would be saved, and is never out of date.
   claim (@puzzle is not none)
@@ -40,7 +41,9 @@ pub fn Draft.new(creature: Creature) -> Draft {
 // Returns none if the picture breaks a limit, or a crack wouldn't have been counted.
 pub fn Draft.resumed(creature: Creature, picture: [Int], cracks: [Int]) -> Draft? {
   claim if result is some(draft) {
-    draft.creature == creature and draft.picture() == picture and draft.kinks.cracks == cracks
+    identical(draft.creature, creature)
+      and draft.picture() == picture
+      and draft.kinks.cracks == cracks
   }
 
   unkinked = try Puzzle.unsearched(creature.anatomy.skeleton(), picture, [])
@@ -118,8 +121,9 @@ pub fn Draft.level(self) -> Level? {
     == (@par() is some(par) and par >= 1 and own.title_for(@title) is not none)
   claim if result is some(level) {
     level.kind == :own
-      and level.creature == @creature
+      and identical(level.creature, @creature)
       and level.title == own.title_for(@title)
+      and level.puzzle.skeleton == @kinks.puzzle.skeleton
       and level.puzzle.stretch == @picture()
       and level.puzzle.start == @kinks.pose
       and level.puzzle.has_true_par()

@@ -21,6 +21,7 @@ pub type Entry {
 }
   // Whatever is listed can be played.
   claim own.can_be_made(@way.skeleton, @way.stretch, @way.start)
+  claim @way.skeleton == levels.creature_of(@species).anatomy.skeleton()
 
 pub fn text_for(level: Level, place: Int) -> Text {
   json.encode(KeptOwn {
@@ -47,6 +48,7 @@ pub fn Entry.read(id: Str, text: Str) -> Entry? {
 pub fn Entry.level(self) -> Level {
   claim result.kind == :own and result.title == @title and result.creature.species == @species
   claim result.puzzle.stretch == @way.stretch and result.puzzle.start == @way.start
+  claim result.puzzle.skeleton == result.creature.anatomy.skeleton()
   claim result.puzzle.has_true_par() and 1 <= result.puzzle.par() <= 14
 
   puzzle = own.puzzle_between(@way.skeleton, @way.stretch, @way.start) else panic("there's no way")

@@ -60,7 +60,8 @@ pub view PosingButton(joint: Int, at: Point) {
     aria-label="{@part.name}: {signed(@bend)}, limit {@part.limit}"
     aria-pressed={making.chosen == joint}
     on.click={making.choose(joint)}
-    on.keydown={if event.key is "ArrowUp" | "ArrowDown" { making.choose(joint) }}
+    on.keydown.up={making.choose(joint)}
+    on.keydown.down={making.choose(joint)}
     on.contextmenu={hold.keep_menu_away(event)}
   >
     <Gauge bend={@bend} limit={@part.limit}/>

@@ -1,5 +1,5 @@
-// Unfinished rounds, deals and drafts as the browser keeps them. Anything may have happened to a save, so
-// nothing is taken on trust: the cracks are played again, and a deal is solved again.
+// Unfinished rounds, deals and drafts as the browser keeps them. Anything may have happened to a
+// save, so nothing is taken on trust: the cracks are played again, and a deal is solved again.
 import json { Json }
 import ./creature { Species }
 import ./draft { Draft, Step }
@@ -15,7 +15,15 @@ pub KeptRound is Json { is_saved = true }
 data KeptDeal { picture: Text, start: List<Int>, par: Int, round: KeptRound }
 KeptDeal is Json { is_saved = true }
 
-data KeptDraft { creature: Species, picture: List<Int>, cracks: List<Int>, title: Text, step: Step, is_set_aside: Bool }
+data KeptDraft {
+  creature: Species,
+  picture: List<Int>,
+  cracks: List<Int>,
+  title: Text,
+  step: Step,
+  is_set_aside: Bool,
+}
+
 KeptDraft is Json { is_saved = true }
 
 pub fn KeptRound.new(round: Round) -> KeptRound {

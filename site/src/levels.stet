@@ -42,9 +42,17 @@ pub fn Level.id(self) -> Text? {
 
 pub const own_prefix = "own/"
 
+type Identity = (Species, List<Int>, List<Int>)
+
 // The same creature, picture and start make the same own stretch, whatever it's called.
 pub fn own_id(species: Species, puzzle: Puzzle) -> Text {
-  own_prefix + json.encode((species, copy puzzle.stretch, copy puzzle.start))
+  // All three can be read back from it, so no other own stretch has this id.
+  claim result.starts_with(own_prefix)
+  claim json.try_decode<Identity>(result[own_prefix.size..])
+    == (species, puzzle.stretch, puzzle.start)
+
+  identity: Identity = (species, copy puzzle.stretch, copy puzzle.start)
+  own_prefix + json.encode(identity)
 }
 
 // This is worked out by the build, which fails if any stretch is out of reach or can be done under

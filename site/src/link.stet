@@ -9,14 +9,27 @@ import ./own { Title }
 data Sent { creature: Species, title: Title, picture: List<Int>, start: List<Int> }
 Sent is Json { is_saved = true }
 
-// It has only letters, digits, - and _, which a message passes on unchanged.
-pub fn code_for(level: Level) -> Text {
-  codec.base64_url(json.encode(Sent {
+fn Sent.new(level: Level) -> Sent {
+  Sent {
     creature: level.creature.species,
     title: Title.of(level.title) else panic("a stretch's title can't be sent"),
     picture: level.puzzle.stretch,
     start: level.puzzle.start,
-  }))
+  }
+}
+
+// It has only letters, digits, - and _, which a message passes on unchanged.
+pub fn code_for(level: Level) -> Text {
+  claim unpacked(result) == Sent(level)
+
+  text = json.encode(Sent(level))
+  proof codec.base64_round_trip(text, codec.base64_url_safe)
+  codec.base64_url(text)
+}
+
+fn unpacked(code: Str) -> Sent? {
+  bytes = try codec.from_base64_exact(code, codec.base64_url_safe)
+  json.try_decode<Sent>(try bytes.utf8())
 }
 
 // Returns none unless the code holds a stretch that could have been made.
@@ -29,9 +42,28 @@ pub fn read(code: Str) -> Level? {
       and 1 <= level.puzzle.par() <= 14
   }
 
-  bytes = try codec.from_base64_exact(code, codec.base64_url_safe)
-  sent = try json.try_decode<Sent>(try bytes.utf8())
+  sent = try unpacked(code)
   creature = levels.creature_of(sent.creature)
   puzzle = try own.puzzle_between(creature.anatomy.skeleton(), sent.picture, sent.start)
   own.level_for(creature, sent.title, puzzle)
+}
+
+// A copied link gives a friend the very same puzzle, with the same par and title.
+pub proof fn a_link_gives_the_same_puzzle(level: Level) {
+  require identical(level.creature, levels.creature_of(level.creature.species))
+  require level.puzzle.skeleton == level.creature.anatomy.skeleton()
+  require own.is_title(level.title)
+    and level.puzzle.has_true_par()
+    and 1 <= level.puzzle.par() <= 14
+
+  claim if code_for(level) returns code {
+    if read(code) returns opened {
+      opened is some(got)
+        and identical(got.creature, level.creature)
+        and got.title == level.title
+        and got.puzzle.stretch == level.puzzle.stretch
+        and got.puzzle.start == level.puzzle.start
+        and got.puzzle.par() == level.puzzle.par()
+    }
+  }
 }

@@ -76,7 +76,9 @@ pub fn pose(tab: BrowserTab, picture: [Int]) {
     change = picture[joint] - (shown.replace("−", "-").to_int() else panic("{shown} isn't a bend"))
     if change != 0 { tab.click(css(".stage .joint:nth-of-type({joint + 1})")) }
     for _ in 0..change.abs() {
-      tab.click(css(if change > 0 { "[aria-label^=Raise]" } else { "[aria-label^=Lower]:not(.joint)" }))
+      tab.click(
+        css(if change > 0 { "[aria-label^=Raise]" } else { "[aria-label^=Lower]:not(.joint)" })
+      )
     }
   }
 }

@@ -8,6 +8,7 @@ import ./progress { Progress }
 import ./round { Round }
 import ./score { Stars }
 import ./shelf
+import ./solver
 
 live slot = storage.slot("progress", Progress(), from_text: Progress.read)
 
@@ -30,18 +31,26 @@ pub fn at_load() -> (Level, Round) {
   deal = Storage.get(:session, "deal") else Storage.get(:local, "deal") else ""
   _ = Storage.set(:session, "deal", deal)
   if kept.read_deal(deal) is some(dealt) { return dealt }
-  level = level_under(Storage.get(:session, "behind_draft")) else level_under(shelf.get("last_own")) else @last_opened
+  level = level_under(Storage.get(:session, "behind_draft"))
+    else level_under(shelf.get("last_own"))
+    else @last_opened
   (level, round_of(level))
 }
 
-fn level_under(id: Str?) -> Level? { levels.with_id(try id) else (try entry_under(try id)).level() }
+fn level_under(id: Str?) -> Level? {
+  levels.with_id(try id) else (try entry_under(try id)).level()
+}
 
 pub fn draft_at_load() -> Draft? { kept.read_draft(try Storage.get(:session, "draft")) }
 
 // A draft is its tab's own. So is the stretch that Cancel goes back to, whatever other tabs open.
 pub fn keep_draft(draft: Draft?, behind: Level) {
   _ = Storage.set(:session, "draft", draft.map(kept.draft_text))
-  _ = Storage.set(:session, "behind_draft", if draft?.is_set_aside == false { behind.id() } else { none })
+  _ = Storage.set(
+    :session,
+    "behind_draft",
+    if draft?.is_set_aside == false { behind.id() } else { none },
+  )
 }
 
 // A deal is its tab's own, where "" stands for none, so that another tab can't end it. The latest
@@ -61,6 +70,9 @@ pub fn round_of(level: Level) -> Round {
 pub data Listing { own: List<Entry>, under_way: List<Text> }
 
 pub fn listing() -> Listing {
+  // It would be slow with many own stretches.
+  claim solver.shortest_route never called
+
   own = entries()
   set_ids =
     levels.all.filter(level => round_of(level).is_under_way()).filter_map(level => level.id())

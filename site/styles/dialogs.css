@@ -22,6 +22,7 @@
 
 /* A long list scrolls by itself, so that the other creatures stay near. */
 .own { grid-column: 1 / -1; max-height: 17rem; margin: 0; padding: 0.45rem; overflow-y: auto; border-top: 1px solid #27172f1f; background: #fbeed0 }
+.dens:has(.own) { align-items: start }
 .own li { display: flex; align-items: center; margin: 0 }
 .own li > :first-child { flex: 1; min-width: 0 }
 .own .delete { flex: none; justify-content: center; width: 2.4rem; color: var(--faded) }
