@@ -1,4 +1,7 @@
+import random
 import test_tabs { BrowserTab, css, role }
+import ./creatures/dragon
+import ./game { Game }
 import ./player {
   bends, choose, church_mouse, crack, link_to, open_game, own_list, tally, title, total,
 }
@@ -157,4 +160,35 @@ test "a tab that plays on in a stretch that another has deleted keeps nothing of
   crack(first, "Neck")
   expect first.is_visible("Next") and own_list(first) == []
   expect first.stored(:local, "progress") == `{"best":{},"last_opened":"hatchling-1"}`
+}
+
+test "a hundred of Aurelia's, each kept with a way of 14 cracks, are all listed in order" {
+  set_time_limit(120s)
+  tab = open_game()
+  original = levels.of(dragon.aurelia)[3].puzzle
+  unkinked = Puzzle.unsearched(original.skeleton, original.stretch, []) else panic("it was refused")
+  var rng = random.new(1), titles = List<Text>(), starts = Set.of([original.stretch])
+  while titles.size < 100 {
+    var kinks = Game(unkinked)
+    while kinks.cracks.size < 14 { _ = kinks.crack(rng.below(12)) }
+    puzzle = Puzzle.unsearched(original.skeleton, original.stretch, kinks.cracks)
+      else panic("a crack was refused")
+
+    // Two walks that end alike are the same stretch.
+    if starts.has(puzzle.start) { continue }
+    starts.add(puzzle.start)
+    titles.push("Number {titles.size + 1}")
+    tab.store(
+      :local,
+      levels.own_id(:dragon, puzzle),
+      text_for(
+        Level { ..levels.of(dragon.aurelia)[3], title: titles[titles.size - 1], puzzle },
+        titles.size,
+      ),
+    )
+  }
+
+  tab.reload()
+  tab.click("Creatures")
+  expect tab.texts(css("[aria-label^=Aurelia] .own .title")) == titles
 }
