@@ -65,19 +65,20 @@ Decided here:
 - A finger that starts on a joint doesn't scroll the page, so that a hold outlasts a drift.
 - Every stretch is open from the start. The browser keeps each one's best stars, the last one that was opened and the sound setting.
 - A tab doesn't follow another tab's cracks until the stretch is opened again. Opening a stretch, a refused crack and a second hint aren't changes, so they never replace another tab's round.
-- Each tab has its own random kinks, which no other tab can end. A new tab opens with the latest, unless they were finished or a set stretch has been chosen since.
+- Each tab has its own random kinks, which no other tab can end. A new tab opens with the latest, unless they were finished or a set or own stretch has been opened since.
 - A kept deal whose round is dropped opens at its start. A deal is also dropped if its par is more than two over that of its picture's set stretch, since none is dealt so.
 - If the browser won't save, each set stretch's round still lasts until the page is closed or reloaded.
 - A title's character is what a reader sees as one, so an emoji of several parts counts once. A title is also at most 1,200 bytes, which any 30 emoji fit, since a link could otherwise pile endless accents on one letter.
 - A link whose title is blank, untrimmed, too long or on two lines couldn't have been made, and is refused. Random kinks are sent under their picture's title.
 - A link leaves the address bar as soon as it's read.
+- To pose a picture, press a joint and then − or +. The up and down arrows move the joint that has the focus, or else the one that was pressed.
 - A draft belongs to its tab. Opening a stretch or a link, or dealing, sets it aside, and the list then offers to go on with it. "Make your own" starts afresh in its place. Restart and Hint do nothing while making.
 - Opening an own stretch ends random kinks, as choosing a set stretch does. Making a draft doesn't.
 - If another tab deletes the stretch that's open, it can be played to its end, but nothing of it is kept.
 
 ## What's proved
 
-These hold for any skeleton and any pose, for calls that return. An overflow would panic, though the limits here are at most 5. The proofs stop at the rules' files: none says what the page draws, or which rule a button calls.
+These hold for any skeleton and any pose, for calls that return. An overflow would panic, though the limits here are at most 5. All but two stop at the rules' files, and none says what the page draws.
 
 Cracks (skeleton.stet, game.stet, round.stet):
 
@@ -107,11 +108,27 @@ Kept rounds and deals (round.stet, kept.stet, restless.stet):
 - A list of cracks is taken up just when it could be an unfinished round's: each one is of a real joint, is allowed and would be counted, and no pose on the way is the stretch.
 - A deal's start and par are taken up just when it can be solved in exactly that par, and the par is from 1 to two over its set stretch's. No deal that's made has a higher par.
 
+Own stretches (own.stet, draft.stet, entry.stet, link.stet, levels.stet, progress.stet):
+
+- A picture and a start make a stretch just when the picture can be reached within the limits, and the fewest cracks are from 1 to 14.
+- Raising or lowering changes that one bend by 1 and clears the kinks. At a limit, it changes nothing. A draft's cracks move it and mark its joints as a round's do.
+- A draft's par is exactly the fewest cracks back to its picture, and is missing only if that's over 14. It gives a stretch just when its par is from 1 to 14 and its title is accepted, and that stretch has its picture and starts at its pose.
+- Whatever a draft, a link or a save holds, a stretch that comes from it has its creature's skeleton, a way within the limits, and a par that's exactly the fewest cracks. A save is listed only if it holds such a stretch.
+- The code that's put in a link, for any stretch that could be made, reads back as the same creature, title, picture, start and par.
+- No two own stretches have the same id. Forgetting the stars under one id changes no other's.
+
+Two claims are about the page itself. A stretch is deleted only after a yes to a question (app.stet), and gathering the list never runs the search (saved.stet).
+
 ## What's only tested
 
 - That the page follows those rules. Generated games are played on the page beside a plain model, with reloads and visits to the help, the list of creatures and another stretch, reading back the bends, tags, marks, counts and stars. Every stretch's picture, limits and opening previews are read back too, and one test plays the whole series at par.
 - That a finished round is recorded under its own stretch, and that its stars outlast a reload.
 - That a round is saved at each change and under its own stretch, that a deal is written and comes back the same, and what the list shows as under way. So are two tabs, a full storage and damaged stars. The stars share one key, which a browser can't lock, so two tabs that saved them within a few milliseconds of each other could lose one change. Each round has its own key.
+- That a title is trimmed, counted and shown as typed, and that a draft outlasts a reload, Cancel and a visit elsewhere.
+- That an own stretch is kept, listed in order and deleted under its own id, and leaves other stretches' stars and rounds alone. So are two tabs, a full storage and damaged saves. Each own stretch has its own key, but its stars are with the others.
+- That a link gets to the clipboard and back from the address, that it holds nothing else, and that every deal fits one. The browser's refusal to copy is faked.
+- That every joint is clear in a maker's poses. The geometry is tested for generated pictures, and three of the dragon's most bent are tapped through in Chromium at 360 by 640.
+- That 100 own stretches are listed. The times were measured by hand in Chromium, on a picture that was chosen to make the search slow: with 100 of Aurelia's at par 14, the page opened in 0.3 s and the list in 0.1 s. A bad link was refused in 0.6 s, and a draft's crack took up to 0.2 s. A phone will be slower.
 - That a hold previews and changes nothing, with Chromium's simulated fingers. That it brings up no menu was checked by hand in Chromium's touch emulation. It hasn't been tried on a real phone.
 - That the bones show on a phone. Each stretch's start is measured in Chromium at six phone sizes, and so is one game. The geometry is tested for 960 other poses, and test/colors.mjs looks at each creature's bones.
 - That a marked joint is red, a hinted one glows, and nothing hides a preview. test/colors.mjs looks at pictures of the page, since a page test can't see a color.
@@ -133,15 +150,16 @@ It's all in site/src, with its styles in site/styles.
 | creatures/, creature, levels | Each creature's joints and stretches |
 | anatomy, outline, frame, point, motion, animation | From bends to shapes, and the swing between poses |
 | spots, spread | Where the buttons and tags go |
-| kept, saved, shelf | What the browser keeps |
-| play, hold, screen, sound | The page's state |
+| own, draft, link | Which stretches can be made, a draft's rules, and what a link holds |
+| kept, entry, saved, shelf | What the browser keeps |
+| play, making, board, hold, screen, sound | The page's state |
 | body, heads, limbs, wings, scenery | The drawings |
-| app, stage, joints, panel, caption, gallery, help, stars, words, commands | The rest of the page |
+| app, stage, joints, panel, caption, maker, sharing, gallery, help, stars, words, commands | The rest of the page |
 
-To add a stretch, give its pose and a tangle of cracks that kinks it up. The build fails if the tangle breaks a limit, or if there's a shorter way back. Progress is saved by a stretch's position, so add it at the end of its creature's list. A kept round lists its joints by position too.
+To add a stretch, give its pose and a tangle of cracks that kinks it up. The build fails if the tangle breaks a limit, or if there's a shorter way back. Progress is saved by a stretch's position, so add it at the end of its creature's list. A kept round, an own stretch and a link list their joints by position too, so a creature's joints, bones and limits have to stay as they are.
 
-The page uses Stet's look, icons, dialog and shortcuts. It leaves out three parts that might have fitted:
+The page uses Stet's look, icons, dialog, shortcuts and toasts. It leaves out these parts where they might have fitted:
 
 - extra/undo keeps earlier versions, but a crack is its own undo, and the list of cracks is what the proofs are about.
 - Tooltips would cover the neighboring joints, which are what a preview has to show.
-- Toasts go away by themselves, but a refusal should stay until the next move, as its mark does.
+- Toasts tell of links, but not of a refused crack, which should stay until the next move, as its mark does.
