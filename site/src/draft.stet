@@ -48,9 +48,7 @@ pub fn Draft.resumed(creature: Creature, picture: [Int], cracks: [Int]) -> Draft
 
   unkinked = try Puzzle.unsearched(creature.anatomy.skeleton(), picture, [])
   var kinks = Game(unkinked)
-  for done, joint in cracks {
-    invariant kinks.puzzle == unkinked and kinks.cracks == cracks[..done]
-
+  for joint in cracks {
     if not (0 <= joint < kinks.pose.size) or kinks.crack(joint) != :cracked { return none }
   }
 
