@@ -4,7 +4,7 @@ A number puzzle in a web page. Six creatures have woken with kinks in their neck
 
 Press a joint to crack it. Its bend flips sign, and the old bend is added to every joint that it shares a bone with. A joint's paper tag is the bend that the picture wants, and the notches in its ring are its limit. Point at a joint, or hold a finger on it, to preview its crack. The star button lists the creatures, and also deals random kinks for any of them. The `?` button has the rules and the keys.
 
-You can also set puzzles for friends. Choose "Make your own" under a creature, pose the picture, kink it up and save it. It's then listed under that creature, and "Copy link" gives a link that opens the same puzzle in anyone's browser. Random kinks have a link too.
+You can also set puzzles for friends. Choose "Make your own" under a creature, pose the picture, kink it up and save it. While posing, you can stiffen a joint, which lowers its limit for that stretch alone, and may shut off the obvious way. The stretch is then listed under that creature, and "Copy link" gives a link that opens the same puzzle in anyone's browser. Random kinks have a link too.
 
 It's written in Stet, whose pages are experimental, and it has been tried only in Chromium. It needs Node 22.15 or later to run or test.
 
@@ -47,12 +47,28 @@ Decided by the owner, for a player's own stretches:
 - A draft outlasts a reload. Cancel drops it, and returns to the round that was open, unchanged.
 - Making works by mouse, keys and finger, at 360 by 640 too, and every joint can be read and pressed in any pose.
 - Own stretches are listed under their creature, oldest first, with their best stars and whether they're under way. They play as set stretches do, but Next opens the list, and their stars count neither toward the 72 nor toward getting a creature up.
-- The same creature, picture and start make the same own stretch. Saving it or opening its link again adds nothing, and opens it with the title, stars and round that it has.
+- The same creature, limits, picture and start make the same own stretch. Saving it or opening its link again adds nothing, and opens it with the title, stars and round that it has.
 - Delete asks first, and takes the stretch's stars and round with it. If it was open, the last-opened set stretch opens instead.
 - Two tabs never wipe each other's own stretches. One that's damaged in the browser is never played, and loses only itself. If the browser won't save, the stretch can still be played and shared, and the page says that it won't be kept.
 - With 100 of Aurelia's at par 14, the page and the list each open within a second.
-- A link holds the creature, title, picture and start, and needs no server. It gives away no solution, and nothing of the sender's round or stars. If the browser won't copy it, it's shown.
+- A link holds the creature, title, limits, picture and start, and needs no server. It gives away no solution, and nothing of the sender's round or stars. If the browser won't copy it, it's shown.
 - Opening a link adds its stretch and opens it. Once the player has moved on or deleted it, a reload doesn't bring it back. If a link holds a stretch that couldn't have been made, the page says within two seconds that it can't be played, and opens as it would have with no link.
+
+Decided by the owner, for stiff joints:
+
+- Stiffening a joint for one stretch never changes the limits of a set stretch, of random kinks or of another own stretch.
+- While the picture is posed, Stiffen lowers the chosen joint's limit by 1, but never below 1 or the size of its bend in the picture. Loosen raises it by 1, but never above the usual limit. When a limit can't be changed, it stays, and the page says why.
+- Any number of joints can be stiff. A new draft has none, and nor has a stretch that was saved or sent before there were stiff joints.
+- A stiff joint's limit works as any limit does, while making and in the saved stretch, and it outlasts a reload.
+- Stiffening or loosening doesn't clear the kinks, and par is brought up to date.
+- A stiff joint wears a bandage, which never hides a bend or a tag, and a screen reader calls it stiff.
+
+Decided here, where stiff joints meet the older rules:
+
+- Stiffen also won't take a limit below the size of the joint's bend in the start, and the page says why. The kinks have to stay, and no joint may ever be beyond its limit.
+- A limit may shut off the very way that the kinks were made. The start and Cracks stay, and par is the fewest cracks by another way. If there's none of 14 or fewer, the draft shows no par and can't be saved. An Undo that would pass the new limit is refused, as any crack is.
+- A stretch that differs from another only in its limits is another stretch, with its own title, stars and round. Otherwise saving it, or opening its link, would give the wrong puzzle or change the other's limits.
+- Changing the picture keeps the limits.
 
 Decided here:
 
