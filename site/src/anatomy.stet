@@ -30,8 +30,11 @@ pub fn Anatomy.skeleton(self) -> Skeleton {
     for i in 1..limb.joints.size { bones.push((limb.joints[i - 1], limb.joints[i])) }
   }
 
-  Skeleton { limits: @joints.map(joint => joint.limit), bones }
+  Skeleton { limits: @limits(), bones }
 }
+
+// These are the usual limits. A puzzle's own are in its skeleton, and may be lower.
+pub fn Anatomy.limits(self) -> List<Int> { @joints.map(joint => joint.limit) }
 
 // A place on a limb's center line.
 pub data Knot { at: Point, girth: F64 }

@@ -6,9 +6,18 @@ import ./kept
 import ./levels { Level }
 import ./own { Title }
 import ./puzzle { Puzzle }
+import ./stiff
 
 // A newer stretch has a higher `place`.
-data KeptOwn { creature: Species, title: Title, picture: List<Int>, tangle: List<Int>, place: Int }
+data KeptOwn {
+  creature: Species,
+  title: Title,
+  limits: List<Int>? = none,
+  picture: List<Int>,
+  tangle: List<Int>,
+  place: Int,
+}
+
 KeptOwn is Json { is_saved = true }
 
 // `way` is private, since its tangle may not be the shortest.
@@ -21,12 +30,13 @@ pub type Entry {
 }
   // Whatever is listed can be played.
   claim own.can_be_made(@way.skeleton, @way.stretch, @way.start)
-  claim @way.skeleton == levels.creature_of(@species).anatomy.skeleton()
+  claim stiff.suits(levels.creature_of(@species).anatomy, @way.skeleton)
 
 pub fn text_for(level: Level, place: Int) -> Text {
   json.encode(KeptOwn {
     creature: level.creature.species,
     title: Title.of(level.title) else panic("an own stretch's title can't be kept"),
+    limits: stiff.limits_to_keep(level.creature.anatomy, level.puzzle.skeleton),
     picture: level.puzzle.stretch,
     tangle: level.puzzle.tangle,
     place,
@@ -39,7 +49,7 @@ pub fn Entry.read(id: Str, text: Str) -> Entry? {
 
   save = try json.try_decode<KeptOwn>(text)
   if save.tangle.size > own.max_par { return none }
-  skeleton = levels.creature_of(save.creature).anatomy.skeleton()
+  skeleton = try stiff.skeleton_for(levels.creature_of(save.creature).anatomy, save.limits)
   way = try Puzzle.unsearched(skeleton, save.picture, save.tangle)
   if way.start == way.stretch or levels.own_id(save.creature, way) != id { return none }
   Entry { id, species: save.creature, title: save.title, place: save.place, way }
@@ -48,7 +58,8 @@ pub fn Entry.read(id: Str, text: Str) -> Entry? {
 pub fn Entry.level(self) -> Level {
   claim result.kind == :own and result.title == @title and result.creature.species == @species
   claim result.puzzle.stretch == @way.stretch and result.puzzle.start == @way.start
-  claim result.puzzle.skeleton == result.creature.anatomy.skeleton()
+  claim result.puzzle.skeleton == @way.skeleton
+  claim stiff.suits(result.creature.anatomy, result.puzzle.skeleton)
   claim result.puzzle.has_true_par() and 1 <= result.puzzle.par() <= 14
 
   puzzle = own.puzzle_between(@way.skeleton, @way.stretch, @way.start) else panic("there's no way")

@@ -3,7 +3,7 @@ import test_tabs { BrowserTab, css, role }
 import ./creatures/dragon
 import ./game { Game }
 import ./player {
-  bends, choose, church_mouse, crack, link_to, open_game, own_list, tally, title, total,
+  bends, choose, church_mouse, crack, link_to, open_game, own_list, sore_belly, tally, title, total,
 }
 
 with test_tabs
@@ -191,4 +191,36 @@ test "a hundred of Aurelia's, each kept with a way of 14 cracks, are all listed 
   tab.reload()
   tab.click("Creatures")
   expect tab.texts(css("[aria-label^=Aurelia] .own .title")) == titles
+}
+
+test "a stretch that differs only in its limits is another, with its own round and stars" {
+  tab = open_game(link_to("hatchling", "Easy belly", [-2, -1, 0], [0, -2, 3]))
+  crack(tab, "Tail")
+  tab.visit(sore_belly())
+  expect title(tab) == "Sore belly" and tally(tab) == "0 5 0/3"
+  for joint in ["Neck", "Tail", "Belly", "Neck", "Belly"] { crack(tab, joint) }
+  tab.reload()
+  expect title(tab) == "Sore belly" and tally(tab) == "0 5 0/3"
+  tab.visit(sore_belly())
+  expect own_list(tab) == ["Easy belly under way, 0 stars", "Sore belly, 3 stars"]
+  delete(tab, "Sore belly")
+  choose(tab, "Easy belly")
+  expect bends(tab) == "+3 −2 −3" and tally(tab) == "1 3 0/3"
+}
+
+test "a stretch whose kept limits are damaged is never played" {
+  id = `own-stiff/[["hatchling",[-2,-1,0],[0,-2,3]],[2,3,3]]`
+  (part, altered) = each(
+    ("[2,3,3]", "[3,3,3]"),
+    ("[2,3,3]", "[1,3,3]"),
+    ("[2,3,3]", "[9,3,3]"),
+    ("[2,3,3]", "[2,3]"),
+    ("limits", "lim"),
+  )
+  tab = open_game(church_mouse())
+  tab.visit(sore_belly())
+  text = tab.stored(:local, id) else panic("it wasn't kept")
+  tab.store(:local, id, text.replace(part, altered))
+  tab.reload()
+  expect title(tab) == "Chin Up" and own_list(tab) == ["Church mouse, 0 stars"]
 }

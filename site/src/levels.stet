@@ -10,6 +10,7 @@ import ./creatures/hydra
 import ./creatures/serpent
 import ./puzzle { Puzzle }
 import ./restless { retangled }
+import ./stiff
 
 pub const creatures: List<Creature> = [
   hatchling.pip,
@@ -40,19 +41,34 @@ pub fn Level.id(self) -> Text? {
   }
 }
 
-pub const own_prefix = "own/"
+pub const own_prefix = "own"
+
+// A stretch with no stiff joint keeps the id under which players already have its stars and round.
+const usual_prefix = "own/"
+const stiff_prefix = "own-stiff/"
 
 type Identity = (Species, List<Int>, List<Int>)
+type StiffIdentity = (Identity, List<Int>)
 
-// The same creature, picture and start make the same own stretch, whatever it's called.
+// The same creature, limits, picture and start make the same own stretch, whatever it's called.
 pub fn own_id(species: Species, puzzle: Puzzle) -> Text {
-  // All three can be read back from it, so no other own stretch has this id.
+  // All four can be read back from it, so no other own stretch has this id.
   claim result.starts_with(own_prefix)
-  claim json.try_decode<Identity>(result[own_prefix.size..])
-    == (species, puzzle.stretch, puzzle.start)
+  claim if puzzle.skeleton.limits == creature_of(species).anatomy.limits() {
+    result.starts_with(usual_prefix)
+      and json.try_decode<Identity>(result[usual_prefix.size..])
+        == (species, puzzle.stretch, puzzle.start)
+  } else {
+    result.starts_with(stiff_prefix)
+      and json.try_decode<StiffIdentity>(result[stiff_prefix.size..])
+        == ((species, puzzle.stretch, puzzle.start), puzzle.skeleton.limits)
+  }
 
   identity: Identity = (species, copy puzzle.stretch, copy puzzle.start)
-  own_prefix + json.encode(identity)
+  limits = stiff.limits_to_keep(creature_of(species).anatomy, puzzle.skeleton)
+    else return usual_prefix + json.encode(identity)
+  stiff_identity: StiffIdentity = (identity, limits)
+  stiff_prefix + json.encode(stiff_identity)
 }
 
 // This is worked out by the build, which fails if any stretch is out of reach or can be done under

@@ -4,15 +4,24 @@ import json { Json }
 import ./creature { Species }
 import ./levels { Level }
 import ./own { Title }
+import ./stiff
 
 // The start comes last, so that a link that's cut short can't be read.
-data Sent { creature: Species, title: Title, picture: List<Int>, start: List<Int> }
+data Sent {
+  creature: Species,
+  title: Title,
+  limits: List<Int>? = none,
+  picture: List<Int>,
+  start: List<Int>,
+}
+
 Sent is Json { is_saved = true }
 
 fn Sent.new(level: Level) -> Sent {
   Sent {
     creature: level.creature.species,
     title: Title.of(level.title) else panic("a stretch's title can't be sent"),
+    limits: stiff.limits_to_keep(level.creature.anatomy, level.puzzle.skeleton),
     picture: level.puzzle.stretch,
     start: level.puzzle.start,
   }
@@ -37,21 +46,22 @@ pub fn read(code: Str) -> Level? {
   claim if result is some(level) {
     level.kind == :own
       and own.is_title(level.title)
-      and level.puzzle.skeleton == level.creature.anatomy.skeleton()
+      and stiff.suits(level.creature.anatomy, level.puzzle.skeleton)
       and level.puzzle.has_true_par()
       and 1 <= level.puzzle.par() <= 14
   }
 
   sent = try unpacked(code)
   creature = levels.creature_of(sent.creature)
-  puzzle = try own.puzzle_between(creature.anatomy.skeleton(), sent.picture, sent.start)
+  skeleton = try stiff.skeleton_for(creature.anatomy, sent.limits)
+  puzzle = try own.puzzle_between(skeleton, sent.picture, sent.start)
   own.level_for(creature, sent.title, puzzle)
 }
 
-// A copied link gives a friend the very same puzzle, with the same par and title.
+// A copied link gives a friend the very same puzzle, with the same limits, par and title.
 pub proof fn a_link_gives_the_same_puzzle(level: Level) {
   require identical(level.creature, levels.creature_of(level.creature.species))
-  require level.puzzle.skeleton == level.creature.anatomy.skeleton()
+  require stiff.suits(level.creature.anatomy, level.puzzle.skeleton)
   require own.is_title(level.title)
     and level.puzzle.has_true_par()
     and 1 <= level.puzzle.par() <= 14
@@ -61,6 +71,7 @@ pub proof fn a_link_gives_the_same_puzzle(level: Level) {
       opened is some(got)
         and identical(got.creature, level.creature)
         and got.title == level.title
+        and got.puzzle.skeleton == level.puzzle.skeleton
         and got.puzzle.stretch == level.puzzle.stretch
         and got.puzzle.start == level.puzzle.start
         and got.puzzle.par() == level.puzzle.par()

@@ -42,3 +42,34 @@ test "every set stretch's title and longest deal fit a link" {
     expect own.is_title(level.title) and level.puzzle.par() + 2 <= own.max_par
   }
 }
+
+const sore_belly = `{"creature":"hatchling","title":"Sore belly","limits":[2,3,3],"picture":[-2,-1,0],"start":[0,-2,3]}`
+
+test "a link holds the limits if a joint is stiff, and its par goes by them" {
+  code = codec.base64_url(sore_belly)
+  level = read(code) else panic("the link was refused")
+  expect level.puzzle.skeleton.limits == [2, 3, 3] and level.puzzle.par() == 5
+  expect code_for(level) == code and level.creature.anatomy.limits() == [4, 3, 3]
+  for size in 0..code.size { expect read(code[..size]) is none }
+}
+
+test "a link that spells out the usual limits is the stretch that has no stiff joint" {
+  level = read(codec.base64_url(sore_belly.replace("[2,3,3]", "[4,3,3]")))
+    else panic("the link was refused")
+  expect level.puzzle.par() == 3 and level.id() == `own/["hatchling",[-2,-1,0],[0,-2,3]]`
+}
+
+test "a link is refused if nobody could have saved it with its limits" {
+  limits = each(
+    "[5,3,3]",
+    "[2,3,4]",
+    "[1,3,3]",  // The picture is beyond it.
+    "[2,3,2]",  // The start is.
+    "[2,2,3]",  // Every way between them is.
+    "[2,3]",
+    "[2,3,3,3]",
+    "[]",
+    "[-9223372036854775808,3,3]",
+  )
+  expect read(codec.base64_url(sore_belly.replace("[2,3,3]", limits))) is none
+}

@@ -51,6 +51,13 @@ pub fn link_to(creature: Str, title: Str, picture: [Int], start: [Int]) -> Text 
 // Belly and Neck finish it.
 pub fn church_mouse() -> Text { link_to("hatchling", "Church mouse", [1, 1, 1], [-2, 1, 3]) }
 
+// Pip, with his belly stiffened to 2. Neck, Tail, Belly, Neck and Belly finish it.
+pub fn sore_belly() -> Text {
+  sent =
+    `{"creature":"hatchling","title":"Sore belly","limits":[2,3,3],"picture":[-2,-1,0],"start":[0,-2,3]}`
+  "/#stretch={codec.base64_url(sent)}"
+}
+
 // The copied link, without its site.
 pub fn copy_link(tab: BrowserTab) -> Text {
   tab.click("Copy link")
