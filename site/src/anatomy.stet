@@ -5,6 +5,8 @@ import ./skeleton { Skeleton }
 // `rest` is where the joint is when every bend is zero, and `girth` is the body's radius there.
 pub data Joint { name: Text, limit: Int, rest: Point, girth: F64 }
 
+pub fn Joint.is_stiff_at(self, limit: Int) -> Bool { limit < @limit }
+
 // A brush is a fox's tail, and a pinion is a wing with feathers. `reach` is how far the drawing
 // goes beyond the limb's tip.
 pub table Part | tip_girth: F64 | reach: F64 {

@@ -10,7 +10,7 @@ import ./words { signed }
 pub view JointButton(joint: Int, at: Point, tag_side: Point) {
   live bend = board.game.pose[joint]
   live wanted = board.game.puzzle.stretch[joint]
-  live limit = board.anatomy.joints[joint].limit
+  live limit = board.limits[joint]
 
   <button
     class="joint plain"
@@ -20,7 +20,7 @@ pub view JointButton(joint: Int, at: Point, tag_side: Point) {
     class.hinted={board.tip?.joint == joint}
     style.left="{at.x * 100.0}%"
     style.top="{at.y * 100.0}%"
-    aria-label={words.joint_label(board.anatomy, board.game, joint)}
+    aria-label={words.joint_label(board.anatomy, board.limits, board.game, joint)}
     // The end of a hold may have given it the focus, whose preview would otherwise stay.
     on.click={if hold.is_end_of_hold(event) { board.point_at(none) } else { board.crack(joint) }}
     on.pointerdown={hold.press(joint, event)}
@@ -50,6 +50,7 @@ pub view JointButton(joint: Int, at: Point, tag_side: Point) {
 pub view PosingButton(joint: Int, at: Point) {
   live bend = board.game.pose[joint]
   live part = board.anatomy.joints[joint]
+  live limit = board.limits[joint]
 
   <button
     class="joint plain"
@@ -57,14 +58,14 @@ pub view PosingButton(joint: Int, at: Point) {
     class.negative={@bend < 0}
     style.left="{at.x * 100.0}%"
     style.top="{at.y * 100.0}%"
-    aria-label="{@part.name}: {signed(@bend)}, limit {@part.limit}"
+    aria-label="{@part.name}: {signed(@bend)}, {words.limit_label(@part, @limit)}"
     aria-pressed={making.chosen == joint}
     on.click={making.choose(joint)}
     on.keydown.up={making.choose(joint)}
     on.keydown.down={making.choose(joint)}
     on.contextmenu={hold.keep_menu_away(event)}
   >
-    <Gauge bend={@bend} limit={@part.limit}/>
+    <Gauge bend={@bend} limit={@limit}/>
     <span class="bend">{signed(@bend)}</span>
   </button>
 }
@@ -74,7 +75,7 @@ pub view PosingButton(joint: Int, at: Point) {
 pub view ComingBend(joint: Int, bend: Int, at: Point) {
   <span
     class="coming"
-    class.too-far={bend.abs() > board.anatomy.joints[joint].limit}
+    class.too-far={bend.abs() > board.limits[joint]}
     class.right={bend == board.game.puzzle.stretch[joint]}
     style.left="{at.x * 100.0}%"
     style.top="{at.y * 100.0}%"
@@ -99,5 +100,7 @@ fn notch_path(notch: Int, limit: Int) -> Text {
   top = Point(0.0, -16.0)
   from = top.rotated(span * F64(notch) + 9.0)
   to = top.rotated(span * F64(notch + 1) - 9.0)
-  "M{from.svg()}A16 16 0 0 1 {to.svg()}"
+
+  // A lone notch goes the long way around.
+  "M{from.svg()}A16 16 0 {if limit == 1 { 1 } else { 0 }} 1 {to.svg()}"
 }

@@ -60,7 +60,7 @@ view Kinking(draft: Draft) {
 
   <Remark is_hurt={not draft.marked().is_empty()}>
     {
-      words.objection(draft.creature.anatomy, draft.kinks, draft.last_move)
+      words.objection(draft.creature.anatomy, draft.kinks.puzzle.skeleton.limits, draft.kinks, draft.last_move)
         else "Crack joints to kink {draft.creature.name} up. The pose that you leave is the start."
     }
   </Remark>

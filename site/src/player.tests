@@ -16,6 +16,20 @@ pub fn bends(tab: BrowserTab) -> Text { tab.texts(css(".stage .bend")).join(" ")
 
 pub fn tags(tab: BrowserTab) -> Text { tab.texts(css(".stage .tag")).join(" ") }
 
+// Each joint's limit, as in "2 stiff, 3, 3". Its ring and its label have to agree on it.
+pub fn limits(tab: BrowserTab) -> Text {
+  var shown = List<Text>()
+  for place in 1..=tab.count(css(".stage .joint")) {
+    button = ".stage .joint:nth-of-type({place})"
+    notches = tab.count(css("{button} .notch"))
+    label = tab.attribute(css(button), "aria-label") else panic("a joint has no label")
+    expect label.ends_with(", limit {notches}")
+    shown.push(if label.contains(", stiff, ") { "{notches} stiff" } else { "{notches}" })
+  }
+
+  shown.join(", ")
+}
+
 pub fn status(tab: BrowserTab) -> Text { tab.texts(css(".caption [role=status]")).join(" ") }
 
 // The cracks so far, the par, and the joints that are in place.

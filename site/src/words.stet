@@ -1,5 +1,5 @@
 // The sentences that the page says about a round.
-import ./anatomy { Anatomy }
+import ./anatomy { Anatomy, Joint }
 import ./draft { Draft }
 import ./game { Game }
 import ./hint { Hint }
@@ -13,23 +13,28 @@ pub fn signed(bend: Int) -> Text {
 
 pub fn joint_name(anatomy: Anatomy, joint: Int) -> Text { anatomy.joints[joint].name.lower_ascii() }
 
-pub fn joint_label(anatomy: Anatomy, game: Game, joint: Int) -> Text {
+pub fn joint_label(anatomy: Anatomy, limits: [Int], game: Game, joint: Int) -> Text {
   wanted = game.puzzle.stretch[joint]
   goal = if game.pose[joint] == wanted { "as pictured" } else { "wants {signed(wanted)}" }
-  "{anatomy.joints[joint].name}: {signed(game.pose[joint])}, {goal}, limit {anatomy.joints[joint].limit}"
+  part = anatomy.joints[joint]
+  "{part.name}: {signed(game.pose[joint])}, {goal}, {limit_label(part, limits[joint])}"
+}
+
+pub fn limit_label(part: Joint, limit: Int) -> Text {
+  if part.is_stiff_at(limit) { "stiff, limit {limit}" } else { "limit {limit}" }
 }
 
 // Why the last move did nothing. Returns none if it did something.
-pub fn objection(anatomy: Anatomy, game: Game, last_move: Move?) -> Text? {
+pub fn objection(anatomy: Anatomy, limits: [Int], game: Game, last_move: Move?) -> Text? {
   move = try last_move
   match move.outcome {
-    :refused(marked) => refusal(anatomy, game, move.joint, marked)
+    :refused(marked) => refusal(anatomy, limits, game, move.joint, marked)
     :straight => "The {joint_name(anatomy, move.joint)} is straight, so there’s nothing to crack."
     :cracked | :taken_back => none
   }
 }
 
-fn refusal(anatomy: Anatomy, game: Game, joint: Int, marked: [Int]) -> Text {
+fn refusal(anatomy: Anatomy, limits: [Int], game: Game, joint: Int, marked: [Int]) -> Text {
   names = marked.map(other => joint_name(anatomy, other))
   last = names[names.size - 1]
   if names.size > 1 {
@@ -37,7 +42,7 @@ fn refusal(anatomy: Anatomy, game: Game, joint: Int, marked: [Int]) -> Text {
   }
 
   bend = game.puzzle.skeleton.cracked(game.pose, joint)[marked[0]]
-  "Ouch! That would bend the {last} to {signed(bend)}, past its limit of {anatomy.joints[marked[0]].limit}."
+  "Ouch! That would bend the {last} to {signed(bend)}, past its limit of {limits[marked[0]]}."
 }
 
 pub fn praise(name: Str, game: Game, was_hinted: Bool) -> Text {
