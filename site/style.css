@@ -21,4 +21,5 @@
   --cool: #7fdcff;
   --good: #23794d;
   --hurt: #d61f3e;
+  --plaster: #ff9cec;
 }

@@ -126,3 +126,28 @@ assert.deepEqual(have(hinted, mint, 0.05), [false, true, false], "the hinted joi
 
 const finished = look(["Tail", "Neck", "Tail"].map(crack), ".victory .star-row svg");
 assert.deepEqual(have(finished, gold, 0.2), [true, true, false], "only the stars that were earned are gold");
+
+// Opens a stretch of Aurelia's that's five cracks from her first picture.
+const withLimits = (limits) => {
+  const picture = [-1, 1, 1, -1, 1, 1, 1, 1, 1, 1, 2, -2];
+  const start = [-1, -1, 1, 0, 3, 1, 3, 1, 2, 1, 2, -2];
+  const sent = JSON.stringify({ creature: "dragon", title: "Sore", limits, picture, start });
+  return `tab.visit("/#stretch=${Buffer.from(sent).toString("base64url")}")`;
+};
+const noneStiff = withLimits(undefined);
+const twoStiff = withLimits([5, 1, 4, 2, 4, 3, 4, 3, 4, 5, 3, 3]);
+const allStiff = withLimits([4, 1, 3, 2, 3, 2, 3, 2, 3, 4, 2, 2]);
+
+// The bandages come before the joints.
+const plaster = near([255, 156, 236]);
+const [signs] = lookAfterEach([`tab.resize(360, 640)`], [twoStiff], `.bandage, ${joints}`);
+assert.deepEqual(have(signs.slice(0, 2), plaster, 0.08), [true, true], "on a phone, each bandage shows");
+const pinkJoints = have(signs.slice(2), plaster, 0.08).flatMap((isPink, joint) => (isPink ? [joint] : []));
+assert.deepEqual(pinkJoints, [1, 3], "just the stiff joints are pink");
+
+// A tag is paper or green, and a bend is gold, blue or pale.
+const writing = [[253, 243, 220], [35, 121, 77], [255, 194, 75], [127, 220, 255], [222, 214, 238]].map(near);
+const written = (pixels) => pixels.filter((pixel) => writing.some((isColor) => isColor(pixel))).length;
+const [bare, bandaged] = lookAfterEach([`tab.resize(360, 640)`], [noneStiff, allStiff], ".stage .bend, .stage .tag");
+const asClear = bandaged.map((pixels, i) => written(pixels) > 0.9 * written(bare[i]));
+assert.deepEqual(asClear, Array(24).fill(true), "twelve bandages hide no bend or tag");

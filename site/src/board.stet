@@ -55,6 +55,8 @@ pub live preview = (hold.joint else @pointed_at).map(joint => Preview {
   pose: @game.puzzle.skeleton.cracked(@game.pose, joint),
 })
 
+pub fn is_stiff(joint: Int) -> Bool { @anatomy.joints[joint].is_stiff_at(@limits[joint]) }
+
 pub fn point_at(joint: Int?) { @pointed_at = joint }
 
 pub fn crack(joint: Int) {

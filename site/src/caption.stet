@@ -24,7 +24,8 @@ fn remark() -> Text {
   }
 
   if play.last_move is none and play.tip is some(tip) { return words.suggestion(play.anatomy, tip) }
-  words.objection(play.anatomy, play.game.puzzle.skeleton.limits, play.game, play.last_move) else advice()
+  words.objection(play.anatomy, play.game.puzzle.skeleton.limits, play.game, play.last_move)
+    else advice()
 }
 
 fn advice() -> Text {

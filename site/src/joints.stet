@@ -16,6 +16,7 @@ pub view JointButton(joint: Int, at: Point, tag_side: Point) {
     class="joint plain"
     class.positive={@bend > 0}
     class.negative={@bend < 0}
+    class.stiff={board.is_stiff(joint)}
     class.marked={board.marked.has(joint)}
     class.hinted={board.tip?.joint == joint}
     style.left="{at.x * 100.0}%"
@@ -56,6 +57,7 @@ pub view PosingButton(joint: Int, at: Point) {
     class="joint plain"
     class.positive={@bend > 0}
     class.negative={@bend < 0}
+    class.stiff={board.is_stiff(joint)}
     style.left="{at.x * 100.0}%"
     style.top="{at.y * 100.0}%"
     aria-label="{@part.name}: {signed(@bend)}, {words.limit_label(@part, @limit)}"

@@ -60,8 +60,9 @@ view Kinking(draft: Draft) {
 
   <Remark is_hurt={not draft.marked().is_empty()}>
     {
-      words.objection(draft.creature.anatomy, draft.kinks.puzzle.skeleton.limits, draft.kinks, draft.last_move)
-        else "Crack joints to kink {draft.creature.name} up. The pose that you leave is the start."
+      words.objection(
+        draft.creature.anatomy, draft.kinks.puzzle.skeleton.limits, draft.kinks, draft.last_move,
+      ) else "Crack joints to kink {draft.creature.name} up. The pose that you leave is the start."
     }
   </Remark>
   <form class="panel maker kinking" aria-label="Make your own" on.submit={making.save()}>

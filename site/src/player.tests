@@ -16,7 +16,7 @@ pub fn bends(tab: BrowserTab) -> Text { tab.texts(css(".stage .bend")).join(" ")
 
 pub fn tags(tab: BrowserTab) -> Text { tab.texts(css(".stage .tag")).join(" ") }
 
-// Each joint's limit, as in "2 stiff, 3, 3". Its ring and its label have to agree on it.
+// Each joint's limit, as in "2 stiff, 3, 3". The rings, labels and bandages have to agree.
 pub fn limits(tab: BrowserTab) -> Text {
   var shown = List<Text>()
   for place in 1..=tab.count(css(".stage .joint")) {
@@ -24,9 +24,12 @@ pub fn limits(tab: BrowserTab) -> Text {
     notches = tab.count(css("{button} .notch"))
     label = tab.attribute(css(button), "aria-label") else panic("a joint has no label")
     expect label.ends_with(", limit {notches}")
-    shown.push(if label.contains(", stiff, ") { "{notches} stiff" } else { "{notches}" })
+    is_stiff = label.contains(", stiff, ")
+    expect tab.is_visible(css("{button}.stiff")) == is_stiff
+    shown.push(if is_stiff { "{notches} stiff" } else { "{notches}" })
   }
 
+  expect tab.count(css(".bandage")) == shown.count(limit => limit.ends_with("stiff"))
   shown.join(", ")
 }
 
@@ -67,8 +70,7 @@ pub fn church_mouse() -> Text { link_to("hatchling", "Church mouse", [1, 1, 1], 
 
 // Pip, with his belly stiffened to 2. Neck, Tail, Belly, Neck and Belly finish it.
 pub fn sore_belly() -> Text {
-  sent =
-    `{"creature":"hatchling","title":"Sore belly","limits":[2,3,3],"picture":[-2,-1,0],"start":[0,-2,3]}`
+  sent = `{"creature":"hatchling","title":"Sore belly","limits":[2,3,3],"picture":[-2,-1,0],"start":[0,-2,3]}`
   "/#stretch={codec.base64_url(sent)}"
 }
 

@@ -6,6 +6,7 @@ import ./making
 import ./outline { polyline }
 import ./point { Point }
 import ./scenery
+import ./spots { Spot }
 
 pub view Stage() {
   live species = board.creature.species
@@ -42,7 +43,12 @@ pub view Stage() {
         <scenery.Crag/>
         <Body species={@species} figure={@figure} mood={board.mood}/>
         if board.mood == :asleep { <Snore at={@figure.limbs[0].tip()}/> }
-        if not board.is_solved { <Bones places={@places}/> }
+        if not board.is_solved {
+          for joint, spot in @spots key joint {
+            if board.is_stiff(joint) { <Bandage spot={spot} room={@frame.button_room()}/> }
+          }
+          <Bones places={@places}/>
+        }
         for burst in board.shown.bursts {
           <Burst at={@places[burst.joint]} is_loud={burst.is_loud}/>
         }
@@ -64,6 +70,18 @@ pub view Stage() {
       }
     </div>
   </div>
+}
+
+// It lies under every bone, button and tag, so it hides none. Its ends stick out on both sides of
+// its button, and turn to keep clear of its tag.
+view Bandage(spot: Spot, room: F64) {
+  <g
+    class="bandage"
+    transform="translate({spot.at.svg()}) rotate({spot.tag_side.degrees() + 90.0}) scale({room / 40.0})"
+  >
+    <rect x="-37" y="-10" width="74" height="20" rx="8"/>
+    <path d="M-30-4h0m0 8h0m6 0h0m0-8h0M30-4h0m0 8h0m-6 0h0m0-8h0"/>
+  </g>
 }
 
 view Bones(places: [Point]) {

@@ -16,6 +16,9 @@
 .silhouette { filter: brightness(0) invert(1); opacity: 0.2; transition: opacity 0.6s }
 .solved .silhouette { opacity: 0 }
 
+.bandage rect { fill: var(--plaster); stroke: var(--ink); stroke-width: 1.6 }
+.bandage path { stroke: #8c2f7d; stroke-width: 2.6; stroke-linecap: round }
+
 .bone { fill: none; stroke: var(--paper); stroke-width: 4; stroke-linecap: round }
 .bone .edge { stroke: var(--ink); stroke-width: 8; opacity: 0.55 }
 .bone.lit { stroke: var(--warm); stroke-width: 7 }
@@ -53,6 +56,8 @@
 
 .gauge { position: absolute; inset: 0; width: 100%; height: 100%; overflow: visible }
 .gauge circle { fill: var(--night); stroke: #fff7; stroke-width: 1 }
+/* Where bones crowd its bandage, a stiff joint can still be told by its rim. */
+.stiff .gauge circle { stroke: var(--plaster); stroke-width: 3 }
 .notch { fill: none; stroke: #fff4; stroke-width: 3.2 }
 .notch.filled { stroke: var(--tone) }
 
