@@ -1,18 +1,24 @@
-// A stretch that a player is making: a picture, and the cracks that have kinked it up.
+// A stretch that a player is making: its limits, its picture, and the cracks that have kinked it
+// up.
 import json { Json }
 import ./creature { Creature }
-import ./game { Game }
+import ./game { Game, Outcome }
 import ./levels { Level }
 import ./own
 import ./puzzle { Puzzle }
 import ./round { Move }
+import ./skeleton { Skeleton }
+import ./stiff
 
 pub type Step = posing | kinking
 pub Step is Json
 
 // `kinks` is a game that starts at its own picture, so the usual rules hold, but nothing ends it.
+// It has the creature's usual limits, since a joint may be stiffened after the kinks have bent it
+// further. The limits that count now are in `skeleton`.
 pub type Draft {
   pub readonly creature: Creature,
+  pub readonly skeleton: Skeleton,
   pub readonly kinks: Game,
   pub readonly last_move: Move? = none,
   pub title: Text = "",
@@ -22,11 +28,13 @@ pub type Draft {
 }
   claim @kinks.puzzle.skeleton == @creature.anatomy.skeleton()
   claim @kinks.puzzle.start == @kinks.puzzle.stretch
+  claim stiff.suits(@creature.anatomy, @skeleton)
+  // No joint is beyond its limit, in the picture or in the start.
+  claim @skeleton.allows(@kinks.puzzle.stretch) and @skeleton.allows(@kinks.pose)
   // `puzzle` is what would be saved, and is never out of date.
-  claim (@puzzle is not none)
-    == own.can_be_made(@kinks.puzzle.skeleton, @kinks.puzzle.stretch, @kinks.pose)
+  claim (@puzzle is not none) == own.can_be_made(@skeleton, @kinks.puzzle.stretch, @kinks.pose)
   claim if @puzzle is some(puzzle) {
-    puzzle.skeleton == @kinks.puzzle.skeleton
+    puzzle.skeleton == @skeleton
       and puzzle.stretch == @kinks.puzzle.stretch
       and puzzle.start == @kinks.pose
       and puzzle.has_true_par()
@@ -34,14 +42,23 @@ pub type Draft {
   }
 
 pub fn Draft.new(creature: Creature) -> Draft {
+  claim result.skeleton == creature.anatomy.skeleton()
+
   Draft.resumed(creature, levels.of(creature)[0].puzzle.stretch, [])
     else panic("a set picture breaks a limit")
 }
 
-// Returns none if the picture breaks a limit, or a crack wouldn't have been counted.
-pub fn Draft.resumed(creature: Creature, picture: [Int], cracks: [Int]) -> Draft? {
+// Returns none if no maker could have set the limits, the picture or the start breaks one, or a
+// crack wouldn't have been counted.
+pub fn Draft.resumed(
+  creature: Creature,
+  picture: [Int],
+  cracks: [Int],
+  limits: List<Int>? = none,
+) -> Draft? {
   claim if result is some(draft) {
     identical(draft.creature, creature)
+      and draft.skeleton.limits == (limits else creature.anatomy.limits())
       and draft.picture() == picture
       and draft.kinks.cracks == cracks
   }
@@ -52,11 +69,13 @@ pub fn Draft.resumed(creature: Creature, picture: [Int], cracks: [Int]) -> Draft
     if not (0 <= joint < kinks.pose.size) or kinks.crack(joint) != :cracked { return none }
   }
 
-  Draft { creature, kinks, puzzle: puzzle_for(kinks) }
+  skeleton = try stiff.skeleton_for(creature.anatomy, limits)
+  if not skeleton.fits(picture) or not skeleton.fits(kinks.pose) { return none }
+  Draft { creature, skeleton, kinks, puzzle: puzzle_for(skeleton, kinks) }
 }
 
-fn puzzle_for(kinks: Game) -> Puzzle? {
-  own.puzzle_between(kinks.puzzle.skeleton, kinks.puzzle.stretch, kinks.pose)
+fn puzzle_for(skeleton: Skeleton, kinks: Game) -> Puzzle? {
+  own.puzzle_between(skeleton, kinks.puzzle.stretch, kinks.pose)
 }
 
 pub fn Draft.picture(self) -> [Int] { @kinks.puzzle.stretch }
@@ -68,7 +87,8 @@ pub fn Draft.nudge(edit self, joint: Int, way: Nudge) {
   require 0 <= joint < @picture().size
   spec before = (old @kinks).puzzle.stretch
   spec wanted = before[joint] + (if way == :raise { 1 } else { -1 })
-  claim if wanted.abs() > (old @kinks).puzzle.skeleton.limits[joint] {
+  claim @skeleton == old @skeleton
+  claim if wanted.abs() > @skeleton.limits[joint] {
     identical(self, old self)
   } else {
     @kinks.cracks.is_empty() and @kinks.pose == @picture() and every other in 0..before.size {
@@ -78,36 +98,89 @@ pub fn Draft.nudge(edit self, joint: Int, way: Nudge) {
 
   var picture = copy @kinks.puzzle.stretch
   picture[joint] += if way == :raise { 1 } else { -1 }
-  @kinks = Game(Puzzle.unsearched(@kinks.puzzle.skeleton, picture, []) else return)
+  if not @skeleton.fits(picture) { return }
+  @kinks = Game(
+    Puzzle.unsearched(@kinks.puzzle.skeleton, picture, [])
+      else panic("a limit is above the usual one")
+  )
   @puzzle = none
   @last_move = none
 }
 
+pub type LimitChange = stiffen | loosen
+
+// What keeps a limit from changing: it's at 1, at the size of the joint's bend in the picture or in
+// the start, or at the usual limit.
+pub type Obstacle = lowest | picture | start | usual
+
+pub fn Draft.obstacle(self, joint: Int, change: LimitChange) -> Obstacle? {
+  require 0 <= joint < @picture().size
+
+  limit = @skeleton.limits[joint]
+  match change {
+    :stiffen if limit <= 1 => :lowest
+    :stiffen if limit == @picture()[joint].abs() => :picture
+    :stiffen if limit == @kinks.pose[joint].abs() => :start
+    :loosen if limit == @creature.anatomy.joints[joint].limit => :usual
+    else => none
+  }
+}
+
+// Changes one limit by 1 and keeps the kinks, or else returns what's in the way.
+pub fn Draft.change_limit(edit self, joint: Int, change: LimitChange) -> Obstacle? {
+  require 0 <= joint < @picture().size
+  spec before = (old @skeleton).limits
+  spec wanted = before[joint] + (if change == :loosen { 1 } else { -1 })
+  claim @kinks == old @kinks and identical(@creature, old @creature)
+  claim (result is none)
+    == (1 <= wanted <= @creature.anatomy.joints[joint].limit
+      and wanted >= @picture()[joint].abs()
+      and wanted >= @kinks.pose[joint].abs())
+  claim if result is none {
+    every other in 0..before.size {
+      @skeleton.limits[other] == if other == joint { wanted } else { before[other] }
+    }
+  } else {
+    identical(self, old self)
+  }
+
+  if @obstacle(joint, change) is some(obstacle) { return obstacle }
+  @skeleton.limits[joint] += if change == :loosen { 1 } else { -1 }
+  @puzzle = puzzle_for(@skeleton, @kinks)
+  @last_move = none
+  none
+}
+
+// Whether a limit has shut off the way that the kinks were made, so that there may be none back.
+pub fn Draft.is_shut_off(self) -> Bool {
+  Puzzle.unsearched(@skeleton, @picture(), @kinks.cracks) is none
+}
+
 pub fn Draft.crack(edit self, joint: Int) {
   require 0 <= joint < @kinks.pose.size
-  spec skeleton = (old @kinks).puzzle.skeleton
+  spec skeleton = old @skeleton
   spec wanted = skeleton.after_crack((old @kinks).pose, joint)
-  claim @kinks.puzzle == (old @kinks).puzzle
+  claim @kinks.puzzle == (old @kinks).puzzle and @skeleton == skeleton
   claim @kinks.pose == if skeleton.allows(wanted) { wanted } else { (old @kinks).pose }
   claim every other: Int {
     @marked().has(other)
       == (0 <= other < wanted.size and wanted[other].abs() > skeleton.limits[other])
   }
 
-  outcome = @kinks.crack(joint)
+  too_far = @skeleton.overstrained(@skeleton.cracked(@kinks.pose, joint))
+  outcome: Outcome = if too_far.is_empty() { @kinks.crack(joint) } else { :refused(too_far) }
   @last_move = Move { joint, outcome }
-  if outcome is :cracked | :taken_back { @puzzle = puzzle_for(@kinks) }
+  if outcome is :cracked | :taken_back { @puzzle = puzzle_for(@skeleton, @kinks) }
 }
 
 pub fn Draft.marked(self) -> List<Int> { @last_move?.marked() else [] }
 
-// Returns none if it's over 14.
+// Returns none if it's over 14, or there's no way back within the limits.
 pub fn Draft.par(self) -> Int? {
-  spec skeleton = @kinks.puzzle.skeleton
   claim if result is some(par) {
-    par <= 14 and skeleton.takes_exactly(@kinks.pose, @picture(), par)
+    par <= 14 and @skeleton.takes_exactly(@kinks.pose, @picture(), par)
   } else {
-    skeleton.takes_at_least(@kinks.pose, @picture(), 15)
+    @skeleton.takes_at_least(@kinks.pose, @picture(), 15)
   }
 
   if @kinks.pose == @picture() { 0 } else { (try @puzzle).par() }
@@ -121,7 +194,7 @@ pub fn Draft.level(self) -> Level? {
     level.kind == :own
       and identical(level.creature, @creature)
       and level.title == own.title_for(@title)
-      and level.puzzle.skeleton == @kinks.puzzle.skeleton
+      and level.puzzle.skeleton == @skeleton
       and level.puzzle.stretch == @picture()
       and level.puzzle.start == @kinks.pose
       and level.puzzle.has_true_par()

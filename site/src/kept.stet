@@ -7,6 +7,7 @@ import ./levels { Level }
 import ./puzzle { Puzzle }
 import ./restless { redealt }
 import ./round { Round }
+import ./stiff
 
 pub data KeptRound { cracks: List<Int>, was_hinted: Bool }
 pub KeptRound is Json { is_saved = true }
@@ -17,6 +18,7 @@ KeptDeal is Json { is_saved = true }
 
 data KeptDraft {
   creature: Species,
+  limits: List<Int>? = none,
   picture: List<Int>,
   cracks: List<Int>,
   title: Text,
@@ -90,6 +92,7 @@ pub fn read_deal(text: Str) -> (Level, Round)? {
 pub fn draft_text(draft: Draft) -> Text {
   json.encode(KeptDraft {
     creature: draft.creature.species,
+    limits: stiff.limits_to_keep(draft.creature.anatomy, draft.skeleton),
     picture: draft.picture(),
     cracks: draft.kinks.cracks,
     title: draft.title,
@@ -100,7 +103,7 @@ pub fn draft_text(draft: Draft) -> Text {
 
 pub fn read_draft(text: Str) -> Draft? {
   kept = try json.try_decode<KeptDraft>(text)
-  var draft = try Draft.resumed(levels.creature_of(kept.creature), kept.picture, kept.cracks)
+  var draft = try Draft.resumed(levels.creature_of(kept.creature), kept.picture, kept.cracks, kept.limits)
   draft.title = kept.title
   draft.step = kept.step
   draft.is_set_aside = kept.is_set_aside
