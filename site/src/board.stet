@@ -27,7 +27,9 @@ pub live marked = if making.draft is some(draft) {
 pub live tip = if making.draft is none { play.tip } else { none }
 pub live is_solved = making.draft is none and play.is_solved
 pub live anatomy = @creature.anatomy
-pub live limits = @game.puzzle.skeleton.limits
+
+// A draft's limits aren't its game's.
+pub live limits = making.draft?.skeleton.limits else play.game.puzzle.skeleton.limits
 live is_up = @is_solved or making.is_posing
 
 var pointed_at: Int? = none

@@ -103,7 +103,8 @@ pub fn draft_text(draft: Draft) -> Text {
 
 pub fn read_draft(text: Str) -> Draft? {
   kept = try json.try_decode<KeptDraft>(text)
-  var draft = try Draft.resumed(levels.creature_of(kept.creature), kept.picture, kept.cracks, kept.limits)
+  var draft =
+    try Draft.resumed(levels.creature_of(kept.creature), kept.picture, kept.cracks, kept.limits)
   draft.title = kept.title
   draft.step = kept.step
   draft.is_set_aside = kept.is_set_aside

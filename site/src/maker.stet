@@ -2,7 +2,6 @@
 import icons { Icon }
 import ./draft { Draft }
 import ./making
-import ./own
 import ./panel { Picture }
 import ./words { signed }
 
@@ -13,17 +12,23 @@ pub view Maker(draft: Draft) {
 view Posing(draft: Draft) {
   live joint = draft.creature.anatomy.joints[making.chosen]
   live bend = draft.picture()[making.chosen]
+  live limit = draft.skeleton.limits[making.chosen]
 
   <Remark>
-    if @bend.abs() == @joint.limit {
-      "The {@joint.name.lower_ascii()} is at its limit of {@joint.limit}, and can’t go past {signed(@bend)}."
+    if making.limit_answer is some(answer) {
+      match answer {
+        :changed => "{words.new_limit(draft, making.chosen)}"
+        :stayed(obstacle) => "{words.why_limit_stays(draft, making.chosen, obstacle)}"
+      }
+    } else if @bend.abs() == @limit {
+      "The {@joint.name.lower_ascii()} is at its limit of {@limit}, and can’t go past {signed(@bend)}."
     } else if not draft.kinks.cracks.is_empty() {
       "Changing the picture will clear your kinks."
     } else {
       "How should {draft.creature.name} stretch? Press a joint, and raise or lower its bend."
     }
   </Remark>
-  <aside class="panel maker" aria-label="Make your own">
+  <aside class="panel maker posing-card" aria-label="Make your own">
     <hgroup>
       <p>"{draft.creature.name} · step 1 of 2"</p>
       <h2>"Pose the picture"</h2>
@@ -31,7 +36,7 @@ view Posing(draft: Draft) {
     <Picture/>
     <div class="controls stepper">
       <button
-        class.spent={@bend == -@joint.limit}
+        class.spent={@bend == -@limit}
         aria-label="Lower {@joint.name}"
         on.click={making.nudge(:lower)}
       >
@@ -39,11 +44,28 @@ view Posing(draft: Draft) {
       </button>
       <p role="status"><strong>{signed(@bend)}</strong>" "<span>{@joint.name}</span></p>
       <button
-        class.spent={@bend == @joint.limit}
+        class.spent={@bend == @limit}
         aria-label="Raise {@joint.name}"
         on.click={making.nudge(:raise)}
       >
         <Icon name={icons.plus}/>
+      </button>
+    </div>
+    <div class="controls stiffness">
+      <button
+        class.spent={draft.obstacle(making.chosen, :stiffen) is not none}
+        aria-label="Stiffen {@joint.name}"
+        on.click={making.change_limit(:stiffen)}
+      >
+        "Stiffen"
+      </button>
+      <p><strong>{@limit}</strong>" "<span>"Limit"</span></p>
+      <button
+        class.spent={draft.obstacle(making.chosen, :loosen) is not none}
+        aria-label="Loosen {@joint.name}"
+        on.click={making.change_limit(:loosen)}
+      >
+        "Loosen"
       </button>
     </div>
     <div class="controls">
@@ -60,9 +82,8 @@ view Kinking(draft: Draft) {
 
   <Remark is_hurt={not draft.marked().is_empty()}>
     {
-      words.objection(
-        draft.creature.anatomy, draft.kinks.puzzle.skeleton.limits, draft.kinks, draft.last_move,
-      ) else "Crack joints to kink {draft.creature.name} up. The pose that you leave is the start."
+      words.objection(draft.creature.anatomy, draft.skeleton.limits, draft.kinks, draft.last_move)
+        else "Crack joints to kink {draft.creature.name} up. The pose that you leave is the start."
     }
   </Remark>
   <form class="panel maker kinking" aria-label="Make your own" on.submit={making.save()}>
@@ -73,12 +94,7 @@ view Kinking(draft: Draft) {
     <Picture/>
     <dl class="tally">
       <div><dt>"Cracks"</dt><dd>{draft.kinks.cracks.size}</dd></div>
-      <div>
-        <dt>"Par"</dt>
-        <dd>
-          if draft.par() is some(par) { "{par}" } else { "over {own.max_par}" }
-        </dd>
-      </div>
+      <div><dt>"Par"</dt><dd>{words.draft_par(draft)}</dd></div>
     </dl>
     <div class="naming">
       <label>

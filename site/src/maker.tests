@@ -1,37 +1,12 @@
 import test_tabs { BrowserTab, css, role, wait }
 import ./player {
-  begin_making, bends, choose, church_mouse, copy_link, crack, follow_hint, open_game, own_list,
-  pose, status, tags, tally, title, total,
+  begin_making, bends, choose, church_mouse, copy_link, crack, draft_for_pip, follow_hint, kink,
+  open_game, own_list, pose, readiness, save, status, tags, tally, title, total,
 }
 
 with test_tabs
 
 // Pip's joints are listed as belly, neck and tail.
-
-fn readiness(tab: BrowserTab) -> Text { tab.texts(css(".readiness")).join(" ") }
-
-// Returns the par that shows after each crack.
-fn kink(tab: BrowserTab, joints: [Str]) -> List<Text> {
-  var pars = List<Text>()
-  for joint in joints {
-    crack(tab, joint)
-    pars.push(tab.texts(css(".tally dd"))[1])
-  }
-
-  pars
-}
-
-fn draft_for_pip(tab: BrowserTab, picture: [Int], joints: [Str]) {
-  begin_making(tab, "Pip")
-  pose(tab, picture)
-  tab.click("Kink it up")
-  _ = kink(tab, joints)
-}
-
-fn save(tab: BrowserTab, typed: Str) {
-  tab.type("Title", typed)
-  tab.click("Save")
-}
 
 test "a stretch is posed, kinked up, named, saved and played" {
   tab = open_game()
@@ -167,7 +142,7 @@ test "the keys alone make a stretch, and never touch the round that waits" {
   crack(tab, "Tail")
   tab.press("c")
   tab.press_in("Make your own for Pip", "enter")
-  for key in "tab up tab down tab down down up r h u tab tab tab tab enter".split(' ') {
+  for key in "tab up tab down tab down down up r h u tab tab tab tab tab tab enter".split(' ') {
     tab.press(key)
   }
 

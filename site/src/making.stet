@@ -1,14 +1,18 @@
 // The draft that's being made. It takes the stage from the round, which waits unchanged.
 import ./board
 import ./creature { Creature }
-import ./draft { Draft, Nudge, Step }
+import ./draft { Draft, LimitChange, Nudge, Obstacle, Step }
 import ./play
 import ./saved
 
 pub var latest = saved.draft_at_load()
 
-// The joint that Raise and Lower act on.
+// The joint that Raise, Lower, Stiffen and Loosen act on.
 pub var chosen = 0
+
+// What came of Stiffen or Loosen, which the page tells until the maker does something else.
+pub type LimitAnswer = changed | stayed(Obstacle)
+pub var limit_answer: LimitAnswer? = none
 
 // It's none unless it has the stage.
 pub live draft = if @latest?.is_set_aside == false { @latest } else { none }
@@ -42,11 +46,25 @@ pub fn go_to(step: Step) {
   show()
 }
 
-pub fn choose(joint: Int) { @chosen = joint }
+pub fn choose(joint: Int) {
+  @chosen = joint
+  @limit_answer = none
+}
 
 pub fn nudge(way: Nudge) {
   change(it => it.nudge(@chosen, way))
+  @limit_answer = none
   board.follow_pose()
+}
+
+pub fn change_limit(way: LimitChange) {
+  change(it => {
+    @limit_answer = if it.change_limit(@chosen, way) is some(obstacle) {
+      :stayed(obstacle)
+    } else {
+      :changed
+    }
+  })
 }
 
 pub fn crack(joint: Int) {
@@ -74,6 +92,7 @@ pub fn close() {
 
 // The button that was pressed has gone. From the stage, Tab goes to the first joint.
 fn show() {
+  @limit_answer = none
   board.reset()
   Window.focus("stage")
 }

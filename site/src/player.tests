@@ -105,3 +105,28 @@ pub fn pose(tab: BrowserTab, picture: [Int]) {
     }
   }
 }
+
+pub fn readiness(tab: BrowserTab) -> Text { tab.texts(css(".readiness")).join(" ") }
+
+// Returns the par that shows after each crack.
+pub fn kink(tab: BrowserTab, joints: [Str]) -> List<Text> {
+  var pars = List<Text>()
+  for joint in joints {
+    crack(tab, joint)
+    pars.push(tab.texts(css(".tally dd"))[1])
+  }
+
+  pars
+}
+
+pub fn draft_for_pip(tab: BrowserTab, picture: [Int], joints: [Str]) {
+  begin_making(tab, "Pip")
+  pose(tab, picture)
+  tab.click("Kink it up")
+  _ = kink(tab, joints)
+}
+
+pub fn save(tab: BrowserTab, typed: Str) {
+  tab.type("Title", typed)
+  tab.click("Save")
+}

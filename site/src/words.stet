@@ -1,6 +1,6 @@
 // The sentences that the page says about a round.
 import ./anatomy { Anatomy, Joint }
-import ./draft { Draft }
+import ./draft { Draft, Obstacle }
 import ./game { Game }
 import ./hint { Hint }
 import ./levels { Level }
@@ -73,9 +73,44 @@ pub fn place_in_series(level: Level) -> Text {
   }
 }
 
+// The search can't tell a way that's too long from none at all, unless the kinks' own is open.
+pub fn draft_par(draft: Draft) -> Text {
+  par = draft.par() else return if draft.is_shut_off() { "none" } else { "over {own.max_par}" }
+  "{par}"
+}
+
+pub fn new_limit(draft: Draft, joint: Int) -> Text {
+  news =
+    "The {joint_name(draft.creature.anatomy, joint)}’s limit is now {draft.skeleton.limits[joint]}"
+  if draft.kinks.cracks.is_empty() { return "{news}." }
+  if draft.par() is none and draft.is_shut_off() {
+    return "{news}, and your kinks have no way back in {own.max_par} cracks."
+  }
+
+  "{news}, and par is {draft_par(draft)}. Changing the picture will clear your kinks."
+}
+
+pub fn why_limit_stays(draft: Draft, joint: Int, obstacle: Obstacle) -> Text {
+  reason = match obstacle {
+    :lowest => "no limit can be lower"
+    :picture => "the picture bends it to {signed(draft.picture()[joint])}"
+    :start => "your kinks leave it at {signed(draft.kinks.pose[joint])}"
+    :usual => "that’s as loose as it gets"
+  }
+
+  "The {joint_name(draft.creature.anatomy, joint)}’s limit stays at {draft.skeleton.limits[joint]}, since {reason}."
+}
+
 // Whether a draft can be saved, and if not, why not.
 pub fn readiness(draft: Draft) -> Text {
-  par = draft.par() else return "Can’t save: par is over {own.max_par}. Undo a crack."
+  par = draft.par() else {
+    if not draft.is_shut_off() {
+      return "Can’t save: par is over {own.max_par}. Undo a crack."
+    }
+
+    return "Can’t save: no way back in {own.max_par} cracks. Loosen a joint."
+  }
+
   if par == 0 { return "Can’t save: the start is the same as the picture." }
   if own.title_for(draft.title) is none {
     return "Can’t save: the title is over {own.max_title_length} characters."

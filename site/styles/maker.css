@@ -8,14 +8,15 @@
 /* It's wide, so that a double press on the next step's Back doesn't land on Cancel. */
 .controls .go-on { flex: 3 }
 
-.stepper { align-items: center }
+.stepper, .stiffness { align-items: center }
 .stepper button { flex: none; width: 3.2rem }
 .stepper button svg { width: 1.3rem; height: 1.3rem }
-.stepper .spent { opacity: 0.45 }
-.stepper p { flex: 1; display: grid; margin: 0; text-align: center }
-.stepper strong { font-size: 1.5rem; line-height: 1.15; font-variant-numeric: tabular-nums }
-.stepper span { color: var(--faded); font-size: 0.8rem; white-space: nowrap }
+.maker .spent { opacity: 0.45 }
+.stepper p, .stiffness p { flex: 1; display: grid; margin: 0; text-align: center }
+.stepper strong, .stiffness strong { font-size: 1.5rem; line-height: 1.15; font-variant-numeric: tabular-nums }
+.stepper span, .stiffness span { color: var(--faded); font-size: 0.8rem; white-space: nowrap }
 
+.posing-card .picture { max-height: clamp(6rem, 100dvh - 27rem, 42dvh) }
 .kinking .picture { max-height: clamp(6rem, 100dvh - 31rem, 42dvh) }
 .kinking .tally dd { white-space: nowrap }
 .kinking .controls { flex-wrap: wrap }

@@ -28,7 +28,13 @@
   .controls:has(> :nth-child(4)) { flex-wrap: nowrap; gap: 0.3rem }
   .controls:has(> :nth-child(4)) button { flex: auto; gap: 0.2rem; padding-inline: 0.2rem; font-size: 0.8rem }
 
+  /* The creature itself shows the picture, whose room goes to Stiffen and Loosen. */
+  .panel.posing-card { grid-template-columns: 1fr max(10.6rem, 45%); row-gap: 0.3rem }
+  .posing-card .picture { display: none }
+  .posing-card hgroup { container-type: inline-size; line-height: 1.1 }
+  .panel.posing-card h2 { font-size: min(1.05rem, 10.5cqw) }
   .controls.stepper { grid-column: 2 }
+  .stepper button { width: 2.6rem }
 
   /* The tags and the silhouette show the picture, whose room goes to the title. */
   .panel.kinking { grid-template-columns: 1fr 1fr; row-gap: 0.3rem }
