@@ -43,6 +43,13 @@ test "a limit may shut off the way that the kinks were made, and par is then by 
   expect draft.par() is none and draft.level() is none
 }
 
+test "the dragon's kinks have a par of 3, but of 5 with a stiff chest and nape" {
+  (picture, cracks) = (dragon.aurelia.stretches[0].pose, [0, 2, 1, 0, 1])
+  expect Draft.resumed(dragon.aurelia, picture, cracks)?.par() == 3
+  limits: List<Int> = [5, 1, 4, 2, 4, 3, 4, 3, 4, 5, 3, 3]
+  expect Draft.resumed(dragon.aurelia, picture, cracks, limits)?.par() == 5
+}
+
 test "a limit stops at 1, at the picture's bend, at the start's and at the usual one" {
   var draft = Draft.resumed(hatchling.pip, [0, -2, 0], [1]) else panic("it was refused")
   (joint, change, obstacle, limits) = each(

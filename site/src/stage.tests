@@ -1,7 +1,7 @@
-import test_tabs { BoundingBox, BrowserTab, css, wait }
+import test_tabs { BoundingBox, BrowserTab, css, role, wait }
 import ./creatures/dragon
 import ./levels
-import ./player { begin_making, choose, crack, open_game, pose, tally }
+import ./player { begin_making, choose, crack, limits, open_game, pose, tally }
 
 with test_tabs
 
@@ -225,6 +225,43 @@ test "on a phone, a finger can make a stretch, with the dragon bent as far as it
   tab.tap("Save")
   expect player.bends(tab) == start and hard_to_read(tab) == []
   expect_all_in_reach(tab)
+}
+
+fn tap_joint(tab: BrowserTab, joint: Str) {
+  tab.tap(css(".joint[aria-label^='{joint}:']"))
+  wait(100ms)
+}
+
+test "on a phone, a finger can stiffen the dragon's joints, and play the stretch" {
+  set_time_limit(240s)
+  tab = open_game()
+  tab.resize(360, 640)
+  tab.set_reduced_motion(true)
+  begin_making(tab, "Aurelia")
+
+  // The prong has the longest name, and is stiff only for a moment.
+  for (joint, control, times) in [
+    ("Chest", "Stiffen", 4), ("Nape", "Stiffen", 1), ("Upper prong", "Stiffen", 2),
+    ("Upper prong", "Loosen", 1),
+  ] {
+    tap_joint(tab, joint)
+    for _ in 0..times { tab.tap("{control} {joint}") }
+    expect_all_in_reach(tab)
+  }
+
+  tab.tap("Kink it up")
+  for done, joint in ["Hips", "Neck", "Chest", "Hips", "Chest"] {
+    tap_joint(tab, joint)
+    expect tally(tab) == "{done + 1} {done + 1}"
+  }
+
+  tab.tap("Save")
+  expect limits(tab) == "5, 1 stiff, 4, 2 stiff, 4, 3, 4, 3, 4, 5, 3, 3"
+  expect tally(tab) == "0 5 7/12" and hard_to_read(tab) == []
+  tap_joint(tab, "Hips")
+  expect tab.count(css(".marked")) == 1 and tab.is_visible(css(".marked[aria-label^=Chest]"))
+  for joint in ["Chest", "Hips", "Chest", "Neck", "Hips"] { tap_joint(tab, joint) }
+  expect tab.is_visible(role(:img, "3 of 3 stars"))
 }
 
 test "with reduced motion, a crack goes straight to its pose with no pops" {
