@@ -55,6 +55,12 @@ pub view Help(on.close) {
       " under that creature until you delete it. Its stars don’t count toward your total."
     </p>
     <p>
+      <strong>"Stiffen a joint."</strong>
+      " While you pose the picture, Stiffen and Loosen change the chosen joint’s limit, for that"
+      " stretch alone. It may shut off the obvious way. A stiff joint wears a pink bandage. Your"
+      " kinks stay, so you can try a limit and see what it does to par."
+    </p>
+    <p>
       <strong>"Send it to a friend."</strong>
       " Your own stretches and random kinks have Copy link. The link adds the same puzzle to your"
       " friend’s own, and gives away neither the solution nor your round."

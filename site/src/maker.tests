@@ -244,11 +244,12 @@ test "a damaged draft is dropped" {
   expect title(tab) == "First Bow"
 }
 
-test "the help tells of making and sharing, and leaves a draft as it was" {
+test "the help tells of making, stiffening and sharing, and leaves a draft as it was" {
   tab = open_game()
   draft_for_pip(tab, [0, 2, 2], ["Neck"])
   tab.press("?")
   expect tab.has_text(css(".help"), "Make your own.") and tab.has_text(css(".help"), "Copy link")
+  expect tab.has_text(css(".help"), "Stiffen a joint.")
   tab.press("escape")
   expect title(tab) == "Kink it up" and tally(tab) == "1 1"
 }
