@@ -29,6 +29,9 @@ pub type Draft {
   claim @kinks.puzzle.skeleton == @creature.anatomy.skeleton()
   claim @kinks.puzzle.start == @kinks.puzzle.stretch
   claim stiff.suits(@creature.anatomy, @skeleton)
+  // A crack that the draft's limits allow is never refused by the game's.
+  claim @kinks.puzzle.skeleton.bones == @skeleton.bones
+  claim @kinks.puzzle.skeleton.limits == @creature.anatomy.limits()
   // No joint is beyond its limit, in the picture or in the start.
   claim @skeleton.allows(@kinks.puzzle.stretch) and @skeleton.allows(@kinks.pose)
   // `puzzle` is what would be saved, and is never out of date.

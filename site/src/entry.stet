@@ -69,3 +69,13 @@ pub fn Entry.level(self) -> Level {
 pub fn Entry.is_under_way(self, round_text: Str?) -> Bool {
   kept.read_round(@way, round_text).is_under_way()
 }
+
+// A saved stretch is never read back with other limits.
+pub proof fn a_stretch_comes_back_with_its_limits(level: Level, place: Int, id: Str) {
+  require identical(level.creature, levels.creature_of(level.creature.species))
+  require stiff.suits(level.creature.anatomy, level.puzzle.skeleton)
+
+  claim if text_for(level, place) returns text {
+    if Entry.read(id, text) returns some(entry) { entry.way.skeleton == level.puzzle.skeleton }
+  }
+}

@@ -71,12 +71,20 @@ pub fn own_id(species: Species, puzzle: Puzzle) -> Text {
   stiff_prefix + json.encode(stiff_identity)
 }
 
+// So a stretch is never taken for one with other limits, whose save it would open or replace.
+pub proof fn other_limits_give_another_id(species: Species, one: Puzzle, other: Puzzle) {
+  claim if own_id(species, one) == own_id(species, other) {
+    one.skeleton.limits == other.skeleton.limits
+  }
+}
+
 // This is worked out by the build, which fails if any stretch is out of reach or can be done under
 // par. Stet notes that the searches make it slow, but they take about half a second.
 pub const all: List<Level> = creatures.flat_map(levels_of)
 
 fn levels_of(creature: Creature) -> List<Level> {
   claim every level in result { level.puzzle.has_true_par() }
+  claim every level in result { level.puzzle.skeleton == creature.anatomy.skeleton() }
 
   List.filled_by(creature.stretches.size, i => {
     stretch = creature.stretches[i]
