@@ -61,17 +61,17 @@ test "a limit goes down to 1 or the picture's bend, and up to the usual one, and
   begin_making(tab, "Pip")
   expect limits(tab) == "4, 3, 3"
   expect press(tab, "Stiffen", "Belly", 4) == ["3", "2", "1", "1"]
-  expect status(tab) == "The belly’s limit stays at 1, since no limit can be lower."
+  expect status(tab) == "The limit of the belly stays at 1, since no limit can be lower."
   expect limits(tab) == "1 stiff, 3, 3" and tab.is_visible("Belly: 0, stiff, limit 1")
   expect press(tab, "Loosen", "Belly", 4) == ["2", "3", "4", "4"] and limits(tab) == "4, 3, 3"
-  expect status(tab) == "The belly’s limit stays at 4, since that’s as loose as it gets."
+  expect status(tab) == "The limit of the belly stays at 4, since that’s as loose as it gets."
   expect press(tab, "Stiffen", "Neck", 2) == ["2", "2"]
-  expect status(tab) == "The neck’s limit stays at 2, since the picture bends it to +2."
+  expect status(tab) == "The limit of the neck stays at 2, since the picture bends it to +2."
   tab.click("Raise Neck")
   expect bends(tab) == "0 +2 +2"
   expect status(tab) == "The neck is at its limit of 2, and can’t go past +2."
   tab.click("Lower Neck")
-  expect press(tab, "Stiffen", "Neck") == ["1"] and status(tab) == "The neck’s limit is now 1."
+  expect press(tab, "Stiffen", "Neck") == ["1"] and status(tab) == "The limit of the neck is now 1."
   for _ in 0..3 { tab.click("Lower Neck") }
   expect bends(tab) == "0 −1 +2" and limits(tab) == "4, 1 stiff, 3"
 }
@@ -156,7 +156,7 @@ test "a joint can't be stiffened below its bend in the start" {
   draft_for_pip(tab, [1, 1, 1], ["Neck", "Tail"])
   tab.click("Back")
   expect press(tab, "Stiffen", "Belly", 2) == ["3", "3"]
-  expect status(tab) == "The belly’s limit stays at 3, since your kinks leave it at +3."
+  expect status(tab) == "The limit of the belly stays at 3, since your kinks leave it at +3."
   tab.click("Kink it up")
   expect bends(tab) == "+3 −1 −1" and tally(tab) == "2 2"
 }
@@ -166,7 +166,7 @@ test "a limit that shuts off the kinks' own way refuses Undo, and one that leave
   draft_for_pip(tab, [-2, -1, 0], ["Neck", "Belly", "Tail"])
   tab.click("Back")
   _ = press(tab, "Stiffen", "Belly", 2)
-  expect status(tab).starts_with("The belly’s limit is now 2, and par is 5.")
+  expect status(tab).starts_with("The limit of the belly is now 2, and par is 5.")
   tab.reload()
   tab.click("Kink it up")
   tab.click("Undo")
@@ -175,7 +175,8 @@ test "a limit that shuts off the kinks' own way refuses Undo, and one that leave
 
   tab.click("Back")
   _ = press(tab, "Stiffen", "Neck")
-  expect status(tab) == "The neck’s limit is now 2, and your kinks have no way back in 14 cracks."
+  expect status(tab)
+    == "The limit of the neck is now 2, and your kinks have no way back in 14 cracks."
   tab.click("Kink it up")
   tab.reload()
   expect bends(tab) == "0 −2 +3" and tally(tab) == "3 none" and tab.is_disabled("Save")

@@ -81,7 +81,7 @@ pub fn draft_par(draft: Draft) -> Text {
 
 pub fn new_limit(draft: Draft, joint: Int) -> Text {
   news =
-    "The {joint_name(draft.creature.anatomy, joint)}’s limit is now {draft.skeleton.limits[joint]}"
+    "The limit of the {joint_name(draft.creature.anatomy, joint)} is now {draft.skeleton.limits[joint]}"
   if draft.kinks.cracks.is_empty() { return "{news}." }
   if draft.par() is none and draft.is_shut_off() {
     return "{news}, and your kinks have no way back in {own.max_par} cracks."
@@ -98,7 +98,7 @@ pub fn why_limit_stays(draft: Draft, joint: Int, obstacle: Obstacle) -> Text {
     :usual => "that’s as loose as it gets"
   }
 
-  "The {joint_name(draft.creature.anatomy, joint)}’s limit stays at {draft.skeleton.limits[joint]}, since {reason}."
+  "The limit of the {joint_name(draft.creature.anatomy, joint)} stays at {draft.skeleton.limits[joint]}, since {reason}."
 }
 
 // Whether a draft can be saved, and if not, why not.
