@@ -69,6 +69,7 @@ Decided here, where stiff joints meet the older rules:
 - A limit may shut off the very way that the kinks were made. The start and Cracks stay, and par is the fewest cracks by another way. If there's none of 14 or fewer, the draft shows no par and can't be saved. An Undo that would pass the new limit is refused, as any crack is.
 - A stretch that differs from another only in its limits is another stretch, with its own title, stars and round. Otherwise saving it, or opening its link, would give the wrong puzzle or change the other's limits.
 - Changing the picture keeps the limits.
+- On an upright or low screen, the card leaves out its small picture while posing, to make room for Stiffen and Loosen. The creature itself shows the picture.
 
 Decided here:
 
@@ -124,14 +125,16 @@ Kept rounds and deals (round.stet, kept.stet, restless.stet):
 - A list of cracks is taken up just when it could be an unfinished round's: each one is of a real joint, is allowed and would be counted, and no pose on the way is the stretch.
 - A deal's start and par are taken up just when it can be solved in exactly that par, and the par is from 1 to two over its set stretch's. No deal that's made has a higher par.
 
-Own stretches (own.stet, draft.stet, entry.stet, link.stet, levels.stet, progress.stet):
+Own stretches (own.stet, stiff.stet, draft.stet, entry.stet, link.stet, levels.stet, progress.stet):
 
 - A picture and a start make a stretch just when the picture can be reached within the limits, and the fewest cracks are from 1 to 14.
-- Raising or lowering changes that one bend by 1 and clears the kinks. At a limit, it changes nothing. A draft's cracks move it and mark its joints as a round's do.
-- A draft's par is exactly the fewest cracks back to its picture, and is missing only if that's over 14. It gives a stretch just when its par is from 1 to 14 and its title is accepted, and that stretch has its picture and starts at its pose.
-- Whatever a draft, a link or a save holds, a stretch that comes from it has its creature's skeleton, a way within the limits, and a par that's exactly the fewest cracks. A save is listed only if it holds such a stretch.
-- The code that's put in a link, for any stretch that could be made, reads back as the same creature, title, picture, start and par.
-- No two own stretches have the same id. Forgetting the stars under one id changes no other's.
+- Raising or lowering changes that one bend by 1 and clears the kinks. At a limit, it changes nothing. A draft's cracks move it and mark its joints as a round's do, by the draft's own limits.
+- Stiffening or loosening changes that one limit by 1, just when the new limit is from 1 to the usual one, and holds the joint's bend in both the picture and the start. Otherwise it changes nothing. It never changes the picture or the kinks, and posing and cracking never change a limit.
+- A new draft and every set stretch have the usual limits, and random kinks have their set stretch's. No draft's picture or start is beyond its limits.
+- A draft's par is exactly the fewest cracks back to its picture within its present limits, and is missing only if there's no way of 14 or fewer. It gives a stretch just when its par is from 1 to 14 and its title is accepted, and that stretch has its limits and its picture, and starts at its pose.
+- Whatever a draft, a link or a save holds, a stretch that comes from it has its creature's bones, limits from 1 to the usual ones, a way within those limits, and a par that's exactly the fewest cracks. A save is listed only if it holds such a stretch.
+- The code that's put in a link, for any stretch that could be made, reads back as the same creature, title, limits, picture, start and par. The text that's saved for a stretch is never read back with other limits.
+- No two own stretches have the same id, even if they differ only in a limit. Forgetting the stars under one id changes no other's.
 
 Two claims are about the page itself. A stretch is deleted only after a yes to a question (app.stet), and gathering the list never runs the search (saved.stet).
 
@@ -142,9 +145,11 @@ Two claims are about the page itself. A stretch is deleted only after a yes to a
 - That a round is saved at each change and under its own stretch, that a deal is written and comes back the same, and what the list shows as under way. So are two tabs, a full storage and damaged stars. The stars share one key, which a browser can't lock, so two tabs that saved them within a few milliseconds of each other could lose one change. Each round has its own key.
 - That a title is trimmed, counted and shown as typed, and that a draft outlasts a reload, Cancel and a visit elsewhere.
 - That an own stretch is kept, listed in order and deleted under its own id, and leaves other stretches' stars and rounds alone. So are two tabs, a full storage and damaged saves. Each own stretch has its own key, but its stars are with the others.
+- That rings, labels, previews and captions go by a stiff joint's limit, and the reason that's given when a limit stays. So are a draft's limits outlasting a reload, saves from before there were stiff joints, and other stretches' limits being left alone on the page. Whether a missing par shows as "over 14" or "none" is compared with a plain model.
+- That a bandage shows and hides no bend or tag. test/colors.mjs looks at the dragon at 360 by 640, with two stiff joints and with twelve.
 - That a link gets to the clipboard and back from the address, that it holds nothing else, and that every deal fits one. The browser's refusal to copy is faked.
 - That every joint is clear in a maker's poses. The geometry is tested for generated pictures, and three of the dragon's most bent are tapped through in Chromium at 360 by 640.
-- That 100 own stretches are listed. The times were measured by hand in Chromium, on a picture that was chosen to make the search slow: with 100 of Aurelia's at par 14, the page opened in 0.3 s and the list in 0.1 s. A bad link was refused in 0.6 s, and a draft's crack took up to 0.2 s. A phone will be slower.
+- That 100 own stretches are listed. The times were measured by hand in Chromium, on a picture that was chosen to make the search slow: with 100 of Aurelia's at par 14, the page opened in 0.3 s and the list in 0.1 s. A bad link was refused in 0.6 s, and a draft's crack took up to 0.2 s. With a stiff joint in each of 100 stretches of 14 cracks, on two pictures, the page and the list each opened in under 0.2 s. A phone will be slower.
 - That a hold previews and changes nothing, with Chromium's simulated fingers. That it brings up no menu was checked by hand in Chromium's touch emulation. It hasn't been tried on a real phone.
 - That the bones show on a phone. Each stretch's start is measured in Chromium at six phone sizes, and so is one game. The geometry is tested for 960 other poses, and test/colors.mjs looks at each creature's bones.
 - That a marked joint is red, a hinted one glows, and nothing hides a preview. test/colors.mjs looks at pictures of the page, since a page test can't see a color.
@@ -166,13 +171,13 @@ It's all in site/src, with its styles in site/styles.
 | creatures/, creature, levels | Each creature's joints and stretches |
 | anatomy, outline, frame, point, motion, animation | From bends to shapes, and the swing between poses |
 | spots, spread | Where the buttons and tags go |
-| own, draft, link | Which stretches can be made, a draft's rules, and what a link holds |
+| own, stiff, draft, link | Which stretches and limits can be made, a draft's rules, and what a link holds |
 | kept, entry, saved, shelf | What the browser keeps |
 | play, making, board, hold, screen, sound | The page's state |
 | body, heads, limbs, wings, scenery | The drawings |
 | app, stage, joints, panel, caption, maker, sharing, gallery, help, stars, words, commands | The rest of the page |
 
-To add a stretch, give its pose and a tangle of cracks that kinks it up. The build fails if the tangle breaks a limit, or if there's a shorter way back. Progress is saved by a stretch's position, so add it at the end of its creature's list. A kept round, an own stretch and a link list their joints by position too, so a creature's joints, bones and limits have to stay as they are.
+To add a stretch, give its pose and a tangle of cracks that kinks it up. The build fails if the tangle breaks a limit, or if there's a shorter way back. Progress is saved by a stretch's position, so add it at the end of its creature's list. A kept round, an own stretch and a link list their joints by position too, so a creature's joints, bones and usual limits have to stay as they are.
 
 The page uses Stet's look, icons, dialog, shortcuts and toasts. It leaves out these parts where they might have fitted:
 
