@@ -95,48 +95,56 @@ Decided here:
 
 ## What's proved
 
-These hold for any skeleton and any pose, for calls that return. An overflow would panic, though the limits here are at most 5. All but two stop at the rules' files, and none says what the page draws.
+These rules are proved for any creature and any pose, as long as the code runs to its end. All but the last two are about the rules alone. That the page gives them the right puzzle, shows their answers and saves them in the right place is only tested.
+
+The first four groups are about a round that's being played. A draft differs: stiffening a joint can shut off the way that its kinks were made, so its Undo may be refused, and it may have no way back.
 
 Cracks (skeleton.stet, game.stet, round.stet):
 
 - A crack changes the pose exactly as the brief says.
-- A crack is refused just when it would take a joint beyond its limit. It then changes nothing, and names exactly those joints. No game ever holds a bend beyond a limit.
+- A crack is refused just when it would take a joint beyond its limit. It then changes nothing, and names exactly those joints. No bend is ever beyond its limit.
 - After a crack that was allowed, cracking that joint again is allowed too, and restores the pose and the count. The exception is the crack that ends a round.
-- A crack comes off the count just when its joint was the last one counted. A refused crack or a straight joint leaves the count alone, and any other crack adds one. The cracks that are counted, undone in order, lead back to the start.
-- A game is solved just when every joint has its pictured bend, and "In place" counts the joints that do.
+- A crack comes off the count just when its joint was the last one counted. A refused crack or a straight joint leaves the count alone, and any other crack adds one. Undoing all the counted cracks leads back to the start.
+- A round is solved just when every joint has its pictured bend, and "In place" counts the joints that do.
 
 Par and hints (solver.stet, puzzle.stet, levels.stet, hint.stet):
 
-- Every puzzle, set or random, has a way from its start to its stretch that stays within the limits. From any pose that a player gets to, there's still a way.
-- The search always ends. It returns a shortest way within the limits, and gives up only if there's none within the number of cracks that it was given.
+- Every puzzle has a way from its start to its stretch that stays within the limits. From any pose that a player gets to, there's still a way.
+- The search for a way always ends. It finds a shortest one within the limits, and gives up only if every way is longer than it was asked to look for.
 - Par is exactly the fewest cracks, so nobody finishes under it. For random kinks, par is what the search finds. For a set stretch it's checked on every build, which fails if the search finds a shorter way.
 - There's a hint for every pose but the stretch, and its crack is never refused. From up to 14 cracks off, it's the next crack of a shortest way, and says exactly how far that is. A hint that gives no distance takes back the last crack.
 
 Rounds and stars (round.stet, score.stet, progress.stet):
 
-- After a crack, the joints that count as marked are just those that it would have taken beyond their limits. A hint that's still showing is right for the present pose.
+- After a crack, the marked joints are just those that it would have taken beyond their limits. A hint that's still showing is right for the present pose.
 - Only a new round forgets that a hint was used, and nothing changes a round once it's solved.
 - A new player has no stars. An unfinished round has none, and a finished one has those that the rule above gives. Recording a round leaves its stretch with the better of its old stars and the round's, and changes no other's.
 
-Kept rounds and deals (round.stet, kept.stet, restless.stet):
+Kept rounds and random kinks (round.stet, kept.stet, restless.stet):
 
-- The text that's written for an unfinished round reads back as the same pose, the same cracks in order and the same record of a hint. A finished round reads back as a new one.
-- Whatever text is read, the result is a round of that puzzle, with no joint beyond its limit and a way to the stretch.
-- A list of cracks is taken up just when it could be an unfinished round's: each one is of a real joint, is allowed and would be counted, and no pose on the way is the stretch.
-- A deal's start and par are taken up just when it can be solved in exactly that par, and the par is from 1 to two over its set stretch's. No deal that's made has a higher par.
+- An unfinished round's save reads back with the same pose, the same cracks in order and the same record of a hint. A finished round reads back as a new one.
+- However a round's save is damaged, it gives a round of the same puzzle, with no joint beyond its limit and a way to the stretch.
+- Saved cracks are accepted just when a player could have made them, had each one counted, and not yet reached the stretch.
+- Saved random kinks have their start and par accepted just when the par is exactly the fewest cracks, is at least 1, and is at most two over their set stretch's. Dealing never gives a higher par.
 
 Own stretches (own.stet, stiff.stet, draft.stet, entry.stet, link.stet, levels.stet, progress.stet):
 
 - A picture and a start make a stretch just when the picture can be reached within the limits, and the fewest cracks are from 1 to 14.
-- Raising or lowering changes that one bend by 1 and clears the kinks. At a limit, it changes nothing. A draft's cracks move it and mark its joints as a round's do, by the draft's own limits.
-- Stiffening or loosening changes that one limit by 1, just when the new limit is from 1 to the usual one, and holds the joint's bend in both the picture and the start. Otherwise it changes nothing. It never changes the picture or the kinks, and posing and cracking never change a limit.
-- A new draft and every set stretch have the usual limits, and random kinks have their set stretch's. No draft's picture or start is beyond its limits.
-- A draft's par is exactly the fewest cracks back to its picture within its present limits, and is missing only if there's no way of 14 or fewer. It gives a stretch just when its par is from 1 to 14 and its title is accepted, and that stretch has its limits and its picture, and starts at its pose.
+- Raising or lowering changes that one bend by 1 and clears the kinks. If that would pass the limit, it changes nothing.
+- A draft's cracks move it and mark its joints as a round's do, by the draft's own limits. Its picture and its start are never beyond those limits.
+- Stiffening or loosening changes that one limit by 1, just when the new limit is from 1 to the usual one, and has room for the joint's bend in both the picture and the start. Otherwise it changes nothing. It never changes the picture or the kinks, and posing and cracking never change a limit.
+- A new draft and every set stretch have the usual limits. Making random kinks for a stretch keeps its limits.
+- A draft's par is exactly the fewest cracks back to its picture within its present limits, and is missing only if there's no way of 14 or fewer.
+- A draft can be saved just when its par is from 1 to 14 and its title is accepted. The stretch has the draft's limits and picture, and starts at its pose.
 - Whatever a draft, a link or a save holds, a stretch that comes from it has its creature's bones, limits from 1 to the usual ones, a way within those limits, and a par that's exactly the fewest cracks. A save is listed only if it holds such a stretch.
-- The code that's put in a link, for any stretch that could be made, reads back as the same creature, title, limits, picture, start and par. The text that's saved for a stretch is never read back with other limits.
-- No two own stretches have the same id, even if they differ only in a limit. Forgetting the stars under one id changes no other's.
+- For any stretch that could be made, the code in its link reads back as the same creature, title, limits, picture, start and par.
+- A saved stretch never comes back with other limits. That it comes back at all, with its title, picture and start, is only tested.
+- No two own stretches share the id that they're saved under, even if they differ only in a limit. Forgetting one stretch's stars changes no other's.
 
-Two claims are about the page itself. A stretch is deleted only after a yes to a question (app.stet), and gathering the list never runs the search (saved.stet).
+The page itself (app.stet, saved.stet):
+
+- Delete runs only after a yes to a question. That it takes just the chosen stretch, and that nothing else removes one, is only tested.
+- Gathering the list of stretches never searches for a par, which would make a long list slow.
 
 ## What's only tested
 
