@@ -1,5 +1,44 @@
 # Reviews
 
+## 2027-01-09, second review, of 03e7555: one bug
+
+### The bug
+
+**After one failed save, a tab can stop saving stars for good, with no new warning, though the storage has room again.** It's rare, as it takes a full storage and a second tab.
+
+1. Open the page in tab A with nothing saved, and fill the storage from the console:
+   `for (let n = 1 << 22, s = ""; n; n >>= 1) try { localStorage.junk = s + "x".repeat(n); s = localStorage.junk } catch {}`
+2. Crack Neck to finish Chin Up. The page rightly says that it couldn't save. Press Dismiss.
+3. Make room with `localStorage.removeItem("junk")`.
+4. Open tab B, choose Rising Wave, and close B.
+5. In A, press Next, and crack Neck, Tail, Belly. Little Crescent gets three stars, and the total is 6/72. There's no notice.
+6. Reload A.
+
+The right answer is 6/72, as it is if step 4 is left out, or at the least 3/72. Little Crescent's stars were earned when the browser would save, and A did save that round as it was played. README.md says that the browser keeps each stretch's best stars, and that two tabs never wipe each other's.
+
+The page showed 0/72. A wrote no stars after step 4, at a finish, at Next or after a wait of ten seconds. The same happens if the player makes the room by deleting an own stretch that has stars, in tab B.
+
+### What I tried
+
+I looked where the review below didn't. It was all on the built site, in Chromium, and nothing on a real phone.
+
+- All 24 set stretches and 18 deals, with about 3,000 cracks among Undos, reloads, visits elsewhere and cancelled drafts. Bends, marks, counts, par, stars and hints agreed with a separate model, including 13 hints from over 14 cracks off. No hint took over 0.2 s.
+- 400 sets of damaged rounds, deals, drafts, own stretches and stars, with no panic. A browser restart, Back to a cached page after play in another tab, and a storage that fills and then has room.
+- Double clicks and taps on the list's rows, Delete and Next. 135 holds at 360 by 640. Leaving Aurelia for Pip with the focus on her last joint.
+- Copy link over plain HTTP, and links with a query, bad escapes or text after them. Titles edited in the middle, typed by an input method, and of 30 and 31 characters in Hindi, Thai, Korean and flags.
+- Playing, making, the list and the help in 16 windows from 320 by 568 to 2560 by 1300, with usual and very large text. A look at dark mode and high contrast.
+
+### For the owner to decide
+
+I saw each of these. They're numbered on from the eight below, and the worst is first.
+
+9. **Stars whose save is cut short are all lost, with no word.** Finish two stretches, take the last three characters off `localStorage.progress`, and reload. The total is 0/72, though both entries are whole. README.md promises only that an invalid entry loses just itself.
+10. **A full storage can lose a round with no warning.** Open Wings Wide, fill the storage as above, and crack Nape, Fork and Left wrist. No notice shows, and after a reload Cracks is 0. A failed save of stars does get a notice.
+11. **Saving a draft ends unfinished random kinks, with no question.** Deal for Aurelia, crack a joint, and make and save a stretch for Pip. Her deal is gone. While the draft is open, the only way back to her is Cancel, which drops the draft.
+12. **A reload can show another tab's stretch.** Play Wings Wide in tab A, open a friend's link in tab B, and reload A. It shows the friend's stretch.
+13. **Very large text pushes buttons off a phone's screen.** At 360 by 640, with the browser's font at 24 px, only a sliver of `?` shows, and Save and Copy link are cut off. The page doesn't scroll sideways. At 20 px, Save and Copy link fit.
+14. **From the Ashes says "The wrists are stiff", and they aren't.** They have their usual limit and no bandage, and the help now gives "stiff" a meaning of its own.
+
 ## 2027-01-09, of 9f80077: no bug found
 
 ### What I tried
