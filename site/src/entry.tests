@@ -3,7 +3,7 @@ import test_tabs { BrowserTab, css, role }
 import ./creatures/dragon
 import ./game { Game }
 import ./player {
-  bends, choose, church_mouse, crack, link_to, open_game, own_list, sore_belly, tally, title, total,
+  bends, choose, church_mouse, crack, delete, link_to, open_game, own_list, sore_belly, tally, title, total,
 }
 
 with test_tabs
@@ -107,14 +107,6 @@ test "par comes from a search, and not from the way that was kept" {
   tab.visit(church_mouse())
   alter_church_mouse(tab, "[1,0]", "[2,2,1,0]")
   expect title(tab) == "Church mouse" and tally(tab) == "0 2 1/3"
-}
-
-fn delete(tab: BrowserTab, stretch: Str, answer: Str = "Delete") {
-  tab.click("Creatures")
-  tab.click("Delete {stretch}")
-  expect tab.has_text(css(".confirm"), "Delete “{stretch}”?")
-  tab.click(css(".confirm button", text: answer))
-  tab.click("Close")
 }
 
 test "Delete asks first, takes the stars and the round, and opens the last set stretch" {

@@ -47,6 +47,24 @@ pub fn choose(tab: BrowserTab, stretch: Str) {
   tab.click(css(".den .title", text: stretch))
 }
 
+pub fn play(tab: BrowserTab, stretch: Str, joints: [Str]) {
+  choose(tab, stretch)
+  for joint in joints { crack(tab, joint) }
+}
+
+pub fn deal(tab: BrowserTab, creature: Str) {
+  tab.click("Creatures")
+  tab.click("Random kinks for {creature}")
+}
+
+pub fn delete(tab: BrowserTab, stretch: Str, answer: Str = "Delete") {
+  tab.click("Creatures")
+  tab.click("Delete {stretch}")
+  expect tab.has_text(css(".confirm"), "Delete “{stretch}”?")
+  tab.click(css(".confirm button", text: answer))
+  tab.click("Close")
+}
+
 // The rows of own stretches in the list of creatures, each with its stars.
 pub fn own_list(tab: BrowserTab) -> List<Text> {
   tab.click("Creatures")

@@ -1,14 +1,9 @@
 import test_tabs { BrowserTab, css, role }
-import ./player { bends, choose, crack, follow_hint, open_game, tags, tally, title, total }
+import ./player { bends, choose, crack, deal, follow_hint, open_game, play, tags, tally, title, total }
 
 with test_tabs
 
 // Pip's joints are listed as belly, neck and tail.
-
-fn play(tab: BrowserTab, stretch: Str, joints: [Str]) {
-  choose(tab, stretch)
-  for joint in joints { crack(tab, joint) }
-}
 
 // The stretches that the list of creatures shows as under way.
 fn listed_under_way(tab: BrowserTab) -> List<Text> {
@@ -155,11 +150,6 @@ test "if the browser won't save, a round still outlasts a visit elsewhere" {
   play(open_game(), "First Bow", ["Tail"])
   choose(tab, "First Bow")
   expect bends(tab) == "+1 +1 −3"
-}
-
-fn deal(tab: BrowserTab, creature: Str) {
-  tab.click("Creatures")
-  tab.click("Random kinks for {creature}")
 }
 
 // The card, with its picture and its counts, and then the bends and the tags.
