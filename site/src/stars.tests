@@ -1,5 +1,8 @@
 import test_tabs { BrowserTab, css }
-import ./player { choose, crack, delete, draft_for_pip, open_game, own_list, play, save, total }
+import ./player {
+  choose, church_mouse, crack, deal, delete, draft_for_pip, follow_hint, open_game, own_list, play,
+  save, total,
+}
 
 with test_tabs
 
@@ -61,4 +64,88 @@ test "saving refused stars doesn't bring back those of a stretch that another ta
   expect total(tab) == "6/72" and own_list(tab) == []
   make_gift(tab)
   expect own_list(tab) == ["Gift, 0 stars"]
+}
+
+type Tab = first | second
+
+// Church mouse is an own stretch.
+table Stretch | title: Str        | way: Str {
+  chin_up     | "Chin Up"         | "Neck"
+  crescent    | "Little Crescent" | "Neck Tail Belly"
+  mouse       | "Church mouse"    | "Belly Neck"
+}
+
+// The storage is full, or has room, for the whole of a turn.
+type Deed =
+  | finish(Stretch, is_hinted: Bool)
+  | open_set_stretch
+  | finish_kinks
+  | delete_and_add_mouse
+
+data Turn { tab: Tab, deed: Deed, is_full: Bool }
+type Turns = List<Turn> where it.size <= 8
+
+// Raises each stretch's stars in `best` to those in `earned`.
+fn keep_best(edit best: Map<Stretch, Int>, earned: Map<Stretch, Int>) {
+  for stretch, stars in earned { best[stretch] = max(stars, best.get(stretch) else 0) }
+}
+
+fn stars_shown(tab: BrowserTab) -> Map<Stretch, Int> {
+  rows = listed_stars(tab)
+  Map.of(Stretch.all, stretch => {
+    (stretch, [1, 2, 3].first_where(stars => rows.has("{stretch.title} {stars}")) else 0)
+  })
+}
+
+fn has_at_least(stars: Map<Stretch, Int>, least: Map<Stretch, Int>) -> Bool {
+  least.all((stretch, wanted) => (stars.get(stretch) else 0) >= wanted)
+}
+
+test "whenever the storage fills, each stretch ends up with the best stars that any tab earned" (
+  turns: Turns,
+) {
+  set_time_limit(10m)
+  onlooker = open_game(church_mouse())
+  tabs = [open_game(), open_game()]
+
+  // `earned` is by tab. `owed` has what was earned by a tab that has since had room to save it.
+  var earned = [Map<Stretch, Int>(), Map<Stretch, Int>()]
+  var owed = Map<Stretch, Int>(), best = Map<Stretch, Int>()
+  last_turns = Tab.all.map(tab => Turn { tab, deed: :open_set_stretch, is_full: false })
+  for turn in turns + last_turns {
+    tab = tabs[Int(turn.tab)]
+    tab.set_storage_full(turn.is_full)
+    match turn.deed {
+      :finish(stretch, is_hinted) => {
+        choose(tab, stretch.title)
+        if is_hinted { tab.click("Hint") }
+        for joint in stretch.way.split(' ') { crack(tab, joint) }
+        round = Map.of([stretch], _ => (stretch, if is_hinted { 2 } else { 3 }))
+        keep_best(edit earned[Int(turn.tab)], round)
+        keep_best(edit best, round)
+      }
+      :open_set_stretch => choose(tab, "First Bow")
+      :finish_kinks => {
+        deal(tab, "Pip")
+        while not tab.is_disabled("Hint") { follow_hint(tab) }
+      }
+      :delete_and_add_mouse => {
+        delete(tab, "Church mouse")
+        tab.set_storage_full(false)
+        onlooker.visit(church_mouse())
+        for edit stars in earned { stars[:mouse] = 0 }
+        owed[:mouse] = 0
+        best[:mouse] = 0
+      }
+    }
+
+    if not turn.is_full and turn.deed != :delete_and_add_mouse {
+      keep_best(edit owed, earned[Int(turn.tab)])
+    }
+
+    (kept, shown) = (stars_shown(onlooker), stars_shown(tab))
+    expect has_at_least(kept, owed) and has_at_least(best, kept)
+    expect has_at_least(shown, kept) and has_at_least(shown, earned[Int(turn.tab)])
+    expect has_at_least(best, shown)
+  }
 }
