@@ -32,6 +32,7 @@ Decided by the owner:
 - The list of creatures shows which set stretches are under way, with a counted crack or a used hint.
 - Unfinished random kinks that were open outlast a reload. Dealing again or choosing a set stretch ends them.
 - Two tabs never wipe each other's stars, or rounds of different stretches. For the same stretch, the last change is the one kept.
+- Once the browser has room again, no tab goes on losing stars. Its next finish, or the next set stretch that it opens, saves all its stars. Each stretch keeps the best that any tab earned, and a deleted stretch's stars don't come back.
 - Whatever the browser has saved, no joint is beyond its limit, and the stretch can be reached. An invalid entry among the stars loses only itself, with no message. A kept round that couldn't have been played, or is finished, is dropped, and so is a kept deal that can't be solved in exactly its par. If the browser won't save, play goes on.
 - Holding a finger on a joint for half a second previews its crack until it's lifted, and then cracks and marks nothing. A preview never changes a round.
 - On an upright phone of 360 by 640 or more, at each set stretch's start, at least 8 px of every bone shows clear of buttons and tags, and each tag plainly belongs to one button. Other poses come as near to that as they can. Every button and tag stays on the screen, but wing tips and tail tips may run off it.
@@ -180,7 +181,7 @@ It's all in site/src, with its styles in site/styles.
 | anatomy, outline, frame, point, motion, animation | From bends to shapes, and the swing between poses |
 | spots, spread | Where the buttons and tags go |
 | own, stiff, draft, link | Which stretches and limits can be made, a draft's rules, and what a link holds |
-| kept, entry, saved, shelf | What the browser keeps |
+| kept, entry, saved, shelf, ledger | What the browser keeps |
 | play, making, board, hold, screen, sound | The page's state |
 | body, heads, limbs, wings, scenery | The drawings |
 | app, stage, joints, panel, caption, maker, sharing, gallery, help, stars, words, commands | The rest of the page |

@@ -3,7 +3,8 @@ import test_tabs { BrowserTab, css, role }
 import ./creatures/dragon
 import ./game { Game }
 import ./player {
-  bends, choose, church_mouse, crack, delete, link_to, open_game, own_list, sore_belly, tally, title, total,
+  bends, choose, church_mouse, crack, delete, link_to, open_game, own_list, sore_belly, tally,
+  title, total,
 }
 
 with test_tabs

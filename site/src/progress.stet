@@ -35,11 +35,22 @@ fn salvage(text: Str) -> Progress? {
 
 pub fn Progress.stars(self, id: Str) -> Stars { @best.get(id) else 0 }
 
+pub fn Progress.ids(self) -> List<Text> { @best.keys() }
+
 pub fn Progress.forget(edit self, id: Str) {
   claim @stars(id) == 0 and @last_opened == old @last_opened
   claim every other: Text { other == id or @stars(other) == (old self).stars(other) }
 
   _ = @best.swap_remove(id)
+}
+
+// Adds what one tab has yet to save. Its last stretch is "" if it has none to add.
+pub fn Progress.merge(edit self, newer: Progress) {
+  claim every id: Text { @stars(id) == max((old self).stars(id), newer.stars(id)) }
+  claim @last_opened == if newer.last_opened == "" { old @last_opened } else { newer.last_opened }
+
+  for id, stars in newer.best { @best[id] = max(@stars(id), stars) }
+  if newer.last_opened != "" { @last_opened = newer.last_opened }
 }
 
 pub fn Progress.record(edit self, id: Str, round: Round) {

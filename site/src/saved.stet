@@ -1,29 +1,26 @@
 import page { Storage }
-import storage
 import ./draft { Draft }
 import ./entry { Entry }
 import ./kept
+import ./ledger
 import ./levels { Level }
-import ./progress { Progress }
 import ./round { Round }
 import ./score { Stars }
 import ./shelf
 import ./solver
 
-live slot = storage.slot("progress", Progress(), from_text: Progress.read)
-
 // This is always a set stretch. If an own one has been opened since, "last_own" has its id.
-pub live last_opened = levels.with_id(@slot.value.last_opened) else levels.all[0]
+pub live last_opened = levels.with_id(ledger.latest.last_opened) else levels.all[0]
 
 pub fn stars(level: Level) -> Stars {
   id = level.id() else return 0
   stars_under(id)
 }
 
-pub fn stars_under(id: Str) -> Stars { @slot.value.stars(id) }
+pub fn stars_under(id: Str) -> Stars { ledger.latest.stars(id) }
 
 pub fn record(level: Level, round: Round) {
-  if level.id() is some(id) and not is_deleted(level) { @slot.change(it => it.record(id, round)) }
+  if level.id() is some(id) and not is_deleted(level) { ledger.record(id, round) }
 }
 
 // What a page opens with: the random kinks that were open, or else the last stretch.
@@ -82,17 +79,18 @@ pub fn listing() -> Listing {
 
 // A round that's finished, or back at its start with no hint, clears what was kept.
 pub fn keep(level: Level, round: Round) {
+  ledger.catch_up()
   id = level.id() else return keep_deal(kept.deal_text(level, round))
   if not is_deleted(level) { shelf.set("round/{id}", kept.round_text(round)) }
 }
 
 pub fn note_opened(level: Level) {
   _ = Storage.set(:session, "behind_draft", none)
-  id = level.id() else return keep(level, Round(level.puzzle))
+  id = level.id() else return keep_deal(kept.deal_text(level, Round(level.puzzle)))
   keep_deal(none)
   if level.kind == :own { return shelf.set("last_own", id) }
   shelf.set("last_own", none)
-  @slot.change(it => it.last_opened = id)
+  ledger.note_opened(id)
 }
 
 // Each own stretch is kept under its id, so that two tabs can't wipe each other's.
@@ -109,20 +107,20 @@ pub fn add(level: Level) -> Level {
   id = levels.own_id(level.creature.species, level.puzzle)
   if entry_under(id) is some(known) {
     // The browser may have found room for it since.
-    if shelf.is_refused(id) { shelf.set(id, shelf.get(id)) }
+    ledger.catch_up()
+    _ = shelf.retry(id)
     return Level { ..level, title: known.title }
   }
 
-  // One that was damaged, or that the browser refused, may have left these behind.
-  forget_play(id)
+  // One that was damaged, or that the browser refused, may have left its stars and round behind.
+  remove(id)
   newest = entries().last()?.place else 0
   shelf.set(id, entry.text_for(level, newest.checked_add(1) else newest))
   level
 }
 
 pub fn delete(id: Str) {
-  shelf.set(id, none)
-  forget_play(id)
+  remove(id)
   if shelf.get("last_own") == id { shelf.set("last_own", none) }
 }
 
@@ -131,9 +129,10 @@ fn is_deleted(level: Level) -> Bool {
   level.kind == :own and level.id() is some(id) and shelf.get(id) is none
 }
 
-fn forget_play(id: Str) {
+fn remove(id: Str) {
+  shelf.set(id, none)
   shelf.set("round/{id}", none)
-  if stars_under(id) > 0 { @slot.change(it => it.forget(id)) }
+  ledger.note_removed(id)
 }
 
 // Whether it's an own stretch that the browser wouldn't save.

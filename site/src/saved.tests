@@ -1,5 +1,7 @@
 import test_tabs { BrowserTab, css, role }
-import ./player { bends, choose, crack, deal, follow_hint, open_game, play, tags, tally, title, total }
+import ./player {
+  bends, choose, crack, deal, follow_hint, open_game, play, tags, tally, title, total,
+}
 
 with test_tabs
 

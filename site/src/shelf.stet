@@ -30,3 +30,12 @@ pub fn set(key: Str, text: Text?) {
     @refused[key] = Refused { text, over: Storage.get(:local, key) }
   }
 }
+
+// Saves a text that was refused, if there's room now. Returns false if there still isn't.
+pub fn retry(key: Str) -> Bool {
+  if is_refused(key) { set(key, get(key)) }
+  not is_refused(key)
+}
+
+// Otherwise a refused text would come back if another tab saved that key and then removed it.
+pub fn drop_outdated() { @refused.retain((key, own) => own.over == Storage.get(:local, key)) }

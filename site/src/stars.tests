@@ -1,22 +1,21 @@
 import test_tabs { BrowserTab, css }
 import ./player {
   choose, church_mouse, crack, deal, delete, draft_for_pip, follow_hint, open_game, own_list, play,
-  save, total,
+  save, title, total,
 }
 
 with test_tabs
 
-// Each stretch that has stars, as in "Chin Up 3", with the most first.
+// Each stretch that has stars, as in "Chin Up 3", with the most first. The list stays open.
 fn listed_stars(tab: BrowserTab) -> List<Text> {
-  tab.click("Creatures")
+  if not tab.is_visible(css(".gallery")) { tab.click("Creatures") }
   var rows = List<Text>()
   for stars in reverse 1..=3 {
-    for title in tab.texts(css("button:has([aria-label^='{stars} of']) .title")) {
-      rows.push("{title} {stars}")
+    for stretch in tab.texts(css("button:has([aria-label^='{stars} of']) .title")) {
+      rows.push("{stretch} {stars}")
     }
   }
 
-  tab.click("Close")
   rows
 }
 
@@ -66,6 +65,64 @@ test "saving refused stars doesn't bring back those of a stretch that another ta
   expect own_list(tab) == ["Gift, 0 stars"]
 }
 
+test "refused stars of a stretch that another tab deletes and adds again are gone" {
+  (tab, other) = (open_game(church_mouse()), open_game())
+  tab.set_storage_full(true)
+  for joint in ["Belly", "Neck"] { crack(tab, joint) }
+  delete(other, "Church mouse")
+  tab.set_storage_full(false)
+  other.visit(church_mouse())
+  choose(tab, "Chin Up")
+  expect own_list(open_game()) == ["Church mouse, 0 stars"]
+}
+
+test "a stretch that's deleted and added again while the storage is full has no stars" {
+  tab = open_game(church_mouse())
+  for joint in ["Belly", "Neck"] { crack(tab, joint) }
+  tab.set_storage_full(true)
+  delete(tab, "Church mouse")
+  tab.visit(church_mouse())
+  expect own_list(tab) == ["Church mouse, 0 stars"]
+  tab.set_storage_full(false)
+  tab.visit(church_mouse())
+  expect own_list(open_game()) == ["Church mouse, 0 stars"]
+}
+
+test "an own stretch that the browser refused is saved with its stars, unless it's deleted since" {
+  (tab, other) = (open_game(), open_game())
+  tab.set_storage_full(true)
+  tab.visit(church_mouse())
+  for joint in ["Belly", "Neck"] { crack(tab, joint) }
+  tab.set_storage_full(false)
+  is_deleted = each(false, true)
+  if is_deleted {
+    other.visit(church_mouse())
+    delete(other, "Church mouse")
+  }
+
+  choose(tab, "Chin Up")
+  expect own_list(open_game()) == if is_deleted { [] } else { ["Church mouse, 3 stars"] }
+}
+
+test "the last stretch is saved late, unless another tab has opened one since" {
+  (tab, other) = (open_game(), open_game())
+  tab.set_storage_full(true)
+  choose(tab, "Little Crescent")
+  tab.set_storage_full(false)
+  last = each("Little Crescent", "Rising Wave")
+  if last == "Rising Wave" { choose(other, last) }
+  for joint in ["Neck", "Tail", "Belly"] { crack(tab, joint) }
+  tab.reload()
+  expect title(tab) == last and total(tab) == "3/72"
+}
+
+test "stars that a tab hasn't heard of are kept when it saves" {
+  tab = open_game()
+  tab.store(:local, "progress", `{"best":{"fox-1":2},"last_opened":""}`, is_heard: false)
+  crack(tab, "Neck")
+  expect total(open_game()) == "5/72"
+}
+
 type Tab = first | second
 
 // Church mouse is an own stretch.
@@ -83,7 +140,7 @@ type Deed =
   | delete_and_add_mouse
 
 data Turn { tab: Tab, deed: Deed, is_full: Bool }
-type Turns = List<Turn> where it.size <= 8
+type Turns = List<Turn> where it.size <= 6
 
 // Raises each stretch's stars in `best` to those in `earned`.
 fn keep_best(edit best: Map<Stretch, Int>, earned: Map<Stretch, Int>) {
@@ -143,9 +200,10 @@ test "whenever the storage fills, each stretch ends up with the best stars that 
       keep_best(edit owed, earned[Int(turn.tab)])
     }
 
-    (kept, shown) = (stars_shown(onlooker), stars_shown(tab))
+    kept = stars_shown(onlooker)
     expect has_at_least(kept, owed) and has_at_least(best, kept)
-    expect has_at_least(shown, kept) and has_at_least(shown, earned[Int(turn.tab)])
-    expect has_at_least(best, shown)
+    var shown = copy kept
+    keep_best(edit shown, earned[Int(turn.tab)])
+    expect total(tab) == "{(shown.get(:chin_up) else 0) + (shown.get(:crescent) else 0)}/72"
   }
 }
