@@ -253,3 +253,43 @@ test "the help tells of making, stiffening and sharing, and leaves a draft as it
   tab.press("escape")
   expect title(tab) == "Kink it up" and tally(tab) == "1 1"
 }
+
+fn question(tab: BrowserTab) -> Text { tab.texts(css(".confirm h2")).join(" ") }
+
+test "Make your own asks before it replaces a draft that's set aside" {
+  tab = open_game()
+  begin_making(tab, "Aurelia")
+  crack(tab, "Hips")
+  tab.click("Stiffen Hips")
+  tab.click("Kink it up")
+  _ = kink(tab, ["Tail", "Nape"])
+  tab.type("Title", "Mine")
+  choose(tab, "Chin Up")
+  begin_making(tab, "Pip")
+  expect question(tab) == "Replace your draft for Aurelia?"
+  tab.click("No, keep it")
+  tab.click("Go on with your draft")
+  expect tab.value("Title") == "Mine" and tally(tab) == "2 2"
+  expect tab.is_visible(css(".joint[aria-label^=Hips][aria-label$='stiff, limit 4']"))
+
+  begin_making(tab, "Aurelia")
+  expect question(tab) == "Replace your draft for Aurelia?"
+  tab.click("Yes, replace it")
+  expect title(tab) == "Pose the picture" and tab.count(css("dialog, .stiff")) == 0
+  expect tab.is_focused(css("#stage"))
+  tab.click("Kink it up")
+  expect tab.value("Title") == "" and tally(tab) == "0 0"
+}
+
+test "Make your own doesn't ask about an untouched draft, and Escape keeps one that's open" {
+  tab = open_game()
+  begin_making(tab, "Aurelia")
+  begin_making(tab, "Pip")
+  expect tab.count(css("dialog")) == 0 and bends(tab) == "0 +2 +2"
+  tab.click("Raise Belly")
+  tab.reload()
+  begin_making(tab, "Nerissa")
+  expect question(tab) == "Replace your draft for Pip?"
+  tab.press("escape")
+  expect question(tab) == "" and tab.is_visible(css(".gallery")) and bends(tab) == "+1 +2 +2"
+}
