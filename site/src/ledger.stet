@@ -73,6 +73,10 @@ fn stored() -> Progress {
   found
 }
 
-fn as_written() -> Progress { Progress.read(Storage.get(:local, key) else "") else Progress() }
+fn as_written() -> Progress {
+  Progress.read(Storage.get(:local, key) else "") else Progress()
+}
 
-fn own_ids(progress: Progress) -> List<Text> { progress.ids().filter(id => id.starts_with(levels.own_prefix)) }
+fn own_ids(progress: Progress) -> List<Text> {
+  progress.ids().filter(id => id.starts_with(levels.own_prefix))
+}

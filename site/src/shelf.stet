@@ -38,4 +38,6 @@ pub fn retry(key: Str) -> Bool {
 }
 
 // Otherwise a refused text would come back if another tab saved that key and then removed it.
-pub fn drop_outdated() { @refused.retain((key, own) => own.over == Storage.get(:local, key)) }
+pub fn drop_outdated() {
+  @refused.retain((key, own) => own.over == Storage.get(:local, key))
+}

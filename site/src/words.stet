@@ -80,8 +80,7 @@ pub fn draft_par(draft: Draft) -> Text {
 }
 
 pub fn new_limit(draft: Draft, joint: Int) -> Text {
-  news =
-    "The limit of the {joint_name(draft.creature.anatomy, joint)} is now {draft.skeleton.limits[joint]}"
+  news = "The limit of the {joint_name(draft.creature.anatomy, joint)} is now {draft.skeleton.limits[joint]}"
   if draft.kinks.cracks.is_empty() { return "{news}." }
   if draft.par() is none and draft.is_shut_off() {
     return "{news}, and your kinks have no way back in {own.max_par} cracks."
