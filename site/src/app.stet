@@ -7,7 +7,7 @@ import widgets/toasts
 import ./board
 import ./caption { Caption }
 import ./commands { Action }
-import ./draft { Nudge }
+import ./draft { Draft, Nudge }
 import ./gallery { Gallery }
 import ./help { Help }
 import ./levels
@@ -25,6 +25,11 @@ with Copier = BrowserCopier {}
 
 // Delete asks first.
 claim before saved.delete(_) { dialog.confirm returned true }
+
+// Work in a draft is never replaced by a new draft without a yes.
+claim before Draft.new(_) {
+  making.work_at_stake returned none or dialog.confirm returned true
+}
 
 type Overlay = creatures | help | link(Text)
 

@@ -47,9 +47,10 @@ pub type Draft {
 pub fn Draft.new(creature: Creature) -> Draft {
   claim result.skeleton == creature.anatomy.skeleton()
 
-  Draft.resumed(creature, levels.of(creature)[0].puzzle.stretch, [])
-    else panic("a set picture breaks a limit")
+  Draft.resumed(creature, first_picture(creature), []) else panic("a set picture breaks a limit")
 }
+
+fn first_picture(creature: Creature) -> List<Int> { levels.of(creature)[0].puzzle.stretch }
 
 // Returns none if no maker could have set the limits, the picture or the start breaks one, or a
 // crack wouldn't have been counted.
@@ -61,6 +62,7 @@ pub fn Draft.resumed(
 ) -> Draft? {
   claim if result is some(draft) {
     identical(draft.creature, creature)
+      and draft.title == ""
       and draft.skeleton.limits == (limits else creature.anatomy.limits())
       and draft.picture() == picture
       and draft.kinks.cracks == cracks
@@ -82,6 +84,22 @@ fn puzzle_for(skeleton: Skeleton, kinks: Game) -> Puzzle? {
 }
 
 pub fn Draft.picture(self) -> [Int] { @kinks.puzzle.stretch }
+
+// Whether a new draft in its place would lose anything.
+pub fn Draft.has_work(self) -> Bool {
+  claim if Draft(@creature) returns fresh {
+    result
+      == not (@picture() == fresh.picture()
+        and @skeleton.limits == fresh.skeleton.limits
+        and @kinks.cracks == fresh.kinks.cracks
+        and @title == fresh.title)
+  }
+
+  @picture() != first_picture(@creature)
+    or @skeleton.limits != @creature.anatomy.limits()
+    or not @kinks.cracks.is_empty()
+    or @title != ""
+}
 
 pub type Nudge = raise | lower
 

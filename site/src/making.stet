@@ -23,6 +23,11 @@ fn change(make_change: fn(edit Draft)) {
   saved.keep_draft(@latest, play.level)
 }
 
+// The creature of the draft that a new one would replace, unless there's no work in it to lose.
+pub fn work_at_stake() -> Creature? {
+  if @latest is some(old_draft) and old_draft.has_work() { old_draft.creature } else { none }
+}
+
 pub fn begin(creature: Creature) {
   @latest = Draft(creature)
   @chosen = 0
