@@ -46,6 +46,7 @@ Decided by the owner, for a player's own stretches:
 - Making has two steps. The picture begins as the creature's first, and any bend is raised or lowered by 1, never past its limit. Then joints are cracked by the usual rules, and the resulting pose is the start. Par shows after every crack. Coming back to the picture finishes nothing, and changing the picture clears the kinks.
 - A draft can be saved when its par is from 1 to 14, and otherwise the page says why not. Its title has up to 30 characters once trimmed, is always shown as typed, and is "Untitled" if blank. Saving opens the stretch at its start.
 - A draft outlasts a reload. Cancel drops it, and returns to the round that was open, unchanged.
+- Work in a draft is never replaced by a new draft without a yes. "Make your own" asks first, naming the draft's creature, whether the draft is open or set aside. No, or Escape, changes nothing and leaves the list open. It doesn't ask if the picture, limits, kinks and title are all as a new draft's, and Cancel never asks.
 - Making works by mouse, keys and finger, at 360 by 640 too, and every joint can be read and pressed in any pose.
 - Own stretches are listed under their creature, oldest first, with their best stars and whether they're under way. They play as set stretches do, but Next opens the list, and their stars count neither toward the 72 nor toward getting a creature up.
 - The same creature, limits, picture and start make the same own stretch. Saving it or opening its link again adds nothing, and opens it with the title, stars and round that it has.
@@ -90,7 +91,7 @@ Decided here:
 - A link whose title is blank, untrimmed, too long or on two lines couldn't have been made, and is refused. Random kinks are sent under their picture's title.
 - A link leaves the address bar as soon as it's read.
 - To pose a picture, press a joint and then − or +. The up and down arrows move the joint that has the focus, or else the one that was pressed.
-- A draft belongs to its tab. Opening a stretch or a link, or dealing, sets it aside, and the list then offers to go on with it. "Make your own" starts afresh in its place. Restart and Hint do nothing while making.
+- A draft belongs to its tab. Opening a stretch or a link, or dealing, sets it aside, and the list then offers to go on with it. Restart and Hint do nothing while making.
 - Opening an own stretch ends random kinks, as choosing a set stretch does. Making a draft doesn't.
 - If another tab deletes the stretch that's open, it can be played to its end, but nothing of it is kept.
 

@@ -37,6 +37,24 @@ pub view Gallery(on.close) {
     }
   }
 
+  action begin_making(creature: Creature) {
+    skip if running
+
+    if making.work_at_stake() is some(drafted) {
+      agrees = await dialog.confirm(
+        "Replace your draft for {drafted.name}?",
+        detail: "Its picture, limits, kinks and title will be lost.",
+        accept: "Yes, replace it",
+        decline: "No, keep it",
+        is_destructive: true,
+      )
+      if not agrees { return }
+    }
+
+    making.begin(creature)
+    await on.close()
+  }
+
   <dialog.Dialog class="gallery" aria-label="Creatures" on.close={on.close()}>
     <header>
       <hgroup>
@@ -57,6 +75,7 @@ pub view Gallery(on.close) {
           creature={creature}
           listing={@listing}
           on.choose={on.close()}
+          on.make={begin_making(creature)}
           on.delete={ask_to_delete(value)}
         />
       }
@@ -64,7 +83,7 @@ pub view Gallery(on.close) {
   </dialog.Dialog>
 }
 
-view Den(creature: Creature, listing: Listing, on.choose, on.delete: Entry) {
+view Den(creature: Creature, listing: Listing, on.choose, on.make, on.delete: Entry) {
   live own = listing.own.filter(entry => entry.species == creature.species)
 
   // It takes the focus from a row that's deleted.
@@ -102,10 +121,7 @@ view Den(creature: Creature, listing: Listing, on.choose, on.delete: Entry) {
       <button
         class="ghost more"
         aria-label="Make your own for {creature.name}"
-        on.click={
-          on.choose()
-          making.begin(creature)
-        }
+        on.click={on.make()}
       >
         "Make your own" <Icon name={icons.pencil}/>
       </button>

@@ -293,3 +293,27 @@ test "Make your own doesn't ask about an untouched draft, and Escape keeps one t
   tab.press("escape")
   expect question(tab) == "" and tab.is_visible(css(".gallery")) and bends(tab) == "+1 +2 +2"
 }
+
+test "a picture, a limit, a kink or a title is work by itself, until it's put back" {
+  work = each("picture", "limit", "kink", "title")
+  tab = open_game()
+  begin_making(tab, "Pip")
+  if work == "kink" or work == "title" { tab.click("Kink it up") }
+  for is_put_back in [false, true] {
+    match work {
+      "picture" => tab.click(if is_put_back { "Lower Belly" } else { "Raise Belly" })
+      "limit" => tab.click(if is_put_back { "Loosen Belly" } else { "Stiffen Belly" })
+      "kink" => crack(tab, "Tail")
+      else => tab.type("Title", if is_put_back { "" } else { " " })
+    }
+
+    begin_making(tab, "Momiji")
+    expect (question(tab) == "") == is_put_back
+    if not is_put_back {
+      tab.click("No, keep it")
+      tab.click("Close")
+    }
+  }
+
+  expect tab.is_visible("Momiji · step 1 of 2")
+}
