@@ -34,6 +34,7 @@ Decided by the owner:
 - Two tabs never wipe each other's stars, or rounds of different stretches. For the same stretch, the last change is the one kept.
 - Once the browser has room again, no tab goes on losing stars. Its next finish, or the next set stretch that it opens, saves all its stars. Each stretch keeps the best that any tab earned, and a deleted stretch's stars don't come back.
 - Whatever the browser has saved, no joint is beyond its limit, and the stretch can be reached. An invalid entry among the stars loses only itself, with no message. A kept round that couldn't have been played, or is finished, is dropped, and so is a kept deal that can't be solved in exactly its par. If the browser won't save, play goes on.
+- A player whose round or stars can't be saved is told. For a set or own stretch's round, the page says so at that change, and not again until a round has been saved and another save fails. Two notices that the browser won't save never show together. Once there's room, the next change saves the whole round.
 - Holding a finger on a joint for half a second previews its crack until it's lifted, and then cracks and marks nothing. A preview never changes a round.
 - On an upright phone of 360 by 640 or more, at each set stretch's start, at least 8 px of every bone shows clear of buttons and tags, and each tag plainly belongs to one button. Other poses come as near to that as they can. Every button and tag stays on the screen, but wing tips and tail tips may run off it.
 - After Next opens a stretch, one Tab reaches its first joint, and a second Enter does nothing.
@@ -87,6 +88,9 @@ Decided here:
 - Each tab has its own random kinks, which no other tab can end. A new tab opens with the latest, unless they were finished or a set or own stretch has been opened since.
 - A kept deal whose round is dropped opens at its start. A deal is also dropped if its par is more than two over that of its picture's set stretch, since none is dealt so.
 - If the browser won't save, each set stretch's round still lasts until the page is closed or reloaded.
+- The notice is shown once for rounds, once for stars and the last stretch, and once for the sound setting, and again for each only after a save of it has succeeded. It goes by itself when those saves succeed. A finish whose stars are saved counts as a saved round, and clearing a round doesn't.
+- Random kinks get the notice only if they wouldn't outlast a reload. A tab keeps its own apart from the storage that tabs share.
+- An own stretch that the browser refused is saved after all if there's room when its round or stars are saved, since they'd be lost without it. While the notice shows, its caption says only that it won't be kept.
 - A title's character is what a reader sees as one, so an emoji of several parts counts once. A title is also at most 1,200 bytes, which any 30 emoji fit, since a link could otherwise pile endless accents on one letter.
 - A link whose title is blank, untrimmed, too long or on two lines couldn't have been made, and is refused. Random kinks are sent under their picture's title.
 - A link leaves the address bar as soon as it's read.
@@ -183,7 +187,7 @@ It's all in site/src, with its styles in site/styles.
 | spots, spread | Where the buttons and tags go |
 | own, stiff, draft, link | Which stretches and limits can be made, a draft's rules, and what a link holds |
 | kept, entry, saved, shelf, ledger | What the browser keeps |
-| play, making, board, hold, screen, sound | The page's state |
+| play, making, board, hold, screen, sound, notice | The page's state |
 | body, heads, limbs, wings, scenery | The drawings |
 | app, stage, joints, panel, caption, maker, sharing, gallery, help, stars, words, commands | The rest of the page |
 
@@ -194,3 +198,4 @@ The page uses Stet's look, icons, dialog, shortcuts and toasts. It leaves out th
 - extra/undo keeps earlier versions, but a crack is its own undo, and the list of cracks is what the proofs are about.
 - Tooltips would cover the neighboring joints, which are what a preview has to show.
 - Toasts tell of links, but not of a refused crack, which should stay until the next move, as its mark does.
+- The notice that the browser won't save isn't a toast either. It keeps the place, words and one button of Stet's own notice, which only a slot can raise, and a phone's toasts would cover joints.

@@ -13,6 +13,7 @@ import ./help { Help }
 import ./levels
 import ./maker { Maker }
 import ./making
+import ./notice { Notice }
 import ./panel { Panel }
 import ./play
 import ./saved
@@ -110,6 +111,7 @@ view Page() {
     if @overlay is some(:link(address)) {
       <sharing.LinkToCopy address={address} on.close={@overlay = none}/>
     }
+    <Notice/>
     <dialog.ConfirmDialog/>
     <toasts.ToastList/>
   </main>

@@ -1,5 +1,6 @@
 // The words under the creature, which answer the player's last move.
 import icons { Icon }
+import ./notice
 import ./play
 import ./stars { StarRow }
 import ./words
@@ -30,5 +31,8 @@ fn remark() -> Text {
 
 fn advice() -> Text {
   if not play.wont_be_kept { return play.level.advice }
-  "This browser won’t save, so this stretch won’t be kept. You can still play it, and copy its link."
+
+  // The notice already says why.
+  subject = if notice.is_showing { "This stretch" } else { "This browser won’t save, so this stretch" }
+  "{subject} won’t be kept. You can still play it, and copy its link."
 }

@@ -3,6 +3,7 @@
 import page { Storage }
 import storage
 import ./levels
+import ./notice
 import ./progress { Progress }
 import ./round { Round }
 import ./shelf
@@ -10,7 +11,7 @@ import ./shelf
 const key = "progress"
 
 // This only writes. After a failed save, a slot's value and its `change` ignore other tabs.
-live slot = storage.slot(key, Progress(), from_text: Progress.read)
+live slot = storage.slot(key, Progress(), from_text: Progress.read, shows_notice: false)
 live other_tabs = storage.watch("", on.outside_change: refresh())
 
 // What this tab has yet to save. Its `last_opened` is "" if that's saved.
@@ -23,9 +24,11 @@ var opened_over = ""
 // What's saved, with what this tab has yet to save.
 pub var latest = stored()
 
-pub fn record(id: Str, round: Round) {
+// Returns false if the browser refused it.
+pub fn record(id: Str, round: Round) -> Bool {
   @unsaved.record(id, round)
   save()
+  not is_behind()
 }
 
 pub fn note_opened(id: Str) {
@@ -41,8 +44,10 @@ pub fn note_removed(id: Str) {
 
 // Saves what the browser refused before, in case there's room now.
 pub fn catch_up() {
-  if @slot.has_failed or @unsaved != Progress() { save() }
+  if is_behind() { save() }
 }
+
+fn is_behind() -> Bool { @slot.has_failed or @unsaved != Progress() }
 
 fn save() {
   refresh()
@@ -50,6 +55,7 @@ fn save() {
 
   // An own stretch's stars aren't safe until the stretch is.
   if not @slot.has_failed and own_ids(@unsaved).all(shelf.retry) { @unsaved = Progress() }
+  notice.report(:stars, not is_behind())
 }
 
 fn refresh() {

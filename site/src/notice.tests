@@ -1,5 +1,7 @@
-import test_tabs { BrowserTab, role }
-import ./player { bends, choose, crack, open_game, sore_belly, tally }
+import test_tabs { BrowserTab, css, role }
+import ./player {
+  bends, choose, church_mouse, crack, deal, open_game, sore_belly, status, tally, title,
+}
 
 with test_tabs
 
@@ -41,6 +43,57 @@ test "a round, its stars and the sound setting that can't be saved share one not
   expect notices(tab) == 1
 }
 
+test "stars that can't be saved are told of, even after a round's notice was dismissed" {
+  tab = open_game()
+  tab.set_storage_full(true)
+  tab.click("Hint")
+  tab.click("Dismiss")
+  crack(tab, "Neck")
+  expect notices(tab) == 1
+  tab.set_storage_full(false)
+  tab.click("Next")
+  expect notices(tab) == 0
+}
+
+test "a finish whose stars are saved counts as a saved round" {
+  tab = open_game()
+  tab.set_storage_full(true)
+  tab.click("Hint")
+  tab.click("Dismiss")
+  tab.set_storage_full(false)
+  crack(tab, "Neck")
+  tab.click("Next")
+  tab.set_storage_full(true)
+  crack(tab, "Neck")
+  expect notices(tab) == 1
+}
+
+test "a stretch that the browser refused says so just once, and is saved with its round" {
+  tab = open_game()
+  tab.set_storage_full(true)
+  tab.visit(church_mouse())
+  expect notices(tab) == 0 and status(tab).starts_with("This browser won’t save")
+  crack(tab, "Tail")
+  expect notices(tab) == 1 and status(tab).starts_with("This stretch won’t be kept.")
+  tab.set_storage_full(false)
+  tab.click("Hint")
+  crack(tab, "Belly")
+  expect notices(tab) == 0 and not status(tab).contains("won’t be kept")
+  before = tally(tab)
+  tab.reload()
+  expect title(tab) == "Church mouse" and tally(tab) == before
+}
+
+test "random kinks that wouldn't outlast a reload are told of too" {
+  tab = open_game()
+  deal(tab, "Aurelia")
+  tab.click("Hint")
+  expect notices(tab) == 0
+  tab.set_storage_full(true)
+  tab.click(css(".hinted"))
+  expect notices(tab) == 1
+}
+
 type Step = crack(u8) | undo | hint | restart | fill_or_make_room | dismiss
 type Steps = List<Step> where it.size <= 12
 
@@ -59,7 +112,7 @@ test "each change to a round is saved, or else the player has been told, and jus
   tab = open_game(if is_own { sore_belly() } else { "/" })
   if not is_own { choose(tab, "First Bow") }
   var is_full = starts_full, played = Played {}, kept = Played {}
-  var has_been_told = false, is_showing = false
+  var has_been_told = false, has_notice = false
   tab.set_storage_full(is_full)
   for step in steps {
     (before, pose) = (copy played, bends(tab))
@@ -82,9 +135,9 @@ test "each change to a round is saved, or else the player has been told, and jus
         is_full = not is_full
         tab.set_storage_full(is_full)
       }
-      :dismiss => if is_showing {
+      :dismiss => if has_notice {
         tab.click("Dismiss")
-        is_showing = false
+        has_notice = false
       }
     }
 
@@ -95,12 +148,12 @@ test "each change to a round is saved, or else the player has been told, and jus
       // Clearing a round needs no room, and so doesn't show that there is any.
       kept = played
     } else if not is_full or played == kept {
-      (kept, has_been_told, is_showing) = (copy played, false, false)
+      (kept, has_been_told, has_notice) = (copy played, false, false)
     } else if not has_been_told {
-      (has_been_told, is_showing) = (true, true)
+      (has_been_told, has_notice) = (true, true)
     }
 
-    expect notices(tab) == if is_showing { 1 } else { 0 }
+    expect notices(tab) == if has_notice { 1 } else { 0 }
   }
 
   tab.reload()

@@ -27,7 +27,7 @@ pub live can_restart = not @game.cracks.is_empty() or @was_hinted
 
 pub fn crack(joint: Int) {
   outcome = @round.crack(joint) else return
-  if outcome is :cracked | :taken_back { saved.keep(@level, @round) }
+  if outcome is :cracked | :taken_back { keep() }
   board.answer(joint, outcome)
   if @is_solved {
     saved.record(@level, @round)
@@ -42,13 +42,19 @@ pub fn undo() {
 pub fn ask_for_hint() {
   had_hint = @was_hinted
   @round.ask_for_hint()
-  if @was_hinted != had_hint { saved.keep(@level, @round) }
+  if @was_hinted != had_hint { keep() }
 }
 
 pub fn restart() {
   @round = Round(@level.puzzle)
-  saved.keep(@level, @round)
+  keep()
   board.swing_from(0)
+}
+
+// Once there's room, a stretch that was refused is saved with its round.
+fn keep() {
+  saved.keep(@level, @round)
+  @wont_be_kept = saved.is_refused(@level)
 }
 
 pub fn open(chosen: Level) {

@@ -4,6 +4,7 @@ import ./entry { Entry }
 import ./kept
 import ./ledger
 import ./levels { Level }
+import ./notice
 import ./round { Round }
 import ./score { Stars }
 import ./shelf
@@ -20,7 +21,10 @@ pub fn stars(level: Level) -> Stars {
 pub fn stars_under(id: Str) -> Stars { ledger.latest.stars(id) }
 
 pub fn record(level: Level, round: Round) {
-  if level.id() is some(id) and not is_deleted(level) { ledger.record(id, round) }
+  id = level.id() else return
+
+  // Its stars are all that there is to save of a finished round.
+  if not is_deleted(level) and ledger.record(id, round) { notice.report(:round, true) }
 }
 
 // What a page opens with: the random kinks that were open, or else the last stretch.
@@ -52,9 +56,9 @@ pub fn keep_draft(draft: Draft?, behind: Level) {
 
 // A deal is its tab's own, where "" stands for none, so that another tab can't end it. The latest
 // is also kept for a new tab, since a phone that closes the browser may forget the old ones.
-fn keep_deal(text: Text?) {
-  _ = Storage.set(:session, "deal", text else "")
+fn keep_deal(text: Text?) -> Bool {
   _ = Storage.set(:local, "deal", text)
+  Storage.set(:session, "deal", text else "")
 }
 
 // The round from which play goes on when this level is opened.
@@ -80,14 +84,26 @@ pub fn listing() -> Listing {
 // A round that's finished, or back at its start with no hint, clears what was kept.
 pub fn keep(level: Level, round: Round) {
   ledger.catch_up()
-  id = level.id() else return keep_deal(kept.deal_text(level, round))
-  if not is_deleted(level) { shelf.set("round/{id}", kept.round_text(round)) }
+  id = level.id() else return notice.report(:deal, keep_deal(kept.deal_text(level, round)))
+  if is_deleted(level) { return }
+
+  // A reload comes back to an own stretch's round only if the stretch itself was saved.
+  is_listed = shelf.retry(id)
+  _ = shelf.retry("last_own")
+  shelf.set("round/{id}", kept.round_text(round))
+
+  // Clearing a round takes no room, so it doesn't show whether there is any.
+  if round.is_under_way() {
+    notice.report(:round, is_listed and not shelf.is_refused("round/{id}"))
+  }
 }
 
 pub fn note_opened(level: Level) {
   _ = Storage.set(:session, "behind_draft", none)
-  id = level.id() else return keep_deal(kept.deal_text(level, Round(level.puzzle)))
-  keep_deal(none)
+  _ = keep_deal(
+    if level.kind == :random { kept.deal_text(level, Round(level.puzzle)) } else { none }
+  )
+  id = level.id() else return
   if level.kind == :own { return shelf.set("last_own", id) }
   shelf.set("last_own", none)
   ledger.note_opened(id)

@@ -2,8 +2,9 @@
 import browser
 import storage
 import ./motion { seconds_per_bone }
+import ./notice
 
-live setting = storage.slot("is_muted", false)
+live setting = storage.slot("is_muted", false, shows_notice: false)
 pub live is_muted = @setting.value
 
 // A browser allows sound only after a click or a key press, so this is made for the first noise.
@@ -11,7 +12,10 @@ var audio: AudioContext? = none
 
 data Tone { delay: F64 = 0.0, from_hertz: F64, to_hertz: F64, seconds: F64, volume: F64 }
 
-pub fn toggle() { @setting.set(not @is_muted) }
+pub fn toggle() {
+  @setting.set(not @is_muted)
+  notice.report(:sound, not @setting.has_failed)
+}
 
 // Each joint pops as the ripple reaches it, and is higher and fainter the further it is.
 pub fn ripple(distances: [Int]) {

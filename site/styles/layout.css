@@ -52,3 +52,20 @@ body { background: var(--night) }
 
 /* At the bottom, they would cover a phone's buttons. */
 .toasts { --toasts-inset: 3.75rem 0.6rem auto auto }
+
+.not-saved {
+  position: fixed;
+  inset: auto 16px 16px;
+  z-index: 3;
+  display: flex;
+  align-items: center;
+  gap: 1em;
+  width: fit-content;
+  margin: 0 auto;
+  padding: 0.7em 16px;
+  border-radius: 16px;
+  background: #191713;
+  color: #fcfaf6;
+}
+
+.not-saved button { flex: none; min-height: 24px; color: inherit; font-weight: inherit; text-decoration: underline }
