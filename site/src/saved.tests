@@ -186,7 +186,7 @@ test "dealing again ends random kinks, and so does finishing them" {
   second = showing(tab)
   tab.reload()
   expect showing(tab) == second and tally(tab).starts_with("0 ")
-  while not tab.is_disabled("Hint") { follow_hint(tab) }
+  finish(tab)
   tab.reload()
   expect title(tab) == "First Bow" and tally(tab) == "1 5 1/3"
 }
@@ -205,6 +205,26 @@ test "a new tab opens with the latest deal, and no tab ends another's" {
     tab.reload()
     expect showing(tab) == dealt
   }
+}
+
+fn finish(tab: BrowserTab) {
+  while not tab.is_disabled("Hint") { follow_hint(tab) }
+}
+
+test "playing and finishing older kinks leaves the last dealt for a new tab" {
+  (first, second) = (open_game(), open_game())
+  deal(first, "Pip")
+  older = showing(first)
+  deal(second, "Aurelia")
+  follow_hint(second)
+  newer = showing(second)
+  expect tally(second).starts_with("1 ") and not second.is_visible("Next")
+  second.close()
+  first.click("Hint")
+  first.reload()
+  expect showing(first) == older and showing(open_game()) == newer
+  finish(first)
+  expect showing(open_game()) == newer
 }
 
 // Little Crescent's picture is +1, +1, +1, and −1, +2, +2 is one crack from it.
