@@ -227,6 +227,56 @@ test "playing and finishing older kinks leaves the last dealt for a new tab" {
   expect showing(open_game()) == newer
 }
 
+type Deed = deal | crack | restart | finish | reload | open_set_stretch
+data Turn { is_second_tab: Bool, deed: Deed }
+type Turns = List<Turn> where it.size <= 6
+
+test "whatever two tabs do, a new one opens with the last dealt for as long as they last" (
+  turns: Turns,
+) {
+  set_time_limit(10m)
+  tabs = [open_game(), open_game()]
+  for tab in tabs { deal(tab, "Pip") }
+
+  // Deals are numbered in order. These are the one that each tab has, and the one for a new tab.
+  var held: List<Int?> = [1, 2], for_new_tab: Int? = 2, dealt = 2
+  var as_left = showing(tabs[1])
+  for turn in turns {
+    place = if turn.is_second_tab { 1 } else { 0 }
+    tab = tabs[place]
+    before = showing(tab) + ["{tab.is_disabled("Restart")}"]
+    match turn.deed {
+      :deal => {
+        deal(tab, "Pip")
+        dealt += 1
+        held[place] = dealt
+      }
+      :crack => if not tab.is_disabled("Hint") { follow_hint(tab) }
+      :restart => tab.press("r")
+      :finish => finish(tab)
+      :reload => {
+        if tab.is_visible("Next") { held[place] = none }
+        tab.reload()
+      }
+      :open_set_stretch => {
+        choose(tab, "First Bow")
+        (held[place], for_new_tab) = (none, none)
+      }
+    }
+
+    is_change = turn.deed == :deal or showing(tab) + ["{tab.is_disabled("Restart")}"] != before
+    if held[place] is some(number) and is_change and number >= (for_new_tab else 0) {
+      for_new_tab = if tab.is_visible("Next") { none } else { number }
+      as_left = showing(tab)
+    }
+
+    newcomer = open_game()
+    expect newcomer.is_visible("Pip the hatchling · random") == (for_new_tab is not none)
+    if for_new_tab is not none { expect showing(newcomer) == as_left }
+    newcomer.close()
+  }
+}
+
 // Little Crescent's picture is +1, +1, +1, and −1, +2, +2 is one crack from it.
 fn open_with_deal(start: Str, par: Int, round: Str) -> BrowserTab {
   open_game().store(
