@@ -31,6 +31,7 @@ Decided by the owner:
 - Each set stretch keeps its own unfinished round, across reloads and visits elsewhere: its counted cracks in order, and whether a hint was used. Leaving it and coming back never changes its pose, its count or the stars that it can earn. Restart or finishing clears it.
 - The list of creatures shows which set stretches are under way, with a counted crack or a used hint.
 - Unfinished random kinks that were open outlast a reload. Dealing again or choosing a set stretch ends them.
+- While the last dealt random kinks last, playing, restarting or finishing older ones in another tab neither replaces nor ends them.
 - Two tabs never wipe each other's stars, or rounds of different stretches. For the same stretch, the last change is the one kept.
 - Once the browser has room again, no tab goes on losing stars. Its next finish, or the next set stretch that it opens, saves all its stars. Each stretch keeps the best that any tab earned, and a deleted stretch's stars don't come back.
 - Whatever the browser has saved, no joint is beyond its limit, and the stretch can be reached. An invalid entry among the stars loses only itself, with no message. A kept round that couldn't have been played, or is finished, is dropped, and so is a kept deal that can't be solved in exactly its par. If the browser won't save, play goes on.
@@ -85,7 +86,7 @@ Decided here:
 - A finger that starts on a joint doesn't scroll the page, so that a hold outlasts a drift.
 - Every stretch is open from the start. The browser keeps each one's best stars, the last one that was opened and the sound setting.
 - A tab doesn't follow another tab's cracks until the stretch is opened again. Opening a stretch, a refused crack and a second hint aren't changes, so they never replace another tab's round.
-- Each tab has its own random kinks, which no other tab can end. A new tab opens with the latest, unless they were finished or a set or own stretch has been opened since.
+- Each tab has its own random kinks, which no other tab can end. A new tab opens with the last dealt, unless they were finished or a set or own stretch has been opened since. After that, kinks that a tab goes on playing take their place.
 - A kept deal whose round is dropped opens at its start. A deal is also dropped if its par is more than two over that of its picture's set stretch, since none is dealt so.
 - If the browser won't save, each set stretch's round still lasts until the page is closed or reloaded.
 - The notice is shown once for rounds, once for stars and the last stretch, and once for the sound setting, and again for each only after a save of it has succeeded. It goes by itself when those saves succeed. A finish whose stars are saved counts as a saved round, and clearing a round doesn't.

@@ -12,8 +12,9 @@ import ./stiff
 pub data KeptRound { cracks: List<Int>, was_hinted: Bool }
 pub KeptRound is Json { is_saved = true }
 
-// `picture` is the id of the set stretch that these random kinks lead to.
-data KeptDeal { picture: Text, start: List<Int>, par: Int, round: KeptRound }
+// `picture` is the id of the set stretch that these random kinks lead to. A later deal has a
+// higher `number`, and it's 0 for one that was saved before deals were numbered.
+data KeptDeal { picture: Text, start: List<Int>, par: Int, round: KeptRound, number: Int = 0 }
 KeptDeal is Json { is_saved = true }
 
 data KeptDraft {
@@ -68,14 +69,24 @@ pub proof fn a_finished_round_comes_back_at_its_start(round: Round) {
 }
 
 // Returns none if the deal is finished.
-pub fn deal_text(level: Level, round: Round) -> Text? {
+pub fn deal_text(level: Level, round: Round, number: Int) -> Text? {
   if round.game.is_solved() { return none }
   json.encode(KeptDeal {
     picture: level.picture_id() else panic("random kinks have a set stretch's picture"),
     start: level.puzzle.start,
     par: level.puzzle.par(),
     round: KeptRound(round),
+    number,
   })
+}
+
+pub fn deal_number(text: Str) -> Int { json.try_decode<KeptDeal>(text)?.number else 0 }
+
+// Whether the text holds other kinks than this level's, which weren't dealt before them.
+pub fn is_later_deal(text: Str, level: Level, number: Int) -> Bool {
+  other = json.try_decode<KeptDeal>(text) else return false
+  is_same = other.picture == level.picture_id() and other.start == level.puzzle.start
+  other.number > number or other.number == number and not is_same
 }
 
 pub fn read_deal(text: Str) -> (Level, Round)? {

@@ -10,6 +10,9 @@ import ./score { Stars }
 import ./shelf
 import ./solver
 
+// The number of this tab's random kinks. It outlasts their finish, since Restart brings them back.
+var deal_number = kept.deal_number(deal_at_load())
+
 // This is always a set stretch. If an own one has been opened since, "last_own" has its id.
 pub live last_opened = levels.with_id(ledger.latest.last_opened) else levels.all[0]
 
@@ -29,7 +32,7 @@ pub fn record(level: Level, round: Round) {
 
 // What a page opens with: the random kinks that were open, or else the last stretch.
 pub fn at_load() -> (Level, Round) {
-  deal = Storage.get(:session, "deal") else Storage.get(:local, "deal") else ""
+  deal = deal_at_load()
   _ = Storage.set(:session, "deal", deal)
   if kept.read_deal(deal) is some(dealt) { return dealt }
   level = level_under(Storage.get(:session, "behind_draft"))
@@ -54,11 +57,32 @@ pub fn keep_draft(draft: Draft?, behind: Level) {
   )
 }
 
-// A deal is its tab's own, where "" stands for none, so that another tab can't end it. The latest
-// is also kept for a new tab, since a phone that closes the browser may forget the old ones.
-fn keep_deal(text: Text?) -> Bool {
+// A deal is its tab's own, where "" stands for none, so that another tab can't end it. The last
+// dealt is also kept for a new tab, since a phone that closes the browser may forget the old ones.
+fn deal_at_load() -> Text {
+  Storage.get(:session, "deal") else Storage.get(:local, "deal") else ""
+}
+
+// Gives this tab and a new one the kinks that have just been dealt, or else none.
+fn replace_deal(text: Text?) {
+  _ = Storage.set(:session, "deal", text else "")
   _ = Storage.set(:local, "deal", text)
-  Storage.set(:session, "deal", text else "")
+}
+
+fn keep_deal(level: Level, round: Round) {
+  text = kept.deal_text(level, round, @deal_number)
+  notice.report(:deal, Storage.set(:session, "deal", text else ""))
+  if not kept.is_later_deal(Storage.get(:local, "deal") else "", level, @deal_number) {
+    _ = Storage.set(:local, "deal", text)
+  }
+}
+
+// The time orders deals when the storage is full, and the last number does if the clock goes back.
+fn next_deal_number() -> Int {
+  after_last = Storage.get(:local, "last_dealt")?.to_int()?.checked_add(1) else 0
+  number = max(Clock.now().ms(), after_last)
+  _ = Storage.set(:local, "last_dealt", "{number}")
+  number
 }
 
 // The round from which play goes on when this level is opened.
@@ -84,7 +108,7 @@ pub fn listing() -> Listing {
 // A round that's finished, or back at its start with no hint, clears what was kept.
 pub fn keep(level: Level, round: Round) {
   ledger.catch_up()
-  id = level.id() else return notice.report(:deal, keep_deal(kept.deal_text(level, round)))
+  id = level.id() else return keep_deal(level, round)
   if is_deleted(level) { return }
 
   // A reload comes back to an own stretch's round only if the stretch itself was saved.
@@ -100,10 +124,12 @@ pub fn keep(level: Level, round: Round) {
 
 pub fn note_opened(level: Level) {
   _ = Storage.set(:session, "behind_draft", none)
-  _ = keep_deal(
-    if level.kind == :random { kept.deal_text(level, Round(level.puzzle)) } else { none }
-  )
-  id = level.id() else return
+  id = level.id() else {
+    @deal_number = next_deal_number()
+    return replace_deal(kept.deal_text(level, Round(level.puzzle), @deal_number))
+  }
+
+  replace_deal(none)
   if level.kind == :own { return shelf.set("last_own", id) }
   shelf.set("last_own", none)
   ledger.note_opened(id)

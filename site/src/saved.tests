@@ -1,4 +1,4 @@
-import test_tabs { BrowserTab, css, role }
+import test_tabs { BrowserTab, css, role, wait }
 import ./player {
   bends, choose, crack, deal, follow_hint, open_game, play, tags, tally, title, total,
 }
@@ -277,6 +277,17 @@ test "whatever two tabs do, a new one opens with the last dealt for as long as t
   }
 }
 
+test "kinks that were dealt on a full storage are the last dealt once they can be saved" {
+  (first, second) = (open_game(), open_game())
+  first.set_storage_full(true)
+  deal(first, "Tristan")
+  wait(1s)
+  deal(second, "Aurelia")
+  first.set_storage_full(false)
+  for tab in [first, second, first] { follow_hint(tab) }
+  expect showing(open_game()) == showing(second)
+}
+
 // Little Crescent's picture is +1, +1, +1, and −1, +2, +2 is one crack from it.
 fn open_with_deal(start: Str, par: Int, round: Str) -> BrowserTab {
   open_game().store(
@@ -285,6 +296,16 @@ fn open_with_deal(start: Str, par: Int, round: Str) -> BrowserTab {
     "\{\"picture\":\"hatchling-2\",\"start\":{start},\"par\":{par},\"round\":{round}}",
   )
   open_game()
+}
+
+test "a deal from before they were numbered is kept for a new tab, and leaves any other alone" {
+  tab = open_with_deal("[-1,2,2]", 1, `{"cracks":[],"was_hinted":false}`)
+  crack(tab, "Tail")
+  expect showing(open_game()) == showing(tab) and tally(tab) == "1 1 1/3"
+  other = open_with_deal("[2,-1,1]", 1, `{"cracks":[],"was_hinted":false}`)
+  if each(false, true) { deal(other, "Momiji") }
+  finish(tab)
+  expect showing(open_game()) == showing(other) and bends(other) != "+2 −2 +2"
 }
 
 test "a kept deal remembers a hint, and loses only its round if that couldn't have been played" {
