@@ -54,33 +54,116 @@ function faults() {
   return [...new Set(found)];
 }
 
-const phones = [{ width: 360, height: 640, font: 24 }];
+// This runs in the page too. A joint's numbers go by the drawing's size, and not by the font.
+function textSizes() {
+  const hasWords = (element) => [...element.childNodes].some((node) => node instanceof Text && node.data.trim());
+  return [...document.querySelectorAll("main *:not(svg *, .stage *, .joint *)")]
+    .filter(hasWords)
+    .map((element) => [element.textContent.slice(0, 30), parseFloat(getComputedStyle(element).fontSize)]);
+}
+
+// The layout changes where a phone is 22.5 times as wide as the font, so some are just either side.
+const smallest = { width: 360, height: 640 };
+const largestText = { ...smallest, font: 24 };
+const phones = [
+  ...[16, 17, 18, 20, 22, 24].map((font) => ({ ...smallest, font })),
+  ...[17, 18, 24].map((font) => ({ width: 390, height: 844, font })),
+  ...[19, 20, 24].map((font) => ({ width: 430, height: 932, font })),
+  ...[480, 539, 540, 600].map((width) => ({ width, height: 960, font: 24 })),
+];
 
 await withPage(async (page) => {
   const found = [];
-  async function look(screen) {
-    for (const phone of phones) {
+
+  // `sign` is something that only this screen shows.
+  async function look(screen, sign, onPhones = phones) {
+    await page.show({ ...smallest, font: 16 });
+    assert(await page.run((sign) => document.querySelector(sign) !== null, sign), `${screen} isn't showing`);
+    const usualSizes = await page.run(textSizes);
+    for (const phone of onPhones) {
       await page.show(phone);
-      assert.equal(await page.run(() => getComputedStyle(document.documentElement).fontSize), `${phone.font}px`);
-      for (const fault of await page.run(faults)) found.push(`${screen}, ${phone.width} px wide, font ${phone.font}: ${fault}`);
+      const scale = phone.font / 16;
+      const shrunk = (await page.run(textSizes)).filter(([, size], i) => size < usualSizes[i][1] * scale - 0.1);
+      const all = [...(await page.run(faults)), ...shrunk.map(([words]) => `"${words}" is too small`)];
+      found.push(...all.map((fault) => `${screen}, ${phone.width} px wide, font ${phone.font}: ${fault}`));
     }
   }
 
-  await page.press("Sound", "Creatures", "Make your own for Pip", "Kink it up", "Tail:");
-  await look("kinking");
+  await page.press("Sound");
+  await look("the first stretch", ".joint");
+  await page.press("Belly:");
+  await look("a refusal", ".hurt");
+  await page.press("How to play");
+  await look("the help", ".help");
+
+  await page.press("Close", "Creatures", "Make your own for Pip", "Kink it up", "Tail:");
+  await look("kinking", ".kinking");
   await page.press("Save");
-  await look("an own stretch");
+  await look("an own stretch", ".share");
+
+  await page.press("Creatures", "Make your own for Aurelia", "Upper prong:", "Stiffen");
+  await look("posing", ".posing-card");
+  await page.press("Loosen", "Kink it up", "Right wrist:", "Nape:", "Left elbow:", "Right elbow:", "Left wrist:", "Lower prong:");
+  await page.press("Upper prong:", "Hips:", "Chest:", "Fork:", "Tail:", "Right elbow:", "Upper prong:", "Left elbow:", "Fork:", "Right wrist:");
+  await look("a par over 14", ".readiness:not(.ready)");
+
+  await page.run(() => {
+    const sent = { creature: "hatchling", title: "W".repeat(30), picture: [1, 1, 1], start: [-2, 1, 3] };
+    location.hash = `stretch=${btoa(JSON.stringify(sent)).replaceAll("=", "")}`;
+    return new Promise((resolve) => addEventListener("hashchange", resolve));
+  });
+  await page.show(largestText);
+  await page.press("Hint");
+  await look("a long title", ".share");
   await page.press("Creatures");
-  await look("the list");
+  await look("the list", ".own .under-way");
+  await page.press("Delete W");
+  await look("Delete's question", ".confirm");
+  await page.press("Cancel", "Make your own for Pip");
+  await look("Make your own's question", ".confirm");
+  await page.press("No, keep it", "Close");
+
+  await page.run(() => {
+    navigator.clipboard.writeText = navigator.clipboard.write = () => Promise.reject(new Error("refused"));
+    document.execCommand = () => false;
+  });
+  await page.press("Copy link");
+  await look("a link to copy by hand", ".by-hand");
+  await page.press("Close");
 
   await page.run(() => {
     const species = ["hatchling", "serpent", "fox", "hydra", "firebird", "dragon"];
     const best = species.flatMap((one) => [1, 2, 3, 4].map((number) => [`${one}-${number}`, 3]));
     localStorage.progress = JSON.stringify({ best: Object.fromEntries(best), last_opened: "" });
   });
-  await page.press("Chin Up");
-  assert.equal(await page.run(() => document.querySelector(".total").textContent), "72/72");
-  await look("a set stretch, with every star");
+  await page.press("Creatures");
+  const titles = await page.run(() => [...document.querySelectorAll("div.choices .title")].map((one) => one.textContent));
+  assert.equal(titles.length, 24);
+  for (const title of titles) {
+    await page.press(title, "Hint");
+    await look(title, ".hinted", [largestText]);
+    await page.press("Creatures");
+  }
 
-  assert(found.length === 0, found.join("\n"));
+  assert.equal(await page.run(() => document.querySelector(".total").textContent), "72/72");
+  await look("the list, with every star", ".den.up");
+  await page.press("Close");
+  for (let crack = 0; crack < 12; crack++) {
+    await page.press("Hint");
+    await page.press(await page.run(() => document.querySelector(".hinted").ariaLabel));
+  }
+
+  await look("a finish", ".victory");
+
+  await page.run(() => {
+    Storage.prototype.setItem = () => { throw new DOMException("full", "QuotaExceededError") };
+    location.hash = "stretch=damaged";
+  });
+  await page.press("Restart", "Hint");
+  await look("the notices", "main:has(.toast) .not-saved");
+
+  if (found.length > 0) {
+    console.error(found.join("\n"));
+    process.exitCode = 1;
+  }
 });
