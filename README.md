@@ -38,6 +38,7 @@ Decided by the owner:
 - A player whose round or stars can't be saved is told. For a set or own stretch's round, the page says so at that change, and not again until a round has been saved and another save fails. Two notices that the browser won't save never show together. Once there's room, the next change saves the whole round.
 - Holding a finger on a joint for half a second previews its crack until it's lifted, and then cracks and marks nothing. A preview never changes a round.
 - On an upright phone of 360 by 640 or more, at each set stretch's start, at least 8 px of every bone shows clear of buttons and tags, and each tag plainly belongs to one button. Other poses come as near to that as they can. Every button and tag stays on the screen, but wing tips and tail tips may run off it.
+- On such a phone, with the browser's font at up to 24 px, every button and its words fit the screen's width, while playing or making, and in the list, the help and any question. Labels stay apart, and text is as large as the player asked. The page may scroll down.
 - After Next opens a stretch, one Tab reaches its first joint, and a second Enter does nothing.
 
 Decided by the owner, for a player's own stretches:
@@ -83,6 +84,7 @@ Decided here:
 - A hint is the next crack of a shortest way. If the stretch is more than 14 cracks off, it leads back the way you came.
 - A tag hangs at its button's lower right, and slides around it if something's in the way. On the smallest screens, the buttons shrink rather than overlap.
 - In an upright window up to 832 px wide, the bones are bolder, tags keep off them, and crowded buttons move up to about a button's width from their joints. A phone of 360 by 640 or more also comes closer, though it keeps every head in view, and draws back when the stretch is reached.
+- Where a large font makes a phone under 22.5 font sizes wide, what's side by side goes into rows. A joint's numbers go by the size of its button, whatever the font.
 - A finger that starts on a joint doesn't scroll the page, so that a hold outlasts a drift.
 - Every stretch is open from the start. The browser keeps each one's best stars, the last one that was opened and the sound setting.
 - A tab doesn't follow another tab's cracks until the stretch is opened again. Opening a stretch, a refused crack and a second hint aren't changes, so they never replace another tab's round.

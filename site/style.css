@@ -7,6 +7,7 @@
 @import "./styles/maker.css";
 @import "./styles/dialogs.css";
 @import "./styles/small-screens.css";
+@import "./styles/large-text.css";
 
 @palette { color: #b4432f; gray: warm }
 
