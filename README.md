@@ -91,7 +91,7 @@ Decided here:
 - Each tab has its own random kinks, which no other tab can end. A new tab opens with the last dealt, unless they were finished or a set or own stretch has been opened since. After that, kinks that a tab goes on playing take their place.
 - A kept deal whose round is dropped opens at its start. A deal is also dropped if its par is more than two over that of its picture's set stretch, since none is dealt so.
 - If the browser won't save, each set stretch's round still lasts until the page is closed or reloaded.
-- The notice is shown once for rounds, once for stars and the last stretch, and once for the sound setting, and again for each only after a save of it has succeeded. It goes by itself when those saves succeed. A finish whose stars are saved counts as a saved round, and clearing a round doesn't.
+- The notice is shown once for rounds, once for stars and once for the sound setting, and again for each only after a save of it has succeeded. It's shown for the last stretch that was opened only if nothing else has failed. It goes by itself when those saves succeed. A finish whose stars are saved counts as a saved round, and clearing a round doesn't.
 - Random kinks get the notice only if they wouldn't outlast a reload. A tab keeps its own apart from the storage that tabs share.
 - An own stretch that the browser refused is saved after all if there's room when its round or stars are saved, since they'd be lost without it. While the notice shows, its caption says only that it won't be kept.
 - A title's character is what a reader sees as one, so an emoji of several parts counts once. A title is also at most 1,200 bytes, which any 30 emoji fit, since a link could otherwise pile endless accents on one letter.

@@ -55,7 +55,8 @@ fn save() {
 
   // An own stretch's stars aren't safe until the stretch is.
   if not @slot.has_failed and own_ids(@unsaved).all(shelf.retry) { @unsaved = Progress() }
-  notice.report(:stars, not is_behind())
+  notice.report(:stars, @unsaved.ids().is_empty())
+  notice.report(:last_stretch, not @slot.has_failed)
 }
 
 fn refresh() {

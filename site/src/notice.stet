@@ -1,6 +1,6 @@
 // The notice that the browser wouldn't save. There's one for everything, so two never show.
 
-pub type Subject = round | deal | stars | sound
+pub type Subject = round | deal | stars | last_stretch | sound
 
 // What the latest save failed for. The player is told once, until a save of it succeeds.
 var failing = Set<Subject>()
@@ -13,8 +13,9 @@ pub fn report(subject: Subject, was_saved: Bool) {
     _ = @failing.swap_remove(subject)
     _ = @undismissed.swap_remove(subject)
   } else if not @failing.has(subject) {
+    // Which stretch was open is too little to tell a player again for.
+    if subject != :last_stretch or @failing.is_empty() { @undismissed.add(subject) }
     @failing.add(subject)
-    @undismissed.add(subject)
   }
 }
 

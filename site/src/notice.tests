@@ -55,6 +55,26 @@ test "stars that can't be saved are told of, even after a round's notice was dis
   expect notices(tab) == 0
 }
 
+test "going on to another stretch doesn't bring back a round's notice" {
+  tab = open_game()
+  tab.set_storage_full(true)
+  crack(tab, "Tail")
+  tab.click("Dismiss")
+  choose(tab, "Little Crescent")
+  crack(tab, "Neck")
+  expect notices(tab) == 0
+}
+
+test "stars that can't be saved are told of, even after the opening of their stretch was" {
+  tab = open_game()
+  tab.set_storage_full(true)
+  choose(tab, "Chin Up")
+  expect notices(tab) == 1
+  tab.click("Dismiss")
+  crack(tab, "Neck")
+  expect notices(tab) == 1
+}
+
 test "a finish whose stars are saved counts as a saved round" {
   tab = open_game()
   tab.set_storage_full(true)
