@@ -102,9 +102,15 @@ Decided here:
 - Opening an own stretch ends random kinks, as choosing a set stretch does. Making a draft doesn't.
 - If another tab deletes the stretch that's open, it can be played to its end, but nothing of it is kept.
 
+## Its limits
+
+- Closing a tab loses its draft. So does a reload, if the browser won't save at all.
+- A reload can open the stretch that another tab opened last.
+- Saved stars that are cut short are all lost.
+
 ## What's proved
 
-These rules are proved for any creature and any pose, as long as the code runs to its end. All but the last two are about the rules alone. That the page gives them the right puzzle, shows their answers and saves them in the right place is only tested.
+These rules are proved for any creature and any pose, as long as the code runs to its end. All but the last three are about the rules alone. That the page gives them the right puzzle, shows their answers and saves them in the right place is only tested.
 
 The first four groups are about a round that's being played. A draft differs: stiffening a joint can shut off the way that its kinks were made, so its Undo may be refused, and it may have no way back.
 
@@ -128,6 +134,7 @@ Rounds and stars (round.stet, score.stet, progress.stet):
 - After a crack, the marked joints are just those that it would have taken beyond their limits. A hint that's still showing is right for the present pose.
 - Only a new round forgets that a hint was used, and nothing changes a round once it's solved.
 - A new player has no stars. An unfinished round has none, and a finished one has those that the rule above gives. Recording a round leaves its stretch with the better of its old stars and the round's, and changes no other's.
+- Adding a tab's unsaved stars to the saved ones leaves every stretch with the better of the two. Saving the result, and leaving out deleted stretches, is only tested.
 
 Kept rounds and random kinks (round.stet, kept.stet, restless.stet):
 
@@ -144,6 +151,7 @@ Own stretches (own.stet, stiff.stet, draft.stet, entry.stet, link.stet, levels.s
 - Stiffening or loosening changes that one limit by 1, just when the new limit is from 1 to the usual one, and has room for the joint's bend in both the picture and the start. Otherwise it changes nothing. It never changes the picture or the kinks, and posing and cracking never change a limit.
 - A new draft and every set stretch have the usual limits. Making random kinks for a stretch keeps its limits.
 - A draft's par is exactly the fewest cracks back to its picture within its present limits, and is missing only if there's no way of 14 or fewer.
+- A draft counts as having work just when its picture, limits, kinks or title differ from a new draft's.
 - A draft can be saved just when its par is from 1 to 14 and its title is accepted. The stretch has the draft's limits and picture, and starts at its pose.
 - Whatever a draft, a link or a save holds, a stretch that comes from it has its creature's bones, limits from 1 to the usual ones, a way within those limits, and a par that's exactly the fewest cracks. A save is listed only if it holds such a stretch.
 - For any stretch that could be made, the code in its link reads back as the same creature, title, limits, picture, start and par.
@@ -153,6 +161,7 @@ Own stretches (own.stet, stiff.stet, draft.stet, entry.stet, link.stet, levels.s
 The page itself (app.stet, saved.stet):
 
 - Delete runs only after a yes to a question. That it takes just the chosen stretch, and that nothing else removes one, is only tested.
+- A new draft is made only after a yes to a question, or after a check for work has found none. That the check looks at the tab's draft, and what the question says, are only tested.
 - Gathering the list of stretches never searches for a par, which would make a long list slow.
 
 ## What's only tested
@@ -160,6 +169,10 @@ The page itself (app.stet, saved.stet):
 - That the page follows those rules. Generated games are played on the page beside a plain model, with reloads and visits to the help, the list of creatures and another stretch, reading back the bends, tags, marks, counts and stars. Every stretch's picture, limits and opening previews are read back too, and one test plays the whole series at par.
 - That a finished round is recorded under its own stretch, and that its stars outlast a reload.
 - That a round is saved at each change and under its own stretch, that a deal is written and comes back the same, and what the list shows as under way. So are two tabs, a full storage and damaged stars. The stars share one key, which a browser can't lock, so two tabs that saved them within a few milliseconds of each other could lose one change. Each round has its own key.
+- That refused stars are saved once there's room. Generated turns of two tabs finish, open and delete stretches while the storage fills and empties. A tab that's frozen while another deletes an own stretch and adds it again can't tell, so its unsaved stars for that stretch would be kept.
+- That the player is told of a failed save, once, and in one notice. Generated changes to a round are compared with a plain model. These tests fake the full storage, and a really full one was tried by hand in Chromium.
+- That a new tab opens with the last dealt kinks, after generated turns of two tabs.
+- That large text fits. test/large_text.mjs sets Chromium's font, and measures the page, its dialogs and its notices on phones from 360 to 600 px wide, with fonts from 16 to 24 px. It hasn't been tried on a real phone.
 - That a title is trimmed, counted and shown as typed, and that a draft outlasts a reload, Cancel and a visit elsewhere.
 - That an own stretch is kept, listed in order and deleted under its own id, and leaves other stretches' stars and rounds alone. So are two tabs, a full storage and damaged saves. Each own stretch has its own key, but its stars are with the others.
 - That rings, labels, previews and captions go by a stiff joint's limit, and the reason that's given when a limit stays. So are a draft's limits outlasting a reload, saves from before there were stiff joints, and other stretches' limits being left alone on the page. Whether a missing par shows as "over 14" or "none" is compared with a plain model.

@@ -1,5 +1,7 @@
 # Reviews
 
+The bug below and questions 1, 3, 10 and 13 have since been fixed. The owner has settled the other questions: the page stays as it is.
+
 ## 2027-01-09, second review, of 03e7555: one bug
 
 ### The bug
