@@ -18,7 +18,9 @@ async function serve(site) {
     }
   });
   await once(server.listen(0, "127.0.0.1"), "listening");
-  return server;
+
+  // So the script ends, and fails, if Chromium dies with a command unanswered.
+  return server.unref();
 }
 
 // Returns a function that sends one DevTools command, and gives its result.
