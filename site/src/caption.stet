@@ -33,6 +33,11 @@ fn advice() -> Text {
   if not play.wont_be_kept { return play.level.advice }
 
   // The notice already says why.
-  subject = if notice.is_showing { "This stretch" } else { "This browser won’t save, so this stretch" }
+  subject = if notice.is_showing {
+    "This stretch"
+  } else {
+    "This browser won’t save, so this stretch"
+  }
+
   "{subject} won’t be kept. You can still play it, and copy its link."
 }
