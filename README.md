@@ -13,100 +13,98 @@ It's written in Stet, whose pages are experimental, and it has been tried only i
     stet prove             # proves the claims
     stet release           # writes the site to site/dist
 
-## The rules that it keeps
+## The rules
 
-From the brief:
+### What must always hold
 
-- Bends are whole numbers. A crack flips one, and adds the old amount to each adjoining joint.
-- Cracking the same joint twice restores the exact pose.
-- A crack that would take any joint beyond its limit is refused, and each such joint is marked.
-- Every pictured stretch is reachable within the limits.
+- Bends are whole numbers. A crack flips one, and adds its old amount to each adjoining joint. Cracking the same joint twice restores the exact pose, unless the first crack ended the round.
+- No joint is ever beyond its limit, which is the same in both directions. A crack that would take any joint beyond it is refused, and each such joint is marked.
+- Every stretch that opens, whether set, dealt, made, saved or sent, can be finished within its limits, and its par is exactly the fewest cracks.
+- Leaving a round and coming back never changes its pose, its count or the stars that it can earn. A preview never changes a round.
+- Making, receiving, stiffening or deleting one stretch never changes another's limits, or another set or own stretch's stars or round.
+- Two tabs never wipe each other's stars, own stretches, or rounds of different stretches.
+- A copied link gives a friend the very same puzzle.
+- Work in a draft is never replaced by a new draft without a yes.
+- A player whose round or stars can't be saved is told, and play goes on.
 
-Decided by the owner:
+### Playing
 
-- The crack that reaches the stretch ends the round, so it can't be taken back. Restart plays it again.
-- Restart forgets a hint, since replaying a way is how one learns it.
-- A preview may cover a neighbor in a small window.
-- The smallest landscape screens need no more work.
-- Each set stretch keeps its own unfinished round, across reloads and visits elsewhere: its counted cracks in order, and whether a hint was used. Leaving it and coming back never changes its pose, its count or the stars that it can earn. Restart or finishing clears it.
-- The list of creatures shows which set stretches are under way, with a counted crack or a used hint.
-- Unfinished random kinks that were open outlast a reload. Dealing again or choosing a set stretch ends them.
-- While the last dealt random kinks last, playing, restarting or finishing older ones in another tab neither replaces nor ends them.
-- Two tabs never wipe each other's stars, or rounds of different stretches. For the same stretch, the last change is the one kept.
-- Once the browser has room again, no tab goes on losing stars. Its next finish, or the next set stretch that it opens, saves all its stars. Each stretch keeps the best that any tab earned, and a deleted stretch's stars don't come back.
-- Whatever the browser has saved, no joint is beyond its limit, and the stretch can be reached. An invalid entry among the stars loses only itself, with no message. A kept round that couldn't have been played, or is finished, is dropped, and so is a kept deal that can't be solved in exactly its par. If the browser won't save, play goes on.
-- A player whose round or stars can't be saved is told. For a set or own stretch's round, the page says so at that change, and not again until a round has been saved and another save fails. Two notices that the browser won't save never show together. Once there's room, the next change saves the whole round.
-- Holding a finger on a joint for half a second previews its crack until it's lifted, and then cracks and marks nothing. A preview never changes a round.
-- On an upright phone of 360 by 640 or more, at each set stretch's start, at least 8 px of every bone shows clear of buttons and tags, and each tag plainly belongs to one button. Other poses come as near to that as they can. Every button and tag stays on the screen, but wing tips and tail tips may run off it.
-- On such a phone, with the browser's font at up to 24 px, every button and its words fit the screen's width, while playing or making, and in the list, the help and any question. Labels stay apart, and text is as large as the player asked. The page may scroll down.
+- Every stretch is open from the start. The crack that reaches the picture ends the round, and can't be taken back. Restart plays it again, and forgets any hint.
+- Cracking the same joint twice in a row takes the crack off the count, and that's all that Undo does. A refused crack isn't counted, and nor is one on a joint whose bend is 0.
+- Par with no hint earns three stars, up to four cracks more earn two, and any finish earns one.
+- A hint is the next crack of a shortest way. From more than 14 cracks off, it leads back the way you came.
+- Holding a finger on a joint for half a second previews its crack, and lifting it then cracks and marks nothing. A finger that starts on a joint doesn't scroll the page.
 - After Next opens a stretch, one Tab reaches its first joint, and a second Enter does nothing.
 
-Decided by the owner, for a player's own stretches:
+### Random kinks
 
-- Every stretch that opens, whether made, kept or sent, can be reached within the limits, and its par is exactly the fewest cracks.
-- A copied link gives a friend the very same puzzle.
-- Making, receiving or deleting a stretch never changes another set or own stretch's stars or round.
-- Making has two steps. The picture begins as the creature's first, and any bend is raised or lowered by 1, never past its limit. Then joints are cracked by the usual rules, and the resulting pose is the start. Par shows after every crack. Coming back to the picture finishes nothing, and changing the picture clears the kinks.
-- A draft can be saved when its par is from 1 to 14, and otherwise the page says why not. Its title has up to 30 characters once trimmed, is always shown as typed, and is "Untitled" if blank. Saving opens the stretch at its start.
-- A draft outlasts a reload. Cancel drops it, and returns to the round that was open, unchanged.
-- Work in a draft is never replaced by a new draft without a yes. "Make your own" asks first, naming the draft's creature, whether the draft is open or set aside. No, or Escape, changes nothing and leaves the list open. It doesn't ask if the picture, limits, kinks and title are all as a new draft's, and Cancel never asks.
-- Making works by mouse, keys and finger, at 360 by 640 too, and every joint can be read and pressed in any pose.
-- Own stretches are listed under their creature, oldest first, with their best stars and whether they're under way. They play as set stretches do, but Next opens the list, and their stars count neither toward the 72 nor toward getting a creature up.
-- The same creature, limits, picture and start make the same own stretch. Saving it or opening its link again adds nothing, and opens it with the title, stars and round that it has.
-- Delete asks first, and takes the stretch's stars and round with it. If it was open, the last-opened set stretch opens instead.
-- Two tabs never wipe each other's own stretches. One that's damaged in the browser is never played, and loses only itself. If the browser won't save, the stretch can still be played and shared, and the page says that it won't be kept.
-- With 100 of Aurelia's at par 14, the page and the list each open within a second.
-- A link holds the creature, title, limits, picture and start, and needs no server. It gives away no solution, and nothing of the sender's round or stars. If the browser won't copy it, it's shown.
-- Opening a link adds its stretch and opens it. Once the player has moved on or deleted it, a reload doesn't bring it back. If a link holds a stretch that couldn't have been made, the page says within two seconds that it can't be played, and opens as it would have with no link.
+- Each tab has its own deal, which outlasts a reload, and which no other tab can end. It ends when the tab deals again or opens a set or own stretch, but not when it begins a draft.
+- A new tab opens with the last dealt kinks, unless they were finished or a set or own stretch has been opened since. While they last, playing, restarting or finishing older kinks neither replaces nor ends them. After that, kinks that a tab goes on playing take their place.
 
-Decided by the owner, for stiff joints:
+### Making a stretch
 
-- Stiffening a joint for one stretch never changes the limits of a set stretch, of random kinks or of another own stretch.
-- While the picture is posed, Stiffen lowers the chosen joint's limit by 1, but never below 1 or the size of its bend in the picture. Loosen raises it by 1, but never above the usual limit. When a limit can't be changed, it stays, and the page says why.
-- Any number of joints can be stiff. A new draft has none, and nor has a stretch that was saved or sent before there were stiff joints.
-- A stiff joint's limit works as any limit does, while making and in the saved stretch, and it outlasts a reload.
-- Stiffening or loosening doesn't clear the kinks, and par is brought up to date.
+- First the picture is posed. It begins as the creature's first, and − and + move the chosen joint's bend by 1, never past its limit. The up and down arrows move the joint that has the focus, or else the chosen one. Changing the picture clears the kinks, and keeps the limits.
+- Then joints are cracked by the usual rules, and the resulting pose is the start. Par shows after every crack, and coming back to the picture finishes nothing. Restart and Hint do nothing in a draft.
+- A draft can be saved when its par is from 1 to 14, and otherwise the page says why not. Saving opens the stretch at its start.
+- A title is trimmed, is shown as typed, and is "Untitled" if blank. It has up to 30 characters as a reader sees them, and at most 1,200 bytes, which any 30 emoji fit.
+- A draft belongs to its tab, and outlasts a reload. Opening a stretch or a link, or dealing, sets it aside, and the list then offers to go on with it. Cancel drops it without asking, and returns to the round that was open, unchanged.
+- "Make your own" asks before it replaces a draft, open or set aside, and names that draft's creature. No, or Escape, changes nothing and leaves the list open. It doesn't ask if the picture, limits, kinks and title are all as a new draft's.
+
+### Stiff joints
+
+- While the picture is posed, Stiffen lowers the chosen joint's limit by 1, but never below 1 or the size of its bend in the picture or the start. Loosen raises it by 1, but never above the usual limit. When a limit stays, the page says why.
+- Any number of joints can be stiff. A new draft has none, and nor has a save or a link that gives no limits. A stiff joint's limit works as any limit does, in the draft and in the saved stretch, and outlasts a reload.
+- Changing a limit keeps the kinks, and brings par up to date. If the limit shuts off the way that the kinks were made, par is the fewest cracks by another way, and an Undo that would pass the limit is refused, as any crack is. With no way of 14 or fewer, the draft has no par.
 - A stiff joint wears a bandage, which never hides a bend or a tag, and a screen reader calls it stiff.
 
-Decided here, where stiff joints meet the older rules:
+### Own stretches and links
 
-- Stiffen also won't take a limit below the size of the joint's bend in the start, and the page says why. The kinks have to stay, and no joint may ever be beyond its limit.
-- A limit may shut off the very way that the kinks were made. The start and Cracks stay, and par is the fewest cracks by another way. If there's none of 14 or fewer, the draft shows no par and can't be saved. An Undo that would pass the new limit is refused, as any crack is.
-- A stretch that differs from another only in its limits is another stretch, with its own title, stars and round. Otherwise saving it, or opening its link, would give the wrong puzzle or change the other's limits.
-- Changing the picture keeps the limits.
-- On an upright or low screen, the card leaves out its small picture while posing, to make room for Stiffen and Loosen. The creature itself shows the picture.
+- Own stretches are listed under their creature, oldest first, with their best stars. They play as set stretches do, but Next opens the list, and their stars count neither toward the 72 nor toward getting a creature up. With 100 of Aurelia's at par 14, the page and the list each open within a second.
+- The same creature, limits, picture and start make the same own stretch, and other limits make another. Saving it or opening its link again adds nothing, and opens it with the title, stars and round that it has.
+- Delete asks first, and takes the stretch's stars and round with it. If it was open, the last-opened set stretch opens instead. Another tab that has it open can play it to its end, but saves nothing of it.
+- A link holds the creature, title, limits, picture and start, and needs no server. It gives away no solution, and nothing of the sender's round or stars. Random kinks are sent under their picture's title. If the browser won't copy a link, it's shown.
+- Opening a link adds its stretch and opens it. The link leaves the address bar at once, so a reload doesn't bring it back.
+- If a link holds a stretch that couldn't have been made, the page says within two seconds that it can't be played, and opens as it would have with no link. That includes a title that's blank, untrimmed, too long or on two lines.
 
-Decided here:
+### What the browser saves
 
-- Each joint has its own limit, which is the same in both directions.
-- Cracking the same joint twice in a row takes the crack off the count, and that's all that Undo does. A refused crack isn't counted, and nor is one on a joint whose bend is 0.
-- Par is the fewest cracks possible. Par with no hint earns three stars, up to four cracks more earn two, and any finish earns one.
-- A hint is the next crack of a shortest way. If the stretch is more than 14 cracks off, it leads back the way you came.
+- It saves each stretch's best stars, the last stretch that was opened and the sound setting.
+- Each set or own stretch saves its unfinished round: the counted cracks in order, and whether a hint was used. Restart or finishing clears it. The list shows a stretch as under way if it has a counted crack or a used hint.
+- If two tabs play the same stretch, the last change is the one saved. Opening a stretch, a refused crack and a second hint aren't changes. A tab doesn't follow another's cracks until the stretch is opened again.
+- A damaged entry among the stars loses only itself, with no message, and so does a damaged own stretch. A saved round is dropped if it couldn't have been played or is finished, and its stretch or deal opens at the start. A saved deal is dropped unless its par is exact, and at most two over its set stretch's.
+
+### When the browser won't save
+
+- A set or own stretch's round still lasts until the page is closed or reloaded. Once there's room, the next change saves the whole round.
+- Once there's room, a tab's next finish, or the next set stretch that it opens, saves all its stars. Each stretch keeps the best that any tab earned, and a deleted stretch's stars don't come back.
+- An own stretch that the browser refused can still be played and shared, and its caption says that it won't be kept. The caption leaves out why while the notice shows. The stretch is saved after all if there's room when its round or stars are saved.
+- There's one notice for all failed saves, which goes by itself when they succeed. It's shown once for rounds, once for stars and once for the sound setting, and again for each only after a save of it has succeeded. A finish whose stars are saved counts as a saved round, and clearing a round doesn't.
+- Random kinks get the notice only if they wouldn't outlast a reload. The last stretch that was opened gets it only if nothing else has failed.
+
+### Small screens
+
 - A tag hangs at its button's lower right, and slides around it if something's in the way. On the smallest screens, the buttons shrink rather than overlap.
-- In an upright window up to 832 px wide, the bones are bolder, tags keep off them, and crowded buttons move up to about a button's width from their joints. A phone of 360 by 640 or more also comes closer, though it keeps every head in view, and draws back when the stretch is reached.
-- Where a large font makes a phone under 22.5 font sizes wide, what's side by side goes into rows. A joint's numbers go by the size of its button, whatever the font.
-- A finger that starts on a joint doesn't scroll the page, so that a hold outlasts a drift.
-- Every stretch is open from the start. The browser keeps each one's best stars, the last one that was opened and the sound setting.
-- A tab doesn't follow another tab's cracks until the stretch is opened again. Opening a stretch, a refused crack and a second hint aren't changes, so they never replace another tab's round.
-- Each tab has its own random kinks, which no other tab can end. A new tab opens with the last dealt, unless they were finished or a set or own stretch has been opened since. After that, kinks that a tab goes on playing take their place.
-- A kept deal whose round is dropped opens at its start. A deal is also dropped if its par is more than two over that of its picture's set stretch, since none is dealt so.
-- If the browser won't save, each set stretch's round still lasts until the page is closed or reloaded.
-- The notice is shown once for rounds, once for stars and once for the sound setting, and again for each only after a save of it has succeeded. It's shown for the last stretch that was opened only if nothing else has failed. It goes by itself when those saves succeed. A finish whose stars are saved counts as a saved round, and clearing a round doesn't.
-- Random kinks get the notice only if they wouldn't outlast a reload. A tab keeps its own apart from the storage that tabs share.
-- An own stretch that the browser refused is saved after all if there's room when its round or stars are saved, since they'd be lost without it. While the notice shows, its caption says only that it won't be kept.
-- A title's character is what a reader sees as one, so an emoji of several parts counts once. A title is also at most 1,200 bytes, which any 30 emoji fit, since a link could otherwise pile endless accents on one letter.
-- A link whose title is blank, untrimmed, too long or on two lines couldn't have been made, and is refused. Random kinks are sent under their picture's title.
-- A link leaves the address bar as soon as it's read.
-- To pose a picture, press a joint and then − or +. The up and down arrows move the joint that has the focus, or else the one that was pressed.
-- A draft belongs to its tab. Opening a stretch or a link, or dealing, sets it aside, and the list then offers to go on with it. Restart and Hint do nothing while making.
-- Opening an own stretch ends random kinks, as choosing a set stretch does. Making a draft doesn't.
-- If another tab deletes the stretch that's open, it can be played to its end, but nothing of it is kept.
+- In an upright window up to 832 px wide, the bones are bolder, tags keep off them, and crowded buttons move up to about a button's width from their joints.
+- An upright phone of 360 by 640 or more comes closer, keeps every head in view, and draws back when the stretch is finished. Every button and tag stays on the screen, though wing tips and tail tips may run off it. At each set stretch's start, at least 8 px of every bone shows, and each tag plainly belongs to one button. Other poses come as near to that as they can.
+- Making works by mouse, keys and finger, on such a phone too, and every joint can be read and pressed in any pose. On an upright or low screen, the maker's card leaves out its small picture.
+- On such a phone, with the browser's font at up to 24 px, every button and its words fit the screen's width, on every screen and in every dialog. Labels stay apart, and text is as large as the player asked. Where the phone is under 22.5 font sizes wide, what's side by side goes into rows, and the page may scroll down.
 
 ## Its limits
 
-- Closing a tab loses its draft. So does a reload, if the browser won't save at all.
+- It has been tried only in Chromium, and never on a real phone.
+- Closing a tab loses its draft. So does a reload, with no word, if the browser won't save at all.
+- One press of an arrow key while posing clears the kinks for good, even if the bend is then put back.
+- Saving a draft ends unfinished random kinks, with no question.
+- With a stiff joint, a draft's par can show as "none" when there's a way of more than 14 cracks, and the advice to loosen a joint may not help.
+- An own stretch can't be renamed, except by deleting it, which takes its stars. Making it again opens it under its old title, with no word of why.
 - A reload can open the stretch that another tab opened last.
-- Saved stars that are cut short are all lost.
+- Saved stars whose text is cut short are all lost, with no word.
+- If two tabs save stars within a few milliseconds of each other, one change can be lost.
+- If a tab is frozen with unsaved stars for an own stretch, while another deletes it and adds it again, those stars come back.
+- The notice that the browser won't save can cover buttons until it's dismissed.
+- In a small window, a preview may cover a neighboring joint.
+- The numbers on a joint go by the size of its button, and don't grow with the font.
+- The advice for From the Ashes calls its wrists stiff, though they have their usual limit.
 
 ## What's proved
 
