@@ -1,5 +1,8 @@
 import test_tabs { css, open_tab, role }
-import ./player { bends, choose, crack, open_game, status, tags, tally, title }
+import ./player {
+  bends, button_of, choose, crack, deal, finish_by_hints, follow_hint, open_game, status, tags,
+  tally, title,
+}
 
 with test_tabs
 
@@ -28,7 +31,7 @@ test "a refused crack marks the joint that would break, until the next crack" {
   tab = open_game()
   crack(tab, "Belly")
   expect bends(tab) == "+2 −2 +2"
-  expect tab.count(css(".marked")) == 1 and tab.count(css(".marked[aria-label^=Tail]")) == 1
+  expect tab.count(css(".marked")) == 1 and tab.count(button_of("Tail", ".marked")) == 1
   expect status(tab) == "Ouch! That would bend the tail to +4, past its limit of 3."
   crack(tab, "Tail")
   expect tab.count(css(".marked")) == 0
@@ -86,7 +89,7 @@ test "a hint points at a joint until the pose changes, and costs the third star"
   crack(tab, "Belly")
   tab.click("Hint")
   expect status(tab) == "Crack the neck. The stretch is 1 crack away."
-  expect tab.count(css(".hinted[aria-label^=Neck]")) == 1 and tab.count(css(".marked")) == 0
+  expect tab.count(button_of("Neck", ".hinted")) == 1 and tab.count(css(".marked")) == 0
   crack(tab, "Tail")
   expect tab.count(css(".hinted")) == 0
   tab.click("Undo")
@@ -124,11 +127,7 @@ test "a hint counts from as far as 14 cracks off, and beyond that it leads back"
 test "the hardest stretch can be finished by hints alone" {
   tab = open_game()
   choose(tab, "The Morning Stretch")
-  for _ in 0..12 {
-    tab.click("Hint")
-    tab.click(css(".hinted"))
-  }
-
+  for _ in 0..12 { follow_hint(tab) }
   expect tally(tab) == "12 12 12/12"
 }
 
@@ -154,7 +153,7 @@ test "the help works through a crack, and keeps its keys from the game" {
 
 test "the keyboard alone can crack, undo, restart, ask for a hint and go on" {
   tab = open_game()
-  tab.focus(css(".joint[aria-label^=Tail]"))
+  tab.focus(button_of("Tail"))
   tab.press("enter")
   tab.press("shift+tab")
   tab.press("space")
@@ -175,27 +174,22 @@ test "the keyboard alone can crack, undo, restart, ask for a hint and go on" {
 
 test "a second Enter on Next does nothing, and one Tab then reaches the first joint" {
   tab = open_game()
-  tab.press_in(css(".joint[aria-label^=Neck]"), "enter")
+  tab.press_in(button_of("Neck"), "enter")
   tab.press("enter")
   tab.press("enter")
   expect title(tab) == "Little Crescent" and tally(tab) == "0 3 0/3"
   expect tab.is_disabled("Restart") and tab.count(css(".marked, .hinted, .coming")) == 0
   tab.press("tab")
-  expect tab.is_focused(css(".joint[aria-label^=Belly]"))
+  expect tab.is_focused(button_of("Belly"))
 }
 
 test "one Tab reaches the first joint after Next deals more random kinks, too" {
   tab = open_game()
-  tab.click("Creatures")
-  tab.click("Random kinks for Momiji")
-  while not tab.is_disabled("Hint") {
-    tab.click("Hint")
-    tab.click(css(".hinted"))
-  }
-
+  deal(tab, "Momiji")
+  finish_by_hints(tab)
   tab.click("Next")
   tab.press("tab")
-  expect tab.is_focused(css(".joint[aria-label^=Hips]"))
+  expect tab.is_focused(button_of("Hips"))
 }
 
 test "no run of random presses breaks the page" {

@@ -1,6 +1,6 @@
 import test_tabs { BrowserTab, css }
 import ./levels
-import ./player { choose, crack, open_game, status }
+import ./player { choose, crack, follow_hint, open_game, status }
 
 with test_tabs
 
@@ -57,10 +57,6 @@ test "in any window, all of the caption is in sight, whatever it says" {
   tab.click("Hint")
   expect status(tab).starts_with("Crack the") and cramped_windows(tab) == []
 
-  for _ in 0..12 {
-    tab.click("Hint")
-    tab.click(css(".hinted"))
-  }
-
+  for _ in 0..12 { follow_hint(tab) }
   expect tab.is_visible("Next") and cramped_windows(tab) == []
 }

@@ -3,7 +3,7 @@ import test_tabs { BrowserTab, css, role }
 import ./creatures/dragon
 import ./game { Game }
 import ./player {
-  bends, choose, church_mouse, crack, delete, link_to, open_game, own_list, sore_belly, tally,
+  bends, choose, church_mouse, crack, deal, delete, link_to, open_game, own_list, sore_belly, tally,
   title, total,
 }
 
@@ -61,13 +61,11 @@ test "two tabs keep each other's own stretches, and an open list shows them as t
 
 test "an own stretch ends random kinks, and a deal that comes after it outlasts a reload" {
   tab = open_game()
-  tab.click("Creatures")
-  tab.click("Random kinks for Tristan")
+  deal(tab, "Tristan")
   tab.visit(church_mouse())
   tab.reload()
   expect title(tab) == "Church mouse"
-  tab.click("Creatures")
-  tab.click("Random kinks for Tristan")
+  deal(tab, "Tristan")
   tab.reload()
   expect tab.is_visible("Tristan the hydra · random")
 }

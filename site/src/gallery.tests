@@ -1,5 +1,7 @@
 import test_tabs { css, role }
-import ./player { bends, choose, crack, open_game, tally, title, total }
+import ./player {
+  bends, choose, crack, deal, finish_by_hints, follow_hint, open_game, tally, title, total,
+}
 
 with test_tabs
 
@@ -176,19 +178,13 @@ test "the whole series can be played at par, and ends with everyone up" {
 
 test "random kinks can be restarted and solved, lead to more, and keep no stars" {
   tab = open_game()
-  tab.click("Creatures")
-  tab.click("Random kinks for Tristan")
+  deal(tab, "Tristan")
   expect tab.is_visible("Tristan the hydra · random")
   start = bends(tab)
-  tab.click("Hint")
-  tab.click(css(".hinted"))
+  follow_hint(tab)
   tab.click("Restart")
   expect bends(tab) == start
-  while not tab.is_disabled("Hint") {
-    tab.click("Hint")
-    tab.click(css(".hinted"))
-  }
-
+  finish_by_hints(tab)
   tab.click("Next")
   expect tab.is_visible("Tristan the hydra · random") and bends(tab) != start
   expect total(tab) == "0/72"

@@ -1,5 +1,5 @@
 import test_tabs { BrowserTab, css, open_blank_tab, role, wait }
-import ./player { bends, choose, crack, status, tally }
+import ./player { begin_making, bends, button_of, choose, crack, status, tally }
 
 with test_tabs
 
@@ -12,26 +12,24 @@ fn open_phone() -> BrowserTab {
   tab
 }
 
-fn button(name: Str) -> Text { css(".joint[aria-label^='{name}:']") }
-
 fn previews(tab: BrowserTab) -> Text { tab.texts(css(".coming")).join(" ") }
 
 test "a held finger previews a crack, lifting it changes nothing, and a tap still cracks" {
   tab = open_phone()
-  tab.finger_down(button("Belly"), 20.0, 20.0)
+  tab.finger_down(button_of("Belly"), 20.0, 20.0)
   wait(1s)
   expect previews(tab) == "→ −2 → 0 → +4" and tab.texts(css(".too-far")) == ["→ +4"]
   tab.finger_up()
   expect previews(tab) == "" and bends(tab) == "+2 −2 +2" and tally(tab) == "0 1 1/3"
   expect tab.count(css(".marked")) == 0 and status(tab).starts_with("Help Pip")
-  tab.tap(button("Neck"))
+  tab.tap(button_of("Neck"))
   expect tab.is_visible(role(:img, "3 of 3 stars"))
 }
 
 test "a press is a hold from half a second on, and a tap before that" {
   (time, shown, after) = each((450ms, "", "+4 −2 −2"), (550ms, "→ +4 → −2", "+2 −2 +2"))
   tab = open_phone()
-  tab.finger_down(button("Tail"), 20.0, 20.0)
+  tab.finger_down(button_of("Tail"), 20.0, 20.0)
   wait(time)
   expect previews(tab) == shown
   tab.finger_up()
@@ -41,10 +39,10 @@ test "a press is a hold from half a second on, and a tap before that" {
 
 test "a hold outlasts a drift and a second finger, and ends if the touch is interrupted" {
   tab = open_phone()
-  tab.finger_down(button("Tail"), 20.0, 20.0)
+  tab.finger_down(button_of("Tail"), 20.0, 20.0)
   wait(1s)
-  tab.finger_move(button("Tail"), 20.0, 80.0)
-  tab.finger_down(button("Neck"), 20.0, 20.0, finger: 2)
+  tab.finger_move(button_of("Tail"), 20.0, 80.0)
+  tab.finger_down(button_of("Neck"), 20.0, 20.0, finger: 2)
   tab.finger_up(finger: 2)
   expect previews(tab) == "→ +4 → −2"
   tab.cancel_touch()
@@ -53,16 +51,16 @@ test "a hold outlasts a drift and a second finger, and ends if the touch is inte
 
 test "after a hold, a key or a mouse still cracks" {
   tab = open_phone()
-  tab.finger_down(button("Tail"), 20.0, 20.0)
+  tab.finger_down(button_of("Tail"), 20.0, 20.0)
   wait(1s)
   tab.finger_up()
-  if each(false, true) { tab.press_in(button("Tail"), "enter") } else { crack(tab, "Tail") }
+  if each(false, true) { tab.press_in(button_of("Tail"), "enter") } else { crack(tab, "Tail") }
   expect bends(tab) == "+4 −2 −2"
 }
 
 test "a slow click of a mouse is still a click" {
   tab = open_phone()
-  tab.hover(button("Tail"))
+  tab.hover(button_of("Tail"))
   tab.pointer_down()
   wait(1s)
   tab.pointer_up()
@@ -72,7 +70,7 @@ test "a slow click of a mouse is still a click" {
 test "a hold doesn't follow to a creature with fewer joints" {
   tab = open_phone()
   choose(tab, "Wings Wide")
-  tab.finger_down(button("Lower prong"), 17.0, 17.0)
+  tab.finger_down(button_of("Lower prong"), 17.0, 17.0)
   wait(each(100ms, 1s))
   tab.press("c")
   tab.press_in(css(".den:first-child button:first-of-type"), "enter")
@@ -82,9 +80,9 @@ test "a hold doesn't follow to a creature with fewer joints" {
 
 test "a held finger previews a draft's crack too" {
   tab = open_phone()
-  player.begin_making(tab, "Pip")
+  begin_making(tab, "Pip")
   tab.tap("Kink it up")
-  tab.finger_down(button("Neck"), 20.0, 20.0)
+  tab.finger_down(button_of("Neck"), 20.0, 20.0)
   wait(1s)
   expect previews(tab) == "→ +2 → −2"
   tab.finger_up()

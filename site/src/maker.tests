@@ -1,7 +1,7 @@
 import test_tabs { BrowserTab, css, role, wait }
 import ./player {
-  begin_making, bends, choose, church_mouse, copy_link, crack, draft_for_pip, follow_hint, kink,
-  open_game, own_list, pose, readiness, save, status, tags, tally, title, total,
+  begin_making, bends, button_of, choose, church_mouse, copy_link, crack, deal, draft_for_pip,
+  follow_hint, kink, open_game, own_list, pose, readiness, save, status, tags, tally, title, total,
 }
 
 with test_tabs
@@ -36,7 +36,7 @@ test "a draft at its picture can't be saved and finishes nothing, and Cancel goe
   draft_for_pip(tab, [0, 2, 2], [])
   expect tab.is_disabled("Save") and tally(tab) == "0 0"
   expect kink(tab, ["Neck", "Belly"]) == ["1", "1"] and bends(tab) == "+2 −2 +2"
-  expect tab.count(css(".marked")) == 1 and tab.is_visible(css(".marked[aria-label^=Tail]"))
+  expect tab.count(css(".marked")) == 1 and tab.is_visible(button_of("Tail", ".marked"))
   expect status(tab) == "Ouch! That would bend the tail to +4, past its limit of 3."
   tab.click("Back")
   expect bends(tab) == "0 +2 +2" and tab.count(css(".marked")) == 0
@@ -133,7 +133,7 @@ test "the creature moves as it's posed, and a draft's cracks are previewed" {
   after = tab.attribute(css(".figure .head"), "transform")
   expect after != before and after == tab.attribute(css(".picture .head"), "transform")
   tab.click("Kink it up")
-  tab.hover(css(".joint[aria-label^=Belly]"))
+  tab.hover(button_of("Belly"))
   expect tab.texts(css(".coming")) == ["→ −1", "→ +2", "→ +2"]
 }
 
@@ -193,11 +193,7 @@ test "a draft outlasts a reload at either step, with its title and its Undo, unt
 
 test "after a reload, Cancel goes back to this tab's round, whatever another has opened" {
   tab = open_game(each("/", church_mouse()))
-  if each(false, true) {
-    tab.click("Creatures")
-    tab.click("Random kinks for Tristan")
-  }
-
+  if each(false, true) { deal(tab, "Tristan") }
   crack(tab, "Tail")
   before = [title(tab), bends(tab), tally(tab)]
   begin_making(tab, "Momiji")
@@ -270,7 +266,7 @@ test "Make your own asks before it replaces a draft that's set aside" {
   tab.click("No, keep it")
   tab.click("Go on with your draft")
   expect tab.value("Title") == "Mine" and tally(tab) == "2 2"
-  expect tab.is_visible(css(".joint[aria-label^=Hips][aria-label$='stiff, limit 4']"))
+  expect tab.is_visible(button_of("Hips", "[aria-label$='stiff, limit 4']"))
 
   begin_making(tab, "Aurelia")
   expect question(tab) == "Replace your draft for Aurelia?"

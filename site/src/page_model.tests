@@ -2,7 +2,7 @@
 import test_tabs { BrowserTab, css, role }
 import ./levels { Level }
 import ./model
-import ./player { bends, choose, open_game, status, tags, tally }
+import ./player { bends, button_of, choose, crack, open_game, status, tags, tally }
 import ./solver { shortest_route }
 
 with test_tabs
@@ -43,9 +43,7 @@ fn Plain.stars(self) -> Int {
   if over_par == 0 and not @was_hinted { 3 } else if over_par <= 4 { 2 } else { 1 }
 }
 
-fn Plain.button(self, joint: Int) -> Text {
-  ".joint[aria-label^='{@level.creature.anatomy.joints[joint].name}:']"
-}
+fn Plain.name(self, joint: Int) -> Text { @level.creature.anatomy.joints[joint].name }
 
 fn written(bend: Int) -> Text {
   if bend > 0 { "+{bend}" } else { "{bend}".replace("-", "−") }
@@ -68,7 +66,7 @@ fn expect_shown(tab: BrowserTab, plain: Plain) {
 }
 
 fn press(tab: BrowserTab, edit plain: Plain, joint: Int) {
-  tab.click(css(plain.button(joint)))
+  crack(tab, plain.name(joint))
   plain.crack(joint)
 }
 
@@ -90,8 +88,8 @@ test "each stretch opens with its picture and its limits, and previews each crac
     expect_shown(tab, plain)
     expect tab.texts(css(".picture text")) == level.puzzle.stretch.map(written)
     for joint in plain.joints() {
-      expect tab.count(css("{plain.button(joint)} .notch")) == plain.limit(joint)
-      tab.hover(css(plain.button(joint)))
+      expect tab.count(button_of(plain.name(joint), " .notch")) == plain.limit(joint)
+      tab.hover(button_of(plain.name(joint)))
       next = model.strained(level.puzzle.skeleton, plain.pose, joint)
       changed = plain.joints().filter(other => next[other] != plain.pose[other])
       too_far = changed.filter(other => next[other].abs() > plain.limit(other))

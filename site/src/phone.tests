@@ -1,21 +1,11 @@
 // Measures, in Chromium's pixels, what an upright phone shows of a skeleton.
 import test_tabs { BoundingBox, BrowserTab, css, wait }
+import ./boxes { gap_between, gap_to_box, gap_to_button, is_on_screen, middle }
 import ./levels { Level }
 import ./player { choose, crack, open_game }
 import ./point { Point }
 
 with test_tabs
-
-fn middle(box: BoundingBox) -> Point { Point(box.x + box.width / 2.0, box.y + box.height / 2.0) }
-
-fn gap_to_box(point: Point, box: BoundingBox) -> F64 {
-  nearest = Point(point.x.clamp(box.x, box.x + box.width), point.y.clamp(box.y, box.y + box.height))
-  (point - nearest).length()
-}
-
-fn gap_to_button(point: Point, button: BoundingBox) -> F64 {
-  (point - middle(button)).length() - button.width / 2.0
-}
 
 // The longest part of a bone that's clear of every button, and a pixel from every tag's box.
 fn clear_length(from: Point, to: Point, buttons: [BoundingBox], tags: [BoundingBox]) -> F64 {
@@ -45,7 +35,7 @@ fn faults(tab: BrowserTab, level: Level, width: Int, height: Int) -> List<Text> 
   // A tag touches its own button, and there's a gap between it and any other.
   for a, tag in tags {
     for b, button in buttons {
-      gap = gap_to_box(middle(button), tag) - button.width / 2.0
+      gap = gap_between(button, tag)
       if a == b and gap > 0.0 or a != b and gap < 4.0 {
         found.push("tag {a} is {gap} px from button {b}")
       }
@@ -54,12 +44,7 @@ fn faults(tab: BrowserTab, level: Level, width: Int, height: Int) -> List<Text> 
 
   if buttons.any(button => button.width < 34.0) { found.push("a button is too small") }
   for box in buttons + tags {
-    if box.x < 0.0
-        or box.x + box.width > F64(width)
-        or box.y < 0.0
-        or box.y + box.height > F64(height) {
-      found.push("something is off the screen")
-    }
+    if not is_on_screen(box, F64(width), F64(height)) { found.push("something is off the screen") }
   }
 
   found.map(fault => "{level.title}, {width} by {height}: {fault}")

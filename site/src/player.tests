@@ -1,7 +1,7 @@
 // What page tests do and read, in a player's terms.
 import codec
 import json
-import test_tabs { BrowserTab, css, open_tab }
+import test_tabs { BrowserTab, css, open_tab, wait }
 
 // The sound is off, since a test that makes any has to run in Chromium, which is far slower.
 pub fn open_game(address: Str = "/", browser: Str = "tab") -> BrowserTab {
@@ -10,7 +10,15 @@ pub fn open_game(address: Str = "/", browser: Str = "tab") -> BrowserTab {
   tab
 }
 
-pub fn crack(tab: BrowserTab, joint: Str) { tab.click(css(".joint[aria-label^='{joint}:']")) }
+// `more` goes on with the selector, as in ".marked" or " .notch".
+pub fn button_of(joint: Str, more: Str = "") -> Text { css(".joint[aria-label^='{joint}:']{more}") }
+
+pub fn crack(tab: BrowserTab, joint: Str) { tab.click(button_of(joint)) }
+
+pub fn tap_joint(tab: BrowserTab, joint: Str) {
+  tab.tap(button_of(joint))
+  wait(100ms)
+}
 
 pub fn bends(tab: BrowserTab) -> Text { tab.texts(css(".stage .bend")).join(" ") }
 
@@ -77,9 +85,26 @@ pub fn own_list(tab: BrowserTab) -> List<Text> {
   rows
 }
 
-pub fn link_to(creature: Str, title: Str, picture: [Int], start: [Int]) -> Text {
-  sent =
+pub fn link_to(
+  creature: Str,
+  title: Str,
+  picture: [Int],
+  start: [Int],
+  limits: List<Int>? = none,
+) -> Text {
+  sent = if limits is some(stiff) {
+    json.fill(
+      `{"creature":?,"title":?,"limits":?,"picture":?,"start":?}`,
+      creature,
+      title,
+      stiff,
+      picture,
+      start,
+    )
+  } else {
     json.fill(`{"creature":?,"title":?,"picture":?,"start":?}`, creature, title, picture, start)
+  }
+
   "/#stretch={codec.base64_url(sent)}"
 }
 
@@ -88,8 +113,7 @@ pub fn church_mouse() -> Text { link_to("hatchling", "Church mouse", [1, 1, 1], 
 
 // Pip, with his belly stiffened to 2. Neck, Tail, Belly, Neck and Belly finish it.
 pub fn sore_belly() -> Text {
-  sent = `{"creature":"hatchling","title":"Sore belly","limits":[2,3,3],"picture":[-2,-1,0],"start":[0,-2,3]}`
-  "/#stretch={codec.base64_url(sent)}"
+  link_to("hatchling", "Sore belly", [-2, -1, 0], [0, -2, 3], limits: some([2, 3, 3]))
 }
 
 // The copied link, without its site.
@@ -104,6 +128,10 @@ pub fn copy_link(tab: BrowserTab) -> Text {
 pub fn follow_hint(tab: BrowserTab) {
   tab.click("Hint")
   tab.click(css(".hinted"))
+}
+
+pub fn finish_by_hints(tab: BrowserTab) {
+  while not tab.is_disabled("Hint") { follow_hint(tab) }
 }
 
 pub fn begin_making(tab: BrowserTab, creature: Str) {

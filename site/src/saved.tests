@@ -1,6 +1,7 @@
 import test_tabs { BrowserTab, css, role, wait }
 import ./player {
-  bends, choose, crack, deal, follow_hint, open_game, play, tags, tally, title, total,
+  bends, choose, crack, deal, finish_by_hints, follow_hint, open_game, play, tags, tally, title,
+  total,
 }
 
 with test_tabs
@@ -186,7 +187,7 @@ test "dealing again ends random kinks, and so does finishing them" {
   second = showing(tab)
   tab.reload()
   expect showing(tab) == second and tally(tab).starts_with("0 ")
-  finish(tab)
+  finish_by_hints(tab)
   tab.reload()
   expect title(tab) == "First Bow" and tally(tab) == "1 5 1/3"
 }
@@ -207,10 +208,6 @@ test "a new tab opens with the latest deal, and no tab ends another's" {
   }
 }
 
-fn finish(tab: BrowserTab) {
-  while not tab.is_disabled("Hint") { follow_hint(tab) }
-}
-
 test "playing and finishing older kinks leaves the last dealt for a new tab" {
   (first, second) = (open_game(), open_game())
   deal(first, "Pip")
@@ -223,7 +220,7 @@ test "playing and finishing older kinks leaves the last dealt for a new tab" {
   first.click("Hint")
   first.reload()
   expect showing(first) == older and showing(open_game()) == newer
-  finish(first)
+  finish_by_hints(first)
   expect showing(open_game()) == newer
 }
 
@@ -253,7 +250,7 @@ test "whatever two tabs do, a new one opens with the last dealt for as long as t
       }
       :crack => if not tab.is_disabled("Hint") { follow_hint(tab) }
       :restart => tab.press("r")
-      :finish => finish(tab)
+      :finish => finish_by_hints(tab)
       :reload => {
         if tab.is_visible("Next") { held[place] = none }
         tab.reload()
@@ -304,7 +301,7 @@ test "a deal from before they were numbered is kept for a new tab, and leaves an
   expect showing(open_game()) == showing(tab) and tally(tab) == "1 1 1/3"
   other = open_with_deal("[2,-1,1]", 1, `{"cracks":[],"was_hinted":false}`)
   if each(false, true) { deal(other, "Momiji") }
-  finish(tab)
+  finish_by_hints(tab)
   expect showing(open_game()) == showing(other) and bends(other) != "+2 −2 +2"
 }
 

@@ -1,7 +1,7 @@
 import test_tabs { css, open_blank_tab, role, wait }
 import ./player {
-  bends, choose, church_mouse, copy_link, crack, follow_hint, tags, open_game, own_list, status,
-  tally, title,
+  bends, choose, church_mouse, copy_link, crack, deal, finish_by_hints, follow_hint, open_game,
+  own_list, status, tags, tally, title,
 }
 
 with test_tabs
@@ -99,8 +99,7 @@ test "a copied link is the same whatever the round and the stars, and a set stre
 
 test "random kinks are sent from their start, and can be played in a browser that's full" {
   tab = open_game()
-  tab.click("Creatures")
-  tab.click("Random kinks for Cinder")
+  deal(tab, "Cinder")
   dealt = [title(tab), bends(tab), tags(tab), tally(tab)]
   follow_hint(tab)
   friend = open_blank_tab(browser: "friend")
@@ -109,7 +108,7 @@ test "random kinks are sent from their start, and can be played in a browser tha
   friend.visit(copy_link(tab))
   expect [title(friend), bends(friend), tags(friend), tally(friend)] == dealt
   expect status(friend).contains("won’t be kept") and copy_link(friend) == copy_link(tab)
-  while not friend.is_disabled("Hint") { follow_hint(friend) }
+  finish_by_hints(friend)
   expect friend.is_visible(role(:img, "2 of 3 stars")) and own_list(tab) == []
 }
 

@@ -1,7 +1,10 @@
 import test_tabs { BoundingBox, BrowserTab, css, role, wait }
+import ./boxes { gap_between, is_on_screen, middle }
 import ./creatures/dragon
 import ./levels
-import ./player { begin_making, choose, crack, limits, open_game, pose, tally }
+import ./player {
+  begin_making, bends, button_of, choose, crack, limits, open_game, pose, tally, tap_joint,
+}
 
 with test_tabs
 
@@ -50,10 +53,10 @@ test "going on in the middle of the swing shows the next stretch at rest" {
 
 test "pointing at a joint previews its crack, and flags a bend that would go too far" {
   tab = open_game()
-  tab.hover(css(".joint[aria-label^=Belly]"))
+  tab.hover(button_of("Belly"))
   expect tab.texts(css(".coming")) == ["→ −2", "→ 0", "→ +4"]
   expect tab.texts(css(".too-far")) == ["→ +4"] and tab.count(css(".bone.lit")) == 2
-  tab.hover(css(".joint[aria-label^=Neck]"))
+  tab.hover(button_of("Neck"))
   expect tab.texts(css(".coming.right")) == ["→ 0", "→ +2"] and tab.count(css(".bone.lit")) == 1
   tab.hover(css("h1"))
   expect tab.count(css(".coming")) == 0
@@ -62,7 +65,7 @@ test "pointing at a joint previews its crack, and flags a bend that would go too
 test "each preview sits on the top of its own joint" {
   tab = open_game()
   choose(tab, "The Morning Stretch")
-  tab.hover(css(".joint[aria-label^=Fork]"))
+  tab.hover(button_of("Fork"))
   wait(1s)
 
   // The tail, the fork and its two prongs are the dragon's last four joints.
@@ -70,7 +73,7 @@ test "each preview sits on the top of its own joint" {
     (tab.bounding_boxes(css(".stage .joint"))[8..], tab.bounding_boxes(css(".coming")))
   expect previews.size == 4
   for i, preview in previews {
-    expect (preview.x + preview.width / 2.0).is_near(buttons[i].x + buttons[i].width / 2.0, 1.0)
+    expect middle(preview).x.is_near(middle(buttons[i]).x, 1.0)
     expect buttons[i].y <= preview.y + preview.height <= buttons[i].y + buttons[i].height * 0.2
   }
 }
@@ -80,7 +83,7 @@ test "a preview goes with the crack, and doesn't follow to a creature with fewer
   choose(tab, "Wings Wide")
   crack(tab, "Lower prong")
   expect tab.count(css(".coming")) == 0
-  tab.focus(css(".joint[aria-label^='Upper prong']"))
+  tab.focus(button_of("Upper prong"))
   expect tab.count(css(".coming")) == 2
   choose(tab, "Chin Up")
   expect tab.count(css(".coming")) == 0 and tab.count(css(".joint")) == 3
@@ -89,7 +92,7 @@ test "a preview goes with the crack, and doesn't follow to a creature with fewer
 test "Restart puts a preview away" {
   tab = open_game()
   crack(tab, "Tail")
-  tab.focus(css(".joint[aria-label^=Neck]"))
+  tab.focus(button_of("Neck"))
   expect tab.count(css(".coming")) == 2
   tab.press("r")
   expect tab.count(css(".coming")) == 0
@@ -102,12 +105,9 @@ test "on a small screen, the dragon's joints are all in view, apart, and big eno
   tab.resize(width, height)
   choose(tab, "The Morning Stretch")
   expect not tab.overflows_horizontally(css("html"))
-  boxes = dragon.aurelia.anatomy.joints.map(
-    joint => tab.bounding_box(css(".joint[aria-label^='{joint.name}:']"))
-  )
+  boxes = dragon.aurelia.anatomy.joints.map(joint => tab.bounding_box(button_of(joint.name)))
   for i, box in boxes {
-    expect box.width >= 30.0 and box.x >= 0.0 and box.x + box.width <= F64(width)
-    expect box.y >= 0.0 and box.y + box.height <= F64(height)
+    expect box.width >= 30.0 and is_on_screen(box, F64(width), F64(height))
     for other in boxes[..i] { expect (box.x - other.x).hypot(box.y - other.y) >= box.width }
   }
 }
@@ -119,17 +119,17 @@ fn hard_to_read(tab: BrowserTab) -> List<Text> {
   (bends, tags) = (tab.bounding_boxes(css(".stage .bend")), tab.bounding_boxes(css(".stage .tag")))
   var faults = List<Text>()
   for a, tag in tags {
-    if tag.x < 0.0 or tag.x + tag.width > screen.width or tag.y + tag.height > screen.height {
+    if not is_on_screen(tag, screen.width, screen.height) {
       faults.push("tag {a} is off the screen")
     }
 
-    if middle_of(tag).overlaps(bends[a]) { faults.push("tag {a} covers its own bend") }
+    if number_on(tag).overlaps(bends[a]) { faults.push("tag {a} covers its own bend") }
     for b, button in buttons {
       if a == b { continue }
       if tag.overlaps(bends[b]) { faults.push("tag {a} covers bend {b}") }
-      if middle_of(tag).overlaps(tags[b]) { faults.push("tag {b} covers tag {a}") }
-      if is_under(middle_of(tag), button) { faults.push("button {b} covers tag {a}") }
-      if is_under(bends[a], button) { faults.push("button {b} covers bend {a}") }
+      if number_on(tag).overlaps(tags[b]) { faults.push("tag {b} covers tag {a}") }
+      if gap_between(button, number_on(tag)) < 0.0 { faults.push("button {b} covers tag {a}") }
+      if gap_between(button, bends[a]) < 0.0 { faults.push("button {b} covers bend {a}") }
     }
   }
 
@@ -138,19 +138,13 @@ fn hard_to_read(tab: BrowserTab) -> List<Text> {
 
 // A tag is tilted and has round corners, so its box is larger than it is. Its number is in this
 // part.
-fn middle_of(tag: BoundingBox) -> BoundingBox {
+fn number_on(tag: BoundingBox) -> BoundingBox {
   BoundingBox {
     x: tag.x + tag.width * 0.15,
     y: tag.y + tag.height * 0.15,
     width: tag.width * 0.7,
     height: tag.height * 0.7,
   }
-}
-
-fn is_under(box: BoundingBox, button: BoundingBox) -> Bool {
-  radius = button.width / 2.0
-  (x, y) = (button.x + radius, button.y + radius)
-  (x.clamp(box.x, box.x + box.width) - x).hypot(y.clamp(box.y, box.y + box.height) - y) < radius
 }
 
 test "on any screen, every stretch opens with each bend and each tag in plain sight" {
@@ -204,32 +198,27 @@ test "on a phone, a finger can make a stretch, with the dragon bent as far as it
   pose(tab, List.filled_by(12, i => signs[i] * joints[i].limit))
   expect_all_in_reach(tab)
   for joint in joints {
-    tab.tap(css(".joint[aria-label^='{joint.name}:']"))
+    tab.tap(button_of(joint.name))
     expect tab.is_visible("Raise {joint.name}")
   }
 
   // This leaves the nape room to be cracked.
-  tab.tap(css(".joint[aria-label^='Neck:']"))
+  tab.tap(button_of("Neck"))
   for _ in 0..3 {
     tab.tap(if signs[2] > 0 { "Lower Neck" } else { "Raise Neck" })
   }
 
   tab.tap("Kink it up")
-  tab.tap(css(".joint[aria-label^='Nape:']"))
+  tab.tap(button_of("Nape"))
   wait(100ms)
   expect tally(tab) == "1 1" and hard_to_read(tab) == []
   expect_all_in_reach(tab)
 
-  start = player.bends(tab)
+  start = bends(tab)
   tab.type("Title", "W".repeat(30))
   tab.tap("Save")
-  expect player.bends(tab) == start and hard_to_read(tab) == []
+  expect bends(tab) == start and hard_to_read(tab) == []
   expect_all_in_reach(tab)
-}
-
-fn tap_joint(tab: BrowserTab, joint: Str) {
-  tab.tap(css(".joint[aria-label^='{joint}:']"))
-  wait(100ms)
 }
 
 test "on a phone, a finger can stiffen the dragon's joints, and play the stretch" {
@@ -259,7 +248,7 @@ test "on a phone, a finger can stiffen the dragon's joints, and play the stretch
   expect limits(tab) == "5, 1 stiff, 4, 2 stiff, 4, 3, 4, 3, 4, 5, 3, 3"
   expect tally(tab) == "0 5 7/12" and hard_to_read(tab) == []
   tap_joint(tab, "Hips")
-  expect tab.count(css(".marked")) == 1 and tab.is_visible(css(".marked[aria-label^=Chest]"))
+  expect tab.count(css(".marked")) == 1 and tab.is_visible(button_of("Chest", ".marked"))
   for joint in ["Chest", "Hips", "Chest", "Neck", "Hips"] { tap_joint(tab, joint) }
   expect tab.is_visible(role(:img, "3 of 3 stars"))
 }
@@ -286,23 +275,22 @@ test "the bones and the buttons are where the joints are" {
   [left, top, width, _] = view_box.split(' ').list().filter_map(number => number.to_float())
     else panic("a viewBox has four numbers")
   scale = drawing.width / width
-  tail = tab.bounding_box(css(".joint[aria-label^=Tail]"))
-  expect (tail.x + tail.width / 2.0).is_near(drawing.x + (-101.9 - left) * scale, 1.0)
-  expect (tail.y + tail.height / 2.0).is_near(drawing.y + (-14.7 - top) * scale, 1.0)
+  tail = middle(tab.bounding_box(button_of("Tail")))
+  expect tail.x.is_near(drawing.x + (-101.9 - left) * scale, 1.0)
+  expect tail.y.is_near(drawing.y + (-14.7 - top) * scale, 1.0)
 }
 
 test "each of the dragon's bones is drawn between the two buttons that it joins" {
   tab = open_game()
   choose(tab, "The Morning Stretch")
-  buttons = tab.bounding_boxes(css(".stage .joint"))
-    .map(box => (box.x + box.width / 2.0, box.y + box.height / 2.0))
+  buttons = tab.bounding_boxes(css(".stage .joint")).map(middle)
   bones = [(0, 1), (1, 2), (2, 3), (0, 8), (8, 9), (9, 10), (9, 11), (1, 4), (4, 5), (1, 6), (6, 7)]
   expect dragon.aurelia.anatomy.skeleton().bones == bones
   drawn = tab.bounding_boxes(css(each(".bone .edge", ".bone path:last-child")))
   expect drawn.size == bones.size
   for i, (a, b) in bones {
-    expect (drawn[i].x + drawn[i].width / 2.0).is_near((buttons[a].0 + buttons[b].0) / 2.0, 1.0)
-    expect (drawn[i].y + drawn[i].height / 2.0).is_near((buttons[a].1 + buttons[b].1) / 2.0, 1.0)
+    expect middle(drawn[i]).x.is_near((buttons[a].x + buttons[b].x) / 2.0, 1.0)
+    expect middle(drawn[i]).y.is_near((buttons[a].y + buttons[b].y) / 2.0, 1.0)
   }
 }
 

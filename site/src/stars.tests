@@ -1,7 +1,7 @@
 import test_tabs { BrowserTab, css }
 import ./player {
-  choose, church_mouse, crack, deal, delete, draft_for_pip, follow_hint, open_game, own_list, play,
-  save, title, total,
+  choose, church_mouse, crack, deal, delete, draft_for_pip, finish_by_hints, open_game, own_list,
+  play, save, title, total,
 }
 
 with test_tabs
@@ -184,7 +184,7 @@ test "whenever the storage fills, each stretch ends up with the best stars that 
       :open_set_stretch => choose(tab, "First Bow")
       :finish_kinks => {
         deal(tab, "Pip")
-        while not tab.is_disabled("Hint") { follow_hint(tab) }
+        finish_by_hints(tab)
       }
       :delete_and_add_mouse => {
         delete(tab, "Church mouse")

@@ -1,10 +1,9 @@
 // Stiff joints on the page. Pip's are listed as belly, neck and tail.
-import codec
 import json
 import test_tabs { BrowserTab, css, role }
 import ./player {
-  begin_making, bends, choose, copy_link, crack, draft_for_pip, kink, limits, open_game, own_list,
-  pose, readiness, save, sore_belly, status, tally, title,
+  begin_making, bends, button_of, choose, copy_link, crack, deal, draft_for_pip, kink, limits,
+  link_to, open_game, own_list, pose, readiness, save, sore_belly, status, tally, title,
 }
 
 with test_tabs
@@ -14,10 +13,10 @@ test "previews, refusals, marks and hints go by a stiff joint's limit, for a fri
   if each(false, true) { tab = open_game(copy_link(tab), browser: "friend") }
   tab.reload()
   expect limits(tab) == "2 stiff, 3, 3" and tab.is_visible("Belly: 0, wants −2, stiff, limit 2")
-  tab.hover(css(".joint[aria-label^=Tail]"))
+  tab.hover(button_of("Tail"))
   expect tab.texts(css(".coming")) == ["→ +3", "→ −3"] and tab.texts(css(".too-far")) == ["→ +3"]
   crack(tab, "Tail")
-  expect tab.count(css(".marked")) == 1 and tab.is_visible(css(".marked[aria-label^=Belly]"))
+  expect tab.count(css(".marked")) == 1 and tab.is_visible(button_of("Belly", ".marked"))
   expect status(tab) == "Ouch! That would bend the belly to +3, past its limit of 2."
   expect bends(tab) == "0 −2 +3" and tally(tab) == "0 5 0/3"
   tab.click("Hint")
@@ -28,18 +27,16 @@ test "previews, refusals, marks and hints go by a stiff joint's limit, for a fri
 }
 
 test "the one notch of a limit of 1 goes all around its ring" {
-  sent =
-    `{"creature":"hatchling","title":"Nod","limits":[4,1,3],"picture":[0,1,0],"start":[1,-1,0]}`
-  tab = open_game("/#stretch={codec.base64_url(sent)}")
+  tab = open_game(link_to("hatchling", "Nod", [0, 1, 0], [1, -1, 0], limits: some([4, 1, 3])))
   expect limits(tab) == "4, 1 stiff, 3"
-  button = tab.bounding_box(css(".joint[aria-label^=Neck]"))
-  notch = tab.bounding_box(css(".joint[aria-label^=Neck] .notch"))
+  button = tab.bounding_box(button_of("Neck"))
+  notch = tab.bounding_box(button_of("Neck", " .notch"))
   expect notch.width > 0.75 * button.width and notch.height > 0.75 * button.height
 }
 
 // Chooses the joint and presses Stiffen or Loosen. Returns the limit that shows after each press.
 fn press(tab: BrowserTab, control: Str, joint: Str, times: Int = 1) -> List<Text> {
-  tab.click(css(".joint[aria-label^='{joint}:']"))
+  tab.click(button_of(joint))
   var shown = List<Text>()
   for _ in 0..times {
     tab.click("{control} {joint}")
@@ -84,10 +81,10 @@ test "a draft's cracks go by its limits, which outlast a reload but not Cancel" 
   tab.click("Kink it up")
   expect kink(tab, ["Neck"]) == ["1"] and bends(tab) == "+2 −1 +1"
   tab.reload()
-  tab.hover(css(".joint[aria-label^=Tail]"))
+  tab.hover(button_of("Tail"))
   expect limits(tab) == "2 stiff, 3, 3" and tab.texts(css(".too-far")) == ["→ +3"]
   crack(tab, "Tail")
-  expect tab.count(css(".marked")) == 1 and tab.is_visible(css(".marked[aria-label^=Belly]"))
+  expect tab.count(css(".marked")) == 1 and tab.is_visible(button_of("Belly", ".marked"))
   expect status(tab) == "Ouch! That would bend the belly to +3, past its limit of 2."
   expect bends(tab) == "+2 −1 +1" and tally(tab) == "1 1"
   tab.click("Cancel")
@@ -132,8 +129,7 @@ test "a stretch from before there were stiff joints is as it was, and so is ever
   choose(tab, "Little Crescent")
   expect bends(tab) == "+3 −2 −2" and limits(tab) == "4, 3, 3"
   choose(tab, "Sore belly")
-  tab.click("Creatures")
-  tab.click("Random kinks for Pip")
+  deal(tab, "Pip")
   expect limits(tab) == "4, 3, 3"
 }
 
