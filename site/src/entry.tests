@@ -3,8 +3,8 @@ import test_tabs { BrowserTab, css, role }
 import ./creatures/dragon
 import ./game { Game }
 import ./player {
-  bends, choose, church_mouse, crack, deal, delete, link_to, open_game, own_list, sore_belly, tally,
-  title, total,
+  bends, choose, church_mouse, copy_link, crack, delete, draft_for_pip, link_to, open_game,
+  own_list, save, sore_belly, status, tally, title, total,
 }
 
 with test_tabs
@@ -59,15 +59,21 @@ test "two tabs keep each other's own stretches, and an open list shows them as t
   expect third.texts(css(".own li")) == ["Church mouse under way", "Long way"]
 }
 
-test "an own stretch ends random kinks, and a deal that comes after it outlasts a reload" {
+test "two tabs that make stretches at the same time keep both" {
+  (first, second) = (open_game(), open_game())
+  draft_for_pip(first, [1, 1, 1], ["Neck", "Belly"])
+  draft_for_pip(second, [-3, -1, 1], ["Tail", "Belly", "Tail", "Neck", "Belly", "Neck"])
+  save(first, "Church mouse")
+  save(second, "")
+  expect own_list(open_game()) == ["Church mouse, 0 stars", "Untitled, 0 stars"]
+}
+
+test "a stretch that the browser won't save still opens, and says so" {
   tab = open_game()
-  deal(tab, "Tristan")
-  tab.visit(church_mouse())
-  tab.reload()
-  expect title(tab) == "Church mouse"
-  deal(tab, "Tristan")
-  tab.reload()
-  expect tab.is_visible("Tristan the hydra · random")
+  tab.set_storage_full(true)
+  draft_for_pip(tab, [1, 1, 1], ["Neck", "Belly"])
+  save(tab, "Church mouse")
+  expect status(tab).contains("won’t be kept") and copy_link(tab) == church_mouse()
 }
 
 fn alter_church_mouse(tab: BrowserTab, part: Str, altered: Str) {

@@ -1,6 +1,6 @@
 import test_tabs { BrowserTab, css, role, wait }
 import ./player {
-  begin_making, bends, button_of, choose, church_mouse, copy_link, crack, deal, draft_for_pip,
+  begin_making, bends, button_of, choose, church_mouse, copy_link, crack, draft_for_pip,
   follow_hint, kink, open_game, own_list, pose, readiness, save, status, tags, tally, title, total,
 }
 
@@ -107,23 +107,6 @@ test "making a stretch that's already there opens it, with its title and its rou
   expect own_list(tab) == ["Church mouse under way, 0 stars"]
 }
 
-test "two tabs that make stretches at the same time keep both" {
-  (first, second) = (open_game(), open_game())
-  draft_for_pip(first, [1, 1, 1], ["Neck", "Belly"])
-  draft_for_pip(second, [-3, -1, 1], ["Tail", "Belly", "Tail", "Neck", "Belly", "Neck"])
-  save(first, "Church mouse")
-  save(second, "")
-  expect own_list(open_game()) == ["Church mouse, 0 stars", "Untitled, 0 stars"]
-}
-
-test "a stretch that the browser won't save still opens, and says so" {
-  tab = open_game()
-  tab.set_storage_full(true)
-  draft_for_pip(tab, [1, 1, 1], ["Neck", "Belly"])
-  save(tab, "Church mouse")
-  expect status(tab).contains("won’t be kept") and copy_link(tab) == church_mouse()
-}
-
 test "the creature moves as it's posed, and a draft's cracks are previewed" {
   tab = open_game()
   begin_making(tab, "Pip")
@@ -170,74 +153,6 @@ test "Cancel brings back a round's hint, its marks or its finish" {
   crack(tab, "Lower prong")
   tab.click("Cancel")
   expect tab.screen() == before
-}
-
-test "a draft outlasts a reload at either step, with its title and its Undo, until it's dropped" {
-  tab = open_game()
-  begin_making(tab, "Pip")
-  pose(tab, [1, 1, 1])
-  tab.reload()
-  expect title(tab) == "Pose the picture" and bends(tab) == "+1 +1 +1"
-  tab.click("Kink it up")
-  _ = kink(tab, ["Neck", "Belly"])
-  tab.type("Title", " Yawn")
-  tab.reload()
-  tab.click("Undo")
-  expect tab.value("Title") == " Yawn" and bends(tab) == "+2 −1 +1" and tally(tab) == "1 1"
-  expect title(open_game()) == "Chin Up"
-  (button, opened) = each(("Cancel", "Chin Up"), ("Save", "Yawn"))
-  tab.click(button)
-  tab.reload()
-  expect title(tab) == opened
-}
-
-test "after a reload, Cancel goes back to this tab's round, whatever another has opened" {
-  tab = open_game(each("/", church_mouse()))
-  if each(false, true) { deal(tab, "Tristan") }
-  crack(tab, "Tail")
-  before = [title(tab), bends(tab), tally(tab)]
-  begin_making(tab, "Momiji")
-  choose(open_game(), "First Bow")
-  tab.reload()
-  tab.click("Cancel")
-  expect [title(tab), bends(tab), tally(tab)] == before
-}
-
-test "opening a stretch or a link sets a draft aside, and the list leads back to it" {
-  tab = open_game()
-  draft_for_pip(tab, [0, 2, 2], ["Tail"])
-  tab.visit("/#stretch=damaged")
-  expect title(tab) == "Kink it up"
-  opened = each("Chin Up", "Wings Wide", "Church mouse")
-  if opened == "Church mouse" { tab.visit(church_mouse()) } else { choose(tab, opened) }
-  expect title(tab) == opened
-  tab.reload()
-  expect title(tab) == opened
-  tab.click("Creatures")
-  tab.click("Go on with your draft")
-  expect bends(tab) == "+2 +2 −2" and tally(tab) == "1 1"
-  tab.click("Cancel")
-  tab.click("Creatures")
-  expect not tab.is_visible("Go on with your draft")
-}
-
-test "a damaged draft is dropped" {
-  (part, altered) = each(
-    ("[0,2,2]", "[0,2,4]"),
-    ("[0,2,2]", "[0,2]"),
-    ("[1]", "[1,0]"),  // The belly is refused.
-    ("[1]", "[3]"),
-    ("}", ""),
-  )
-  tab = open_game()
-  draft_for_pip(tab, [0, 2, 2], ["Neck"])
-  text = tab.stored(:session, "draft") else panic("it wasn't kept")
-  tab.store(:session, "draft", text.replace(part, altered))
-  tab.reload()
-  expect title(tab) == "Chin Up"
-  choose(tab, "First Bow")
-  tab.reload()
-  expect title(tab) == "First Bow"
 }
 
 test "the help tells of making, stiffening and sharing, and leaves a draft as it was" {

@@ -11,6 +11,14 @@ fn notices(tab: BrowserTab) -> Int {
   shown.size
 }
 
+test "the game goes on when nothing can be saved" {
+  tab = open_game()
+  tab.set_storage_full(true)
+  crack(tab, "Neck")
+  tab.click("Next")
+  expect title(tab) == "Little Crescent"
+}
+
 test "a round that can't be saved is told of once, and saved whole when there's room" {
   tab = open_game()
   choose(tab, "Wings Wide")

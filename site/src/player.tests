@@ -85,6 +85,14 @@ pub fn own_list(tab: BrowserTab) -> List<Text> {
   rows
 }
 
+// The stretches that the list of creatures shows as under way.
+pub fn listed_under_way(tab: BrowserTab) -> List<Text> {
+  tab.click("Creatures")
+  titles = tab.texts(css(".den button:has(.under-way) .title"))
+  tab.click("Close")
+  titles
+}
+
 pub fn link_to(
   creature: Str,
   title: Str,

@@ -1,5 +1,7 @@
+import test_tabs
 import ./levels
 import ./model
+import ./player { bends, deal, finish_by_hints, follow_hint, open_game, total }
 
 test "random kinks are never already solved, and their par is true" {
   set_time_limit(120s)
@@ -26,4 +28,18 @@ test "the kinks differ from one night to the next" {
 test "every night deals kinks that take at least one crack" (seed: u32) {
   var rng = random.new(seed)
   for level in levels.all[..12] { expect retangled(level.puzzle, edit rng).par() > 0 }
+}
+
+test "random kinks can be restarted and solved, lead to more, and keep no stars" with test_tabs {
+  tab = open_game()
+  deal(tab, "Tristan")
+  expect tab.is_visible("Tristan the hydra · random")
+  start = bends(tab)
+  follow_hint(tab)
+  tab.click("Restart")
+  expect bends(tab) == start
+  finish_by_hints(tab)
+  tab.click("Next")
+  expect tab.is_visible("Tristan the hydra · random") and bends(tab) != start
+  expect total(tab) == "0/72"
 }

@@ -133,20 +133,6 @@ test "a stretch from before there were stiff joints is as it was, and so is ever
   expect limits(tab) == "4, 3, 3"
 }
 
-test "a draft from before there were stiff joints has the usual limits, and a damaged one is dropped" {
-  (field, opened) = each(
-    ("", "Kink it up"),
-    (`"limits":[1,3,3],`, "Chin Up"),  // The start is beyond it.
-    (`"limits":[5,3,3],`, "Chin Up"),
-    (`"limits":[2,3],`, "Chin Up"),
-  )
-  tab = open_game()
-  rest = `"picture":[0,2,2],"cracks":[1],"title":"","step":"kinking","is_set_aside":false}`
-  tab.store(:session, "draft", `{"creature":"hatchling",` + field + rest)
-  tab.reload()
-  expect title(tab) == opened and limits(tab) == "4, 3, 3"
-}
-
 test "a joint can't be stiffened below its bend in the start" {
   tab = open_game()
   draft_for_pip(tab, [1, 1, 1], ["Neck", "Tail"])

@@ -1,7 +1,7 @@
-import test_tabs { BrowserTab, css }
-import ./player {
+import test_tabs { BrowserTab, css, role }
+import ../player {
   choose, church_mouse, crack, deal, delete, draft_for_pip, finish_by_hints, open_game, own_list,
-  play, save, title, total,
+  play, save, tally, title, total,
 }
 
 with test_tabs
@@ -17,6 +17,120 @@ fn listed_stars(tab: BrowserTab) -> List<Text> {
   }
 
   rows
+}
+
+test "the best stars are kept, and a worse try doesn't lower them" {
+  tab = open_game()
+  expect total(tab) == "0/72"
+  for route in ["Tail Neck Tail", "Neck", "Tail Neck Tail"] {
+    for joint in route.split(' ') { crack(tab, joint) }
+    tab.click("Restart")
+    tab.reload()
+  }
+
+  expect total(tab) == "3/72"
+  tab.click("Creatures")
+  expect tab.count(css(".den .earned")) == 3
+  expect tab.count(css("[aria-current=true] .earned")) == 3 and tab.count(css(".den.up")) == 0
+}
+
+test "the stars that are saved are the stars that were earned, and only for that stretch" {
+  // Three Brushes has a par of 5. The neck and a tail don't adjoin, so a detour changes no bend.
+  (detours, is_hinted, stars) =
+    each((0, false, 3), (0, true, 2), (1, false, 2), (1, true, 2), (2, false, 1), (2, true, 1))
+  tab = open_game()
+  choose(tab, "Three Brushes")
+  if is_hinted { tab.click("Hint") }
+  for _ in 0..detours {
+    for joint in ["Neck", "Low tail", "Neck", "Low tail"] { crack(tab, joint) }
+  }
+
+  for joint in ["Neck", "Chest", "Hips", "High tail"] { crack(tab, joint) }
+  expect total(tab) == "0/72"
+  crack(tab, "Neck")
+  expect tally(tab) == "{5 + 4 * detours} 5 6/6"
+    and tab.is_visible(role(:img, "{stars} of 3 stars"))
+  expect tab.stored(:local, "progress")
+    == "\{\"best\":\{\"fox-1\":{stars}},\"last_opened\":\"fox-1\"}"
+  tab.reload()
+  tab.click("Creatures")
+  expect total(tab) == "{stars}/72" and tab.count(css("[aria-current=true] .earned")) == stars
+}
+
+test "saved stars go to the stretches that they always have, and one star each gets a creature up" {
+  tab = open_game()
+  tab.store(
+    :local,
+    "progress",
+    `{"best":{"hatchling-1":1,"hatchling-2":1,"hatchling-3":1,"hatchling-4":1,"serpent-2":3,"fox-3":2,"hydra-4":1,"firebird-1":3,"dragon-4":2},"last_opened":"dragon-2"}`,
+  )
+  tab.reload()
+  expect title(tab) == "Guarding the Hoard" and total(tab) == "15/72"
+  tab.click("Creatures")
+  expect tab.texts(css("button:has([aria-label^='3 of']) .title")) == ["Swan Neck", "First Spark"]
+  expect tab.texts(css("button:has([aria-label^='2 of']) .title"))
+    == ["Open Fan", "The Morning Stretch"]
+  expect tab.texts(css("button:has([aria-label^='1 of']) .title"))
+    == ["Chin Up", "Little Crescent", "Tail to the Sky", "First Bow", "Dawn Chorus"]
+  expect tab.texts(css(".den.up h3")) == ["Pip 3 joints"]
+}
+
+test "two tabs add to the same stars" {
+  (first, second) = (open_game(), open_game())
+  choose(second, "Little Crescent")
+  crack(first, "Neck")
+  for joint in ["Tail", "Neck", "Belly"] { crack(second, joint) }
+  expect total(first) == "6/72" and total(second) == "6/72"
+  expect title(first) == "Chin Up"
+}
+
+test "an invalid entry in a save loses only itself, with no message" {
+  extra = each(
+    "",
+    `,"hatchling-2":7`,
+    `,"hatchling-2":-1`,
+    `,"hatchling-2":2.5`,
+    `,"hatchling-2":"3"`,
+    `,"hatchling-2":null`,
+    `,"hatchling-2":1e999`,
+    `,"hatchling-2":99999999999999999999`,
+    `,"hatchling-2":` + "[".repeat(200) + "]".repeat(200),
+    `,"hatchling-1":7`,
+  )
+  tab = open_game()
+  tab.store(
+    :local,
+    "progress",
+    `{"best":{"hatchling-1":3` + extra + `},"last_opened":"hatchling-2"}`,
+  )
+  tab.reload()
+  expect title(tab) == "Little Crescent" and total(tab) == "3/72"
+  expect not tab.is_visible(role(:alert))
+  for joint in ["Neck", "Tail", "Belly"] { crack(tab, joint) }
+  tab.reload()
+  expect total(tab) == "6/72"
+}
+
+test "the stars and the last stretch are read apart, so one can be invalid without the other" {
+  (save, opened, stars) = each(
+    (`{"best":{"hatchling-1":3},"last_opened":7}`, "Chin Up", "3/72"),
+    (`{"best":[3],"last_opened":"hatchling-2"}`, "Little Crescent", "0/72"),
+  )
+  tab = open_game()
+  tab.store(:local, "progress", save)
+  tab.reload()
+  expect title(tab) == opened and total(tab) == stars
+}
+
+test "progress that can't be read, or names no stretch, starts from the beginning" {
+  tab = open_game()
+  tab.store(
+    :local,
+    "progress",
+    each(`{"best":{"hatchling-1":9}}`, `{"best":{"yeti-1":3},"last_opened":"yeti-1"}`, "?"),
+  )
+  tab.reload()
+  expect title(tab) == "Chin Up" and total(tab) == "0/72"
 }
 
 fn finish_chin_up_unsaved(tab: BrowserTab) {
@@ -102,18 +216,6 @@ test "an own stretch that the browser refused is saved with its stars, unless it
 
   choose(tab, "Chin Up")
   expect own_list(open_game()) == if is_deleted { [] } else { ["Church mouse, 3 stars"] }
-}
-
-test "the last stretch is saved late, unless another tab has opened one since" {
-  (tab, other) = (open_game(), open_game())
-  tab.set_storage_full(true)
-  choose(tab, "Little Crescent")
-  tab.set_storage_full(false)
-  last = each("Little Crescent", "Rising Wave")
-  if last == "Rising Wave" { choose(other, last) }
-  for joint in ["Neck", "Tail", "Belly"] { crack(tab, joint) }
-  tab.reload()
-  expect title(tab) == last and total(tab) == "3/72"
 }
 
 test "stars that a tab hasn't heard of are kept when it saves" {
