@@ -1,7 +1,4 @@
-import ./frame { Frame }
 import ./model
-import ./spots { Spot, arrange }
-import ./spread { spread }
 
 test "each stretch is reached by undoing its tangle, and by nothing shorter" {
   puzzle = all[each(0..all.size)].puzzle
@@ -51,26 +48,6 @@ test "where a picture's bends all have one sign, par is made by cracking only th
     for joint in puzzle.tangle.reversed() {
       expect pose[joint] * sign < 0
       pose = puzzle.skeleton.cracked(pose, joint)
-    }
-  }
-}
-
-test "no button covers another, in whatever pose a player leaves a creature" (picks: List<u8>) {
-  for level in all {
-    var pose = copy level.puzzle.start
-    for pick in picks {
-      pose = model.crack(level.puzzle.skeleton, pose, Int(pick) % pose.size) else continue
-    }
-
-    figure = level.creature.anatomy.posed(pose)
-    frame = Frame.around([figure])
-    room = frame.button_room()
-    on_joints = figure.joints.map(at => Spot { at })
-    for seated in [on_joints, spread(figure.joints, level.puzzle.skeleton.bones, frame)] {
-      places = arrange(seated, frame).map(spot => spot.at)
-      for a in 0..places.size {
-        for b in 0..a { expect (places[a] - places[b]).length() > room * 0.95 }
-      }
     }
   }
 }

@@ -1,4 +1,6 @@
 import test_tabs { BrowserTab, css, role, wait }
+import ./boxes { expect_all_in_reach, hard_to_read }
+import ./creatures/dragon
 import ./player {
   begin_making, bends, button_of, choose, church_mouse, copy_link, crack, draft_for_pip,
   follow_hint, kink, open_game, own_list, pose, readiness, save, status, tags, tally, title, total,
@@ -227,4 +229,38 @@ test "a picture, a limit, a kink or a title is work by itself, until it's put ba
   }
 
   expect tab.is_visible("Momiji · step 1 of 2")
+}
+
+test "on a phone, a finger can make a stretch, with the dragon bent as far as it goes" {
+  set_time_limit(240s)
+  signs: List<Int> = each([1; 12], [-1; 12], [1, -1, -1, -1, 1, 1, 1, 1, 1, 1, -1, 1])
+  joints = dragon.aurelia.anatomy.joints
+  tab = open_game()
+  tab.resize(360, 640)
+  tab.set_reduced_motion(true)
+  begin_making(tab, "Aurelia")
+  pose(tab, List.filled_by(12, i => signs[i] * joints[i].limit))
+  expect_all_in_reach(tab)
+  for joint in joints {
+    tab.tap(button_of(joint.name))
+    expect tab.is_visible("Raise {joint.name}")
+  }
+
+  // This leaves the nape room to be cracked.
+  tab.tap(button_of("Neck"))
+  for _ in 0..3 {
+    tab.tap(if signs[2] > 0 { "Lower Neck" } else { "Raise Neck" })
+  }
+
+  tab.tap("Kink it up")
+  tab.tap(button_of("Nape"))
+  wait(100ms)
+  expect tally(tab) == "1 1" and hard_to_read(tab) == []
+  expect_all_in_reach(tab)
+
+  start = bends(tab)
+  tab.type("Title", "W".repeat(30))
+  tab.tap("Save")
+  expect bends(tab) == start and hard_to_read(tab) == []
+  expect_all_in_reach(tab)
 }

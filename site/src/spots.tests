@@ -29,6 +29,26 @@ test "joints in the very same place are parted" {
   expect_all_clear(spread(joints, [(0, 1)], frame), frame)
 }
 
+test "no button covers another, in whatever pose a player leaves a creature" (picks: List<u8>) {
+  for level in levels.all {
+    var pose = copy level.puzzle.start
+    for pick in picks {
+      pose = model.crack(level.puzzle.skeleton, pose, Int(pick) % pose.size) else continue
+    }
+
+    figure = level.creature.anatomy.posed(pose)
+    frame = Frame.around([figure])
+    room = frame.button_room()
+    on_joints = figure.joints.map(at => Spot { at })
+    for seated in [on_joints, spread(figure.joints, level.puzzle.skeleton.bones, frame)] {
+      places = arrange(seated, frame).map(spot => spot.at)
+      for a in 0..places.size {
+        for b in 0..a { expect (places[a] - places[b]).length() > room * 0.95 }
+      }
+    }
+  }
+}
+
 test "no button or tag covers another or leaves the frame, wherever a long game wanders" (
   seed: u32,
 ) {

@@ -1,7 +1,56 @@
+// Previews of a crack, by the pointer, the focus or a held finger.
 import test_tabs { BrowserTab, css, open_blank_tab, role, wait }
-import ./player { begin_making, bends, button_of, choose, crack, status, tally }
+import ./boxes { middle }
+import ./player { begin_making, bends, button_of, choose, crack, open_game, status, tally }
 
 with test_tabs
+
+test "pointing at a joint previews its crack, and flags a bend that would go too far" {
+  tab = open_game()
+  tab.hover(button_of("Belly"))
+  expect tab.texts(css(".coming")) == ["→ −2", "→ 0", "→ +4"]
+  expect tab.texts(css(".too-far")) == ["→ +4"] and tab.count(css(".bone.lit")) == 2
+  tab.hover(button_of("Neck"))
+  expect tab.texts(css(".coming.right")) == ["→ 0", "→ +2"] and tab.count(css(".bone.lit")) == 1
+  tab.hover(css("h1"))
+  expect tab.count(css(".coming")) == 0
+}
+
+test "each preview sits on the top of its own joint" {
+  tab = open_game()
+  choose(tab, "The Morning Stretch")
+  tab.hover(button_of("Fork"))
+  wait(1s)
+
+  // The tail, the fork and its two prongs are the dragon's last four joints.
+  (buttons, previews) =
+    (tab.bounding_boxes(css(".stage .joint"))[8..], tab.bounding_boxes(css(".coming")))
+  expect previews.size == 4
+  for i, preview in previews {
+    expect middle(preview).x.is_near(middle(buttons[i]).x, 1.0)
+    expect buttons[i].y <= preview.y + preview.height <= buttons[i].y + buttons[i].height * 0.2
+  }
+}
+
+test "a preview goes with the crack, and doesn't follow to a creature with fewer joints" {
+  tab = open_game()
+  choose(tab, "Wings Wide")
+  crack(tab, "Lower prong")
+  expect tab.count(css(".coming")) == 0
+  tab.focus(button_of("Upper prong"))
+  expect tab.count(css(".coming")) == 2
+  choose(tab, "Chin Up")
+  expect tab.count(css(".coming")) == 0 and tab.count(css(".joint")) == 3
+}
+
+test "Restart puts a preview away" {
+  tab = open_game()
+  crack(tab, "Tail")
+  tab.focus(button_of("Neck"))
+  expect tab.count(css(".coming")) == 2
+  tab.press("r")
+  expect tab.count(css(".coming")) == 0
+}
 
 fn open_phone() -> BrowserTab {
   tab = open_blank_tab()

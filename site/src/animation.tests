@@ -1,0 +1,85 @@
+import test_tabs { BrowserTab, css, wait }
+import ./levels
+import ./player { choose, crack, open_game }
+
+with test_tabs
+
+fn head(tab: BrowserTab, drawing: Str) -> Text {
+  tab.attribute(css("{drawing} .head"), "transform") else panic("the head has no place")
+}
+
+test "the body swings with a ripple of pops, and ends in the pictured pose" {
+  tab = open_game()
+  start = head(tab, ".figure")
+  expect start != head(tab, ".picture") and tab.count(css(".snore")) == 1
+  crack(tab, "Neck")
+  wait(300ms)
+  expect tab.count(css(".burst")) == 3
+  expect head(tab, ".figure") != start and head(tab, ".figure") != head(tab, ".picture")
+  wait(3s)
+  expect tab.count(css(".burst")) == 0 and tab.count(css(".snore")) == 0
+
+  // The neck's bend of 2 turns Pip's head back by 32 degrees, about the joint at (16, -92).
+  for drawing in [".figure", ".picture", ".silhouette"] {
+    expect head(tab, drawing) == "translate(-9.0 -166.0) rotate(-32.0)"
+  }
+}
+
+test "a second crack in the middle of the swing, or a refused one, leaves the body where it was" {
+  tab = open_game()
+  start = head(tab, ".figure")
+  crack(tab, "Tail")
+  wait(120ms)
+  crack(tab, "Tail")
+  crack(tab, "Belly")
+  expect tab.count(css(".figure .wincing")) == 1
+  wait(3s)
+  expect head(tab, ".figure") == start
+}
+
+test "going on in the middle of the swing shows the next stretch at rest" {
+  tab = open_game()
+  crack(tab, "Neck")
+  wait(100ms)
+  tab.click("Next")
+  next = head(tab, ".figure")
+  wait(3s)
+  expect head(tab, ".figure") == next and tab.count(css(".burst")) == 0
+}
+
+test "with reduced motion, a crack goes straight to its pose with no pops" {
+  tab = open_game()
+  tab.set_reduced_motion(true)
+  crack(tab, "Neck")
+  wait(50ms)
+  expect head(tab, ".figure") == head(tab, ".picture") and tab.count(css(".burst")) == 0
+}
+
+test "the sun is up only for the stretch, and Restart puts the creature and the sky back" {
+  tab = open_game()
+  (start, night) = (head(tab, ".figure"), tab.attribute(css(".sky"), "style"))
+  crack(tab, "Neck")
+  wait(3s)
+  expect tab.attribute(css(".sky"), "style") == "--dawn: 1;" and night != "--dawn: 1;"
+  tab.click("Restart")
+  wait(3s)
+  expect head(tab, ".figure") == start and tab.attribute(css(".sky"), "style") == night
+}
+
+fn view_box(tab: BrowserTab) -> Text? { tab.attribute(css(".figure"), "viewBox") }
+
+test "a phone comes closer than a desktop does, until the stretch is reached" {
+  level = levels.with_id("dragon-1") else panic("there's no such stretch")
+  tab = open_game()
+  tab.set_reduced_motion(true)
+  choose(tab, level.title)
+  whole = view_box(tab)
+  tab.resize(360, 640)
+  expect view_box(tab) != whole
+  for joint in level.puzzle.tangle.reversed() {
+    crack(tab, level.creature.anatomy.joints[joint].name)
+    wait(100ms)
+  }
+
+  expect tab.is_visible("Next") and view_box(tab) == whole
+}
