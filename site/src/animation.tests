@@ -1,6 +1,6 @@
 import test_tabs { BrowserTab, css, wait }
 import ./levels
-import ./player { choose, crack, open_game }
+import ./player { begin_making, choose, crack, open_game }
 
 with test_tabs
 
@@ -55,12 +55,15 @@ test "with reduced motion, a crack goes straight to its pose with no pops" {
   expect head(tab, ".figure") == head(tab, ".picture") and tab.count(css(".burst")) == 0
 }
 
+fn is_sun_up(tab: BrowserTab) -> Bool { tab.attribute(css(".sky"), "style") == "--dawn: 1;" }
+
 test "the sun is up only for the stretch, and Restart puts the creature and the sky back" {
   tab = open_game()
   (start, night) = (head(tab, ".figure"), tab.attribute(css(".sky"), "style"))
+  expect not is_sun_up(tab)
   crack(tab, "Neck")
   wait(3s)
-  expect tab.attribute(css(".sky"), "style") == "--dawn: 1;" and night != "--dawn: 1;"
+  expect is_sun_up(tab)
   tab.click("Restart")
   wait(3s)
   expect head(tab, ".figure") == start and tab.attribute(css(".sky"), "style") == night
@@ -82,4 +85,27 @@ test "a phone comes closer than a desktop does, until the stretch is reached" {
   }
 
   expect tab.is_visible("Next") and view_box(tab) == whole
+}
+
+fn mood(tab: BrowserTab) -> Text {
+  moods: List<Text> = ["asleep", "drowsy", "wincing", "awake"]
+  moods.filter(one => tab.count(css(".figure .{one}")) > 0).join(" ")
+}
+
+test "a draft is awake only while it's posed, and a phone doesn't draw back at its picture" {
+  tab = open_game()
+  tab.resize(360, 640)
+  begin_making(tab, "Aurelia")
+  close_up = view_box(tab)
+  expect mood(tab) == "awake" and is_sun_up(tab)
+  tab.click("Kink it up")
+  expect mood(tab) == "asleep" and not is_sun_up(tab) and view_box(tab) == close_up
+  crack(tab, "Nape")
+  expect mood(tab) == "drowsy"
+  tab.click("Undo")
+  expect mood(tab) == "asleep"
+  wait(3s)
+  expect view_box(tab) == close_up
+  tab.resize(1280, 800)
+  expect view_box(tab) != close_up
 }

@@ -1,7 +1,7 @@
 import test_tabs { css, open_tab, role }
 import ./player {
-  bends, button_of, choose, crack, deal, finish_by_hints, follow_hint, open_game, status, tags,
-  tally, title,
+  bends, button_of, choose, crack, deal, finish_by_hints, follow_hint, is_sound_on, open_game,
+  status, tags, tally, title,
 }
 
 with test_tabs
@@ -133,12 +133,12 @@ test "the hardest stretch can be finished by hints alone" {
 
 test "a round plays with the sound on, and sound that's turned off stays off after a reload" {
   tab = open_tab("/")
-  expect tab.attribute("Sound", "aria-pressed") == "true"
+  expect is_sound_on(tab)
   for joint in ["Belly", "Tail", "Tail", "Neck"] { crack(tab, joint) }
   expect tab.is_visible(role(:img, "3 of 3 stars"))
   tab.click("Sound")
   tab.reload()
-  expect tab.attribute("Sound", "aria-pressed") == "false"
+  expect not is_sound_on(tab)
 }
 
 test "the help works through a crack, and keeps its keys from the game" {

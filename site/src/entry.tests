@@ -3,13 +3,11 @@ import test_tabs { BrowserTab, css, role }
 import ./creatures/dragon
 import ./game { Game }
 import ./player {
-  bends, choose, church_mouse, copy_link, crack, delete, draft_for_pip, link_to, open_game,
-  own_list, save, sore_belly, status, tally, title, total,
+  bends, choose, church_mouse, church_mouse_id, copy_link, crack, delete, draft_for_pip, link_to,
+  open_game, own_list, save, sore_belly, status, tally, title, total,
 }
 
 with test_tabs
-
-const mouse_id = `own/["hatchling",[1,1,1],[-2,1,3]]`
 
 fn long_way() -> Text { link_to("hatchling", "Long way", [-3, -1, 1], [3, 1, -1]) }
 
@@ -77,10 +75,10 @@ test "a stretch that the browser won't save still opens, and says so" {
 }
 
 fn alter_church_mouse(tab: BrowserTab, part: Str, altered: Str) {
-  text = tab.stored(:local, mouse_id) else panic("it wasn't kept")
+  text = tab.stored(:local, church_mouse_id) else panic("it wasn't kept")
   expect text
     == `{"creature":"hatchling","title":"Church mouse","picture":[1,1,1],"tangle":[1,0],"place":2}`
-  tab.store(:local, mouse_id, text.replace(part, altered))
+  tab.store(:local, church_mouse_id, text.replace(part, altered))
   tab.reload()
 }
 

@@ -1,6 +1,7 @@
-import test_tabs { BrowserTab, css, role }
+import test_tabs { BrowserTab, css, open_tab, role }
 import ./player {
-  bends, choose, church_mouse, crack, deal, open_game, sore_belly, status, tally, title,
+  bends, button_of, choose, church_mouse, crack, deal, is_sound_on, open_game, sore_belly, status,
+  tally, title,
 }
 
 with test_tabs
@@ -49,6 +50,26 @@ test "a round, its stars and the sound setting that can't be saved share one not
   expect tab.is_visible(role(:img, "3 of 3 stars"))
   tab.click("Sound")
   expect notices(tab) == 1
+}
+
+test "a sound setting that can't be saved is told of once, and doesn't silence a round's notice" {
+  tab = open_tab("/")
+  tab.set_storage_full(true)
+  tab.press("m")
+  expect not is_sound_on(tab) and notices(tab) == 1
+  tab.click("Dismiss")
+  tab.press("tab")
+  expect tab.is_focused(button_of("Belly"))
+  tab.press("m")
+  expect is_sound_on(tab) and notices(tab) == 0
+  crack(tab, "Tail")
+  expect notices(tab) == 1
+  tab.set_storage_full(false)
+  crack(tab, "Neck")
+  expect notices(tab) == 0
+  tab.press("m")
+  tab.reload()
+  expect not is_sound_on(tab) and bends(tab) == "+2 +2 −2" and tally(tab) == "2 1 1/3"
 }
 
 test "stars that can't be saved are told of, even after a round's notice was dismissed" {

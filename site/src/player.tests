@@ -50,6 +50,15 @@ pub fn title(tab: BrowserTab) -> Text { tab.texts(css(".panel h2")).join(" ") }
 
 pub fn total(tab: BrowserTab) -> Text { tab.texts(css(".total")).join(" ") }
 
+// The card, with its picture and its counts, and then the bends and the tags.
+pub fn showing(tab: BrowserTab) -> List<Text> {
+  tab.texts(css(".panel hgroup, .picture text")) + [tally(tab), bends(tab), tags(tab)]
+}
+
+pub fn is_sound_on(tab: BrowserTab) -> Bool {
+  (tab.attribute("Sound", "aria-pressed") else panic("Sound has no state")) == "true"
+}
+
 pub fn choose(tab: BrowserTab, stretch: Str) {
   tab.click("Creatures")
   tab.click(css(".den .title", text: stretch))
@@ -118,6 +127,8 @@ pub fn link_to(
 
 // Belly and Neck finish it.
 pub fn church_mouse() -> Text { link_to("hatchling", "Church mouse", [1, 1, 1], [-2, 1, 3]) }
+
+pub const church_mouse_id = `own/["hatchling",[1,1,1],[-2,1,3]]`
 
 // Pip, with his belly stiffened to 2. Neck, Tail, Belly, Neck and Belly finish it.
 pub fn sore_belly() -> Text {

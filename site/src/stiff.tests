@@ -4,8 +4,9 @@ import test_tabs { BrowserTab, css, role }
 import ./boxes { expect_all_in_reach, hard_to_read }
 import ./creatures/hatchling
 import ./player {
-  begin_making, bends, button_of, choose, copy_link, crack, deal, draft_for_pip, kink, limits,
-  link_to, open_game, own_list, pose, readiness, save, sore_belly, status, tally, tap_joint, title,
+  begin_making, bends, button_of, choose, church_mouse_id, copy_link, crack, deal, draft_for_pip,
+  kink, limits, link_to, open_game, own_list, pose, readiness, save, sore_belly, status, tally,
+  tap_joint, title,
 }
 
 with test_tabs
@@ -108,6 +109,29 @@ test "a draft's cracks go by its limits, which outlast a reload but not Cancel" 
   expect limits(tab) == "4, 3, 3"
 }
 
+test "a reload keeps a draft's limits, but not its chosen joint or its mark, which Back only hides" {
+  tab = open_game()
+  begin_making(tab, "Pip")
+  _ = press(tab, "Stiffen", "Tail")
+  expect status(tab) == "The limit of the tail is now 2."
+  tab.click(button_of("Neck"))
+  expect status(tab).starts_with("How should Pip stretch?")
+  tab.reload()
+  expect tab.is_visible(button_of("Belly", "[aria-pressed=true]"))
+    and limits(tab) == "4, 3, 2 stiff"
+
+  ouch = "Ouch! That would bend the tail to +4, past its limit of 2."
+  tab.click("Kink it up")
+  for joint in ["Neck", "Belly"] { crack(tab, joint) }
+  expect tab.is_visible(button_of("Tail", ".marked")) and status(tab) == ouch
+  tab.click("Back")
+  expect tab.count(css(".marked")) == 0
+  tab.click("Kink it up")
+  expect tab.is_visible(button_of("Tail", ".marked")) and status(tab) == ouch
+  tab.reload()
+  expect tab.count(css(".marked")) == 0 and status(tab).starts_with("Crack joints")
+}
+
 fn make_sore_belly(tab: BrowserTab) {
   draft_for_pip(tab, [-2, -1, 0], ["Belly", "Neck", "Belly", "Tail", "Neck"])
   expect bends(tab) == "0 −2 +3" and tally(tab) == "5 3"
@@ -127,15 +151,18 @@ test "a limit is tried against the kinks, and is saved with the stretch" {
 }
 
 test "a stretch from before there were stiff joints is as it was, and so is every other" {
-  id = `own/["hatchling",[1,1,1],[-2,1,3]]`
   tab = open_game()
   tab.store(
     :local,
-    id,
+    church_mouse_id,
     `{"creature":"hatchling","title":"Church mouse","picture":[1,1,1],"tangle":[1,0],"place":1}`,
   )
-  tab.store(:local, "round/{id}", `{"cracks":[1],"was_hinted":false}`)
-  tab.store(:local, "progress", `{"best":{` + json.quote(id) + `:2},"last_opened":"hatchling-1"}`)
+  tab.store(:local, "round/{church_mouse_id}", `{"cracks":[1],"was_hinted":false}`)
+  tab.store(
+    :local,
+    "progress",
+    `{"best":{` + json.quote(church_mouse_id) + `:2},"last_opened":"hatchling-1"}`,
+  )
   tab.reload()
   make_sore_belly(tab)
   expect own_list(tab) == ["Church mouse under way, 2 stars", "Sore belly, 0 stars"]

@@ -1,15 +1,10 @@
-import test_tabs { BrowserTab, css, role, wait }
+import test_tabs { BrowserTab, role, wait }
 import ../player {
   bends, choose, church_mouse, crack, deal, finish_by_hints, follow_hint, listed_under_way,
-  open_game, play, tags, tally, title, total,
+  open_game, play, showing, tally, title, total,
 }
 
 with test_tabs
-
-// The card, with its picture and its counts, and then the bends and the tags.
-fn showing(tab: BrowserTab) -> List<Text> {
-  tab.texts(css(".panel hgroup, .picture text")) + [tally(tab), bends(tab), tags(tab)]
-}
 
 test "random kinks outlast a reload, with their round, until a set stretch is chosen" {
   tab = open_game()
@@ -147,14 +142,30 @@ test "kinks that were dealt on a full storage are the last dealt once they can b
   expect showing(open_game()) == showing(second)
 }
 
+test "deals keep their order if the clock has gone back, or the last number is damaged" {
+  last_dealt = each("9000000000000000", "soon")
+  (first, second) = (open_game(), open_game())
+  first.store(:local, "last_dealt", last_dealt)
+  deal(first, "Pip")
+  deal(second, "Aurelia")
+  dealt = showing(second)
+  second.close()
+  if last_dealt != "soon" {
+    expect first.stored(:local, "last_dealt") == "9000000000000002"
+  }
+
+  first.click("Hint")
+  expect showing(open_game()) == dealt
+}
+
+fn open_with_text(text: Str) -> BrowserTab {
+  open_game().store(:local, "deal", text)
+  open_game()
+}
+
 // Little Crescent's picture is +1, +1, +1, and −1, +2, +2 is one crack from it.
 fn open_with_deal(start: Str, par: Int, round: Str) -> BrowserTab {
-  open_game().store(
-    :local,
-    "deal",
-    "\{\"picture\":\"hatchling-2\",\"start\":{start},\"par\":{par},\"round\":{round}}",
-  )
-  open_game()
+  open_with_text("\{\"picture\":\"hatchling-2\",\"start\":{start},\"par\":{par},\"round\":{round}}")
 }
 
 test "a deal from before they were numbered is kept for a new tab, and leaves any other alone" {
@@ -192,4 +203,13 @@ test "a kept deal that can't be solved in exactly its par is dropped" {
   )
   tab = open_with_deal(start, par, `{"cracks":[],"was_hinted":false}`)
   expect title(tab) == "Chin Up" and bends(tab) == "+2 −2 +2"
+}
+
+test "a kept deal is dropped if its par is more than two over its set stretch's" {
+  text = `{"picture":"hatchling-1","start":[-4,2,2],"par":3,"round":{"cracks":[],"was_hinted":false},"number":1}`
+  longest = open_with_text(text)
+  expect title(longest) == "Chin Up" and longest.is_visible("Pip the hatchling · random")
+  expect bends(longest) == "−4 +2 +2" and tally(longest) == "0 3 2/3"
+  too_long = open_with_text(text.replace(`[-4,2,2],"par":3`, `[-2,-2,2],"par":4`))
+  expect title(too_long) == "Chin Up" and too_long.is_visible("Pip the hatchling · 1 of 4")
 }

@@ -1,7 +1,7 @@
 import test_tabs
 import ../player {
-  begin_making, bends, choose, church_mouse, draft_for_pip, kink, limits, open_game, pose, tally,
-  title,
+  begin_making, bends, choose, church_mouse, deal, delete, draft_for_pip, kink, limits, open_game,
+  play, pose, save, showing, tally, title,
 }
 
 with test_tabs
@@ -74,4 +74,36 @@ test "a draft from before there were stiff joints has the usual limits, and a da
   tab.store(:session, "draft", `{"creature":"hatchling",` + field + rest)
   tab.reload()
   expect title(tab) == opened and limits(tab) == "4, 3, 3"
+}
+
+test "deleting the stretch behind a draft leaves the draft open, and Cancel opens the last set one" {
+  tab = open_game()
+  play(tab, "Little Crescent", ["Neck"])
+  draft_for_pip(tab, [0, 2, 2], ["Tail"])
+  save(tab, "Gift")
+  begin_making(tab, "Pip")
+  tab.click("Raise Belly")
+  delete(tab, "Gift")
+  expect title(tab) == "Pose the picture" and bends(tab) == "+1 +2 +2"
+  if each(false, true) { tab.reload() }
+  expect title(tab) == "Pose the picture" and bends(tab) == "+1 +2 +2"
+  tab.click("Cancel")
+  expect title(tab) == "Little Crescent" and bends(tab) == "+1 +2 −2" and tally(tab) == "1 3 1/3"
+}
+
+test "dealing sets a draft aside, and both outlast a reload" {
+  tab = open_game()
+  draft_for_pip(tab, [0, 2, 2], ["Tail"])
+  tab.type("Title", "Yawn")
+  deal(tab, "Momiji")
+  dealt = showing(tab)
+  tab.click("Hint")
+  tab.reload()
+  expect tab.is_visible("Momiji the kitsune · random") and showing(tab) == dealt
+  tab.click("Creatures")
+  tab.click("Go on with your draft")
+  expect title(tab) == "Kink it up" and tab.value("Title") == "Yawn"
+  expect bends(tab) == "+2 +2 −2" and tally(tab) == "1 1"
+  tab.click("Cancel")
+  expect showing(tab) == dealt and not tab.is_disabled("Restart")
 }

@@ -1,7 +1,8 @@
 // Which stretch a page opens with, and which one Cancel goes back to.
 import test_tabs { css }
 import ../player {
-  begin_making, bends, choose, church_mouse, crack, deal, open_game, tally, title, total,
+  begin_making, bends, choose, church_mouse, church_mouse_id, crack, deal, delete, open_game, tally,
+  title, total,
 }
 
 with test_tabs
@@ -39,4 +40,31 @@ test "after a reload, Cancel goes back to this tab's round, whatever another has
   tab.reload()
   tab.click("Cancel")
   expect [title(tab), bends(tab), tally(tab)] == before
+}
+
+test "the stretch behind a draft comes before the last own one, and that before the last set one" {
+  other = open_game()
+  other.store(
+    :local,
+    church_mouse_id,
+    `{"creature":"hatchling","title":"Church mouse","picture":[1,1,1],"tangle":[1,0],"place":1}`,
+  )
+  other.store(:local, "last_own", church_mouse_id)
+  other.store(:local, "progress", `{"best":{},"last_opened":"fox-1"}`)
+  tab = open_game()
+  expect title(tab) == "Church mouse"
+  tab.store(:session, "behind_draft", "hatchling-4")
+  tab.store(
+    :session,
+    "draft",
+    `{"creature":"hatchling","picture":[0,2,2],"cracks":[2],"title":"","step":"kinking","is_set_aside":false}`,
+  )
+  tab.reload()
+  expect title(tab) == "Kink it up" and bends(tab) == "+2 +2 −2"
+  tab.click("Cancel")
+  expect title(tab) == "First Bow"
+  tab.reload()
+  expect title(tab) == "Church mouse"
+  delete(tab, "Church mouse")
+  expect title(tab) == "Three Brushes"
 }
