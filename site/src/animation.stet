@@ -39,10 +39,10 @@ pub fn Animation.resting(anatomy: Anatomy, game: Game, shape: Screen) -> Animati
 }
 
 // The frame holds both ends of the puzzle, so it moves only for a pose that reaches beyond them.
-// A phone comes closer while there are joints to crack, and shows the whole stretch at the end.
+// A phone comes closer while there are joints to crack, and shows the whole creature at the end.
 fn frame_for(anatomy: Anatomy, game: Game, shape: Screen) -> Frame {
   (start, now) = (anatomy.posed(game.puzzle.start), anatomy.posed(game.pose))
-  whole = Frame.around([start, anatomy.posed(game.puzzle.stretch), now])
+  whole = Frame.around([start, anatomy.posed(game.puzzle.picture), now])
 
   // A draft's game starts at its picture, and coming back there finishes nothing.
   is_over = game.is_solved() and game.puzzle.par() > 0

@@ -12,10 +12,10 @@ pub table Species | noun: Str {
 
 pub Species is Json
 
-// `tangle` is the cracks that kink the pose up overnight. The build checks that no shorter way
-// leads back, since its length is the par.
-pub data Stretch { title: Text, advice: Text, pose: List<Int>, tangle: List<Int> }
+// What a set stretch is made from. `tangle` is the cracks that kink the picture up overnight. The
+// build checks that no shorter way leads back, since its length is the par.
+pub data Recipe { title: Text, advice: Text, picture: List<Int>, tangle: List<Int> }
 
-pub data Creature { species: Species, name: Text, anatomy: Anatomy, stretches: List<Stretch> }
+pub data Creature { species: Species, name: Text, anatomy: Anatomy, recipes: List<Recipe> }
 
 pub fn Creature.full_name(self) -> Text { "{@name} the {@species.noun}" }

@@ -27,18 +27,18 @@ pub type Draft {
   puzzle: Puzzle? = none,
 }
   claim @kinks.puzzle.skeleton == @creature.anatomy.skeleton()
-  claim @kinks.puzzle.start == @kinks.puzzle.stretch
+  claim @kinks.puzzle.start == @kinks.puzzle.picture
   claim stiff.suits(@creature.anatomy, @skeleton)
   // A crack that the draft's limits allow is never refused by the game's.
   claim @kinks.puzzle.skeleton.bones == @skeleton.bones
   claim @kinks.puzzle.skeleton.limits == @creature.anatomy.limits()
   // No joint is beyond its limit, in the picture or in the start.
-  claim @skeleton.allows(@kinks.puzzle.stretch) and @skeleton.allows(@kinks.pose)
+  claim @skeleton.allows(@kinks.puzzle.picture) and @skeleton.allows(@kinks.pose)
   // `puzzle` is what would be saved, and is never out of date.
-  claim (@puzzle is not none) == own.can_be_made(@skeleton, @kinks.puzzle.stretch, @kinks.pose)
+  claim (@puzzle is not none) == own.can_be_made(@skeleton, @kinks.puzzle.picture, @kinks.pose)
   claim if @puzzle is some(puzzle) {
     puzzle.skeleton == @skeleton
-      and puzzle.stretch == @kinks.puzzle.stretch
+      and puzzle.picture == @kinks.puzzle.picture
       and puzzle.start == @kinks.pose
       and puzzle.has_true_par()
       and 1 <= puzzle.par() <= 14
@@ -50,7 +50,7 @@ pub fn Draft.new(creature: Creature) -> Draft {
   Draft.resumed(creature, first_picture(creature), []) else panic("a set picture breaks a limit")
 }
 
-fn first_picture(creature: Creature) -> List<Int> { levels.of(creature)[0].puzzle.stretch }
+fn first_picture(creature: Creature) -> List<Int> { levels.of(creature)[0].puzzle.picture }
 
 // Returns none if no maker could have set the limits, the picture or the start breaks one, or a
 // crack wouldn't have been counted.
@@ -80,10 +80,10 @@ pub fn Draft.resumed(
 }
 
 fn puzzle_for(skeleton: Skeleton, kinks: Game) -> Puzzle? {
-  own.puzzle_between(skeleton, kinks.puzzle.stretch, kinks.pose)
+  own.puzzle_between(skeleton, kinks.puzzle.picture, kinks.pose)
 }
 
-pub fn Draft.picture(self) -> [Int] { @kinks.puzzle.stretch }
+pub fn Draft.picture(self) -> [Int] { @kinks.puzzle.picture }
 
 // Whether a new draft in its place would lose anything.
 pub fn Draft.has_work(self) -> Bool {
@@ -106,7 +106,7 @@ pub type Nudge = raise | lower
 // Changes one of the picture's bends by 1 and clears the kinks, unless that would pass its limit.
 pub fn Draft.nudge(edit self, joint: Int, way: Nudge) {
   require 0 <= joint < @picture().size
-  spec before = (old @kinks).puzzle.stretch
+  spec before = (old @kinks).puzzle.picture
   spec wanted = before[joint] + (if way == :raise { 1 } else { -1 })
   claim @skeleton == old @skeleton
   claim if wanted.abs() > @skeleton.limits[joint] {
@@ -117,7 +117,7 @@ pub fn Draft.nudge(edit self, joint: Int, way: Nudge) {
     }
   }
 
-  var picture = copy @kinks.puzzle.stretch
+  var picture = copy @kinks.puzzle.picture
   picture[joint] += if way == :raise { 1 } else { -1 }
   if not @skeleton.fits(picture) { return }
   @kinks = Game(
@@ -216,7 +216,7 @@ pub fn Draft.level(self) -> Level? {
       and identical(level.creature, @creature)
       and level.title == own.title_for(@title)
       and level.puzzle.skeleton == @skeleton
-      and level.puzzle.stretch == @picture()
+      and level.puzzle.picture == @picture()
       and level.puzzle.start == @kinks.pose
       and level.puzzle.has_true_par()
   }

@@ -22,7 +22,7 @@ test "par may fall as the cracks go on, and coming back to the picture ends noth
 
 test "a draft can be saved at par 14, and not at 15" {
   level = levels.with_id("dragon-4") else panic("there's no such stretch")
-  var draft = Draft.resumed(dragon.aurelia, level.puzzle.stretch, level.puzzle.tangle)
+  var draft = Draft.resumed(dragon.aurelia, level.puzzle.picture, level.puzzle.tangle)
     else panic("it was refused")
   expect draft.par() == 12 and pars_after(edit draft, [7, 8, 10]) == [13, 14, none]
   expect draft.level() is none
@@ -44,7 +44,7 @@ test "a limit may shut off the way that the kinks were made, and par is then by 
 }
 
 test "the dragon's kinks have a par of 3, but of 5 with a stiff chest and nape" {
-  (picture, cracks) = (dragon.aurelia.stretches[0].pose, [0, 2, 1, 0, 1])
+  (picture, cracks) = (dragon.aurelia.recipes[0].picture, [0, 2, 1, 0, 1])
   expect Draft.resumed(dragon.aurelia, picture, cracks)?.par() == 3
   limits: List<Int> = [5, 1, 4, 2, 4, 3, 4, 3, 4, 5, 3, 3]
   expect Draft.resumed(dragon.aurelia, picture, cracks, limits)?.par() == 5
@@ -87,7 +87,7 @@ test "after any posing, stiffening and cracking, a draft is where a plain model 
   creature = levels.creatures[if is_fox { 2 } else { 0 }]
   usual = creature.anatomy.skeleton()
   var skeleton = copy usual
-  var draft = Draft(creature), picture = copy creature.stretches[0].pose, pose = copy picture
+  var draft = Draft(creature), picture = copy creature.recipes[0].picture, pose = copy picture
   for step in steps {
     match step {
       :nudge(pick, way) => {

@@ -29,7 +29,7 @@ pub type Entry {
   way: Puzzle,
 }
   // Whatever is listed can be played.
-  claim own.can_be_made(@way.skeleton, @way.stretch, @way.start)
+  claim own.can_be_made(@way.skeleton, @way.picture, @way.start)
   claim stiff.suits(levels.creature_of(@species).anatomy, @way.skeleton)
 
 pub fn text_for(level: Level, place: Int) -> Text {
@@ -37,7 +37,7 @@ pub fn text_for(level: Level, place: Int) -> Text {
     creature: level.creature.species,
     title: Title.of(level.title) else panic("an own stretch's title can't be kept"),
     limits: stiff.limits_to_keep(level.creature.anatomy, level.puzzle.skeleton),
-    picture: level.puzzle.stretch,
+    picture: level.puzzle.picture,
     tangle: level.puzzle.tangle,
     place,
   })
@@ -51,18 +51,18 @@ pub fn Entry.read(id: Str, text: Str) -> Entry? {
   if save.tangle.size > own.max_par { return none }
   skeleton = try stiff.skeleton_for(levels.creature_of(save.creature).anatomy, save.limits)
   way = try Puzzle.unsearched(skeleton, save.picture, save.tangle)
-  if way.start == way.stretch or levels.own_id(save.creature, way) != id { return none }
+  if way.start == way.picture or levels.own_id(save.creature, way) != id { return none }
   Entry { id, species: save.creature, title: save.title, place: save.place, way }
 }
 
 pub fn Entry.level(self) -> Level {
   claim result.kind == :own and result.title == @title and result.creature.species == @species
-  claim result.puzzle.stretch == @way.stretch and result.puzzle.start == @way.start
+  claim result.puzzle.picture == @way.picture and result.puzzle.start == @way.start
   claim result.puzzle.skeleton == @way.skeleton
   claim stiff.suits(result.creature.anatomy, result.puzzle.skeleton)
   claim result.puzzle.has_true_par() and 1 <= result.puzzle.par() <= 14
 
-  puzzle = own.puzzle_between(@way.skeleton, @way.stretch, @way.start) else panic("there's no way")
+  puzzle = own.puzzle_between(@way.skeleton, @way.picture, @way.start) else panic("there's no way")
   own.level_for(levels.creature_of(@species), @title, puzzle)
 }
 

@@ -161,12 +161,12 @@ test "a hundred of Aurelia's, each kept with a way of 14 cracks, are all listed 
   set_time_limit(120s)
   tab = open_game()
   original = levels.of(dragon.aurelia)[3].puzzle
-  unkinked = Puzzle.unsearched(original.skeleton, original.stretch, []) else panic("it was refused")
-  var rng = random.new(1), titles = List<Text>(), starts = Set.of([original.stretch])
+  unkinked = Puzzle.unsearched(original.skeleton, original.picture, []) else panic("it was refused")
+  var rng = random.new(1), titles = List<Text>(), starts = Set.of([original.picture])
   while titles.size < 100 {
     var kinks = Game(unkinked)
     while kinks.cracks.size < 14 { _ = kinks.crack(rng.below(12)) }
-    puzzle = Puzzle.unsearched(original.skeleton, original.stretch, kinks.cracks)
+    puzzle = Puzzle.unsearched(original.skeleton, original.picture, kinks.cracks)
       else panic("a crack was refused")
 
     // Two walks that end alike are the same stretch.

@@ -179,7 +179,7 @@ view Choice(id: Str, title: Str, under_way: [Text], on.choose) {
 view Portrait(creature: Creature) {
   live puzzle = levels.of(creature)[0].puzzle
   live figure =
-    creature.anatomy.posed(if is_awake(creature) { @puzzle.stretch } else { @puzzle.start })
+    creature.anatomy.posed(if is_awake(creature) { @puzzle.picture } else { @puzzle.start })
 
   <svg class="portrait" viewBox={Frame.around([@figure]).view_box()} aria-hidden="true">
     <scenery.Crag/>

@@ -34,19 +34,19 @@ pub fn Game.new(puzzle: Puzzle) -> Game {
 }
 
 pub fn Game.is_solved(self) -> Bool {
-  claim result == every joint in 0..@pose.size { @pose[joint] == @puzzle.stretch[joint] }
+  claim result == every joint in 0..@pose.size { @pose[joint] == @puzzle.picture[joint] }
 
-  @pose == @puzzle.stretch
+  @pose == @puzzle.picture
 }
 
-// How many joints have the bend that the stretch asks for.
+// How many joints have the bend that the picture asks for.
 pub fn Game.in_place(self) -> Int {
-  claim result == range_list(0, @pose.size).count(joint => @pose[joint] == @puzzle.stretch[joint])
+  claim result == range_list(0, @pose.size).count(joint => @pose[joint] == @puzzle.picture[joint])
   claim (result == @pose.size) == @is_solved()
 
   var count = 0
   for joint, bend in @pose {
-    if bend == @puzzle.stretch[joint] { count += 1 }
+    if bend == @puzzle.picture[joint] { count += 1 }
   }
 
   count
@@ -111,12 +111,12 @@ pub proof fn a_second_crack_restores_the_pose(game: Game, joint: Int) {
   cracking_twice_restores(game.puzzle.skeleton, game.pose, joint)
 }
 
-// Whatever a player does, the stretch can still be reached without breaking a limit.
+// Whatever a player does, the picture can still be reached without breaking a limit.
 pub proof fn nobody_is_ever_stuck(game: Game) {
   spec puzzle = game.puzzle
-  claim puzzle.skeleton.unwinds(game.pose, puzzle.tangle + game.cracks, puzzle.stretch)
+  claim puzzle.skeleton.unwinds(game.pose, puzzle.tangle + game.cracks, puzzle.picture)
 
-  trails_join(puzzle.skeleton, game.pose, game.cracks, puzzle.start, puzzle.tangle, puzzle.stretch)
+  trails_join(puzzle.skeleton, game.pose, game.cracks, puzzle.start, puzzle.tangle, puzzle.picture)
 }
 
 // Nobody finishes under par, however they use cracks that are taken back.

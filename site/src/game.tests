@@ -1,4 +1,4 @@
-// It starts at [-1, 2, 1], and is one crack of joint 0 from its stretch.
+// It starts at [-1, 2, 1], and is one crack of joint 0 from its picture.
 fn new_game() -> Game {
   chain = Skeleton { limits: [3, 3, 2], bones: [(0, 1), (1, 2)] }
   Game(Puzzle.tangled(chain, [1, 1, 1], [0]) else panic("the tangle was refused"))

@@ -27,9 +27,9 @@ test "a hint sees the stretch from 14 cracks off, and from 15 it leads back" {
   puzzle = (levels.with_id("fox-4") else panic("Moon Howl is missing")).puzzle
   var game = Game(puzzle)
   for joint in [4, 3, 2, 1, 0] { expect game.crack(joint) == :cracked }
-  expect model.fewest_cracks(puzzle.skeleton, game.pose, puzzle.stretch) == 14
+  expect model.fewest_cracks(puzzle.skeleton, game.pose, puzzle.picture) == 14
   expect Hint.for_game(game)?.cracks_left == 14
   expect game.crack(5) == :cracked
-  expect model.fewest_cracks(puzzle.skeleton, game.pose, puzzle.stretch) == 15
+  expect model.fewest_cracks(puzzle.skeleton, game.pose, puzzle.picture) == 15
   expect Hint.for_game(game) == Hint { joint: 5, cracks_left: none }
 }

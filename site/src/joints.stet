@@ -9,7 +9,7 @@ import ./words { signed }
 // its tag.
 pub view JointButton(joint: Int, at: Point, tag_side: Point) {
   live bend = board.game.pose[joint]
-  live wanted = board.game.puzzle.stretch[joint]
+  live wanted = board.game.puzzle.picture[joint]
   live limit = board.limits[joint]
 
   <button
@@ -78,7 +78,7 @@ pub view ComingBend(joint: Int, bend: Int, at: Point) {
   <span
     class="coming"
     class.too-far={bend.abs() > board.limits[joint]}
-    class.right={bend == board.game.puzzle.stretch[joint]}
+    class.right={bend == board.game.puzzle.picture[joint]}
     style.left="{at.x * 100.0}%"
     style.top="{at.y * 100.0}%"
     aria-hidden="true"

@@ -57,14 +57,14 @@ pub fn own_id(species: Species, puzzle: Puzzle) -> Text {
   claim if puzzle.skeleton.limits == creature_of(species).anatomy.limits() {
     result.starts_with(usual_prefix)
       and json.try_decode<Identity>(result[usual_prefix.size..])
-        == (species, puzzle.stretch, puzzle.start)
+        == (species, puzzle.picture, puzzle.start)
   } else {
     result.starts_with(stiff_prefix)
       and json.try_decode<StiffIdentity>(result[stiff_prefix.size..])
-        == ((species, puzzle.stretch, puzzle.start), puzzle.skeleton.limits)
+        == ((species, puzzle.picture, puzzle.start), puzzle.skeleton.limits)
   }
 
-  identity: Identity = (species, copy puzzle.stretch, copy puzzle.start)
+  identity: Identity = (species, copy puzzle.picture, copy puzzle.start)
   limits = stiff.limits_to_keep(creature_of(species).anatomy, puzzle.skeleton)
     else return usual_prefix + json.encode(identity)
   stiff_identity: StiffIdentity = (identity, limits)
@@ -86,11 +86,11 @@ fn levels_of(creature: Creature) -> List<Level> {
   claim every level in result { level.puzzle.has_true_par() }
   claim every level in result { level.puzzle.skeleton == creature.anatomy.skeleton() }
 
-  List.filled_by(creature.stretches.size, i => {
-    stretch = creature.stretches[i]
-    puzzle = Puzzle.tangled(creature.anatomy.skeleton(), stretch.pose, stretch.tangle)
-      else panic("the tangle of {stretch.title} breaks a limit, or has a shorter way back")
-    Level { creature, kind: :set(i + 1), title: stretch.title, advice: stretch.advice, puzzle }
+  List.filled_by(creature.recipes.size, i => {
+    recipe = creature.recipes[i]
+    puzzle = Puzzle.tangled(creature.anatomy.skeleton(), recipe.picture, recipe.tangle)
+      else panic("the tangle of {recipe.title} breaks a limit, or has a shorter way back")
+    Level { creature, kind: :set(i + 1), title: recipe.title, advice: recipe.advice, puzzle }
   })
 }
 

@@ -3,8 +3,8 @@ import ./model
 test "each stretch is reached by undoing its tangle, and by nothing shorter" {
   puzzle = all[each(0..all.size)].puzzle
   expect puzzle.par() > 0
-  expect model.play(puzzle.skeleton, puzzle.start, puzzle.tangle.reversed()) == puzzle.stretch
-  expect model.fewest_cracks(puzzle.skeleton, puzzle.start, puzzle.stretch) == puzzle.par()
+  expect model.play(puzzle.skeleton, puzzle.start, puzzle.tangle.reversed()) == puzzle.picture
+  expect model.fewest_cracks(puzzle.skeleton, puzzle.start, puzzle.picture) == puzzle.par()
 }
 
 test "each skeleton is a tree, whose limbs each grow from a joint that's already placed" {
@@ -42,8 +42,8 @@ test "no advice quotes a bend, since it stays up as the bends change" {
 test "where a picture's bends all have one sign, par is made by cracking only the other" {
   for level in all {
     puzzle = level.puzzle
-    sign = puzzle.stretch[0]
-    if not puzzle.stretch.all(bend => bend * sign > 0) { continue }
+    sign = puzzle.picture[0]
+    if not puzzle.picture.all(bend => bend * sign > 0) { continue }
     var pose = copy puzzle.start
     for joint in puzzle.tangle.reversed() {
       expect pose[joint] * sign < 0

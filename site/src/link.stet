@@ -22,7 +22,7 @@ fn Sent.new(level: Level) -> Sent {
     creature: level.creature.species,
     title: Title.of(level.title) else panic("a stretch's title can't be sent"),
     limits: stiff.limits_to_keep(level.creature.anatomy, level.puzzle.skeleton),
-    picture: level.puzzle.stretch,
+    picture: level.puzzle.picture,
     start: level.puzzle.start,
   }
 }
@@ -72,7 +72,7 @@ pub proof fn a_link_gives_the_same_puzzle(level: Level) {
         and identical(got.creature, level.creature)
         and got.title == level.title
         and got.puzzle.skeleton == level.puzzle.skeleton
-        and got.puzzle.stretch == level.puzzle.stretch
+        and got.puzzle.picture == level.puzzle.picture
         and got.puzzle.start == level.puzzle.start
         and got.puzzle.par() == level.puzzle.par()
     }

@@ -6,7 +6,7 @@ const church_mouse =
 test "a link holds the creature, the title, the picture and the start, and nothing else" {
   level = read(codec.base64_url(church_mouse)) else panic("the link was refused")
   expect level.creature.name == "Pip" and level.title == "Church mouse" and level.puzzle.par() == 2
-  expect level.puzzle.stretch == [1, 1, 1] and level.puzzle.start == [-2, 1, 3]
+  expect level.puzzle.picture == [1, 1, 1] and level.puzzle.start == [-2, 1, 3]
   expect code_for(level) == codec.base64_url(church_mouse)
 }
 

@@ -37,7 +37,7 @@ pub spec fn can_be_made(skeleton: Skeleton, picture: [Int], start: [Int]) -> Boo
 pub fn puzzle_between(skeleton: Skeleton, picture: [Int], start: [Int]) -> Puzzle? {
   claim (result is not none) == can_be_made(skeleton, picture, start)
   claim if result is some(puzzle) {
-    puzzle.skeleton == skeleton and puzzle.stretch == picture and puzzle.start == start
+    puzzle.skeleton == skeleton and puzzle.picture == picture and puzzle.start == start
   }
 
   claim if result is some(puzzle) { puzzle.has_true_par() and 1 <= puzzle.par() <= 14 }

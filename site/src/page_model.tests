@@ -24,7 +24,7 @@ data Plain {
 
 fn Plain.new(level: Level) -> Plain { Plain { level, pose: level.puzzle.start } }
 
-fn Plain.is_over(self) -> Bool { @pose == @level.puzzle.stretch }
+fn Plain.is_over(self) -> Bool { @pose == @level.puzzle.picture }
 
 fn Plain.joints(self) -> List<Int> { List.filled_by(@pose.size, joint => joint) }
 
@@ -50,15 +50,15 @@ fn written(bend: Int) -> Text {
 }
 
 fn expect_shown(tab: BrowserTab, plain: Plain) {
-  (pose, stretch) = (plain.pose, plain.level.puzzle.stretch)
-  in_place = plain.joints().count(joint => pose[joint] == stretch[joint])
+  (pose, picture) = (plain.pose, plain.level.puzzle.picture)
+  in_place = plain.joints().count(joint => pose[joint] == picture[joint])
   expect tally(tab) == "{plain.cracks.size} {plain.level.puzzle.par()} {in_place}/{pose.size}"
   expect tab.is_visible("Next") == plain.is_over()
   if plain.is_over() { return }
   expect bends(tab) == pose.map(written).join(" ")
   expect tags(tab)
     == plain.joints()
-      .map(joint => if pose[joint] == stretch[joint] { "✓" } else { written(stretch[joint]) })
+      .map(joint => if pose[joint] == picture[joint] { "✓" } else { written(picture[joint]) })
       .join(" ")
   expect tab.count(css(".stage .notch.filled")) == pose.sum(bend => bend.abs())
   expect tab.texts(css(".marked .bend")) == plain.marked.map(joint => written(pose[joint]))
@@ -86,7 +86,7 @@ test "each stretch opens with its picture and its limits, and previews each crac
     choose(tab, level.title)
     plain = Plain(level)
     expect_shown(tab, plain)
-    expect tab.texts(css(".picture text")) == level.puzzle.stretch.map(written)
+    expect tab.texts(css(".picture text")) == level.puzzle.picture.map(written)
     for joint in plain.joints() {
       expect tab.count(button_of(plain.name(joint), " .notch")) == plain.limit(joint)
       tab.hover(button_of(plain.name(joint)))
@@ -141,7 +141,7 @@ test "after any play, the page shows what the model has, and saves the stars tha
   }
 
   // It finishes from wherever that left it, so the cracks so far stay on the count.
-  route = shortest_route(level.puzzle.skeleton, plain.pose, level.puzzle.stretch, 24)
+  route = shortest_route(level.puzzle.skeleton, plain.pose, level.puzzle.picture, 24)
     else panic("there's no way on")
   for joint in route { press(tab, edit plain, joint) }
   expect_shown(tab, plain)

@@ -37,8 +37,8 @@ pub view Panel(on.share) {
 }
 
 pub view Picture() {
-  live stretch = board.game.puzzle.stretch
-  live figure = board.anatomy.posed(@stretch)
+  live picture = board.game.puzzle.picture
+  live figure = board.anatomy.posed(@picture)
   live frame = Frame.around([@figure])
   live radius = max(@frame.size().x, @frame.size().y) * 0.047
 
@@ -53,7 +53,7 @@ pub view Picture() {
     for joint, place in @figure.joints key joint {
       <g class="wanted" transform="translate({place.svg()}) scale({@radius / 10.0})">
         <rect x="-10" y="-8" width="20" height="16" rx="4"/>
-        <text y="4.2">{signed(@stretch[joint])}</text>
+        <text y="4.2">{signed(@picture[joint])}</text>
       </g>
     }
   </svg>

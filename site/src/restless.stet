@@ -6,9 +6,9 @@ import ./skeleton { Pose }
 // A walk can end close to where it began, so the best of several is taken.
 const tries = 3
 
-// Returns a puzzle with the same stretch and a random start, whose par is still the fewest cracks.
+// Returns a puzzle with the same picture and a random start, whose par is still the fewest cracks.
 pub fn retangled(original: Puzzle, edit rng: Rng) -> Puzzle {
-  claim result.skeleton == original.skeleton and result.stretch == original.stretch
+  claim result.skeleton == original.skeleton and result.picture == original.picture
   claim result.has_true_par()
 
   // No deal is too long to be kept.
@@ -27,16 +27,16 @@ pub fn retangled(original: Puzzle, edit rng: Rng) -> Puzzle {
 pub fn redealt(original: Puzzle, start: [Int], par: Int) -> Puzzle? {
   claim (result is not none)
     == (1 <= par <= original.par() + 2
-      and original.skeleton.takes_exactly(start, original.stretch, par))
+      and original.skeleton.takes_exactly(start, original.picture, par))
   claim if result is some(puzzle) {
-    puzzle.skeleton == original.skeleton and puzzle.stretch == original.stretch
+    puzzle.skeleton == original.skeleton and puzzle.picture == original.picture
   }
 
   claim if result is some(puzzle) {
     puzzle.start == start and puzzle.par() == par and puzzle.has_true_par()
   }
 
-  if not original.skeleton.fits(start) or start == original.stretch { return none }
+  if not original.skeleton.fits(start) or start == original.picture { return none }
 
   // The search goes no further than a deal does, so that a false par can't keep it busy.
   puzzle = try original.starting_at(start, longest_walk(original))
@@ -45,10 +45,10 @@ pub fn redealt(original: Puzzle, start: [Int], par: Int) -> Puzzle? {
 
 fn longest_walk(original: Puzzle) -> Size { original.par() + 2 }
 
-// Walks away from the stretch within the limits, and never comes to the same pose twice.
+// Walks away from the picture within the limits, and never comes to the same pose twice.
 fn wander(original: Puzzle, edit rng: Rng) -> Puzzle {
   cracks = longest_walk(original)
-  var pose = copy original.stretch, visited = Set<Pose>()
+  var pose = copy original.picture, visited = Set<Pose>()
   for _ in 0..cracks {
     visited.add(pose)
     choices = List

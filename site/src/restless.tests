@@ -8,8 +8,8 @@ test "random kinks are never already solved, and their par is true" {
   original = levels.all[each(0..levels.all.size)].puzzle
   var rng = random.new(each(1, 2))
   fresh = retangled(original, edit rng)
-  expect fresh.stretch == original.stretch and fresh.start != fresh.stretch
-  expect model.fewest_cracks(fresh.skeleton, fresh.start, fresh.stretch) == fresh.par()
+  expect fresh.picture == original.picture and fresh.start != fresh.picture
+  expect model.fewest_cracks(fresh.skeleton, fresh.start, fresh.picture) == fresh.par()
 }
 
 test "every deal can be made again from its start and its par" (seed: u32, pick: u8) {

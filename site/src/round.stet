@@ -1,4 +1,4 @@
-// A game with all that the player has been told about it, from its start until the stretch ends it.
+// A game with all that the player has been told about it, from its start until the picture ends it.
 import ./game { Game, Outcome }
 import ./hint { Hint }
 import ./puzzle { Puzzle }
@@ -25,7 +25,7 @@ pub type Round {
   claim @game.is_solved() or can_be_left(@game.puzzle, @game.cracks)
   // Nothing but a new round forgets a hint.
   claim every method { @was_hinted or not old @was_hinted }
-  // Reaching the stretch ends the round, so nothing changes its stars afterward.
+  // Reaching the picture ends the round, so nothing changes its stars afterward.
   claim every method {
     if (old @game).is_solved() { identical(self, old self) }
   }
@@ -39,10 +39,10 @@ spec fn pose_after(puzzle: Puzzle, cracks: [Int]) -> [Int] {
 }
 
 // Whether a round can be left unfinished with these cracks counted. No pose on the way is the
-// stretch or beyond a limit, and no crack is of a straight joint, or of the one just before it.
+// picture or beyond a limit, and no crack is of a straight joint, or of the one just before it.
 spec fn can_be_left(puzzle: Puzzle, cracks: [Int]) -> Bool {
   pose = pose_after(puzzle, cracks)
-  if pose == puzzle.stretch or not puzzle.skeleton.allows(pose) { return false }
+  if pose == puzzle.picture or not puzzle.skeleton.allows(pose) { return false }
   joint = cracks.last() else return true
   earlier = cracks[..cracks.size - 1]
   0 <= joint < pose.size

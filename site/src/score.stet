@@ -3,7 +3,7 @@ pub type Stars = Int where 0 <= it <= 3
 // How many cracks over par still earn two stars.
 pub const leeway = 4
 
-// Three stars are kept for a stretch that's reached at par with no hint.
+// Three stars are kept for a picture that's reached at par with no hint.
 pub fn stars(cracks: Size, par: Size, was_hinted: Bool) -> Stars {
   claim result >= 1
   claim (result == 3) == (cracks <= par and not was_hinted)

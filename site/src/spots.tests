@@ -61,7 +61,7 @@ test "no button or tag covers another or leaves the frame, wherever a long game 
     }
 
     figure = anatomy.posed(pose)
-    frame = Frame.around([figure, anatomy.posed(puzzle.start), anatomy.posed(puzzle.stretch)])
+    frame = Frame.around([figure, anatomy.posed(puzzle.start), anatomy.posed(puzzle.picture)])
     on_joints = figure.joints.map(at => Spot { at })
     for seated in [on_joints, spread(figure.joints, puzzle.skeleton.bones, frame)] {
       expect_all_clear(seated, frame)

@@ -11,7 +11,7 @@ import ./spots { Spot }
 pub view Stage() {
   live species = board.creature.species
   live figure = board.anatomy.figure(board.shown.body.bends())
-  live goal = board.anatomy.posed(board.game.puzzle.stretch)
+  live goal = board.anatomy.posed(board.game.puzzle.picture)
   live frame = board.shown.camera
   live spots = board.shown.spots(@figure.joints)
   live places = @spots.map(spot => spot.at)

@@ -14,7 +14,7 @@ pub fn signed(bend: Int) -> Text {
 pub fn joint_name(anatomy: Anatomy, joint: Int) -> Text { anatomy.joints[joint].name.lower_ascii() }
 
 pub fn joint_label(anatomy: Anatomy, limits: [Int], game: Game, joint: Int) -> Text {
-  wanted = game.puzzle.stretch[joint]
+  wanted = game.puzzle.picture[joint]
   goal = if game.pose[joint] == wanted { "as pictured" } else { "wants {signed(wanted)}" }
   part = anatomy.joints[joint]
   "{part.name}: {signed(game.pose[joint])}, {goal}, {limit_label(part, limits[joint])}"
@@ -67,7 +67,7 @@ pub fn suggestion(anatomy: Anatomy, tip: Hint) -> Text {
 
 pub fn place_in_series(level: Level) -> Text {
   match level.kind {
-    :set(number) => "{number} of {level.creature.stretches.size}"
+    :set(number) => "{number} of {level.creature.recipes.size}"
     :random => "random"
     :own => "your own"
   }

@@ -1,6 +1,6 @@
 // A long neck, two wings and a forked tail.
 import ../anatomy { Anatomy, Joint, Limb }
-import ../creature { Creature, Stretch }
+import ../creature { Creature, Recipe }
 import ../point { Point }
 
 const body = Anatomy {
@@ -27,31 +27,31 @@ const body = Anatomy {
   ],
 }
 
-const stretches: List<Stretch> = [
-  Stretch {
+const recipes: List<Recipe> = [
+  Recipe {
     title: "Wings Wide",
     advice: "Twelve joints, and kinks in every limb. Take one limb at a time.",
-    pose: [-1, 1, 1, -1, 1, 1, 1, 1, 1, 1, 2, -2],
+    picture: [-1, 1, 1, -1, 1, 1, 1, 1, 1, 1, 2, -2],
     tangle: [3, 4, 1, 5, 7, 10, 9],
   },
-  Stretch {
+  Recipe {
     title: "Guarding the Hoard",
     advice: "The tail is a long way from the wings, but strain can travel.",
-    pose: [-1, -1, 1, -2, 1, -2, 1, -2, 1, 2, 1, 1],
+    picture: [-1, -1, 1, -2, 1, -2, 1, -2, 1, 2, 1, 1],
     tangle: [3, 2, 5, 4, 1, 7, 9, 10, 11],
   },
-  Stretch {
+  Recipe {
     title: "Fork to the Sky",
     advice: "Leave the chest until its four neighbors have room for it.",
-    pose: [1, -2, -1, 2, 2, -2, 2, -2, 2, 1, 1, 2],
+    picture: [1, -2, -1, 2, 2, -2, 2, -2, 2, 1, 1, 2],
     tangle: [1, 2, 5, 7, 9, 8, 0, 1, 2, 11],
   },
-  Stretch {
+  Recipe {
     title: "The Morning Stretch",
     advice: "Neck, wings and forked tail. The sun is waiting.",
-    pose: [-1, 1, -1, 3, 2, 1, 2, 1, 1, 2, 1, -2],
+    picture: [-1, 1, -1, 3, 2, 1, 2, 1, 1, 2, 1, -2],
     tangle: [2, 3, 5, 6, 8, 10, 9, 8, 0, 10, 11, 9],
   },
 ]
 
-pub const aurelia = Creature { species: :dragon, name: "Aurelia", anatomy: body, stretches }
+pub const aurelia = Creature { species: :dragon, name: "Aurelia", anatomy: body, recipes }

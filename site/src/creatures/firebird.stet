@@ -1,6 +1,6 @@
 // Two feathered wings on the chest, and two plumes on the hips.
 import ../anatomy { Anatomy, Joint, Limb }
-import ../creature { Creature, Stretch }
+import ../creature { Creature, Recipe }
 import ../point { Point }
 
 const body = Anatomy {
@@ -24,31 +24,31 @@ const body = Anatomy {
   ],
 }
 
-const stretches: List<Stretch> = [
-  Stretch {
+const recipes: List<Recipe> = [
+  Recipe {
     title: "First Spark",
     advice: "It’s all pluses again, but there are many minuses to choose from.",
-    pose: [1, 1, 1, 1, 1, 1, 1, 1, 1],
+    picture: [1, 1, 1, 1, 1, 1, 1, 1, 1],
     tangle: [0, 1, 4, 6, 7, 8],
   },
-  Stretch {
+  Recipe {
     title: "Mantle",
     advice: "A kink can be walked along a wing, one joint at a time.",
-    pose: [1, -1, -1, 1, -3, 1, -3, 2, 2],
+    picture: [1, -1, -1, 1, -3, 1, -3, 2, 2],
     tangle: [4, 6, 7, 8, 0, 1, 7, 8],
   },
-  Stretch {
+  Recipe {
     title: "Banking Turn",
     advice: "One wing goes up and the other goes down, and the chest feels them both.",
-    pose: [-1, 1, 1, 2, 1, -2, -1, 2, 1],
+    picture: [-1, 1, 1, 2, 1, -2, -1, 2, 1],
     tangle: [0, 2, 3, 4, 3, 5, 1, 0, 2],
   },
-  Stretch {
+  Recipe {
     title: "From the Ashes",
     advice: "The wrists are stiff. Watch what the elbows are about to hand them.",
-    pose: [-1, 1, 2, 2, 1, 2, 1, 1, -1],
+    picture: [-1, 1, 2, 2, 1, 2, 1, 1, -1],
     tangle: [2, 4, 6, 8, 0, 1, 0, 2, 5, 7, 8],
   },
 ]
 
-pub const cinder = Creature { species: :firebird, name: "Cinder", anatomy: body, stretches }
+pub const cinder = Creature { species: :firebird, name: "Cinder", anatomy: body, recipes }

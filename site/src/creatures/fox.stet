@@ -1,6 +1,6 @@
 // Three tails, which all pull on the same hips.
 import ../anatomy { Anatomy, Joint, Limb }
-import ../creature { Creature, Stretch }
+import ../creature { Creature, Recipe }
 import ../point { Point }
 
 const body = Anatomy {
@@ -20,31 +20,31 @@ const body = Anatomy {
   ],
 }
 
-const stretches: List<Stretch> = [
-  Stretch {
+const recipes: List<Recipe> = [
+  Recipe {
     title: "Three Brushes",
     advice: "Every bend in this picture is a plus, so only crack minuses.",
-    pose: [1, 1, 1, 1, 1, 1],
+    picture: [1, 1, 1, 1, 1, 1],
     tangle: [2, 5, 0, 1, 2],
   },
-  Stretch {
+  Recipe {
     title: "Downward Fox",
     advice: "Every bend in this picture is a minus. What does that suggest?",
-    pose: [-1, -1, -1, -1, -1, -1],
+    picture: [-1, -1, -1, -1, -1, -1],
     tangle: [0, 2, 3, 0, 4, 5],
   },
-  Stretch {
+  Recipe {
     title: "Open Fan",
     advice: "The tails don’t touch each other. All that passes between them goes through the hips.",
-    pose: [-1, 1, 1, -2, 1, 2],
+    picture: [-1, 1, 1, -2, 1, 2],
     tangle: [2, 5, 0, 1, 2, 4, 0],
   },
-  Stretch {
+  Recipe {
     title: "Moon Howl",
     advice: "Cracking the hips moves five joints at once, so get the tails ready first.",
-    pose: [-2, 1, 3, 1, 2, -1],
+    picture: [-2, 1, 3, 1, 2, -1],
     tangle: [0, 1, 5, 0, 1, 3, 4, 0, 5],
   },
 ]
 
-pub const momiji = Creature { species: :fox, name: "Momiji", anatomy: body, stretches }
+pub const momiji = Creature { species: :fox, name: "Momiji", anatomy: body, recipes }

@@ -1,6 +1,6 @@
 // Three joints in a row, on which to learn the rules.
 import ../anatomy { Anatomy, Joint, Limb }
-import ../creature { Creature, Stretch }
+import ../creature { Creature, Recipe }
 import ../point { Point }
 
 const body = Anatomy {
@@ -15,31 +15,31 @@ const body = Anatomy {
   ],
 }
 
-const stretches: List<Stretch> = [
-  Stretch {
+const recipes: List<Recipe> = [
+  Recipe {
     title: "Chin Up",
     advice: "Help Pip match the picture. Start by pressing the neck: its sign flips, and the belly gets its old bend.",
-    pose: [0, 2, 2],
+    picture: [0, 2, 2],
     tangle: [1],
   },
-  Stretch {
+  Recipe {
     title: "Little Crescent",
     advice: "Each paper tag is the bend that a joint wants. Crack the minuses, and chase the kink out.",
-    pose: [1, 1, 1],
+    picture: [1, 1, 1],
     tangle: [0, 1, 2],
   },
-  Stretch {
+  Recipe {
     title: "Tail to the Sky",
     advice: "The notches in a joint’s ring are its limit. A crack that would bend it further is refused.",
-    pose: [-1, 2, 3],
+    picture: [-1, 2, 3],
     tangle: [1, 2, 0, 1],
   },
-  Stretch {
+  Recipe {
     title: "First Bow",
     advice: "A joint that’s already right may have to go wrong for a while.",
-    pose: [-2, -1, 1],
+    picture: [-2, -1, 1],
     tangle: [1, 0, 2, 0, 1],
   },
 ]
 
-pub const pip = Creature { species: :hatchling, name: "Pip", anatomy: body, stretches }
+pub const pip = Creature { species: :hatchling, name: "Pip", anatomy: body, recipes }

@@ -1,6 +1,6 @@
 // Three necks on one chest.
 import ../anatomy { Anatomy, Joint, Limb }
-import ../creature { Creature, Stretch }
+import ../creature { Creature, Recipe }
 import ../point { Point }
 
 const body = Anatomy {
@@ -23,31 +23,31 @@ const body = Anatomy {
   ],
 }
 
-const stretches: List<Stretch> = [
-  Stretch {
+const recipes: List<Recipe> = [
+  Recipe {
     title: "Good Morning, All",
     advice: "Three heads, and three opinions. Settle one neck at a time.",
-    pose: [-1, 1, 1, -1, 1, -1, 1, -1, 2],
+    picture: [-1, 1, 1, -1, 1, -1, 1, -1, 2],
     tangle: [8, 0, 1, 2, 6],
   },
-  Stretch {
+  Recipe {
     title: "Candelabra",
     advice: "Joints that don’t adjoin can be cracked in either order, and end up the same.",
-    pose: [1, -1, -1, 1, 2, 1, 2, 1, 1],
+    picture: [1, -1, -1, 1, 2, 1, 2, 1, 1],
     tangle: [3, 4, 1, 0, 7, 6, 7],
   },
-  Stretch {
+  Recipe {
     title: "Looking for Breakfast",
     advice: "A straight joint can’t be cracked. Pass it some bend first.",
-    pose: [-1, 1, -1, -2, -1, -2, -1, -2, 3],
+    picture: [-1, 1, -1, -2, -1, -2, -1, -2, 3],
     tangle: [2, 3, 4, 1, 0, 2, 7, 8],
   },
-  Stretch {
+  Recipe {
     title: "Dawn Chorus",
     advice: "For two neighbors, A, B, A ends where B, A, B does. If one way is refused, try the other.",
-    pose: [1, -1, -1, 3, -1, 3, -1, 3, 2],
+    picture: [1, -1, -1, 3, -1, 3, -1, 3, 2],
     tangle: [1, 2, 1, 4, 6, 8, 1, 2, 4, 6],
   },
 ]
 
-pub const tristan = Creature { species: :hydra, name: "Tristan", anatomy: body, stretches }
+pub const tristan = Creature { species: :hydra, name: "Tristan", anatomy: body, recipes }

@@ -1,6 +1,6 @@
 // One long spine, which ends in two flukes.
 import ../anatomy { Anatomy, Joint, Limb }
-import ../creature { Creature, Stretch }
+import ../creature { Creature, Recipe }
 import ../point { Point }
 
 const body = Anatomy {
@@ -19,31 +19,31 @@ const body = Anatomy {
   ],
 }
 
-const stretches: List<Stretch> = [
-  Stretch {
+const recipes: List<Recipe> = [
+  Recipe {
     title: "Rising Wave",
     advice: "The fork has three neighbors, and each of them gets its whole bend.",
-    pose: [1, 1, 1, 1, 1, 1],
+    picture: [1, 1, 1, 1, 1, 1],
     tangle: [0, 2, 1, 3],
   },
-  Stretch {
+  Recipe {
     title: "Swan Neck",
     advice: "A joint at the end of a limb has one neighbor, so it’s the gentlest to crack.",
-    pose: [1, 3, -2, 1, 1, -1],
+    picture: [1, 3, -2, 1, 1, -1],
     tangle: [2, 3, 4, 3, 0],
   },
-  Stretch {
+  Recipe {
     title: "Fluke Salute",
     advice: "If a crack is refused, ease the marked joint first, and then try again.",
-    pose: [1, -1, 1, 3, 1, -1],
+    picture: [1, -1, 1, 3, 1, -1],
     tangle: [5, 3, 0, 1, 2, 5],
   },
-  Stretch {
+  Recipe {
     title: "Deep Dive",
     advice: "Try it backward. Which crack could be the last one before the picture?",
-    pose: [-1, -1, -2, 1, 1, -2],
+    picture: [-1, -1, -2, 1, 1, -2],
     tangle: [0, 2, 1, 0, 2, 1, 4, 5],
   },
 ]
 
-pub const nerissa = Creature { species: :serpent, name: "Nerissa", anatomy: body, stretches }
+pub const nerissa = Creature { species: :serpent, name: "Nerissa", anatomy: body, recipes }
