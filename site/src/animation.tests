@@ -1,6 +1,6 @@
 import test_tabs { BrowserTab, css, wait }
-import ./levels
 import ./player { begin_making, choose, crack, open_game }
+import ./series
 
 with test_tabs
 
@@ -72,15 +72,15 @@ test "the sun is up only for the stretch, and Restart puts the creature and the 
 fn view_box(tab: BrowserTab) -> Text? { tab.attribute(css(".figure"), "viewBox") }
 
 test "a phone comes closer than a desktop does, until the stretch is reached" {
-  level = levels.with_id("dragon-1") else panic("there's no such stretch")
+  stretch = series.with_id("dragon-1") else panic("there's no such stretch")
   tab = open_game()
   tab.set_reduced_motion(true)
-  choose(tab, level.title)
+  choose(tab, stretch.title)
   whole = view_box(tab)
   tab.resize(360, 640)
   expect view_box(tab) != whole
-  for joint in level.puzzle.tangle.reversed() {
-    crack(tab, level.creature.anatomy.joints[joint].name)
+  for joint in stretch.puzzle.tangle.reversed() {
+    crack(tab, stretch.creature.anatomy.joints[joint].name)
     wait(100ms)
   }
 

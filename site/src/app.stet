@@ -10,7 +10,6 @@ import ./commands { Action }
 import ./draft { Draft, Nudge }
 import ./gallery { Gallery }
 import ./help { Help }
-import ./levels
 import ./maker { Maker }
 import ./making
 import ./notice { Notice }
@@ -18,6 +17,7 @@ import ./panel { Panel }
 import ./play
 import ./saved
 import ./scenery
+import ./series
 import ./sharing { BrowserCopier, Copier }
 import ./sound
 import ./stage { Stage }
@@ -67,7 +67,7 @@ task follow_links {
 action copy_link() {
   restart if running
 
-  address = sharing.link_to(play.level)
+  address = sharing.link_to(play.stretch)
   if await Copier.write(address) is :copied {
     toasts.show("Link copied. Send it to a friend!", kind: :success)
   } else {
@@ -77,9 +77,9 @@ action copy_link() {
 
 // Random kinks lead to more of the same. An own stretch and the last set one lead to the gallery.
 fn go_on() {
-  if play.level.kind == :random {
-    play.open_restless_night(play.level.creature)
-  } else if levels.after(play.level) is some(next) {
+  if play.stretch.kind == :random {
+    play.open_restless_night(play.stretch.creature)
+  } else if series.after(play.stretch) is some(next) {
     play.open(next)
   } else {
     @overlay = :creatures

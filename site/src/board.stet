@@ -9,8 +9,8 @@ import ./play
 import ./screen
 import ./sound
 
-pub live creature = making.draft?.creature else play.level.creature
-pub live title = if making.draft is none { play.level.title } else { "Your own stretch" }
+pub live creature = making.draft?.creature else play.stretch.creature
+pub live title = if making.draft is none { play.stretch.title } else { "Your own stretch" }
 
 pub live game = if making.draft is some(draft) {
   if making.is_posing { Game(draft.kinks.puzzle) } else { draft.kinks }

@@ -21,7 +21,7 @@ pub view Caption(on.next) {
 
 fn remark() -> Text {
   if play.is_solved {
-    return words.praise(play.level.creature.name, play.game, play.was_hinted)
+    return words.praise(play.stretch.creature.name, play.game, play.was_hinted)
   }
 
   if play.last_move is none and play.tip is some(tip) { return words.suggestion(play.anatomy, tip) }
@@ -30,7 +30,7 @@ fn remark() -> Text {
 }
 
 fn advice() -> Text {
-  if not play.wont_be_kept { return play.level.advice }
+  if not play.wont_be_kept { return play.stretch.advice }
 
   // The notice already says why.
   subject = if notice.is_showing {

@@ -1,6 +1,6 @@
 import test_tabs { BrowserTab, css }
-import ./levels
 import ./player { choose, crack, follow_hint, open_game, status }
+import ./series
 
 with test_tabs
 
@@ -47,7 +47,8 @@ test "in any window, all of the caption is in sight, whatever it says" {
   set_time_limit(240s)
   tab = open_game()
   tab.set_reduced_motion(true)
-  wordiest = levels.all.max_by(level => level.advice.char_count()) else panic("there are no levels")
+  wordiest =
+    series.all.max_by(stretch => stretch.advice.char_count()) else panic("there are no stretches")
   choose(tab, wordiest.title)
   expect cramped_windows(tab) == []
 

@@ -3,12 +3,13 @@
 import json { Json }
 import ./creature { Creature }
 import ./game { Game, Outcome }
-import ./levels { Level }
 import ./own
 import ./puzzle { Puzzle }
 import ./round { Move }
+import ./series
 import ./skeleton { Skeleton }
 import ./stiff
+import ./stretch { Stretch }
 
 pub type Step = posing | kinking
 pub Step is Json
@@ -50,7 +51,7 @@ pub fn Draft.new(creature: Creature) -> Draft {
   Draft.resumed(creature, first_picture(creature), []) else panic("a set picture breaks a limit")
 }
 
-fn first_picture(creature: Creature) -> List<Int> { levels.of(creature)[0].puzzle.picture }
+fn first_picture(creature: Creature) -> List<Int> { series.of(creature)[0].puzzle.picture }
 
 // Returns none if no maker could have set the limits, the picture or the start breaks one, or a
 // crack wouldn't have been counted.
@@ -208,18 +209,18 @@ pub fn Draft.par(self) -> Int? {
 }
 
 // The stretch that it would be saved as. Returns none if it can't be saved.
-pub fn Draft.level(self) -> Level? {
+pub fn Draft.stretch(self) -> Stretch? {
   claim (result is not none)
     == (@par() is some(par) and par >= 1 and own.title_for(@title) is not none)
-  claim if result is some(level) {
-    level.kind == :own
-      and identical(level.creature, @creature)
-      and level.title == own.title_for(@title)
-      and level.puzzle.skeleton == @skeleton
-      and level.puzzle.picture == @picture()
-      and level.puzzle.start == @kinks.pose
-      and level.puzzle.has_true_par()
+  claim if result is some(stretch) {
+    stretch.kind == :own
+      and identical(stretch.creature, @creature)
+      and stretch.title == own.title_for(@title)
+      and stretch.puzzle.skeleton == @skeleton
+      and stretch.puzzle.picture == @picture()
+      and stretch.puzzle.start == @kinks.pose
+      and stretch.puzzle.has_true_par()
   }
 
-  own.level_for(@creature, try own.title_for(@title), try @puzzle)
+  own.stretch_for(@creature, try own.title_for(@title), try @puzzle)
 }

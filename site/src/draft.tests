@@ -16,17 +16,17 @@ fn pars_after(edit draft: Draft, joints: [Int]) -> List<Int?> {
 test "par may fall as the cracks go on, and coming back to the picture ends nothing" {
   var draft = Draft.resumed(hatchling.pip, [1, 1, 1], []) else panic("it was refused")
   expect pars_after(edit draft, [0, 1, 0, 1, 0, 1]) == [1, 2, 3, 2, 1, 0]
-  expect draft.level() is none and draft.kinks.cracks.size == 6
-  expect pars_after(edit draft, [2]) == [1] and draft.level()?.title == "Untitled"
+  expect draft.stretch() is none and draft.kinks.cracks.size == 6
+  expect pars_after(edit draft, [2]) == [1] and draft.stretch()?.title == "Untitled"
 }
 
 test "a draft can be saved at par 14, and not at 15" {
-  level = levels.with_id("dragon-4") else panic("there's no such stretch")
-  var draft = Draft.resumed(dragon.aurelia, level.puzzle.picture, level.puzzle.tangle)
+  stretch = series.with_id("dragon-4") else panic("there's no such stretch")
+  var draft = Draft.resumed(dragon.aurelia, stretch.puzzle.picture, stretch.puzzle.tangle)
     else panic("it was refused")
   expect draft.par() == 12 and pars_after(edit draft, [7, 8, 10]) == [13, 14, none]
-  expect draft.level() is none
-  expect pars_after(edit draft, [10]) == [14] and draft.level() is not none
+  expect draft.stretch() is none
+  expect pars_after(edit draft, [10]) == [14] and draft.stretch() is not none
 }
 
 test "a limit may shut off the way that the kinks were made, and par is then by another" {
@@ -34,13 +34,13 @@ test "a limit may shut off the way that the kinks were made, and par is then by 
   var draft = Draft.resumed(hatchling.pip, [-2, -1, 0], [1, 0, 2]) else panic("it was refused")
   expect draft.change_limit(0, :stiffen) is none and draft.par() == 3 and not draft.is_shut_off()
   expect draft.change_limit(0, :stiffen) is none and draft.par() == 5 and draft.is_shut_off()
-  expect draft.level()?.puzzle.skeleton.limits == [2, 3, 3]
+  expect draft.stretch()?.puzzle.skeleton.limits == [2, 3, 3]
   expect pars_after(edit draft, [2]) == [5] and draft.marked() == [0]
   expect draft.kinks.pose == [0, -2, 3] and draft.kinks.cracks == [1, 0, 2]
 
   // The other way needs the neck.
   expect draft.change_limit(1, :stiffen) is none and draft.marked() == []
-  expect draft.par() is none and draft.level() is none
+  expect draft.par() is none and draft.stretch() is none
 }
 
 test "the dragon's kinks have a par of 3, but of 5 with a stiff chest and nape" {
@@ -84,7 +84,7 @@ test "after any posing, stiffening and cracking, a draft is where a plain model 
   is_fox: Bool,
   steps: List<Change>,
 ) {
-  creature = levels.creatures[if is_fox { 2 } else { 0 }]
+  creature = series.creatures[if is_fox { 2 } else { 0 }]
   usual = creature.anatomy.skeleton()
   var skeleton = copy usual
   var draft = Draft(creature), picture = copy creature.recipes[0].picture, pose = copy picture

@@ -3,10 +3,11 @@
 import json { Json }
 import ./creature { Species }
 import ./kept
-import ./levels { Level }
 import ./own { Title }
 import ./puzzle { Puzzle }
+import ./series
 import ./stiff
+import ./stretch { Stretch }
 
 // A newer stretch has a higher `place`.
 data KeptOwn {
@@ -30,15 +31,15 @@ pub type Entry {
 }
   // Whatever is listed can be played.
   claim own.can_be_made(@way.skeleton, @way.picture, @way.start)
-  claim stiff.suits(levels.creature_of(@species).anatomy, @way.skeleton)
+  claim stiff.suits(series.creature_of(@species).anatomy, @way.skeleton)
 
-pub fn text_for(level: Level, place: Int) -> Text {
+pub fn text_for(stretch: Stretch, place: Int) -> Text {
   json.encode(KeptOwn {
-    creature: level.creature.species,
-    title: Title.of(level.title) else panic("an own stretch's title can't be kept"),
-    limits: stiff.limits_to_keep(level.creature.anatomy, level.puzzle.skeleton),
-    picture: level.puzzle.picture,
-    tangle: level.puzzle.tangle,
+    creature: stretch.creature.species,
+    title: Title.of(stretch.title) else panic("an own stretch's title can't be kept"),
+    limits: stiff.limits_to_keep(stretch.creature.anatomy, stretch.puzzle.skeleton),
+    picture: stretch.puzzle.picture,
+    tangle: stretch.puzzle.tangle,
     place,
   })
 }
@@ -49,13 +50,13 @@ pub fn Entry.read(id: Str, text: Str) -> Entry? {
 
   save = try json.try_decode<KeptOwn>(text)
   if save.tangle.size > own.max_par { return none }
-  skeleton = try stiff.skeleton_for(levels.creature_of(save.creature).anatomy, save.limits)
+  skeleton = try stiff.skeleton_for(series.creature_of(save.creature).anatomy, save.limits)
   way = try Puzzle.unsearched(skeleton, save.picture, save.tangle)
-  if way.start == way.picture or levels.own_id(save.creature, way) != id { return none }
+  if way.start == way.picture or own.id_for(save.creature, way) != id { return none }
   Entry { id, species: save.creature, title: save.title, place: save.place, way }
 }
 
-pub fn Entry.level(self) -> Level {
+pub fn Entry.stretch(self) -> Stretch {
   claim result.kind == :own and result.title == @title and result.creature.species == @species
   claim result.puzzle.picture == @way.picture and result.puzzle.start == @way.start
   claim result.puzzle.skeleton == @way.skeleton
@@ -63,7 +64,7 @@ pub fn Entry.level(self) -> Level {
   claim result.puzzle.has_true_par() and 1 <= result.puzzle.par() <= 14
 
   puzzle = own.puzzle_between(@way.skeleton, @way.picture, @way.start) else panic("there's no way")
-  own.level_for(levels.creature_of(@species), @title, puzzle)
+  own.stretch_for(series.creature_of(@species), @title, puzzle)
 }
 
 pub fn Entry.is_under_way(self, round_text: Str?) -> Bool {
@@ -71,11 +72,11 @@ pub fn Entry.is_under_way(self, round_text: Str?) -> Bool {
 }
 
 // A saved stretch is never read back with other limits.
-pub proof fn a_stretch_comes_back_with_its_limits(level: Level, place: Int, id: Str) {
-  require identical(level.creature, levels.creature_of(level.creature.species))
-  require stiff.suits(level.creature.anatomy, level.puzzle.skeleton)
+pub proof fn a_stretch_comes_back_with_its_limits(stretch: Stretch, place: Int, id: Str) {
+  require identical(stretch.creature, series.creature_of(stretch.creature.species))
+  require stiff.suits(stretch.creature.anatomy, stretch.puzzle.skeleton)
 
-  claim if text_for(level, place) returns text {
-    if Entry.read(id, text) returns some(entry) { entry.way.skeleton == level.puzzle.skeleton }
+  claim if text_for(stretch, place) returns text {
+    if Entry.read(id, text) returns some(entry) { entry.way.skeleton == stretch.puzzle.skeleton }
   }
 }

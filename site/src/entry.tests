@@ -160,7 +160,7 @@ test "a tab that plays on in a stretch that another has deleted keeps nothing of
 test "a hundred of Aurelia's, each kept with a way of 14 cracks, are all listed in order" {
   set_time_limit(120s)
   tab = open_game()
-  original = levels.of(dragon.aurelia)[3].puzzle
+  original = series.of(dragon.aurelia)[3].puzzle
   unkinked = Puzzle.unsearched(original.skeleton, original.picture, []) else panic("it was refused")
   var rng = random.new(1), titles = List<Text>(), starts = Set.of([original.picture])
   while titles.size < 100 {
@@ -175,9 +175,9 @@ test "a hundred of Aurelia's, each kept with a way of 14 cracks, are all listed 
     titles.push("Number {titles.size + 1}")
     tab.store(
       :local,
-      levels.own_id(:dragon, puzzle),
+      own.id_for(:dragon, puzzle),
       text_for(
-        Level { ..levels.of(dragon.aurelia)[3], title: titles[titles.size - 1], puzzle },
+        Stretch { ..series.of(dragon.aurelia)[3], title: titles[titles.size - 1], puzzle },
         titles.size,
       ),
     )

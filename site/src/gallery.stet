@@ -6,22 +6,24 @@ import ./body { Body }
 import ./creature { Creature }
 import ./entry { Entry }
 import ./frame { Frame }
-import ./levels
 import ./making
 import ./play
 import ./saved { Listing }
 import ./scenery
+import ./series
 import ./stars { StarRow }
 
-pub live stars_earned = levels.all.sum(level => Int(saved.stars(level)))
-pub const stars_possible = levels.all.size * 3
+pub live stars_earned = series.all.sum(stretch => Int(saved.stars(stretch)))
+pub const stars_possible = series.all.size * 3
 
-fn is_awake(creature: Creature) -> Bool { levels.of(creature).all(level => saved.stars(level) > 0) }
+fn is_awake(creature: Creature) -> Bool {
+  series.of(creature).all(stretch => saved.stars(stretch) > 0)
+}
 
 pub view Gallery(on.close) {
   var listing = saved.listing()
   live other_tabs = storage.watch("", on.outside_change: @listing = saved.listing())
-  live sleepers = levels.creatures.count(creature => not is_awake(creature))
+  live sleepers = series.creatures.count(creature => not is_awake(creature))
 
   action ask_to_delete(entry: Entry) {
     skip if running
@@ -70,7 +72,7 @@ pub view Gallery(on.close) {
       </button>
     </header>
     <div class="dens">
-      for creature in levels.creatures key creature.species {
+      for creature in series.creatures key creature.species {
         <Den
           creature={creature}
           listing={@listing}
@@ -96,14 +98,14 @@ view Den(creature: Creature, listing: Listing, on.choose, on.make, on.delete: En
     <Portrait creature={creature}/>
     <div class="choices">
       <h3>{creature.name} <small>" {creature.anatomy.joints.size} joints"</small></h3>
-      for level in levels.of(creature) key level.title {
-        id = level.id() else continue
+      for stretch in series.of(creature) key stretch.title {
+        id = stretch.id() else continue
         <Choice
           id={id}
-          title={level.title}
+          title={stretch.title}
           under_way={listing.under_way}
           on.choose={
-            play.open(level)
+            play.open(stretch)
             on.choose()
           }
         />
@@ -146,7 +148,7 @@ view Den(creature: Creature, listing: Listing, on.choose, on.make, on.delete: En
               title={entry.title}
               under_way={listing.under_way}
               on.choose={
-                play.open(entry.level())
+                play.open(entry.stretch())
                 on.choose()
               }
             />
@@ -165,7 +167,7 @@ view Den(creature: Creature, listing: Listing, on.choose, on.make, on.delete: En
 }
 
 view Choice(id: Str, title: Str, under_way: [Text], on.choose) {
-  live is_current = play.level.id() == id
+  live is_current = play.stretch.id() == id
 
   <button class="ghost" aria-current={@is_current} autofocus={@is_current} on.click={on.choose()}>
     <span class="words">
@@ -177,7 +179,7 @@ view Choice(id: Str, title: Str, under_way: [Text], on.choose) {
 }
 
 view Portrait(creature: Creature) {
-  live puzzle = levels.of(creature)[0].puzzle
+  live puzzle = series.of(creature)[0].puzzle
   live figure =
     creature.anatomy.posed(if is_awake(creature) { @puzzle.picture } else { @puzzle.start })
 

@@ -27,10 +27,10 @@ test "choosing the stretch that's under way goes back to it, and a finished one 
 test "the whole series can be played at par, and ends with everyone up" {
   set_time_limit(120s)
   tab = open_game()
-  for level in levels.all {
-    expect title(tab) == level.title
-    for joint in level.puzzle.tangle.reversed() {
-      crack(tab, level.creature.anatomy.joints[joint].name)
+  for stretch in series.all {
+    expect title(tab) == stretch.title
+    for joint in stretch.puzzle.tangle.reversed() {
+      crack(tab, stretch.creature.anatomy.joints[joint].name)
     }
 
     expect tab.is_visible(role(:img, "3 of 3 stars"))

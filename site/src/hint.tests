@@ -1,8 +1,8 @@
-import ./levels
 import ./model
+import ./series
 
 test "from each start, following the hints counts down to the stretch in par" {
-  var game = Game(levels.all[each(0..levels.all.size)].puzzle)
+  var game = Game(series.all[each(0..series.all.size)].puzzle)
   for left in reverse 1..=game.puzzle.par() {
     hint = Hint.for_game(game) else panic("there's no hint")
     expect hint.cracks_left == left
@@ -13,7 +13,7 @@ test "from each start, following the hints counts down to the stretch in par" {
 }
 
 test "hints lead home from anywhere, even when the search gives up" (pick: u8, wander: List<u8>) {
-  var game = Game(levels.all[Int(pick) % levels.all.size].puzzle)
+  var game = Game(series.all[Int(pick) % series.all.size].puzzle)
   for joint in wander { _ = game.crack(Int(joint) % game.pose.size) }
   for _ in 0..wander.size + game.puzzle.par() {
     hint = Hint.within(game, 4) else break
@@ -24,7 +24,7 @@ test "hints lead home from anywhere, even when the search gives up" (pick: u8, w
 }
 
 test "a hint sees the stretch from 14 cracks off, and from 15 it leads back" {
-  puzzle = (levels.with_id("fox-4") else panic("Moon Howl is missing")).puzzle
+  puzzle = (series.with_id("fox-4") else panic("Moon Howl is missing")).puzzle
   var game = Game(puzzle)
   for joint in [4, 3, 2, 1, 0] { expect game.crack(joint) == :cracked }
   expect model.fewest_cracks(puzzle.skeleton, game.pose, puzzle.picture) == 14

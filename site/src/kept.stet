@@ -3,11 +3,12 @@
 import json { Json }
 import ./creature { Species }
 import ./draft { Draft, Step }
-import ./levels { Level }
 import ./puzzle { Puzzle }
 import ./restless { redealt }
 import ./round { Round }
+import ./series
 import ./stiff
+import ./stretch { Stretch }
 
 pub data KeptRound { cracks: List<Int>, was_hinted: Bool }
 pub KeptRound is Json { is_saved = true }
@@ -69,12 +70,12 @@ pub proof fn a_finished_round_comes_back_at_its_start(round: Round) {
 }
 
 // Returns none if the deal is finished.
-pub fn deal_text(level: Level, round: Round, number: Int) -> Text? {
+pub fn deal_text(stretch: Stretch, round: Round, number: Int) -> Text? {
   if round.game.is_solved() { return none }
   json.encode(KeptDeal {
-    picture: level.picture_id() else panic("random kinks have a set stretch's picture"),
-    start: level.puzzle.start,
-    par: level.puzzle.par(),
+    picture: series.picture_id(stretch) else panic("random kinks have a set stretch's picture"),
+    start: stretch.puzzle.start,
+    par: stretch.puzzle.par(),
     round: KeptRound(round),
     number,
   })
@@ -82,22 +83,22 @@ pub fn deal_text(level: Level, round: Round, number: Int) -> Text? {
 
 pub fn deal_number(text: Str) -> Int { json.try_decode<KeptDeal>(text)?.number else 0 }
 
-// Whether the text holds other kinks than this level's, which weren't dealt before them.
-pub fn is_later_deal(text: Str, level: Level, number: Int) -> Bool {
+// Whether the text holds other kinks than this stretch's, which weren't dealt before them.
+pub fn is_later_deal(text: Str, stretch: Stretch, number: Int) -> Bool {
   other = json.try_decode<KeptDeal>(text) else return false
-  is_same = other.picture == level.picture_id() and other.start == level.puzzle.start
+  is_same = other.picture == series.picture_id(stretch) and other.start == stretch.puzzle.start
   other.number > number or other.number == number and not is_same
 }
 
-pub fn read_deal(text: Str) -> (Level, Round)? {
-  claim if result is some((level, round)) {
-    level.id() is none and level.puzzle.has_true_par() and round.game.puzzle == level.puzzle
+pub fn read_deal(text: Str) -> (Stretch, Round)? {
+  claim if result is some((stretch, round)) {
+    stretch.id() is none and stretch.puzzle.has_true_par() and round.game.puzzle == stretch.puzzle
   }
 
   kept = try json.try_decode<KeptDeal>(text)
-  original = try levels.with_id(kept.picture)
+  original = try series.with_id(kept.picture)
   puzzle = try redealt(original.puzzle, kept.start, kept.par)
-  (original.with_kinks(puzzle), kept.round.resumed(puzzle))
+  (series.with_kinks(original, puzzle), kept.round.resumed(puzzle))
 }
 
 pub fn draft_text(draft: Draft) -> Text {
@@ -115,7 +116,7 @@ pub fn draft_text(draft: Draft) -> Text {
 pub fn read_draft(text: Str) -> Draft? {
   kept = try json.try_decode<KeptDraft>(text)
   var draft =
-    try Draft.resumed(levels.creature_of(kept.creature), kept.picture, kept.cracks, kept.limits)
+    try Draft.resumed(series.creature_of(kept.creature), kept.picture, kept.cracks, kept.limits)
   draft.title = kept.title
   draft.step = kept.step
   draft.is_set_aside = kept.is_set_aside

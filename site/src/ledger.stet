@@ -2,8 +2,8 @@
 // the browser refuses, and adds it to whatever has been saved by the time that there's room.
 import page { Storage }
 import storage
-import ./levels
 import ./notice
+import ./own
 import ./progress { Progress }
 import ./round { Round }
 import ./shelf
@@ -85,5 +85,5 @@ fn as_written() -> Progress {
 }
 
 fn own_ids(progress: Progress) -> List<Text> {
-  progress.ids().filter(id => id.starts_with(levels.own_prefix))
+  progress.ids().filter(id => id.starts_with(own.id_prefix))
 }

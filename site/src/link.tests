@@ -4,10 +4,12 @@ const church_mouse =
   `{"creature":"hatchling","title":"Church mouse","picture":[1,1,1],"start":[-2,1,3]}`
 
 test "a link holds the creature, the title, the picture and the start, and nothing else" {
-  level = read(codec.base64_url(church_mouse)) else panic("the link was refused")
-  expect level.creature.name == "Pip" and level.title == "Church mouse" and level.puzzle.par() == 2
-  expect level.puzzle.picture == [1, 1, 1] and level.puzzle.start == [-2, 1, 3]
-  expect code_for(level) == codec.base64_url(church_mouse)
+  stretch = read(codec.base64_url(church_mouse)) else panic("the link was refused")
+  expect stretch.creature.name == "Pip"
+    and stretch.title == "Church mouse"
+    and stretch.puzzle.par() == 2
+  expect stretch.puzzle.picture == [1, 1, 1] and stretch.puzzle.start == [-2, 1, 3]
+  expect code_for(stretch) == codec.base64_url(church_mouse)
 }
 
 test "a link that's cut short anywhere is refused" {
@@ -32,14 +34,14 @@ test "a link is refused if its title or a bend is one that nobody could have mad
 
 test "any random kinks can be sent, under their picture's title" (seed: u32, pick: u8) {
   var rng = random.new(seed)
-  dealt = levels.restless_night(levels.creatures[Int(pick) % levels.creatures.size], edit rng)
+  dealt = series.restless_night(series.creatures[Int(pick) % series.creatures.size], edit rng)
   got = read(code_for(dealt)) else panic("the link was refused")
   expect got.creature == dealt.creature and got.title == dealt.title and got.puzzle == dealt.puzzle
 }
 
 test "every set stretch's title and longest deal fit a link" {
-  for level in levels.all {
-    expect own.is_title(level.title) and level.puzzle.par() + 2 <= own.max_par
+  for stretch in series.all {
+    expect own.is_title(stretch.title) and stretch.puzzle.par() + 2 <= own.max_par
   }
 }
 
@@ -47,16 +49,16 @@ const sore_belly = `{"creature":"hatchling","title":"Sore belly","limits":[2,3,3
 
 test "a link holds the limits if a joint is stiff, and its par goes by them" {
   code = codec.base64_url(sore_belly)
-  level = read(code) else panic("the link was refused")
-  expect level.puzzle.skeleton.limits == [2, 3, 3] and level.puzzle.par() == 5
-  expect code_for(level) == code and level.creature.anatomy.limits() == [4, 3, 3]
+  stretch = read(code) else panic("the link was refused")
+  expect stretch.puzzle.skeleton.limits == [2, 3, 3] and stretch.puzzle.par() == 5
+  expect code_for(stretch) == code and stretch.creature.anatomy.limits() == [4, 3, 3]
   for size in 0..code.size { expect read(code[..size]) is none }
 }
 
 test "a link that spells out the usual limits is the stretch that has no stiff joint" {
-  level = read(codec.base64_url(sore_belly.replace("[2,3,3]", "[4,3,3]")))
+  stretch = read(codec.base64_url(sore_belly.replace("[2,3,3]", "[4,3,3]")))
     else panic("the link was refused")
-  expect level.puzzle.par() == 3 and level.id() == `own/["hatchling",[-2,-1,0],[0,-2,3]]`
+  expect stretch.puzzle.par() == 3 and stretch.id() == `own/["hatchling",[-2,-1,0],[0,-2,3]]`
 }
 
 test "a link is refused if nobody could have saved it with its limits" {

@@ -78,7 +78,7 @@ view Posing(draft: Draft) {
 }
 
 view Kinking(draft: Draft) {
-  live can_save = draft.level() is not none
+  live can_save = draft.stretch() is not none
 
   <Remark is_hurt={not draft.marked().is_empty()}>
     {

@@ -20,7 +20,7 @@ pub live is_posing = @draft?.step == :posing
 
 fn change(make_change: fn(edit Draft)) {
   if edit @latest is some(edited) { make_change(edit edited) }
-  saved.keep_draft(@latest, play.level)
+  saved.keep_draft(@latest, play.stretch)
 }
 
 // The creature of the draft that a new one would replace, unless there's no work in it to lose.
@@ -84,14 +84,14 @@ pub fn undo() {
 pub fn set_title(typed: Str) { change(it => it.title = typed) }
 
 pub fn save() {
-  level = @draft?.level() else return
+  stretch = @draft?.stretch() else return
   close()
-  play.open(saved.add(level))
+  play.open(saved.add(stretch))
 }
 
 pub fn close() {
   @latest = none
-  saved.keep_draft(none, play.level)
+  saved.keep_draft(none, play.stretch)
   show()
 }
 

@@ -1,9 +1,12 @@
-// Which stretches a player can make. A link and a save are held to the same rules.
+// Which stretches a player can make, and their ids. A link and a save are held to the same rules.
+import json
 import unicode
-import ./creature { Creature }
-import ./levels { Level }
+import ./creature { Creature, Species }
 import ./puzzle { Puzzle }
+import ./series
 import ./skeleton { Skeleton }
+import ./stiff
+import ./stretch { Stretch }
 
 pub const max_par = 14
 pub const max_title_length = 30
@@ -46,14 +49,53 @@ pub fn puzzle_between(skeleton: Skeleton, picture: [Int], start: [Int]) -> Puzzl
   (try Puzzle.unsearched(skeleton, picture, [])).starting_at(start, max_par)
 }
 
-pub fn level_for(creature: Creature, title: Title, puzzle: Puzzle) -> Level {
+pub fn stretch_for(creature: Creature, title: Title, puzzle: Puzzle) -> Stretch {
   proved require puzzle.has_true_par() and 1 <= puzzle.par() <= 14
 
-  Level {
+  Stretch {
     creature,
     kind: :own,
     title,
     advice: "These kinks were made by hand. Help {creature.name} match the picture.",
     puzzle,
+  }
+}
+
+// Both kinds of id begin with this, which tells them from set stretches' ids and from the other
+// keys that the browser has.
+pub const id_prefix = "own"
+
+// A stretch with no stiff joint keeps the id under which players already have its stars and round.
+const usual_prefix = "{id_prefix}/"
+const stiff_prefix = "{id_prefix}-stiff/"
+
+type Identity = (Species, List<Int>, List<Int>)
+type StiffIdentity = (Identity, List<Int>)
+
+// The same creature, limits, picture and start make the same own stretch, whatever it's called.
+pub fn id_for(species: Species, puzzle: Puzzle) -> Text {
+  // All four can be read back from it, so no other own stretch has this id.
+  claim result.starts_with(id_prefix)
+  claim if puzzle.skeleton.limits == series.creature_of(species).anatomy.limits() {
+    result.starts_with(usual_prefix)
+      and json.try_decode<Identity>(result[usual_prefix.size..])
+        == (species, puzzle.picture, puzzle.start)
+  } else {
+    result.starts_with(stiff_prefix)
+      and json.try_decode<StiffIdentity>(result[stiff_prefix.size..])
+        == ((species, puzzle.picture, puzzle.start), puzzle.skeleton.limits)
+  }
+
+  identity: Identity = (species, copy puzzle.picture, copy puzzle.start)
+  limits = stiff.limits_to_keep(series.creature_of(species).anatomy, puzzle.skeleton)
+    else return usual_prefix + json.encode(identity)
+  stiff_identity: StiffIdentity = (identity, limits)
+  stiff_prefix + json.encode(stiff_identity)
+}
+
+// So a stretch is never taken for one with other limits, whose save it would open or replace.
+pub proof fn other_limits_give_another_id(species: Species, one: Puzzle, other: Puzzle) {
+  claim if id_for(species, one) == id_for(species, other) {
+    one.skeleton.limits == other.skeleton.limits
   }
 }

@@ -1,9 +1,10 @@
 // Plays the page beside a plain model of README.md's rules, and reads back all that it shows.
 import test_tabs { BrowserTab, css, role }
-import ./levels { Level }
 import ./model
 import ./player { bends, button_of, choose, crack, open_game, status, tags, tally }
+import ./series
 import ./solver { shortest_route }
+import ./stretch { Stretch }
 
 with test_tabs
 
@@ -15,23 +16,23 @@ type Step = crack(u8) | undo | restart | hint | aside(Aside) | reload | visit_an
 type Steps = List<Step> where it.size <= 12
 
 data Plain {
-  level: Level,
+  stretch: Stretch,
   pose: List<Int>,
   cracks: List<Int> = [],
   marked: List<Int> = [],
   was_hinted: Bool = false,
 }
 
-fn Plain.new(level: Level) -> Plain { Plain { level, pose: level.puzzle.start } }
+fn Plain.new(stretch: Stretch) -> Plain { Plain { stretch, pose: stretch.puzzle.start } }
 
-fn Plain.is_over(self) -> Bool { @pose == @level.puzzle.picture }
+fn Plain.is_over(self) -> Bool { @pose == @stretch.puzzle.picture }
 
 fn Plain.joints(self) -> List<Int> { List.filled_by(@pose.size, joint => joint) }
 
-fn Plain.limit(self, joint: Int) -> Int { @level.creature.anatomy.joints[joint].limit }
+fn Plain.limit(self, joint: Int) -> Int { @stretch.creature.anatomy.joints[joint].limit }
 
 fn Plain.crack(edit self, joint: Int) {
-  next = model.strained(@level.puzzle.skeleton, @pose, joint)
+  next = model.strained(@stretch.puzzle.skeleton, @pose, joint)
   @marked = @joints().filter(other => next[other].abs() > @limit(other))
   if next == @pose or not @marked.is_empty() { return }
   @pose = next
@@ -39,20 +40,20 @@ fn Plain.crack(edit self, joint: Int) {
 }
 
 fn Plain.stars(self) -> Int {
-  over_par = @cracks.size - @level.puzzle.par()
+  over_par = @cracks.size - @stretch.puzzle.par()
   if over_par == 0 and not @was_hinted { 3 } else if over_par <= 4 { 2 } else { 1 }
 }
 
-fn Plain.name(self, joint: Int) -> Text { @level.creature.anatomy.joints[joint].name }
+fn Plain.name(self, joint: Int) -> Text { @stretch.creature.anatomy.joints[joint].name }
 
 fn written(bend: Int) -> Text {
   if bend > 0 { "+{bend}" } else { "{bend}".replace("-", "−") }
 }
 
 fn expect_shown(tab: BrowserTab, plain: Plain) {
-  (pose, picture) = (plain.pose, plain.level.puzzle.picture)
+  (pose, picture) = (plain.pose, plain.stretch.puzzle.picture)
   in_place = plain.joints().count(joint => pose[joint] == picture[joint])
-  expect tally(tab) == "{plain.cracks.size} {plain.level.puzzle.par()} {in_place}/{pose.size}"
+  expect tally(tab) == "{plain.cracks.size} {plain.stretch.puzzle.par()} {in_place}/{pose.size}"
   expect tab.is_visible("Next") == plain.is_over()
   if plain.is_over() { return }
   expect bends(tab) == pose.map(written).join(" ")
@@ -70,27 +71,27 @@ fn press(tab: BrowserTab, edit plain: Plain, joint: Int) {
   plain.crack(joint)
 }
 
-fn turn_aside(tab: BrowserTab, level: Level, aside: Aside) {
+fn turn_aside(tab: BrowserTab, stretch: Stretch, aside: Aside) {
   tab.click(if aside == :read_help { "How to play" } else { "Creatures" })
   match aside {
     :read_help | :close_gallery => tab.click("Close")
     :escape_gallery => tab.press("escape")
-    :choose_it_again => tab.click(css(".den .title", text: level.title))
+    :choose_it_again => tab.click(css(".den .title", text: stretch.title))
   }
 }
 
 test "each stretch opens with its picture and its limits, and previews each crack" {
   set_time_limit(6m)
   tab = open_game()
-  for level in levels.all {
-    choose(tab, level.title)
-    plain = Plain(level)
+  for stretch in series.all {
+    choose(tab, stretch.title)
+    plain = Plain(stretch)
     expect_shown(tab, plain)
-    expect tab.texts(css(".picture text")) == level.puzzle.picture.map(written)
+    expect tab.texts(css(".picture text")) == stretch.puzzle.picture.map(written)
     for joint in plain.joints() {
       expect tab.count(button_of(plain.name(joint), " .notch")) == plain.limit(joint)
       tab.hover(button_of(plain.name(joint)))
-      next = model.strained(level.puzzle.skeleton, plain.pose, joint)
+      next = model.strained(stretch.puzzle.skeleton, plain.pose, joint)
       changed = plain.joints().filter(other => next[other] != plain.pose[other])
       too_far = changed.filter(other => next[other].abs() > plain.limit(other))
       expect tab.texts(css(".coming")) == changed.map(other => "→ {written(next[other])}")
@@ -104,10 +105,10 @@ test "after any play, the page shows what the model has, and saves the stars tha
   steps: Steps,
 ) {
   set_time_limit(10m)
-  level = levels.all[Int(pick) % levels.all.size]
+  stretch = series.all[Int(pick) % series.all.size]
   tab = open_game()
-  choose(tab, level.title)
-  var plain = Plain(level)
+  choose(tab, stretch.title)
+  var plain = Plain(stretch)
   for step in steps {
     if plain.is_over() { break }
     match step {
@@ -118,21 +119,21 @@ test "after any play, the page shows what the model has, and saves the stars tha
       }
       :restart => if not plain.cracks.is_empty() or plain.was_hinted {
         tab.click("Restart")
-        plain = Plain(level)
+        plain = Plain(stretch)
       }
       :hint => {
         tab.click("Hint")
         plain = Plain { ..plain, marked: [], was_hinted: true }
       }
-      :aside(aside) => turn_aside(tab, level, aside)
+      :aside(aside) => turn_aside(tab, stretch, aside)
       :reload => {
         tab.reload()
         plain.marked = []
       }
       :visit_another => {
-        choose(tab, (levels.after(level) else levels.all[0]).title)
+        choose(tab, (series.after(stretch) else series.all[0]).title)
         tab.click("Hint")
-        choose(tab, level.title)
+        choose(tab, stretch.title)
         plain.marked = []
       }
     }
@@ -141,7 +142,7 @@ test "after any play, the page shows what the model has, and saves the stars tha
   }
 
   // It finishes from wherever that left it, so the cracks so far stay on the count.
-  route = shortest_route(level.puzzle.skeleton, plain.pose, level.puzzle.picture, 24)
+  route = shortest_route(stretch.puzzle.skeleton, plain.pose, stretch.puzzle.picture, 24)
     else panic("there's no way on")
   for joint in route { press(tab, edit plain, joint) }
   expect_shown(tab, plain)

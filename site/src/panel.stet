@@ -10,8 +10,8 @@ import ./words { signed }
 pub view Panel(on.share) {
   <aside class="panel" aria-label="The stretch to reach">
     <hgroup>
-      <p>"{play.level.creature.full_name()} · {words.place_in_series(play.level)}"</p>
-      <h2>{play.level.title}</h2>
+      <p>"{play.stretch.creature.full_name()} · {words.place_in_series(play.stretch)}"</p>
+      <h2>{play.stretch.title}</h2>
     </hgroup>
     <Picture/>
     <dl class="tally">
@@ -29,7 +29,7 @@ pub view Panel(on.share) {
       <button disabled={play.is_solved} on.click={play.ask_for_hint()}>
         <Icon name={icons.lightbulb}/>"Hint"
       </button>
-      if play.level.kind is not :set(_) {
+      if play.stretch.kind is not :set(_) {
         <button class="share" on.click={on.share()}><Icon name={icons.link}/>"Copy link"</button>
       }
     </div>

@@ -3,14 +3,15 @@ import random
 import ./board
 import ./creature { Creature }
 import ./kept { KeptRound }
-import ./levels { Level }
 import ./making
 import ./round { Round }
 import ./saved
+import ./series
 import ./sound
+import ./stretch { Stretch }
 
 var at_load = saved.at_load()
-pub var level = @at_load.0
+pub var stretch = @at_load.0
 var round = @at_load.1
 pub var wont_be_kept = false
 
@@ -20,7 +21,7 @@ pub live tip = @round.tip
 pub live was_hinted = @round.was_hinted
 pub live marked = @round.marked()
 pub live stars = @round.stars()
-pub live anatomy = @level.creature.anatomy
+pub live anatomy = @stretch.creature.anatomy
 pub live is_solved = @game.is_solved()
 pub live can_undo = not @game.cracks.is_empty() and not @is_solved
 pub live can_restart = not @game.cracks.is_empty() or @was_hinted
@@ -30,7 +31,7 @@ pub fn crack(joint: Int) {
   if outcome is :cracked | :taken_back { keep() }
   board.answer(joint, outcome)
   if @is_solved {
-    saved.record(@level, @round)
+    saved.record(@stretch, @round)
     sound.fanfare()
   }
 }
@@ -46,29 +47,29 @@ pub fn ask_for_hint() {
 }
 
 pub fn restart() {
-  @round = Round(@level.puzzle)
+  @round = Round(@stretch.puzzle)
   keep()
   board.swing_from(0)
 }
 
 // Once there's room, a stretch that was refused is saved with its round.
 fn keep() {
-  saved.keep(@level, @round)
-  @wont_be_kept = saved.is_refused(@level)
+  saved.keep(@stretch, @round)
+  @wont_be_kept = saved.is_refused(@stretch)
 }
 
-pub fn open(chosen: Level) {
+pub fn open(chosen: Stretch) {
   making.set_aside()
   take_up(chosen)
 }
 
-fn take_up(chosen: Level) {
+fn take_up(chosen: Stretch) {
   saved.note_opened(chosen)
   resumed = saved.round_of(chosen)
 
   // The round that's showing keeps its mark and its hint, unless another tab has changed it.
-  is_showing = chosen.id() is some(id) and @level.id() == id
-  @level = chosen
+  is_showing = chosen.id() is some(id) and @stretch.id() == id
+  @stretch = chosen
   @wont_be_kept = saved.is_refused(chosen)
   if is_showing and KeptRound(resumed) == KeptRound(@round) { return }
   @round = resumed
@@ -77,10 +78,10 @@ fn take_up(chosen: Level) {
 
 pub fn open_restless_night(sleeper: Creature) {
   var rng = random.new(Random.below(1_000_000_000))
-  open(levels.restless_night(sleeper, edit rng))
+  open(series.restless_night(sleeper, edit rng))
 }
 
 pub fn delete(id: Str) {
   saved.delete(id)
-  if @level.id() == id { take_up(saved.last_opened) }
+  if @stretch.id() == id { take_up(saved.last_opened) }
 }

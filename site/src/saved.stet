@@ -3,52 +3,54 @@ import ./draft { Draft }
 import ./entry { Entry }
 import ./kept
 import ./ledger
-import ./levels { Level }
 import ./notice
+import ./own
 import ./round { Round }
 import ./score { Stars }
+import ./series
 import ./shelf
 import ./solver
+import ./stretch { Stretch }
 
 // The number of this tab's random kinks. It outlasts their finish, since Restart brings them back.
 var deal_number = kept.deal_number(deal_at_load())
 
 // This is always a set stretch. If an own one has been opened since, "last_own" has its id.
-pub live last_opened = levels.with_id(ledger.latest.last_opened) else levels.all[0]
+pub live last_opened = series.with_id(ledger.latest.last_opened) else series.all[0]
 
-pub fn stars(level: Level) -> Stars {
-  id = level.id() else return 0
+pub fn stars(stretch: Stretch) -> Stars {
+  id = stretch.id() else return 0
   stars_under(id)
 }
 
 pub fn stars_under(id: Str) -> Stars { ledger.latest.stars(id) }
 
-pub fn record(level: Level, round: Round) {
-  id = level.id() else return
+pub fn record(stretch: Stretch, round: Round) {
+  id = stretch.id() else return
 
   // Its stars are all that there is to save of a finished round.
-  if not is_deleted(level) and ledger.record(id, round) { notice.report(:round, true) }
+  if not is_deleted(stretch) and ledger.record(id, round) { notice.report(:round, true) }
 }
 
 // What a page opens with: the random kinks that were open, or else the last stretch.
-pub fn at_load() -> (Level, Round) {
+pub fn at_load() -> (Stretch, Round) {
   deal = deal_at_load()
   _ = Storage.set(:session, "deal", deal)
   if kept.read_deal(deal) is some(dealt) { return dealt }
-  level = level_under(Storage.get(:session, "behind_draft"))
-    else level_under(shelf.get("last_own"))
+  stretch = stretch_under(Storage.get(:session, "behind_draft"))
+    else stretch_under(shelf.get("last_own"))
     else @last_opened
-  (level, round_of(level))
+  (stretch, round_of(stretch))
 }
 
-fn level_under(id: Str?) -> Level? {
-  levels.with_id(try id) else (try entry_under(try id)).level()
+fn stretch_under(id: Str?) -> Stretch? {
+  series.with_id(try id) else (try entry_under(try id)).stretch()
 }
 
 pub fn draft_at_load() -> Draft? { kept.read_draft(try Storage.get(:session, "draft")) }
 
 // A draft is its tab's own. So is the stretch that Cancel goes back to, whatever other tabs open.
-pub fn keep_draft(draft: Draft?, behind: Level) {
+pub fn keep_draft(draft: Draft?, behind: Stretch) {
   _ = Storage.set(:session, "draft", draft.map(kept.draft_text))
   _ = Storage.set(
     :session,
@@ -69,10 +71,10 @@ fn replace_deal(text: Text?) {
   _ = Storage.set(:local, "deal", text)
 }
 
-fn keep_deal(level: Level, round: Round) {
-  text = kept.deal_text(level, round, @deal_number)
+fn keep_deal(stretch: Stretch, round: Round) {
+  text = kept.deal_text(stretch, round, @deal_number)
   notice.report(:deal, Storage.set(:session, "deal", text else ""))
-  if not kept.is_later_deal(Storage.get(:local, "deal") else "", level, @deal_number) {
+  if not kept.is_later_deal(Storage.get(:local, "deal") else "", stretch, @deal_number) {
     _ = Storage.set(:local, "deal", text)
   }
 }
@@ -85,10 +87,10 @@ fn next_deal_number() -> Int {
   number
 }
 
-// The round from which play goes on when this level is opened.
-pub fn round_of(level: Level) -> Round {
-  id = level.id() else return Round(level.puzzle)
-  kept.read_round(level.puzzle, shelf.get("round/{id}"))
+// The round from which play goes on when this stretch is opened.
+pub fn round_of(stretch: Stretch) -> Round {
+  id = stretch.id() else return Round(stretch.puzzle)
+  kept.read_round(stretch.puzzle, shelf.get("round/{id}"))
 }
 
 // `under_way` has the ids of the set and own stretches that have a round to go on with.
@@ -98,18 +100,19 @@ pub fn listing() -> Listing {
   // It would be slow with many own stretches.
   claim solver.shortest_route never called
 
-  own = entries()
-  set_ids =
-    levels.all.filter(level => round_of(level).is_under_way()).filter_map(level => level.id())
-  own_ids = own.filter(one => one.is_under_way(shelf.get("round/{one.id}"))).map(one => one.id)
-  Listing { own, under_way: set_ids + own_ids }
+  listed = entries()
+  set_ids = series.all
+    .filter(stretch => round_of(stretch).is_under_way())
+    .filter_map(stretch => stretch.id())
+  own_ids = listed.filter(one => one.is_under_way(shelf.get("round/{one.id}"))).map(one => one.id)
+  Listing { own: listed, under_way: set_ids + own_ids }
 }
 
 // A round that's finished, or back at its start with no hint, clears what was kept.
-pub fn keep(level: Level, round: Round) {
+pub fn keep(stretch: Stretch, round: Round) {
   ledger.catch_up()
-  id = level.id() else return keep_deal(level, round)
-  if is_deleted(level) { return }
+  id = stretch.id() else return keep_deal(stretch, round)
+  if is_deleted(stretch) { return }
 
   // A reload comes back to an own stretch's round only if the stretch itself was saved.
   is_listed = shelf.retry(id)
@@ -122,15 +125,15 @@ pub fn keep(level: Level, round: Round) {
   }
 }
 
-pub fn note_opened(level: Level) {
+pub fn note_opened(stretch: Stretch) {
   _ = Storage.set(:session, "behind_draft", none)
-  id = level.id() else {
+  id = stretch.id() else {
     @deal_number = next_deal_number()
-    return replace_deal(kept.deal_text(level, Round(level.puzzle), @deal_number))
+    return replace_deal(kept.deal_text(stretch, Round(stretch.puzzle), @deal_number))
   }
 
   replace_deal(none)
-  if level.kind == :own { return shelf.set("last_own", id) }
+  if stretch.kind == :own { return shelf.set("last_own", id) }
   shelf.set("last_own", none)
   ledger.note_opened(id)
 }
@@ -140,25 +143,25 @@ fn entry_under(id: Str) -> Entry? { Entry.read(id, try shelf.get(id)) }
 
 // The oldest comes first.
 fn entries() -> List<Entry> {
-  shelf.keys(levels.own_prefix).filter_map(entry_under).sorted_by(one => (one.place, one.id[..]))
+  shelf.keys(own.id_prefix).filter_map(entry_under).sorted_by(one => (one.place, one.id[..]))
 }
 
 // Adds an own stretch unless it's there already, and returns it with the title that it's kept
 // under.
-pub fn add(level: Level) -> Level {
-  id = levels.own_id(level.creature.species, level.puzzle)
+pub fn add(stretch: Stretch) -> Stretch {
+  id = own.id_for(stretch.creature.species, stretch.puzzle)
   if entry_under(id) is some(known) {
     // The browser may have found room for it since.
     ledger.catch_up()
     _ = shelf.retry(id)
-    return Level { ..level, title: known.title }
+    return Stretch { ..stretch, title: known.title }
   }
 
   // One that was damaged, or that the browser refused, may have left its stars and round behind.
   remove(id)
   newest = entries().last()?.place else 0
-  shelf.set(id, entry.text_for(level, newest.checked_add(1) else newest))
-  level
+  shelf.set(id, entry.text_for(stretch, newest.checked_add(1) else newest))
+  stretch
 }
 
 pub fn delete(id: Str) {
@@ -167,8 +170,8 @@ pub fn delete(id: Str) {
 }
 
 // Another tab may delete a stretch while this one is playing it.
-fn is_deleted(level: Level) -> Bool {
-  level.kind == :own and level.id() is some(id) and shelf.get(id) is none
+fn is_deleted(stretch: Stretch) -> Bool {
+  stretch.kind == :own and stretch.id() is some(id) and shelf.get(id) is none
 }
 
 fn remove(id: Str) {
@@ -178,4 +181,4 @@ fn remove(id: Str) {
 }
 
 // Whether it's an own stretch that the browser wouldn't save.
-pub fn is_refused(level: Level) -> Bool { level.id() is some(id) and shelf.is_refused(id) }
+pub fn is_refused(stretch: Stretch) -> Bool { stretch.id() is some(id) and shelf.is_refused(id) }

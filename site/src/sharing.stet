@@ -4,8 +4,8 @@ import icons { Icon }
 import router
 import widgets/dialog
 import widgets/toasts
-import ./levels { Level }
 import ./link
+import ./stretch { Stretch }
 
 const marker = "stretch="
 
@@ -22,20 +22,20 @@ pub BrowserCopier is Copier {
   }
 }
 
-pub fn link_to(level: Level) -> Text {
+pub fn link_to(stretch: Stretch) -> Text {
   path = router.url.cut('#').0.cut('?').0
-  "{window.origin}{path}#{marker}{link.code_for(level)}"
+  "{window.origin}{path}#{marker}{link.code_for(stretch)}"
 }
 
 // Takes a link's stretch out of the address, so that a reload won't bring it back. Returns none if
 // there's no link, or it can't be played.
-pub fn receive() -> Level? {
+pub fn receive() -> Stretch? {
   fragment = router.fragment()
   code = try fragment.strip_prefix(marker)
   router.replace(Href.on_this_site(router.url.cut('#').0) else "/")
-  level = link.read(code)
-  if level is none { say_it_cant_be_played() } else { say_it_cant_be_played.stop() }
-  level
+  stretch = link.read(code)
+  if stretch is none { say_it_cant_be_played() } else { say_it_cant_be_played.stop() }
+  stretch
 }
 
 // It stays until it's dismissed, or another link comes.

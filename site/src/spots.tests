@@ -1,9 +1,9 @@
 import random
 import ./animation { Animation }
 import ./draft { Draft }
-import ./levels
 import ./model
 import ./screen { Screen }
+import ./series
 import ./spread { spread }
 
 test "with nothing in the way, buttons stay on their joints and tags hang at the lower right" {
@@ -30,17 +30,17 @@ test "joints in the very same place are parted" {
 }
 
 test "no button covers another, in whatever pose a player leaves a creature" (picks: List<u8>) {
-  for level in levels.all {
-    var pose = copy level.puzzle.start
+  for stretch in series.all {
+    var pose = copy stretch.puzzle.start
     for pick in picks {
-      pose = model.crack(level.puzzle.skeleton, pose, Int(pick) % pose.size) else continue
+      pose = model.crack(stretch.puzzle.skeleton, pose, Int(pick) % pose.size) else continue
     }
 
-    figure = level.creature.anatomy.posed(pose)
+    figure = stretch.creature.anatomy.posed(pose)
     frame = Frame.around([figure])
     room = frame.button_room()
     on_joints = figure.joints.map(at => Spot { at })
-    for seated in [on_joints, spread(figure.joints, level.puzzle.skeleton.bones, frame)] {
+    for seated in [on_joints, spread(figure.joints, stretch.puzzle.skeleton.bones, frame)] {
       places = arrange(seated, frame).map(spot => spot.at)
       for a in 0..places.size {
         for b in 0..a { expect (places[a] - places[b]).length() > room * 0.95 }
@@ -53,8 +53,8 @@ test "no button or tag covers another or leaves the frame, wherever a long game 
   seed: u32,
 ) {
   var rng = random.new(seed)
-  for level in levels.all {
-    (puzzle, anatomy) = (level.puzzle, level.creature.anatomy)
+  for stretch in series.all {
+    (puzzle, anatomy) = (stretch.puzzle, stretch.creature.anatomy)
     var pose = copy puzzle.start
     for _ in 0..rng.below(200) {
       pose = model.crack(puzzle.skeleton, pose, rng.below(pose.size)) else continue
@@ -79,7 +79,7 @@ test "no button or tag covers another or leaves the frame, however a maker poses
   shape: Screen,
 ) {
   var rng = random.new(seed)
-  for creature in levels.creatures {
+  for creature in series.creatures {
     // Limbs cross most when the bends are at their limits.
     picture = creature.anatomy.joints.map(joint => {
       if seed % 2 == 0 {

@@ -1,7 +1,7 @@
 import random
 import ./animation { Animation }
 import ./game { Game }
-import ./levels
+import ./series
 
 // The least that shows of any bone, in pixels, if each button is as wide as it may be and that's
 // 34 px. A tag is taken as a circle that holds it.
@@ -28,15 +28,15 @@ fn least_bone(spots: [Spot], bones: [(Int, Int)], room: F64) -> F64 {
 
 test "on a phone, each bone shows and each tag is by its button, wherever these games wander" {
   set_time_limit(120s)
-  level = levels.all[each(0..levels.all.size)]
-  anatomy = level.creature.anatomy
-  var game = Game(level.puzzle), rng = random.new(1)
+  stretch = series.all[each(0..series.all.size)]
+  anatomy = stretch.creature.anatomy
+  var game = Game(stretch.puzzle), rng = random.new(1)
   for _ in 0..40 {
     for _ in 0..9 { _ = game.crack(rng.below(game.pose.size)) }
     shown = Animation.resting(anatomy, game, :phone)
     (figure, frame) = (anatomy.posed(game.pose), shown.camera)
     (spots, room) = (shown.spots(figure.joints), frame.button_room())
-    expect least_bone(spots, level.puzzle.skeleton.bones, room) >= 8.0
+    expect least_bone(spots, stretch.puzzle.skeleton.bones, room) >= 8.0
     for a, spot in spots {
       for b, other in spots {
         expect a == b or (spot.tag(room) - other.at).length() >= room

@@ -2,9 +2,10 @@
 import test_tabs { BoundingBox, BrowserTab, css, wait }
 import ./boxes { gap_between, gap_to_box, gap_to_button, hard_to_read, is_on_screen, middle }
 import ./creatures/dragon
-import ./levels { Level }
 import ./player { button_of, choose, crack, open_game, tally }
 import ./point { Point }
+import ./series
+import ./stretch { Stretch }
 
 with test_tabs
 
@@ -58,14 +59,14 @@ test "on a small screen, the dragon's joints are all in view, apart, and big eno
 test "on any screen, every stretch opens with each bend and each tag in plain sight" {
   set_time_limit(240s)
   tab = open_game()
-  for level in levels.all {
-    choose(tab, level.title)
+  for stretch in series.all {
+    choose(tab, stretch.title)
     tab.hover(css("h1"))
     for (width, height) in [
       (360, 640), (390, 800), (320, 568), (844, 390), (640, 360), (1280, 800),
     ] {
       tab.resize(width, height)
-      expect hard_to_read(tab).map(fault => "{level.title}, {width} by {height}: {fault}") == []
+      expect hard_to_read(tab).map(fault => "{stretch.title}, {width} by {height}: {fault}") == []
     }
   }
 }
@@ -101,12 +102,12 @@ fn clear_length(from: Point, to: Point, buttons: [BoundingBox], tags: [BoundingB
   longest
 }
 
-fn faults_on_phone(tab: BrowserTab, level: Level, width: Int, height: Int) -> List<Text> {
+fn faults_on_phone(tab: BrowserTab, stretch: Stretch, width: Int, height: Int) -> List<Text> {
   (buttons, tags) =
     (tab.bounding_boxes(css(".stage .joint")), tab.bounding_boxes(css(".stage .tag")))
-  expect buttons.size == level.puzzle.start.size and tags.size == buttons.size
+  expect buttons.size == stretch.puzzle.start.size and tags.size == buttons.size
   var found = List<Text>()
-  for (a, b) in level.puzzle.skeleton.bones {
+  for (a, b) in stretch.puzzle.skeleton.bones {
     length = clear_length(middle(buttons[a]), middle(buttons[b]), buttons, tags)
     if length < 8.0 { found.push("the bone from {a} to {b} shows for {length} px") }
   }
@@ -126,21 +127,21 @@ fn faults_on_phone(tab: BrowserTab, level: Level, width: Int, height: Int) -> Li
     if not is_on_screen(box, F64(width), F64(height)) { found.push("something is off the screen") }
   }
 
-  found.map(fault => "{level.title}, {width} by {height}: {fault}")
+  found.map(fault => "{stretch.title}, {width} by {height}: {fault}")
 }
 
 test "on an upright phone, every stretch opens with each bone showing, and each tag by its button" {
   set_time_limit(240s)
   tab = open_game()
   var found = List<Text>()
-  for level in levels.all {
-    choose(tab, level.title)
+  for stretch in series.all {
+    choose(tab, stretch.title)
     tab.hover(css("h1"))
     for (width, height) in [
       (360, 640), (360, 800), (390, 664), (430, 640), (430, 932), (540, 720),
     ] {
       tab.resize(width, height)
-      found.extend(faults_on_phone(tab, level, width, height))
+      found.extend(faults_on_phone(tab, stretch, width, height))
     }
   }
 
@@ -149,15 +150,15 @@ test "on an upright phone, every stretch opens with each bone showing, and each 
 
 test "the bones still show all along the shortest way through The Morning Stretch" {
   set_time_limit(240s)
-  level = levels.with_id("dragon-4") else panic("there's no such stretch")
+  stretch = series.with_id("dragon-4") else panic("there's no such stretch")
   tab = open_game()
   tab.resize(360, 640)
   tab.set_frame_rate(20)
-  choose(tab, level.title)
-  for joint in level.puzzle.tangle[1..].reversed() {
-    crack(tab, level.creature.anatomy.joints[joint].name)
+  choose(tab, stretch.title)
+  for joint in stretch.puzzle.tangle[1..].reversed() {
+    crack(tab, stretch.creature.anatomy.joints[joint].name)
     tab.hover(css("h1"))
     wait(2s)
-    expect faults_on_phone(tab, level, 360, 640) == []
+    expect faults_on_phone(tab, stretch, 360, 640) == []
   }
 }

@@ -3,9 +3,9 @@ import ./anatomy { Anatomy, Joint }
 import ./draft { Draft, Obstacle }
 import ./game { Game }
 import ./hint { Hint }
-import ./levels { Level }
 import ./own
 import ./round { Move }
+import ./stretch { Stretch }
 
 pub fn signed(bend: Int) -> Text {
   if bend > 0 { "+{bend}" } else if bend < 0 { "−{-bend}" } else { "0" }
@@ -65,9 +65,9 @@ pub fn suggestion(anatomy: Anatomy, tip: Hint) -> Text {
   "Crack the {name}. The stretch is {left.with_noun("crack", "cracks")} away."
 }
 
-pub fn place_in_series(level: Level) -> Text {
-  match level.kind {
-    :set(number) => "{number} of {level.creature.recipes.size}"
+pub fn place_in_series(stretch: Stretch) -> Text {
+  match stretch.kind {
+    :set(number) => "{number} of {stretch.creature.recipes.size}"
     :random => "random"
     :own => "your own"
   }

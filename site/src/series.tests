@@ -34,14 +34,14 @@ test "no two creatures branch in the same way" {
 }
 
 test "no advice quotes a bend, since it stays up as the bends change" {
-  quoting = all.filter(level => level.advice.bytes.any(byte => byte.is_digit()))
-  expect quoting.map(level => level.title) == []
+  quoting = all.filter(stretch => stretch.advice.bytes.any(byte => byte.is_digit()))
+  expect quoting.map(stretch => stretch.title) == []
 }
 
 // The advice for these stretches says to crack only the joints whose sign is wrong.
 test "where a picture's bends all have one sign, par is made by cracking only the other" {
-  for level in all {
-    puzzle = level.puzzle
+  for stretch in all {
+    puzzle = stretch.puzzle
     sign = puzzle.picture[0]
     if not puzzle.picture.all(bend => bend * sign > 0) { continue }
     var pose = copy puzzle.start

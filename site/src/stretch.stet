@@ -1,0 +1,18 @@
+// A puzzle as a player meets it, with its creature and its title.
+import ./creature { Creature }
+import ./own
+import ./puzzle { Puzzle }
+
+// `number` counts a creature's set stretches from 1. An own stretch was made by a player.
+pub type Kind = set(number: Int) | random | own
+
+pub data Stretch { creature: Creature, kind: Kind, title: Text, advice: Text, puzzle: Puzzle }
+
+// Progress is saved under this id. Random kinks have none, and so keep no stars.
+pub fn Stretch.id(self) -> Text? {
+  match @kind {
+    :set(number) => "{@creature.species.name}-{number}"
+    :random => none
+    :own => own.id_for(@creature.species, @puzzle)
+  }
+}
