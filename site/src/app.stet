@@ -75,10 +75,10 @@ action copy_link() {
   }
 }
 
-// Random kinks lead to more of the same. An own stretch and the last set one lead to the gallery.
+// A deal leads to another. An own stretch and the last set one lead to the gallery.
 fn go_on() {
-  if play.stretch.kind == :random {
-    play.open_restless_night(play.stretch.creature)
+  if play.stretch.kind is :deal(_) {
+    play.deal(play.stretch.creature)
   } else if series.after(play.stretch) is some(next) {
     play.open(next)
   } else {

@@ -114,7 +114,7 @@ view Den(creature: Creature, listing: Listing, on.choose, on.make, on.delete: En
         class="ghost more"
         aria-label="Random kinks for {creature.name}"
         on.click={
-          play.open_restless_night(creature)
+          play.deal(creature)
           on.choose()
         }
       >

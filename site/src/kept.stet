@@ -2,9 +2,9 @@
 // save, so nothing is taken on trust: the cracks are played again, and a deal is solved again.
 import json { Json }
 import ./creature { Species }
+import ./dealing
 import ./draft { Draft, Step }
 import ./puzzle { Puzzle }
-import ./restless { redealt }
 import ./round { Round }
 import ./series
 import ./stiff
@@ -72,8 +72,9 @@ pub proof fn a_finished_round_comes_back_at_its_start(round: Round) {
 // Returns none if the deal is finished.
 pub fn deal_text(stretch: Stretch, round: Round, number: Int) -> Text? {
   if round.game.is_solved() { return none }
+  :deal(original_id) = stretch.kind else panic("it isn't a deal")
   json.encode(KeptDeal {
-    picture: series.picture_id(stretch) else panic("random kinks have a set stretch's picture"),
+    picture: original_id,
     start: stretch.puzzle.start,
     par: stretch.puzzle.par(),
     round: KeptRound(round),
@@ -86,7 +87,7 @@ pub fn deal_number(text: Str) -> Int { json.try_decode<KeptDeal>(text)?.number e
 // Whether the text holds other kinks than this stretch's, which weren't dealt before them.
 pub fn is_later_deal(text: Str, stretch: Stretch, number: Int) -> Bool {
   other = json.try_decode<KeptDeal>(text) else return false
-  is_same = other.picture == series.picture_id(stretch) and other.start == stretch.puzzle.start
+  is_same = stretch.kind == :deal(other.picture) and other.start == stretch.puzzle.start
   other.number > number or other.number == number and not is_same
 }
 
@@ -97,8 +98,8 @@ pub fn read_deal(text: Str) -> (Stretch, Round)? {
 
   kept = try json.try_decode<KeptDeal>(text)
   original = try series.with_id(kept.picture)
-  puzzle = try redealt(original.puzzle, kept.start, kept.par)
-  (series.with_kinks(original, puzzle), kept.round.resumed(puzzle))
+  puzzle = try dealing.redealt(original.puzzle, kept.start, kept.par)
+  (dealing.stretch_for(original, puzzle), kept.round.resumed(puzzle))
 }
 
 pub fn draft_text(draft: Draft) -> Text {

@@ -1,4 +1,5 @@
 import random
+import ./dealing
 
 const church_mouse =
   `{"creature":"hatchling","title":"Church mouse","picture":[1,1,1],"start":[-2,1,3]}`
@@ -34,7 +35,7 @@ test "a link is refused if its title or a bend is one that nobody could have mad
 
 test "any random kinks can be sent, under their picture's title" (seed: u32, pick: u8) {
   var rng = random.new(seed)
-  dealt = series.restless_night(series.creatures[Int(pick) % series.creatures.size], edit rng)
+  dealt = dealing.deal_for(series.creatures[Int(pick) % series.creatures.size], edit rng)
   got = read(code_for(dealt)) else panic("the link was refused")
   expect got.creature == dealt.creature and got.title == dealt.title and got.puzzle == dealt.puzzle
 }

@@ -2,11 +2,11 @@
 import random
 import ./board
 import ./creature { Creature }
+import ./dealing
 import ./kept { KeptRound }
 import ./making
 import ./round { Round }
 import ./saved
-import ./series
 import ./sound
 import ./stretch { Stretch }
 
@@ -76,9 +76,9 @@ fn take_up(chosen: Stretch) {
   board.reset()
 }
 
-pub fn open_restless_night(sleeper: Creature) {
+pub fn deal(creature: Creature) {
   var rng = random.new(Random.below(1_000_000_000))
-  open(series.restless_night(sleeper, edit rng))
+  open(dealing.deal_for(creature, edit rng))
 }
 
 pub fn delete(id: Str) {

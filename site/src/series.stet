@@ -1,5 +1,4 @@
-// The series of creatures and their stretches, in the order in which they're played.
-import random { Rng }
+// The series of creatures and their set stretches, in the order in which they're played.
 import ./creature { Creature, Species }
 import ./creatures/dragon
 import ./creatures/firebird
@@ -8,7 +7,6 @@ import ./creatures/hatchling
 import ./creatures/hydra
 import ./creatures/serpent
 import ./puzzle { Puzzle }
-import ./restless { retangled }
 import ./stretch { Stretch }
 
 pub const creatures: List<Creature> = [
@@ -51,27 +49,4 @@ pub fn with_id(id: Str) -> Stretch? { all.first_where(stretch => stretch.id() ==
 pub fn after(stretch: Stretch) -> Stretch? {
   position = try all.find_where(other => other.id() == stretch.id())
   all.get(position + 1)
-}
-
-pub fn restless_night(creature: Creature, edit rng: Rng) -> Stretch {
-  claim result.puzzle.has_true_par() and result.id() is none
-
-  choices = of(creature)
-  original = choices[rng.below(choices.size)]
-  with_kinks(original, retangled(original.puzzle, edit rng))
-}
-
-// Random kinks that lead to this set stretch's picture.
-pub fn with_kinks(original: Stretch, puzzle: Puzzle) -> Stretch {
-  Stretch {
-    ..original,
-    kind: :random,
-    advice: "{original.creature.name} tossed and turned all night. These kinks are random, and just for fun.",
-    puzzle,
-  }
-}
-
-// The id of the set stretch that has this stretch's picture.
-pub fn picture_id(dealt: Stretch) -> Text? {
-  (try of(dealt.creature).first_where(stretch => stretch.title == dealt.title)).id()
 }

@@ -68,7 +68,7 @@ pub fn suggestion(anatomy: Anatomy, tip: Hint) -> Text {
 pub fn place_in_series(stretch: Stretch) -> Text {
   match stretch.kind {
     :set(number) => "{number} of {stretch.creature.recipes.size}"
-    :random => "random"
+    :deal(_) => "random"
     :own => "your own"
   }
 }

@@ -1,13 +1,33 @@
-// Fresh kinks for a creature, for a player who wants more than the set stretches.
+// A deal is what the page calls random kinks: a set stretch's picture, from a random start.
 import random { Rng }
+import ./creature { Creature }
 import ./puzzle { Puzzle }
+import ./series
 import ./skeleton { Pose }
+import ./stretch { Stretch }
+
+pub fn deal_for(creature: Creature, edit rng: Rng) -> Stretch {
+  claim result.puzzle.has_true_par() and result.id() is none
+
+  choices = series.of(creature)
+  original = choices[rng.below(choices.size)]
+  stretch_for(original, dealt(original.puzzle, edit rng))
+}
+
+pub fn stretch_for(original: Stretch, puzzle: Puzzle) -> Stretch {
+  Stretch {
+    ..original,
+    kind: :deal(original.id() else panic("a deal is made from a set stretch")),
+    advice: "{original.creature.name} tossed and turned all night. These kinks are random, and just for fun.",
+    puzzle,
+  }
+}
 
 // A walk can end close to where it began, so the best of several is taken.
 const tries = 3
 
 // Returns a puzzle with the same picture and a random start, whose par is still the fewest cracks.
-pub fn retangled(original: Puzzle, edit rng: Rng) -> Puzzle {
+fn dealt(original: Puzzle, edit rng: Rng) -> Puzzle {
   claim result.skeleton == original.skeleton and result.picture == original.picture
   claim result.has_true_par()
 
