@@ -73,7 +73,7 @@ fn wander(original: Puzzle, edit rng: Rng) -> Puzzle {
     visited.add(pose)
     choices = List
       .filled_by(pose.size, joint => original.skeleton.cracked(pose, joint))
-      .filter(next => original.skeleton.overstrained(next).is_empty() and not visited.has(next))
+      .filter(next => original.skeleton.fits(next) and not visited.has(next))
     pose = rng.choice(choices) else break
   }
 

@@ -189,8 +189,13 @@ pub fn Draft.crack(edit self, joint: Int) {
       == (0 <= other < wanted.size and wanted[other].abs() > skeleton.limits[other])
   }
 
-  too_far = @skeleton.overstrained(@skeleton.cracked(@kinks.pose, joint))
-  outcome: Outcome = if too_far.is_empty() { @kinks.crack(joint) } else { :refused(too_far) }
+  next = @skeleton.cracked(@kinks.pose, joint)
+  outcome: Outcome = if @skeleton.fits(next) {
+    @kinks.crack(joint)
+  } else {
+    :refused(@skeleton.overstrained(next))
+  }
+
   @last_move = Move { joint, outcome }
   if outcome is :cracked | :taken_back { @puzzle = puzzle_for(@skeleton, @kinks) }
 }

@@ -78,8 +78,7 @@ pub fn Game.crack(edit self, joint: Int) -> Outcome {
 
   if @pose[joint] == 0 { return :straight }
   next = @puzzle.skeleton.cracked(@pose, joint)
-  overstrained = @puzzle.skeleton.overstrained(next)
-  if not overstrained.is_empty() { return :refused(overstrained) }
+  if not @puzzle.skeleton.fits(next) { return :refused(@puzzle.skeleton.overstrained(next)) }
 
   if @cracks.last() == joint {
     @pose = next

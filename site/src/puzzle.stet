@@ -34,7 +34,7 @@ pub fn Puzzle.unsearched(skeleton: Skeleton, picture: [Int], tangle: [Int]) -> P
 
     if not (0 <= joint < start.size) { return none }
     next = skeleton.cracked(start, joint)
-    if not skeleton.overstrained(next).is_empty() { return none }
+    if not skeleton.fits(next) { return none }
     start = next
   }
 

@@ -55,7 +55,7 @@ pub fn Reached.try_crack(edit self, pose: [Int], arrival: Arrival) -> Pose? {
   }
 
   next = @skeleton.cracked(pose, arrival.joint)
-  if not @skeleton.overstrained(next).is_empty() or @has(next) { return none }
+  if not @skeleton.fits(next) or @has(next) { return none }
   proof cracking_twice_restores(@skeleton, pose, arrival.joint)
   @arrivals[next] = arrival
   next

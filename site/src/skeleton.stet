@@ -17,7 +17,7 @@ pub spec fn Skeleton.allows(self, pose: [Int]) -> Bool {
     and (every joint in 0..pose.size { -@limits[joint] <= pose[joint] <= @limits[joint] })
 }
 
-// The same test, for a pose from outside, whose bends may be any numbers at all.
+// The same test, for code to run. The pose may come from outside, with any numbers at all.
 pub fn Skeleton.fits(self, pose: [Int]) -> Bool {
   claim result == @allows(pose)
 
