@@ -2,7 +2,7 @@
 import icons { Icon }
 import ./notice
 import ./play
-import ./stars { StarRow }
+import ./star_row { StarRow }
 import ./words
 
 pub view Caption(on.next) {

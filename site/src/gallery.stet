@@ -11,7 +11,7 @@ import ./play
 import ./saved { Listing }
 import ./scenery
 import ./series
-import ./stars { StarRow }
+import ./star_row { StarRow }
 
 pub live stars_earned = series.all.sum(stretch => Int(saved.stars(stretch)))
 pub const stars_possible = series.all.size * 3

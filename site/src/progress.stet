@@ -3,8 +3,9 @@ import json { Json }
 import ./round { Round }
 import ./score { Stars }
 
-// `best` is private, so that stars get into it only from a save, or a round that earned them.
-pub type Progress { best: Map<Text, Stars> = Map(), pub last_opened: Text = "" }
+// The fields are private. Stars get into `best` only from a save, or a round that earned them. A
+// save has "" for no `last_opened`, which the methods give as none.
+pub type Progress { best: Map<Text, Stars> = Map(), last_opened: Text = "" }
 pub Progress is Json
 
 pub fn Progress.new() -> Progress {
@@ -37,20 +38,27 @@ pub fn Progress.stars(self, id: Str) -> Stars { @best.get(id) else 0 }
 
 pub fn Progress.ids(self) -> List<Text> { @best.keys() }
 
+// The id of the last set stretch that was opened.
+pub fn Progress.last_set_id(self) -> Text? {
+  if @last_opened == "" { none } else { @last_opened }
+}
+
+pub fn Progress.note_opened(edit self, id: Text?) { @last_opened = id else "" }
+
 pub fn Progress.forget(edit self, id: Str) {
-  claim @stars(id) == 0 and @last_opened == old @last_opened
+  claim @stars(id) == 0 and @last_set_id() == (old self).last_set_id()
   claim every other: Text { other == id or @stars(other) == (old self).stars(other) }
 
   _ = @best.swap_remove(id)
 }
 
-// Adds what one tab has yet to save. Its last stretch is "" if it has none to add.
+// Adds what one tab has yet to save.
 pub fn Progress.merge(edit self, newer: Progress) {
   claim every id: Text { @stars(id) == max((old self).stars(id), newer.stars(id)) }
-  claim @last_opened == if newer.last_opened == "" { old @last_opened } else { newer.last_opened }
+  claim @last_set_id() == (newer.last_set_id() else (old self).last_set_id())
 
   for id, stars in newer.best { @best[id] = max(@stars(id), stars) }
-  if newer.last_opened != "" { @last_opened = newer.last_opened }
+  if newer.last_set_id() is some(id) { @last_opened = id }
 }
 
 pub fn Progress.record(edit self, id: Str, round: Round) {

@@ -1,14 +1,13 @@
-import page { Storage }
 import ./draft { Draft }
 import ./entry { Entry }
 import ./kept
-import ./ledger
 import ./notice
 import ./own
 import ./round { Round }
+import ./saving/best_stars
+import ./saving/store
 import ./score { Stars }
 import ./series
-import ./shelf
 import ./solver
 import ./stretch { Stretch }
 
@@ -16,29 +15,29 @@ import ./stretch { Stretch }
 var deal_number = kept.deal_number(deal_at_load())
 
 // This is always a set stretch. If an own one has been opened since, "last_own" has its id.
-pub live last_opened = series.with_id(ledger.latest.last_opened) else series.all[0]
+pub live last_opened = best_stars.last_set_stretch() else series.all[0]
 
 pub fn stars(stretch: Stretch) -> Stars {
   id = stretch.id() else return 0
   stars_under(id)
 }
 
-pub fn stars_under(id: Str) -> Stars { ledger.latest.stars(id) }
+pub fn stars_under(id: Str) -> Stars { best_stars.under(id) }
 
 pub fn record(stretch: Stretch, round: Round) {
   id = stretch.id() else return
 
   // Its stars are all that there is to save of a finished round.
-  if not is_deleted(stretch) and ledger.record(id, round) { notice.report(:round, true) }
+  if not is_deleted(stretch) and best_stars.record(id, round) { notice.report(:round, true) }
 }
 
 // What a page opens with: the random kinks that were open, or else the last stretch.
 pub fn at_load() -> (Stretch, Round) {
   deal = deal_at_load()
-  _ = Storage.set(:session, "deal", deal)
+  _ = store.set_in_browser(:tab_deal, deal)
   if kept.read_deal(deal) is some(dealt) { return dealt }
-  stretch = stretch_under(Storage.get(:session, "behind_draft"))
-    else stretch_under(shelf.get("last_own"))
+  stretch = stretch_under(store.get(:behind_draft))
+    else stretch_under(store.get(:last_own))
     else @last_opened
   (stretch, round_of(stretch))
 }
@@ -47,50 +46,44 @@ fn stretch_under(id: Str?) -> Stretch? {
   series.with_id(try id) else (try entry_under(try id)).stretch()
 }
 
-pub fn draft_at_load() -> Draft? { kept.read_draft(try Storage.get(:session, "draft")) }
+pub fn draft_at_load() -> Draft? { kept.read_draft(try store.get(:draft)) }
 
 // A draft is its tab's own. So is the stretch that Cancel goes back to, whatever other tabs open.
 pub fn keep_draft(draft: Draft?, behind: Stretch) {
-  _ = Storage.set(:session, "draft", draft.map(kept.draft_text))
-  _ = Storage.set(
-    :session,
-    "behind_draft",
-    if draft?.is_set_aside == false { behind.id() } else { none },
-  )
+  store.set(:draft, draft.map(kept.draft_text))
+  store.set(:behind_draft, if draft?.is_set_aside == false { behind.id() } else { none })
 }
 
 // A deal is its tab's own, where "" stands for none, so that another tab can't end it. The last
 // dealt is also kept for a new tab, since a phone that closes the browser may forget the old ones.
-fn deal_at_load() -> Text {
-  Storage.get(:session, "deal") else Storage.get(:local, "deal") else ""
-}
+fn deal_at_load() -> Text { store.get(:tab_deal) else store.get(:last_deal) else "" }
 
 // Gives this tab and a new one the kinks that have just been dealt, or else none.
 fn replace_deal(text: Text?) {
-  _ = Storage.set(:session, "deal", text else "")
-  _ = Storage.set(:local, "deal", text)
+  store.set(:tab_deal, text else "")
+  store.set(:last_deal, text)
 }
 
 fn keep_deal(stretch: Stretch, round: Round) {
   text = kept.deal_text(stretch, round, @deal_number)
-  notice.report(:deal, Storage.set(:session, "deal", text else ""))
-  if not kept.is_later_deal(Storage.get(:local, "deal") else "", stretch, @deal_number) {
-    _ = Storage.set(:local, "deal", text)
+  notice.report(:deal, store.set_in_browser(:tab_deal, text else ""))
+  if not kept.is_later_deal(store.get(:last_deal) else "", stretch, @deal_number) {
+    store.set(:last_deal, text)
   }
 }
 
 // The time orders deals when the storage is full, and the last number does if the clock goes back.
 fn next_deal_number() -> Int {
-  after_last = Storage.get(:local, "last_dealt")?.to_int()?.checked_add(1) else 0
+  after_last = store.get(:last_deal_number)?.to_int()?.checked_add(1) else 0
   number = max(Clock.now().ms(), after_last)
-  _ = Storage.set(:local, "last_dealt", "{number}")
+  store.set(:last_deal_number, "{number}")
   number
 }
 
 // The round from which play goes on when this stretch is opened.
 pub fn round_of(stretch: Stretch) -> Round {
   id = stretch.id() else return Round(stretch.puzzle)
-  kept.read_round(stretch.puzzle, shelf.get("round/{id}"))
+  kept.read_round(stretch.puzzle, store.get(:round(id)))
 }
 
 // `under_way` has the ids of the set and own stretches that have a round to go on with.
@@ -104,46 +97,46 @@ pub fn listing() -> Listing {
   set_ids = series.all
     .filter(stretch => round_of(stretch).is_under_way())
     .filter_map(stretch => stretch.id())
-  own_ids = listed.filter(one => one.is_under_way(shelf.get("round/{one.id}"))).map(one => one.id)
+  own_ids = listed.filter(one => one.is_under_way(store.get(:round(one.id)))).map(one => one.id)
   Listing { own: listed, under_way: set_ids + own_ids }
 }
 
 // A round that's finished, or back at its start with no hint, clears what was kept.
 pub fn keep(stretch: Stretch, round: Round) {
-  ledger.catch_up()
+  best_stars.retry()
   id = stretch.id() else return keep_deal(stretch, round)
   if is_deleted(stretch) { return }
 
   // A reload comes back to an own stretch's round only if the stretch itself was saved.
-  is_listed = shelf.retry(id)
-  _ = shelf.retry("last_own")
-  shelf.set("round/{id}", kept.round_text(round))
+  is_listed = store.retry(:own_stretch(id))
+  _ = store.retry(:last_own)
+  store.set(:round(id), kept.round_text(round))
 
   // Clearing a round takes no room, so it doesn't show whether there is any.
   if round.is_under_way() {
-    notice.report(:round, is_listed and not shelf.is_refused("round/{id}"))
+    notice.report(:round, is_listed and not store.is_refused(:round(id)))
   }
 }
 
 pub fn note_opened(stretch: Stretch) {
-  _ = Storage.set(:session, "behind_draft", none)
+  store.set(:behind_draft, none)
   id = stretch.id() else {
     @deal_number = next_deal_number()
     return replace_deal(kept.deal_text(stretch, Round(stretch.puzzle), @deal_number))
   }
 
   replace_deal(none)
-  if stretch.kind == :own { return shelf.set("last_own", id) }
-  shelf.set("last_own", none)
-  ledger.note_opened(id)
+  if stretch.kind == :own { return store.set(:last_own, id) }
+  store.set(:last_own, none)
+  best_stars.note_opened(id)
 }
 
 // Each own stretch is kept under its id, so that two tabs can't wipe each other's.
-fn entry_under(id: Str) -> Entry? { Entry.read(id, try shelf.get(id)) }
+fn entry_under(id: Str) -> Entry? { Entry.read(id, try store.get(:own_stretch(id))) }
 
 // The oldest comes first.
 fn entries() -> List<Entry> {
-  shelf.keys(own.id_prefix).filter_map(entry_under).sorted_by(one => (one.place, one.id[..]))
+  store.own_ids().filter_map(entry_under).sorted_by(one => (one.place, one.id[..]))
 }
 
 // Adds an own stretch unless it's there already, and returns it with the title that it's kept
@@ -152,33 +145,35 @@ pub fn add(stretch: Stretch) -> Stretch {
   id = own.id_for(stretch.creature.species, stretch.puzzle)
   if entry_under(id) is some(known) {
     // The browser may have found room for it since.
-    ledger.catch_up()
-    _ = shelf.retry(id)
+    best_stars.retry()
+    _ = store.retry(:own_stretch(id))
     return Stretch { ..stretch, title: known.title }
   }
 
   // One that was damaged, or that the browser refused, may have left its stars and round behind.
   remove(id)
   newest = entries().last()?.place else 0
-  shelf.set(id, entry.text_for(stretch, newest.checked_add(1) else newest))
+  store.set(:own_stretch(id), entry.text_for(stretch, newest.checked_add(1) else newest))
   stretch
 }
 
 pub fn delete(id: Str) {
   remove(id)
-  if shelf.get("last_own") == id { shelf.set("last_own", none) }
+  if store.get(:last_own) == id { store.set(:last_own, none) }
 }
 
 // Another tab may delete a stretch while this one is playing it.
 fn is_deleted(stretch: Stretch) -> Bool {
-  stretch.kind == :own and stretch.id() is some(id) and shelf.get(id) is none
+  stretch.kind == :own and stretch.id() is some(id) and store.get(:own_stretch(id)) is none
 }
 
 fn remove(id: Str) {
-  shelf.set(id, none)
-  shelf.set("round/{id}", none)
-  ledger.note_removed(id)
+  store.set(:own_stretch(id), none)
+  store.set(:round(id), none)
+  best_stars.note_removed(id)
 }
 
 // Whether it's an own stretch that the browser wouldn't save.
-pub fn is_refused(stretch: Stretch) -> Bool { stretch.id() is some(id) and shelf.is_refused(id) }
+pub fn is_refused(stretch: Stretch) -> Bool {
+  stretch.id() is some(id) and store.is_refused(:own_stretch(id))
+}

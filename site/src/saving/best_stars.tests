@@ -69,7 +69,7 @@ test "saved stars go to the stretches that they always have, and one star each g
   tab.click("Creatures")
   expect tab.texts(css("button:has([aria-label^='3 of']) .title")) == ["Swan Neck", "First Spark"]
   expect tab.texts(css("button:has([aria-label^='2 of']) .title"))
-    == ["Open Fan", "The Morning Stretch"]
+    == ["Open Fan", "The Morning Sample"]
   expect tab.texts(css("button:has([aria-label^='1 of']) .title"))
     == ["Chin Up", "Little Crescent", "Tail to the Sky", "First Bow", "Dawn Chorus"]
   expect tab.texts(css(".den.up h3")) == ["Pip 3 joints"]
@@ -228,35 +228,31 @@ test "stars that a tab hasn't heard of are kept when it saves" {
 type Tab = first | second
 
 // Church mouse is an own stretch.
-table Stretch | title: Str        | way: Str {
-  chin_up     | "Chin Up"         | "Neck"
-  crescent    | "Little Crescent" | "Neck Tail Belly"
-  mouse       | "Church mouse"    | "Belly Neck"
+table Sample | title: Str        | way: Str {
+  chin_up    | "Chin Up"         | "Neck"
+  crescent   | "Little Crescent" | "Neck Tail Belly"
+  mouse      | "Church mouse"    | "Belly Neck"
 }
 
 // The storage is full, or has room, for the whole of a turn.
-type Deed =
-  | finish(Stretch, is_hinted: Bool)
-  | open_set_stretch
-  | finish_kinks
-  | delete_and_add_mouse
+type Deed = finish(Sample, is_hinted: Bool) | open_set_stretch | finish_kinks | delete_and_add_mouse
 
 data Turn { tab: Tab, deed: Deed, is_full: Bool }
 type Turns = List<Turn> where it.size <= 6
 
 // Raises each stretch's stars in `best` to those in `earned`.
-fn keep_best(edit best: Map<Stretch, Int>, earned: Map<Stretch, Int>) {
+fn keep_best(edit best: Map<Sample, Int>, earned: Map<Sample, Int>) {
   for stretch, stars in earned { best[stretch] = max(stars, best.get(stretch) else 0) }
 }
 
-fn stars_shown(tab: BrowserTab) -> Map<Stretch, Int> {
+fn stars_shown(tab: BrowserTab) -> Map<Sample, Int> {
   rows = listed_stars(tab)
-  Map.of(Stretch.all, stretch => {
+  Map.of(Sample.all, stretch => {
     (stretch, [1, 2, 3].first_where(stars => rows.has("{stretch.title} {stars}")) else 0)
   })
 }
 
-fn has_at_least(stars: Map<Stretch, Int>, least: Map<Stretch, Int>) -> Bool {
+fn has_at_least(stars: Map<Sample, Int>, least: Map<Sample, Int>) -> Bool {
   least.all((stretch, wanted) => (stars.get(stretch) else 0) >= wanted)
 }
 
@@ -268,8 +264,8 @@ test "whenever the storage fills, each stretch ends up with the best stars that 
   tabs = [open_game(), open_game()]
 
   // `earned` is by tab. `owed` has what was earned by a tab that has since had room to save it.
-  var earned = [Map<Stretch, Int>(), Map<Stretch, Int>()]
-  var owed = Map<Stretch, Int>(), best = Map<Stretch, Int>()
+  var earned = [Map<Sample, Int>(), Map<Sample, Int>()]
+  var owed = Map<Sample, Int>(), best = Map<Sample, Int>()
   last_turns = Tab.all.map(tab => Turn { tab, deed: :open_set_stretch, is_full: false })
   for turn in turns + last_turns {
     tab = tabs[Int(turn.tab)]
