@@ -1,7 +1,7 @@
 import ./creatures/dragon
 import ./creatures/hatchling
-import ./kept
 import ./model
+import ./saving/drafts
 
 fn pars_after(edit draft: Draft, joints: [Int]) -> List<Int?> {
   var pars = List<Int?>()
@@ -118,6 +118,6 @@ test "after any posing, stiffening and cracking, a draft is where a plain model 
   expect draft.is_shut_off() == (model.play(skeleton, picture, draft.kinks.cracks) is none)
   expect draft.skeleton == skeleton and draft.picture() == picture and draft.kinks.pose == pose
   expect draft.par() == if fewest is some(cracks) and cracks <= 14 { fewest } else { none }
-  back = kept.read_draft(kept.draft_text(draft)) else panic("it was dropped")
+  back = drafts.read(drafts.text_for(draft)) else panic("it was dropped")
   expect back.kinks == draft.kinks and back.skeleton == skeleton and back.par() == draft.par()
 }

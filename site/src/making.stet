@@ -4,8 +4,9 @@ import ./creature { Creature }
 import ./draft { Draft, LimitChange, Nudge, Obstacle, Step }
 import ./play
 import ./saved
+import ./saving/drafts
 
-pub var latest = saved.draft_at_load()
+pub var latest = drafts.at_load()
 
 // The joint that Raise, Lower, Stiffen and Loosen act on.
 pub var chosen = 0
@@ -20,7 +21,12 @@ pub live is_posing = @draft?.step == :posing
 
 fn change(make_change: fn(edit Draft)) {
   if edit @latest is some(edited) { make_change(edit edited) }
-  saved.keep_draft(@latest, play.stretch)
+  save_draft()
+}
+
+fn save_draft() {
+  drafts.set(@latest)
+  saved.note_behind_draft(if @draft is none { none } else { play.stretch })
 }
 
 // The creature of the draft that a new one would replace, unless there's no work in it to lose.
@@ -91,7 +97,7 @@ pub fn save() {
 
 pub fn close() {
   @latest = none
-  saved.keep_draft(none, play.stretch)
+  save_draft()
   show()
 }
 

@@ -7,6 +7,7 @@ import ./kept { KeptRound }
 import ./making
 import ./round { Round }
 import ./saved
+import ./saving/deals
 import ./sound
 import ./stretch { Stretch }
 
@@ -64,7 +65,14 @@ pub fn open(chosen: Stretch) {
 }
 
 fn take_up(chosen: Stretch) {
-  saved.note_opened(chosen)
+  saved.note_behind_draft(none)
+  if chosen.kind is :deal(_) {
+    deals.begin(chosen)
+  } else {
+    deals.end()
+    saved.note_opened(chosen)
+  }
+
   resumed = saved.round_of(chosen)
 
   // The round that's showing keeps its mark and its hint, unless another tab has changed it.

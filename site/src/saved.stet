@@ -1,18 +1,15 @@
-import ./draft { Draft }
 import ./entry { Entry }
 import ./kept
 import ./notice
 import ./own
 import ./round { Round }
 import ./saving/best_stars
+import ./saving/deals
 import ./saving/store
 import ./score { Stars }
 import ./series
 import ./solver
 import ./stretch { Stretch }
-
-// The number of this tab's random kinks. It outlasts their finish, since Restart brings them back.
-var deal_number = kept.deal_number(deal_at_load())
 
 // This is always a set stretch. If an own one has been opened since, "last_own" has its id.
 pub live last_opened = best_stars.last_set_stretch() else series.all[0]
@@ -33,9 +30,7 @@ pub fn record(stretch: Stretch, round: Round) {
 
 // What a page opens with: the random kinks that were open, or else the last stretch.
 pub fn at_load() -> (Stretch, Round) {
-  deal = deal_at_load()
-  _ = store.set_in_browser(:tab_deal, deal)
-  if kept.read_deal(deal) is some(dealt) { return dealt }
+  if deals.at_load() is some(dealt) { return dealt }
   stretch = stretch_under(store.get(:behind_draft))
     else stretch_under(store.get(:last_own))
     else @last_opened
@@ -46,39 +41,8 @@ fn stretch_under(id: Str?) -> Stretch? {
   series.with_id(try id) else (try entry_under(try id)).stretch()
 }
 
-pub fn draft_at_load() -> Draft? { kept.read_draft(try store.get(:draft)) }
-
-// A draft is its tab's own. So is the stretch that Cancel goes back to, whatever other tabs open.
-pub fn keep_draft(draft: Draft?, behind: Stretch) {
-  store.set(:draft, draft.map(kept.draft_text))
-  store.set(:behind_draft, if draft?.is_set_aside == false { behind.id() } else { none })
-}
-
-// A deal is its tab's own, where "" stands for none, so that another tab can't end it. The last
-// dealt is also kept for a new tab, since a phone that closes the browser may forget the old ones.
-fn deal_at_load() -> Text { store.get(:tab_deal) else store.get(:last_deal) else "" }
-
-// Gives this tab and a new one the kinks that have just been dealt, or else none.
-fn replace_deal(text: Text?) {
-  store.set(:tab_deal, text else "")
-  store.set(:last_deal, text)
-}
-
-fn keep_deal(stretch: Stretch, round: Round) {
-  text = kept.deal_text(stretch, round, @deal_number)
-  notice.report(:deal, store.set_in_browser(:tab_deal, text else ""))
-  if not kept.is_later_deal(store.get(:last_deal) else "", stretch, @deal_number) {
-    store.set(:last_deal, text)
-  }
-}
-
-// The time orders deals when the storage is full, and the last number does if the clock goes back.
-fn next_deal_number() -> Int {
-  after_last = store.get(:last_deal_number)?.to_int()?.checked_add(1) else 0
-  number = max(Clock.now().ms(), after_last)
-  store.set(:last_deal_number, "{number}")
-  number
-}
+// Cancel goes back to it, whatever other tabs open. It's none unless a draft has the stage.
+pub fn note_behind_draft(stretch: Stretch?) { store.set(:behind_draft, stretch?.id()) }
 
 // The round from which play goes on when this stretch is opened.
 pub fn round_of(stretch: Stretch) -> Round {
@@ -104,7 +68,7 @@ pub fn listing() -> Listing {
 // A round that's finished, or back at its start with no hint, clears what was kept.
 pub fn keep(stretch: Stretch, round: Round) {
   best_stars.retry()
-  id = stretch.id() else return keep_deal(stretch, round)
+  id = stretch.id() else return deals.save_round(stretch, round)
   if is_deleted(stretch) { return }
 
   // A reload comes back to an own stretch's round only if the stretch itself was saved.
@@ -119,13 +83,7 @@ pub fn keep(stretch: Stretch, round: Round) {
 }
 
 pub fn note_opened(stretch: Stretch) {
-  store.set(:behind_draft, none)
-  id = stretch.id() else {
-    @deal_number = next_deal_number()
-    return replace_deal(kept.deal_text(stretch, Round(stretch.puzzle), @deal_number))
-  }
-
-  replace_deal(none)
+  id = stretch.id() else panic("a deal has no id")
   if stretch.kind == :own { return store.set(:last_own, id) }
   store.set(:last_own, none)
   best_stars.note_opened(id)
