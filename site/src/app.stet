@@ -15,7 +15,7 @@ import ./making
 import ./notice { Notice }
 import ./panel { Panel }
 import ./play
-import ./saved
+import ./saving/own_stretches
 import ./scenery
 import ./series
 import ./sharing { BrowserCopier, Copier }
@@ -25,7 +25,7 @@ import ./stage { Stage }
 with Copier = BrowserCopier {}
 
 // Delete asks first.
-claim before saved.delete(_) { dialog.confirm returned true }
+claim before own_stretches.delete(_) { dialog.confirm returned true }
 
 // Work in a draft is never replaced by a new draft without a yes.
 claim before Draft.new(_) {
@@ -61,7 +61,7 @@ task follow_links {
 
   sent = sharing.receive() else return
   @overlay = none
-  play.open(saved.add(sent))
+  play.open(own_stretches.add(sent))
 }
 
 action copy_link() {

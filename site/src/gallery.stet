@@ -4,25 +4,26 @@ import storage
 import widgets/dialog
 import ./body { Body }
 import ./creature { Creature }
-import ./entry { Entry }
 import ./frame { Frame }
 import ./making
 import ./play
-import ./saved { Listing }
+import ./saving/best_stars
+import ./saving/listing { Listing }
+import ./saving/own_stretches { Entry }
 import ./scenery
 import ./series
 import ./star_row { StarRow }
 
-pub live stars_earned = series.all.sum(stretch => Int(saved.stars(stretch)))
+pub live stars_earned = series.all.sum(stretch => Int(best_stars.of(stretch)))
 pub const stars_possible = series.all.size * 3
 
 fn is_awake(creature: Creature) -> Bool {
-  series.of(creature).all(stretch => saved.stars(stretch) > 0)
+  series.of(creature).all(stretch => best_stars.of(stretch) > 0)
 }
 
 pub view Gallery(on.close) {
-  var listing = saved.listing()
-  live other_tabs = storage.watch("", on.outside_change: @listing = saved.listing())
+  var listing = Listing()
+  live other_tabs = storage.watch("", on.outside_change: @listing = Listing())
   live sleepers = series.creatures.count(creature => not is_awake(creature))
 
   action ask_to_delete(entry: Entry) {
@@ -35,7 +36,7 @@ pub view Gallery(on.close) {
       is_destructive: true,
     ) {
       play.delete(entry.id)
-      @listing = saved.listing()
+      @listing = Listing()
     }
   }
 
@@ -174,7 +175,7 @@ view Choice(id: Str, title: Str, under_way: [Text], on.choose) {
       <span class="title">{title}</span>
       if under_way.has(id) { <span class="under-way">"under way"</span> }
     </span>
-    <StarRow stars={saved.stars_under(id)}/>
+    <StarRow stars={best_stars.under(id)}/>
   </button>
 }
 

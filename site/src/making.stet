@@ -3,8 +3,9 @@ import ./board
 import ./creature { Creature }
 import ./draft { Draft, LimitChange, Nudge, Obstacle, Step }
 import ./play
-import ./saved
 import ./saving/drafts
+import ./saving/last_opened
+import ./saving/own_stretches
 
 pub var latest = drafts.at_load()
 
@@ -26,7 +27,7 @@ fn change(make_change: fn(edit Draft)) {
 
 fn save_draft() {
   drafts.set(@latest)
-  saved.note_behind_draft(if @draft is none { none } else { play.stretch })
+  last_opened.note_behind_draft(if @draft is none { none } else { play.stretch })
 }
 
 // The creature of the draft that a new one would replace, unless there's no work in it to lose.
@@ -92,7 +93,7 @@ pub fn set_title(typed: Str) { change(it => it.title = typed) }
 pub fn save() {
   stretch = @draft?.stretch() else return
   close()
-  play.open(saved.add(stretch))
+  play.open(own_stretches.add(stretch))
 }
 
 pub fn close() {

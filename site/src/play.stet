@@ -3,15 +3,17 @@ import random
 import ./board
 import ./creature { Creature }
 import ./dealing
-import ./kept { KeptRound }
 import ./making
 import ./round { Round }
-import ./saved
+import ./saving/best_stars
 import ./saving/deals
+import ./saving/last_opened
+import ./saving/own_stretches
+import ./saving/rounds { SavedRound }
 import ./sound
 import ./stretch { Stretch }
 
-var at_load = saved.at_load()
+var at_load = last_opened.at_load()
 pub var stretch = @at_load.0
 var round = @at_load.1
 pub var wont_be_kept = false
@@ -29,10 +31,10 @@ pub live can_restart = not @game.cracks.is_empty() or @was_hinted
 
 pub fn crack(joint: Int) {
   outcome = @round.crack(joint) else return
-  if outcome is :cracked | :taken_back { keep() }
+  if outcome is :cracked | :taken_back { save_round() }
   board.answer(joint, outcome)
   if @is_solved {
-    saved.record(@stretch, @round)
+    best_stars.record(@stretch, @round)
     sound.fanfare()
   }
 }
@@ -44,19 +46,19 @@ pub fn undo() {
 pub fn ask_for_hint() {
   had_hint = @was_hinted
   @round.ask_for_hint()
-  if @was_hinted != had_hint { keep() }
+  if @was_hinted != had_hint { save_round() }
 }
 
 pub fn restart() {
   @round = Round(@stretch.puzzle)
-  keep()
+  save_round()
   board.swing_from(0)
 }
 
 // Once there's room, a stretch that was refused is saved with its round.
-fn keep() {
-  saved.keep(@stretch, @round)
-  @wont_be_kept = saved.is_refused(@stretch)
+fn save_round() {
+  rounds.save(@stretch, @round)
+  @wont_be_kept = own_stretches.is_refused(@stretch)
 }
 
 pub fn open(chosen: Stretch) {
@@ -65,21 +67,21 @@ pub fn open(chosen: Stretch) {
 }
 
 fn take_up(chosen: Stretch) {
-  saved.note_behind_draft(none)
+  last_opened.note_behind_draft(none)
   if chosen.kind is :deal(_) {
     deals.begin(chosen)
   } else {
     deals.end()
-    saved.note_opened(chosen)
+    last_opened.note(chosen)
   }
 
-  resumed = saved.round_of(chosen)
+  resumed = rounds.of(chosen)
 
   // The round that's showing keeps its mark and its hint, unless another tab has changed it.
   is_showing = chosen.id() is some(id) and @stretch.id() == id
   @stretch = chosen
-  @wont_be_kept = saved.is_refused(chosen)
-  if is_showing and KeptRound(resumed) == KeptRound(@round) { return }
+  @wont_be_kept = own_stretches.is_refused(chosen)
+  if is_showing and SavedRound(resumed) == SavedRound(@round) { return }
   @round = resumed
   board.reset()
 }
@@ -90,6 +92,6 @@ pub fn deal(creature: Creature) {
 }
 
 pub fn delete(id: Str) {
-  saved.delete(id)
-  if @stretch.id() == id { take_up(saved.last_opened) }
+  own_stretches.delete(id)
+  if @stretch.id() == id { take_up(last_opened.set_stretch()) }
 }

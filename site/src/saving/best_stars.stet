@@ -9,6 +9,7 @@ import ../round { Round }
 import ../score { Stars }
 import ../series
 import ../stretch { Stretch }
+import ./own_stretches
 import ./store
 
 // This only writes. After a failed save, a slot's value and its `change` ignore other tabs.
@@ -27,15 +28,20 @@ var opened_over: Text? = none
 // What's saved, with what this tab has yet to save.
 var latest = saved()
 
+pub fn of(stretch: Stretch) -> Stars { under(stretch.id() else return 0) }
+
 pub fn under(id: Str) -> Stars { @latest.stars(id) }
 
 pub fn last_set_stretch() -> Stretch? { series.with_id(try @latest.last_set_id()) }
 
-// Returns false if the browser refused it.
-pub fn record(id: Str, round: Round) -> Bool {
+pub fn record(stretch: Stretch, round: Round) {
+  id = stretch.id() else return
+  if own_stretches.is_deleted(stretch) { return }
   @unsaved.record(id, round)
   save_all()
-  not is_behind()
+
+  // Its stars are all that there is to save of a finished round.
+  if not is_behind() { notice.report(:round, true) }
 }
 
 pub fn note_opened(id: Str) {

@@ -2,17 +2,17 @@
 // saved for a new tab, since a phone that closes the browser may forget the old ones.
 import json { Json }
 import ../dealing
-import ../kept { KeptRound }
 import ../notice
 import ../round { Round }
 import ../series
 import ../stretch { Stretch }
+import ./rounds { SavedRound }
 import ./store
 
 // `picture` is the id of the set stretch whose picture it has. A later deal has a higher `number`,
 // and it's 0 for one that was saved before deals were numbered.
-data KeptDeal { picture: Text, start: List<Int>, par: Int, round: KeptRound, number: Int = 0 }
-KeptDeal is Json { is_saved = true }
+data SavedDeal { picture: Text, start: List<Int>, par: Int, round: SavedRound, number: Int = 0 }
+SavedDeal is Json { is_saved = true }
 
 // The number of this tab's deal. It outlasts the finish, since Restart brings the deal back.
 var number = decoded(text_at_load())?.number else 0
@@ -68,16 +68,16 @@ fn is_overtaken(deal: Stretch) -> Bool {
 fn text_for(deal: Stretch, round: Round, deal_number: Int) -> Text? {
   if round.game.is_solved() { return none }
   :deal(original_id) = deal.kind else panic("it isn't a deal")
-  json.encode(KeptDeal {
+  json.encode(SavedDeal {
     picture: original_id,
     start: deal.puzzle.start,
     par: deal.puzzle.par(),
-    round: KeptRound(round),
+    round: SavedRound(round),
     number: deal_number,
   })
 }
 
-fn decoded(text: Str?) -> KeptDeal? { json.try_decode<KeptDeal>(try text) }
+fn decoded(text: Str?) -> SavedDeal? { json.try_decode<SavedDeal>(try text) }
 
 // Anything may have happened to a save, so the deal is solved again.
 fn read(text: Str?) -> (Stretch, Round)? {

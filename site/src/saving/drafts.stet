@@ -6,7 +6,7 @@ import ../series
 import ../stiff
 import ./store
 
-data KeptDraft {
+data SavedDraft {
   creature: Species,
   limits: List<Int>? = none,
   picture: List<Int>,
@@ -16,7 +16,7 @@ data KeptDraft {
   is_set_aside: Bool,
 }
 
-KeptDraft is Json { is_saved = true }
+SavedDraft is Json { is_saved = true }
 
 pub fn at_load() -> Draft? { read(try store.get(:draft)) }
 
@@ -24,7 +24,7 @@ pub fn at_load() -> Draft? { read(try store.get(:draft)) }
 pub fn set(draft: Draft?) { store.set(:draft, draft.map(text_for)) }
 
 pub fn text_for(draft: Draft) -> Text {
-  json.encode(KeptDraft {
+  json.encode(SavedDraft {
     creature: draft.creature.species,
     limits: stiff.limits_to_keep(draft.creature.anatomy, draft.skeleton),
     picture: draft.picture(),
@@ -37,7 +37,7 @@ pub fn text_for(draft: Draft) -> Text {
 
 // Anything may have happened to a save, so the cracks are played again.
 pub fn read(text: Str) -> Draft? {
-  saved = try json.try_decode<KeptDraft>(text)
+  saved = try json.try_decode<SavedDraft>(text)
   var draft =
     try Draft.resumed(series.creature_of(saved.creature), saved.picture, saved.cracks, saved.limits)
   draft.title = saved.title

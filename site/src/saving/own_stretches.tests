@@ -1,10 +1,10 @@
 import random
 import test_tabs { BrowserTab, css, role }
-import ./creatures/dragon
-import ./game { Game }
-import ./player {
-  bends, choose, church_mouse, church_mouse_id, copy_link, crack, delete, draft_for_pip, link_to,
-  open_game, own_list, save, sore_belly, status, tally, title, total,
+import ../creatures/dragon
+import ../game { Game }
+import ../player {
+  bends, choose, church_mouse, church_mouse_id, copy_link, crack, draft_for_pip, link_to, open_game,
+  own_list, save, sore_belly, status, tally, title, total,
 }
 
 with test_tabs
@@ -122,9 +122,9 @@ test "Delete asks first, takes the stars and the round, and opens the last set s
   for joint in ["Belly", "Neck"] { crack(tab, joint) }
   choose(tab, "Church mouse")
   crack(tab, "Tail")
-  delete(tab, "Church mouse", answer: "Cancel")
+  player.delete(tab, "Church mouse", answer: "Cancel")
   expect own_list(tab) == ["Long way under way, 0 stars", "Church mouse under way, 3 stars"]
-  delete(tab, "Church mouse")
+  player.delete(tab, "Church mouse")
   expect title(tab) == "Little Crescent" and tally(tab) == "1 3 1/3"
   tab.reload()
   expect title(tab) == "Little Crescent" and own_list(tab) == ["Long way under way, 0 stars"]
@@ -141,7 +141,7 @@ test "deleting a stretch that isn't open leaves the round, and the other stretch
   tab.visit(long_way())
   choose(tab, "Church mouse")
   crack(tab, "Neck")
-  delete(tab, "Long way")
+  player.delete(tab, "Long way")
   tab.reload()
   expect bends(tab) == "−1 −1 +3" and total(tab) == "3/72"
   expect own_list(tab) == ["Church mouse under way, 3 stars"]
@@ -149,7 +149,7 @@ test "deleting a stretch that isn't open leaves the round, and the other stretch
 
 test "a tab that plays on in a stretch that another has deleted keeps nothing of it" {
   (first, second) = (open_game(church_mouse()), open_game())
-  delete(second, "Church mouse")
+  player.delete(second, "Church mouse")
   crack(first, "Belly")
   expect not first.stored_keys(:local).any(key => key.contains("own"))
   crack(first, "Neck")
@@ -198,7 +198,7 @@ test "a stretch that differs only in its limits is another, with its own round a
   expect title(tab) == "Sore belly" and tally(tab) == "0 5 0/3"
   tab.visit(sore_belly())
   expect own_list(tab) == ["Easy belly under way, 0 stars", "Sore belly, 3 stars"]
-  delete(tab, "Sore belly")
+  player.delete(tab, "Sore belly")
   choose(tab, "Easy belly")
   expect bends(tab) == "+3 −2 −3" and tally(tab) == "1 3 0/3"
 }
