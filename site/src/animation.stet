@@ -1,9 +1,8 @@
-// What's on the screen while it catches up with the game.
-import ./anatomy { Anatomy }
+// What's on the screen while it catches up with the position.
 import ./frame { Frame }
-import ./game { Game }
 import ./motion { Motion }
 import ./point { Point }
+import ./position { Position }
 import ./screen { Screen }
 import ./spots { Spot, arrange }
 import ./spread { spread }
@@ -26,11 +25,11 @@ pub type Animation {
   burst_count: Int = 0,
 }
 
-pub fn Animation.resting(anatomy: Anatomy, game: Game, shape: Screen) -> Animation {
-  camera = frame_for(anatomy, game, shape)
-  seats = seats_for(anatomy, game, camera, shape)
+pub fn Animation.resting(position: Position, shape: Screen) -> Animation {
+  camera = frame_for(position, shape)
+  seats = seats_for(position, camera, shape)
   Animation {
-    body: Motion.resting(game.pose),
+    body: Motion.resting(position.pose),
     camera,
     camera_goal: camera,
     seats,
@@ -40,22 +39,24 @@ pub fn Animation.resting(anatomy: Anatomy, game: Game, shape: Screen) -> Animati
 
 // The frame holds both ends of the puzzle, so it moves only for a pose that reaches beyond them.
 // A phone comes closer while there are joints to crack, and shows the whole creature at the end.
-fn frame_for(anatomy: Anatomy, game: Game, shape: Screen) -> Frame {
-  (start, now) = (anatomy.posed(game.puzzle.start), anatomy.posed(game.pose))
-  whole = Frame.around([start, anatomy.posed(game.puzzle.picture), now])
-
-  // A draft's game starts at its picture, and coming back there finishes nothing.
-  is_over = game.is_solved() and game.puzzle.par() > 0
-  if shape == :phone and not is_over { whole.closed_in_on([start, now]) } else { whole }
+fn frame_for(position: Position, shape: Screen) -> Frame {
+  anatomy = position.creature.anatomy
+  (first, now) = (anatomy.posed(position.first_pose), anatomy.posed(position.pose))
+  whole = Frame.around([first, anatomy.posed(position.picture), now])
+  if shape == :phone and position.phase != :finished {
+    whole.closed_in_on([first, now])
+  } else {
+    whole
+  }
 }
 
 // These are worked out once for a pose, so that no tag flits from side to side during the swing.
-fn seats_for(anatomy: Anatomy, game: Game, frame: Frame, shape: Screen) -> List<Seat> {
-  joints = anatomy.posed(game.pose).joints
+fn seats_for(position: Position, frame: Frame, shape: Screen) -> List<Seat> {
+  joints = position.creature.anatomy.posed(position.pose).joints
   spots = if shape == :other {
     joints.map(at => Spot { at })
   } else {
-    spread(joints, game.puzzle.skeleton.bones, frame)
+    spread(joints, position.skeleton.bones, frame)
   }
 
   List.filled_by(joints.size, joint => Seat {
@@ -81,19 +82,19 @@ fn Seat.eased_toward(self, goal: Seat, share: F64) -> Seat {
   Seat { offset: @offset.toward(goal.offset, share), tag_degrees: @tag_degrees + turn * share }
 }
 
-pub fn Animation.ripple(edit self, anatomy: Anatomy, game: Game, origin: Int, shape: Screen) {
-  @body.ripple(game.puzzle.skeleton, origin, game.pose)
-  @aim(anatomy, game, shape)
+pub fn Animation.ripple(edit self, position: Position, origin: Int, shape: Screen) {
+  @body.ripple(position.skeleton, origin, position.pose)
+  @aim(position, shape)
 }
 
-pub fn Animation.glide(edit self, anatomy: Anatomy, game: Game, shape: Screen) {
-  @body.glide(game.pose)
-  @aim(anatomy, game, shape)
+pub fn Animation.glide(edit self, position: Position, shape: Screen) {
+  @body.glide(position.pose)
+  @aim(position, shape)
 }
 
-fn Animation.aim(edit self, anatomy: Anatomy, game: Game, shape: Screen) {
-  @camera_goal = frame_for(anatomy, game, shape)
-  @seat_goals = seats_for(anatomy, game, @camera_goal, shape)
+fn Animation.aim(edit self, position: Position, shape: Screen) {
+  @camera_goal = frame_for(position, shape)
+  @seat_goals = seats_for(position, @camera_goal, shape)
 }
 
 pub fn Animation.flinch(edit self, joints: [Int], toward: [Int]) {

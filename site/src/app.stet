@@ -37,13 +37,11 @@ type Overlay = creatures | help | link(Text)
 var overlay: Overlay? = none
 var listener = shortcuts.Listener()
 
-// Restart and Hint would change the round that waits behind a draft.
 fn perform(chosen: Action) {
-  if making.draft is not none and chosen is :restart | :hint { return }
   match chosen {
-    :undo => if making.draft is none { play.undo() } else { making.undo() }
-    :restart => if play.can_restart { play.restart() }
-    :hint => play.ask_for_hint()
+    :undo => board.send(:undo)
+    :restart => board.send(:restart)
+    :hint => board.send(:hint)
     :creatures => @overlay = :creatures
     :sound => sound.toggle()
     :help => @overlay = :help
@@ -100,7 +98,7 @@ view Page() {
     <scenery.Sky dawn={board.dawn}/>
     <Header/>
     <Stage/>
-    if making.draft is some(draft) {
+    if making.open_draft is some(draft) {
       <Maker draft={draft}/>
     } else {
       <Caption on.next={go_on()}/>

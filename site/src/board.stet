@@ -1,48 +1,30 @@
 // What's on the stage, and how it moves. It's the round, unless a draft has taken its place.
 import ./animation { Animation }
-import ./game { Game, Outcome }
+import ./game { Outcome }
 import ./heads { Mood }
 import ./hold
 import ./making
 import ./motion
 import ./play
+import ./position { Position }
 import ./screen
 import ./sound
 
-pub live creature = making.draft?.creature else play.stretch.creature
-pub live title = if making.draft is none { play.stretch.title } else { "Your own stretch" }
-
-pub live game = if making.draft is some(draft) {
-  if making.is_posing { Game(draft.kinks.puzzle) } else { draft.kinks }
-} else {
-  play.game
-}
-
-pub live marked = if making.draft is some(draft) {
-  if making.is_posing { [] } else { draft.marked() }
-} else {
-  play.marked
-}
-
-pub live tip = if making.draft is none { play.tip } else { none }
-pub live is_solved = making.draft is none and play.is_solved
-pub live anatomy = @creature.anatomy
-
-// A draft's limits aren't its game's.
-pub live limits = making.draft?.skeleton.limits else play.game.puzzle.skeleton.limits
-live is_up = @is_solved or making.is_posing
+pub live position = making.open_draft.map(Position.of_draft) else play.position
+pub live anatomy = @position.creature.anatomy
+live is_up = @position.phase != :cracking
 
 var pointed_at: Int? = none
-pub var shown = Animation.resting(@anatomy, @game, screen.shape)
+pub var shown = Animation.resting(@position, screen.shape)
 
 // The sky brightens as joints come right, and the sun clears the hills with the last of them.
-pub live dawn = if @is_up { 1.0 } else { 0.55 * F64(@game.in_place()) / F64(@game.pose.size) }
+pub live dawn = if @is_up { 1.0 } else { 0.55 * F64(@position.in_place) / F64(@position.pose.size) }
 
 pub live mood: Mood = if @is_up {
   :awake
-} else if not @marked.is_empty() {
+} else if not @position.marked.is_empty() {
   :wincing
-} else if @game.cracks.is_empty() {
+} else if not @position.has_cracks {
   :asleep
 } else {
   :drowsy
@@ -52,17 +34,16 @@ pub live mood: Mood = if @is_up {
 // give.
 pub data Preview { joint: Int, pose: List<Int> }
 
-pub live preview = (hold.joint else @pointed_at).map(joint => Preview {
-  joint,
-  pose: @game.puzzle.skeleton.cracked(@game.pose, joint),
-})
-
-pub fn is_stiff(joint: Int) -> Bool { @anatomy.joints[joint].is_stiff_at(@limits[joint]) }
+pub live preview =
+  (hold.joint else @pointed_at).map(joint => Preview { joint, pose: @position.cracked(joint) })
 
 pub fn point_at(joint: Int?) { @pointed_at = joint }
 
-pub fn crack(joint: Int) {
-  if making.draft is none { play.crack(joint) } else { making.crack(joint) }
+pub type Request = crack(joint: Int) | undo | restart | hint
+
+// Passes a press or a key to whichever has the stage.
+pub fn send(request: Request) {
+  if making.open_draft is none { play.handle(request) } else { making.handle(request) }
 }
 
 // Shows what came of a crack.
@@ -71,7 +52,7 @@ pub fn answer(joint: Int, outcome: Outcome) {
   match outcome {
     :cracked | :taken_back => swing_from(joint)
     :refused(joints) => {
-      @shown.flinch(joints, @game.puzzle.skeleton.cracked(@game.pose, joint))
+      @shown.flinch(joints, @position.cracked(joint))
       sound.groan()
     }
     :straight => {}
@@ -81,30 +62,30 @@ pub fn answer(joint: Int, outcome: Outcome) {
 pub fn swing_from(joint: Int) {
   // The new bends should be seen without a preview on top of them.
   @pointed_at = none
-  @shown.ripple(@anatomy, @game, joint, screen.shape)
-  sound.ripple(motion.distances(@game.puzzle.skeleton, joint))
+  @shown.ripple(@position, joint, screen.shape)
+  sound.ripple(motion.distances(@position.skeleton, joint))
 }
 
-pub fn follow_pose() { @shown.glide(@anatomy, @game, screen.shape) }
+pub fn follow_pose() { @shown.glide(@position, screen.shape) }
 
-// Call this when another game takes the stage, since it may have other joints.
+// Call this when another round or draft takes the stage, since it may have other joints.
 pub fn reset() {
   hold.stop()
   @pointed_at = none
-  @shown = Animation.resting(@anatomy, @game, screen.shape)
+  @shown = Animation.resting(@position, screen.shape)
 }
 
 task fit_screen {
   restart on screen.shape
 
-  @shown = Animation.resting(@anatomy, @game, screen.shape)
+  @shown = Animation.resting(@position, screen.shape)
 }
 
 task animate {
   run while not @shown.is_still()
 
   if Window.matches_media("(prefers-reduced-motion: reduce)") {
-    @shown = Animation.resting(@anatomy, @game, screen.shape)
+    @shown = Animation.resting(@position, screen.shape)
     return
   }
 

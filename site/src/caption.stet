@@ -7,7 +7,11 @@ import ./words
 
 pub view Caption(on.next) {
   <div class="caption">
-    <div class="bubble" class.victory={play.is_solved} class.hurt={not play.marked.is_empty()}>
+    <div
+      class="bubble"
+      class.victory={play.is_solved}
+      class.hurt={not play.position.marked.is_empty()}
+    >
       if play.is_solved { <StarRow stars={play.stars}/> }
       <p role="status">{remark()}</p>
       if play.is_solved {
@@ -24,9 +28,11 @@ fn remark() -> Text {
     return words.praise(play.stretch.creature.name, play.game, play.was_hinted)
   }
 
-  if play.last_move is none and play.tip is some(tip) { return words.suggestion(play.anatomy, tip) }
-  words.objection(play.anatomy, play.game.puzzle.skeleton.limits, play.game, play.last_move)
-    else advice()
+  if play.position.last_move is none and play.tip is some(tip) {
+    return words.suggestion(play.stretch.creature.anatomy, tip)
+  }
+
+  words.objection(play.position) else advice()
 }
 
 fn advice() -> Text {

@@ -16,11 +16,11 @@ pub Step is Json
 
 // `kinks` is a game that starts at its own picture, so the usual rules hold, but nothing ends it.
 // It has the creature's usual limits, since a joint may be stiffened after the kinks have bent it
-// further. The limits that count now are in `skeleton`.
+// further. So it's private, and the limits that count now are in `skeleton`.
 pub type Draft {
   pub readonly creature: Creature,
   pub readonly skeleton: Skeleton,
-  pub readonly kinks: Game,
+  kinks: Game,
   pub readonly last_move: Move? = none,
   pub title: Text = "",
   pub step: Step = :posing,
@@ -85,6 +85,13 @@ fn puzzle_for(skeleton: Skeleton, kinks: Game) -> Puzzle? {
 }
 
 pub fn Draft.picture(self) -> [Int] { @kinks.puzzle.picture }
+
+// Where the kinks have left the creature.
+pub fn Draft.start(self) -> [Int] { @kinks.pose }
+
+pub fn Draft.cracks(self) -> [Int] { @kinks.cracks }
+
+pub fn Draft.in_place(self) -> Int { @kinks.in_place() }
 
 // Whether a new draft in its place would lose anything.
 pub fn Draft.has_work(self) -> Bool {

@@ -128,7 +128,7 @@ view Den(creature: Creature, listing: Listing, on.choose, on.make, on.delete: En
       >
         "Make your own" <Icon name={icons.pencil}/>
       </button>
-      if making.latest?.creature.species == creature.species {
+      if making.draft?.creature.species == creature.species {
         <button
           class="ghost more"
           on.click={

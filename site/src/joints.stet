@@ -8,22 +8,24 @@ import ./words { signed }
 // `at` is the joint's place as a share of the frame's width and height, and `tag_side` points to
 // its tag.
 pub view JointButton(joint: Int, at: Point, tag_side: Point) {
-  live bend = board.game.pose[joint]
-  live wanted = board.game.puzzle.picture[joint]
-  live limit = board.limits[joint]
+  live bend = board.position.pose[joint]
+  live wanted = board.position.picture[joint]
+  live limit = board.position.limit(joint)
 
   <button
     class="joint plain"
     class.positive={@bend > 0}
     class.negative={@bend < 0}
-    class.stiff={board.is_stiff(joint)}
-    class.marked={board.marked.has(joint)}
-    class.hinted={board.tip?.joint == joint}
+    class.stiff={board.position.is_stiff(joint)}
+    class.marked={board.position.marked.has(joint)}
+    class.hinted={board.position.hinted == joint}
     style.left="{at.x * 100.0}%"
     style.top="{at.y * 100.0}%"
-    aria-label={words.joint_label(board.anatomy, board.limits, board.game, joint)}
+    aria-label={words.joint_label(board.position, joint)}
     // The end of a hold may have given it the focus, whose preview would otherwise stay.
-    on.click={if hold.is_end_of_hold(event) { board.point_at(none) } else { board.crack(joint) }}
+    on.click={
+      if hold.is_end_of_hold(event) { board.point_at(none) } else { board.send(:crack(joint)) }
+    }
     on.pointerdown={hold.press(joint, event)}
     on.pointerup={hold.lift(event)}
     on.pointercancel={hold.lift(event)}
@@ -49,18 +51,17 @@ pub view JointButton(joint: Int, at: Point, tag_side: Point) {
 // While a picture is posed, pressing a joint chooses it. So does a key that will raise or lower it,
 // which the page hears next.
 pub view PosingButton(joint: Int, at: Point) {
-  live bend = board.game.pose[joint]
-  live part = board.anatomy.joints[joint]
-  live limit = board.limits[joint]
+  live bend = board.position.pose[joint]
+  live limit = board.position.limit(joint)
 
   <button
     class="joint plain"
     class.positive={@bend > 0}
     class.negative={@bend < 0}
-    class.stiff={board.is_stiff(joint)}
+    class.stiff={board.position.is_stiff(joint)}
     style.left="{at.x * 100.0}%"
     style.top="{at.y * 100.0}%"
-    aria-label="{@part.name}: {signed(@bend)}, {words.limit_label(@part, @limit)}"
+    aria-label={words.joint_label(board.position, joint)}
     aria-pressed={making.chosen == joint}
     on.click={making.choose(joint)}
     on.keydown.up={making.choose(joint)}
@@ -77,8 +78,8 @@ pub view PosingButton(joint: Int, at: Point) {
 pub view ComingBend(joint: Int, bend: Int, at: Point) {
   <span
     class="coming"
-    class.too-far={bend.abs() > board.limits[joint]}
-    class.right={bend == board.game.puzzle.picture[joint]}
+    class.too-far={bend.abs() > board.position.limit(joint)}
+    class.right={bend == board.position.picture[joint]}
     style.left="{at.x * 100.0}%"
     style.top="{at.y * 100.0}%"
     aria-hidden="true"

@@ -1,5 +1,6 @@
 // The caption and the card with which a stretch is made.
 import icons { Icon }
+import ./board
 import ./draft { Draft }
 import ./making
 import ./panel { Picture }
@@ -22,7 +23,7 @@ view Posing(draft: Draft) {
       }
     } else if @bend.abs() == @limit {
       "The {@joint.name.lower_ascii()} is at its limit of {@limit}, and can’t go past {signed(@bend)}."
-    } else if not draft.kinks.cracks.is_empty() {
+    } else if not draft.cracks().is_empty() {
       "Changing the picture will clear your kinks."
     } else {
       "How should {draft.creature.name} stretch? Press a joint, and raise or lower its bend."
@@ -82,7 +83,7 @@ view Kinking(draft: Draft) {
 
   <Remark is_hurt={not draft.marked().is_empty()}>
     {
-      words.objection(draft.creature.anatomy, draft.skeleton.limits, draft.kinks, draft.last_move)
+      words.objection(board.position)
         else "Crack joints to kink {draft.creature.name} up. The pose that you leave is the start."
     }
   </Remark>
@@ -93,7 +94,7 @@ view Kinking(draft: Draft) {
     </hgroup>
     <Picture/>
     <dl class="tally">
-      <div><dt>"Cracks"</dt><dd>{draft.kinks.cracks.size}</dd></div>
+      <div><dt>"Cracks"</dt><dd>{draft.cracks().size}</dd></div>
       <div><dt>"Par"</dt><dd>{words.draft_par(draft)}</dd></div>
     </dl>
     <div class="naming">
@@ -114,7 +115,7 @@ view Kinking(draft: Draft) {
       <button type="button" on.click={making.go_to(:posing)}>
         <Icon name={icons.arrow_left}/>"Back"
       </button>
-      <button type="button" disabled={draft.kinks.cracks.is_empty()} on.click={making.undo()}>
+      <button type="button" disabled={draft.cracks().is_empty()} on.click={making.undo()}>
         <Icon name={icons.undo_2}/>"Undo"
       </button>
       <button class="primary" disabled={not @can_save}><Icon name={icons.check}/>"Save"</button>

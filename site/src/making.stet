@@ -1,5 +1,5 @@
 // The draft that's being made. It takes the stage from the round, which waits unchanged.
-import ./board
+import ./board { Request }
 import ./creature { Creature }
 import ./draft { Draft, LimitChange, Nudge, Obstacle, Step }
 import ./play
@@ -7,7 +7,8 @@ import ./saving/drafts
 import ./saving/last_opened
 import ./saving/own_stretches
 
-pub var latest = drafts.at_load()
+// It may be open, or set aside.
+pub var draft = drafts.at_load()
 
 // The joint that Raise, Lower, Stiffen and Loosen act on.
 pub var chosen = 0
@@ -16,27 +17,27 @@ pub var chosen = 0
 pub type LimitAnswer = changed | stayed(Obstacle)
 pub var limit_answer: LimitAnswer? = none
 
-// It's none unless it has the stage.
-pub live draft = if @latest?.is_set_aside == false { @latest } else { none }
-pub live is_posing = @draft?.step == :posing
+// The draft, while it has the stage.
+pub live open_draft = if @draft?.is_set_aside == false { @draft } else { none }
+pub live is_posing = @open_draft?.step == :posing
 
 fn change(make_change: fn(edit Draft)) {
-  if edit @latest is some(edited) { make_change(edit edited) }
+  if edit @draft is some(edited) { make_change(edit edited) }
   save_draft()
 }
 
 fn save_draft() {
-  drafts.set(@latest)
-  last_opened.note_behind_draft(if @draft is none { none } else { play.stretch })
+  drafts.set(@draft)
+  last_opened.note_behind_draft(if @open_draft is none { none } else { play.stretch })
 }
 
 // The creature of the draft that a new one would replace, unless there's no work in it to lose.
 pub fn work_at_stake() -> Creature? {
-  if @latest is some(old_draft) and old_draft.has_work() { old_draft.creature } else { none }
+  if @draft is some(old_draft) and old_draft.has_work() { old_draft.creature } else { none }
 }
 
 pub fn begin(creature: Creature) {
-  @latest = Draft(creature)
+  @draft = Draft(creature)
   @chosen = 0
   resume()
 }
@@ -48,7 +49,7 @@ pub fn resume() {
 
 // Turning to another stretch doesn't throw a maker's work away.
 pub fn set_aside() {
-  if @draft is none { return }
+  if @open_draft is none { return }
   change(it => it.is_set_aside = true)
   show()
 }
@@ -79,25 +80,35 @@ pub fn change_limit(way: LimitChange) {
   })
 }
 
-pub fn crack(joint: Int) {
+pub fn handle(request: Request) {
+  match request {
+    :crack(joint) => crack(joint)
+    :undo => undo()
+
+    // A draft has neither, and they mustn't reach the round that waits behind it.
+    :restart | :hint => {}
+  }
+}
+
+fn crack(joint: Int) {
   change(it => it.crack(joint))
-  if @draft?.last_move is some(move) { board.answer(joint, move.outcome) }
+  if @open_draft?.last_move is some(move) { board.answer(joint, move.outcome) }
 }
 
 pub fn undo() {
-  if @draft?.kinks.cracks.last() is some(joint) and not @is_posing { crack(joint) }
+  if @open_draft?.cracks().last() is some(joint) and not @is_posing { crack(joint) }
 }
 
 pub fn set_title(typed: Str) { change(it => it.title = typed) }
 
 pub fn save() {
-  stretch = @draft?.stretch() else return
+  stretch = @open_draft?.stretch() else return
   close()
   play.open(own_stretches.add(stretch))
 }
 
 pub fn close() {
-  @latest = none
+  @draft = none
   save_draft()
   show()
 }

@@ -37,7 +37,7 @@ pub view Panel(on.share) {
 }
 
 pub view Picture() {
-  live picture = board.game.puzzle.picture
+  live picture = board.position.picture
   live figure = board.anatomy.posed(@picture)
   live frame = Frame.around([@figure])
   live radius = max(@frame.size().x, @frame.size().y) * 0.047
@@ -46,10 +46,10 @@ pub view Picture() {
     class="picture"
     viewBox={@frame.view_box()}
     role="img"
-    aria-label="A picture of {board.title}"
+    aria-label="A picture of {board.position.title}"
   >
     <scenery.Crag/>
-    <Body species={board.creature.species} figure={@figure} mood={:awake}/>
+    <Body species={board.position.creature.species} figure={@figure} mood={:awake}/>
     for joint, place in @figure.joints key joint {
       <g class="wanted" transform="translate({place.svg()}) scale({@radius / 10.0})">
         <rect x="-10" y="-8" width="20" height="16" rx="4"/>

@@ -1,9 +1,10 @@
 // The round that's being played.
 import random
-import ./board
+import ./board { Request }
 import ./creature { Creature }
 import ./dealing
 import ./making
+import ./position { Position }
 import ./round { Round }
 import ./saving/best_stars
 import ./saving/deals
@@ -18,18 +19,25 @@ pub var stretch = @at_load.0
 var round = @at_load.1
 pub var wont_be_kept = false
 
+pub live position = Position.of_round(@stretch, @round)
 pub live game = @round.game
-pub live last_move = @round.last_move
 pub live tip = @round.tip
 pub live was_hinted = @round.was_hinted
-pub live marked = @round.marked()
 pub live stars = @round.stars()
-pub live anatomy = @stretch.creature.anatomy
 pub live is_solved = @game.is_solved()
 pub live can_undo = not @game.cracks.is_empty() and not @is_solved
 pub live can_restart = not @game.cracks.is_empty() or @was_hinted
 
-pub fn crack(joint: Int) {
+pub fn handle(request: Request) {
+  match request {
+    :crack(joint) => crack(joint)
+    :undo => undo()
+    :restart => if @can_restart { restart() }
+    :hint => ask_for_hint()
+  }
+}
+
+fn crack(joint: Int) {
   outcome = @round.crack(joint) else return
   if outcome is :cracked | :taken_back { save_round() }
   board.answer(joint, outcome)

@@ -2,6 +2,7 @@ import random
 import ./animation { Animation }
 import ./draft { Draft }
 import ./model
+import ./position { Position }
 import ./screen { Screen }
 import ./series
 import ./spread { spread }
@@ -90,7 +91,7 @@ test "no button or tag covers another or leaves the frame, however a maker poses
     })
 
     draft = Draft.resumed(creature, picture, []) else panic("the picture was refused")
-    shown = Animation.resting(creature.anatomy, draft.kinks, shape)
+    shown = Animation.resting(Position.of_draft(draft), shape)
     expect_no_overlap(shown.spots(creature.anatomy.posed(picture).joints), shown.camera)
   }
 }

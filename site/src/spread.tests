@@ -1,6 +1,7 @@
 import random
 import ./animation { Animation }
 import ./game { Game }
+import ./position { Position }
 import ./series
 
 // The least that shows of any bone, in pixels, if each button is as wide as it may be and that's
@@ -33,7 +34,7 @@ test "on a phone, each bone shows and each tag is by its button, wherever these 
   var game = Game(stretch.puzzle), rng = random.new(1)
   for _ in 0..40 {
     for _ in 0..9 { _ = game.crack(rng.below(game.pose.size)) }
-    shown = Animation.resting(anatomy, game, :phone)
+    shown = Animation.resting(Position.of_game(stretch, game), :phone)
     (figure, frame) = (anatomy.posed(game.pose), shown.camera)
     (spots, room) = (shown.spots(figure.joints), frame.button_room())
     expect least_bone(spots, stretch.puzzle.skeleton.bones, room) >= 8.0

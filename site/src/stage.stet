@@ -2,16 +2,16 @@
 import ./board
 import ./body { Body }
 import ./joints { ComingBend, JointButton, PosingButton }
-import ./making
 import ./outline { polyline }
 import ./point { Point }
 import ./scenery
 import ./spots { Spot }
 
 pub view Stage() {
-  live species = board.creature.species
+  live phase = board.position.phase
+  live species = board.position.creature.species
   live figure = board.anatomy.figure(board.shown.body.bends())
-  live goal = board.anatomy.posed(board.game.puzzle.picture)
+  live silhouette = board.anatomy.posed(board.position.picture)
   live frame = board.shown.camera
   live spots = board.shown.spots(@figure.joints)
   live places = @spots.map(spot => spot.at)
@@ -19,11 +19,11 @@ pub view Stage() {
   <div
     id="stage"
     class="stage"
-    class.solved={board.is_solved}
-    class.posing={making.is_posing}
+    class.solved={@phase == :finished}
+    class.posing={@phase == :posing}
     tabindex="-1"
     role="group"
-    aria-label={board.title}
+    aria-label={board.position.title}
   >
     <div
       class="frame"
@@ -32,20 +32,20 @@ pub view Stage() {
       style.--room={@frame.button_room()}
     >
       <svg class="silhouette" viewBox={@frame.view_box()} aria-hidden="true">
-        <Body species={@species} figure={@goal} mood={:awake}/>
+        <Body species={@species} figure={@silhouette} mood={:awake}/>
       </svg>
       <svg
         class="figure"
         viewBox={@frame.view_box()}
         role="img"
-        aria-label={board.creature.full_name()}
+        aria-label={board.position.creature.full_name()}
       >
         <scenery.Crag/>
         <Body species={@species} figure={@figure} mood={board.mood}/>
         if board.mood == :asleep { <Snore at={@figure.limbs[0].tip()}/> }
-        if not board.is_solved {
+        if @phase != :finished {
           for joint, spot in @spots key joint {
-            if board.is_stiff(joint) { <Bandage spot={spot} room={@frame.button_room()}/> }
+            if board.position.is_stiff(joint) { <Bandage spot={spot} room={@frame.button_room()}/> }
           }
           <Bones places={@places}/>
         }
@@ -53,17 +53,17 @@ pub view Stage() {
           <Burst at={@places[burst.joint]} is_loud={burst.is_loud}/>
         }
       </svg>
-      if making.is_posing {
+      if @phase == :posing {
         for joint, spot in @spots key joint {
           <PosingButton joint={joint} at={@frame.share(spot.at)}/>
         }
-      } else if not board.is_solved {
+      } else if @phase == :cracking {
         for joint, spot in @spots key joint {
           <JointButton joint={joint} at={@frame.share(spot.at)} tag_side={spot.tag_side}/>
         }
         if board.preview is some(preview) {
           for joint, bend in preview.pose key joint {
-            if bend == board.game.pose[joint] { continue }
+            if bend == board.position.pose[joint] { continue }
             <ComingBend joint={joint} bend={bend} at={@frame.share(@places[joint])}/>
           }
         }
@@ -85,7 +85,7 @@ view Bandage(spot: Spot, room: F64) {
 }
 
 view Bones(places: [Point]) {
-  for i, (from, to) in board.game.puzzle.skeleton.bones key i {
+  for i, (from, to) in board.position.skeleton.bones key i {
     <g class="bone" class.lit={board.preview?.joint == from or board.preview?.joint == to}>
       <path class="edge" d={polyline([places[from], places[to]])}/>
       <path d={polyline([places[from], places[to]])}/>

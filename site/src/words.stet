@@ -1,10 +1,10 @@
 // The sentences that the page says about a round.
-import ./anatomy { Anatomy, Joint }
+import ./anatomy { Anatomy }
 import ./draft { Draft, Obstacle }
 import ./game { Game }
 import ./hint { Hint }
 import ./own
-import ./round { Move }
+import ./position { Position }
 import ./stretch { Stretch }
 
 pub fn signed(bend: Int) -> Text {
@@ -13,36 +13,36 @@ pub fn signed(bend: Int) -> Text {
 
 pub fn joint_name(anatomy: Anatomy, joint: Int) -> Text { anatomy.joints[joint].name.lower_ascii() }
 
-pub fn joint_label(anatomy: Anatomy, limits: [Int], game: Game, joint: Int) -> Text {
-  wanted = game.puzzle.picture[joint]
-  goal = if game.pose[joint] == wanted { "as pictured" } else { "wants {signed(wanted)}" }
-  part = anatomy.joints[joint]
-  "{part.name}: {signed(game.pose[joint])}, {goal}, {limit_label(part, limits[joint])}"
-}
+pub fn joint_label(position: Position, joint: Int) -> Text {
+  (bend, wanted) = (position.pose[joint], position.picture[joint])
+  var parts: List<Text> = [signed(bend)]
+  if position.phase != :posing {
+    parts.push(if bend == wanted { "as pictured" } else { "wants {signed(wanted)}" })
+  }
 
-pub fn limit_label(part: Joint, limit: Int) -> Text {
-  if part.is_stiff_at(limit) { "stiff, limit {limit}" } else { "limit {limit}" }
+  if position.is_stiff(joint) { parts.push("stiff") }
+  "{position.creature.anatomy.joints[joint].name}: {parts.join(", ")}, limit {position.limit(joint)}"
 }
 
 // Why the last move did nothing. Returns none if it did something.
-pub fn objection(anatomy: Anatomy, limits: [Int], game: Game, last_move: Move?) -> Text? {
-  move = try last_move
+pub fn objection(position: Position) -> Text? {
+  move = try position.last_move
   match move.outcome {
-    :refused(marked) => refusal(anatomy, limits, game, move.joint, marked)
-    :straight => "The {joint_name(anatomy, move.joint)} is straight, so there’s nothing to crack."
+    :refused(marked) => refusal(position, move.joint, marked)
+    :straight => "The {joint_name(position.creature.anatomy, move.joint)} is straight, so there’s nothing to crack."
     :cracked | :taken_back => none
   }
 }
 
-fn refusal(anatomy: Anatomy, limits: [Int], game: Game, joint: Int, marked: [Int]) -> Text {
-  names = marked.map(other => joint_name(anatomy, other))
+fn refusal(position: Position, joint: Int, marked: [Int]) -> Text {
+  names = marked.map(other => joint_name(position.creature.anatomy, other))
   last = names[names.size - 1]
   if names.size > 1 {
     return "Ouch! That would bend the {names[..names.size - 1].join(", ")} and {last} past their limits."
   }
 
-  bend = game.puzzle.skeleton.cracked(game.pose, joint)[marked[0]]
-  "Ouch! That would bend the {last} to {signed(bend)}, past its limit of {limits[marked[0]]}."
+  bend = position.cracked(joint)[marked[0]]
+  "Ouch! That would bend the {last} to {signed(bend)}, past its limit of {position.limit(marked[0])}."
 }
 
 pub fn praise(name: Str, game: Game, was_hinted: Bool) -> Text {
@@ -81,7 +81,7 @@ pub fn draft_par(draft: Draft) -> Text {
 
 pub fn new_limit(draft: Draft, joint: Int) -> Text {
   news = "The limit of the {joint_name(draft.creature.anatomy, joint)} is now {draft.skeleton.limits[joint]}"
-  if draft.kinks.cracks.is_empty() { return "{news}." }
+  if draft.cracks().is_empty() { return "{news}." }
   if draft.par() is none and draft.is_shut_off() {
     return "{news}, and your kinks have no way back in {own.max_par} cracks."
   }
@@ -93,7 +93,7 @@ pub fn why_limit_stays(draft: Draft, joint: Int, obstacle: Obstacle) -> Text {
   reason = match obstacle {
     :lowest => "no limit can be lower"
     :picture => "the picture bends it to {signed(draft.picture()[joint])}"
-    :start => "your kinks leave it at {signed(draft.kinks.pose[joint])}"
+    :start => "your kinks leave it at {signed(draft.start()[joint])}"
     :usual => "that’s as loose as it gets"
   }
 

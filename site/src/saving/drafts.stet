@@ -28,7 +28,7 @@ pub fn text_for(draft: Draft) -> Text {
     creature: draft.creature.species,
     limits: stiff.limits_to_keep(draft.creature.anatomy, draft.skeleton),
     picture: draft.picture(),
-    cracks: draft.kinks.cracks,
+    cracks: draft.cracks(),
     title: draft.title,
     step: draft.step,
     is_set_aside: draft.is_set_aside,
