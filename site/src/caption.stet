@@ -1,26 +1,35 @@
 // The words under the creature, which answer the player's last move.
 import icons { Icon }
+import ./board
 import ./notice
 import ./play
+import ./score { Stars }
 import ./star_row { StarRow }
 import ./words
 
-pub view Caption(on.next) {
+// `stars` are those of a round that's finished.
+pub view Bubble(text: Str, stars: Stars? = none, children: view()) {
   <div class="caption">
     <div
       class="bubble"
-      class.victory={play.is_solved}
-      class.hurt={not play.position.marked.is_empty()}
+      class.victory={stars is not none}
+      class.hurt={not board.position.marked.is_empty()}
     >
-      if play.is_solved { <StarRow stars={play.stars}/> }
-      <p role="status">{remark()}</p>
-      if play.is_solved {
-        <button class="primary" autofocus on.click={on.next()}>
-          "Next" <Icon name={icons.arrow_right}/>
-        </button>
-      }
+      if stars is some(earned) { <StarRow stars={earned}/> }
+      <p role="status">{text}</p>
+      children()
     </div>
   </div>
+}
+
+pub view Caption(on.next) {
+  <Bubble text={remark()} stars={if play.is_solved { play.stars } else { none }}>
+    if play.is_solved {
+      <button class="primary" autofocus on.click={on.next()}>
+        "Next" <Icon name={icons.arrow_right}/>
+      </button>
+    }
+  </Bubble>
 }
 
 fn remark() -> Text {

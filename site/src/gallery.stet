@@ -4,6 +4,7 @@ import storage
 import widgets/dialog
 import ./body { Body }
 import ./creature { Creature }
+import ./dialog_header { DialogHeader }
 import ./frame { Frame }
 import ./making
 import ./play
@@ -59,19 +60,11 @@ pub view Gallery(on.close) {
   }
 
   <dialog.Dialog class="gallery" aria-label="Creatures" on.close={on.close()}>
-    <header>
-      <hgroup>
-        <h2>
-          if @sleepers == 0 { "Everyone is up. Good morning!" } else { "Who’s still asleep?" }
-        </h2>
-        <p>
-          "{@stars_earned} of {stars_possible} stars. Finish all four stretches to get a creature up."
-        </p>
-      </hgroup>
-      <button class="icon ghost" aria-label="Close" on.click={on.close()}>
-        <Icon name={icons.x}/>
-      </button>
-    </header>
+    <DialogHeader
+      title={if @sleepers == 0 { "Everyone is up. Good morning!" } else { "Who’s still asleep?" }}
+      detail="{@stars_earned} of {stars_possible} stars. Finish all four stretches to get a creature up."
+      on.close={on.close()}
+    />
     <div class="dens">
       for creature in series.creatures key creature.species {
         <Den

@@ -3,23 +3,18 @@ import icons { Icon }
 import widgets/dialog
 import widgets/shortcuts
 import ./commands
+import ./dialog_header { DialogHeader }
 import ./joints { Gauge }
 import ./own
 import ./score
 import ./skeleton { Skeleton }
-import ./words { signed }
 
 const chain = Skeleton { limits: [4, 4, 4], bones: [(0, 1), (1, 2)] }
 const before: List<Int> = [3, -2, 1]
 
 pub view Help(on.close) {
   <dialog.Dialog class="help" aria-label="How to play" on.close={on.close()}>
-    <header>
-      <h2>"How to play"</h2>
-      <button class="icon ghost" aria-label="Close" on.click={on.close()}>
-        <Icon name={icons.x}/>
-      </button>
-    </header>
+    <DialogHeader title="How to play" on.close={on.close()}/>
     <p>
       <strong>"Crack a joint"</strong>
       " to flip its sign. Its old bend is added to every joint that it shares a bone with."
@@ -80,7 +75,6 @@ view Chain(pose: [Int]) {
     for joint, bend in pose key joint {
       <span class="joint" class.positive={bend > 0} class.negative={bend < 0}>
         <Gauge bend={bend} limit={chain.limits[joint]}/>
-        <span class="bend">{signed(bend)}</span>
       </span>
     }
   </div>

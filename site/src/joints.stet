@@ -5,12 +5,10 @@ import ./making
 import ./point { Point }
 import ./words { signed }
 
-// `at` is the joint's place as a share of the frame's width and height, and `tag_side` points to
-// its tag.
-pub view JointButton(joint: Int, at: Point, tag_side: Point) {
+// What a joint's button has in every phase. `at` is its place as a share of the frame's width and
+// height.
+view JointButton(joint: Int, at: Point, children: view(), ...button) {
   live bend = board.position.pose[joint]
-  live wanted = board.position.picture[joint]
-  live limit = board.position.limit(joint)
 
   <button
     class="joint plain"
@@ -22,6 +20,22 @@ pub view JointButton(joint: Int, at: Point, tag_side: Point) {
     style.left="{at.x * 100.0}%"
     style.top="{at.y * 100.0}%"
     aria-label={words.joint_label(board.position, joint)}
+    on.contextmenu={hold.keep_menu_away(event)}
+    ...
+  >
+    <Gauge bend={@bend} limit={board.position.limit(joint)}/>
+    children()
+  </button>
+}
+
+// `tag_side` points to its tag.
+pub view CrackingButton(joint: Int, at: Point, tag_side: Point) {
+  live wanted = board.position.picture[joint]
+  live is_matched = board.position.pose[joint] == @wanted
+
+  <JointButton
+    joint={joint}
+    at={at}
     // The end of a hold may have given it the focus, whose preview would otherwise stay.
     on.click={
       if hold.is_end_of_hold(event) { board.point_at(none) } else { board.send(:crack(joint)) }
@@ -29,48 +43,33 @@ pub view JointButton(joint: Int, at: Point, tag_side: Point) {
     on.pointerdown={hold.press(joint, event)}
     on.pointerup={hold.lift(event)}
     on.pointercancel={hold.lift(event)}
-    on.contextmenu={hold.keep_menu_away(event)}
     on.pointerenter={if not event.touch { board.point_at(joint) }}
     on.pointerleave={board.point_at(none)}
     on.focus={board.point_at(joint)}
     on.blur={board.point_at(none)}
   >
-    <Gauge bend={@bend} limit={@limit}/>
-    <span class="bend">{signed(@bend)}</span>
     <span
       class="tag"
-      class.matched={@bend == @wanted}
+      class.matched={@is_matched}
       style.--side-x={tag_side.x}
       style.--side-y={tag_side.y}
     >
-      if @bend == @wanted { "✓" } else { {signed(@wanted)} }
+      if @is_matched { "✓" } else { {signed(@wanted)} }
     </span>
-  </button>
+  </JointButton>
 }
 
 // While a picture is posed, pressing a joint chooses it. So does a key that will raise or lower it,
 // which the page hears next.
 pub view PosingButton(joint: Int, at: Point) {
-  live bend = board.position.pose[joint]
-  live limit = board.position.limit(joint)
-
-  <button
-    class="joint plain"
-    class.positive={@bend > 0}
-    class.negative={@bend < 0}
-    class.stiff={board.position.is_stiff(joint)}
-    style.left="{at.x * 100.0}%"
-    style.top="{at.y * 100.0}%"
-    aria-label={words.joint_label(board.position, joint)}
+  <JointButton
+    joint={joint}
+    at={at}
     aria-pressed={making.chosen == joint}
     on.click={making.choose(joint)}
     on.keydown.up={making.choose(joint)}
     on.keydown.down={making.choose(joint)}
-    on.contextmenu={hold.keep_menu_away(event)}
-  >
-    <Gauge bend={@bend} limit={@limit}/>
-    <span class="bend">{signed(@bend)}</span>
-  </button>
+  />
 }
 
 // The bend that a previewed crack would leave a joint with. It's drawn apart from the button, so
@@ -88,7 +87,7 @@ pub view ComingBend(joint: Int, bend: Int, at: Point) {
   </span>
 }
 
-// A ring with a notch for each unit of the limit, of which the bend fills its share.
+// A bend, in a ring with a notch for each unit of the limit, of which the bend fills its share.
 pub view Gauge(bend: Int, limit: Int) {
   <svg class="gauge" viewBox="-20 -20 40 40" aria-hidden="true">
     <circle r="19.5"/>
@@ -96,6 +95,7 @@ pub view Gauge(bend: Int, limit: Int) {
       <path class="notch" class.filled={notch < bend.abs()} d={notch_path(notch, limit)}/>
     }
   </svg>
+  <span class="bend">{signed(bend)}</span>
 }
 
 fn notch_path(notch: Int, limit: Int) -> Text {

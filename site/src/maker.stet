@@ -1,6 +1,7 @@
 // The caption and the card with which a stretch is made.
 import icons { Icon }
 import ./board
+import ./caption { Bubble }
 import ./draft { Draft }
 import ./making
 import ./panel { Picture }
@@ -15,20 +16,7 @@ view Posing(draft: Draft) {
   live bend = draft.picture()[making.chosen]
   live limit = draft.skeleton.limits[making.chosen]
 
-  <Remark>
-    if making.limit_answer is some(answer) {
-      match answer {
-        :changed => "{words.new_limit(draft, making.chosen)}"
-        :stayed(obstacle) => "{words.why_limit_stays(draft, making.chosen, obstacle)}"
-      }
-    } else if @bend.abs() == @limit {
-      "The {@joint.name.lower_ascii()} is at its limit of {@limit}, and can’t go past {signed(@bend)}."
-    } else if not draft.cracks().is_empty() {
-      "Changing the picture will clear your kinks."
-    } else {
-      "How should {draft.creature.name} stretch? Press a joint, and raise or lower its bend."
-    }
-  </Remark>
+  <Bubble text={posing_remark(draft, making.chosen)}/>
   <aside class="panel maker posing-card" aria-label="Make your own">
     <hgroup>
       <p>"{draft.creature.name} · step 1 of 2"</p>
@@ -78,15 +66,18 @@ view Posing(draft: Draft) {
   </aside>
 }
 
+fn posing_remark(draft: Draft, joint: Int) -> Text {
+  answer = making.limit_answer else return words.posing_advice(draft, joint)
+  match answer {
+    :changed => words.new_limit(draft, joint)
+    :stayed(obstacle) => words.why_limit_stays(draft, joint, obstacle)
+  }
+}
+
 view Kinking(draft: Draft) {
   live can_save = draft.stretch() is not none
 
-  <Remark is_hurt={not draft.marked().is_empty()}>
-    {
-      words.objection(board.position)
-        else "Crack joints to kink {draft.creature.name} up. The pose that you leave is the start."
-    }
-  </Remark>
+  <Bubble text={words.objection(board.position) else words.kinking_advice(draft)}/>
   <form class="panel maker kinking" aria-label="Make your own" on.submit={making.save()}>
     <hgroup>
       <p>"{draft.creature.name} · step 2 of 2"</p>
@@ -121,10 +112,4 @@ view Kinking(draft: Draft) {
       <button class="primary" disabled={not @can_save}><Icon name={icons.check}/>"Save"</button>
     </div>
   </form>
-}
-
-view Remark(is_hurt: Bool = false, children: view()) {
-  <div class="caption">
-    <div class="bubble" class.hurt={is_hurt}><p role="status">children()</p></div>
-  </div>
 }

@@ -1,9 +1,9 @@
 // Links that come and go. A stretch travels in the fragment, which no server sees.
 import browser
-import icons { Icon }
 import router
 import widgets/dialog
 import widgets/toasts
+import ./dialog_header { DialogHeader }
 import ./link
 import ./stretch { Stretch }
 
@@ -52,15 +52,11 @@ action say_it_cant_be_played() {
 
 pub view LinkToCopy(address: Str, on.close) {
   <dialog.Dialog class="by-hand" aria-label="Copy this link" on.close={on.close()}>
-    <header>
-      <hgroup>
-        <h2>"Copy this link"</h2>
-        <p>"This browser wouldn’t copy it for you."</p>
-      </hgroup>
-      <button class="icon ghost" aria-label="Close" on.click={on.close()}>
-        <Icon name={icons.x}/>
-      </button>
-    </header>
+    <DialogHeader
+      title="Copy this link"
+      detail="This browser wouldn’t copy it for you."
+      on.close={on.close()}
+    />
     <textarea
       aria-label="Link"
       readonly

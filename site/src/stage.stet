@@ -1,7 +1,7 @@
 // The creature on its crag, with a button on each joint.
 import ./board
 import ./body { Body }
-import ./joints { ComingBend, JointButton, PosingButton }
+import ./joints { ComingBend, CrackingButton, PosingButton }
 import ./outline { polyline }
 import ./point { Point }
 import ./scenery
@@ -59,7 +59,7 @@ pub view Stage() {
         }
       } else if @phase == :cracking {
         for joint, spot in @spots key joint {
-          <JointButton joint={joint} at={@frame.share(spot.at)} tag_side={spot.tag_side}/>
+          <CrackingButton joint={joint} at={@frame.share(spot.at)} tag_side={spot.tag_side}/>
         }
         if board.preview is some(preview) {
           for joint, bend in preview.pose key joint {

@@ -1,4 +1,4 @@
-// The sentences that the page says about a round.
+// The sentences that the page says about a round or a draft.
 import ./anatomy { Anatomy }
 import ./draft { Draft, Obstacle }
 import ./game { Game }
@@ -77,6 +77,21 @@ pub fn place_in_series(stretch: Stretch) -> Text {
 pub fn draft_par(draft: Draft) -> Text {
   par = draft.par() else return if draft.is_shut_off() { "none" } else { "over {own.max_par}" }
   "{par}"
+}
+
+pub fn posing_advice(draft: Draft, joint: Int) -> Text {
+  (bend, limit) = (draft.picture()[joint], draft.skeleton.limits[joint])
+  if bend.abs() == limit {
+    "The {joint_name(draft.creature.anatomy, joint)} is at its limit of {limit}, and can’t go past {signed(bend)}."
+  } else if not draft.cracks().is_empty() {
+    "Changing the picture will clear your kinks."
+  } else {
+    "How should {draft.creature.name} stretch? Press a joint, and raise or lower its bend."
+  }
+}
+
+pub fn kinking_advice(draft: Draft) -> Text {
+  "Crack joints to kink {draft.creature.name} up. The pose that you leave is the start."
 }
 
 pub fn new_limit(draft: Draft, joint: Int) -> Text {
