@@ -3,6 +3,16 @@
   .scene { grid-template-areas: "header header" "stage panel" "caption caption" }
 }
 
+/* On a narrow screen and on a short one alike, the card is low, with its picture at the left. */
+@media (max-width: 52rem) and (orientation: portrait), (max-width: 36rem),
+  (max-height: 38rem) and (min-width: 36.01rem) and (orientation: landscape) {
+  .caption { min-height: 5rem }
+  .bubble { border-radius: 1rem }
+  .panel { align-items: center; gap: 0.4rem; padding: 0.6rem }
+  .picture { grid-area: 1 / 1 / 3 / 2 }
+  .controls { grid-column: 1 / -1 }
+}
+
 /* On a narrow screen, the card goes under the creature. */
 @media (max-width: 52rem) and (orientation: portrait), (max-width: 36rem) {
   .scene {
@@ -14,13 +24,9 @@
   .sky { bottom: 9rem }
   .scene > header { gap: 0.35rem }
   .scene h1 { font-size: clamp(0.95rem, 4vw, 1.5rem); line-height: 1.1 }
-  .caption { min-height: 5rem }
-  .bubble { gap: 0.6rem; padding: 0.55rem 0.9rem; border-radius: 1rem; font-size: 0.92rem }
+  .bubble { gap: 0.6rem; padding: 0.55rem 0.9rem; font-size: 0.92rem }
   .victory .star-row svg { width: 1.2rem; height: 1.2rem }
-
-  .panel { grid-template-columns: clamp(6rem, 28vw, 12rem) 1fr; align-items: center; gap: 0.4rem 0.6rem; padding: 0.6rem }
-  .picture { grid-area: 1 / 1 / 3 / 2 }
-  .controls { grid-column: 1 / -1 }
+  .panel { grid-template-columns: clamp(6rem, 28vw, 12rem) 1fr; column-gap: 0.6rem }
 }
 
 /* Where the card is low, a second row of buttons would take height from the creature. */
@@ -64,13 +70,9 @@
   }
 
   .scene h1 { font-size: 1.1rem }
-  .caption { min-height: 5rem }
-  .bubble { gap: 0.5rem; padding: 0.45rem 0.7rem; border-radius: 1rem; font-size: 0.85rem }
+  .bubble { gap: 0.5rem; padding: 0.45rem 0.7rem; font-size: 0.85rem }
   .victory .star-row svg { width: 1rem; height: 1rem }
-
-  .panel { grid-template-columns: 6.5rem 1fr; align-items: center; gap: 0.4rem; padding: 0.6rem }
-  .picture { grid-area: 1 / 1 / 3 / 2 }
-  .controls { grid-column: 1 / -1 }
+  .panel { grid-template-columns: 6.5rem 1fr }
 }
 
 /* A small picture has no room for numbers, which the joints' tags give anyway. */
