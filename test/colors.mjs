@@ -81,7 +81,9 @@ const previewFill = (pixel) => previewFills.some((isFill) => isFill(pixel));
 
 // For each element, whether at least this share of it is the color.
 const have = (elements, color, share) => elements.map((pixels) => pixels.filter(color).length >= share * pixels.length);
-const crack = (joint) => `tab.click(css(".joint[aria-label^='${joint}:']"))`;
+const buttonOf = (joint) => `css(".joint[aria-label^='${joint}:']")`;
+const crack = (joint) => `tab.click(${buttonOf(joint)})`;
+const hover = (joint) => `tab.hover(${buttonOf(joint)})`;
 const choose = (stretch) => `tab.click("Creatures"); tab.click(css(".den .title", text: "${stretch}"))`;
 
 // Pip's joints are listed as belly, neck and tail. They start at +2, −2 and +2, and cracking the
@@ -95,11 +97,11 @@ assert.deepEqual(have(atRest, blue, 0.03), [false, true, false], "a minus is blu
 const refused = look([crack("Belly")], joints);
 assert.deepEqual(have(refused, red, 0.25), [false, false, true], "the joint that would break turns red");
 
-const previewed = look([`tab.hover(css(".joint[aria-label^=Belly]"))`], ".coming");
+const previewed = look([hover("Belly")], ".coming");
 assert.deepEqual(have(previewed, red, 0.25), [false, false, true], "a preview that goes too far is red");
 
 // Over half of a preview is its fill, and the rest is its number, its border and its corners.
-const crowded = look([`tab.resize(683, 650)`, choose("The Morning Stretch"), `tab.hover(css(".joint[aria-label^=Chest]"))`], ".coming");
+const crowded = look([`tab.resize(683, 650)`, choose("The Morning Stretch"), hover("Chest")], ".coming");
 assert.deepEqual(have(crowded, previewFill, 0.5), [true, true, true, true, true], "no joint hides a preview of the dragon's chest");
 
 // A tree has one bone fewer than it has joints. Each joint previews itself, and each bone is

@@ -31,7 +31,7 @@ fn dealt(original: Puzzle, edit rng: Rng) -> Puzzle {
   claim result.skeleton == original.skeleton and result.picture == original.picture
   claim result.has_true_par()
 
-  // No deal is too long to be kept.
+  // No deal is too long to be read back from a save.
   claim result.par() <= original.par() + 2
 
   var best = wander(original, edit rng)

@@ -4,7 +4,7 @@ fn new_game() -> Game {
   Game(Puzzle.tangled(chain, [1, 1, 1], [0]) else panic("the tangle was refused"))
 }
 
-test "the game is solved when every bend matches the stretch" {
+test "the game is solved when every bend matches the picture" {
   var game = new_game()
   expect not game.is_solved()
   expect game.crack(0) == :cracked

@@ -1,7 +1,7 @@
 import ./model
 import ./series
 
-test "from each start, following the hints counts down to the stretch in par" {
+test "from each start, following the hints counts down to the picture in par" {
   var game = Game(series.all[each(0..series.all.size)].puzzle)
   for left in reverse 1..=game.puzzle.par() {
     hint = Hint.for_game(game) else panic("there's no hint")
@@ -23,7 +23,7 @@ test "hints lead home from anywhere, even when the search gives up" (pick: u8, w
   expect game.is_solved()
 }
 
-test "a hint sees the stretch from 14 cracks off, and from 15 it leads back" {
+test "a hint sees the picture from 14 cracks off, and from 15 it leads back" {
   puzzle = (series.with_id("fox-4") else panic("Moon Howl is missing")).puzzle
   var game = Game(puzzle)
   for joint in [4, 3, 2, 1, 0] { expect game.crack(joint) == :cracked }

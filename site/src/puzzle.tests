@@ -1,11 +1,11 @@
 const chain = Skeleton { limits: [3, 3, 2], bones: [(0, 1), (1, 2)] }
 
-test "a puzzle starts where its tangle leaves the stretch" {
+test "a puzzle starts where its tangle leaves the picture" {
   puzzle = Puzzle.tangled(chain, [1, 1, 1], [0, 2, 1]) else panic("the tangle was refused")
   expect puzzle.start == [2, -3, 2] and puzzle.par() == 3
 }
 
-test "no puzzle is made from a stretch or a tangle that doesn't fit the skeleton" {
+test "no puzzle is made from a picture or a tangle that doesn't fit the skeleton" {
   expect Puzzle.tangled(chain, [1, 1, 3], []) is none
   expect Puzzle.tangled(chain, [1, 1], []) is none
   expect Puzzle.tangled(chain, [1, 1, 1], [3]) is none
