@@ -1,17 +1,44 @@
 # The Dragon’s Morning Stretch
 
-A number puzzle in a web page. Six creatures have woken with kinks in their necks, wings and tails, and each has four pictured stretches to reach in as few cracks as you can.
+This is a number puzzle in a web page. Six creatures have woken with kinks in their necks, wings and tails, and you crack their joints until they stand as pictured, in as few cracks as you can. Each creature has four set stretches. You can also be dealt random kinks, or make your own stretch and send it to a friend as a link.
 
-Press a joint to crack it. Its bend flips sign, and the old bend is added to every joint that it shares a bone with. A joint's paper tag is the bend that the picture wants, and the notches in its ring are its limit. Point at a joint, or hold a finger on it, to preview its crack. The star button lists the creatures, and also deals random kinks for any of them. The `?` button has the rules and the keys.
+## Running it
 
-You can also set puzzles for friends. Choose "Make your own" under a creature, pose the picture, kink it up and save it. While posing, you can stiffen a joint, which lowers its limit for that stretch alone, and may shut off the obvious way. The stretch is then listed under that creature, and "Copy link" gives a link that opens the same puzzle in anyone's browser. Random kinks have a link too.
+The page is written in Stet, whose pages are experimental. It needs Node 22.15 or later, and some tests need Chromium.
 
-It's written in Stet, whose pages are experimental, and it has been tried only in Chromium. It needs Node 22.15 or later to run or test.
+    stet run
 
-    stet run --watch       # serves it at http://127.0.0.1:8080
-    stet test --scripts    # runs the tests, some of them in Chromium
+1. Open http://127.0.0.1:8080. Pip is asleep, with his belly at +2, his neck at −2 and his tail at +2. Each joint's paper tag is the bend that the picture wants, and the notches in its ring are its limit.
+2. Point at the neck, which is the joint that shows −2. The preview says that the neck would become +2, and the belly 0.
+3. Press it. Pip wakes with three stars, and the page says "Pip is up in 1 crack! It can’t be done in fewer."
+
+Next opens the second stretch. The star button lists the creatures, with "Random kinks" and "Make your own" under each, and the `?` button has the rules and the keys.
+
+    stet test --scripts    # runs the tests, which takes about ten minutes
     stet prove             # proves the claims
     stet release           # writes the site to site/dist
+
+## What's proved
+
+These are proved for any creature and any pose, as long as the code runs to its end. All but the last group are about the rules alone, and not about what the page shows.
+
+- **Cracks.** In a round, a crack changes the pose as the rules say. It's refused just when it would take a joint beyond its limit, and then changes nothing and marks exactly those joints. A second crack restores the pose and the count, unless the first ended the round. The count follows its rule, and undoing every counted crack leads back to the start. A round is finished just when every joint is as pictured, and "In place" counts those that are.
+- **Par and hints.** From any pose in a round, there's a way to the picture within the limits. The search always ends, and finds a shortest way unless every way is longer than it was asked to look for. Par is exactly the fewest cracks, so nobody finishes under it. A set stretch's par is checked on every build. There's a hint for every unfinished pose, which follows its rule, gives the true distance or none, is never refused and never goes stale.
+- **Stars.** A new player and an unfinished round have none, and a finished round has those that the rule gives. Only a new round forgets a hint, and nothing changes a finished one. Recording a round, or adding a tab's unsaved stars to the saved ones, leaves each stretch with the better of the two. Recording or forgetting one stretch's stars changes no other's.
+- **Saved rounds and deals.** An unfinished round reads back with its pose, cracks and hint, and a finished one reads back as new. Saved cracks are accepted just when a player could have left them, and any damage still gives a round of the same puzzle within its limits. A saved deal's start is accepted just when its par is exact, at least 1, and at most two over its set stretch's. Dealing never gives a higher par.
+- **Drafts.** Raising, lowering, stiffening and loosening each change one bend or one limit by 1, just when the rules allow it. Only a change to the picture clears the kinks, and only Stiffen and Loosen change a limit. A draft's cracks and marks go by its own limits, and its picture and start are never beyond them. Its par is exact, and is missing only if there's no way of 14 or fewer. It counts as work just when it differs from a new draft, and can be saved just when its par is from 1 to 14 and its title is accepted. The stretch then has the draft's limits, picture and start.
+- **Own stretches and links.** Any stretch that comes from a draft, a link or a save has its creature's bones, limits from 1 to the usual ones, and an exact par from 1 to 14. A save is listed only if it holds such a stretch, and never comes back with other limits. The code in a link reads back as the same creature, title, limits, picture, start and par. No two own stretches share an id. New drafts and set stretches have the usual limits, and a deal has its set stretch's.
+- **The page.** Delete runs only after a yes to a question. A new draft is made only after a yes, or after a check for work has found none. Gathering the list of stretches never searches for a par.
+
+## What's only tested
+
+- Tests check that the page gives those rules the right puzzle, and shows their answers. Generated games are played beside a plain model, with reloads and visits elsewhere, and one test plays the whole series at par. The search is also compared with a plain one that shares no code with it.
+- Tests check that stars, rounds, deals, drafts and own stretches are saved in the right place, and that deals, drafts and own stretches come back at all. They cover two tabs, damaged and older saves, and which stretch a page opens with. Generated turns try the notice and a storage that fills, which is faked.
+- Tests check that Delete takes just the chosen stretch, that the check for work looks at the tab's draft, and what each question says. They check that a title is trimmed and counted, and that the page's rings, labels, previews and reasons go by a stiff joint's limit.
+- Tests check that a link gets to the clipboard and back from the address, that it holds nothing else, and that every deal fits one. They also check that dealing succeeds, and never gives a pose that's already finished.
+- Tests in Chromium try the swing, the keys, the focus and simulated fingers. They measure the bones, buttons, tags and captions in many windows, and the geometry is tested for generated poses too. test/colors.mjs looks at pictures of the page for its colors and bandages, and test/large_text.mjs sets fonts from 16 to 24 px.
+
+A few things were only tried by hand, in Chromium: the artwork, a really full storage, that a hold brings up no menu, and the speed. With 100 of Aurelia's stretches at par 14, the page opened in 0.3 s and the list in 0.1 s. A bad link was refused in 0.6 s, and a draft's crack took up to 0.2 s. A phone will be slower. A test runs the sound's code, but nobody has listened to it.
 
 ## The rules
 
@@ -106,110 +133,35 @@ It's written in Stet, whose pages are experimental, and it has been tried only i
 - The numbers on a joint go by the size of its button, and don't grow with the font.
 - The advice for From the Ashes calls its wrists stiff, though they have their usual limit.
 
-## What's proved
-
-These rules are proved for any creature and any pose, as long as the code runs to its end. All but the last three are about the rules alone. That the page gives them the right puzzle, shows their answers and saves them in the right place is only tested.
-
-The first four groups are about a round that's being played. A draft differs: stiffening a joint can shut off the way that its kinks were made, so its Undo may be refused, and it may have no way back.
-
-Cracks (skeleton.stet, game.stet, round.stet):
-
-- A crack changes the pose exactly as the brief says.
-- A crack is refused just when it would take a joint beyond its limit. It then changes nothing, and names exactly those joints. No bend is ever beyond its limit.
-- After a crack that was allowed, cracking that joint again is allowed too, and restores the pose and the count. The exception is the crack that ends a round.
-- A crack comes off the count just when its joint was the last one counted. A refused crack or a straight joint leaves the count alone, and any other crack adds one. Undoing all the counted cracks leads back to the start.
-- A round is solved just when every joint has its pictured bend, and "In place" counts the joints that do.
-
-Par and hints (solver.stet, puzzle.stet, levels.stet, hint.stet):
-
-- Every puzzle has a way from its start to its stretch that stays within the limits. From any pose that a player gets to, there's still a way.
-- The search for a way always ends. It finds a shortest one within the limits, and gives up only if every way is longer than it was asked to look for.
-- Par is exactly the fewest cracks, so nobody finishes under it. For random kinks, par is what the search finds. For a set stretch it's checked on every build, which fails if the search finds a shorter way.
-- There's a hint for every pose but the stretch, and its crack is never refused. From up to 14 cracks off, it's the next crack of a shortest way, and says exactly how far that is. A hint that gives no distance takes back the last crack.
-
-Rounds and stars (round.stet, score.stet, progress.stet):
-
-- After a crack, the marked joints are just those that it would have taken beyond their limits. A hint that's still showing is right for the present pose.
-- Only a new round forgets that a hint was used, and nothing changes a round once it's solved.
-- A new player has no stars. An unfinished round has none, and a finished one has those that the rule above gives. Recording a round leaves its stretch with the better of its old stars and the round's, and changes no other's.
-- Adding a tab's unsaved stars to the saved ones leaves every stretch with the better of the two. Saving the result, and leaving out deleted stretches, is only tested.
-
-Kept rounds and random kinks (round.stet, kept.stet, restless.stet):
-
-- An unfinished round's save reads back with the same pose, the same cracks in order and the same record of a hint. A finished round reads back as a new one.
-- However a round's save is damaged, it gives a round of the same puzzle, with no joint beyond its limit and a way to the stretch.
-- Saved cracks are accepted just when a player could have made them, had each one counted, and not yet reached the stretch.
-- Saved random kinks have their start and par accepted just when the par is exactly the fewest cracks, is at least 1, and is at most two over their set stretch's. Dealing never gives a higher par.
-
-Own stretches (own.stet, stiff.stet, draft.stet, entry.stet, link.stet, levels.stet, progress.stet):
-
-- A picture and a start make a stretch just when the picture can be reached within the limits, and the fewest cracks are from 1 to 14.
-- Raising or lowering changes that one bend by 1 and clears the kinks. If that would pass the limit, it changes nothing.
-- A draft's cracks move it and mark its joints as a round's do, by the draft's own limits. Its picture and its start are never beyond those limits.
-- Stiffening or loosening changes that one limit by 1, just when the new limit is from 1 to the usual one, and has room for the joint's bend in both the picture and the start. Otherwise it changes nothing. It never changes the picture or the kinks, and posing and cracking never change a limit.
-- A new draft and every set stretch have the usual limits. Making random kinks for a stretch keeps its limits.
-- A draft's par is exactly the fewest cracks back to its picture within its present limits, and is missing only if there's no way of 14 or fewer.
-- A draft counts as having work just when its picture, limits, kinks or title differ from a new draft's.
-- A draft can be saved just when its par is from 1 to 14 and its title is accepted. The stretch has the draft's limits and picture, and starts at its pose.
-- Whatever a draft, a link or a save holds, a stretch that comes from it has its creature's bones, limits from 1 to the usual ones, a way within those limits, and a par that's exactly the fewest cracks. A save is listed only if it holds such a stretch.
-- For any stretch that could be made, the code in its link reads back as the same creature, title, limits, picture, start and par.
-- A saved stretch never comes back with other limits. That it comes back at all, with its title, picture and start, is only tested.
-- No two own stretches share the id that they're saved under, even if they differ only in a limit. Forgetting one stretch's stars changes no other's.
-
-The page itself (app.stet, saved.stet):
-
-- Delete runs only after a yes to a question. That it takes just the chosen stretch, and that nothing else removes one, is only tested.
-- A new draft is made only after a yes to a question, or after a check for work has found none. That the check looks at the tab's draft, and what the question says, are only tested.
-- Gathering the list of stretches never searches for a par, which would make a long list slow.
-
-## What's only tested
-
-- That the page follows those rules. Generated games are played on the page beside a plain model, with reloads and visits to the help, the list of creatures and another stretch, reading back the bends, tags, marks, counts and stars. Every stretch's picture, limits and opening previews are read back too, and one test plays the whole series at par.
-- That a finished round is recorded under its own stretch, and that its stars outlast a reload.
-- That a round is saved at each change and under its own stretch, that a deal is written and comes back the same, and what the list shows as under way. So are two tabs, a full storage and damaged stars. The stars share one key, which a browser can't lock, so two tabs that saved them within a few milliseconds of each other could lose one change. Each round has its own key.
-- That refused stars are saved once there's room. Generated turns of two tabs finish, open and delete stretches while the storage fills and empties. A tab that's frozen while another deletes an own stretch and adds it again can't tell, so its unsaved stars for that stretch would be kept.
-- That the player is told of a failed save, once, and in one notice. Generated changes to a round are compared with a plain model. These tests fake the full storage, and a really full one was tried by hand in Chromium.
-- That a new tab opens with the last dealt kinks, after generated turns of two tabs.
-- That large text fits. test/large_text.mjs sets Chromium's font, and measures the page, its dialogs and its notices on phones from 360 to 600 px wide, with fonts from 16 to 24 px. It hasn't been tried on a real phone.
-- That a title is trimmed, counted and shown as typed, and that a draft outlasts a reload, Cancel and a visit elsewhere.
-- That an own stretch is kept, listed in order and deleted under its own id, and leaves other stretches' stars and rounds alone. So are two tabs, a full storage and damaged saves. Each own stretch has its own key, but its stars are with the others.
-- That rings, labels, previews and captions go by a stiff joint's limit, and the reason that's given when a limit stays. So are a draft's limits outlasting a reload, saves from before there were stiff joints, and other stretches' limits being left alone on the page. Whether a missing par shows as "over 14" or "none" is compared with a plain model.
-- That a bandage shows and hides no bend or tag. test/colors.mjs looks at the dragon at 360 by 640, with two stiff joints and with twelve.
-- That a link gets to the clipboard and back from the address, that it holds nothing else, and that every deal fits one. The browser's refusal to copy is faked.
-- That every joint is clear in a maker's poses. The geometry is tested for generated pictures, and three of the dragon's most bent are tapped through in Chromium at 360 by 640.
-- That 100 own stretches are listed. The times were measured by hand in Chromium, on a picture that was chosen to make the search slow: with 100 of Aurelia's at par 14, the page opened in 0.3 s and the list in 0.1 s. A bad link was refused in 0.6 s, and a draft's crack took up to 0.2 s. With a stiff joint in each of 100 stretches of 14 cracks, on two pictures, the page and the list each opened in under 0.2 s. A phone will be slower.
-- That a hold previews and changes nothing, with Chromium's simulated fingers. That it brings up no menu was checked by hand in Chromium's touch emulation. It hasn't been tried on a real phone.
-- That the bones show on a phone. Each stretch's start is measured in Chromium at six phone sizes, and so is one game. The geometry is tested for 960 other poses, and test/colors.mjs looks at each creature's bones.
-- That a marked joint is red, a hinted one glows, and nothing hides a preview. test/colors.mjs looks at pictures of the page, since a page test can't see a color.
-- That no button or tag covers another joint's bend or tag. Each stretch's start is measured in Chromium at six sizes, from 320 by 568 up, and so is one game on a phone. The geometry is tested for generated poses. In a small window, a preview may cover a neighbor while it shows.
-- That the caption and its Next button aren't cut off. Each kind of caption is measured in 36 windows.
-- That each creature's bones are the ones that are drawn, and the poses, the swing, reduced motion, the keys and the focus after Next.
-- That making random kinks succeeds, and that they're never already solved.
-
-The search and the pars are also compared with a plain search that shares no code with the game's rules. The artwork was checked by hand. A test runs the sound's code, but nobody has listened to it.
-
 ## The code
 
-It's all in site/src, with its styles in site/styles.
+The code is in site/src, and its styles are in site/styles. A *picture* is the pose to reach, and a *puzzle* adds a start and limits. A *stretch* is a puzzle with a creature and a title, and is set, own or a *deal* of random kinks. A *round* is one try at a stretch, and a *draft* is a stretch that's being made.
 
 | Files | What they have |
 |-|-|
-| skeleton, puzzle, game, round, score, progress | The rules, and their claims |
-| solver, reached, proofs/, hint, restless | Shortest ways, hints and random kinks |
-| creatures/, creature, levels | Each creature's joints and stretches |
+| skeleton, puzzle, game, round, score, progress | The rules of cracks, rounds and stars |
+| solver, reached, proofs/, hint, dealing | Shortest ways, hints and deals |
+| creatures/, creature, stretch, series | Each creature's joints, and the set stretches in order |
+| own, stiff, draft, link | What can be made, its id, a draft's rules and what a link holds |
+| saving/store | Every key in the browser but the sound's, and the texts that it refused |
+| saving/best_stars, rounds, deals, drafts, own_stretches | How each of those is saved and read back |
+| saving/last_opened, listing | Which stretch a page opens with, and what the list shows of the saves |
+| play, making | The open round, and the draft |
+| position, board | What the stage shows of either, and which of them gets a press |
+| hold, screen, sound, notice, commands | A held finger, the window's shape, the sound, the notice and the keys |
 | anatomy, outline, frame, point, motion, animation | From bends to shapes, and the swing between poses |
 | spots, spread | Where the buttons and tags go |
-| own, stiff, draft, link | Which stretches and limits can be made, a draft's rules, and what a link holds |
-| kept, entry, saved, shelf, ledger | What the browser keeps |
-| play, making, board, hold, screen, sound, notice | The page's state |
 | body, heads, limbs, wings, scenery | The drawings |
-| app, stage, joints, panel, caption, maker, sharing, gallery, help, stars, words, commands | The rest of the page |
+| app, stage, joints, panel, caption, maker, star_row, words | The page, and what it says |
+| gallery, den, help, sharing, dialog_header | The list of creatures, the help and links that come and go |
 
-To add a stretch, give its pose and a tangle of cracks that kinks it up. The build fails if the tangle breaks a limit, or if there's a shorter way back. Progress is saved by a stretch's position, so add it at the end of its creature's list. A kept round, an own stretch and a link list their joints by position too, so a creature's joints, bones and usual limits have to stay as they are.
+A subject's tests are in the .tests file of its name. Previews have preview.tests, and generated games have page_model.tests. The shared helpers are in player.tests and boxes.tests. The plain models, such as model.tests, and the spec functions repeat the rules on purpose, so don't merge them with the code that they check.
+
+To add a set stretch, give its creature a recipe, with a picture and a tangle of cracks that kinks it up. The build fails if the tangle breaks a limit, or if there's a shorter way back. Stars are saved by a stretch's place in its creature's list, so add it at the end. Saves and links list their joints by place too, so a creature's joints, bones and usual limits have to stay as they are.
 
 The page uses Stet's look, icons, dialog, shortcuts and toasts. It leaves out these parts where they might have fitted:
 
 - extra/undo keeps earlier versions, but a crack is its own undo, and the list of cracks is what the proofs are about.
 - Tooltips would cover the neighboring joints, which are what a preview has to show.
 - Toasts tell of links, but not of a refused crack, which should stay until the next move, as its mark does.
-- The notice that the browser won't save isn't a toast either. It keeps the place, words and one button of Stet's own notice, which only a slot can raise, and a phone's toasts would cover joints.
+- The notice that the browser won't save isn't a toast either, since a phone's toasts would cover joints. Nor is it Stet's own notice, which only a slot can raise.
