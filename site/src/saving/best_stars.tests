@@ -69,7 +69,7 @@ test "saved stars go to the stretches that they always have, and one star each g
   tab.click("Creatures")
   expect tab.texts(css("button:has([aria-label^='3 of']) .title")) == ["Swan Neck", "First Spark"]
   expect tab.texts(css("button:has([aria-label^='2 of']) .title"))
-    == ["Open Fan", "The Morning Sample"]
+    == ["Open Fan", "The Morning Stretch"]
   expect tab.texts(css("button:has([aria-label^='1 of']) .title"))
     == ["Chin Up", "Little Crescent", "Tail to the Sky", "First Bow", "Dawn Chorus"]
   expect tab.texts(css(".den.up h3")) == ["Pip 3 joints"]
