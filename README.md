@@ -14,7 +14,7 @@ The page is written in Stet, whose pages are experimental. It needs Node 22.15 o
 
 Next opens the second stretch. The star button lists the creatures, with "Random kinks" and "Make your own" under each, and the `?` button has the rules and the keys.
 
-    stet test --scripts    # runs the tests, which takes about ten minutes
+    stet test --scripts    # runs the tests, which takes ten minutes or more
     stet prove             # proves the claims
     stet release           # writes the site to site/dist
 
@@ -26,8 +26,8 @@ These are proved for any creature and any pose, as long as the code runs to its 
 - **Par and hints.** From any pose in a round, there's a way to the picture within the limits. The search always ends, and finds a shortest way unless every way is longer than it was asked to look for. Par is exactly the fewest cracks, so nobody finishes under it. A set stretch's par is checked on every build. There's a hint for every unfinished pose, which follows its rule, gives the true distance or none, is never refused and never goes stale.
 - **Stars.** A new player and an unfinished round have none, and a finished round has those that the rule gives. Only a new round forgets a hint, and nothing changes a finished one. Recording a round, or adding a tab's unsaved stars to the saved ones, leaves each stretch with the better of the two. Recording or forgetting one stretch's stars changes no other's.
 - **Saved rounds and deals.** An unfinished round reads back with its pose, cracks and hint, and a finished one reads back as new. Saved cracks are accepted just when a player could have left them, and any damage still gives a round of the same puzzle within its limits. A saved deal's start is accepted just when its par is exact, at least 1, and at most two over its set stretch's. Dealing never gives a higher par.
-- **Drafts.** Raising, lowering, stiffening and loosening each change one bend or one limit by 1, just when the rules allow it. Only a change to the picture clears the kinks, and only Stiffen and Loosen change a limit. A draft's cracks and marks go by its own limits, and its picture and start are never beyond them. Its par is exact, and is missing only if there's no way of 14 or fewer. It counts as work just when it differs from a new draft, and can be saved just when its par is from 1 to 14 and its title is accepted. The stretch then has the draft's limits, picture and start.
-- **Own stretches and links.** Any stretch that comes from a draft, a link or a save has its creature's bones, limits from 1 to the usual ones, and an exact par from 1 to 14. A save is listed only if it holds such a stretch, and never comes back with other limits. The code in a link reads back as the same creature, title, limits, picture, start and par. No two own stretches share an id. New drafts and set stretches have the usual limits, and a deal has its set stretch's.
+- **Drafts.** Raising, lowering, stiffening and loosening each change one bend or one limit by 1, just when the rules allow it. Changing the picture clears the kinks, changing a limit keeps them, and posing and cracking never change a limit. A draft's cracks and marks go by its own limits, and its picture and start are never beyond them. Its par is exact, and is missing only if there's no way of 14 or fewer. It counts as work just when it differs from a new draft, and can be saved just when its par is from 1 to 14 and its title is accepted. The stretch then has the draft's limits, picture and start.
+- **Own stretches and links.** Any stretch that comes from a draft, a link or a save has its creature's bones, limits from 1 to the usual ones, and an exact par from 1 to 14. A save is listed only if it holds such a stretch, and never comes back with other limits. The code in a link reads back as the same creature, title, limits, picture, start and par. No two own stretches share an id. New drafts and set stretches have the usual limits, and making random kinks for a stretch keeps its limits.
 - **The page.** Delete runs only after a yes to a question. A new draft is made only after a yes, or after a check for work has found none. Gathering the list of stretches never searches for a par.
 
 ## What's only tested
